@@ -1,0 +1,101 @@
+// Whether to stay or to dash, and where to. Only `choose` can make a Dash, so no grazer can start
+// one that breaks the rule on that type.
+import ./body { Heat, cooling, heat_limit, warming_per_sun }
+import ./ticks { Ticks }
+
+const full_sun = 2 * warming_per_sun
+
+// A grazer that isn't in a hurry only moves for a patch that's this much more appealing.
+const inertia = 5 * ticks.per_second
+
+pub type Warming = Int where 1 <= it <= full_sun
+
+// How much a grazer likes a patch for its food, its company and its room. It's counted in the ticks
+// of safety that the grazer would give up for those.
+pub type Appeal = Int where -ticks.horizon <= it <= ticks.horizon
+
+// What a grazer expects of a plan: a time in the sun, then a time in the shade, and then both suns.
+pub data Prospect {
+  in_sun: Ticks = 0,
+  warming: Warming = full_sun,
+  in_shade: Ticks = 0,
+  appeal: Appeal = 0,
+}
+
+// Whether a grazer that starts with this heat expects to overheat before it reaches the shade.
+pub fn Prospect.overheats(self, heat: Heat) -> Bool { heat + @in_sun * @warming >= heat_limit }
+
+// For how many ticks it expects to stay above ground. Of two plans, the one with fewer looks worse.
+pub fn Prospect.endurance(self, heat: Heat) -> Int {
+  // If it overheats on the way, this is the first tick at which its heat reaches the limit.
+  claim if @overheats(heat) {
+    heat + (result - 1) * @warming < heat_limit <= heat + result * @warming
+  }
+
+  claim if not @overheats(heat) { result > @in_sun + @in_shade }
+
+  if @overheats(heat) { return (heat_limit - heat).ceil_div(@warming) }
+  rested = max(heat + @in_sun * @warming - @in_shade * cooling, 0)
+  @in_sun + @in_shade + (heat_limit - rested).ceil_div(full_sun)
+}
+
+// A decision to run, with the beliefs that it was made on. `route` is a position in the list that
+// was given to `choose`.
+pub type Dash {
+  pub readonly route: Size,
+  pub readonly heat: Heat,
+  pub readonly going: Prospect,
+  pub readonly staying: Prospect,
+}
+  // A grazer never starts a dash that it expects to overheat on, unless staying looks worse.
+  claim not @going.overheats(@heat) or @staying.endurance(@heat) < @going.endurance(@heat)
+
+pub fn Dash.is_desperate(self) -> Bool { @going.overheats(@heat) }
+
+// `lead` is how long before the end of its shade this grazer has learned to leave.
+pub fn choose(heat: Heat, lead: Ticks, staying: Prospect, routes: [Prospect]) -> Dash? {
+  claim if result is some(dash) {
+    routes.get(dash.route) == dash.going and dash.heat == heat and dash.staying == staying
+  }
+
+  // Nothing tempts it onto a run that it can't finish while it expects its own shade to last as
+  // long as that run.
+  claim if result is some(dash) and dash.is_desperate() and not staying.overheats(heat) {
+    staying.in_shade < dash.going.in_sun
+  }
+
+  // Once it's time to leave, it does leave if it knows of a safe route that outlasts staying, and
+  // it takes a safe one.
+  claim if staying.in_shade <= lead {
+    every route in routes {
+      if not route.overheats(heat) and route.endurance(heat) > staying.endurance(heat) {
+        result is some(dash) and not dash.is_desperate()
+      }
+    }
+  }
+
+  var best: Dash? = none
+  for route, going in routes {
+    if not is_worth_it(heat, lead, staying, going) { continue }
+    if best is some(dash) and not going.is_better(dash.going, heat) { continue }
+    best = Dash { route, heat, going, staying }
+  }
+
+  best
+}
+
+fn is_worth_it(heat: Heat, lead: Ticks, staying: Prospect, going: Prospect) -> Bool {
+  if staying.in_shade <= lead { return going.endurance(heat) > staying.endurance(heat) }
+  not going.overheats(heat)
+    and going.in_shade > 2 * lead
+    and going.score(heat) > staying.score(heat) + inertia
+}
+
+// A safe route beats any that overheats, however appealing that one is.
+fn Prospect.is_better(self, other: Prospect, heat: Heat) -> Bool {
+  if @overheats(heat) != other.overheats(heat) { return other.overheats(heat) }
+  @score(heat) > other.score(heat)
+}
+
+// The distant future counts for little, and each tick in the sun counts against a plan.
+fn Prospect.score(self, heat: Heat) -> Int { @endurance(heat) / 2 + @appeal - 2 * @in_sun }

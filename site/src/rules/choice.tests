@@ -1,0 +1,41 @@
+const lead = 120
+const ending_soon = Prospect { in_shade: 30 }
+const near = Prospect { in_sun: 60, in_shade: 900 }
+const too_far = Prospect { in_sun: 300, in_shade: 1800, appeal: 1800 }
+
+fn route_of(dash: Dash?) -> Int? { dash?.route }
+
+test "endurance adds up the run, the shade and the time to overheat afterward" {
+  expect Prospect { in_sun: 60, in_shade: 50 }.endurance(1000) == 60 + 50 + 190
+  expect too_far.endurance(2000) == 200
+}
+
+test "a grazer stays until its lead is reached, and then leaves" {
+  expect choose(0, lead, Prospect { in_shade: 121, appeal: 600 }, [near]) is none
+  expect route_of(choose(0, lead, Prospect { in_shade: 120, appeal: 600 }, [near])) == 0
+}
+
+test "it won't run through both suns for a patch that it can't reach, however lush" {
+  expect choose(0, lead, ending_soon, [too_far]) is none
+  expect route_of(choose(0, lead, ending_soon, [too_far, near])) == 1
+}
+
+test "a run that's safe when it's cool is refused when it's hot" {
+  expect route_of(choose(8999, lead, ending_soon, [near])) == 0
+  expect choose(9000, lead, ending_soon, [near]) is none
+}
+
+test "caught in both suns, it takes a hopeless run down one shadow, but not an equal one" {
+  stranded = Prospect { in_sun: ticks.horizon }
+  down_a_shadow = Prospect { in_sun: 600, warming: warming_per_sun, in_shade: 900 }
+  expect choose(0, lead, stranded, [down_a_shadow])?.is_desperate() == true
+  expect choose(0, lead, stranded, [too_far]) is none
+}
+
+test "with time in hand, it moves only for a much better patch" {
+  bare = Prospect { in_shade: 900 }
+  expect choose(0, lead, bare, [Prospect { ..near, appeal: 200 }]) is none
+  expect route_of(choose(0, lead, bare, [Prospect { ..near, appeal: 600 }])) == 0
+}
+
+test "with nowhere to go, it stays" { expect choose(0, lead, ending_soon, []) is none }
