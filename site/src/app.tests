@@ -1,0 +1,67 @@
+import shading { Vec2, vec2 }
+import test_tabs { BrowserTab, TestColor, css, open_blank_tab, open_tab, wait }
+
+with test_tabs
+
+// The window is small, since a test's GPU is slow.
+const window_width = 720
+const window_height = 450
+const pixels_per_pace: F32 = 5
+
+fn open_world() -> BrowserTab {
+  tab = open_blank_tab()
+  tab.add_gpu()
+  tab.resize(window_width, window_height)
+  tab.visit("/")
+  wait(50ms)
+  tab
+}
+
+fn pixel_of(place: Vec2) -> (F64, F64) {
+  pixel = place * pixels_per_pace + vec2(window_width, window_height) / 2
+  (F64(pixel.x), F64(pixel.y))
+}
+
+fn color_of(tab: BrowserTab, place: Vec2) -> TestColor {
+  (x, y) = pixel_of(place)
+  tab.color_at(css("canvas"), x, y)
+}
+
+type Look = sunlit | red | blue | violet | other
+
+fn look_of(color: TestColor) -> Look {
+  TestColor { r, g, b, .. } = color
+  if r > 160 and g > 150 and b > 90 { return :sunlit }
+  if r > 150 and r > g + 60 and r > b + 50 { return :red }
+  if b > 160 and b > r + 70 { return :blue }
+  if 40 < r < 110 and g < r and b > r + 25 { return :violet }
+  :other
+}
+
+// The look that the rules call for, or none if the place is near an edge or behind a tower.
+fn look_due(world: World, place: Vec2) -> Look? {
+  shade = world.shade()
+  if (shade.red + shade.blue).any(shadow => shadow.depth(place).abs() < 1) { return none }
+  if world.plain.towers.any(tower => (tower.at - vec2(0, 3) - place).length() < 10) { return none }
+  match (shade.hides(:red, place), shade.hides(:blue, place)) {
+    (false, false) => :sunlit
+    (true, false) => :blue
+    (false, true) => :red
+    (true, true) => :violet
+  }
+}
+
+test "the ground is sunlit, red, blue or violet just where the rules put the shadows" {
+  set_time_limit(2m)
+  (tab, world) = (open_world(), World(false))
+  places = List.filled_by(44 * 26, k => vec2(F32(k % 44 - 22), F32(k / 44 - 13)) * 3)
+  for look in [Look.sunlit, Look.red, Look.blue, Look.violet] {
+    due = places.filter(place => look_due(world, place) == look)
+    expect due.size >= 3
+    for k in 0..3 { expect look_of(color_of(tab, due[k * due.size / 3])) == look }
+  }
+}
+
+test "without WebGPU, the page says what it needs" {
+  expect open_tab("/").is_visible("This page needs WebGPU.")
+}

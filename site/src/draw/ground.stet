@@ -1,0 +1,70 @@
+// The ground: mats of lichen on pale rock, under the shadows.
+import shading { Rgb, Rgba, Vec2, exp, fract, noise, rgb, saturate, smoothstep, vec2 }
+import ./light { Light }
+import ./shadows
+
+const rock = rgb(0.66, 0.55, 0.46)
+const gold_lichen = rgb(0.6, 0.46, 0.2)
+const sage_lichen = rgb(0.36, 0.47, 0.3)
+
+// `shadow` is this place's pixel of the shadow map, and `extent` is half of the plain's size.
+pub fn color_at(at: Vec2, shadow: Rgba, extent: Vec2, light: Light) -> Rgb {
+  rosette = Rosette.near(at)
+  depths = shadows.tower_depths(shadow) + (rosette.height - 0.5) * 0.12
+  suns = shadows.suns_at(depths, 0.14 + light.pixel)
+  surface = rock_at(at).mix(lichen_at(at, rosette), cover_at(at, rosette, extent))
+
+  // Shade takes most of the ground's own color away, which keeps the shadows clear and not muddy.
+  pale = shading.gray(surface.r * 0.45 + surface.g * 0.55)
+  tinted = pale.mix(surface, 0.22 + 0.78 * suns.x * suns.y * light.daylight)
+  tinted * light.color(suns) * haze(at, suns, light) + refuge_rim(depths) * light.daylight
+}
+
+// Lichen grows in round cushions. `height` falls from 1.0 in the middle of the nearest one, and
+// `tint` is a random number of its own.
+data Rosette { height: F32, tint: F32 }
+
+fn Rosette.near(at: Vec2) -> Rosette {
+  place = at.rotate(vec2(0.7, 0.36))
+  corner = (place - 0.5).map(shading.floor)
+  var nearest = Rosette { height: 0, tint: 0 }
+  for k in 0..4 {
+    cell = corner + vec2(F32(k % 2), F32(k / 2))
+    tint =
+      shading.random(cell.x.to_int_clamped(-9999, 9999) * 7919 + cell.y.to_int_clamped(-9999, 9999))
+    center = cell + 0.2 + vec2(fract(tint * 17), fract(tint * 131)) * 0.6
+    height = 1 - (place - center).length_squared() * (1.5 + tint * 1.5)
+    if height > nearest.height { nearest = Rosette { height, tint } }
+  }
+
+  nearest
+}
+
+fn rock_at(at: Vec2) -> Rgb {
+  ripples = (at.y * 1.7 + at.x * 0.6 + noise(at * 0.13) * 14).sin()
+  rock * (1 + ripples * 0.045)
+}
+
+fn lichen_at(at: Vec2, rosette: Rosette) -> Rgb {
+  kind = smoothstep(0.25, 0.8, noise(at * 0.045 + 7) + (rosette.tint - 0.5) * 0.3)
+  gold_lichen.mix(sage_lichen, kind) * (0.84 + rosette.height * 0.18 + rosette.tint * 0.08)
+}
+
+// The mats have a few bald patches, and break up into single cushions beyond the plain.
+fn cover_at(at: Vec2, rosette: Rosette, extent: Vec2) -> F32 {
+  outside = (at.abs() - extent + 12).max(Vec2.zero()).length() - 12
+  vigor = 0.8 + noise(at * 0.09) * 0.9 - smoothstep(-5, 9, outside) * 1.5
+  smoothstep(0.9, 1.05, vigor + rosette.height * 0.6 + rosette.tint * 0.15)
+}
+
+// Waves of heat run over ground that's under both suns.
+fn haze(at: Vec2, suns: Vec2, light: Light) -> F32 {
+  waves = noise(at * vec2(0.1, 0.28) + vec2(0.12, 0.55) * light.time) - 0.5
+  1 + waves * 0.12 * suns.x * suns.y * light.daylight
+}
+
+// A cool glow runs just inside the edge of each refuge, which is what the grazers are watching.
+fn refuge_rim(depths: Vec2) -> Rgb {
+  depth = min(depths.x, depths.y)
+  rgb(0.1, 0.04, 0.26) * (saturate(depth * 6) * exp(-max(depth, 0) * 1.8))
+}

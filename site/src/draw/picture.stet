@@ -1,0 +1,31 @@
+// Draws the world, from the ground up.
+import browser
+import gpu
+import graphics { Frame }
+import shading { Camera2d }
+import ../world { World }
+import ./ground
+import ./light { Light }
+import ./shadows
+import ./stones
+
+pub fn draw(world: World, camera: Camera2d, canvas: HTMLCanvasElement) {
+  var frame = Frame.new(canvas)
+  light = Light.of(world.sky, camera.size.y / F32(frame.height))
+  shadow_map = shadows.draw_map(edit frame, camera, world.shade())
+  extent = world.plain.extent
+
+  frame.render_to_screen(shading.black, (edit pass) => {
+    pass.camera = camera
+    pass.fill(pixel => {
+      ground.color_at(pixel.position_2d(), pixel.sample(shadow_map, pixel.uv), extent, light)
+    })
+
+    pass.draw_quads(
+      gpu.Buffer.of(stones.slabs(world.plain.towers)),
+      :premultiplied,
+      slab => slab.quad(),
+      (pixel, slab) => slab.color_at(pixel.position_2d(), light),
+    )
+  })
+}

@@ -1,0 +1,28 @@
+import math { pi }
+import shading { vec2 }
+
+// The red sun is on the left and the blue one is at the top. At this height, a shadow is twice as
+// long as its tower is tall.
+pub fn crossed_suns() -> Sky {
+  var noon = Sky(sky.daylight_ticks / 2)
+  noon.place(:red, Sun { bearing: pi, height: 0.4636 })
+  noon.place(:blue, Sun { bearing: -pi / 2, height: 0.4636 })
+  noon
+}
+
+pub fn tower_at(id: Int, x: F32, y: F32) -> Tower {
+  Tower { id, at: vec2(x, y), height: 16, goal: 16 }
+}
+
+test "a shadow points away from its sun, and is as wide as its tower" {
+  shade = Shade.of(crossed_suns(), [tower_at(0, 0, 0)])
+  expect shade.hides(:red, vec2(20, 4.2)) and not shade.hides(:red, vec2(20, 4.4))
+  expect shade.hides(:red, vec2(36, 0)) and not shade.hides(:red, vec2(37, 0))
+  expect shade.hides(:blue, vec2(0, 20)) and not shade.hides(:blue, vec2(0, -20))
+}
+
+test "both suns are hidden only where two shadows cross" {
+  shade = Shade.of(crossed_suns(), [tower_at(0, -20, 0), tower_at(1, 0, -20)])
+  expect [vec2(0, 0), vec2(-8, 0), vec2(0, -8), vec2(8, 8)].map(at => shade.suns_on(at))
+    == [0, 1, 1, 2]
+}
