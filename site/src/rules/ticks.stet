@@ -9,3 +9,6 @@ pub const horizon = 30 * per_second
 pub type Ticks = Int where 0 <= it <= horizon
 
 pub fn seconds(ticks: Int) -> F32 { F32(ticks) / per_second }
+
+// A time that's beyond the horizon counts as the horizon.
+pub fn of(time: F32) -> Ticks { (time * per_second).ceil().to_int_clamped(0, horizon) }

@@ -1,0 +1,49 @@
+import shading { vec2 }
+import ../rules/watch { Mark, Span }
+
+// A round refuge.
+pub fn disc(id: Int, center: Vec2, radius: F32) -> Refuge {
+  var outline = [Span { low: 0, high: 0 }; axis_count]
+  for k in 0..axis_count {
+    middle = center.dot(refuges.axis(k))
+    outline[k] = Span { low: mark(middle - radius), high: mark(middle + radius) }
+  }
+
+  Refuge { id: RefugeId { red: id, blue: id }, center, area: radius * radius * 3.14, outline }
+}
+
+fn mark(paces: F32) -> Mark { (paces * 100).round().to_int_clamped(-100_000, 100_000) }
+
+fn after_glances(seen: [Refuge]) -> Sighting {
+  var memory = Memory()
+  for refuge in seen { memory.glance(Vec2.zero(), [refuge]) }
+  memory.sightings[0]
+}
+
+test "a refuge is expected to go on drifting as it was seen to" {
+  seen = after_glances([disc(0, vec2(10, 0), 4), disc(0, vec2(10, 0.5), 4)])
+  expect seen.center_in(2) == vec2(10, 4.5) and seen.lasts() == ticks.horizon
+  expect seen.distance_to(vec2(16, 0.5)).is_near(2, 0.01) and seen.distance_to(vec2(9, 1)) < 0
+}
+
+test "a shrinking refuge's time runs down between glances" {
+  var memory = Memory()
+  memory.glance(Vec2.zero(), [disc(0, vec2(10, 0), 4.25)])
+  memory.glance(Vec2.zero(), [disc(0, vec2(10, 0), 4)])
+  for _ in 0..10 { memory.step() }
+  expect memory.sightings[0].lasts() == 13 * glance_ticks - 10
+}
+
+test "a refuge that moves faster than a trot isn't expected to be of use for long" {
+  expect after_glances([disc(0, vec2(10, 0), 4), disc(0, vec2(13, 0), 4)]).lasts() < 60
+}
+
+test "what happened out of sight tells a grazer nothing" {
+  seen = after_glances([disc(0, vec2(58.5, 0), 8), disc(0, vec2(57.5, 0), 4)])
+  expect seen.is_new and seen.drift == Vec2.zero() and seen.lasts() == ticks.horizon
+}
+
+test "one refuge's movement isn't taken for another's" {
+  seen = after_glances([disc(0, vec2(10, 0), 8), disc(1, vec2(11, 0), 4)])
+  expect seen.is_new and seen.lasts() == ticks.horizon
+}
