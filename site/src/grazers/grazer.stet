@@ -1,0 +1,80 @@
+// One grazer: a body that feels the suns, a mind that plans, and a gait that carries the plan out.
+import shading { Vec2, random }
+import ../land/sky { Star }
+import ../rules/body { Body, Cover, Overhead, heat_limit }
+import ../rules/watch { glance_ticks }
+import ./gait { Gait, limited, sprint }
+import ./memory { Sighting, trot }
+import ./mind { Mind, Thinker }
+import ./scene { Neighbor, Scene }
+
+// `age` is in ticks.
+pub data Grazer {
+  id: Int,
+  herd: Int,
+  gait: Gait,
+  body: Body = Body(),
+  mind: Mind = Mind(),
+  age: Size = 0,
+}
+
+pub fn Grazer.step(edit self, scene: Scene) {
+  @age += 1
+  if not @body.is_burrowed {
+    @mind.observe(@gait.at, scene)
+
+    // They don't all think in the same tick, so a herd pours out of a refuge one by one.
+    if @age % glance_ticks == (@id *% 4).floor_mod(glance_ticks) {
+      @mind.think(Thinker { id: @id, herd: @herd, at: @gait.at, body: @body }, scene)
+    }
+
+    @gait.step(@id, @wanted_velocity(), scene)
+  }
+
+  was_burrowed = @body.is_burrowed
+  @body.endure(@overhead(scene))
+  if @body.is_burrowed and not was_burrowed {
+    @mind.go_under()
+    @gait.velocity = Vec2.zero()
+  }
+}
+
+fn Grazer.overhead(self, scene: Scene) -> Overhead {
+  if scene.is_night { :night } else { :day(@cover(:red, scene), @cover(:blue, scene)) }
+}
+
+fn Grazer.cover(self, star: Star, scene: Scene) -> Cover {
+  if scene.shade.hides(star, @gait.at) { :tower } else { :open }
+}
+
+pub fn Grazer.as_neighbor(self) -> Neighbor? {
+  if @body.is_burrowed { return none }
+  Neighbor { id: @id, herd: @herd, at: @gait.at, refuge: @mind.refuge() }
+}
+
+// One that's still hot from its last run rests until it has cooled.
+pub fn Grazer.is_grazing(self) -> Bool {
+  @body.can_rest() and @body.heat < heat_limit / 4 and @mind.plan is :settled(_) | :roaming
+}
+
+fn Grazer.wanted_velocity(self) -> Vec2 {
+  seen = @mind.goal() else return Vec2.zero()
+  if @mind.plan is :settled(_) { return @circling(seen) }
+  limited((mind.meeting_place(seen, @gait.at) - @gait.at) * 4 + seen.drift, sprint)
+}
+
+// A herd grazes round and round the middle of its refuge. As that drifts, the circles open out into
+// loops.
+fn Grazer.circling(self, seen: Sighting) -> Vec2 {
+  offset = @gait.at - seen.center_in(0)
+  outward = offset.normalize_or_zero()
+  ring = min(seen.reach(outward) * (0.42 + random(@id) * 0.26), 6)
+  pace: F32 = if @is_grazing() { min(ring, 2.6) } else { 0 }
+  turn: F32 = if (seen.id.red +% seen.id.blue) % 2 == 0 { 1 } else { -1 }
+  limited(
+    seen.drift
+      + outward * ((ring - offset.length()) * 2.2)
+      + outward.perpendicular() * (pace * turn),
+    trot + 1,
+  )
+}

@@ -1,0 +1,56 @@
+// All of the grazers. Other modules can't write the list, so these rules hold whatever they do.
+import shading { Vec2, direction }
+import ./gait { Gait }
+import ./grazer { Grazer }
+import ./scene { Neighbor, Scene }
+
+pub const herd_count = 5
+pub const herd_size = 9
+pub const population = herd_count * herd_size
+
+pub type Herds { pub readonly grazers: List<Grazer> }
+  claim @grazers.size == population
+
+// Gathers each herd around the place that `home` gives for it.
+pub fn Herds.new(home: fn(Int) -> Vec2) -> Herds {
+  grazers = List.filled_by(population, id => {
+    herd = id / herd_size
+    Grazer { id, herd, gait: Gait { at: home(herd) + direction(F32(id) * 0.7) * 2.5 } }
+  })
+
+  Herds { grazers }
+}
+
+pub data Census { above: Int, below: Int }
+
+pub fn Herds.census(self) -> Census {
+  // The number above and below ground never changes.
+  claim result.above + result.below == population
+  claim result.below == @grazers.count(grazer => grazer.body.is_burrowed)
+
+  Census {
+    above: @grazers.count(grazer => not grazer.body.is_burrowed),
+    below: @grazers.count(grazer => grazer.body.is_burrowed),
+  }
+}
+
+pub fn Herds.neighbors(self) -> List<Neighbor> {
+  @grazers.filter_map(grazer => grazer.as_neighbor())
+}
+
+pub fn Herds.step(edit self, scene: Scene) {
+  // They're the same animals as before. By day a burrowed one stays just where it is, and at night
+  // none is left below.
+  claim every k, before in old @grazers { @grazers[k].id == before.id }
+  claim every k, before in old @grazers {
+    if before.body.is_burrowed and not scene.is_night {
+      @grazers[k].body.is_burrowed and identical(@grazers[k].gait, before.gait)
+    }
+  }
+
+  claim if scene.is_night {
+    every grazer in @grazers { not grazer.body.is_burrowed }
+  }
+
+  for edit grazer in @grazers { grazer.step(scene) }
+}

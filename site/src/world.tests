@@ -1,0 +1,79 @@
+import ./land/sky { Sun }
+
+pub fn run_for(edit world: World, seconds: Int) {
+  for _ in 0..seconds * ticks.per_second { world.step() }
+}
+
+fn run_until_night(edit world: World) {
+  while not world.sky.is_night() { world.step() }
+}
+
+fn sink_all(edit world: World) {
+  for id in world.plain.towers.map(tower => tower.id) { world.plain.sink(id) }
+}
+
+fn forecasts(world: World) -> List<Int> {
+  world.herds.grazers.flat_map(
+    grazer => grazer.mind.memory.sightings.map(seen => Int(seen.lasts()))
+  )
+}
+
+test "the herds get through a day by dashing between refuges" (is_tall: Bool) {
+  set_time_limit(2m)
+  var world = World(is_tall), dashes = 0
+  while not world.sky.is_night() {
+    was_dashing = world.herds.grazers.map(grazer => grazer.mind.plan is :dashing(_, _))
+    world.step()
+    for k, grazer in world.herds.grazers {
+      if grazer.mind.plan is :dashing(_, _) and not was_dashing[k] { dashes += 1 }
+    }
+  }
+
+  expect dashes > 3 * herds.population
+  expect world.herds.census().above > herds.population / 2
+}
+
+test "with no towers every grazer burrows, stays put until night, and then comes up" {
+  var world = World(false)
+  sink_all(edit world)
+  run_for(edit world, 20)
+  expect world.herds.census() == herds.Census { above: 0, below: 45 }
+
+  burrows = world.herds.grazers.map(grazer => grazer.gait.at)
+  run_until_night(edit world)
+  expect world.herds.census().above == 0
+  expect world.herds.grazers.map(grazer => grazer.gait.at) == burrows
+
+  world.step()
+  expect world.herds.census() == herds.Census { above: 45, below: 0 }
+}
+
+test "grazers that have seen no shadow move expect no refuge to end" {
+  var moving = World(false), still = World(false)
+  run_for(edit moving, 1)
+  for _ in 0..ticks.per_second { still.herds.step(Scene { ..moving.scene(), refuges: none }) }
+  expect forecasts(still).is_empty()
+
+  // The same sky that's closing some refuges is shown to these herds twice, without moving.
+  for _ in 0..2 { still.herds.step(moving.scene()) }
+  expect forecasts(moving).any(lasts => 0 < lasts < ticks.horizon / 2)
+  expect forecasts(still).has(ticks.horizon)
+  expect forecasts(still).all(lasts => lasts == 0 or lasts == ticks.horizon)
+}
+
+test "moving a sun changes no forecast until the grazers have next glanced around" {
+  var moved = World(false)
+  run_for(edit moved, 1)
+  moved.step()
+  var untouched = copy moved
+  moved.sky.place(:red, Sun { bearing: moved.sky.sun(:red).bearing + 0.05, height: 0.5 })
+  for _ in 1..glance_ticks {
+    moved.step()
+    untouched.step()
+    expect forecasts(moved) == forecasts(untouched)
+  }
+
+  moved.step()
+  untouched.step()
+  expect forecasts(moved) != forecasts(untouched)
+}
