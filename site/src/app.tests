@@ -1,5 +1,8 @@
 import shading { Vec2, vec2 }
 import test_tabs { BrowserTab, TestColor, css, open_blank_tab, open_tab, wait }
+import ./draw/creatures
+import ./draw/stones
+import ./grazers/grazer { Grazer }
 
 with test_tabs
 
@@ -38,11 +41,12 @@ fn look_of(color: TestColor) -> Look {
   :other
 }
 
-// The look that the rules call for, or none if the place is near an edge or behind a tower.
+// The look that the rules call for, or none if the place is near an edge, a tower or a grazer.
 fn look_due(world: World, place: Vec2) -> Look? {
   shade = world.shade()
   if (shade.red + shade.blue).any(shadow => shadow.depth(place).abs() < 1) { return none }
   if world.plain.towers.any(tower => (tower.at - vec2(0, 3) - place).length() < 10) { return none }
+  if world.herds.grazers.any(grazer => (grazer.gait.at - place).length() < 6) { return none }
   match (shade.hides(:red, place), shade.hides(:blue, place)) {
     (false, false) => :sunlit
     (true, false) => :blue
@@ -54,11 +58,35 @@ fn look_due(world: World, place: Vec2) -> Look? {
 test "the ground is sunlit, red, blue or violet just where the rules put the shadows" {
   set_time_limit(2m)
   (tab, world) = (open_world(), World(false))
-  places = List.filled_by(44 * 26, k => vec2(F32(k % 44 - 22), F32(k / 44 - 13)) * 3)
+  places = List.filled_by(130 * 80, k => vec2(F32(k % 130 - 65), F32(k / 130 - 40)))
   for look in [Look.sunlit, Look.red, Look.blue, Look.violet] {
     due = places.filter(place => look_due(world, place) == look)
     expect due.size >= 3
     for k in 0..3 { expect look_of(color_of(tab, due[k * due.size / 3])) == look }
+  }
+}
+
+// Whether a grazer is in the clear, so that nothing is drawn over it.
+fn is_in_plain_view(world: World, grazer: Grazer) -> Bool {
+  at = grazer.gait.at
+  world.plain.towers.all(tower => stones.depth_in_picture(tower, at) < -1.5)
+    and world.herds.grazers.all(other => {
+      other.id == grazer.id or (other.gait.at - at - vec2(0, 1)).length() > 1.9
+    })
+}
+
+fn brightest(color: TestColor) -> Int { max(color.r, max(color.g, color.b)) }
+
+test "each herd is drawn where it stands, in its own color" {
+  set_time_limit(2m)
+  (tab, world) = (open_world(), World(false))
+  for herd, coat in creatures.coats {
+    grazer = world.herds.grazers.first_where(
+      one => one.herd == herd and is_in_plain_view(world, one)
+    ) else panic("every herd starts in view")
+    color = color_of(tab, grazer.gait.at - vec2(0, 1.1))
+    expect brightest(color) > 200
+    expect (color.r > color.b) == (coat.r > coat.b) and (color.r > color.g) == (coat.r > coat.g)
   }
 }
 

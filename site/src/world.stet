@@ -14,11 +14,13 @@ const first_tick = 14 * ticks.per_second
 
 pub type World { pub sky: Sky, pub plain: Plain, pub readonly herds: Herds }
 
-// The herds start in the largest refuges.
+// The herds start in the largest refuges, and have had a moment to spread out and look around.
 pub fn World.new(is_tall: Bool) -> World {
   (sky, plain) = (Sky(first_tick), Plain.settled(is_tall))
   homes = refuges.survey(Shade.of(sky, plain.towers), plain).sorted_by(refuge => -refuge.area)
-  World { sky, plain, herds: Herds.new(herd => homes[herd % homes.size].center) }
+  var world = World { sky, plain, herds: Herds.new(herd => homes[herd % homes.size].center) }
+  for _ in 0..2 * ticks.per_second { world.step() }
+  world
 }
 
 pub fn World.shade(self) -> Shade { Shade.of(@sky, @plain.towers) }

@@ -49,10 +49,8 @@ test "with no towers every grazer burrows, stays put until night, and then comes
 }
 
 test "grazers that have seen no shadow move expect no refuge to end" {
-  var moving = World(false), still = World(false)
-  run_for(edit moving, 1)
-  for _ in 0..ticks.per_second { still.herds.step(Scene { ..moving.scene(), refuges: none }) }
-  expect forecasts(still).is_empty()
+  moving = World(false)
+  var still = copy moving
 
   // The same sky that's closing some refuges is shown to these herds twice, without moving.
   for _ in 0..2 { still.herds.step(moving.scene()) }

@@ -11,7 +11,7 @@ const sage_lichen = rgb(0.36, 0.47, 0.3)
 pub fn color_at(at: Vec2, shadow: Rgba, extent: Vec2, light: Light) -> Rgb {
   rosette = Rosette.near(at)
   depths = shadows.tower_depths(shadow) + (rosette.height - 0.5) * 0.12
-  suns = shadows.suns_at(depths, 0.14 + light.pixel)
+  suns = shadows.suns_at(depths.max(shadows.grazer_depths(shadow)), 0.14 + light.pixel)
   surface = rock_at(at).mix(lichen_at(at, rosette), cover_at(at, rosette, extent))
 
   // Shade takes most of the ground's own color away, which keeps the shadows clear and not muddy.

@@ -4,6 +4,7 @@ import gpu
 import graphics { Frame }
 import shading { Camera2d }
 import ../world { World }
+import ./creatures
 import ./ground
 import ./light { Light }
 import ./shadows
@@ -12,7 +13,7 @@ import ./stones
 pub fn draw(world: World, camera: Camera2d, canvas: HTMLCanvasElement) {
   var frame = Frame.new(canvas)
   light = Light.of(world.sky, camera.size.y / F32(frame.height))
-  shadow_map = shadows.draw_map(edit frame, camera, world.shade())
+  shadow_map = shadows.draw_map(edit frame, camera, world)
   extent = world.plain.extent
 
   frame.render_to_screen(shading.black, (edit pass) => {
@@ -26,6 +27,15 @@ pub fn draw(world: World, camera: Camera2d, canvas: HTMLCanvasElement) {
       :premultiplied,
       slab => slab.quad(),
       (pixel, slab) => slab.color_at(pixel.position_2d(), light),
+    )
+    pass.draw_quads(
+      gpu.Buffer.of(creatures.all(world)),
+      :premultiplied,
+      creature => creature.quad(),
+      (pixel, creature) => {
+        shadow = shadow_map.sample((creature.at - camera.top_left) / camera.size)
+        creature.color_at(pixel.position_2d(), shadow, light)
+      },
     )
   })
 }

@@ -3,21 +3,41 @@
 import gpu
 import graphics { Frame, Texture }
 import shading { Camera2d, Quad, Rgba, Vec2, rgba, saturate, smoothstep }
-import ../land/shade { Shade, Shadow }
+import ../land/shade { Shadow }
+import ../world { World }
 
 // Depths are kept from this far outside a shadow.
 const margin: F32 = 3
 
 data Stripe { shadow: Shadow, channel: Rgba }
 
-pub fn draw_map(edit frame: Frame, camera: Camera2d, shade: Shade) -> Texture {
-  stripes = shade.red.map(shadow => Stripe { shadow, channel: rgba(1, 0, 0, 0) })
+// The grazers' shadows have channels of their own, so that no grazer is drawn in its own shadow.
+fn stripes_of(world: World) -> List<Stripe> {
+  shade = world.shade()
+  var stripes = shade.red.map(shadow => Stripe { shadow, channel: rgba(1, 0, 0, 0) })
     + shade.blue.map(shadow => Stripe { shadow, channel: rgba(0, 1, 0, 0) })
+  for grazer in world.herds.grazers {
+    if grazer.body.is_burrowed or world.sky.is_night() { continue }
+    stripes.push(Stripe {
+      shadow: grazer.gait.shadow(world.sky.sun(:red)),
+      channel: rgba(0, 0, 1, 0),
+    })
+
+    stripes.push(Stripe {
+      shadow: grazer.gait.shadow(world.sky.sun(:blue)),
+      channel: rgba(0, 0, 0, 1),
+    })
+  }
+
+  stripes
+}
+
+pub fn draw_map(edit frame: Frame, camera: Camera2d, world: World) -> Texture {
   (width, height) = (frame.width.ceil_div(2), frame.height.ceil_div(2))
   frame.render_to_texture(width, height, shading.transparent, (edit pass) => {
     pass.camera = camera
     pass.draw_quads(
-      gpu.Buffer.of(stripes),
+      gpu.Buffer.of(stripes_of(world)),
       :max,
       stripe => Quad.stroke(stripe.shadow.from, stripe.shadow.tip(), stripe.shadow.radius + margin),
       (pixel, stripe) => stripe.channel * max(stripe.shadow.depth(pixel.position_2d()) + margin, 0),
@@ -27,6 +47,8 @@ pub fn draw_map(edit frame: Frame, camera: Camera2d, shade: Shade) -> Texture {
 
 // How deep one of the map's pixels is in the towers' shadows from each sun.
 pub fn tower_depths(texel: Rgba) -> Vec2 { texel.rg() - margin }
+
+pub fn grazer_depths(texel: Rgba) -> Vec2 { texel.ba() - margin }
 
 // The share of each sun that reaches a place at these depths.
 pub fn suns_at(depths: Vec2, blur: F32) -> Vec2 {

@@ -35,6 +35,13 @@ fn slabs_of(tower: Tower) -> List<Slab> {
   })
 }
 
+// How far inside a tower's part of the picture a place is, roughly. Outside, it's negative.
+pub fn depth_in_picture(tower: Tower, at: Vec2) -> F32 {
+  offset = at - tower.at
+  up = shading.clamp(-offset.y, 0, tower.height * lean)
+  tower.radius() * 0.88 - (offset + vec2(0, up)).length()
+}
+
 pub fn Slab.quad(self) -> Quad {
   Quad.square(@foot - vec2(0, @rise / 2), @radius * 1.15 + @rise / 2 + 0.8)
 }

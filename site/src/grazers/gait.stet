@@ -1,16 +1,21 @@
 // How a grazer gets about. Speeds are in paces a second.
 import shading { Vec2, saturate, vec2 }
+import ../land/shade { Shadow }
+import ../land/sky { Sun }
 import ../land/towers { Tower }
 import ../rules/ticks
 import ./scene { Scene }
 
 pub const radius: F32 = 1.1
+const tallness: F32 = 1.3
 pub const sprint: F32 = 13
 
 const tick_seconds = ticks.seconds(1)
 
 // `facing` has a length of 1, and `walked` is the number of paces that it has gone.
 pub data Gait { at: Vec2, velocity: Vec2 = Vec2.zero(), facing: Vec2 = vec2(0, 1), walked: F32 = 0 }
+
+pub fn Gait.shadow(self, sun: Sun) -> Shadow { Shadow.cast(sun, @at, radius * 0.85, tallness) }
 
 // Moves for one tick, as near to the wanted velocity as the towers and the others allow.
 pub fn Gait.step(edit self, id: Int, wanted: Vec2, scene: Scene) {

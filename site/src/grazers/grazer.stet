@@ -1,5 +1,5 @@
 // One grazer: a body that feels the suns, a mind that plans, and a gait that carries the plan out.
-import shading { Vec2, random }
+import shading { Vec2, random, saturate }
 import ../land/sky { Star }
 import ../rules/body { Body, Cover, Overhead, heat_limit }
 import ../rules/watch { glance_ticks }
@@ -8,7 +8,7 @@ import ./memory { Sighting, trot }
 import ./mind { Mind, Thinker }
 import ./scene { Neighbor, Scene }
 
-// `age` is in ticks.
+// `age` is in ticks, and `sunk` goes from 0.0 to 1.0 as it digs itself in.
 pub data Grazer {
   id: Int,
   herd: Int,
@@ -16,10 +16,12 @@ pub data Grazer {
   body: Body = Body(),
   mind: Mind = Mind(),
   age: Size = 0,
+  sunk: F32 = 0,
 }
 
 pub fn Grazer.step(edit self, scene: Scene) {
   @age += 1
+  @sunk = saturate(@sunk + (if @body.is_burrowed { 0.02 } else { -0.02 }))
   if not @body.is_burrowed {
     @mind.observe(@gait.at, scene)
 
