@@ -38,6 +38,6 @@ fn World.scene(self) -> Scene {
     plain: @plain,
     refuges: if @sky.tick % glance_ticks == 0 { refuges.survey(shade, @plain) } else { none },
     shade,
-    neighbors: @herds.neighbors(),
+    neighbors: @herds.neighbors(@sky),
   }
 }

@@ -16,17 +16,10 @@ fn stripes_of(world: World) -> List<Stripe> {
   shade = world.shade()
   var stripes = shade.red.map(shadow => Stripe { shadow, channel: rgba(1, 0, 0, 0) })
     + shade.blue.map(shadow => Stripe { shadow, channel: rgba(0, 1, 0, 0) })
-  for grazer in world.herds.grazers {
-    if grazer.body.is_burrowed or world.sky.is_night() { continue }
-    stripes.push(Stripe {
-      shadow: grazer.gait.shadow(world.sky.sun(:red)),
-      channel: rgba(0, 0, 1, 0),
-    })
-
-    stripes.push(Stripe {
-      shadow: grazer.gait.shadow(world.sky.sun(:blue)),
-      channel: rgba(0, 0, 0, 1),
-    })
+  if world.sky.is_night() { return stripes }
+  for grazer in world.herds.neighbors(world.sky) {
+    stripes.push(Stripe { shadow: grazer.shadow(:red), channel: rgba(0, 0, 1, 0) })
+    stripes.push(Stripe { shadow: grazer.shadow(:blue), channel: rgba(0, 0, 0, 1) })
   }
 
   stripes

@@ -1,6 +1,6 @@
 // One grazer: a body that feels the suns, a mind that plans, and a gait that carries the plan out.
 import shading { Vec2, random, saturate }
-import ../land/sky { Star }
+import ../land/sky { Sky, Star }
 import ../rules/body { Body, Cover, Overhead, heat_limit }
 import ../rules/watch { glance_ticks }
 import ./gait { Gait, limited, sprint }
@@ -30,7 +30,7 @@ pub fn Grazer.step(edit self, scene: Scene) {
       @mind.think(Thinker { id: @id, herd: @herd, at: @gait.at, body: @body }, scene)
     }
 
-    @gait.step(@id, @wanted_velocity(), scene)
+    @gait.step(@id, @wanted_velocity(scene), scene)
   }
 
   was_burrowed = @body.is_burrowed
@@ -46,12 +46,18 @@ fn Grazer.overhead(self, scene: Scene) -> Overhead {
 }
 
 fn Grazer.cover(self, star: Star, scene: Scene) -> Cover {
-  if scene.shade.hides(star, @gait.at) { :tower } else { :open }
+  at = @gait.at
+  if scene.shade.hides(star, at) { return :tower }
+  is_behind = scene.neighbors.any(
+    other => other.is_sunward_of(at, star) and other.shadow(star).depth(at) >= 0
+  )
+  if is_behind { :neighbor } else { :open }
 }
 
-pub fn Grazer.as_neighbor(self) -> Neighbor? {
+pub fn Grazer.as_neighbor(self, sky: Sky) -> Neighbor? {
   if @body.is_burrowed { return none }
-  Neighbor { id: @id, herd: @herd, at: @gait.at, refuge: @mind.refuge() }
+  shadows = [@gait.shadow(sky.sun(:red)), @gait.shadow(sky.sun(:blue))]
+  Neighbor { id: @id, herd: @herd, at: @gait.at, refuge: @mind.refuge(), shadows }
 }
 
 // One that's still hot from its last run rests until it has cooled.
@@ -59,10 +65,21 @@ pub fn Grazer.is_grazing(self) -> Bool {
   @body.can_rest() and @body.heat < heat_limit / 4 and @mind.plan is :settled(_) | :roaming
 }
 
-fn Grazer.wanted_velocity(self) -> Vec2 {
-  seen = @mind.goal() else return Vec2.zero()
+fn Grazer.wanted_velocity(self, scene: Scene) -> Vec2 {
+  seen = @mind.goal() else return @huddling(scene) else Vec2.zero()
   if @mind.plan is :settled(_) { return @circling(seen) }
   limited((mind.meeting_place(seen, @gait.at) - @gait.at) * 4 + seen.drift, sprint)
+}
+
+// With nowhere to run, it shuffles in behind whoever is close by, and a stranded herd forms a
+// queue.
+fn Grazer.huddling(self, scene: Scene) -> Vec2? {
+  at = @gait.at
+  star = try Star.all.first_where(star => not scene.shade.hides(star, at))
+  nearest = try scene.neighbors
+    .filter(other => other.is_sunward_of(at, star) and (other.at - at).length() < 6)
+    .min_by(other => (other.at - at).length())
+  limited((nearest.at + nearest.shadow(star).along * (2 * gait.radius) - at) * 4, 3)
 }
 
 // A herd grazes round and round the middle of its refuge. As that drifts, the circles open out into

@@ -1,5 +1,6 @@
 // All of the grazers. Other modules can't write the list, so these rules hold whatever they do.
 import shading { Vec2, direction }
+import ../land/sky { Sky }
 import ./gait { Gait }
 import ./grazer { Grazer }
 import ./scene { Neighbor, Scene }
@@ -34,8 +35,8 @@ pub fn Herds.census(self) -> Census {
   }
 }
 
-pub fn Herds.neighbors(self) -> List<Neighbor> {
-  @grazers.filter_map(grazer => grazer.as_neighbor())
+pub fn Herds.neighbors(self, sky: Sky) -> List<Neighbor> {
+  @grazers.filter_map(grazer => grazer.as_neighbor(sky))
 }
 
 pub fn Herds.step(edit self, scene: Scene) {

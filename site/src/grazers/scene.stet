@@ -2,11 +2,19 @@
 // will move, so a grazer has to find that out by watching.
 import shading { Vec2 }
 import ../land/refuges { Refuge, RefugeId }
-import ../land/shade { Shade }
+import ../land/shade { Shade, Shadow }
+import ../land/sky { Star }
 import ../land/towers { Plain }
 
 // Another grazer that's above ground. `refuge` is the one that it's in, or is running for.
-pub data Neighbor { id: Int, herd: Int, at: Vec2, refuge: RefugeId? }
+pub data Neighbor { id: Int, herd: Int, at: Vec2, refuge: RefugeId?, shadows: [Shadow; 2] }
+
+pub fn Neighbor.shadow(self, star: Star) -> Shadow { @shadows[Int(star)] }
+
+// Whether it's clearly nearer to this sun than a place is. Nothing is ever sunward of itself.
+pub fn Neighbor.is_sunward_of(self, at: Vec2, star: Star) -> Bool {
+  (at - @at).dot(@shadow(star).along) > 0.5
+}
 
 // `refuges` is only there in the ticks when the grazers glance around.
 pub data Scene {

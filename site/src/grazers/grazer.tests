@@ -1,0 +1,46 @@
+import shading { vec2 }
+import ../land/shade { Shade, crossed_suns, tower_at }
+import ../land/towers { Plain }
+import ../rules/ticks
+
+fn standing_at(id: Int, x: F32, y: F32) -> Grazer {
+  Grazer { id, herd: 0, gait: Gait { at: vec2(x, y) } }
+}
+
+// A tower hides the blue sun all down the middle of this scene, the red one shines from the left,
+// and there's no refuge to run to.
+fn in_one_shadow(grazers: [Grazer]) -> Scene {
+  Scene {
+    is_night: false,
+    plain: Plain(vec2(60, 60)),
+    shade: Shade.of(crossed_suns(), [tower_at(0, 0, -20)]),
+    refuges: none,
+    neighbors: grazers.filter_map(grazer => grazer.as_neighbor(crossed_suns())),
+  }
+}
+
+fn live_for(edit grazers: List<Grazer>, seconds: Int) {
+  for _ in 0..seconds * ticks.per_second {
+    scene = in_one_shadow(grazers)
+    for edit grazer in grazers { grazer.step(scene) }
+  }
+}
+
+test "a stranded grazer gets behind its neighbor and is cool there, but only briefly" {
+  var pair: List<Grazer> = [standing_at(0, -1, 0), standing_at(1, 2, 3)]
+  live_for(edit pair, 4)
+  expect (pair[1].gait.at - vec2(1.2, 0)).length() < 0.3
+  expect pair[1].body.can_rest() and pair[1].body.heat == 0
+  expect pair[0].body.heat == 4 * 60 * 25
+
+  live_for(edit pair, 2)
+  expect not pair[1].body.can_rest() and pair[1].body.heat > 0
+}
+
+test "a burrowed grazer shelters nobody" {
+  var pair: List<Grazer> = [standing_at(0, -1, 0)]
+  live_for(edit pair, 9)
+  pair.push(standing_at(1, 1.2, 0))
+  live_for(edit pair, 1)
+  expect pair[0].body.is_burrowed and pair[1].body.heat == 60 * 25
+}
