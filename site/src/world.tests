@@ -1,4 +1,5 @@
-import ./land/sky { Sun }
+import ./grazers/herds { unlearn_all }
+import ./land/sky { Sun, day_ticks }
 
 pub fn run_for(edit world: World, seconds: Int) {
   for _ in 0..seconds * ticks.per_second { world.step() }
@@ -31,6 +32,23 @@ test "the herds get through a day by dashing between refuges" (is_tall: Bool) {
 
   expect dashes > 3 * herds.population
   expect world.herds.census().above > herds.population / 2
+}
+
+// Adds up every grazer's heat at every tick of three days.
+fn suffering(is_tall: Bool, can_learn: Bool) -> Int {
+  var world = World(is_tall), total = 0
+  for _ in 0..3 * day_ticks {
+    world.step()
+    if not can_learn { unlearn_all(edit world.herds) }
+    total += world.herds.grazers.sum(grazer => Int(grazer.body.heat))
+  }
+
+  total
+}
+
+test "herds that learn when to leave stay cooler than herds that don't" (is_tall: Bool) {
+  set_time_limit(2m)
+  expect suffering(is_tall, true) < suffering(is_tall, false) * 9 / 10
 }
 
 test "with no towers every grazer burrows, stays put until night, and then comes up" {

@@ -31,7 +31,7 @@ test "a stranded grazer gets behind its neighbor and is cool there, but only bri
   live_for(edit pair, 4)
   expect (pair[1].gait.at - vec2(1.2, 0)).length() < 0.3
   expect pair[1].body.can_rest() and pair[1].body.heat == 0
-  expect pair[0].body.heat == 4 * 60 * 25
+  expect pair[0].body.heat == 4 * 60 * 40
 
   live_for(edit pair, 2)
   expect not pair[1].body.can_rest() and pair[1].body.heat > 0
@@ -42,5 +42,5 @@ test "a burrowed grazer shelters nobody" {
   live_for(edit pair, 9)
   pair.push(standing_at(1, 1.2, 0))
   live_for(edit pair, 1)
-  expect pair[0].body.is_burrowed and pair[1].body.heat == 60 * 25
+  expect pair[0].body.is_burrowed and pair[1].body.heat == 60 * 40
 }

@@ -3,7 +3,8 @@ import shading { Vec2 }
 import ../land/refuges { RefugeId }
 import ../rules/body { Body, heat_limit, warming_per_sun }
 import ../rules/choice { Appeal, Dash, Prospect }
-import ../rules/ticks { Ticks }
+import ../rules/lead { Lead, Lesson }
+import ../rules/ticks
 import ./memory { Memory, Sighting }
 import ./scene { Scene }
 
@@ -24,7 +25,7 @@ pub data Thinker { id: Int, herd: Int, at: Vec2, body: Body }
 pub type Mind {
   pub readonly memory: Memory = Memory(),
   pub readonly plan: Plan = :stranded,
-  pub readonly lead: Ticks = 2 * ticks.per_second,
+  pub readonly lead: Lead = lead.naive,
 }
 
 pub fn Mind.new() -> Mind { Mind {} }
@@ -45,7 +46,12 @@ pub fn Mind.observe(edit self, at: Vec2, scene: Scene) {
 }
 
 // It sees nothing from under the ground.
-pub fn Mind.go_under(edit self) { (@memory, @plan) = (Memory(), :stranded) }
+pub fn Mind.go_under(edit self) {
+  (@memory, @plan) = (Memory(), :stranded)
+  @learn(:overheated)
+}
+
+fn Mind.learn(edit self, lesson: Lesson) { @lead = lead.learn(@lead, lesson) }
 
 pub fn Mind.think(edit self, me: Thinker, scene: Scene) {
   if scene.is_night {
@@ -55,6 +61,7 @@ pub fn Mind.think(edit self, me: Thinker, scene: Scene) {
 
   if @is_still_running(me.at) { return }
   home = @home(me)
+  if @lesson(me, home) is some(lesson) { @learn(lesson) }
   @plan = if home is some(seen) { :settled(seen.id) } else { :stranded }
 
   // It won't trust a refuge until it has had a second look at it.
@@ -62,6 +69,15 @@ pub fn Mind.think(edit self, me: Thinker, scene: Scene) {
   routes = others.map(seen => going_to(seen, me, scene))
   if choice.choose(me.body.heat, @lead, staying_in(home, me, scene), routes) is some(dash) {
     @plan = :dashing(others[dash.route].id, dash)
+  }
+}
+
+// What there is to learn from how its last plan has turned out.
+fn Mind.lesson(self, me: Thinker, home: Sighting?) -> Lesson? {
+  match @plan {
+    :settled(_) if home is none => :caught_out
+    :dashing(_, _) if home is not none and me.body.heat < heat_limit / 4 => :arrived_cool
+    else => none
   }
 }
 
@@ -75,9 +91,7 @@ fn Mind.is_still_running(self, at: Vec2) -> Bool {
 // The refuge that it's standing in. Where two overlap, it keeps to the one that it had.
 fn Mind.home(self, me: Thinker) -> Sighting? {
   // One that has been jostled out for long enough to get hot stops counting on its place.
-  if not me.body.can_rest() and me.body.heat > heat_limit * 3 / 4 and @plan is :settled(_) {
-    return none
-  }
+  if not me.body.can_rest() and me.body.heat > heat_limit * 2 / 5 { return none }
 
   if @goal() is some(seen) and seen.lasts() > 0 and seen.distance_to(me.at) < fringe { return seen }
   @memory.sightings.filter(seen => seen.distance_to(me.at) < 0).max_by(seen => seen.lasts())

@@ -34,10 +34,10 @@ pub fn survey(shade: Shade, plain: Plain) -> List<Refuge> {
   found
 }
 
-// The corners of a shadow, clockwise. It leaves out most of the ground that the tower stands on.
+// The corners of a shadow, clockwise. It leaves out the ground that the tower stands on.
 fn corners_of(shadow: Shadow) -> List<Vec2> {
   (forward, side) = (shadow.along * shadow.radius, shadow.along.perpendicular() * shadow.radius)
-  start = shadow.from + shadow.along * min(shadow.radius * 0.85, shadow.length * 0.5)
+  start = shadow.from + shadow.along * min(shadow.radius, shadow.length * 0.5)
   tip = List.filled_by(7, k => shadow.tip() + forward.rotate(direction(F32(k - 3) * pi / 6)))
   tip + [start + side, start - side]
 }

@@ -6,8 +6,8 @@ pub const heat_limit = 12_000
 pub type Heat = Int where 0 <= it <= heat_limit
 
 // How much heat is gained or lost in a tick.
-pub const cooling = 30
-pub const warming_per_sun = 25
+pub const cooling = 25
+pub const warming_per_sun = 40
 
 // A neighbor is warm too, so its shade only helps for this long.
 pub const most_shelter = 4 * ticks.per_second

@@ -9,22 +9,22 @@ fn ticks_to_burrow(overhead: Overhead) -> Int? {
   none
 }
 
-test "two suns overheat a grazer in four seconds, one in eight, and full shade never" {
-  expect ticks_to_burrow(:day(:open, :open)) == 240
-  expect ticks_to_burrow(:day(:tower, :open)) == 480
-  expect ticks_to_burrow(:day(:open, :tower)) == 480
+test "two suns overheat a grazer in two and a half seconds, one in five, and full shade never" {
+  expect ticks_to_burrow(:day(:open, :open)) == 150
+  expect ticks_to_burrow(:day(:tower, :open)) == 300
+  expect ticks_to_burrow(:day(:open, :tower)) == 300
   expect ticks_to_burrow(:day(:tower, :tower)) is none
   expect ticks_to_burrow(:night) is none
 }
 
 test "a neighbor's shade buys four seconds and no more" {
-  expect ticks_to_burrow(:day(:tower, :neighbor)) == 240 + 480
-  expect ticks_to_burrow(:day(:neighbor, :neighbor)) == 240 + 240
+  expect ticks_to_burrow(:day(:tower, :neighbor)) == 240 + 300
+  expect ticks_to_burrow(:day(:neighbor, :neighbor)) == 240 + 150
 }
 
 test "a burrowed grazer waits for night, even when shade passes over it" {
   var body = Body()
-  for _ in 0..240 { body.endure(:day(:open, :open)) }
+  for _ in 0..150 { body.endure(:day(:open, :open)) }
   for _ in 0..3600 { body.endure(:day(:tower, :tower)) }
   expect body.is_burrowed and not body.can_rest()
 

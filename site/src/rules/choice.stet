@@ -87,8 +87,8 @@ pub fn choose(heat: Heat, lead: Ticks, staying: Prospect, routes: [Prospect]) ->
 fn is_worth_it(heat: Heat, lead: Ticks, staying: Prospect, going: Prospect) -> Bool {
   if staying.in_shade <= lead { return going.endurance(heat) > staying.endurance(heat) }
   not going.overheats(heat)
-    and going.in_shade > 2 * lead
-    and going.score(heat) > staying.score(heat) + inertia
+    and going.in_shade > lead + inertia
+    and going.appeal - 2 * going.in_sun > staying.appeal + inertia
 }
 
 // A safe route beats any that overheats, however appealing that one is.

@@ -6,8 +6,8 @@ const too_far = Prospect { in_sun: 300, in_shade: 1800, appeal: 1800 }
 fn route_of(dash: Dash?) -> Int? { dash?.route }
 
 test "endurance adds up the run, the shade and the time to overheat afterward" {
-  expect Prospect { in_sun: 60, in_shade: 50 }.endurance(1000) == 60 + 50 + 190
-  expect too_far.endurance(2000) == 200
+  expect Prospect { in_sun: 60, in_shade: 50 }.endurance(1000) == 60 + 50 + 94
+  expect too_far.endurance(2000) == 125
 }
 
 test "a grazer stays until its lead is reached, and then leaves" {
@@ -21,8 +21,8 @@ test "it won't run through both suns for a patch that it can't reach, however lu
 }
 
 test "a run that's safe when it's cool is refused when it's hot" {
-  expect route_of(choose(8999, lead, ending_soon, [near])) == 0
-  expect choose(9000, lead, ending_soon, [near]) is none
+  expect route_of(choose(7199, lead, ending_soon, [near])) == 0
+  expect choose(7200, lead, ending_soon, [near]) is none
 }
 
 test "caught in both suns, it takes a hopeless run down one shadow, but not an equal one" {

@@ -1,0 +1,28 @@
+// What a grazer learns: its lead, which is how long before the end of its shade it looks for more.
+// One that waits too long is caught in the sun, and one that never waits does nothing but run.
+import ./ticks
+
+const shortest = ticks.per_second / 4
+const longest = 6 * ticks.per_second
+
+pub type Lead = Int where shortest <= it <= longest
+
+// Every grazer starts out by leaving at the last moment.
+pub const naive: Lead = shortest
+
+// `change` is how many ticks a lesson adds to the lead.
+pub table Lesson | change: Int {
+  overheated     | 90
+  caught_out     | 40
+  arrived_cool   | -6
+}
+
+pub fn learn(lead: Lead, lesson: Lesson) -> Lead {
+  // Being hurt by the suns always makes it leave earlier, until it can't leave any earlier.
+  claim if lesson != :arrived_cool { result > lead or result == longest }
+  claim if lesson == :arrived_cool { result < lead or result == shortest }
+
+  (lead + lesson.change).clamp(shortest, longest)
+}
+
+expect learn(naive, :overheated) == 105 and learn(105, :arrived_cool) == 99
