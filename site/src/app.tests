@@ -3,6 +3,7 @@ import test_tabs { BrowserTab, TestColor, css, open_blank_tab, open_tab, wait }
 import ./draw/creatures
 import ./draw/stones
 import ./grazers/grazer { Grazer }
+import ./world { run_for }
 
 with test_tabs
 
@@ -18,6 +19,16 @@ fn open_world() -> BrowserTab {
   tab.visit("/")
   wait(50ms)
   tab
+}
+
+// Lets time pass without drawing, both on the page and in a world that the test can look into.
+fn skip(tab: BrowserTab, edit world: World, seconds: Int) {
+  tab.set_gpu_drawing(false)
+  tab.set_frame_rate(4)
+  wait(1s * seconds - 250ms)
+  tab.set_gpu_drawing(true)
+  wait(250ms)
+  run_for(edit world, seconds)
 }
 
 fn pixel_of(place: Vec2) -> (F64, F64) {
@@ -88,6 +99,21 @@ test "each herd is drawn where it stands, in its own color" {
     expect brightest(color) > 200
     expect (color.r > color.b) == (coat.r > coat.b) and (color.r > color.g) == (coat.r > coat.g)
   }
+}
+
+fn is_in_the_clear(world: World, place: Vec2) -> Bool { look_due(world, place) == :sunlit }
+
+test "the lines that the herds crop show pale in the lichen" {
+  set_time_limit(2m)
+  var world = World(false)
+  tab = open_world()
+  skip(tab, edit world, 20)
+  lines = world.lichen.bites
+    .map(bite => bite.from.mix(bite.to, 0.5))
+    .filter(place => is_in_the_clear(world, place))
+  expect lines.size > 100
+  for k in 0..4 { expect color_of(tab, lines[k * lines.size / 4]).b > 170 }
+  expect color_of(tab, vec2(-55, -25)).b < 150
 }
 
 test "without WebGPU, the page says what it needs" {

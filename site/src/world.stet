@@ -2,6 +2,7 @@
 // a GPU that's lost.
 import ./grazers/herds { Herds }
 import ./grazers/scene { Scene }
+import ./land/lichen { Lichen }
 import ./land/refuges
 import ./land/shade { Shade }
 import ./land/sky { Sky }
@@ -12,7 +13,12 @@ import ./rules/watch { glance_ticks }
 // The viewer arrives once the suns are well up.
 const first_tick = 14 * ticks.per_second
 
-pub type World { pub sky: Sky, pub plain: Plain, pub readonly herds: Herds }
+pub type World {
+  pub sky: Sky,
+  pub plain: Plain,
+  pub readonly herds: Herds,
+  pub readonly lichen: Lichen = Lichen(),
+}
 
 // The herds start in the largest refuges, and have had a moment to spread out and look around.
 pub fn World.new(is_tall: Bool) -> World {
@@ -27,8 +33,21 @@ pub fn World.shade(self) -> Shade { Shade.of(@sky, @plain.towers) }
 
 pub fn World.step(edit self) {
   @herds.step(@scene())
+  @graze()
   @sky.step()
   @plain.step()
+}
+
+fn World.graze(edit self) {
+  for grazer in @herds.grazers {
+    if grazer.is_grazing() {
+      @lichen.crop(grazer.id, grazer.herd, grazer.gait.at, @sky.tick)
+    } else {
+      @lichen.lift(grazer.id)
+    }
+  }
+
+  if @sky.tick % ticks.per_second == 0 { @lichen.regrow(@sky.tick) }
 }
 
 fn World.scene(self) -> Scene {

@@ -1,5 +1,5 @@
 import ./grazers/herds { unlearn_all }
-import ./land/sky { Sun, day_ticks }
+import ./land/sky { Star, Sun, day_ticks }
 
 pub fn run_for(edit world: World, seconds: Int) {
   for _ in 0..seconds * ticks.per_second { world.step() }
@@ -32,6 +32,31 @@ test "the herds get through a day by dashing between refuges" (is_tall: Bool) {
 
   expect dashes > 3 * herds.population
   expect world.herds.census().above > herds.population / 2
+}
+
+test "lichen is cropped only where both suns are hidden, and nobody walks through stone" {
+  set_time_limit(2m)
+  var world = World(false)
+  while not world.sky.is_night() {
+    (shade, tick) = (world.shade(), u32(world.sky.tick))
+    neighbors = world.herds.neighbors(world.sky)
+    world.step()
+    for bite in reverse world.lichen.bites {
+      if bite.tick != tick { break }
+      for star in Star.all {
+        expect shade.hides(star, bite.to)
+          or neighbors.any(
+            other => other.shadow(star).depth(bite.to) >= 0 and other.is_sunward_of(bite.to, star)
+          )
+      }
+    }
+
+    for grazer in world.herds.grazers {
+      expect world.plain.towers.all(tower => (tower.at - grazer.gait.at).length() > tower.radius())
+    }
+  }
+
+  expect world.lichen.bites.size > 5000
 }
 
 // Adds up every grazer's heat at every tick of three days.
@@ -67,12 +92,15 @@ test "with no towers every grazer burrows, stays put until night, and then comes
 }
 
 test "grazers that have seen no shadow move expect no refuge to end" {
-  moving = World(false)
+  var moving = World(false)
+  while not forecasts(moving).any(lasts => 0 < lasts < ticks.horizon / 2) {
+    run_for(edit moving, 1)
+  }
+
   var still = copy moving
 
   // The same sky that's closing some refuges is shown to these herds twice, without moving.
   for _ in 0..2 { still.herds.step(moving.scene()) }
-  expect forecasts(moving).any(lasts => 0 < lasts < ticks.horizon / 2)
   expect forecasts(still).has(ticks.horizon)
   expect forecasts(still).all(lasts => lasts == 0 or lasts == ticks.horizon)
 }

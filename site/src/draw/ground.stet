@@ -4,37 +4,42 @@ import ./light { Light }
 import ./shadows
 
 const rock = rgb(0.66, 0.55, 0.46)
-const gold_lichen = rgb(0.6, 0.46, 0.2)
-const sage_lichen = rgb(0.36, 0.47, 0.3)
+const chalk = rgb(0.86, 0.84, 0.84)
+const gold_lichen = rgb(0.58, 0.42, 0.15)
+const sage_lichen = rgb(0.29, 0.42, 0.26)
 
-// `shadow` is this place's pixel of the shadow map, and `extent` is half of the plain's size.
-pub fn color_at(at: Vec2, shadow: Rgba, extent: Vec2, light: Light) -> Rgb {
-  rosette = Rosette.near(at)
-  depths = shadows.tower_depths(shadow) + (rosette.height - 0.5) * 0.12
+// `shadow` and `figure` are this place's pixels of those maps, and `extent` is half of the plain's
+// size.
+pub fn color_at(at: Vec2, shadow: Rgba, figure: Rgba, extent: Vec2, light: Light) -> Rgb {
+  cushion = Cushion.near(at)
+  depths = shadows.tower_depths(shadow) + (cushion.height - 0.5) * 0.12
   suns = shadows.suns_at(depths.max(shadows.grazer_depths(shadow)), 0.14 + light.pixel)
-  surface = rock_at(at).mix(lichen_at(at, rosette), cover_at(at, rosette, extent))
+  surface =
+    rock_at(at).mix(lichen_at(at, cushion), cover_at(at, cushion, extent)).mix(chalk, figure.a)
 
   // Shade takes most of the ground's own color away, which keeps the shadows clear and not muddy.
   pale = shading.gray(surface.r * 0.45 + surface.g * 0.55)
   tinted = pale.mix(surface, 0.22 + 0.78 * suns.x * suns.y * light.daylight)
-  tinted * light.color(suns) * haze(at, suns, light) + refuge_rim(depths) * light.daylight
+  tinted * light.color(suns) * haze(at, suns, light)
+    + refuge_rim(depths) * light.daylight
+    + figure.rgb() * light.night()
 }
 
 // Lichen grows in round cushions. `height` falls from 1.0 in the middle of the nearest one, and
 // `tint` is a random number of its own.
-data Rosette { height: F32, tint: F32 }
+data Cushion { height: F32, tint: F32 }
 
-fn Rosette.near(at: Vec2) -> Rosette {
+fn Cushion.near(at: Vec2) -> Cushion {
   place = at.rotate(vec2(0.7, 0.36))
   corner = (place - 0.5).map(shading.floor)
-  var nearest = Rosette { height: 0, tint: 0 }
+  var nearest = Cushion { height: 0, tint: 0 }
   for k in 0..4 {
     cell = corner + vec2(F32(k % 2), F32(k / 2))
     tint =
       shading.random(cell.x.to_int_clamped(-9999, 9999) * 7919 + cell.y.to_int_clamped(-9999, 9999))
     center = cell + 0.2 + vec2(fract(tint * 17), fract(tint * 131)) * 0.6
     height = 1 - (place - center).length_squared() * (1.5 + tint * 1.5)
-    if height > nearest.height { nearest = Rosette { height, tint } }
+    if height > nearest.height { nearest = Cushion { height, tint } }
   }
 
   nearest
@@ -45,16 +50,16 @@ fn rock_at(at: Vec2) -> Rgb {
   rock * (1 + ripples * 0.045)
 }
 
-fn lichen_at(at: Vec2, rosette: Rosette) -> Rgb {
-  kind = smoothstep(0.25, 0.8, noise(at * 0.045 + 7) + (rosette.tint - 0.5) * 0.3)
-  gold_lichen.mix(sage_lichen, kind) * (0.84 + rosette.height * 0.18 + rosette.tint * 0.08)
+fn lichen_at(at: Vec2, cushion: Cushion) -> Rgb {
+  kind = smoothstep(0.25, 0.8, noise(at * 0.045 + 7) + (cushion.tint - 0.5) * 0.3)
+  gold_lichen.mix(sage_lichen, kind) * (0.84 + cushion.height * 0.18 + cushion.tint * 0.08)
 }
 
 // The mats have a few bald patches, and break up into single cushions beyond the plain.
-fn cover_at(at: Vec2, rosette: Rosette, extent: Vec2) -> F32 {
+fn cover_at(at: Vec2, cushion: Cushion, extent: Vec2) -> F32 {
   outside = (at.abs() - extent + 12).max(Vec2.zero()).length() - 12
   vigor = 0.8 + noise(at * 0.09) * 0.9 - smoothstep(-5, 9, outside) * 1.5
-  smoothstep(0.9, 1.05, vigor + rosette.height * 0.6 + rosette.tint * 0.15)
+  smoothstep(0.9, 1.05, vigor + cushion.height * 0.6 + cushion.tint * 0.15)
 }
 
 // Waves of heat run over ground that's under both suns.

@@ -12,7 +12,7 @@ const starlight = rgb(0.022, 0.03, 0.1)
 const sunset = rgb(1.1, 0.62, 0.6)
 
 // The picture looks down from a little to one side, so each pace of height is drawn this far up.
-pub const lean: F32 = 0.38
+pub const lean: F32 = 0.32
 
 // `pixel` is the width of a pixel in paces, and `to_red` and `to_blue` point at the suns.
 pub data Light { time: F32, daylight: F32, pixel: F32, to_red: Vec3, to_blue: Vec3 }

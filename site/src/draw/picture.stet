@@ -5,6 +5,7 @@ import graphics { Frame }
 import shading { Camera2d }
 import ../world { World }
 import ./creatures
+import ./figures
 import ./ground
 import ./light { Light }
 import ./shadows
@@ -14,12 +15,14 @@ pub fn draw(world: World, camera: Camera2d, canvas: HTMLCanvasElement) {
   var frame = Frame.new(canvas)
   light = Light.of(world.sky, camera.size.y / F32(frame.height))
   shadow_map = shadows.draw_map(edit frame, camera, world)
+  figure_map = figures.draw_map(edit frame, camera, world, light)
   extent = world.plain.extent
 
   frame.render_to_screen(shading.black, (edit pass) => {
     pass.camera = camera
     pass.fill(pixel => {
-      ground.color_at(pixel.position_2d(), pixel.sample(shadow_map, pixel.uv), extent, light)
+      (shadow, figure) = (shadow_map.sample(pixel.uv), figure_map.sample(pixel.uv))
+      ground.color_at(pixel.position_2d(), shadow, figure, extent, light)
     })
 
     pass.draw_quads(

@@ -66,7 +66,7 @@ pub fn Mind.think(edit self, me: Thinker, scene: Scene) {
 
   // It won't trust a refuge until it has had a second look at it.
   others = @memory.sightings.filter(seen => not seen.is_new and seen.id != home?.id)
-  routes = others.map(seen => going_to(seen, me, scene))
+  routes = others.map(seen => @going_to(seen, me, scene))
   if choice.choose(me.body.heat, @lead, staying_in(home, me, scene), routes) is some(dash) {
     @plan = :dashing(others[dash.route].id, dash)
   }
@@ -91,7 +91,7 @@ fn Mind.is_still_running(self, at: Vec2) -> Bool {
 // The refuge that it's standing in. Where two overlap, it keeps to the one that it had.
 fn Mind.home(self, me: Thinker) -> Sighting? {
   // One that has been jostled out for long enough to get hot stops counting on its place.
-  if not me.body.can_rest() and me.body.heat > heat_limit * 2 / 5 { return none }
+  if not me.body.can_rest() and me.body.heat > lead.patience(@lead) { return none }
 
   if @goal() is some(seen) and seen.lasts() > 0 and seen.distance_to(me.at) < fringe { return seen }
   @memory.sightings.filter(seen => seen.distance_to(me.at) < 0).max_by(seen => seen.lasts())
@@ -110,24 +110,26 @@ pub fn meeting_place(seen: Sighting, from: Vec2) -> Vec2 {
 }
 
 // The way there is judged by the shadows that lie across it now.
-fn going_to(seen: Sighting, me: Thinker, scene: Scene) -> Prospect {
+fn Mind.going_to(self, seen: Sighting, me: Thinker, scene: Scene) -> Prospect {
   end = meeting_place(seen, me.at)
   seconds = (end - me.at).length() / expected_pace
   suns = List.filled_by(8, k => scene.shade.suns_on(me.at.mix(end, (F32(k) + 0.5) / 8)))
   sunlit = suns.count(count => count > 0)
   Prospect {
-    in_sun: ticks.of(seconds * F32(sunlit) / 8),
+    in_sun: ticks.of(seconds * F32(sunlit) / 8 * lead.allowance(@lead)),
     warming: max((suns.sum() * warming_per_sun).ceil_div(max(sunlit, 1)), 1),
     in_shade: max(seen.lasts() - ticks.of(seconds), 0),
     appeal: appeal_of(seen, me, scene),
   }
 }
 
-// It likes to be with its own herd, and dislikes a crush.
+// It likes to be with its own herd, and dislikes a crush. It also likes a refuge that drifts, since
+// that keeps bringing fresh lichen.
 fn appeal_of(seen: Sighting, me: Thinker, scene: Scene) -> Appeal {
   company = scene.neighbors.filter(other => other.refuge == seen.id and other.id != me.id)
   friends = company.count(other => other.herd == me.herd)
   crush = max(F32(company.size + 1) - seen.area / elbow_room, 0)
-  seconds = F32(friends) * 2.2 - F32(company.size - friends) * 0.5 - crush * 1.6
+  food = min(seen.drift.length(), 1) * 9
+  seconds = food + F32(friends) * 1.6 - F32(company.size - friends) * 0.5 - crush * 1.6
   (seconds * ticks.per_second).to_int_clamped(-ticks.horizon, ticks.horizon)
 }

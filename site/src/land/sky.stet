@@ -35,7 +35,7 @@ data Course { turn: F32, peak: F32 }
 pub type Sky { pub readonly tick: Size, courses: [Course; 2] }
 
 pub fn Sky.new(tick: Size) -> Sky {
-  Sky { tick, courses: [Course { turn: 3.3, peak: 0.42 }, Course { turn: 4.15, peak: 0.46 }] }
+  Sky { tick, courses: [Course { turn: 3.22, peak: 0.42 }, Course { turn: 4.22, peak: 0.46 }] }
 }
 
 pub fn Sky.step(edit self) { @tick += 1 }
@@ -70,7 +70,7 @@ pub fn Sky.place(edit self, star: Star, wanted: Sun) {
 }
 
 fn Sky.wheeling(self, star: Star) -> F32 {
-  @angle_in(day_ticks) + star.side * 0.2 * @angle_in(swing_ticks).sin()
+  @angle_in(day_ticks) + star.side * 0.14 * @angle_in(swing_ticks).sin()
 }
 
 // The share of its peak that a sun has reached. It rises quickly, and then bobs as it swings.

@@ -38,13 +38,15 @@ pub fn Plain.settled(is_tall: Bool) -> Plain {
 }
 
 const first_towers: [(F32, F32, F32); _] = [
-  (-42, -13, 17),
-  (-33, 19, 15),
-  (-11, -19, 15),
-  (-2, 10, 20),
-  (22, -16, 17),
-  (28, 21, 14),
-  (46, -1, 16),
+  (-50, -4, 16),
+  (-32, -25, 15),
+  (-34, 26, 17),
+  (-15, 2, 14),
+  (4, -24, 18),
+  (6, 29, 16),
+  (22, 4, 15),
+  (44, -20, 16),
+  (48, 22, 18),
 ]
 
 // Starts a tower, and returns its id. It's none if there's no room here, or the plain has its fill.

@@ -1,0 +1,34 @@
+// A map of the figures that are cropped into the lichen. Its alpha says how bare each place is, and
+// its color is that of the herds that have eaten there, which is how it glows at night.
+import gpu
+import graphics { Frame, Texture }
+import shading { Camera2d, Quad, Rgba, Vec2, saturate }
+import ../land/lichen { Bite }
+import ../world { World }
+import ./creatures { coats }
+import ./light { Light }
+
+const widest: F32 = 0.24
+
+pub fn draw_map(edit frame: Frame, camera: Camera2d, world: World, light: Light) -> Texture {
+  now = u32.wrap(world.sky.tick)
+  frame.render_to_texture(frame.width, frame.height, shading.transparent, (edit pass) => {
+    pass.camera = camera
+    pass.draw_quads(
+      gpu.Buffer.of(world.lichen.bites),
+      :max,
+      bite => Quad.stroke(bite.from, bite.to, widest + light.pixel),
+      (pixel, bite) => mark(bite, pixel.position_2d(), bite.freshness(now), light),
+    )
+  })
+}
+
+// As the lichen closes over a line, it gets both thinner and fainter.
+fn mark(bite: Bite, at: Vec2, freshness: F32, light: Light) -> Rgba {
+  (offset, span) = (at - bite.from, bite.to - bite.from)
+  distance = (offset - span * saturate(offset.dot(span) / span.length_squared())).length()
+  bareness =
+    light.coverage(widest * (0.2 + 0.8 * freshness.powi(2)) - distance) * saturate(freshness * 1.3)
+  coat = coats[bite.herd % 5]
+  (coat * coat * (0.05 + freshness.powi(2) * 0.15 + freshness.powi(12))).opaque() * bareness
+}
