@@ -1,4 +1,4 @@
-import shading { Vec2, vec2 }
+import shading { Rgb, Vec2, vec2 }
 import test_tabs { BrowserTab, TestColor, css, open_blank_tab, open_tab, wait }
 import ./draw/creatures
 import ./draw/stones
@@ -86,6 +86,10 @@ fn is_in_plain_view(world: World, grazer: Grazer) -> Bool {
     })
 }
 
+fn is_like(color: TestColor, coat: Rgb) -> Bool {
+  (color.r > color.b) == (coat.r > coat.b) and (color.r > color.g) == (coat.r > coat.g)
+}
+
 fn brightest(color: TestColor) -> Int { max(color.r, max(color.g, color.b)) }
 
 test "each herd is drawn where it stands, in its own color" {
@@ -97,7 +101,7 @@ test "each herd is drawn where it stands, in its own color" {
     ) else panic("every herd starts in view")
     color = color_of(tab, grazer.gait.at - vec2(0, 1.1))
     expect brightest(color) > 200
-    expect (color.r > color.b) == (coat.r > coat.b) and (color.r > color.g) == (coat.r > coat.g)
+    expect is_like(color, coat)
   }
 }
 
@@ -114,6 +118,22 @@ test "the lines that the herds crop show pale in the lichen" {
   expect lines.size > 100
   for k in 0..4 { expect color_of(tab, lines[k * lines.size / 4]).b > 170 }
   expect color_of(tab, vec2(-55, -25)).b < 150
+}
+
+test "at night the ground is dark, and each herd's rosette glows in its color" {
+  set_time_limit(4m)
+  var world = World(false)
+  tab = open_world()
+  skip(tab, edit world, 134)
+  expect world.sky.is_night() and brightest(color_of(tab, vec2(-66, 38))) < 90
+
+  for herd, coat in creatures.coats {
+    bite = world.lichen.bites.last_where(
+      bite => Int(bite.herd) == herd and look_due(world, bite.to) is not none
+    ) else panic("every herd has been eating")
+    color = color_of(tab, bite.to)
+    expect brightest(color) > 170 and is_like(color, coat)
+  }
 }
 
 test "without WebGPU, the page says what it needs" {

@@ -1,6 +1,7 @@
 // The whole world, which moves on one tick at a time. It holds nothing of the GPU's, so it outlives
 // a GPU that's lost.
 import ./grazers/herds { Herds }
+import ./grazers/parade { Parade }
 import ./grazers/scene { Scene }
 import ./land/lichen { Lichen }
 import ./land/refuges
@@ -18,6 +19,7 @@ pub type World {
   pub plain: Plain,
   pub readonly herds: Herds,
   pub readonly lichen: Lichen = Lichen(),
+  parade: Parade? = none,
 }
 
 // The herds start in the largest refuges, and have had a moment to spread out and look around.
@@ -32,15 +34,26 @@ pub fn World.new(is_tall: Bool) -> World {
 pub fn World.shade(self) -> Shade { Shade.of(@sky, @plain.towers) }
 
 pub fn World.step(edit self) {
+  @lead_parade()
   @herds.step(@scene())
   @graze()
   @sky.step()
   @plain.step()
 }
 
+fn World.lead_parade(edit self) {
+  if not @sky.is_night() {
+    @parade = none
+  } else if edit @parade is some(under_way) {
+    under_way.seconds += ticks.seconds(1)
+  } else {
+    @parade = parade.plan(@plain, @herds.centers(), @sky.day())
+  }
+}
+
 fn World.graze(edit self) {
   for grazer in @herds.grazers {
-    if grazer.is_grazing() {
+    if grazer.is_grazing() and @parade?.is_breaking_up() != true {
       @lichen.crop(grazer.id, grazer.herd, grazer.gait.at, @sky.tick)
     } else {
       @lichen.lift(grazer.id)
@@ -58,5 +71,6 @@ fn World.scene(self) -> Scene {
     refuges: if @sky.tick % glance_ticks == 0 { refuges.survey(shade, @plain) } else { none },
     shade,
     neighbors: @herds.neighbors(@sky),
+    parade: @parade,
   }
 }

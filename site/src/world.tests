@@ -1,5 +1,5 @@
 import ./grazers/herds { unlearn_all }
-import ./land/sky { Star, Sun, day_ticks }
+import ./land/sky { Star, Sun, day_ticks, daylight_ticks }
 
 pub fn run_for(edit world: World, seconds: Int) {
   for _ in 0..seconds * ticks.per_second { world.step() }
@@ -59,10 +59,11 @@ test "lichen is cropped only where both suns are hidden, and nobody walks throug
   expect world.lichen.bites.size > 5000
 }
 
-// Adds up every grazer's heat at every tick of three days.
+// Adds up every grazer's heat at every tick of eight days. One unlucky burrowing can outweigh
+// a day's learning, so a shorter run says little.
 fn suffering(is_tall: Bool, can_learn: Bool) -> Int {
   var world = World(is_tall), total = 0
-  for _ in 0..3 * day_ticks {
+  for _ in 0..8 * day_ticks {
     world.step()
     if not can_learn { unlearn_all(edit world.herds) }
     total += world.herds.grazers.sum(grazer => Int(grazer.body.heat))
@@ -72,7 +73,7 @@ fn suffering(is_tall: Bool, can_learn: Bool) -> Int {
 }
 
 test "herds that learn when to leave stay cooler than herds that don't" (is_tall: Bool) {
-  set_time_limit(2m)
+  set_time_limit(5m)
   expect suffering(is_tall, true) < suffering(is_tall, false) * 9 / 10
 }
 
@@ -89,6 +90,24 @@ test "with no towers every grazer burrows, stays put until night, and then comes
 
   world.step()
   expect world.herds.census() == herds.Census { above: 45, below: 0 }
+}
+
+test "at night each herd crops a rosette in a clearing of its own" {
+  var world = World(false)
+  world.sky = Sky(daylight_ticks)
+  run_for(edit world, 10)
+  since = u32(world.sky.tick)
+  run_for(edit world, 17)
+
+  rosettes = world.parade?.rosettes else panic("it's night")
+  for herd, rosette in rosettes {
+    bites = world.lichen.bites.filter(bite => bite.tick >= since and Int(bite.herd) == herd)
+    expect bites.size > 300
+    expect bites.all(bite => (bite.to - rosette.center).length() < rosette.radius + 1.5)
+    for other in rosettes[..herd] {
+      expect (other.center - rosette.center).length() > other.radius + rosette.radius
+    }
+  }
 }
 
 test "grazers that have seen no shadow move expect no refuge to end" {

@@ -56,7 +56,13 @@ fn Creature.of(grazer: Grazer, world: World) -> Creature {
     hurry: saturate(grazer.gait.velocity.length() / sprint),
     heat: F32(grazer.body.heat) / heat_limit,
     sunk: smoothstep(0, 1, grazer.sunk),
-    dozing: if grazer.body.can_rest() and not grazer.is_grazing() { 1 } else { 0 },
+    dozing: if grazer.mind.plan is :settled(_)
+        and grazer.body.can_rest()
+        and not grazer.is_grazing() {
+      1
+    } else {
+      0
+    },
     hidden: smoothstep(-0.4, 0.5, depths.max() else -1),
   }
 }

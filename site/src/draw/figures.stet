@@ -1,8 +1,8 @@
 // A map of the figures that are cropped into the lichen. Its alpha says how bare each place is, and
 // its color is that of the herds that have eaten there, which is how it glows at night.
 import gpu
-import graphics { Frame, Texture }
-import shading { Camera2d, Quad, Rgba, Vec2, saturate }
+import graphics { Frame, Sampler, Texture }
+import shading { Camera2d, Quad, Rgb, Rgba, Vec2, log2, saturate }
 import ../land/lichen { Bite }
 import ../world { World }
 import ./creatures { coats }
@@ -12,15 +12,29 @@ const widest: F32 = 0.24
 
 pub fn draw_map(edit frame: Frame, camera: Camera2d, world: World, light: Light) -> Texture {
   now = u32.wrap(world.sky.tick)
-  frame.render_to_texture(frame.width, frame.height, shading.transparent, (edit pass) => {
-    pass.camera = camera
-    pass.draw_quads(
-      gpu.Buffer.of(world.lichen.bites),
-      :max,
-      bite => Quad.stroke(bite.from, bite.to, widest + light.pixel),
-      (pixel, bite) => mark(bite, pixel.position_2d(), bite.freshness(now), light),
-    )
-  })
+  frame.render_to_texture(
+    frame.width,
+    frame.height,
+    shading.transparent,
+    sampler: Sampler { repeats: false },
+    (edit pass) => {
+      pass.camera = camera
+      pass.draw_quads(
+        gpu.Buffer.of(world.lichen.bites),
+        :max,
+        bite => Quad.stroke(bite.from, bite.to, widest + light.pixel),
+        (pixel, bite) => mark(bite, pixel.position_2d(), bite.freshness(now), light),
+      )
+    },
+  )
+}
+
+// The light that the lines give off at night. The map's smaller copies are blurred, which makes a
+// halo.
+pub fn glow_at(map: Texture, uv: Vec2, light: Light) -> Rgb {
+  blur = max(log2(0.8 / light.pixel), 0)
+  halo = map.sample(uv, blur) * 0.45 + map.sample(uv, blur + 1.5) * 0.4
+  (map.sample(uv) + halo).rgb() * light.night()
 }
 
 // As the lichen closes over a line, it gets both thinner and fainter.
@@ -30,5 +44,5 @@ fn mark(bite: Bite, at: Vec2, freshness: F32, light: Light) -> Rgba {
   bareness =
     light.coverage(widest * (0.2 + 0.8 * freshness.powi(2)) - distance) * saturate(freshness * 1.3)
   coat = coats[bite.herd % 5]
-  (coat * coat * (0.05 + freshness.powi(2) * 0.15 + freshness.powi(12))).opaque() * bareness
+  (coat * coat * (0.22 + freshness.powi(8) * 0.48)).opaque() * bareness
 }

@@ -14,15 +14,15 @@ pub fn color_at(at: Vec2, shadow: Rgba, figure: Rgba, extent: Vec2, light: Light
   cushion = Cushion.near(at)
   depths = shadows.tower_depths(shadow) + (cushion.height - 0.5) * 0.12
   suns = shadows.suns_at(depths.max(shadows.grazer_depths(shadow)), 0.14 + light.pixel)
-  surface =
-    rock_at(at).mix(lichen_at(at, cushion), cover_at(at, cushion, extent)).mix(chalk, figure.a)
+  cover = cover_at(at, cushion, extent)
+  surface = rock_at(at).mix(lichen_at(at, cushion), cover).mix(chalk, figure.a)
 
   // Shade takes most of the ground's own color away, which keeps the shadows clear and not muddy.
   pale = shading.gray(surface.r * 0.45 + surface.g * 0.55)
   tinted = pale.mix(surface, 0.22 + 0.78 * suns.x * suns.y * light.daylight)
   tinted * light.color(suns) * haze(at, suns, light)
     + refuge_rim(depths) * light.daylight
-    + figure.rgb() * light.night()
+    + twinkle(cushion, light) * cover
 }
 
 // Lichen grows in round cushions. `height` falls from 1.0 in the middle of the nearest one, and
@@ -72,4 +72,12 @@ fn haze(at: Vec2, suns: Vec2, light: Light) -> F32 {
 fn refuge_rim(depths: Vec2) -> Rgb {
   depth = min(depths.x, depths.y)
   rgb(0.1, 0.04, 0.26) * (saturate(depth * 6) * exp(-max(depth, 0) * 1.8))
+}
+
+// At night, some of the cushions light up in slow waves.
+fn twinkle(cushion: Cushion, light: Light) -> Rgb {
+  pulse = saturate((light.time * 0.8 + cushion.tint * 400).sin()).powi(4)
+  spark = smoothstep(0.9, 1, cushion.height) * shading.step(0.93, cushion.tint) * pulse
+  (rgb(0.1, 0.5, 0.55) * spark + rgb(0, 0.006, 0.012) * (cushion.height * cushion.tint))
+    * light.night()
 }

@@ -9,7 +9,7 @@ const red_alone = rgb(1.12, 0.19, 0.25)
 const blue_alone = rgb(0.13, 0.37, 1.4)
 const neither_sun = rgb(0.1, 0.055, 0.3)
 const starlight = rgb(0.022, 0.03, 0.1)
-const sunset = rgb(1.1, 0.62, 0.6)
+const sunset = rgb(1.45, 0.5, 1.05)
 
 // The picture looks down from a little to one side, so each pace of height is drawn this far up.
 pub const lean: F32 = 0.32

@@ -23,6 +23,7 @@ pub fn draw(world: World, camera: Camera2d, canvas: HTMLCanvasElement) {
     pass.fill(pixel => {
       (shadow, figure) = (shadow_map.sample(pixel.uv), figure_map.sample(pixel.uv))
       ground.color_at(pixel.position_2d(), shadow, figure, extent, light)
+        + figures.glow_at(figure_map, pixel.uv, light)
     })
 
     pass.draw_quads(

@@ -56,7 +56,9 @@ pub fn Slab.color_at(self, at: Vec2, light: Light) -> Rgba {
   top = light.color(vec2(1, 1)) * (1.12 + smoothstep(0.45, 0.2, cut.inside_top) * 0.4)
   side = light.color(light.suns_facing(Vec3.of(cut.facing, 0)))
     * (0.95 - 0.5 * saturate(-cut.inside_top / (@rise + 0.01)))
-  lit = stone * (side.mix(top, light.coverage(cut.inside_top)) + rgb(0.03, 0.04, 0.08))
+  is_top = light.coverage(cut.inside_top)
+  skylight = rgb(0.035, 0.05, 0.1) * shading.mix(0.55 - cut.facing.x * 0.5, 1.5, is_top)
+  lit = stone * (side.mix(top, is_top) + skylight)
 
   // Around the slab is the soft dark of its contact with what it stands on.
   coverage = light.coverage(cut.inside)

@@ -6,12 +6,15 @@ import ../rules/watch { glance_ticks }
 import ./gait { Gait, limited, sprint }
 import ./memory { Sighting, trot }
 import ./mind { Mind, Thinker }
+import ./parade { Parade }
 import ./scene { Neighbor, Scene }
 
-// `age` is in ticks, and `sunk` goes from 0.0 to 1.0 as it digs itself in.
+// `rank` is its place in its herd's file. `age` is in ticks, and `sunk` goes from 0.0 to 1.0 as it
+// digs itself in.
 pub data Grazer {
   id: Int,
   herd: Int,
+  rank: Int = 0,
   gait: Gait,
   body: Body = Body(),
   mind: Mind = Mind(),
@@ -60,15 +63,24 @@ pub fn Grazer.as_neighbor(self, sky: Sky) -> Neighbor? {
   Neighbor { id: @id, herd: @herd, at: @gait.at, refuge: @mind.refuge(), shadows }
 }
 
-// One that's still hot from its last run rests until it has cooled.
+// One that's still hot from its last run rests until it has cooled, and none eats at a gallop.
 pub fn Grazer.is_grazing(self) -> Bool {
-  @body.can_rest() and @body.heat < heat_limit / 4 and @mind.plan is :settled(_) | :roaming
+  @body.can_rest()
+    and @body.heat < heat_limit / 4
+    and @mind.plan is :settled(_) | :roaming
+    and @gait.velocity.length() < sprint * 0.75
 }
 
 fn Grazer.wanted_velocity(self, scene: Scene) -> Vec2 {
+  if scene.parade is some(parade) { return @parading(parade) }
   seen = @mind.goal() else return @huddling(scene) else Vec2.zero()
   if @mind.plan is :settled(_) { return @circling(seen) }
   limited((mind.meeting_place(seen, @gait.at) - @gait.at) * 4 + seen.drift, sprint)
+}
+
+fn Grazer.parading(self, parade: Parade) -> Vec2 {
+  ahead = parade.place(@herd, @rank, 0.25)
+  limited((ahead - @gait.at) * 4, sprint)
 }
 
 // With nowhere to run, it shuffles in behind whoever is close by, and a stranded herd forms a

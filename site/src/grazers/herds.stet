@@ -16,10 +16,22 @@ pub type Herds { pub readonly grazers: List<Grazer> }
 pub fn Herds.new(home: fn(Int) -> Vec2) -> Herds {
   grazers = List.filled_by(population, id => {
     herd = id / herd_size
-    Grazer { id, herd, gait: Gait { at: home(herd) + direction(F32(id) * 0.7) * 2.5 } }
+    Grazer {
+      id,
+      herd,
+      rank: id % herd_size,
+      gait: Gait { at: home(herd) + direction(F32(id) * 0.7) * 2.5 },
+    }
   })
 
   Herds { grazers }
+}
+
+// The middle of each herd.
+pub fn Herds.centers(self) -> List<Vec2> {
+  var centers = List.filled(herd_count, Vec2.zero())
+  for grazer in @grazers { centers[grazer.herd] += grazer.gait.at / herd_size }
+  centers
 }
 
 pub data Census { above: Int, below: Int }

@@ -5,6 +5,7 @@ import ../land/refuges { Refuge, RefugeId }
 import ../land/shade { Shade, Shadow }
 import ../land/sky { Star }
 import ../land/towers { Plain }
+import ./parade { Parade }
 
 // Another grazer that's above ground. `refuge` is the one that it's in, or is running for.
 pub data Neighbor { id: Int, herd: Int, at: Vec2, refuge: RefugeId?, shadows: [Shadow; 2] }
@@ -16,11 +17,12 @@ pub fn Neighbor.is_sunward_of(self, at: Vec2, star: Star) -> Bool {
   (at - @at).dot(@shadow(star).along) > 0.5
 }
 
-// `refuges` is only there in the ticks when the grazers glance around.
+// `refuges` is only there in the ticks when the grazers glance around, and `parade` only at night.
 pub data Scene {
   is_night: Bool,
   plain: Plain,
   shade: Shade,
   refuges: List<Refuge>?,
   neighbors: List<Neighbor>,
+  parade: Parade? = none,
 }
