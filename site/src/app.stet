@@ -1,58 +1,10 @@
-// The page: it steps the world 60 times a second, and draws it on each frame.
-import browser
-import gpu
-import graphics
-import shading
-import ./draw/picture
-import ./world { World }
-
-const step_seconds = 1.0 / 60.0
-
-var screen: HTMLCanvasElement? = none
-var has_gpu: Bool? = none
-
-// A browser may take its GPU away, as after a long sleep, and then have none for a while.
-task find_gpu {
-  loop {
-    @has_gpu = await gpu.start()
-    if @has_gpu == true {
-      await gpu.lost()
-      @has_gpu = none
-    }
-
-    await sleep(2s)
-  }
-}
-
-task play {
-  run while @has_gpu == true and @screen is some(canvas)
-
-  var world = World(false)
-  var last_frame = await Window.next_frame(), unspent = step_seconds / 4.0
-  loop {
-    now = await Window.next_frame()
-
-    // Steps are all the same length. A hidden tab gets no frames, so the gap is limited.
-    unspent = min(unspent + (now - last_frame) / 1000.0, 0.26)
-    last_frame = now
-    while unspent >= step_seconds {
-      world.step()
-      unspent -= step_seconds
-    }
-
-    graphics.resize_to_display(canvas)
-    size = shading.vec2(F32(canvas.width) / F32(max(canvas.height, 1)), 1) * 90
-    picture.draw(world, shading.Camera2d { top_left: size * -0.5, size }, canvas)
-  }
-}
+// The page: the world fills the window.
+import ./page/stage { Stage }
+import ./session
 
 view Page() {
   <main>
-    <canvas
-      role="img"
-      aria-label="A plain of lichen, where stone towers cast red and blue shadows."
-      on.mount={@screen = element}
-    ></canvas>
-    if @has_gpu == false { <p>"This page needs WebGPU."</p> }
+    <Stage/>
+    if session.has_gpu == false { <p>"This page needs WebGPU."</p> }
   </main>
 }

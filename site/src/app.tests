@@ -3,7 +3,8 @@ import test_tabs { BrowserTab, TestColor, css, open_blank_tab, open_tab, wait }
 import ./draw/creatures
 import ./draw/stones
 import ./grazers/grazer { Grazer }
-import ./world { run_for }
+import ./land/sky { Star }
+import ./world { World, run_for }
 
 with test_tabs
 
@@ -134,6 +135,71 @@ test "at night the ground is dark, and each herd's rosette glows in its color" {
     color = color_of(tab, bite.to)
     expect brightest(color) > 170 and is_like(color, coat)
   }
+}
+
+fn point_at(tab: BrowserTab, place: Vec2) {
+  (x, y) = pixel_of(place)
+  tab.point_at(css("canvas"), x, y)
+}
+
+fn click_at(tab: BrowserTab, place: Vec2) {
+  point_at(tab, place)
+  tab.pointer_down()
+  tab.pointer_up()
+}
+
+fn is_stone(color: TestColor) -> Bool {
+  color.r > 150 and color.b > color.r - 30 and color.g > color.r - 30
+}
+
+test "a click raises a tower that casts both shadows, and another sinks it" {
+  set_time_limit(2m)
+  var world = World(false)
+  tab = open_world()
+  (foot, top) = (vec2(-52, 14), vec2(-52, 9))
+  expect not is_stone(color_of(tab, top))
+
+  click_at(tab, foot)
+  _ = world.plain.raise(foot, 16)
+  skip(tab, edit world, 3)
+  expect is_stone(color_of(tab, top))
+  for (star, look) in [(Star.red, Look.blue), (Star.blue, Look.red)] {
+    expect look_of(color_of(tab, foot + world.sky.sun(star).away() * 11)) == look
+  }
+
+  click_at(tab, top)
+  skip(tab, edit world, 3)
+  expect not is_stone(color_of(tab, top))
+}
+
+test "a tower that won't fit is crossed out" {
+  set_time_limit(2m)
+  tab = open_world()
+  click_at(tab, vec2(66, 0))
+  wait(50ms)
+  expect look_of(color_of(tab, vec2(66, 0))) == :red
+}
+
+test "the wheel zooms in" {
+  set_time_limit(2m)
+  tab = open_world()
+  expect not is_stone(color_of(tab, vec2(-69, -14)))
+
+  // Five times closer, that pixel shows the top of the tower that's left of the middle.
+  for _ in 0..6 { tab.scroll_by(css("canvas"), 0.0, -300.0) }
+  wait(50ms)
+  expect is_stone(color_of(tab, vec2(-69, -14)))
+}
+
+test "the world goes on when a GPU that was lost comes back" {
+  set_time_limit(2m)
+  var world = World(false)
+  tab = open_world()
+  click_at(tab, vec2(-52, 14))
+  skip(tab, edit world, 2)
+  tab.lose_gpu(missing_for: 1s)
+  skip(tab, edit world, 3)
+  expect is_stone(color_of(tab, vec2(-52, 9)))
 }
 
 test "without WebGPU, the page says what it needs" {

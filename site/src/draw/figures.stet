@@ -3,10 +3,12 @@
 import gpu
 import graphics { Frame, Sampler, Texture }
 import shading { Camera2d, Quad, Rgb, Rgba, Vec2, log2, saturate }
+import ../grazers/herds { herd_count }
 import ../land/lichen { Bite }
 import ../world { World }
 import ./creatures { coats }
 import ./light { Light }
+import ./marks { distance_to_line }
 
 const widest: F32 = 0.24
 
@@ -39,10 +41,9 @@ pub fn glow_at(map: Texture, uv: Vec2, light: Light) -> Rgb {
 
 // As the lichen closes over a line, it gets both thinner and fainter.
 fn mark(bite: Bite, at: Vec2, freshness: F32, light: Light) -> Rgba {
-  (offset, span) = (at - bite.from, bite.to - bite.from)
-  distance = (offset - span * saturate(offset.dot(span) / span.length_squared())).length()
+  distance = distance_to_line(at, bite.from, bite.to)
   bareness =
     light.coverage(widest * (0.2 + 0.8 * freshness.powi(2)) - distance) * saturate(freshness * 1.3)
-  coat = coats[bite.herd % 5]
+  coat = coats[bite.herd % herd_count]
   (coat * coat * (0.22 + freshness.powi(8) * 0.48)).opaque() * bareness
 }

@@ -1,45 +1,77 @@
 // Draws the world, from the ground up.
 import browser
 import gpu
-import graphics { Frame }
-import shading { Camera2d }
+import graphics { Frame, RenderPass, Texture }
+import shading { Vec2 }
+import ../viewer/viewer { Viewer }
 import ../world { World }
 import ./creatures
 import ./figures
 import ./ground
 import ./light { Light }
+import ./marks
 import ./shadows
 import ./stones
 
-pub fn draw(world: World, camera: Camera2d, canvas: HTMLCanvasElement) {
+pub fn draw(viewer: Viewer, canvas: HTMLCanvasElement) {
   var frame = Frame.new(canvas)
+  world = viewer.world
+  camera = viewer.lens.camera()
   light = Light.of(world.sky, camera.size.y / F32(frame.height))
   shadow_map = shadows.draw_map(edit frame, camera, world)
   figure_map = figures.draw_map(edit frame, camera, world, light)
-  extent = world.plain.extent
 
   frame.render_to_screen(shading.black, (edit pass) => {
     pass.camera = camera
-    pass.fill(pixel => {
-      (shadow, figure) = (shadow_map.sample(pixel.uv), figure_map.sample(pixel.uv))
-      ground.color_at(pixel.position_2d(), shadow, figure, extent, light)
-        + figures.glow_at(figure_map, pixel.uv, light)
-    })
-
-    pass.draw_quads(
-      gpu.Buffer.of(stones.slabs(world.plain.towers)),
-      :premultiplied,
-      slab => slab.quad(),
-      (pixel, slab) => slab.color_at(pixel.position_2d(), light),
-    )
-    pass.draw_quads(
-      gpu.Buffer.of(creatures.all(world)),
-      :premultiplied,
-      creature => creature.quad(),
-      (pixel, creature) => {
-        shadow = shadow_map.sample((creature.at - camera.top_left) / camera.size)
-        creature.color_at(pixel.position_2d(), shadow, light)
-      },
-    )
+    draw_ground(edit pass, world.plain.extent, shadow_map, figure_map, light)
+    draw_marks(edit pass, viewer, light)
+    draw_towers(edit pass, world, light)
+    draw_grazers(edit pass, world, shadow_map, light)
   })
+}
+
+fn draw_ground(
+  edit pass: RenderPass,
+  extent: Vec2,
+  shadow_map: Texture,
+  figure_map: Texture,
+  light: Light,
+) {
+  pass.fill(pixel => {
+    (shadow, figure) = (shadow_map.sample(pixel.uv), figure_map.sample(pixel.uv))
+    ground.color_at(pixel.position_2d(), shadow, figure, extent, light)
+      + figures.glow_at(figure_map, pixel.uv, light)
+  })
+}
+
+fn draw_marks(edit pass: RenderPass, viewer: Viewer, light: Light) {
+  pass.draw_quads(
+    gpu.Buffer.of(marks.all(viewer)),
+    :alpha,
+    mark => mark.quad(light),
+    (pixel, mark) => mark.color_at(pixel.position_2d(), light),
+  )
+}
+
+fn draw_towers(edit pass: RenderPass, world: World, light: Light) {
+  pass.draw_quads(
+    gpu.Buffer.of(stones.slabs(world.plain.towers)),
+    :premultiplied,
+    slab => slab.quad(),
+    (pixel, slab) => slab.color_at(pixel.position_2d(), light),
+  )
+}
+
+// A grazer that's behind a tower is drawn over it, faintly, so that the viewer never loses a herd.
+fn draw_grazers(edit pass: RenderPass, world: World, shadow_map: Texture, light: Light) {
+  camera = copy pass.camera
+  pass.draw_quads(
+    gpu.Buffer.of(creatures.all(world)),
+    :premultiplied,
+    creature => creature.quad(),
+    (pixel, creature) => {
+      shadow = shadow_map.sample((creature.at - camera.top_left) / camera.size)
+      creature.color_at(pixel.position_2d(), shadow, light)
+    },
+  )
 }

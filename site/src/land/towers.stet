@@ -15,7 +15,7 @@ pub data Tower { id: Int, at: Vec2, height: F32, goal: F32 }
 // A taller tower is stouter too.
 pub fn Tower.radius(self) -> F32 { radius_for(@height) }
 
-fn radius_for(height: F32) -> F32 { max(height, 0).sqrt() * 1.08 }
+pub fn radius_for(height: F32) -> F32 { max(height, 0).sqrt() * 1.08 }
 
 // `extent` is half of the plain's width and height.
 pub type Plain {

@@ -1,0 +1,44 @@
+// Which part of the plain the window shows. A place in the window is a `uv`, which runs from (0, 0)
+// at its top left to (1, 1).
+import shading { Camera2d, Vec2, vec2 }
+
+const closest: F32 = 5
+
+// This many paces of bare rock show around the plain.
+const margin: F32 = 3
+
+// At a `zoom` of 1.0, the whole plain just fits. `aspect` is the window's width over its height.
+pub type Lens {
+  extent: Vec2,
+  pub aspect: F32 = 1.6,
+  pub readonly zoom: F32 = 1,
+  center: Vec2 = Vec2.zero(),
+}
+
+pub fn Lens.new(extent: Vec2) -> Lens { Lens { extent: extent + margin } }
+
+pub fn Lens.camera(self) -> Camera2d {
+  size = vec2(@aspect, 1) * (2 * max(@extent.y, @extent.x / @aspect) / @zoom)
+  Camera2d { top_left: @center - size / 2, size }
+}
+
+pub fn Lens.place_at(self, uv: Vec2) -> Vec2 { @camera().top_left + uv * @camera().size }
+
+// Zooms about a place in the window, and then slides the picture by a share of the window.
+pub fn Lens.move(edit self, about: Vec2, scale: F32, slide: Vec2) {
+  held = @place_at(about - slide)
+  @zoom = (@zoom * scale).clamp(1, closest)
+  @look_at(@center + held - @place_at(about))
+}
+
+// Moves a small part of the way toward a place and a zoom.
+pub fn Lens.glide(edit self, toward: Vec2, zoom: F32) {
+  @zoom = shading.mix(@zoom, zoom, 0.05)
+  @look_at(@center.mix(toward, 0.06))
+}
+
+// The view stays on the plain, and is centered on it whenever all of it fits.
+fn Lens.look_at(edit self, center: Vec2) {
+  slack = (@extent - @camera().size / 2).max(Vec2.zero())
+  @center = center.min(slack).max(slack * -1)
+}

@@ -1,0 +1,100 @@
+// The world, and all that the person who's watching it can do to it.
+import shading { Vec2 }
+import ../draw/stones
+import ../land/towers { Tower, least_height }
+import ../rules/ticks
+import ../world { World }
+import ./lens { Lens }
+
+pub const usual_height: F32 = 16
+
+// A press that lasts for longer than this isn't a tap.
+const tap_ticks = ticks.per_second / 3
+
+// Each Vec2 is a uv, or a share of the window. A press ends in `release`, or in `cancel` if it has
+// turned into a drag or been interrupted.
+pub type Input =
+  | hover(Vec2?)
+  | press(Vec2)
+  | release
+  | cancel
+  | move(about: Vec2, scale: F32, slide: Vec2)
+
+type Hand = open | pressing(at: Vec2, held: Int) | raising(tower: Int)
+
+// `refusal` is where a tower has just been refused, and for how many more ticks to show that.
+pub type Viewer {
+  pub readonly world: World,
+  pub readonly lens: Lens,
+  pub readonly refusal: (Vec2, Int)? = none,
+  hand: Hand = :open,
+  pointer: Vec2? = none,
+}
+
+pub fn Viewer.new(aspect: F32) -> Viewer {
+  world = World(aspect < 1)
+  var lens = Lens(world.plain.extent)
+  lens.aspect = aspect
+  Viewer { world, lens }
+}
+
+pub fn Viewer.resize(edit self, aspect: F32) { @lens.aspect = aspect }
+
+pub fn Viewer.handle(edit self, input: Input) {
+  match input {
+    :hover(uv) => @pointer = uv
+    :press(uv) => @hand = :pressing(@lens.place_at(uv), 0)
+    :release => {
+      if replace(edit @hand, :open) is :pressing(at, _) { @tap(at) }
+    }
+    :cancel => @hand = :open
+    :move(about, scale, slide) => @lens.move(about, scale, slide)
+  }
+}
+
+// The page calls this 60 times for each second that passes.
+pub fn Viewer.step(edit self) {
+  @hold()
+  @world.step()
+  if @refusal is some((at, left)) {
+    @refusal = if left > 0 { (at, left - 1) } else { none }
+  }
+}
+
+fn Viewer.tap(edit self, at: Vec2) {
+  if @tower_at(at) is some(tower) { return @world.plain.sink(tower.id) }
+  _ = @raise(at, usual_height)
+}
+
+// A tower goes on growing for as long as it's held.
+fn Viewer.hold(edit self) {
+  match @hand {
+    :open => {}
+    :pressing(at, held) if held < tap_ticks => @hand = :pressing(at, held + 1)
+    :pressing(at, _) => {
+      tower = @tower_at(at)?.id else @raise(at, least_height)
+      @hand = if tower is some(id) { :raising(id) } else { :open }
+    }
+    :raising(id) => @world.plain.heighten(id, 0.14)
+  }
+}
+
+// Where a tower of this height won't fit, the smallest kind may.
+fn Viewer.raise(edit self, at: Vec2, height: F32) -> Int? {
+  id = @world.plain.raise(at, height) else @world.plain.raise(at, least_height)
+  if id is none { @refusal = (at, ticks.per_second) }
+  id
+}
+
+// The tower that's drawn at a place. Where two overlap, it's the one in front.
+pub fn Viewer.tower_at(self, at: Vec2) -> Tower? {
+  @world.plain.towers
+    .filter(tower => tower.goal > 0 and stones.depth_in_picture(tower, at) > -0.5)
+    .max_by(tower => tower.at.y)
+}
+
+// The place that a mouse is resting on.
+pub fn Viewer.hovered(self) -> Vec2? {
+  if @hand is :raising(_) { return none }
+  @lens.place_at(try @pointer)
+}

@@ -1,0 +1,50 @@
+import shading { vec2 }
+
+const bare_ground = vec2(-52, -26)
+
+fn uv_of(viewer: Viewer, place: Vec2) -> Vec2 {
+  (place - viewer.lens.camera().top_left) / viewer.lens.camera().size
+}
+
+fn press_for(edit viewer: Viewer, place: Vec2, held: Int) {
+  viewer.handle(:press(uv_of(viewer, place)))
+  for _ in 0..held { viewer.step() }
+  viewer.handle(:release)
+  for _ in 0..3 * ticks.per_second { viewer.step() }
+}
+
+test "a tap raises a tower, and a tap on its top sinks it" {
+  var viewer = Viewer(1.6)
+  press_for(edit viewer, bare_ground, 5)
+  expect viewer.tower_at(bare_ground)?.goal == usual_height
+
+  press_for(edit viewer, bare_ground - vec2(0, 7), 5)
+  expect viewer.world.plain.towers.size == Viewer(1.6).world.plain.towers.size
+}
+
+test "holding makes a tower taller, and letting go leaves it standing" {
+  var viewer = Viewer(1.6)
+  press_for(edit viewer, bare_ground, tap_ticks + 51)
+  expect viewer.tower_at(bare_ground)?.goal.is_near(18, 0.01) == true
+
+  press_for(edit viewer, bare_ground, tap_ticks + 51)
+  expect viewer.tower_at(bare_ground)?.goal.is_near(25, 0.01) == true
+}
+
+test "a press that turns into a drag raises nothing" {
+  var viewer = Viewer(1.6)
+  viewer.handle(:press(uv_of(viewer, bare_ground)))
+  viewer.handle(:cancel)
+  for _ in 0..60 { viewer.step() }
+  viewer.handle(:release)
+  expect viewer.world.plain.towers.size == Viewer(1.6).world.plain.towers.size
+}
+
+test "a tower that won't fit is refused, for a second" {
+  var viewer = Viewer(1.6)
+  viewer.handle(:press(vec2(0.01, 0.01)))
+  viewer.handle(:release)
+  expect viewer.refusal is not none
+  for _ in 0..=60 { viewer.step() }
+  expect viewer.refusal is none
+}
