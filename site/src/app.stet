@@ -1,10 +1,21 @@
-// The page: the world fills the window.
+// The page: the world fills the window, and a few small panels float over it.
+import widgets/tooltips { Tooltips }
+import ./page/controls { Controls }
+import ./page/dial { Dial }
 import ./page/stage { Stage }
+import ./page/status { Status }
 import ./session
 
 view Page() {
-  <main>
+  <main class="dark" on.keydown={controls.press(event)}>
     <Stage/>
-    if session.has_gpu == false { <p>"This page needs WebGPU."</p> }
+    if session.has_gpu == false {
+      <p class="panel notice">"This page needs WebGPU."</p>
+    } else if session.report is some(report) {
+      <Status report={report}/>
+      <Controls/>
+      <Dial report={report}/>
+    }
+    <Tooltips/>
   </main>
 }

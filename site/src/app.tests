@@ -202,6 +202,71 @@ test "the world goes on when a GPU that was lost comes back" {
   expect is_stone(color_of(tab, vec2(-52, 9)))
 }
 
+test "the page tells the time, and counts the grazers above and below ground" {
+  set_time_limit(2m)
+  var world = World(false)
+  tab = open_world()
+  expect tab.texts(css(".status-panel p")) == [
+    "Day 1 · night in 1:49",
+    "45 above ground, 0 burrowed",
+    "They leave a closing refuge about 0.3 s early.",
+  ]
+
+  for tower in world.plain.towers { click_at(tab, tower.at) }
+  skip(tab, edit world, 15)
+  expect tab.texts(css(".time, .census"))
+    == ["Day 1 · night in 1:34", "0 above ground, 45 burrowed"]
+  expect tab.count(css(".tally .below")) == 45
+}
+
+test "time can be paused and hurried, by a button or by a key" {
+  set_time_limit(2m)
+  tab = open_world()
+  tab.set_gpu_drawing(false)
+  tab.click("Pause")
+  wait(2s)
+  expect tab.is_visible("Day 1 · night in 1:49")
+
+  tab.press("h")
+  wait(2s)
+  expect tab.is_visible("Day 1 · night in 1:43")
+
+  tab.click("Hurry")
+  wait(2s)
+  expect tab.is_visible("Day 1 · night in 1:41")
+}
+
+test "dragging a sun across the dial swings its shadows, and the arrow keys nudge it" {
+  set_time_limit(2m)
+  tab = open_world()
+  tab.click("Pause")
+  above_a_tower = vec2(-50, -22)
+  expect look_of(color_of(tab, above_a_tower)) == :sunlit
+
+  // The red sun goes from the west to the south, at 30 degrees up.
+  tab.point_at(css(".dial svg"), -35.0, -15.0)
+  tab.pointer_down()
+  tab.point_at(css(".dial svg"), 0.0, 32.0)
+  tab.pointer_up()
+  wait(50ms)
+  expect tab.attribute("The red sun", "aria-valuetext") == "bearing 180°, 30° high"
+  expect look_of(color_of(tab, above_a_tower)) == :blue
+
+  tab.press_in("The red sun", "right")
+  tab.press_in("The red sun", "up")
+  wait(50ms)
+  expect tab.attribute("The red sun", "aria-valuetext") == "bearing 185°, 35° high"
+}
+
+test "the help opens and closes" {
+  set_time_limit(2m)
+  tab = open_world()
+  tab.click("About")
+  expect tab.has_text(css("dialog"), "Tap the ground to raise a tower")
+  tab.click("Back to the plain")
+  expect tab.count(css("dialog")) == 0
+}
+
 test "without WebGPU, the page says what it needs" {
   expect open_tab("/").is_visible("This page needs WebGPU.")
 }

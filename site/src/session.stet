@@ -3,7 +3,8 @@ import browser
 import gpu
 import graphics
 import ./draw/picture
-import ./viewer/viewer { Input, Viewer }
+import ./viewer/report { Report }
+import ./viewer/viewer { Input, Pace, Viewer }
 
 const step_seconds = 1.0 / 60.0
 
@@ -11,6 +12,8 @@ const step_seconds = 1.0 / 60.0
 const longest_frame_seconds = 0.26
 
 pub var has_gpu: Bool? = none
+pub var report: Report? = none
+pub var pace = Pace.usual
 var screen: HTMLCanvasElement? = none
 var inputs: List<Input> = []
 
@@ -18,6 +21,10 @@ pub fn show_on(canvas: HTMLCanvasElement) { @screen = canvas }
 
 pub fn send(input: Input) {
   if @has_gpu == true { @inputs.push(input) }
+}
+
+pub fn toggle(wanted: Pace) {
+  @pace = if @pace == wanted { :usual } else { wanted }
 }
 
 // A browser may take its GPU away, as after a long sleep, and then have none for a while.
@@ -48,11 +55,12 @@ task play {
     for input in replace(edit @inputs, []) { viewer.handle(input) }
     unspent += seconds
     while unspent >= step_seconds {
-      viewer.step()
+      viewer.step(@pace)
       unspent -= step_seconds
     }
 
     picture.draw(viewer, canvas)
+    @report = Report.of(viewer)
   }
 }
 

@@ -1,6 +1,7 @@
 // The world, and all that the person who's watching it can do to it.
 import shading { Vec2 }
 import ../draw/stones
+import ../land/sky { Star, Sun }
 import ../land/towers { Tower, least_height }
 import ../rules/ticks
 import ../world { World }
@@ -19,6 +20,15 @@ pub type Input =
   | release
   | cancel
   | move(about: Vec2, scale: F32, slide: Vec2)
+  | place_sun(Star, Sun)
+  | nudge_sun(Star, turn: F32, lift: F32)
+
+// `ticks` is how many of the world's pass in each of the viewer's.
+pub table Pace | ticks: Int {
+  paused       | 0
+  usual        | 1
+  hurried      | 3
+}
 
 type Hand = open | pressing(at: Vec2, held: Int) | raising(tower: Int)
 
@@ -49,13 +59,21 @@ pub fn Viewer.handle(edit self, input: Input) {
     }
     :cancel => @hand = :open
     :move(about, scale, slide) => @lens.move(about, scale, slide)
+    :place_sun(star, sun) => @world.sky.place(star, sun)
+    :nudge_sun(star, turn, lift) => {
+      Sun { bearing, height } = @world.sky.sun(star)
+      @world.sky.place(star, Sun { bearing: bearing + turn, height: height + lift })
+    }
   }
 }
 
 // The page calls this 60 times for each second that passes.
-pub fn Viewer.step(edit self) {
+pub fn Viewer.step(edit self, pace: Pace = :usual) {
   @hold()
-  @world.step()
+  for _ in 0..pace.ticks { @world.step() }
+
+  // Towers still rise and sink in a pause, so that the viewer can arrange them.
+  if pace == :paused { @world.plain.step() }
   if @refusal is some((at, left)) {
     @refusal = if left > 0 { (at, left - 1) } else { none }
   }

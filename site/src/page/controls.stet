@@ -1,0 +1,69 @@
+// The buttons, their keys, and the page of help.
+import icons { Icon }
+import widgets/dialog { Dialog }
+import widgets/shortcuts { Command, Listener }
+import ../session
+
+type Action = pause | hurry | help
+
+const commands: List<Command<Action>> = [
+  Command { id: :pause, label: "Pause or play", keys: "p" },
+  Command { id: :hurry, label: "Hurry time along", keys: "h" },
+  Command { id: :help, label: "About this world", keys: "?" },
+]
+
+var listener = Listener()
+var shows_help = false
+
+pub fn press(event: KeyEvent) {
+  if @listener.press(event, commands) is some(wanted) { run(wanted) }
+}
+
+fn run(wanted: Action) {
+  match wanted {
+    :pause => session.toggle(:paused)
+    :hurry => session.toggle(:hurried)
+    :help => @shows_help = true
+  }
+}
+
+pub view Controls() {
+  <div class="panel controls">
+    <Button label="Pause" aria-pressed={session.pace == :paused} on.click={run(:pause)}>
+      <Icon name={icons.pause}/>
+    </Button>
+    <Button label="Hurry" aria-pressed={session.pace == :hurried} on.click={run(:hurry)}>
+      <Icon name={icons.fast_forward}/>
+    </Button>
+    <Button label="About" on.click={run(:help)}><Icon name={icons.info}/></Button>
+  </div>
+  if @shows_help { <Help/> }
+}
+
+view Button(label: Str, children: view(), ...button) {
+  <button class="ghost icon" aria-label={label} data-tip={label} ...>children()</button>
+}
+
+view Help() {
+  <Dialog aria-label="About this world" on.close={@shows_help = false}>
+    <div class="stack">
+      <h2>"Between Two Suns"</h2>
+      <p>
+        "Only the violet ground, where a red shadow crosses a blue one, is cool enough to rest on. "
+        "The grazers watch its edges to guess how long it will last, and learn when to run. "
+        "One that overheats burrows until night."
+      </p>
+      <ul>
+        <li>
+          "Tap the ground to raise a tower, or hold to make it taller. Tap a tower to sink it."
+        </li>
+        <li>
+          "Drag a sun around the dial, or toward its middle to shorten the shadows. The arrow keys move it too."
+        </li>
+        <li>"Scroll or pinch to zoom, and drag to look around."</li>
+      </ul>
+      <shortcuts.Sheet commands={commands}/>
+      <button class="primary" on.click={@shows_help = false}>"Back to the plain"</button>
+    </div>
+  </Dialog>
+}

@@ -1,0 +1,38 @@
+// What the page says about the world, in words and figures.
+import ../grazers/herds { Census, population }
+import ../land/sky { Sky, Star, Sun, daylight_ticks, day_ticks }
+import ../rules/ticks
+import ./viewer { Viewer }
+
+pub data Report { census: Census, time: Text, lesson: Text, is_night: Bool, suns: [Sun; 2] }
+
+pub fn Report.sun(self, star: Star) -> Sun { @suns[Int(star)] }
+
+pub fn Report.of(viewer: Viewer) -> Report {
+  world = viewer.world
+  lead = world.herds.grazers.sum(grazer => Int(grazer.mind.lead)) / population
+  Report {
+    census: world.herds.census(),
+    time: time_of(world.sky),
+    lesson: "They leave a closing refuge about {ticks.seconds(lead).to_fixed(1)} s early.",
+    is_night: world.sky.is_night(),
+    suns: [world.sky.sun(:red), world.sky.sun(:blue)],
+  }
+}
+
+fn time_of(sky: Sky) -> Text {
+  if sky.is_night() {
+    "Night {sky.day()} · dawn in {clock(day_ticks - sky.since_dawn())}"
+  } else {
+    "Day {sky.day()} · night in {clock(daylight_ticks - sky.since_dawn())}"
+  }
+}
+
+fn clock(ticks_left: Int) -> Text {
+  seconds = ticks_left.ceil_div(ticks.per_second)
+  "{seconds / 60}:{(seconds % 60).zero_pad(2)}"
+}
+
+expect time_of(Sky(0)) == "Day 1 · night in 2:05"
+expect time_of(Sky(daylight_ticks - 1)) == "Day 1 · night in 0:01"
+expect time_of(Sky(day_ticks + daylight_ticks)) == "Night 2 · dawn in 0:30"
