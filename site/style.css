@@ -10,7 +10,7 @@ canvas { position: fixed; inset: 0; width: 100%; height: 100%; touch-action: non
   padding: 0.6rem 0.85rem;
   border-radius: 0.9rem;
   color: #f6f0ff;
-  background: rgb(36 22 78 / 0.88);
+  background: rgb(36 22 78 / 0.95);
   box-shadow: 0 2px 12px rgb(20 8 50 / 0.3);
   font-size: 0.8125rem;
   line-height: 1.4;
@@ -46,9 +46,19 @@ canvas { position: fixed; inset: 0; width: 100%; height: 100%; touch-action: non
 .dial .sun-blue { fill: #3d9bff; filter: drop-shadow(0 0 4px #3d9bff); }
 .dial.night .sun { opacity: 0.55; }
 
+.hint, .card-panel { left: 0.75rem; bottom: 0.75rem; max-width: calc(100vw - 11.5rem); }
+.hint { margin: 0; pointer-events: none; }
+.card-panel { width: 22rem; }
+.card-panel header { display: flex; justify-content: space-between; align-items: center; }
+.card-panel label { display: flex; align-items: center; gap: 0.5rem; margin: 0.25rem 0; font: inherit; }
+.card-panel progress { flex: 1; width: auto; min-width: 0; accent-color: #ff8a5c; --primary: #ff8a5c; }
+.card-panel progress, .card-panel progress::-webkit-progress-bar { background: #4a3890; }
+
 @media (max-width: 640px) {
   .controls { flex-direction: column; }
   .dial svg { width: 6.5rem; }
+  .hint, .card-panel { max-width: calc(100vw - 9.25rem); }
+  .thought { min-height: 2.8em; }
   .lesson { display: none; }
 }
 

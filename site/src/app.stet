@@ -1,5 +1,6 @@
 // The page: the world fills the window, and a few small panels float over it.
 import widgets/tooltips { Tooltips }
+import ./page/card { Card }
 import ./page/controls { Controls }
 import ./page/dial { Dial }
 import ./page/stage { Stage }
@@ -14,6 +15,7 @@ view Page() {
     } else if session.report is some(report) {
       <Status report={report}/>
       <Controls/>
+      <Card portrait={report.followed}/>
       <Dial report={report}/>
     }
     <Tooltips/>

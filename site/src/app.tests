@@ -3,6 +3,8 @@ import test_tabs { BrowserTab, TestColor, css, open_blank_tab, open_tab, wait }
 import ./draw/creatures
 import ./draw/stones
 import ./grazers/grazer { Grazer }
+import ./land/refuges
+import ./viewer/viewer { Viewer, uv_of }
 import ./land/sky { Star }
 import ./world { World, run_for }
 
@@ -22,13 +24,18 @@ fn open_world() -> BrowserTab {
   tab
 }
 
-// Lets time pass without drawing, both on the page and in a world that the test can look into.
-fn skip(tab: BrowserTab, edit world: World, seconds: Int) {
+// Lets time pass, and draws only the last frame.
+fn skip_time(tab: BrowserTab, seconds: Int) {
   tab.set_gpu_drawing(false)
   tab.set_frame_rate(4)
   wait(1s * seconds - 250ms)
   tab.set_gpu_drawing(true)
   wait(250ms)
+}
+
+// Lets time pass both on the page and in a world that the test can look into.
+fn skip(tab: BrowserTab, edit world: World, seconds: Int) {
+  skip_time(tab, seconds)
   run_for(edit world, seconds)
 }
 
@@ -256,6 +263,50 @@ test "dragging a sun across the dial swings its shadows, and the arrow keys nudg
   tab.press_in("The red sun", "up")
   wait(50ms)
   expect tab.attribute("The red sun", "aria-valuetext") == "bearing 185°, 35° high"
+}
+
+test "a grazer that's followed is pointed out, with its thoughts and its forecast" {
+  set_time_limit(2m)
+  var viewer = Viewer(1.6)
+  tab = open_world()
+  tab.click("Pause")
+
+  // The page's world has had two ticks by now, and a glance in the first of them.
+  for _ in 0..2 { viewer.step() }
+  click_at(tab, viewer.world.herds.grazers[9].gait.at)
+  viewer.handle(:press(uv_of(viewer, viewer.world.herds.grazers[9].gait.at)))
+  viewer.handle(:release)
+  skip_time(tab, 3)
+  for _ in 0..180 { viewer.step(:paused) }
+  expect tab.texts(css(".card-panel h2, .card-panel p")) == [
+    "Bobbin of the Mint herd",
+    "Grazing. This shade should last a good while.",
+    "Leaves a closing refuge 0.3 s early.",
+  ]
+
+  grazer = viewer.followed() else panic("it was clicked")
+  goal = grazer.mind.goal() else panic("it's in a refuge")
+  arrow = color_through(tab, viewer, grazer.gait.at - vec2(0, 2.5))
+  timer = color_through(tab, viewer, goal.center_in(0) + vec2(1, 0))
+  edge = color_through(tab, viewer, middle_of_longest(refuges.corners_within(goal.watch.latest)))
+  expect min(arrow.r, min(arrow.g, arrow.b)) > 240
+  expect timer.g > 240 and timer.r < 150
+  expect edge.r > 220 and edge.g > 210
+
+  tab.press("escape")
+  wait(250ms)
+  expect tab.count(css(".card-panel")) == 0 and tab.has_text(css(".hint"), "Tap the ground")
+}
+
+fn color_through(tab: BrowserTab, viewer: Viewer, place: Vec2) -> TestColor {
+  pixel = uv_of(viewer, place) * vec2(window_width, window_height)
+  tab.color_at(css("canvas"), F64(pixel.x), F64(pixel.y))
+}
+
+fn middle_of_longest(corners: [Vec2]) -> Vec2 {
+  sides = List.filled_by(corners.size - 1, k => (corners[k], corners[k + 1]))
+  (from, to) = sides.max_by(((from, to)) => (to - from).length()) else panic("it has sides")
+  from.mix(to, 0.5)
 }
 
 test "the help opens and closes" {

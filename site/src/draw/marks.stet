@@ -1,9 +1,11 @@
 // Lines that are drawn over the world, for the viewer's sake.
 import math { tau }
 import shading { Quad, Rgba, Vec2, direction, rgba, saturate }
+import ../grazers/gait
 import ../land/towers
 import ../rules/ticks
 import ../viewer/viewer { Viewer, usual_height }
+import ./forecasts
 import ./light { Light }
 
 // `width` is in paces, as the plain looks when all of it is in view.
@@ -32,16 +34,18 @@ pub fn arc(center: Vec2, radius: F32, share: F32, width: F32, color: Rgba) -> Li
 
 pub fn all(viewer: Viewer) -> List<Mark> {
   var marks = pointer_marks(viewer) + refusal_marks(viewer)
+  if viewer.followed() is some(grazer) { marks += forecasts.marks_for(grazer) }
   for edit mark in marks { mark.width /= viewer.lens.zoom.sqrt() }
   marks
 }
 
-// A dashed ring shows the ground that a tower would take, or the tower that a tap would sink.
+// A dashed ring shows the ground that a tower would take, or what a tap would pick.
 fn pointer_marks(viewer: Viewer) -> List<Mark> {
   at = viewer.hovered() else return []
-  (center, radius) = match viewer.tower_at(at) {
-    some(tower) => (tower.at, tower.radius() + 1)
-    none => (at, towers.radius_for(usual_height))
+  (center, radius) = match (viewer.grazer_at(at), viewer.tower_at(at)) {
+    (some(grazer), _) => (grazer.gait.at, gait.radius + 1)
+    (_, some(tower)) => (tower.at, tower.radius() + 1)
+    else => (at, towers.radius_for(usual_height))
   }
 
   ring = arc(center, radius, 1, 0.22, rgba(1, 1, 1, 0.8))

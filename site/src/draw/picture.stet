@@ -24,9 +24,9 @@ pub fn draw(viewer: Viewer, canvas: HTMLCanvasElement) {
   frame.render_to_screen(shading.black, (edit pass) => {
     pass.camera = camera
     draw_ground(edit pass, world.plain.extent, shadow_map, figure_map, light)
-    draw_marks(edit pass, viewer, light)
     draw_towers(edit pass, world, light)
     draw_grazers(edit pass, world, shadow_map, light)
+    draw_marks(edit pass, viewer, light)
   })
 }
 

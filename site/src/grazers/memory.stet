@@ -17,8 +17,8 @@ pub type Sighting {
   pub readonly area: F32,
   pub readonly drift: Vec2 = Vec2.zero(),
   pub readonly is_new: Bool = true,
+  pub readonly watch: Watch,
   center: Vec2,
-  watch: Watch,
   age: Int = 0,
 }
 

@@ -2,7 +2,7 @@
 // the ground right now would see them.
 import math { pi }
 import shading { Vec2, direction, vec2 }
-import ../rules/watch { Mark, Outline, Span, axis_count, marks_per_pace }
+import ../rules/watch { Mark, Outline, Span, axis_count, farthest, marks_per_pace }
 import ./shade { Shade, Shadow }
 import ./towers { Plain }
 
@@ -40,6 +40,19 @@ fn corners_of(shadow: Shadow) -> List<Vec2> {
   start = shadow.from + shadow.along * min(shadow.radius, shadow.length * 0.5)
   tip = List.filled_by(7, k => shadow.tip() + forward.rotate(direction(F32(k - 3) * pi / 6)))
   tip + [start + side, start - side]
+}
+
+// The corners of the shape that lies between all of an outline's edges.
+pub fn corners_within(outline: Outline) -> List<Vec2> {
+  var corners = rectangle(vec2(200, 200))
+  for k, span in outline {
+    (low, high) =
+      (axis(k) * F32(span.low) / marks_per_pace, axis(k) * F32(span.high) / marks_per_pace)
+    corners = right_of(corners, low, low - axis(k).perpendicular())
+    corners = right_of(corners, high, high + axis(k).perpendicular())
+  }
+
+  corners
 }
 
 fn rectangle(extent: Vec2) -> List<Vec2> {
@@ -94,5 +107,5 @@ fn span_of(corners: [Vec2], along: Vec2) -> Span {
 }
 
 fn mark_at(paces: F32) -> Mark {
-  (paces * marks_per_pace).round().to_int_clamped(-100_000, 100_000)
+  (paces * marks_per_pace).round().to_int_clamped(-farthest, farthest)
 }

@@ -15,6 +15,7 @@ test "two shadows that cross squarely make one square refuge" {
   expect (refuge.center - vec2(5, 0)).length() < 0.01 and refuge.area.is_near(8.64 * 8.64, 0.1)
   expect refuge.outline[0] == Span { low: 68, high: 932 }
   expect refuge.outline[2] == Span { low: -432, high: 432 }
+  expect measure(refuge.id, corners_within(refuge.outline))?.area.is_near(refuge.area, 0.2) == true
 }
 
 test "shadows that fall short of each other make none" {

@@ -4,11 +4,13 @@ import widgets/dialog { Dialog }
 import widgets/shortcuts { Command, Listener }
 import ../session
 
-type Action = pause | hurry | help
+type Action = pause | hurry | follow | let_go | help
 
 const commands: List<Command<Action>> = [
   Command { id: :pause, label: "Pause or play", keys: "p" },
   Command { id: :hurry, label: "Hurry time along", keys: "h" },
+  Command { id: :follow, label: "Follow another grazer", keys: "g" },
+  Command { id: :let_go, label: "Stop following", keys: "escape" },
   Command { id: :help, label: "About this world", keys: "?" },
 ]
 
@@ -23,6 +25,8 @@ fn run(wanted: Action) {
   match wanted {
     :pause => session.toggle(:paused)
     :hurry => session.toggle(:hurried)
+    :follow => session.send(:follow_next)
+    :let_go => session.send(:let_go)
     :help => @shows_help = true
   }
 }
@@ -35,6 +39,7 @@ pub view Controls() {
     <Button label="Hurry" aria-pressed={session.pace == :hurried} on.click={run(:hurry)}>
       <Icon name={icons.fast_forward}/>
     </Button>
+    <Button label="Follow a grazer" on.click={run(:follow)}><Icon name={icons.eye}/></Button>
     <Button label="About" on.click={run(:help)}><Icon name={icons.info}/></Button>
   </div>
   if @shows_help { <Help/> }
@@ -59,6 +64,10 @@ view Help() {
         </li>
         <li>
           "Drag a sun around the dial, or toward its middle to shorten the shadows. The arrow keys move it too."
+        </li>
+        <li>
+          "Tap a grazer to follow it. The outlines show where it expects the edges of its refuge "
+          "to go, and each ring shows how long it thinks a refuge has left."
         </li>
         <li>"Scroll or pinch to zoom, and drag to look around."</li>
       </ul>

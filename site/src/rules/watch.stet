@@ -9,7 +9,8 @@ const most_glances = ticks.horizon / glance_ticks
 // Edges are measured in hundredths of a pace, along each of four axes that are 45 degrees apart.
 pub const marks_per_pace = 100
 pub const axis_count = 4
-pub type Mark = Int where -100_000 <= it <= 100_000
+pub const farthest = 100_000
+pub type Mark = Int where -farthest <= it <= farthest
 
 // A patch that's narrower than this is no use to a grazer.
 pub const least_width = 2 * marks_per_pace
@@ -60,6 +61,24 @@ pub fn Watch.lasts(self) -> Ticks {
   }
 
   soonest * glance_ticks
+}
+
+// Where the edges are expected to be, after this many more glances.
+pub fn Watch.expected(self, glances: Int) -> Outline {
+  var outline = @latest
+  for axis in 0..axis_count {
+    (earlier, latest) = (@earlier[axis], @latest[axis])
+    outline[axis] = Span {
+      low: carried_on(earlier.low, latest.low, glances),
+      high: carried_on(earlier.high, latest.high, glances),
+    }
+  }
+
+  outline
+}
+
+fn carried_on(earlier: Mark, latest: Mark, glances: Int) -> Mark {
+  (latest + (latest - earlier) * glances).clamp(-farthest, farthest)
 }
 
 fn glances_until_closed(earlier: Span, latest: Span) -> Int {

@@ -18,6 +18,10 @@ test "edges that close by half a pace a glance use up four spare paces after nin
   expect watched([patch(0, 650), patch(20, 620)]).lasts() == 9 * glance_ticks
 }
 
+test "each edge is expected to go on as it was seen to move" {
+  expect watched([patch(0, 650), patch(20, 620)]).expected(4) == patch(100, 500)
+}
+
 test "a patch that drifts or grows is expected to last" {
   expect watched([patch(0, 600), patch(90, 690)]).lasts() == ticks.horizon
   expect watched([patch(0, 600), patch(-10, 610)]).lasts() == ticks.horizon

@@ -31,10 +31,10 @@ pub fn Lens.move(edit self, about: Vec2, scale: F32, slide: Vec2) {
   @look_at(@center + held - @place_at(about))
 }
 
-// Moves a small part of the way toward a place and a zoom.
-pub fn Lens.glide(edit self, toward: Vec2, zoom: F32) {
-  @zoom = shading.mix(@zoom, zoom, 0.05)
-  @look_at(@center.mix(toward, 0.06))
+// Moves a small part of the way toward a place and a zoom, for whichever of them is given.
+pub fn Lens.glide(edit self, toward: Vec2?, zoom: F32?) {
+  @zoom = shading.mix(@zoom, zoom else @zoom, 0.05)
+  @look_at(@center.mix(toward else @center, 0.035))
 }
 
 // The view stays on the plain, and is centered on it whenever all of it fits.

@@ -2,9 +2,17 @@
 import ../grazers/herds { Census, population }
 import ../land/sky { Sky, Star, Sun, daylight_ticks, day_ticks }
 import ../rules/ticks
+import ./portrait { Portrait }
 import ./viewer { Viewer }
 
-pub data Report { census: Census, time: Text, lesson: Text, is_night: Bool, suns: [Sun; 2] }
+pub data Report {
+  census: Census,
+  time: Text,
+  lesson: Text,
+  is_night: Bool,
+  suns: [Sun; 2],
+  followed: Portrait?,
+}
 
 pub fn Report.sun(self, star: Star) -> Sun { @suns[Int(star)] }
 
@@ -17,6 +25,7 @@ pub fn Report.of(viewer: Viewer) -> Report {
     lesson: "They leave a closing refuge about {ticks.seconds(lead).to_fixed(1)} s early.",
     is_night: world.sky.is_night(),
     suns: [world.sky.sun(:red), world.sky.sun(:blue)],
+    followed: viewer.followed().map(grazer => Portrait.of(grazer)),
   }
 }
 

@@ -1,6 +1,8 @@
 // The world, and all that the person who's watching it can do to it.
 import shading { Vec2 }
 import ../draw/stones
+import ../grazers/grazer { Grazer }
+import ../grazers/herds { herd_size, population }
 import ../land/sky { Star, Sun }
 import ../land/towers { Tower, least_height }
 import ../rules/ticks
@@ -12,6 +14,9 @@ pub const usual_height: F32 = 16
 // A press that lasts for longer than this isn't a tap.
 const tap_ticks = ticks.per_second / 3
 
+// Stepping through the ids by this much leads to another herd each time, and to every grazer in turn.
+const follow_stride = herd_size + 2
+
 // Each Vec2 is a uv, or a share of the window. A press ends in `release`, or in `cancel` if it has
 // turned into a drag or been interrupted.
 pub type Input =
@@ -22,6 +27,8 @@ pub type Input =
   | move(about: Vec2, scale: F32, slide: Vec2)
   | place_sun(Star, Sun)
   | nudge_sun(Star, turn: F32, lift: F32)
+  | follow_next
+  | let_go
 
 // `ticks` is how many of the world's pass in each of the viewer's.
 pub table Pace | ticks: Int {
@@ -32,13 +39,16 @@ pub table Pace | ticks: Int {
 
 type Hand = open | pressing(at: Vec2, held: Int) | raising(tower: Int)
 
-// `refusal` is where a tower has just been refused, and for how many more ticks to show that.
+// `refusal` is where a tower has just been refused, and for how many more ticks to show that. The
+// lens glides to `wanted_zoom` until the viewer moves it by hand.
 pub type Viewer {
   pub readonly world: World,
   pub readonly lens: Lens,
   pub readonly refusal: (Vec2, Int)? = none,
   hand: Hand = :open,
   pointer: Vec2? = none,
+  following: Int? = none,
+  wanted_zoom: F32? = none,
 }
 
 pub fn Viewer.new(aspect: F32) -> Viewer {
@@ -58,7 +68,12 @@ pub fn Viewer.handle(edit self, input: Input) {
       if replace(edit @hand, :open) is :pressing(at, _) { @tap(at) }
     }
     :cancel => @hand = :open
-    :move(about, scale, slide) => @lens.move(about, scale, slide)
+    :move(about, scale, slide) => {
+      @lens.move(about, scale, slide)
+      @wanted_zoom = none
+    }
+    :follow_next => @follow((@following.map(id => id + follow_stride) else 0) % population)
+    :let_go => if @following.take() is not none { @wanted_zoom = 1 }
     :place_sun(star, sun) => @world.sky.place(star, sun)
     :nudge_sun(star, turn, lift) => {
       Sun { bearing, height } = @world.sky.sun(star)
@@ -74,14 +89,27 @@ pub fn Viewer.step(edit self, pace: Pace = :usual) {
 
   // Towers still rise and sink in a pause, so that the viewer can arrange them.
   if pace == :paused { @world.plain.step() }
+  @lens.glide(@followed()?.gait.at, @wanted_zoom)
   if @refusal is some((at, left)) {
     @refusal = if left > 0 { (at, left - 1) } else { none }
   }
 }
 
 fn Viewer.tap(edit self, at: Vec2) {
+  if @grazer_at(at) is some(grazer) { return @follow(grazer.id) }
   if @tower_at(at) is some(tower) { return @world.plain.sink(tower.id) }
   _ = @raise(at, usual_height)
+}
+
+fn Viewer.follow(edit self, id: Int) { (@following, @wanted_zoom) = (id, max(@lens.zoom, 2.2)) }
+
+pub fn Viewer.followed(self) -> read Grazer? { @world.herds.grazers.get(try @following) }
+
+// The grazer that's drawn at a place, or close to it. One that's behind a tower doesn't count.
+pub fn Viewer.grazer_at(self, at: Vec2) -> Grazer? {
+  if @tower_at(at) is not none { return none }
+  nearest = try @world.herds.grazers.min_by(grazer => (grazer.gait.at - at).length())
+  if (nearest.gait.at - at).length() < 2.4 { nearest } else { none }
 }
 
 // A tower goes on growing for as long as it's held.

@@ -2,7 +2,7 @@ import shading { vec2 }
 
 const bare_ground = vec2(-52, -26)
 
-fn uv_of(viewer: Viewer, place: Vec2) -> Vec2 {
+pub fn uv_of(viewer: Viewer, place: Vec2) -> Vec2 {
   (place - viewer.lens.camera().top_left) / viewer.lens.camera().size
 }
 
@@ -29,6 +29,28 @@ test "holding makes a tower taller, and letting go leaves it standing" {
 
   press_for(edit viewer, bare_ground, tap_ticks + 51)
   expect viewer.tower_at(bare_ground)?.goal.is_near(25, 0.01) == true
+}
+
+test "a tap on a grazer follows it closely, until the viewer lets go" {
+  var viewer = Viewer(1.6)
+  press_for(edit viewer, viewer.world.herds.grazers[12].gait.at, 0)
+  grazer = copy viewer.followed() else panic("it was tapped")
+  expect grazer.id == 12 and viewer.lens.zoom > 2
+  expect (uv_of(viewer, grazer.gait.at) - 0.5).max_abs_component() < 0.4
+
+  viewer.handle(:let_go)
+  for _ in 0..3 * ticks.per_second { viewer.step() }
+  expect viewer.followed() is none and viewer.lens.zoom < 1.01
+}
+
+test "following one grazer after another visits them all" {
+  var viewer = Viewer(1.6), seen = Set<Int>()
+  for _ in 0..population {
+    viewer.handle(:follow_next)
+    seen.add(viewer.followed()?.id else -1)
+  }
+
+  expect seen.size == population
 }
 
 test "a press that turns into a drag raises nothing" {

@@ -1,0 +1,28 @@
+// The grazer that's being followed, or a hint at what to try.
+import icons { Icon }
+import ../session
+import ../viewer/portrait { Portrait }
+
+pub view Card(portrait: Portrait?) {
+  if portrait is some(grazer) {
+    <section class="panel card-panel" aria-label="The grazer you're following">
+      <header>
+        <h2>{grazer.name}</h2>
+        <button
+          class="ghost icon small"
+          aria-label="Stop following"
+          on.click={session.send(:let_go)}
+        >
+          <Icon name={icons.x}/>
+        </button>
+      </header>
+      <p class="thought">{grazer.thought}</p>
+      <label>"Heat" <progress max="100" value={grazer.heat_percent}></progress></label>
+      <p class="muted">{grazer.lesson}</p>
+    </section>
+  } else {
+    <p class="panel hint">
+      "Tap the ground to raise a tower, or a grazer to see what it's thinking."
+    </p>
+  }
+}
