@@ -1,4 +1,4 @@
-import shading { Rgb, Vec2, vec2 }
+import shading { Rgb, Vec2, direction, vec2 }
 import test_tabs { BrowserTab, TestColor, css, open_blank_tab, open_tab, wait }
 import ./draw/creatures
 import ./draw/stones
@@ -219,11 +219,49 @@ test "the page tells the time, and counts the grazers above and below ground" {
     "They leave a closing refuge about 0.3 s early.",
   ]
 
-  for tower in world.plain.towers { click_at(tab, tower.at) }
+  sink_towers(tab, edit world)
   skip(tab, edit world, 15)
   expect tab.texts(css(".time, .census"))
     == ["Day 1 · night in 1:34", "0 above ground, 45 burrowed"]
   expect tab.count(css(".tally .below")) == 45
+}
+
+// Sinks every tower, both on the page and in the test's world.
+fn sink_towers(tab: BrowserTab, edit world: World) {
+  for tower in copy world.plain.towers {
+    click_at(tab, tower.at)
+    world.plain.sink(tower.id)
+  }
+}
+
+fn is_dusty(color: TestColor) -> Bool { color.g > 130 and color.r > 150 }
+
+test "sinking towers raise dust, and the herds then turn red and leave dark burrows" {
+  set_time_limit(4m)
+  var world = World(false)
+  tab = open_world()
+  for _ in 0..2 { world.step() }
+  tab.click("Pause")
+  in_a_wedge = List.filled_by(5, k => vec2(-50, -4) + direction(0.9 + F32(k) * 0.15) * 5.2)
+  expect not in_a_wedge.any(place => is_dusty(color_of(tab, place)))
+  sink_towers(tab, edit world)
+  wait(50ms)
+  expect in_a_wedge.any(place => is_dusty(color_of(tab, place)))
+
+  // The towers finish sinking in the pause, so every grazer starts to warm at once.
+  skip_time(tab, 4)
+  for _ in 0..240 { world.plain.step() }
+  tab.click("Pause")
+  skip(tab, edit world, 2)
+  hottest = copy world.herds.grazers
+      .filter(one => is_in_plain_view(world, one))
+      .max_by(one => one.body.heat)
+    else panic("some are in view")
+  flushed = color_of(tab, hottest.gait.at - vec2(0, 1))
+  expect flushed.r > 230 and flushed.r > flushed.g + 40 and flushed.r > flushed.b + 40
+
+  skip(tab, edit world, 10)
+  expect brightest(color_of(tab, world.herds.grazers[hottest.id].gait.at + vec2(0, 0.5))) < 90
 }
 
 test "time can be paused and hurried, by a button or by a key" {

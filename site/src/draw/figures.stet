@@ -10,7 +10,7 @@ import ./creatures { coats }
 import ./light { Light }
 import ./marks { distance_to_line }
 
-const widest: F32 = 0.24
+const widest: F32 = 0.21
 
 pub fn draw_map(edit frame: Frame, camera: Camera2d, world: World, light: Light) -> Texture {
   now = u32.wrap(world.sky.tick)
@@ -24,7 +24,7 @@ pub fn draw_map(edit frame: Frame, camera: Camera2d, world: World, light: Light)
       pass.draw_quads(
         gpu.Buffer.of(world.lichen.bites),
         :max,
-        bite => Quad.stroke(bite.from, bite.to, widest + light.pixel),
+        bite => Quad.stroke(bite.from, bite.to, widest + 0.1 + light.pixel),
         (pixel, bite) => mark(bite, pixel.position_2d(), bite.freshness(now), light),
       )
     },
@@ -41,7 +41,8 @@ pub fn glow_at(map: Texture, uv: Vec2, light: Light) -> Rgb {
 
 // As the lichen closes over a line, it gets both thinner and fainter.
 fn mark(bite: Bite, at: Vec2, freshness: F32, light: Light) -> Rgba {
-  distance = distance_to_line(at, bite.from, bite.to)
+  nibbles = (shading.noise(at * 3.5) - 0.5) * 0.13 * freshness
+  distance = distance_to_line(at, bite.from, bite.to) + nibbles
   bareness =
     light.coverage(widest * (0.2 + 0.8 * freshness.powi(2)) - distance) * saturate(freshness * 1.3)
   coat = coats[bite.herd % herd_count]

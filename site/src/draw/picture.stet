@@ -10,6 +10,7 @@ import ./figures
 import ./ground
 import ./light { Light }
 import ./marks
+import ./puffs
 import ./shadows
 import ./stones
 
@@ -24,6 +25,7 @@ pub fn draw(viewer: Viewer, canvas: HTMLCanvasElement) {
   frame.render_to_screen(shading.black, (edit pass) => {
     pass.camera = camera
     draw_ground(edit pass, world.plain.extent, shadow_map, figure_map, light)
+    draw_puffs(edit pass, world, light)
     draw_towers(edit pass, world, light)
     draw_grazers(edit pass, world, shadow_map, light)
     draw_marks(edit pass, viewer, light)
@@ -50,6 +52,15 @@ fn draw_marks(edit pass: RenderPass, viewer: Viewer, light: Light) {
     :alpha,
     mark => mark.quad(light),
     (pixel, mark) => mark.color_at(pixel.position_2d(), light),
+  )
+}
+
+fn draw_puffs(edit pass: RenderPass, world: World, light: Light) {
+  pass.draw_quads(
+    gpu.Buffer.of(puffs.all(world, light)),
+    :alpha,
+    puff => puff.quad(),
+    (pixel, puff) => puff.color_at(pixel.position_2d(), light),
   )
 }
 
