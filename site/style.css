@@ -20,6 +20,8 @@ canvas { position: fixed; inset: 0; width: 100%; height: 100%; touch-action: non
 .panel .muted { color: #c5b8ec; }
 .panel h1, .panel h2 { margin: 0; font: italic 600 1.15rem/1.3 Georgia, serif; }
 
+dialog { color: #f6f0ff; background: #24164e; }
+
 .notice { top: 50%; left: 50%; translate: -50% -50%; font-size: 1rem; }
 
 .status-panel { top: 0.75rem; left: 0.75rem; pointer-events: none; }

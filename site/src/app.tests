@@ -333,7 +333,7 @@ test "a grazer that's followed is pointed out, with its thoughts and its forecas
 
   tab.press("escape")
   wait(250ms)
-  expect tab.count(css(".card-panel")) == 0 and tab.has_text(css(".hint"), "Tap the ground")
+  expect tab.count(css(".card-panel")) == 0
 }
 
 fn color_through(tab: BrowserTab, viewer: Viewer, place: Vec2) -> TestColor {
@@ -345,6 +345,14 @@ fn middle_of_longest(corners: [Vec2]) -> Vec2 {
   sides = List.filled_by(corners.size - 1, k => (corners[k], corners[k + 1]))
   (from, to) = sides.max_by(((from, to)) => (to - from).length()) else panic("it has sides")
   from.mix(to, 0.5)
+}
+
+test "a hint says what to try, until the viewer has tried something" {
+  set_time_limit(2m)
+  tab = open_world()
+  expect tab.has_text(css(".hint"), "Tap the ground")
+  click_at(tab, vec2(-52, 14))
+  expect tab.count(css(".hint")) == 0
 }
 
 test "the help opens and closes" {

@@ -13,6 +13,7 @@ const longest_frame_seconds = 0.26
 
 pub var has_gpu: Bool? = none
 pub var report: Report? = none
+pub var has_been_touched = false
 pub var pace = Pace.usual
 var screen: HTMLCanvasElement? = none
 var inputs: List<Input> = []
@@ -20,6 +21,7 @@ var inputs: List<Input> = []
 pub fn show_on(canvas: HTMLCanvasElement) { @screen = canvas }
 
 pub fn send(input: Input) {
+  if input is :press(_) { @has_been_touched = true }
   if @has_gpu == true { @inputs.push(input) }
 }
 

@@ -114,7 +114,7 @@ fn Creature.animal(self, offset: Vec2, suns: Vec2, light: Light) -> Rgba {
       .opaque()
     * light.coverage(@in_ears(place, light) * radius)
   outline = light.coverage((max(inside, @in_ears(place, light)) + 0.09) * radius) * 0.6
-  feet = light.coverage(@in_feet(offset) * radius) * (1 - @sunk)
+  feet = light.coverage(@in_feet(offset + vec2(0, hop * 0.85)) * radius) * (1 - @sunk)
   over(over(ball, ears), ink.opaque() * max(outline, feet))
 }
 

@@ -14,7 +14,10 @@ const ahead_seconds = 4
 pub fn marks_for(grazer: Grazer) -> List<Mark> {
   at = grazer.gait.at
   var marks = pointer_over(at)
-  for seen in grazer.mind.memory.sightings { marks += timer(seen) }
+  for seen in grazer.mind.memory.sightings {
+    if seen.lasts() > 0 { marks += timer(seen) }
+  }
+
   goal = grazer.mind.goal() else return marks
   for seconds in 0..=ahead_seconds { marks += outline(goal, seconds) }
   if grazer.mind.plan is :dashing(_, _) {

@@ -1,4 +1,4 @@
-// The grazer that's being followed, or a hint at what to try.
+// The grazer that's being followed, or at first a hint at what to try.
 import icons { Icon }
 import ../session
 import ../viewer/portrait { Portrait }
@@ -20,7 +20,7 @@ pub view Card(portrait: Portrait?) {
       <label>"Heat" <progress max="100" value={grazer.heat_percent}></progress></label>
       <p class="muted">{grazer.lesson}</p>
     </section>
-  } else {
+  } else if not session.has_been_touched {
     <p class="panel hint">
       "Tap the ground to raise a tower, or a grazer to see what it's thinking."
     </p>
