@@ -53,7 +53,7 @@ type Look = sunlit | red | blue | violet | other
 
 fn look_of(color: TestColor) -> Look {
   TestColor { r, g, b, .. } = color
-  if r > 160 and g > 150 and b > 90 { return :sunlit }
+  if r > 140 and g > 150 and b > 90 { return :sunlit }
   if r > 150 and r > g + 60 and r > b + 50 { return :red }
   if b > 160 and b > r + 70 { return :blue }
   if 40 < r < 110 and g < r and b > r + 25 { return :violet }

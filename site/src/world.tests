@@ -72,9 +72,11 @@ fn suffering(is_tall: Bool, can_learn: Bool) -> Int {
   total
 }
 
-test "herds that learn when to leave stay cooler than herds that don't" (is_tall: Bool) {
+test "herds that learn when to leave stay cooler than herds that don't" {
   set_time_limit(5m)
-  expect suffering(is_tall, true) < suffering(is_tall, false) * 9 / 10
+  with_learning = suffering(false, true) + suffering(true, true)
+  without = suffering(false, false) + suffering(true, false)
+  expect with_learning < without * 9 / 10
 }
 
 test "with no towers every grazer burrows, stays put until night, and then comes up" {

@@ -37,7 +37,9 @@ fn pointer_over(at: Vec2) -> List<Mark> {
   tip = at - vec2(0, 2.4)
   var marks = List<Mark>()
   for (width, color) in [(F32(0.95), ink), (F32(0.55), rgba(1, 1, 1, 1))] {
-    for arm in [vec2(-0.7, -0.8), vec2(0.7, -0.8)] { marks.push(Mark { from: tip, to: tip + arm, width, color }) }
+    for arm in [vec2(-0.7, -0.8), vec2(0.7, -0.8)] {
+      marks.push(Mark { from: tip, to: tip + arm, width, color })
+    }
   }
 
   marks

@@ -53,7 +53,8 @@ fn rock_at(at: Vec2) -> Rgb {
 fn lichen_at(at: Vec2, cushion: Cushion) -> Rgb {
   kind = smoothstep(0.25, 0.8, noise(at * 0.045 + 7) + (cushion.tint - 0.5) * 0.3)
   frills = smoothstep(0.35, 0.65, noise(at * 4.5 + cushion.tint * 30))
-  gold_lichen.mix(sage_lichen, kind) * (0.76 + cushion.height * 0.18 + cushion.tint * 0.08 + frills * 0.16)
+  gold_lichen.mix(sage_lichen, kind)
+    * (0.76 + cushion.height * 0.18 + cushion.tint * 0.08 + frills * 0.16)
 }
 
 // The mats have a few bald patches, and break up into single cushions beyond the plain.

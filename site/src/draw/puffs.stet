@@ -1,4 +1,5 @@
-// Dust and steam. They have no state, since the time and what each thing is doing say where they are.
+// Dust and steam. They have no state, since the time and what each thing is doing say where they
+// are.
 import shading { Quad, Rgb, Rgba, Vec2, direction, fract, random, rgb, saturate, smoothstep, vec2 }
 import ../grazers/gait { sprint }
 import ../grazers/grazer { Grazer }
@@ -68,6 +69,10 @@ fn dug_out(grazer: Grazer) -> List<Puff> {
   List.filled_by(14, k => {
     age = fract(progress * 2 + random(k))
     thrown = direction(F32(k) * 2.4) * (1 + age * 2.2) - vec2(0, age * (1 - age) * 7)
-    Puff { at: grazer.gait.at + thrown, radius: 0.3, color: soil.with_alpha(saturate((1 - progress) * 5)) }
+    Puff {
+      at: grazer.gait.at + thrown,
+      radius: 0.3,
+      color: soil.with_alpha(saturate((1 - progress) * 5)),
+    }
   })
 }

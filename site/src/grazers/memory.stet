@@ -7,6 +7,9 @@ import ../rules/watch { Watch, axis_count, glance_ticks, marks_per_pace }
 // It can't make out a refuge that's more paces away than this.
 pub const sight: F32 = 58
 
+// It keeps track of only the nearest few.
+const most_sightings = 14
+
 // It can keep up with a refuge that drifts at this many paces a second.
 pub const trot: F32 = 5.5
 
@@ -28,9 +31,11 @@ pub fn Memory.new() -> Memory { Memory {} }
 
 // Looks around from this place, and forgets whatever has gone or is out of sight.
 pub fn Memory.glance(edit self, from: Vec2, refuges: [Refuge]) {
-  @sightings = refuges
+  var nearest = refuges
     .filter(refuge => (refuge.center - from).length() <= sight)
-    .map(refuge => sighting_of(refuge, @find(refuge.id)))
+    .sorted_by(refuge => (refuge.center - from).length())
+  nearest.truncate(most_sightings)
+  @sightings = nearest.map(refuge => sighting_of(refuge, @find(refuge.id)))
 }
 
 fn sighting_of(refuge: Refuge, before: Sighting?) -> Sighting {

@@ -43,6 +43,12 @@ test "what happened out of sight tells a grazer nothing" {
   expect seen.is_new and seen.drift == Vec2.zero() and seen.lasts() == ticks.horizon
 }
 
+test "among many refuges, a grazer keeps track of the nearest" {
+  var memory = Memory()
+  memory.glance(Vec2.zero(), List.filled_by(30, k => disc(k, vec2(F32(30 - k), 0), 4)))
+  expect memory.sightings.map(seen => seen.id.red) == List.filled_by(14, k => 29 - k)
+}
+
 test "one refuge's movement isn't taken for another's" {
   seen = after_glances([disc(0, vec2(10, 0), 8), disc(1, vec2(11, 0), 4)])
   expect seen.is_new and seen.lasts() == ticks.horizon

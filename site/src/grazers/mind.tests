@@ -45,6 +45,15 @@ test "it doesn't set out for a refuge that's too far to reach through both suns"
   expect leaves_at(edit mind, vec2(30, 0)) is none
 }
 
+test "it runs for the refuge that it judged best, and not for one that's about to close" {
+  var mind = Mind()
+  for radius in [F32(4), F32(3)] {
+    look_and_think(edit mind, [disc(1, vec2(9, 0), radius), disc(2, vec2(-18, 0), 4)])
+  }
+
+  expect mind.plan is :dashing(_, _) and mind.refuge()?.red == 2
+}
+
 test "being caught out when its refuge vanishes makes it more careful" {
   var mind = Mind()
   look_and_think(edit mind, [disc(0, me.at, 5)])

@@ -35,7 +35,7 @@ data Course { turn: F32, peak: F32 }
 pub type Sky { pub readonly tick: Size, courses: [Course; 2] }
 
 pub fn Sky.new(tick: Size) -> Sky {
-  Sky { tick, courses: [Course { turn: 3.22, peak: 0.42 }, Course { turn: 4.22, peak: 0.46 }] }
+  Sky { tick, courses: [Course { turn: 3.22, peak: 0.37 }, Course { turn: 4.22, peak: 0.39 }] }
 }
 
 pub fn Sky.step(edit self) { @tick += 1 }

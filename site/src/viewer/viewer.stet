@@ -14,7 +14,8 @@ pub const usual_height: F32 = 16
 // A press that lasts for longer than this isn't a tap.
 const tap_ticks = ticks.per_second / 3
 
-// Stepping through the ids by this much leads to another herd each time, and to every grazer in turn.
+// Stepping through the ids by this much leads to another herd each time, and to every grazer in
+// turn.
 const follow_stride = herd_size + 2
 
 // Each Vec2 is a uv, or a share of the window. A press ends in `release`, or in `cancel` if it has

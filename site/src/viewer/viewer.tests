@@ -1,4 +1,5 @@
 import shading { vec2 }
+import ../land/sky { Sky, daylight_ticks }
 
 const bare_ground = vec2(-52, -26)
 
@@ -69,4 +70,37 @@ test "a tower that won't fit is refused, for a second" {
   expect viewer.refusal is not none
   for _ in 0..=60 { viewer.step() }
   expect viewer.refusal is none
+}
+
+// Something that a person might do. Each u8 is a share of the window, or of a full turn.
+type Meddling = tap(u8, u8) | hold(u8, u8) | sun(Star, u8, u8) | zoom(u8, u8, u8) | follow | dusk
+
+fn meddle(edit viewer: Viewer, meddling: Meddling) {
+  match meddling {
+    :tap(x, y) => press_for(edit viewer, viewer.lens.place_at(share(x, y)), 0)
+    :hold(x, y) => press_for(edit viewer, viewer.lens.place_at(share(x, y)), 150)
+    :sun(star, turn, lift) =>
+      viewer.handle(:place_sun(star, Sun { bearing: F32(turn) / 40, height: F32(lift) / 100 - 1 }))
+    :zoom(x, y, scale) => viewer.handle(:move(share(x, y), F32(scale) / 64, share(y, x)))
+    :follow => viewer.handle(:follow_next)
+    :dusk => viewer.world.sky = Sky(daylight_ticks - 30)
+  }
+}
+
+fn share(x: u8, y: u8) -> Vec2 { vec2(F32(x), F32(y)) / 255 }
+
+test "whatever the viewer does, the grazers above ground stay on the plain and out of the stone" (
+  meddlings: [Meddling; 4],
+) {
+  set_time_limit(4m)
+  var viewer = Viewer(1.6)
+  for meddling in meddlings {
+    meddle(edit viewer, meddling)
+    for _ in 0..20 { viewer.step(:hurried) }
+    plain = viewer.world.plain
+    for grazer in viewer.world.herds.neighbors(viewer.world.sky) {
+      expect grazer.at.x.abs() < plain.extent.x and grazer.at.y.abs() < plain.extent.y
+      expect plain.towers.all(tower => (tower.at - grazer.at).length() > tower.radius())
+    }
+  }
 }
