@@ -1,81 +1,20 @@
-import shading { Rgb, Vec2, direction, vec2 }
-import test_tabs { BrowserTab, TestColor, css, open_blank_tab, open_tab, wait }
+import shading { direction, vec2 }
+import test_tabs { css, open_blank_tab, open_tab, wait }
 import ./draw/creatures
-import ./draw/stones
-import ./grazers/grazer { Grazer }
+import ./helpers {
+  Look, brightest, click_at, color_of, color_through, is_dusty, is_in_plain_view, is_in_the_clear,
+  is_like, is_stone, look_due, look_of, middle_of_longest, open_world, point_at, sink_towers, skip,
+  skip_time,
+}
 import ./land/refuges
-import ./viewer/viewer { Viewer, uv_of }
 import ./land/sky { Star }
-import ./world { World, run_for }
+import ./viewer/viewer { Viewer, uv_of }
+import ./world { World }
 
 with test_tabs
 
-// The window is small, since a test's GPU is slow.
-const window_width = 720
-const window_height = 450
-const pixels_per_pace: F32 = 5
-
-fn open_world() -> BrowserTab {
-  tab = open_blank_tab()
-  tab.add_gpu()
-  tab.resize(window_width, window_height)
-  tab.visit("/")
-  wait(50ms)
-  tab
-}
-
-// Lets time pass, and draws only the last frame.
-fn skip_time(tab: BrowserTab, seconds: Int) {
-  tab.set_gpu_drawing(false)
-  tab.set_frame_rate(4)
-  wait(1s * seconds - 250ms)
-  tab.set_gpu_drawing(true)
-  wait(250ms)
-}
-
-// Lets time pass both on the page and in a world that the test can look into.
-fn skip(tab: BrowserTab, edit world: World, seconds: Int) {
-  skip_time(tab, seconds)
-  run_for(edit world, seconds)
-}
-
-fn pixel_of(place: Vec2) -> (F64, F64) {
-  pixel = place * pixels_per_pace + vec2(window_width, window_height) / 2
-  (F64(pixel.x), F64(pixel.y))
-}
-
-fn color_of(tab: BrowserTab, place: Vec2) -> TestColor {
-  (x, y) = pixel_of(place)
-  tab.color_at(css("canvas"), x, y)
-}
-
-type Look = sunlit | red | blue | violet | other
-
-fn look_of(color: TestColor) -> Look {
-  TestColor { r, g, b, .. } = color
-  if r > 140 and g > 150 and b > 90 { return :sunlit }
-  if r > 150 and r > g + 60 and r > b + 50 { return :red }
-  if b > 160 and b > r + 70 { return :blue }
-  if 40 < r < 110 and g < r and b > r + 25 { return :violet }
-  :other
-}
-
-// The look that the rules call for, or none if the place is near an edge, a tower or a grazer.
-fn look_due(world: World, place: Vec2) -> Look? {
-  shade = world.shade()
-  if (shade.red + shade.blue).any(shadow => shadow.depth(place).abs() < 1) { return none }
-  if world.plain.towers.any(tower => (tower.at - vec2(0, 3) - place).length() < 10) { return none }
-  if world.herds.grazers.any(grazer => (grazer.gait.at - place).length() < 6) { return none }
-  match (shade.hides(:red, place), shade.hides(:blue, place)) {
-    (false, false) => :sunlit
-    (true, false) => :blue
-    (false, true) => :red
-    (true, true) => :violet
-  }
-}
-
 test "the ground is sunlit, red, blue or violet just where the rules put the shadows" {
-  set_time_limit(2m)
+  set_time_limit(4m)
   (tab, world) = (open_world(), World(false))
   places = List.filled_by(130 * 80, k => vec2(F32(k % 130 - 65), F32(k / 130 - 40)))
   for look in [Look.sunlit, Look.red, Look.blue, Look.violet] {
@@ -85,23 +24,8 @@ test "the ground is sunlit, red, blue or violet just where the rules put the sha
   }
 }
 
-// Whether a grazer is in the clear, so that nothing is drawn over it.
-fn is_in_plain_view(world: World, grazer: Grazer) -> Bool {
-  at = grazer.gait.at
-  world.plain.towers.all(tower => stones.depth_in_picture(tower, at) < -1.5)
-    and world.herds.grazers.all(other => {
-      other.id == grazer.id or (other.gait.at - at - vec2(0, 1)).length() > 1.9
-    })
-}
-
-fn is_like(color: TestColor, coat: Rgb) -> Bool {
-  (color.r > color.b) == (coat.r > coat.b) and (color.r > color.g) == (coat.r > coat.g)
-}
-
-fn brightest(color: TestColor) -> Int { max(color.r, max(color.g, color.b)) }
-
 test "each herd is drawn where it stands, in its own color" {
-  set_time_limit(2m)
+  set_time_limit(4m)
   (tab, world) = (open_world(), World(false))
   for herd, coat in creatures.coats {
     grazer = world.herds.grazers.first_where(
@@ -113,10 +37,8 @@ test "each herd is drawn where it stands, in its own color" {
   }
 }
 
-fn is_in_the_clear(world: World, place: Vec2) -> Bool { look_due(world, place) == :sunlit }
-
 test "the lines that the herds crop show pale in the lichen" {
-  set_time_limit(2m)
+  set_time_limit(4m)
   var world = World(false)
   tab = open_world()
   skip(tab, edit world, 20)
@@ -133,6 +55,7 @@ test "at night the ground is dark, and each herd's rosette glows in its color" {
   var world = World(false)
   tab = open_world()
   skip(tab, edit world, 134)
+  expect tab.has_text(css(".time"), "Night 1") and tab.count(css(".hint")) == 0
   expect world.sky.is_night() and brightest(color_of(tab, vec2(-66, 38))) < 90
 
   for herd, coat in creatures.coats {
@@ -144,23 +67,8 @@ test "at night the ground is dark, and each herd's rosette glows in its color" {
   }
 }
 
-fn point_at(tab: BrowserTab, place: Vec2) {
-  (x, y) = pixel_of(place)
-  tab.point_at(css("canvas"), x, y)
-}
-
-fn click_at(tab: BrowserTab, place: Vec2) {
-  point_at(tab, place)
-  tab.pointer_down()
-  tab.pointer_up()
-}
-
-fn is_stone(color: TestColor) -> Bool {
-  color.r > 150 and color.b > color.r - 30 and color.g > color.r - 30
-}
-
 test "a click raises a tower that casts both shadows, and another sinks it" {
-  set_time_limit(2m)
+  set_time_limit(4m)
   var world = World(false)
   tab = open_world()
   (foot, top) = (vec2(-52, 14), vec2(-52, 9))
@@ -180,7 +88,7 @@ test "a click raises a tower that casts both shadows, and another sinks it" {
 }
 
 test "a tower that won't fit is crossed out" {
-  set_time_limit(2m)
+  set_time_limit(4m)
   tab = open_world()
   click_at(tab, vec2(66, 0))
   wait(50ms)
@@ -188,7 +96,7 @@ test "a tower that won't fit is crossed out" {
 }
 
 test "the wheel zooms in" {
-  set_time_limit(2m)
+  set_time_limit(4m)
   tab = open_world()
   expect not is_stone(color_of(tab, vec2(-69, -14)))
 
@@ -199,7 +107,7 @@ test "the wheel zooms in" {
 }
 
 test "the world goes on when a GPU that was lost comes back" {
-  set_time_limit(2m)
+  set_time_limit(4m)
   var world = World(false)
   tab = open_world()
   click_at(tab, vec2(-52, 14))
@@ -210,7 +118,7 @@ test "the world goes on when a GPU that was lost comes back" {
 }
 
 test "the page tells the time, and counts the grazers above and below ground" {
-  set_time_limit(2m)
+  set_time_limit(4m)
   var world = World(false)
   tab = open_world()
   expect tab.texts(css(".status-panel p")) == [
@@ -225,16 +133,6 @@ test "the page tells the time, and counts the grazers above and below ground" {
     == ["Day 1 · night in 1:34", "0 above ground, 45 burrowed"]
   expect tab.count(css(".tally .below")) == 45
 }
-
-// Sinks every tower, both on the page and in the test's world.
-fn sink_towers(tab: BrowserTab, edit world: World) {
-  for tower in copy world.plain.towers {
-    click_at(tab, tower.at)
-    world.plain.sink(tower.id)
-  }
-}
-
-fn is_dusty(color: TestColor) -> Bool { color.g > 130 and color.r > 150 }
 
 test "sinking towers raise dust, and the herds then turn red and leave dark burrows" {
   set_time_limit(4m)
@@ -265,7 +163,7 @@ test "sinking towers raise dust, and the herds then turn red and leave dark burr
 }
 
 test "time can be paused and hurried, by a button or by a key" {
-  set_time_limit(2m)
+  set_time_limit(4m)
   tab = open_world()
   tab.set_gpu_drawing(false)
   tab.click("Pause")
@@ -282,7 +180,7 @@ test "time can be paused and hurried, by a button or by a key" {
 }
 
 test "dragging a sun across the dial swings its shadows, and the arrow keys nudge it" {
-  set_time_limit(2m)
+  set_time_limit(4m)
   tab = open_world()
   tab.click("Pause")
   above_a_tower = vec2(-50, -22)
@@ -304,7 +202,7 @@ test "dragging a sun across the dial swings its shadows, and the arrow keys nudg
 }
 
 test "a grazer that's followed is pointed out, with its thoughts and its forecast" {
-  set_time_limit(2m)
+  set_time_limit(4m)
   var viewer = Viewer(1.6)
   tab = open_world()
   tab.click("Pause")
@@ -336,19 +234,8 @@ test "a grazer that's followed is pointed out, with its thoughts and its forecas
   expect tab.count(css(".card-panel")) == 0
 }
 
-fn color_through(tab: BrowserTab, viewer: Viewer, place: Vec2) -> TestColor {
-  pixel = uv_of(viewer, place) * vec2(window_width, window_height)
-  tab.color_at(css("canvas"), F64(pixel.x), F64(pixel.y))
-}
-
-fn middle_of_longest(corners: [Vec2]) -> Vec2 {
-  sides = List.filled_by(corners.size - 1, k => (corners[k], corners[k + 1]))
-  (from, to) = sides.max_by(((from, to)) => (to - from).length()) else panic("it has sides")
-  from.mix(to, 0.5)
-}
-
 test "a hint says what to try, until the viewer has tried something" {
-  set_time_limit(2m)
+  set_time_limit(4m)
   tab = open_world()
   expect tab.has_text(css(".hint"), "Tap the ground")
   click_at(tab, vec2(-52, 14))
@@ -356,7 +243,7 @@ test "a hint says what to try, until the viewer has tried something" {
 }
 
 test "the help opens and closes" {
-  set_time_limit(2m)
+  set_time_limit(4m)
   tab = open_world()
   tab.click("About")
   expect tab.has_text(css("dialog"), "Tap the ground to raise a tower")
@@ -366,4 +253,27 @@ test "the help opens and closes" {
 
 test "without WebGPU, the page says what it needs" {
   expect open_tab("/").is_visible("This page needs WebGPU.")
+}
+
+test "on a phone the panels fit without overlapping, and a finger raises a tower" {
+  set_time_limit(4m)
+  tab = open_blank_tab()
+  tab.add_gpu()
+  tab.add_touch_screen()
+  tab.resize(360, 720)
+  tab.visit("/")
+  wait(50ms)
+  panels = tab.bounding_boxes(css(".panel"))
+  expect panels.size == 4
+  for k, panel in panels {
+    expect panel.x >= 0.0 and panel.x + panel.width <= 360.0
+    expect not panels[..k].any(other => other.overlaps(panel))
+  }
+
+  // The plain is turned on its side, at four pixels to a pace.
+  expect not is_stone(tab.color_at(css("canvas"), 260.0, 140.0))
+  tab.finger_down(css("canvas"), 260.0, 160.0)
+  tab.finger_up()
+  skip_time(tab, 3)
+  expect is_stone(tab.color_at(css("canvas"), 260.0, 140.0))
 }

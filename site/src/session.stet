@@ -13,7 +13,7 @@ const longest_frame_seconds = 0.26
 
 pub var has_gpu: Bool? = none
 pub var report: Report? = none
-pub var has_been_touched = false
+pub var shows_hint = true
 pub var pace = Pace.usual
 var screen: HTMLCanvasElement? = none
 var inputs: List<Input> = []
@@ -21,7 +21,7 @@ var inputs: List<Input> = []
 pub fn show_on(canvas: HTMLCanvasElement) { @screen = canvas }
 
 pub fn send(input: Input) {
-  if input is :press(_) { @has_been_touched = true }
+  if input is :press(_) { @shows_hint = false }
   if @has_gpu == true { @inputs.push(input) }
 }
 
@@ -63,6 +63,7 @@ task play {
 
     picture.draw(viewer, canvas)
     @report = Report.of(viewer)
+    if viewer.world.sky.is_night() { @shows_hint = false }
   }
 }
 

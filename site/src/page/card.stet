@@ -20,7 +20,7 @@ pub view Card(portrait: Portrait?) {
       <label>"Heat" <progress max="100" value={grazer.heat_percent}></progress></label>
       <p class="muted">{grazer.lesson}</p>
     </section>
-  } else if not session.has_been_touched {
+  } else if session.shows_hint {
     <p class="panel hint">
       "Tap the ground to raise a tower, or a grazer to see what it's thinking."
     </p>

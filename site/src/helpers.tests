@@ -1,0 +1,124 @@
+// For the page's tests: opening it, acting on it, and telling what a pixel shows.
+import shading { Rgb, Vec2, vec2 }
+import test_tabs { BrowserTab, TestColor, css, open_blank_tab, wait }
+import ./draw/stones
+import ./grazers/grazer { Grazer }
+import ./viewer/viewer { Viewer, uv_of }
+import ./world { World, run_for }
+
+// The window is small, since a test's GPU is slow.
+pub const window_width = 720
+pub const window_height = 450
+pub const pixels_per_pace: F32 = 5
+
+pub fn open_world() -> BrowserTab {
+  tab = open_blank_tab()
+  tab.add_gpu()
+  tab.resize(window_width, window_height)
+  tab.visit("/")
+  wait(50ms)
+  tab
+}
+
+// Lets time pass, and draws only the last frame.
+pub fn skip_time(tab: BrowserTab, seconds: Int) {
+  tab.set_gpu_drawing(false)
+  tab.set_frame_rate(4)
+  wait(1s * seconds - 250ms)
+  tab.set_gpu_drawing(true)
+  wait(250ms)
+}
+
+// Lets time pass both on the page and in a world that the test can look into.
+pub fn skip(tab: BrowserTab, edit world: World, seconds: Int) {
+  skip_time(tab, seconds)
+  run_for(edit world, seconds)
+}
+
+pub fn pixel_of(place: Vec2) -> (F64, F64) {
+  pixel = place * pixels_per_pace + vec2(window_width, window_height) / 2
+  (F64(pixel.x), F64(pixel.y))
+}
+
+pub fn color_of(tab: BrowserTab, place: Vec2) -> TestColor {
+  (x, y) = pixel_of(place)
+  tab.color_at(css("canvas"), x, y)
+}
+
+pub type Look = sunlit | red | blue | violet | other
+
+pub fn look_of(color: TestColor) -> Look {
+  TestColor { r, g, b, .. } = color
+  if r > 140 and g > 150 and b > 90 { return :sunlit }
+  if r > 150 and r > g + 60 and r > b + 50 { return :red }
+  if b > 160 and b > r + 70 { return :blue }
+  if 40 < r < 110 and g < r and b > r + 25 { return :violet }
+  :other
+}
+
+// The look that the rules call for, or none if the place is near an edge, a tower or a grazer.
+pub fn look_due(world: World, place: Vec2) -> Look? {
+  shade = world.shade()
+  if (shade.red + shade.blue).any(shadow => shadow.depth(place).abs() < 1) { return none }
+  if world.plain.towers.any(tower => (tower.at - vec2(0, 3) - place).length() < 10) { return none }
+  if world.herds.grazers.any(grazer => (grazer.gait.at - place).length() < 6) { return none }
+  match (shade.hides(:red, place), shade.hides(:blue, place)) {
+    (false, false) => :sunlit
+    (true, false) => :blue
+    (false, true) => :red
+    (true, true) => :violet
+  }
+}
+
+// Whether a grazer is in the clear, so that nothing is drawn over it.
+pub fn is_in_plain_view(world: World, grazer: Grazer) -> Bool {
+  at = grazer.gait.at
+  world.plain.towers.all(tower => stones.depth_in_picture(tower, at) < -1.5)
+    and world.herds.grazers.all(other => {
+      other.id == grazer.id or (other.gait.at - at - vec2(0, 1)).length() > 1.9
+    })
+}
+
+pub fn is_like(color: TestColor, coat: Rgb) -> Bool {
+  (color.r > color.b) == (coat.r > coat.b) and (color.r > color.g) == (coat.r > coat.g)
+}
+
+pub fn brightest(color: TestColor) -> Int { max(color.r, max(color.g, color.b)) }
+
+pub fn is_in_the_clear(world: World, place: Vec2) -> Bool { look_due(world, place) == :sunlit }
+
+pub fn point_at(tab: BrowserTab, place: Vec2) {
+  (x, y) = pixel_of(place)
+  tab.point_at(css("canvas"), x, y)
+}
+
+pub fn click_at(tab: BrowserTab, place: Vec2) {
+  point_at(tab, place)
+  tab.pointer_down()
+  tab.pointer_up()
+}
+
+pub fn is_stone(color: TestColor) -> Bool {
+  color.r > 150 and color.b > color.r - 30 and color.g > color.r - 30
+}
+
+// Sinks every tower, both on the page and in the test's world.
+pub fn sink_towers(tab: BrowserTab, edit world: World) {
+  for tower in copy world.plain.towers {
+    click_at(tab, tower.at)
+    world.plain.sink(tower.id)
+  }
+}
+
+pub fn is_dusty(color: TestColor) -> Bool { color.g > 130 and color.r > 150 }
+
+pub fn color_through(tab: BrowserTab, viewer: Viewer, place: Vec2) -> TestColor {
+  pixel = uv_of(viewer, place) * vec2(window_width, window_height)
+  tab.color_at(css("canvas"), F64(pixel.x), F64(pixel.y))
+}
+
+pub fn middle_of_longest(corners: [Vec2]) -> Vec2 {
+  sides = List.filled_by(corners.size - 1, k => (corners[k], corners[k + 1]))
+  (from, to) = sides.max_by(((from, to)) => (to - from).length()) else panic("it has sides")
+  from.mix(to, 0.5)
+}
