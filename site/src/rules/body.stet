@@ -47,6 +47,8 @@ pub fn Body.endure(edit self, overhead: Overhead) {
     has_sheltered(old self, self, red, blue) and has_felt_the_suns(old self, self)
   }
 
+  claim @can_rest() == (@suns == 0 and not @is_burrowed)
+
   // By day, an animal that a sun can see always gets hotter, and can't rest.
   claim if overhead is :day(:open, _) | :day(_, :open) and not old @is_burrowed {
     @heat > old @heat and not @can_rest()

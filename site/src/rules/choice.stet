@@ -32,7 +32,14 @@ pub fn Prospect.endurance(self, heat: Heat) -> Int {
     heat + (result - 1) * @warming < heat_limit <= heat + result * @warming
   }
 
-  claim if not @overheats(heat) { result > @in_sun + @in_shade }
+  claim @overheats(heat) == (result <= @in_sun)
+
+  // Otherwise it cools for as long as the shade lasts, and then both suns take it to the limit.
+  claim if not @overheats(heat) {
+    left_with = max(heat + @in_sun * @warming - @in_shade * cooling, 0)
+    afterward = result - @in_sun - @in_shade
+    left_with + (afterward - 1) * full_sun < heat_limit <= left_with + afterward * full_sun
+  }
 
   if @overheats(heat) { return (heat_limit - heat).ceil_div(@warming) }
   rested = max(heat + @in_sun * @warming - @in_shade * cooling, 0)
