@@ -3,8 +3,8 @@ import test_tabs { css, open_blank_tab, open_tab, wait }
 import ./draw/creatures
 import ./helpers {
   Look, brightest, click_at, color_of, color_through, is_dusty, is_in_plain_view, is_in_the_clear,
-  is_like, is_stone, look_due, look_of, middle_of_longest, open_world, point_at, sink_towers, skip,
-  skip_time,
+  is_like, is_stone, look_due, look_of, lone_shadow, middle_of_longest, open_world, point_at,
+  sink_towers, skip, skip_time,
 }
 import ./land/refuges
 import ./land/sky { Star }
@@ -71,7 +71,7 @@ test "a click raises a tower that casts both shadows, and another sinks it" {
   set_time_limit(4m)
   var world = World(false)
   tab = open_world()
-  (foot, top) = (vec2(-52, 14), vec2(-52, 9))
+  (foot, top) = (vec2(-52, 14), vec2(-52, 7.5))
   expect not is_stone(color_of(tab, top))
 
   click_at(tab, foot)
@@ -151,6 +151,9 @@ test "sinking towers raise dust, and the herds then turn red and leave dark burr
   for _ in 0..240 { world.plain.step() }
   tab.click("Pause")
   skip(tab, edit world, 2)
+  expect look_of(color_of(tab, lone_shadow(world, :red))) == :blue
+  expect look_of(color_of(tab, lone_shadow(world, :blue))) == :red
+
   hottest = copy world.herds.grazers
       .filter(one => is_in_plain_view(world, one))
       .max_by(one => one.body.heat)

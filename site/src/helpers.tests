@@ -3,6 +3,7 @@ import shading { Rgb, Vec2, vec2 }
 import test_tabs { BrowserTab, TestColor, css, open_blank_tab, wait }
 import ./draw/stones
 import ./grazers/grazer { Grazer }
+import ./land/sky { Star }
 import ./viewer/viewer { Viewer, uv_of }
 import ./world { World, run_for }
 
@@ -121,4 +122,17 @@ pub fn middle_of_longest(corners: [Vec2]) -> Vec2 {
   sides = List.filled_by(corners.size - 1, k => (corners[k], corners[k + 1]))
   (from, to) = sides.max_by(((from, to)) => (to - from).length()) else panic("it has sides")
   from.mix(to, 0.5)
+}
+
+// A place in some grazer's shadow from one sun, which the other sun reaches and no grazer covers.
+pub fn lone_shadow(world: World, star: Star) -> Vec2 {
+  grazers = world.herds.neighbors(world.sky)
+  other: Star = if star == :red { :blue } else { :red }
+  place = grazers.map(grazer => grazer.shadow(star).tip()).first_where(tip => {
+    grazers.all(grazer => {
+      grazer.shadow(other).depth(tip) < -1 and (grazer.at - vec2(0, 1) - tip).length() > 2.5
+    })
+  })
+
+  place else panic("some grazer is at the edge of its herd")
 }

@@ -47,7 +47,8 @@ pub fn Body.endure(edit self, overhead: Overhead) {
     has_sheltered(old self, self, red, blue) and has_felt_the_suns(old self, self)
   }
 
-  claim @can_rest() == (@suns == 0 and not @is_burrowed)
+  // It can rest just when it's above ground and either cooling or cold.
+  claim @can_rest() == (not @is_burrowed and (@heat < old @heat or @heat == 0))
 
   // By day, an animal that a sun can see always gets hotter, and can't rest.
   claim if overhead is :day(:open, _) | :day(_, :open) and not old @is_burrowed {
