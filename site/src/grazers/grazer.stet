@@ -51,8 +51,10 @@ fn Grazer.overhead(self, scene: Scene) -> Overhead {
 fn Grazer.cover(self, star: Star, scene: Scene) -> Cover {
   at = @gait.at
   if scene.shade.hides(star, at) { return :tower }
+
+  // The scene has this grazer too, where it stood before it moved.
   is_behind = scene.neighbors.any(
-    other => other.is_sunward_of(at, star) and other.shadow(star).depth(at) >= 0
+    other => other.id != @id and other.is_sunward_of(at, star) and other.shadow(star).depth(at) >= 0
   )
   if is_behind { :neighbor } else { :open }
 }

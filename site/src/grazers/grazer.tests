@@ -44,3 +44,11 @@ test "a burrowed grazer shelters nobody" {
   live_for(edit pair, 1)
   expect pair[0].body.is_burrowed and pair[1].body.heat == 60 * 40
 }
+
+test "a grazer that's shoved aside by a rising tower doesn't shelter behind itself" {
+  var alone = standing_at(0, 0.1, 0), plain = Plain(vec2(60, 60))
+  _ = plain.raise(Vec2.zero(), 16)
+  alone.step(Scene { ..in_one_shadow([alone]), plain })
+  expect alone.gait.at.x > 0.8
+  expect alone.body.suns == 1 and alone.body.shelter_left == body.most_shelter
+}
