@@ -1,13 +1,15 @@
 // The whole world, which moves on one tick at a time. It holds nothing of the GPU's, so it outlives
 // a GPU that's lost.
+import ./grazers/grazer { Grazer }
 import ./grazers/herds { Herds }
 import ./grazers/parade { Parade }
 import ./grazers/scene { Scene }
 import ./land/lichen { Lichen }
 import ./land/refuges
-import ./land/shade { Shade }
-import ./land/sky { Sky }
+import ./land/shade { Shade, Shadow }
+import ./land/sky { Sky, Sun }
 import ./land/towers { Plain }
+import ./rules/body { Cover, Overhead }
 import ./rules/ticks
 import ./rules/watch { glance_ticks }
 
@@ -34,6 +36,33 @@ pub fn World.new(is_tall: Bool) -> World {
 pub fn World.shade(self) -> Shade { Shade.of(@sky, @plain.towers) }
 
 pub fn World.step(edit self) {
+  claim @sky.tick == old @sky.tick + 1
+
+  // Each grazer lives through the sky's own night, or else feels the shadows where it stands.
+  claim every k, before in old @herds.grazers {
+    after = @herds.grazers[k]
+    after.body == before.body.after((old self).overhead_of(after))
+  }
+
+  // Night brings every grazer up, and until then a burrowed one stays where it is.
+  claim every k, before in old @herds.grazers {
+    after = @herds.grazers[k]
+    if old @sky.is_night() {
+      after.body.can_rest()
+    } else if before.body.is_burrowed {
+      after.body.is_burrowed and identical(after.gait, before.gait)
+    }
+  }
+
+  // By day, none rests outside the towers' full shade without using up its time behind others.
+  claim every k, before in old @herds.grazers {
+    after = @herds.grazers[k]
+    if after.body.can_rest() and not old @sky.is_night() {
+      (old self).overhead_of(after) == :day(:tower, :tower)
+        or after.body.shelter_left < before.body.shelter_left
+    }
+  }
+
   @lead_parade()
   @herds.step(@scene())
   @graze()
@@ -52,6 +81,11 @@ fn World.lead_parade(edit self) {
 }
 
 fn World.graze(edit self) {
+  // Lichen is only cropped under a grazer that can rest.
+  claim before Lichen.crop(_, _, _, at, _) {
+    any grazer in old @herds.grazers { identical(grazer.gait.at, at) and grazer.body.can_rest() }
+  }
+
   for grazer in @herds.grazers {
     if grazer.is_grazing() and @parade?.is_breaking_up() != true {
       @lichen.crop(grazer.id, grazer.herd, grazer.gait.at, @sky.tick)
@@ -73,4 +107,26 @@ fn World.scene(self) -> Scene {
     neighbors: @herds.neighbors(@sky),
     parade: @parade,
   }
+}
+
+// What's over a grazer, worked out from the sky, the towers and the herds, without any Scene.
+spec fn World.overhead_of(self, grazer: Grazer) -> Overhead {
+  if @sky.is_night() { return :night }
+  :day(@cover_of(grazer, @sky.sun(:red)), @cover_of(grazer, @sky.sun(:blue)))
+}
+
+spec fn World.cover_of(self, grazer: Grazer, sun: Sun) -> Cover {
+  at = grazer.gait.at
+  is_behind_tower = any tower in @plain.towers {
+    Shadow.cast(sun, tower.at, tower.radius(), tower.height).depth(at) >= 0
+  }
+
+  is_behind_another = any other in @herds.grazers {
+    other.id != grazer.id
+      and not other.body.is_burrowed
+      and (at - other.gait.at).dot(sun.away()) > 0.5
+      and other.gait.shadow(sun).depth(at) >= 0
+  }
+
+  if is_behind_tower { :tower } else if is_behind_another { :neighbor } else { :open }
 }

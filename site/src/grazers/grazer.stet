@@ -1,5 +1,6 @@
 // One grazer: a body that feels the suns, a mind that plans, and a gait that carries the plan out.
 import shading { Vec2, random, saturate }
+import ../land/shade { Shadow }
 import ../land/sky { Sky, Star }
 import ../rules/body { Body, Cover, Overhead, heat_limit }
 import ../rules/watch { glance_ticks }
@@ -23,6 +24,10 @@ pub data Grazer {
 }
 
 pub fn Grazer.step(edit self, scene: Scene) {
+  claim @id == old @id
+  claim has_felt_its_place(old self, self, scene)
+  claim if old @body.is_burrowed { identical(@gait, old @gait) }
+
   @age += 1
   @sunk = saturate(@sunk + (if @body.is_burrowed { 0.02 } else { -0.02 }))
   if not @body.is_burrowed {
@@ -110,4 +115,21 @@ fn Grazer.circling(self, seen: Sighting) -> Vec2 {
       + outward.perpendicular() * (pace * turn),
     trot + 1,
   )
+}
+
+// Its body lives through one tick of whatever is over the place where it ends up.
+pub spec fn has_felt_its_place(before: Grazer, after: Grazer, scene: Scene) -> Bool {
+  red = cover_over(after, :red, scene.shade.red, scene.neighbors)
+  blue = cover_over(after, :blue, scene.shade.blue, scene.neighbors)
+  after.body == before.body.after(if scene.is_night { :night } else { :day(red, blue) })
+}
+
+spec fn cover_over(grazer: Grazer, star: Star, of_towers: [Shadow], others: [Neighbor]) -> Cover {
+  at = grazer.gait.at
+  if any shadow in of_towers { shadow.depth(at) >= 0 } { return :tower }
+  is_behind_another = any other in others {
+    other.id != grazer.id and other.is_sunward_of(at, star) and other.shadow(star).depth(at) >= 0
+  }
+
+  if is_behind_another { :neighbor } else { :open }
 }

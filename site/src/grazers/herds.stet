@@ -2,7 +2,7 @@
 import shading { Vec2, direction }
 import ../land/sky { Sky }
 import ./gait { Gait }
-import ./grazer { Grazer }
+import ./grazer { Grazer, has_felt_its_place }
 import ./scene { Neighbor, Scene }
 
 pub const herd_count = 5
@@ -64,6 +64,8 @@ pub fn Herds.step(edit self, scene: Scene) {
   claim if scene.is_night {
     every grazer in @grazers { not grazer.body.is_burrowed }
   }
+
+  claim every k, before in old @grazers { has_felt_its_place(before, @grazers[k], scene) }
 
   for edit grazer in @grazers { grazer.step(scene) }
 }

@@ -26,3 +26,27 @@ test "both suns are hidden only where two shadows cross" {
   expect [vec2(0, 0), vec2(-8, 0), vec2(0, -8), vec2(8, 8)].map(at => shade.suns_on(at))
     == [0, 1, 1, 2]
 }
+
+// Follows a ray from the ground toward a sun, and returns by how much it misses a tower before it
+// has climbed above it. It's negative if it hits.
+fn ray_misses_by(from: Vec2, sun: Sun, tower: Tower) -> F32 {
+  top = vec2(sun.bearing.cos(), sun.bearing.sin()) * (tower.height / sun.height.tan())
+  gaps = List.filled_by(1001, k => (from + top * (F32(k) / 1000) - tower.at).length())
+  (gaps.min() else panic("it has steps")) - tower.radius()
+}
+
+test "a tower hides a sun from just the places whose rays to that sun it stops" (
+  star: Star,
+  turn: u8,
+  lift: u8,
+) {
+  var noon = crossed_suns()
+  noon.place(star, Sun { bearing: F32(turn) / 40, height: 0.25 + F32(lift) / 320 })
+  tower = tower_at(0, 3, -2)
+  shade = Shade.of(noon, [tower])
+  for k in 0..24 * 24 {
+    place = vec2(F32(k % 24 - 12), F32(k / 24 - 12)) * 5
+    miss = ray_misses_by(place, noon.sun(star), tower)
+    if miss.abs() > 0.01 { expect shade.hides(star, place) == (miss < 0) }
+  }
+}

@@ -61,6 +61,13 @@ pub fn Body.endure(edit self, overhead: Overhead) {
   }
 }
 
+// The body that `endure` leaves, for the claims of those who call it.
+pub spec fn Body.after(self, overhead: Overhead) -> Body {
+  var body = self
+  body.endure(overhead)
+  body
+}
+
 fn Body.bask(edit self, red: Cover, blue: Cover) {
   @suns = @suns_past(red) + @suns_past(blue)
   if red == :tower and blue == :tower {
