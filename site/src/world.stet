@@ -1,6 +1,6 @@
 // The whole world, which moves on one tick at a time. It holds nothing of the GPU's, so it outlives
 // a GPU that's lost.
-import ./grazers/grazer { Grazer }
+import ./grazers/grazer { Grazer, has_watched }
 import ./grazers/herds { Herds }
 import ./grazers/parade { Parade }
 import ./grazers/scene { Scene }
@@ -60,6 +60,16 @@ pub fn World.step(edit self) {
     if after.body.can_rest() and not old @sky.is_night() {
       (old self).overhead_of(after) == :day(:tower, :tower)
         or after.body.shelter_left < before.body.shelter_left
+    }
+  }
+
+  // They glance at the shadows as they lie now, and just as often as their forecasts suppose.
+  claim every k, before in old @herds.grazers {
+    if old @sky.tick % glance_ticks == 0 {
+      in_view = refuges.survey(Shade.of(old @sky, old @plain.towers), old @plain)
+      has_watched(before, @herds.grazers[k], in_view)
+    } else {
+      has_watched(before, @herds.grazers[k], none)
     }
   }
 

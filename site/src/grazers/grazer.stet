@@ -1,11 +1,12 @@
 // One grazer: a body that feels the suns, a mind that plans, and a gait that carries the plan out.
 import shading { Vec2, random, saturate }
+import ../land/refuges { Refuge }
 import ../land/shade { Shadow }
 import ../land/sky { Sky, Star }
 import ../rules/body { Body, Cover, Overhead, heat_limit }
 import ../rules/watch { glance_ticks }
 import ./gait { Gait, limited, sprint }
-import ./memory { Sighting, trot }
+import ./memory { Sighting, is_a_tick_older, is_glance, trot }
 import ./mind { Mind, Thinker }
 import ./parade { Parade }
 import ./scene { Neighbor, Scene }
@@ -26,7 +27,8 @@ pub data Grazer {
 pub fn Grazer.step(edit self, scene: Scene) {
   claim @id == old @id
   claim has_felt_its_place(old self, self, scene)
-  claim if old @body.is_burrowed { identical(@gait, old @gait) }
+  claim has_watched(old self, self, scene.refuges)
+  claim if old @body.is_burrowed { identical(@gait, old @gait) and identical(@mind, old @mind) }
 
   @age += 1
   @sunk = saturate(@sunk + (if @body.is_burrowed { 0.02 } else { -0.02 }))
@@ -132,4 +134,16 @@ spec fn cover_over(grazer: Grazer, star: Star, of_towers: [Shadow], others: [Nei
   }
 
   if is_behind_another { :neighbor } else { :open }
+}
+
+// Its memory changes only by its own glance, from where it stood, or by getting older. It forgets
+// everything when it burrows, so that it can't later take an old glance for the last one.
+pub spec fn has_watched(before: Grazer, after: Grazer, refuges: List<Refuge>?) -> Bool {
+  (known, now) = (before.mind.memory, after.mind.memory)
+  if before.body.is_burrowed { return identical(now, known) }
+  if after.body.is_burrowed { return now.sightings.is_empty() }
+  match refuges {
+    some(in_view) => is_glance(known, now, before.gait.at, in_view)
+    none => is_a_tick_older(known, now)
+  }
 }

@@ -2,7 +2,7 @@
 import shading { Vec2, direction }
 import ../land/sky { Sky }
 import ./gait { Gait }
-import ./grazer { Grazer, has_felt_its_place }
+import ./grazer { Grazer, has_felt_its_place, has_watched }
 import ./scene { Neighbor, Scene }
 
 pub const herd_count = 5
@@ -66,6 +66,7 @@ pub fn Herds.step(edit self, scene: Scene) {
   }
 
   claim every k, before in old @grazers { has_felt_its_place(before, @grazers[k], scene) }
+  claim every k, before in old @grazers { has_watched(before, @grazers[k], scene.refuges) }
 
   for edit grazer in @grazers { grazer.step(scene) }
 }

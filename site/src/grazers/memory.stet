@@ -21,8 +21,8 @@ pub type Sighting {
   pub readonly drift: Vec2 = Vec2.zero(),
   pub readonly is_new: Bool = true,
   pub readonly watch: Watch,
-  center: Vec2,
-  age: Int = 0,
+  pub readonly center: Vec2,
+  pub readonly age: Size = 0,
 }
 
 pub type Memory { pub readonly sightings: List<Sighting> = [] }
@@ -31,6 +31,10 @@ pub fn Memory.new() -> Memory { Memory {} }
 
 // Looks around from this place, and forgets whatever has gone or is out of sight.
 pub fn Memory.glance(edit self, from: Vec2, refuges: [Refuge]) {
+  claim is_glance(old self, self, from, refuges)
+  claim @sightings.size
+    == min(refuges.count(refuge => (refuge.center - from).length() <= sight), most_sightings)
+
   var nearest = refuges
     .filter(refuge => (refuge.center - from).length() <= sight)
     .sorted_by(refuge => (refuge.center - from).length())
@@ -48,6 +52,8 @@ fn sighting_of(refuge: Refuge, before: Sighting?) -> Sighting {
 }
 
 pub fn Memory.step(edit self) {
+  claim is_a_tick_older(old self, self)
+
   for edit sighting in @sightings { sighting.age += 1 }
 }
 
@@ -62,6 +68,24 @@ pub fn Sighting.center_in(self, seconds: F32) -> Vec2 {
 
 // How much longer it's expected to be of use: until its edges close, or it outruns a grazer.
 pub fn Sighting.lasts(self) -> Ticks {
+  // It's what the watched edges gave, less the time since the glance.
+  spec until_closed = max(@watch.lasts() - @age, 0)
+  spec speed = @drift.length()
+  claim result <= until_closed
+  claim if speed <= trot { result == until_closed }
+
+  // If it was seen to move faster than a trot, it may sooner have gained half its width on a
+  // grazer.
+  claim if speed > trot {
+    result == min(until_closed, ticks.of(@area.sqrt() / 2 / (speed - trot)))
+  }
+
+  // A roomy refuge that has been seen neither to move nor to narrow isn't expected to end.
+  claim if @drift == Vec2.zero() and @watch.latest == @watch.earlier {
+    result == max(ticks.horizon - @age, 0)
+      or any span in @watch.latest { span.width() < watch.least_width }
+  }
+
   gaining = @drift.length() - trot
   until_outrun = if gaining > 0 { ticks.of(@area.sqrt() / 2 / gaining) } else { ticks.horizon }
   min(max(@watch.lasts() - @age, 0), until_outrun)
@@ -85,4 +109,41 @@ pub fn Sighting.reach(self, toward: Vec2) -> F32 {
 pub fn Sighting.distance_to(self, at: Vec2) -> F32 {
   offset = at - @center_in(0)
   offset.length() - @reach(offset.normalize() else refuges.axis(0))
+}
+
+// All that it knows after a glance comes from a refuge in sight, and from what it knew of that one.
+pub spec fn is_glance(before: Memory, after: Memory, from: Vec2, refuges: [Refuge]) -> Bool {
+  every seen in after.sightings {
+    any refuge in refuges {
+      (refuge.center - from).length() <= sight and is_look_at(refuge, seen, before)
+    }
+  }
+}
+
+spec fn is_look_at(refuge: Refuge, seen: Sighting, before: Memory) -> Bool {
+  is_as_it_looks = seen.id == refuge.id
+    and seen.age == 0
+    and seen.watch.latest == refuge.outline
+    and identical((seen.center, seen.area), (refuge.center, refuge.area))
+
+  has_moved_as_seen = if seen.is_new {
+    not before.sightings.any(known => known.id == refuge.id)
+      and seen.watch.earlier == refuge.outline
+      and seen.drift == Vec2.zero()
+  } else {
+    any known in before.sightings {
+      known.id == refuge.id
+        and seen.watch.earlier == known.watch.latest
+        and identical(seen.drift, (refuge.center - known.center) / ticks.seconds(glance_ticks))
+    }
+  }
+
+  is_as_it_looks and has_moved_as_seen
+}
+
+pub spec fn is_a_tick_older(before: Memory, after: Memory) -> Bool {
+  after.sightings.size == before.sightings.size and every k, known in before.sightings {
+    after.sightings[k].age == known.age + 1
+      and identical(Sighting { ..after.sightings[k], age: known.age }, known)
+  }
 }

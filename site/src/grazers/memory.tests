@@ -34,8 +34,18 @@ test "a shrinking refuge's time runs down between glances" {
   expect memory.sightings[0].lasts() == 13 * glance_ticks - 10
 }
 
+test "a refuge is expected to have drifted on since the last glance" {
+  var memory = Memory()
+  for y in [F32(0), F32(1)] { memory.glance(Vec2.zero(), [disc(0, vec2(10, y), 4)]) }
+  for _ in 0..6 { memory.step() }
+  expect (memory.sightings[0].center_in(0.5) - vec2(10, 3.4)).length() < 0.001
+}
+
 test "a refuge that moves faster than a trot isn't expected to be of use for long" {
-  expect after_glances([disc(0, vec2(10, 0), 4), disc(0, vec2(13, 0), 4)]).lasts() < 60
+  // At 12 paces a second it gains 6.5 on a grazer, so its half-width of 3.54 takes 0.545 s.
+  expect after_glances([disc(0, vec2(10, 0), 4), disc(0, vec2(13, 0), 4)]).lasts() == 33
+  expect after_glances([disc(0, vec2(10, 0), 4), disc(0, vec2(11.375, 0), 4)]).lasts()
+    == ticks.horizon
 }
 
 test "what happened out of sight tells a grazer nothing" {
