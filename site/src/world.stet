@@ -1,6 +1,6 @@
 // The whole world, which moves on one tick at a time. It holds nothing of the GPU's, so it outlives
 // a GPU that's lost.
-import ./grazers/grazer { Grazer, has_watched }
+import ./grazers/grazer { Grazer, has_chosen, has_watched }
 import ./grazers/herds { Herds }
 import ./grazers/parade { Parade }
 import ./grazers/scene { Scene }
@@ -70,6 +70,27 @@ pub fn World.step(edit self) {
       has_watched(before, @herds.grazers[k], in_view)
     } else {
       has_watched(before, @herds.grazers[k], none)
+    }
+  }
+
+  claim every k, before in old @herds.grazers {
+    has_chosen(
+      before,
+      @herds.grazers[k],
+      old @sky.is_night(),
+      Shade.of(old @sky, old @plain.towers),
+    )
+  }
+
+  // Hot as it really is, none sets out on a run that it expects to overheat on, unless it expects
+  // to overheat sooner by staying. Even then it's in both suns, or its refuge won't outlast the
+  // run.
+  claim every k, before in old @herds.grazers {
+    (plan, heat) = (@herds.grazers[k].mind.plan, before.body.heat)
+    if plan is :dashing(_, dash) and plan != before.mind.plan and dash.going.overheats(heat) {
+      dash.staying.endurance(heat) < dash.going.endurance(heat)
+        and (before.body.suns == 2
+          or dash.staying.in_sun == 0 and dash.staying.in_shade < dash.going.in_sun)
     }
   }
 

@@ -1,13 +1,13 @@
 // One grazer: a body that feels the suns, a mind that plans, and a gait that carries the plan out.
 import shading { Vec2, random, saturate }
 import ../land/refuges { Refuge }
-import ../land/shade { Shadow }
+import ../land/shade { Shade, Shadow }
 import ../land/sky { Sky, Star }
 import ../rules/body { Body, Cover, Overhead, heat_limit }
 import ../rules/watch { glance_ticks }
 import ./gait { Gait, limited, sprint }
 import ./memory { Sighting, is_a_tick_older, is_glance, trot }
-import ./mind { Mind, Thinker }
+import ./mind { Mind, Thinker, has_dashed_fairly, has_left_in_time }
 import ./parade { Parade }
 import ./scene { Neighbor, Scene }
 
@@ -25,9 +25,10 @@ pub data Grazer {
 }
 
 pub fn Grazer.step(edit self, scene: Scene) {
-  claim @id == old @id
+  claim @id == old @id and @age == old @age + 1
   claim has_felt_its_place(old self, self, scene)
   claim has_watched(old self, self, scene.refuges)
+  claim has_chosen(old self, self, scene.is_night, scene.shade)
   claim if old @body.is_burrowed { identical(@gait, old @gait) and identical(@mind, old @mind) }
 
   @age += 1
@@ -35,8 +36,7 @@ pub fn Grazer.step(edit self, scene: Scene) {
   if not @body.is_burrowed {
     @mind.observe(@gait.at, scene)
 
-    // They don't all think in the same tick, so a herd pours out of a refuge one by one.
-    if @age % glance_ticks == (@id *% 4).floor_mod(glance_ticks) {
+    if @age % glance_ticks == @turn_to_think() {
       @mind.think(Thinker { id: @id, herd: @herd, at: @gait.at, body: @body }, scene)
     }
 
@@ -49,6 +49,14 @@ pub fn Grazer.step(edit self, scene: Scene) {
     @mind.go_under()
     @gait.velocity = Vec2.zero()
   }
+}
+
+// They don't all think in the same tick, so a herd pours out of a refuge one by one.
+fn Grazer.turn_to_think(self) -> Int {
+  // Each has its turn between one glance and the next.
+  claim 0 <= result < glance_ticks
+
+  (@id *% 4).floor_mod(glance_ticks)
 }
 
 fn Grazer.overhead(self, scene: Scene) -> Overhead {
@@ -146,4 +154,23 @@ pub spec fn has_watched(before: Grazer, after: Grazer, refuges: List<Refuge>?) -
     some(in_view) => is_glance(known, now, before.gait.at, in_view)
     none => is_a_tick_older(known, now)
   }
+}
+
+// The rules for dashing hold of this grazer's own place and body, and it doesn't miss its turn.
+pub spec fn has_chosen(before: Grazer, after: Grazer, is_night: Bool, shade: Shade) -> Bool {
+  me = thinker_in(before)
+  has_dashed_fairly(before.mind, after.mind, me, shade)
+    and if has_had_its_turn(before, after) and not is_night {
+      has_left_in_time(before.mind, after.mind, me, shade)
+    }
+}
+
+spec fn thinker_in(grazer: Grazer) -> Thinker {
+  Thinker { id: grazer.id, herd: grazer.herd, at: grazer.gait.at, body: grazer.body }
+}
+
+spec fn has_had_its_turn(before: Grazer, after: Grazer) -> Bool {
+  not before.body.is_burrowed
+    and not after.body.is_burrowed
+    and after.age % glance_ticks == before.turn_to_think()
 }

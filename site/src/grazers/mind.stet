@@ -1,6 +1,7 @@
 // How a grazer turns what it has seen into a plan.
 import shading { Vec2 }
 import ../land/refuges { RefugeId }
+import ../land/shade { Shade }
 import ../rules/body { Body, heat_limit, warming_per_sun }
 import ../rules/choice { Appeal, Dash, Prospect }
 import ../rules/lead { Lead, Lesson }
@@ -54,6 +55,10 @@ pub fn Mind.go_under(edit self) {
 fn Mind.learn(edit self, lesson: Lesson) { @lead = lead.learn(@lead, lesson) }
 
 pub fn Mind.think(edit self, me: Thinker, scene: Scene) {
+  claim identical(@memory, old @memory)
+  claim has_dashed_fairly(old self, self, me, scene.shade)
+  claim if not scene.is_night { has_left_in_time(old self, self, me, scene.shade) }
+
   if scene.is_night {
     @plan = :roaming
     return
@@ -90,6 +95,21 @@ fn Mind.is_still_running(self, at: Vec2) -> Bool {
 
 // The refuge that it's standing in. Where two overlap, it keeps to the one that it had.
 fn Mind.home(self, me: Thinker) -> Sighting? {
+  spec is_too_hot = not me.body.can_rest() and me.body.heat > lead.patience(@lead)
+  claim if result is some(seen) {
+    not is_too_hot
+      and seen.distance_to(me.at) < fringe
+      and any known in @memory.sightings { identical(known, seen) }
+  }
+
+  // It never overlooks a refuge that it's inside, which would make staying look worse than it is.
+  claim every known in @memory.sightings {
+    if known.distance_to(me.at) < 0 and not is_too_hot {
+      result is some(seen)
+        and (seen.lasts() >= known.lasts() or seen.id == @refuge() and seen.lasts() > 0)
+    }
+  }
+
   // One that has been jostled out for long enough to get hot stops counting on its place.
   if not me.body.can_rest() and me.body.heat > lead.patience(@lead) { return none }
 
@@ -98,6 +118,8 @@ fn Mind.home(self, me: Thinker) -> Sighting? {
 }
 
 fn staying_in(home: Sighting?, me: Thinker, scene: Scene) -> Prospect {
+  claim Prospect { ..result, appeal: 0 } == expected_stay(home, me.body)
+
   seen = home
     else return Prospect { in_sun: ticks.horizon, warming: max(me.body.suns, 1) * warming_per_sun }
 
@@ -111,13 +133,19 @@ pub fn meeting_place(seen: Sighting, from: Vec2) -> Vec2 {
 
 // The way there is judged by the shadows that lie across it now.
 fn Mind.going_to(self, seen: Sighting, me: Thinker, scene: Scene) -> Prospect {
+  claim Prospect { ..result, appeal: 0 } == expected_run(seen, me.at, @lead, scene.shade)
+
   end = meeting_place(seen, me.at)
   seconds = (end - me.at).length() / expected_pace
   suns = List.filled_by(8, k => scene.shade.suns_on(me.at.mix(end, (F32(k) + 0.5) / 8)))
   sunlit = suns.count(count => count > 0)
+  prove suns == suns_along(me.at, end, scene.shade)
+  prove every count in suns { 0 <= count <= 2 }
+  prove sunlit == suns.count(count => count == 1) + suns.count(count => count == 2)
+  prove suns.sum() == suns.count(count => count == 1) + 2 * suns.count(count => count == 2)
   Prospect {
     in_sun: ticks.of(seconds * F32(sunlit) / 8 * lead.allowance(@lead)),
-    warming: max((suns.sum() * warming_per_sun).ceil_div(max(sunlit, 1)), 1),
+    warming: max((suns.sum() * warming_per_sun).ceil_div(max(sunlit, 1)), warming_per_sun),
     in_shade: max(seen.lasts() - ticks.of(seconds), 0),
     appeal: appeal_of(seen, me, scene),
   }
@@ -132,4 +160,72 @@ fn appeal_of(seen: Sighting, me: Thinker, scene: Scene) -> Appeal {
   food = min(seen.drift.length(), 1) * 9
   seconds = food + F32(friends) * 1.6 - F32(company.size - friends) * 0.5 - crush * 1.6
   (seconds * ticks.per_second).to_int_clamped(-ticks.horizon, ticks.horizon)
+}
+
+// A new dash is judged with the grazer's own heat, by what it expects of the place where it stands
+// and of the refuge that it then runs for, which it has looked at twice.
+pub spec fn has_dashed_fairly(before: Mind, after: Mind, me: Thinker, shade: Shade) -> Bool {
+  :dashing(goal, dash) = after.plan else return true
+  if after.plan == before.plan { return true }
+  home = Mind { ..before, memory: after.memory }.home(me)
+  dash.heat == me.body.heat
+    and Prospect { ..dash.staying, appeal: 0 } == expected_stay(home, me.body)
+    and any seen in after.memory.sightings {
+      seen.id == goal
+        and not seen.is_new
+        and Prospect { ..dash.going, appeal: 0 } == expected_run(seen, me.at, after.lead, shade)
+    }
+}
+
+// Once its lead is reached, it takes a safe run if it knows of one that outlasts staying.
+pub spec fn has_left_in_time(before: Mind, after: Mind, me: Thinker, shade: Shade) -> Bool {
+  aware = Mind { ..before, memory: after.memory }
+  (home, heat) = (aware.home(me), me.body.heat)
+  staying = expected_stay(home, me.body)
+  if aware.is_still_running(me.at) or staying.in_shade > after.lead { return true }
+  every seen in after.memory.sightings {
+    going = expected_run(seen, me.at, after.lead, shade)
+    if not seen.is_new
+        and seen.id != home?.id
+        and not going.overheats(heat)
+        and going.endurance(heat) > staying.endurance(heat) {
+      after.plan is :dashing(_, dash) and not dash.is_desperate()
+    }
+  }
+}
+
+// With no refuge, it expects the suns that it feels to go on shining. Whatever hides both of them
+// won't last, so it counts on at least one.
+spec fn expected_stay(home: Sighting?, body: Body) -> Prospect {
+  match home {
+    some(seen) => Prospect { in_shade: seen.lasts() }
+    none if body.suns == 2 => Prospect { in_sun: ticks.horizon, warming: 2 * warming_per_sun }
+    none => Prospect { in_sun: ticks.horizon, warming: warming_per_sun }
+  }
+}
+
+// It's in the sun for the sunlit share of the run, plus its allowance, and the refuge goes on
+// closing for the whole of it.
+spec fn expected_run(seen: Sighting, from: Vec2, learned: Lead, shade: Shade) -> Prospect {
+  claim result.warming >= warming_per_sun
+
+  end = meeting_place(seen, from)
+  seconds = (end - from).length() / expected_pace
+  suns = suns_along(from, end, shade)
+  (in_one, in_both) = (suns.count(count => count == 1), suns.count(count => count == 2))
+  sunlit = in_one + in_both
+  Prospect {
+    in_sun: ticks.of(seconds * F32(sunlit) / 8 * lead.allowance(learned)),
+    warming: if sunlit == 0 {
+      warming_per_sun
+    } else {
+      ((in_one + 2 * in_both) * warming_per_sun).ceil_div(sunlit)
+    },
+    in_shade: max(seen.lasts() - ticks.of(seconds), 0),
+  }
+}
+
+// How many suns reach the middle of each eighth of the way.
+spec fn suns_along(from: Vec2, to: Vec2, shade: Shade) -> [Int] {
+  range_list(0, 8).map(k => shade.suns_on(from.mix(to, (F32(k) + 0.5) / 8)))
 }
