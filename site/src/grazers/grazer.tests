@@ -2,6 +2,8 @@ import shading { vec2 }
 import ../land/shade { Shade, crossed_suns, tower_at }
 import ../land/towers { Plain }
 import ../rules/ticks
+import ./memory { disc }
+import ./mind { scene_with }
 
 fn standing_at(id: Int, x: F32, y: F32) -> Grazer {
   Grazer { id, herd: 0, gait: Gait { at: vec2(x, y) } }
@@ -51,4 +53,43 @@ test "a grazer that's shoved aside by a rising tower doesn't shelter behind itse
   alone.step(Scene { ..in_one_shadow([alone]), plain })
   expect alone.gait.at.x > 0.8
   expect alone.body.suns == 1 and alone.body.shelter_left == body.most_shelter
+}
+
+// Gives a lone grazer one tick among round refuges, with no other shade.
+fn step_among(edit grazer: Grazer, discs: List<Refuge>) {
+  shadows = discs.map(refuge => {
+    radius = F32(refuge.outline[0].width()) / 200
+    Shadow { from: refuge.center, along: vec2(1, 0), length: 0, radius }
+  })
+
+  in_view = if grazer.age % glance_ticks == 0 { some(discs) } else { none }
+  grazer.step(scene_with(in_view, Shade { red: shadows, blue: shadows }))
+}
+
+test "where nothing moves, a grazer ends the dash that it chose, about as hot as it expected" (
+  id: u8,
+  turn: u8,
+  distance: u8,
+) {
+  toward = shading.direction(F32(turn) / 40)
+  wanted = disc(1, toward * (6 + F32(distance) / 20), 3)
+  discs: List<Refuge> = [disc(0, toward * -24, 3), wanted]
+  var grazer = standing_at(id, 0, 0)
+  while grazer.mind.plan is :stranded and grazer.age < 2 * glance_ticks {
+    step_among(edit grazer, discs)
+  }
+
+  :dashing(goal, dash) = copy grazer.mind.plan else panic("it has had two looks and a turn")
+  expect goal == wanted.id and not dash.is_desperate()
+
+  var hottest = 0
+  for _ in 0..3 * ticks.per_second {
+    step_among(edit grazer, discs)
+    hottest = max(hottest, grazer.body.heat)
+  }
+
+  // Getting up to speed costs seven ticks, which a short run doesn't make up.
+  ticks_in_sun = (hottest - dash.heat) / dash.going.warming
+  expect dash.going.in_sun * 4 / 5 <= ticks_in_sun <= dash.going.in_sun + 7
+  expect grazer.mind.plan == :settled(wanted.id) and grazer.body.can_rest()
 }

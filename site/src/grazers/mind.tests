@@ -1,24 +1,27 @@
 import shading { vec2 }
 import ../land/refuges { Refuge }
-import ../land/shade { Shade }
+import ../land/shade { stripe }
 import ../land/towers { Plain }
+import ../rules/body { warmed }
 import ./memory { disc }
 
 pub fn unlearn(edit mind: Mind) { mind.lead = lead.naive }
 
 const me = Thinker { id: 0, herd: 0, at: Vec2.zero(), body: Body() }
 
-fn look_and_think(edit mind: Mind, refuges: List<Refuge>) {
-  scene = Scene {
-    is_night: false,
-    plain: Plain(vec2(60, 60)),
-    shade: Shade {},
-    refuges,
-    neighbors: [],
-  }
+pub fn scene_with(refuges: List<Refuge>?, shade: Shade = Shade {}) -> Scene {
+  Scene { is_night: false, plain: Plain(vec2(60, 60)), shade, refuges, neighbors: [] }
+}
 
-  mind.observe(me.at, scene)
-  mind.think(me, scene)
+fn look_and_think(
+  edit mind: Mind,
+  refuges: List<Refuge>,
+  thinker: Thinker = me,
+  shade: Shade = Shade {},
+) {
+  scene = scene_with(refuges, shade)
+  mind.observe(thinker.at, scene)
+  mind.think(thinker, scene)
 }
 
 // Shrinks the grazer's refuge by a tenth of a pace at each glance, beside another that stays as it
@@ -59,4 +62,63 @@ test "being caught out when its refuge vanishes makes it more careful" {
   look_and_think(edit mind, [disc(0, me.at, 5)])
   look_and_think(edit mind, [])
   expect mind.plan is :stranded and mind.lead == 55
+}
+
+// What a grazer expects of the run to a refuge that it has seen in these two states.
+fn run_to(take mind: Mind, first: Refuge, second: Refuge, shade: Shade) -> (Int, Int, Int) {
+  for refuge in [first, second] { mind.observe(me.at, scene_with([refuge])) }
+  going = mind.going_to(mind.memory.sightings[0], me, scene_with(none, shade))
+  (going.in_sun, going.warming, going.in_shade)
+}
+
+// It counts on reaching this in two seconds.
+const still = disc(0, vec2(22, 0), 4)
+
+test "a grazer that has been burned allows more for the same run" {
+  var burned = Mind()
+  burned.go_under()
+
+  // 120 ticks, and 5% more for each second of its lead, which is 0.25 s and then 1.75 s.
+  expect run_to(Mind(), still, still, Shade {}) == (122, 80, 1680)
+  expect run_to(burned, still, still, Shade {}) == (131, 80, 1680)
+}
+
+test "shadows across the way make a run cooler, but no shorter" {
+  // A quarter of the way is in full shade, a quarter in one sun, and half in both.
+  partly = Shade { red: [stripe(0, 11)], blue: [stripe(0, 5.5)] }
+  expect run_to(Mind(), still, still, partly) == (92, 67, 1680)
+
+  wholly = Shade { red: [stripe(0, 22)], blue: [stripe(0, 22)] }
+  expect run_to(Mind(), still, still, wholly) == (0, 40, 1680)
+}
+
+test "a refuge goes on closing and drifting while a grazer runs for it" {
+  // These have 13 glances left, and 4, of which the run takes 8.
+  expect run_to(Mind(), disc(0, still.center, 4.25), still, Shade {}) == (122, 80, 75)
+  expect run_to(Mind(), disc(0, still.center, 5), still, Shade {}) == (122, 80, 0)
+
+  // At 2 paces a second, it will be 26 away.
+  expect run_to(Mind(), disc(0, vec2(21.5, 0), 4), still, Shade {}) == (144, 80, 1658)
+}
+
+// The dash that a stranded grazer with this body starts, if it knows of just one refuge.
+fn dash_with(body: Body, refuge: Refuge, shade: Shade) -> Dash? {
+  var mind = Mind()
+  for _ in 0..2 {
+    look_and_think(edit mind, [refuge], Thinker { ..me, body }, shade)
+  }
+
+  if mind.plan is :dashing(_, dash) { dash } else { none }
+}
+
+test "a grazer judges a run by its own heat" {
+  // The run is expected to add 122 * 80, so it's safe below 2,240.
+  expect dash_with(warmed(:day(:open, :open), 27), still, Shade {})?.is_desperate() == false
+  expect dash_with(warmed(:day(:open, :open), 28), still, Shade {}) is none
+}
+
+test "a hopeless run that's half shaded is taken from both suns, but not from one" {
+  (far, shade) = (disc(0, vec2(44, 0), 4), Shade { red: [stripe(0, 22)] })
+  expect dash_with(warmed(:day(:open, :open), 10), far, shade)?.is_desperate() == true
+  expect dash_with(warmed(:day(:tower, :open), 20), far, shade) is none
 }

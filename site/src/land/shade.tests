@@ -50,3 +50,8 @@ test "a tower hides a sun from just the places whose rays to that sun it stops" 
     if miss.abs() > 0.01 { expect shade.hides(star, place) == (miss < 0) }
   }
 }
+
+// A shadow that runs to the right along the middle of the plain, and covers it between two places.
+pub fn stripe(left: F32, right: F32) -> Shadow {
+  Shadow { from: vec2(left + 2, 0), along: vec2(1, 0), length: right - left - 4, radius: 2 }
+}

@@ -31,3 +31,10 @@ test "a burrowed grazer waits for night, even when shade passes over it" {
   body.endure(:night)
   expect body.can_rest()
 }
+
+// A body that was cold, and has had this over it for so many ticks.
+pub fn warmed(overhead: Overhead, for_ticks: Int) -> Body {
+  var body = Body()
+  for _ in 0..for_ticks { body.endure(overhead) }
+  body
+}
