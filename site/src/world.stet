@@ -1,6 +1,6 @@
 // The whole world, which moves on one tick at a time. It holds nothing of the GPU's, so it outlives
 // a GPU that's lost.
-import ./grazers/grazer { Grazer, has_chosen, has_watched }
+import ./grazers/grazer { Grazer, has_chosen, has_learned, has_watched }
 import ./grazers/herds { Herds }
 import ./grazers/parade { Parade }
 import ./grazers/scene { Scene }
@@ -92,6 +92,10 @@ pub fn World.step(edit self) {
         and (before.body.suns == 2
           or dash.staying.in_sun == 0 and dash.staying.in_shade < dash.going.in_sun)
     }
+  }
+
+  claim every k, before in old @herds.grazers {
+    has_learned(before, @herds.grazers[k], old @sky.is_night())
   }
 
   @lead_parade()

@@ -4,10 +4,11 @@ import ../land/refuges { Refuge }
 import ../land/shade { Shade, Shadow }
 import ../land/sky { Sky, Star }
 import ../rules/body { Body, Cover, Overhead, heat_limit }
+import ../rules/lead
 import ../rules/watch { glance_ticks }
 import ./gait { Gait, limited, sprint }
 import ./memory { Sighting, is_a_tick_older, is_glance, trot }
-import ./mind { Mind, Thinker, has_dashed_fairly, has_left_in_time }
+import ./mind { Mind, Thinker, has_dashed_fairly, has_drawn_its_lesson, has_left_in_time }
 import ./parade { Parade }
 import ./scene { Neighbor, Scene }
 
@@ -29,6 +30,7 @@ pub fn Grazer.step(edit self, scene: Scene) {
   claim has_felt_its_place(old self, self, scene)
   claim has_watched(old self, self, scene.refuges)
   claim has_chosen(old self, self, scene.is_night, scene.shade)
+  claim has_learned(old self, self, scene.is_night)
   claim if old @body.is_burrowed { identical(@gait, old @gait) and identical(@mind, old @mind) }
 
   @age += 1
@@ -163,6 +165,17 @@ pub spec fn has_chosen(before: Grazer, after: Grazer, is_night: Bool, shade: Sha
     and if has_had_its_turn(before, after) and not is_night {
       has_left_in_time(before.mind, after.mind, me, shade)
     }
+}
+
+// Overheating always makes it leave earlier, if it can. Its other lessons come in its turn, by day.
+pub spec fn has_learned(before: Grazer, after: Grazer, is_night: Bool) -> Bool {
+  if after.body.is_burrowed and not before.body.is_burrowed {
+    after.mind.lead > before.mind.lead or after.mind.lead == lead.longest
+  } else if has_had_its_turn(before, after) and not is_night {
+    has_drawn_its_lesson(before.mind, after.mind, thinker_in(before))
+  } else {
+    after.mind.lead == before.mind.lead
+  }
 }
 
 spec fn thinker_in(grazer: Grazer) -> Thinker {

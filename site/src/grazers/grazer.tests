@@ -93,3 +93,16 @@ test "where nothing moves, a grazer ends the dash that it chose, about as hot as
   expect dash.going.in_sun * 4 / 5 <= ticks_in_sun <= dash.going.in_sun + 7
   expect grazer.mind.plan == :settled(wanted.id) and grazer.body.can_rest()
 }
+
+test "a grazer that overheats learns from it once, and forgets what it had seen" {
+  var grazer = standing_at(0, 0, 0)
+  out_of_reach: List<Refuge> = [disc(0, vec2(50, 0), 3)]
+  for _ in 0..149 { step_among(edit grazer, out_of_reach) }
+  expect grazer.mind.lead == 15 and grazer.mind.memory.sightings.size == 1
+
+  for _ in 0..60 {
+    step_among(edit grazer, out_of_reach)
+    expect grazer.body.is_burrowed and grazer.mind.lead == 105
+    expect grazer.mind.memory.sightings.is_empty()
+  }
+}

@@ -2,7 +2,7 @@
 import shading { Vec2, direction }
 import ../land/sky { Sky }
 import ./gait { Gait }
-import ./grazer { Grazer, has_chosen, has_felt_its_place, has_watched }
+import ./grazer { Grazer, has_chosen, has_felt_its_place, has_learned, has_watched }
 import ./scene { Neighbor, Scene }
 
 pub const herd_count = 5
@@ -67,6 +67,7 @@ pub fn Herds.step(edit self, scene: Scene) {
 
   claim every k, before in old @grazers { has_felt_its_place(before, @grazers[k], scene) }
   claim every k, before in old @grazers { has_watched(before, @grazers[k], scene.refuges) }
+  claim every k, before in old @grazers { has_learned(before, @grazers[k], scene.is_night) }
   claim every k, before in old @grazers {
     has_chosen(before, @grazers[k], scene.is_night, scene.shade)
   }

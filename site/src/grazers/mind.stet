@@ -48,6 +48,9 @@ pub fn Mind.observe(edit self, at: Vec2, scene: Scene) {
 
 // It sees nothing from under the ground.
 pub fn Mind.go_under(edit self) {
+  claim @lead == lead.learn(old @lead, :overheated)
+  claim @memory.sightings.is_empty() and @plan == :stranded
+
   (@memory, @plan) = (Memory(), :stranded)
   @learn(:overheated)
 }
@@ -58,6 +61,7 @@ pub fn Mind.think(edit self, me: Thinker, scene: Scene) {
   claim identical(@memory, old @memory)
   claim has_dashed_fairly(old self, self, me, scene.shade)
   claim if not scene.is_night { has_left_in_time(old self, self, me, scene.shade) }
+  claim if scene.is_night { @lead == old @lead } else { has_drawn_its_lesson(old self, self, me) }
 
   if scene.is_night {
     @plan = :roaming
@@ -191,6 +195,21 @@ pub spec fn has_left_in_time(before: Mind, after: Mind, me: Thinker, shade: Shad
         and going.endurance(heat) > staying.endurance(heat) {
       after.plan is :dashing(_, dash) and not dash.is_desperate()
     }
+  }
+}
+
+// It was caught out if it had settled, and now has no refuge. It arrived cool if a dash has ended
+// in one, with less than a quarter of the heat that it can bear. Nothing else moves its lead.
+pub spec fn has_drawn_its_lesson(before: Mind, after: Mind, me: Thinker) -> Bool {
+  aware = Mind { ..before, memory: after.memory }
+  has_refuge = aware.home(me) is not none
+  has_ended_dash = before.plan is :dashing(_, _) and not aware.is_still_running(me.at)
+  if before.plan is :settled(_) and not has_refuge {
+    after.lead == lead.learn(before.lead, :caught_out)
+  } else if has_ended_dash and has_refuge and 4 * me.body.heat < heat_limit {
+    after.lead == lead.learn(before.lead, :arrived_cool)
+  } else {
+    after.lead == before.lead
   }
 }
 

@@ -122,3 +122,31 @@ test "a hopeless run that's half shaded is taken from both suns, but not from on
   expect dash_with(warmed(:day(:open, :open), 10), far, shade)?.is_desperate() == true
   expect dash_with(warmed(:day(:tower, :open), 20), far, shade) is none
 }
+
+// The lead of a grazer that dashes for a refuge, and then finds itself at this place with this
+// body.
+fn lead_after_dash(at: Vec2, body: Body, refuges: List<Refuge>) -> Int {
+  var mind = Mind { lead: 100 }
+  for _ in 0..2 { look_and_think(edit mind, [still]) }
+  expect mind.plan is :dashing(_, _)
+  look_and_think(edit mind, refuges, Thinker { ..me, at, body })
+  mind.lead
+}
+
+test "only a dash that ends cool and in a refuge makes a grazer leave later" {
+  (cool, hot) = (warmed(:day(:tower, :open), 74), warmed(:day(:tower, :open), 75))
+  expect lead_after_dash(still.center, cool, [still]) == 94
+  expect lead_after_dash(still.center, hot, [still]) == 100
+  expect lead_after_dash(vec2(10, 0), cool, [still]) == 100
+  expect lead_after_dash(still.center, cool, []) == 100
+}
+
+test "a grazer that's jostled into the sun keeps its place until its patience runs out" {
+  for (ticks_out, is_kept) in [(112, true), (113, false)] {
+    var mind = Mind { lead: 100 }
+    look_and_think(edit mind, [disc(0, me.at, 5)])
+    jostled = Thinker { ..me, at: vec2(6, 0), body: warmed(:day(:tower, :open), ticks_out) }
+    look_and_think(edit mind, [disc(0, me.at, 5)], jostled)
+    expect (mind.plan is :settled(_)) == is_kept and mind.lead == (if is_kept { 100 } else { 140 })
+  }
+}

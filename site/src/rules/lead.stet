@@ -4,7 +4,7 @@ import ./body { Heat, heat_limit }
 import ./ticks
 
 const shortest = ticks.per_second / 4
-const longest = 6 * ticks.per_second
+pub const longest = 6 * ticks.per_second
 
 pub type Lead = Int where shortest <= it <= longest
 
