@@ -23,6 +23,11 @@ pub type Plain {
   pub readonly towers: List<Tower> = [],
   next_id: Int = 0,
 }
+  claim @towers.size <= most_towers
+  // Refuges are known by their towers' ids, so one that was shared would mix up two refuges.
+  claim every k, tower in @towers {
+    tower.id < @next_id and every other in @towers[..k] { other.id != tower.id }
+  }
 
 pub fn Plain.new(extent: Vec2) -> Plain { Plain { extent } }
 

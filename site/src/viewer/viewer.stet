@@ -62,6 +62,10 @@ pub fn Viewer.new(aspect: F32) -> Viewer {
 pub fn Viewer.resize(edit self, aspect: F32) { @lens.aspect = aspect }
 
 pub fn Viewer.handle(edit self, input: Input) {
+  // Nothing that the viewer does brings night sooner or ends it, or reaches into a grazer.
+  claim @world.sky.tick == old @world.sky.tick
+  claim identical(@world.herds, old @world.herds)
+
   match input {
     :hover(uv) => @pointer = uv
     :press(uv) => @hand = :pressing(@lens.place_at(uv), 0)
@@ -85,6 +89,9 @@ pub fn Viewer.handle(edit self, input: Input) {
 
 // The page calls this 60 times for each second that passes.
 pub fn Viewer.step(edit self, pace: Pace = :usual) {
+  claim @world.sky.tick == old @world.sky.tick + pace.ticks
+  claim if pace == :paused { identical(@world.herds, old @world.herds) }
+
   @hold()
   for _ in 0..pace.ticks { @world.step() }
 
