@@ -3,7 +3,7 @@ import ../land/shade { Shade, crossed_suns, tower_at }
 import ../land/towers { Plain }
 import ../rules/ticks
 import ./memory { disc }
-import ./mind { scene_with }
+import ./mind { scene_with, unlearn }
 
 fn standing_at(id: Int, x: F32, y: F32) -> Grazer {
   Grazer { id, herd: 0, gait: Gait { at: vec2(x, y) } }
@@ -55,16 +55,18 @@ test "a grazer that's shoved aside by a rising tower doesn't shelter behind itse
   expect alone.body.suns == 1 and alone.body.shelter_left == body.most_shelter
 }
 
-// Gives a lone grazer one tick among round refuges, with no other shade.
-fn step_among(edit grazer: Grazer, discs: List<Refuge>) {
+// Round refuges, with no other shade.
+fn among(discs: List<Refuge>, tick: Int) -> Scene {
   shadows = discs.map(refuge => {
     radius = F32(refuge.outline[0].width()) / 200
     Shadow { from: refuge.center, along: vec2(1, 0), length: 0, radius }
   })
 
-  in_view = if grazer.age % glance_ticks == 0 { some(discs) } else { none }
-  grazer.step(scene_with(in_view, Shade { red: shadows, blue: shadows }))
+  in_view = if tick % glance_ticks == 0 { some(discs) } else { none }
+  scene_with(in_view, Shade { red: shadows, blue: shadows })
 }
+
+fn step_among(edit grazer: Grazer, discs: List<Refuge>) { grazer.step(among(discs, grazer.age)) }
 
 test "where nothing moves, a grazer ends the dash that it chose, about as hot as it expected" (
   id: u8,
@@ -105,4 +107,37 @@ test "a grazer that overheats learns from it once, and forgets what it had seen"
     expect grazer.body.is_burrowed and grazer.mind.lead == 105
     expect grazer.mind.memory.sightings.is_empty()
   }
+}
+
+// A herd's refuge closes steadily while another waits nearby, ten times over. Returns the heat that
+// it bears in the last five. Every round is alike, so luck has little part in it.
+fn heat_on_course(gap: F32, closing_seconds: Int, can_learn: Bool) -> Int {
+  var herd = List.filled_by(9, id => standing_at(id, F32(id % 3 - 1) * 2, F32(id / 3 - 1) * 2))
+  var borne = 0
+  round_ticks = (3 + closing_seconds) * ticks.per_second
+  for tick in 0..10 * round_ticks {
+    (round, left) = (tick / round_ticks, round_ticks - tick % round_ticks)
+    radius = 6 * min(ticks.seconds(left) / F32(closing_seconds), 1)
+    discs: List<Refuge> = [
+      disc(round, vec2(F32(round % 2) * gap, 0), radius),
+      disc(round + 1, vec2(F32((round + 1) % 2) * gap, 0), 6),
+    ]
+
+    neighbors = herd.filter_map(grazer => grazer.as_neighbor(crossed_suns()))
+    scene = Scene { ..among(discs, tick), neighbors }
+    for edit grazer in herd {
+      grazer.step(scene)
+      if not can_learn { unlearn(edit grazer.mind) }
+      if round >= 5 { borne += grazer.body.heat }
+    }
+  }
+
+  borne
+}
+
+// A refuge that closes slowly squeezes a naive herd out into the sun well before it ends.
+test "on each steady course, a herd that learns bears a quarter less heat than one that doesn't" {
+  (gap, closing_seconds) = (F32(each(12, 14, 16)), each(8, 12, 16))
+  with_learning = heat_on_course(gap, closing_seconds, true)
+  expect with_learning < heat_on_course(gap, closing_seconds, false) * 3 / 4
 }
