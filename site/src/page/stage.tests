@@ -1,0 +1,112 @@
+// Looking around, by mouse and by finger. Each test works out where the plain should now be.
+import test_tabs { BrowserTab, css, wait }
+import ../helpers { Look, is_stone, look_due, look_of, open_world, pixel_of, skip_time }
+import ../world { World }
+
+with test_tabs
+
+const canvas = css("canvas")
+
+// What was at a pixel of the first screen is now at `pixel * scale + shift`.
+data View { scale: F32, shift: Vec2 }
+
+fn View.pixel_of(self, place: Vec2) -> Vec2 {
+  (x, y) = pixel_of(place)
+  vec2(F32(x), F32(y)) * @scale + @shift
+}
+
+fn open_paused() -> BrowserTab {
+  tab = open_world()
+  tab.click("Pause")
+  tab.set_gpu_drawing(false)
+  tab
+}
+
+// The first and the last place of each look are at the edges of shadows, so a small slip shows.
+fn expect_view(tab: BrowserTab, view: View) {
+  skip_time(tab, 1)
+  world = World(false)
+  in_window = List
+    .filled_by(130 * 80, k => vec2(F32(k % 130 - 65), F32(k / 130 - 40)))
+    .filter(place => 10 < view.pixel_of(place).x < 710 and 10 < view.pixel_of(place).y < 440)
+  for look in [Look.sunlit, Look.red, Look.blue] {
+    due = in_window.filter(place => look_due(world, place) == look)
+    for place in [due[0], due[due.size / 2], due[due.size - 1]] {
+      pixel = view.pixel_of(place)
+      expect look_of(tab.color_at(canvas, F64(pixel.x), F64(pixel.y))) == look
+    }
+  }
+
+  tab.set_gpu_drawing(false)
+}
+
+// Two fingers start this far to each side of (300, 180), and end that far.
+fn pinch(tab: BrowserTab, from: F64, to: F64) {
+  tab.finger_down(canvas, 300.0 - from, 180.0)
+  tab.finger_down(canvas, 300.0 + from, 180.0, finger: 2)
+  tab.finger_move(canvas, 300.0 - to, 180.0)
+  tab.finger_move(canvas, 300.0 + to, 180.0, finger: 2)
+  tab.finger_up()
+  tab.finger_up(finger: 2)
+}
+
+test "a pinch zooms about the fingers, one finger then drags the plain, and a pinch zooms out" {
+  set_time_limit(4m)
+  tab = open_paused()
+  pinch(tab, 40.0, 80.0)
+  expect_view(tab, View { scale: 2, shift: vec2(-300, -180) })
+
+  tab.finger_down(canvas, 400.0, 200.0)
+  tab.finger_move(canvas, 250.0, 260.0)
+  tab.finger_up()
+  expect_view(tab, View { scale: 2, shift: vec2(-450, -120) })
+
+  pinch(tab, 80.0, 30.0)
+  expect_view(tab, View { scale: 1, shift: Vec2.zero() })
+}
+
+test "the mouse drags the plain while its button is down, and only then" {
+  set_time_limit(4m)
+  tab = open_paused()
+  pinch(tab, 40.0, 80.0)
+  tab.point_at(canvas, 300.0, 250.0)
+  tab.pointer_down()
+  tab.point_at(canvas, 420.0, 170.0)
+  tab.pointer_up()
+  tab.point_at(canvas, 715.0, 225.0)
+  expect_view(tab, View { scale: 2, shift: vec2(-180, -260) })
+}
+
+// There's room for a tower at (100, 295), and its top would be drawn at (100, 275).
+fn has_new_tower(tab: BrowserTab) -> Bool {
+  skip_time(tab, 2)
+  is_there = is_stone(tab.color_at(canvas, 100.0, 275.0))
+  tab.set_gpu_drawing(false)
+  is_there
+}
+
+test "a drag, a second finger or an interruption raises no tower where a tap would" {
+  set_time_limit(4m)
+  tab = open_paused()
+
+  // The whole plain is in view, so a drag leaves it where it is.
+  tab.point_at(canvas, 100.0, 295.0)
+  tab.pointer_down()
+  tab.point_at(canvas, 200.0, 200.0)
+  tab.pointer_up()
+  expect not has_new_tower(tab)
+
+  tab.finger_down(canvas, 100.0, 295.0)
+  tab.finger_down(canvas, 102.0, 295.0, finger: 2)
+  expect not has_new_tower(tab)
+  tab.finger_up()
+  tab.finger_up(finger: 2)
+
+  tab.finger_down(canvas, 100.0, 295.0)
+  tab.cancel_touch()
+  expect not has_new_tower(tab)
+
+  tab.finger_down(canvas, 100.0, 295.0)
+  tab.finger_up()
+  expect has_new_tower(tab)
+}
