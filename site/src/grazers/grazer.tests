@@ -39,6 +39,20 @@ test "a stranded grazer gets behind its neighbor and is cool there, but only bri
   expect not pair[1].body.can_rest() and pair[1].body.heat > 0
 }
 
+test "a neighbor shelters only a grazer that's close behind it" {
+  // Its shadow is 2.6 paces long and 0.935 to each side, with a round end.
+  for (x, y, cover) in [
+    (F32(3.5), F32(0), Cover.neighbor),
+    (3.6, 0, :open),
+    (2, 0.9, :neighbor),
+    (2, 1, :open),
+    (0.4, 0, :open),
+    (-2, 0, :open),
+  ] {
+    expect standing_at(1, x, y).cover(:red, in_one_shadow([standing_at(0, 0, 0)])) == cover
+  }
+}
+
 test "a burrowed grazer shelters nobody" {
   var pair: List<Grazer> = [standing_at(0, -1, 0)]
   live_for(edit pair, 9)

@@ -123,22 +123,30 @@ test "a hopeless run that's half shaded is taken from both suns, but not from on
   expect dash_with(warmed(:day(:tower, :open), 20), far, shade) is none
 }
 
-// The lead of a grazer that dashes for a refuge, and then finds itself at this place with this
-// body.
-fn lead_after_dash(at: Vec2, body: Body, refuges: List<Refuge>) -> Int {
+// A grazer that dashes for a refuge, and then finds itself at this place with this body.
+fn after_dash(at: Vec2, body: Body, refuges: List<Refuge>) -> Mind {
   var mind = Mind { lead: 100 }
   for _ in 0..2 { look_and_think(edit mind, [still]) }
   expect mind.plan is :dashing(_, _)
   look_and_think(edit mind, refuges, Thinker { ..me, at, body })
-  mind.lead
+  mind
+}
+
+test "a dash goes on until the grazer is well inside, or stops expecting the refuge to be there" {
+  expect after_dash(vec2(18.4, 0), Body(), [still]).plan is :dashing(_, _)
+  expect after_dash(vec2(18.6, 0), Body(), [still]).plan == :settled(still.id)
+
+  // The refuge has shrunk to a sliver, and then to nothing.
+  expect after_dash(vec2(10, 0), Body(), [disc(0, still.center, 0.9)]).plan == :stranded
+  expect after_dash(vec2(10, 0), Body(), []).plan == :stranded
 }
 
 test "only a dash that ends cool and in a refuge makes a grazer leave later" {
   (cool, hot) = (warmed(:day(:tower, :open), 74), warmed(:day(:tower, :open), 75))
-  expect lead_after_dash(still.center, cool, [still]) == 94
-  expect lead_after_dash(still.center, hot, [still]) == 100
-  expect lead_after_dash(vec2(10, 0), cool, [still]) == 100
-  expect lead_after_dash(still.center, cool, []) == 100
+  expect after_dash(still.center, cool, [still]).lead == 94
+  expect after_dash(still.center, hot, [still]).lead == 100
+  expect after_dash(vec2(10, 0), cool, [still]).lead == 100
+  expect after_dash(still.center, cool, []).lead == 100
 }
 
 test "a grazer that's jostled into the sun keeps its place until its patience runs out" {

@@ -18,6 +18,15 @@ test "two shadows that cross squarely make one square refuge" {
   expect measure(refuge.id, corners_within(refuge.outline))?.area.is_near(refuge.area, 0.2) == true
 }
 
+test "a refuge is still the same one after an older tower has sunk" {
+  var plain = plain_with([vec2(40, 40), vec2(-15, 0), vec2(5, -20)])
+  before = survey(Shade.of(crossed_suns(), plain.towers), plain)
+  plain.sink(0)
+  for _ in 0..600 { plain.step() }
+  expect plain.towers.size == 2 and before.size == 1
+  expect survey(Shade.of(crossed_suns(), plain.towers), plain) == before
+}
+
 test "shadows that fall short of each other make none" {
   plain = plain_with([vec2(-45, 0), vec2(5, -20)])
   expect survey(Shade.of(crossed_suns(), plain.towers), plain).is_empty()
