@@ -73,6 +73,7 @@ pub fn World.step(edit self) {
     }
   }
 
+  // Each judges a dash by its own body and memory, and by the shadows as they lie now.
   claim every k, before in old @herds.grazers {
     has_chosen(
       before,
@@ -94,6 +95,7 @@ pub fn World.step(edit self) {
     }
   }
 
+  // Each learns from what has just happened to it, and from nothing else.
   claim every k, before in old @herds.grazers {
     has_learned(before, @herds.grazers[k], old @sky.is_night())
   }

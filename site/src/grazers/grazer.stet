@@ -26,7 +26,7 @@ pub data Grazer {
 }
 
 pub fn Grazer.step(edit self, scene: Scene) {
-  claim @id == old @id and @age == old @age + 1
+  claim @id == old @id
   claim has_felt_its_place(old self, self, scene)
   claim has_watched(old self, self, scene.refuges)
   claim has_chosen(old self, self, scene.is_night, scene.shade)
@@ -161,7 +161,8 @@ pub spec fn has_watched(before: Grazer, after: Grazer, refuges: List<Refuge>?) -
 // The rules for dashing hold of this grazer's own place and body, and it doesn't miss its turn.
 pub spec fn has_chosen(before: Grazer, after: Grazer, is_night: Bool, shade: Shade) -> Bool {
   me = thinker_in(before)
-  has_dashed_fairly(before.mind, after.mind, me, shade)
+  after.age == before.age + 1
+    and has_dashed_fairly(before.mind, after.mind, me, shade)
     and if has_had_its_turn(before, after) and not is_night {
       has_left_in_time(before.mind, after.mind, me, shade)
     }

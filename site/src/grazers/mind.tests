@@ -4,6 +4,7 @@ import ../land/shade { stripe }
 import ../land/towers { Plain }
 import ../rules/body { warmed }
 import ./memory { disc }
+import ./scene { Neighbor }
 
 pub fn unlearn(edit mind: Mind) { mind.lead = lead.naive }
 
@@ -55,6 +56,27 @@ test "it runs for the refuge that it judged best, and not for one that's about t
   }
 
   expect mind.plan is :dashing(_, _) and mind.refuge()?.red == 2
+}
+
+test "of two refuges that are alike, it takes the one that its own herd is in" {
+  for friendly in 1..=2 {
+    var mind = Mind()
+    neighbors = [1, 2].map(id => {
+      herd = if id == friendly { me.herd } else { me.herd + 1 }
+      Neighbor {
+        id,
+        herd,
+        at: vec2(40, 40),
+        refuge: RefugeId { red: id, blue: id },
+        shadows: [stripe(40, 50); 2],
+      }
+    })
+
+    scene = Scene { ..scene_with([disc(1, vec2(12, 0), 4), disc(2, vec2(-12, 0), 4)]), neighbors }
+    for _ in 0..2 { mind.observe(me.at, scene) }
+    mind.think(me, scene)
+    expect mind.refuge()?.red == friendly
+  }
 }
 
 test "being caught out when its refuge vanishes makes it more careful" {
