@@ -21,46 +21,72 @@ two and a half minutes.
 - Scroll or pinch to zoom, and drag to look around. P pauses, and H hurries.
 
 ## The rules
+Each proof below holds for every grazer, in every step of the world. None says that the geometry is
+right, since the claims use the program's own formulas for shapes and distances. Those are tested.
+
 **Only ground that's hidden from both suns is cool.** It's proved that by day a grazer above ground
-cools, and can rest, only in a tick when it feels neither sun, and that otherwise it warms. Working
-out what stands between it and each sun is only tested, as is that lichen is cropped only in shade.
+cools, and can rest, only in a tick when it feels neither sun, and that otherwise it warms. It feels
+a sun unless the shadow of a tower, or of another grazer above ground, covers the place where it
+stands. Day and night are the sky's own, and a bite of lichen only ever ends under a grazer that can
+rest. The shape of a shadow, and the hours of the night, are only tested.
 
 **A neighbor's shade is brief.** It's proved to last for four seconds in all, which only the towers'
-full shade or the night gives back.
+full shade or the night gives back, and that no grazer shelters behind itself.
 
-**Grazers predict only from movement that they've seen.** It's proved that the time at which a
-refuge is expected to close is just what the last two glances at its edges imply, up to 30 seconds
-ahead. So one that's wide enough, and hasn't been seen to narrow, is never expected to close.
-Measuring the edges, giving each grazer only its own glances, and the guess at where a refuge is
-drifting are only tested.
+**Grazers predict only from movement that they've seen.** It's proved that all that a grazer knows of
+a refuge comes from its own last two glances at that one, taken within sight and a quarter of a
+second apart, and that it forgets them when it burrows. The time that it gives a refuge is just what
+those glances at the edges imply, up to 30 seconds ahead, less the time since the last. Only a
+refuge that was seen to drift faster than a trot gets less. So one that's wide enough, and hasn't
+been seen to narrow or to outrun it, is expected to last. Finding the refuges, measuring their
+edges, remembering the nearest ones, and where a drift will take them are only tested.
 
 **No grazer starts a dash that it expects to overheat on, unless staying looks worse.** "Worse" means
-that it expects to overheat sooner. That's proved of every dash that can be made. It's also proved
-that when it's time to leave, and it knows of a safe route that outlasts staying, it takes a safe
-one. Its estimates of each route, and running the one that it chose, are only tested. The estimates
-can be wrong, which is the usual way to end up in a burrow.
+that it expects to overheat sooner. It's proved of each new dash, and so is what goes into it:
+- The heat is the grazer's real heat.
+- Staying is judged by its forecast for the refuge that it's in. It has none if it's outside them
+  all, or has been in the sun for too long, and then it counts the suns that it feels, but at least
+  one.
+- Going is judged by the refuge that it then makes for: the sunlit share of the way, the allowance
+  that it has learned, and how long that refuge will have left after the run.
+- So it only takes a hopeless run from both suns, or from a refuge that it expects to close first.
+
+It's also proved that by day a grazer above ground thinks four times a second. If it's then time to
+leave, it isn't already running, and it has had two looks at a refuge that it can safely reach and
+that outlasts staying, it takes a safe route. How far it thinks it is from a refuge, which safe one
+it prefers, the running itself and when a dash is over are only tested. Its estimates can be wrong,
+which is the usual way to end up in a burrow. Where nothing moves, they're tested to be close.
 
 **Overheated animals burrow until night, and the total never changes.** It's proved that a grazer
 burrows exactly when its heat reaches the limit, that it stays in that spot until night, that night
-brings them all up, and that those above and below always add up to the same 45.
+brings them all up, and that those above and below always add up to the same 45. It's also proved
+that none of the viewer's inputs changes the hour or a grazer directly, and that the plain never
+holds more than 20 towers.
 
-**They learn.** It's proved that the lesson of overheating or of being caught out makes a grazer
-leave earlier, up to six seconds, and that the lesson of arriving cool makes it leave later. When it
-draws each lesson is only tested. So is that learning helps: over eight days, on the wide and the
-tall plain together, herds that learn bear at least a tenth less heat than herds that don't.
+**They learn.** It's proved that overheating, or finding by day that it has lost the refuge that it
+had settled in, makes a grazer leave earlier, up to six seconds. Ending a dash in a refuge, with less
+than a quarter of the heat that it can bear, makes it leave later, even if that isn't the refuge that
+it ran for. It learns from nothing else. That learning helps is only tested, in two ways:
+- On each of nine steady courses, where one refuge after another closes in 8 to 16 seconds, a herd
+  that learns bears at least a quarter less heat than one that doesn't. Where they close in two to
+  four seconds, learning sometimes doesn't help.
+- Over eight days, on the wide and the tall plain together, herds that learn bear at least a tenth
+  less heat. The plain is chaotic, so a retuning could turn this one by bad luck.
 
-Nothing is proved about the suns' paths, the towers, the motion, the picture or the page. The page's
-tests draw it on a software GPU, and look for the shadows, towers, grazers, burrows, lines, dust and
-forecasts where they should be. It hasn't been run on a real GPU.
+Nothing else is proved about the suns' paths, the towers, the motion, the picture or the page. The
+page's tests draw it on a software GPU, and look for the shadows, towers, grazers, burrows, lines,
+dust and forecasts where they should be, and for the plain after a pinch or a drag. It hasn't been
+run on a real GPU.
 
 ## The code
-It's all in site/src. world.stet steps the world, and session.stet runs it in the page.
+It's all in site/src. world.stet steps the world, and session.stet runs it in the page. To read the
+claims, start at `World.step`. proofs/ keeps the proofs that took a long search.
 
 | Folder | What's in it |
 |-|-|
 | rules | Heat, forecasts, the choice to dash and learning, in whole numbers, with their claims |
 | land | The suns, the towers, their shadows, the refuges and the lichen |
-| grazers | Each grazer's memory, mind and gait, and the herds, with the claims on their number |
+| grazers | Each grazer's memory, mind and gait, and the herds, with the claims that tie the rules to them |
 | viewer | What a person can do, and what the page tells them |
 | draw | The shaders. There are no images or meshes |
 | page | The canvas, the dial and the panels |
