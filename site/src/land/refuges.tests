@@ -42,3 +42,9 @@ test "at any hour, the middle of each refuge is on the plain and hidden from bot
     expect refuge.center.x.abs() < plain.extent.x and refuge.center.y.abs() < plain.extent.y
   }
 }
+
+test "a tower that has only just been started makes no refuge" {
+  var plain = plain_with([vec2(-15, 0)])
+  _ = plain.raise(vec2(40, 40), 16)
+  expect survey(Shade.of(crossed_suns(), plain.towers), plain).is_empty()
+}
