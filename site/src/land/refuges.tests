@@ -1,5 +1,5 @@
 import ./shade { crossed_suns }
-import ./sky { Sky }
+import ./sky { Sky, Star, Sun, daylight_ticks }
 
 fn plain_with(places: [Vec2]) -> Plain {
   var plain = Plain(vec2(60, 60))
@@ -47,4 +47,33 @@ test "a tower that has only just been started makes no refuge" {
   var plain = plain_with([vec2(-15, 0)])
   _ = plain.raise(vec2(40, 40), 16)
   expect survey(Shade.of(crossed_suns(), plain.towers), plain).is_empty()
+}
+
+// Something that happens to the land. Each u8 is a share of the range that the viewer has.
+type Change = raise(u8, u8, u8) | sink(u8) | wait(u8) | sun(Star, u8, u8) | align_suns
+
+fn undergo(edit plain: Plain, edit sky: Sky, change: Change) {
+  match change {
+    :raise(x, y, height) => {
+      at = (vec2(F32(x), F32(y)) / 128 - 1) * (plain.extent - 7)
+      _ = plain.raise(at, 11 + F32(height) / 15)
+    }
+    :sink(id) => plain.sink(id % 16)
+    :wait(ticks) => for _ in 0..ticks { plain.step() }
+    :sun(star, turn, lift) =>
+      sky.place(star, Sun { bearing: F32(turn) / 40, height: F32(lift) / 200 })
+    :align_suns => sky.place(:blue, sky.sun(:red))
+  }
+}
+
+test "whatever happens to the land, the middle of each refuge is hidden from both suns" (
+  tick: u16,
+  changes: [Change; 6],
+) {
+  var plain = Plain.settled(false), sky = Sky(tick % daylight_ticks)
+  for change in changes {
+    undergo(edit plain, edit sky, change)
+    shade = Shade.of(sky, plain.towers)
+    for refuge in survey(shade, plain) { expect shade.suns_on(refuge.center) == 0 }
+  }
 }
