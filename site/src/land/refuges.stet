@@ -61,6 +61,9 @@ fn rectangle(extent: Vec2) -> List<Vec2> {
 
 // The part that two convex shapes share.
 fn overlap(shape: [Vec2], other: [Vec2]) -> List<Vec2> {
+  // A new tower's shadow is only a point, which has no sides to cut along.
+  if other.all(corner => corner == other[0]) { return [] }
+
   var shared: List<Vec2> = shape
   for k, corner in other {
     if shared.is_empty() { break }
