@@ -49,6 +49,15 @@ test "a tower that has only just been started makes no refuge" {
   expect survey(Shade.of(crossed_suns(), plain.towers), plain).is_empty()
 }
 
+test "a refuge doesn't vanish when a tower stands in the middle of it" {
+  var sky = crossed_suns()
+  sky.place(:blue, sky.sun(:red))
+  plain = plain_with([vec2(-20, 0), vec2(0, 0)])
+  shade = Shade.of(sky, plain.towers)
+  expect shade.suns_on(vec2(-10, 0)) == 0
+  expect survey(shade, plain).any(refuge => refuge.id == RefugeId { red: 0, blue: 0 })
+}
+
 // Something that happens to the land. Each u8 is a share of the range that the viewer has.
 type Change = raise(u8, u8, u8) | sink(u8) | wait(u8) | sun(Star, u8, u8) | align_suns
 
