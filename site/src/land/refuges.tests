@@ -86,3 +86,32 @@ test "whatever happens to the land, the middle of each refuge is hidden from bot
     for refuge in survey(shade, plain) { expect shade.suns_on(refuge.center) == 0 }
   }
 }
+
+// Whether a place is well inside a shadow, and past the tower that casts it.
+fn is_well_inside(shadow: Shadow, place: Vec2) -> Bool {
+  shadow.depth(place) > 1.2 and (place - shadow.from).dot(shadow.along) > shadow.radius + 1
+}
+
+fn is_between_edges(outline: Outline, place: Vec2) -> Bool {
+  every k in 0..axis_count {
+    outline[k].low <= mark_at(place.dot(axis(k))) <= outline[k].high
+  }
+}
+
+test "whatever happens to the land, all open ground where two shadows cross is in a refuge" (
+  tick: u16,
+  changes: [Change; 6],
+) {
+  var plain = Plain.settled(false), sky = Sky(tick % daylight_ticks)
+  for change in changes { undergo(edit plain, edit sky, change) }
+  shade = Shade.of(sky, plain.towers)
+  found = survey(shade, plain)
+  for k in 0..67 * 41 {
+    place = vec2(F32(k % 67 - 33), F32(k / 67 - 20)) * 2
+    if plain.towers.any(tower => (tower.at - place).length() < tower.radius() + 1.2) { continue }
+    red = shade.red.find_where(shadow => is_well_inside(shadow, place)) else continue
+    blue = shade.blue.find_where(shadow => is_well_inside(shadow, place)) else continue
+    id = RefugeId { red: plain.towers[red].id, blue: plain.towers[blue].id }
+    expect found.any(refuge => refuge.id == id and is_between_edges(refuge.outline, place))
+  }
+}
