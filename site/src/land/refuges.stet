@@ -4,9 +4,12 @@ import math { pi }
 import shading { Vec2, direction, vec2 }
 import ../rules/watch { Mark, Outline, Span, axis_count, farthest, marks_per_pace }
 import ./shade { Shade, Shadow }
-import ./towers { Plain }
+import ./towers { Plain, Tower }
 
 const least_area: F32 = 2
+
+// A grazer needs this many paces beside a tower to stand there.
+const least_ledge: F32 = 1
 
 // The ids of the two towers whose shadows cross. All that a grazer does with it is to recognize a
 // patch that it has seen before.
@@ -24,14 +27,18 @@ pub fn survey(shade: Shade, plain: Plain) -> List<Refuge> {
     on_plain = overlap(corners_of(red_shadow), rectangle(plain.extent))
     for blue, blue_shape in blue_shapes {
       id = RefugeId { red: plain.towers[red].id, blue: plain.towers[blue].id }
-      refuge = measure(id, overlap(on_plain, blue_shape)) else continue
-      if plain.towers.all(tower => (tower.at - refuge.center).length() > tower.radius()) {
-        found.push(refuge)
-      }
+      corners = overlap(on_plain, blue_shape)
+      refuge = measure(id, corners) else continue
+      if not plain.towers.any(tower => fills(tower, corners)) { found.push(refuge) }
     }
   }
 
   found
+}
+
+// Whether a tower stands on so much of a shape that it leaves no room for a grazer.
+fn fills(tower: Tower, corners: [Vec2]) -> Bool {
+  corners.all(corner => (corner - tower.at).length() <= tower.radius() + least_ledge)
 }
 
 // The corners of a shadow, clockwise. It leaves out the ground that the tower stands on.

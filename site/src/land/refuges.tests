@@ -58,6 +58,13 @@ test "a refuge doesn't vanish when a tower stands in the middle of it" {
   expect survey(shade, plain).any(refuge => refuge.id == RefugeId { red: 0, blue: 0 })
 }
 
+test "a tower that stands on all of a refuge leaves none" {
+  var plain = plain_with([vec2(-15, 0), vec2(5, -20)])
+  _ = plain.raise(vec2(5, 0), 28)
+  for _ in 0..600 { plain.step() }
+  expect survey(Shade.of(crossed_suns(), plain.towers), plain).is_empty()
+}
+
 // Something that happens to the land. Each u8 is a share of the range that the viewer has.
 type Change = raise(u8, u8, u8) | sink(u8) | wait(u8) | sun(Star, u8, u8) | align_suns
 
