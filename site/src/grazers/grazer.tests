@@ -1,5 +1,6 @@
 import shading { vec2 }
 import ../land/shade { Shade, crossed_suns, tower_at }
+import ../land/sky { Sun }
 import ../land/towers { Plain }
 import ../rules/ticks
 import ./memory { disc }
@@ -121,6 +122,35 @@ test "a grazer that overheats learns from it once, and forgets what it had seen"
     expect grazer.body.is_burrowed and grazer.mind.lead == 105
     expect grazer.mind.memory.sightings.is_empty()
   }
+}
+
+// One tower, under suns that have stopped. The nearer they are, the longer its refuge is.
+fn under_still_suns(bearing: F32, apart: F32, height: F32) -> Scene {
+  var sky = crossed_suns(), plain = Plain(vec2(90, 90))
+  sky.place(:red, Sun { bearing, height: 0.3 })
+  sky.place(:blue, Sun { bearing: bearing + apart, height: 0.3 })
+  _ = plain.raise(Vec2.zero(), height)
+  for _ in 0..600 { plain.step() }
+  shade = Shade.of(sky, plain.towers)
+  Scene { is_night: false, plain, shade, refuges: refuges.survey(shade, plain), neighbors: [] }
+}
+
+// A lone grazer starts in the middle of the scene's refuge, and grazes for twenty seconds.
+fn ticks_in_the_sun(id: Int, scene: Scene) -> Int {
+  refuge = scene.refuges?.first() else panic("the shadows cross")
+  var grazer = standing_at(id, refuge.center.x + 0.1, refuge.center.y), in_sun = 0
+  between_glances = Scene { ..scene, refuges: none }
+  for tick in 0..20 * ticks.per_second {
+    grazer.step(if tick % glance_ticks == 0 { scene } else { between_glances })
+    if not grazer.body.can_rest() { in_sun += 1 }
+  }
+
+  expect grazer.gait.walked > 10
+  in_sun
+}
+
+test "a grazer doesn't stray from a long refuge that lies at a slant" {
+  expect ticks_in_the_sun(0, under_still_suns(0.39, 0, 16)) == 0
 }
 
 // A herd's refuge closes steadily while another waits nearby, ten times over. Returns the heat that
