@@ -153,6 +153,16 @@ test "a grazer doesn't stray from a long refuge that lies at a slant" {
   expect ticks_in_the_sun(0, under_still_suns(0.39, 0, 16)) == 0
 }
 
+test "where nothing moves, a lone grazer stays in the shade, whatever its refuge's shape" (
+  id: u8,
+  turn: u8,
+  apart: u8,
+  height: u8,
+) {
+  scene = under_still_suns(F32(turn) / 40, F32(apart) / 500, 11 + F32(height) / 15)
+  expect ticks_in_the_sun(id, scene) == 0
+}
+
 // A herd's refuge closes steadily while another waits nearby, ten times over. Returns the heat that
 // it bears in the last five. Every round is alike, so luck has little part in it.
 fn heat_on_course(gap: F32, closing_seconds: Int, can_learn: Bool) -> Int {

@@ -1,4 +1,7 @@
 import shading { vec2 }
+import ../land/shade { Shade }
+import ../land/sky { Sky, Sun, daylight_ticks }
+import ../land/towers { Plain }
 import ../rules/watch { Mark, Span }
 
 // A round refuge.
@@ -62,4 +65,22 @@ test "among many refuges, a grazer keeps track of the nearest" {
 test "one refuge's movement isn't taken for another's" {
   seen = after_glances([disc(0, vec2(10, 0), 8), disc(1, vec2(11, 0), 4)])
   expect seen.is_new and seen.lasts() == ticks.horizon
+}
+
+test "under any suns, a place that a grazer takes to be in a refuge is hidden from both" (
+  tick: u16,
+  turn: u8,
+) {
+  var sky = Sky(tick % daylight_ticks), memory = Memory()
+  sky.place(:blue, Sun { ..sky.sun(:blue), bearing: F32(turn) / 40 })
+  plain = Plain.settled(false)
+  shade = Shade.of(sky, plain.towers)
+  memory.glance(Vec2.zero(), refuges.survey(shade, plain))
+  for seen in memory.sightings {
+    expect seen.distance_to(seen.center) < 0
+    for k in 0..21 * 21 {
+      place = seen.center + vec2(F32(k % 21 - 10), F32(k / 21 - 10))
+      if seen.distance_to(place) < -0.01 { expect shade.suns_on(place) == 0 }
+    }
+  }
 }
