@@ -118,15 +118,14 @@ fn Grazer.huddling(self, scene: Scene) -> Vec2? {
 fn Grazer.circling(self, seen: Sighting) -> Vec2 {
   offset = @gait.at - seen.center_in(0)
   outward = offset.normalize_or_zero()
-  ring = min(seen.reach(outward) * (0.42 + random(@id) * 0.26), 6)
-  pace: F32 = if @is_grazing() { min(ring, 2.6) } else { 0 }
   turn: F32 = if (seen.id.red +% seen.id.blue) % 2 == 0 { 1 } else { -1 }
-  limited(
-    seen.drift
-      + outward * ((ring - offset.length()) * 2.2)
-      + outward.perpendicular() * (pace * turn),
-    trot + 1,
-  )
+  onward = outward.perpendicular() * turn
+
+  // It can't turn at once, so where the refuge narrows it starts to come in before the edge does.
+  room_ahead = seen.reach((outward + onward * 0.6).normalize_or_zero()) * 0.75
+  ring = min(seen.reach(outward) * (0.42 + random(@id) * 0.26), min(room_ahead, 6))
+  pace: F32 = if @is_grazing() { min(ring, 2.6) } else { 0 }
+  limited(seen.drift + outward * ((ring - offset.length()) * 2.2) + onward * pace, trot + 1)
 }
 
 // Its body lives through one tick of whatever is over the place where it ends up.

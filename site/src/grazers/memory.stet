@@ -2,7 +2,7 @@
 import shading { Vec2 }
 import ../land/refuges { Refuge, RefugeId }
 import ../rules/ticks { Ticks }
-import ../rules/watch { Watch, axis_count, glance_ticks, marks_per_pace }
+import ../rules/watch { Watch, glance_ticks }
 
 // It can't make out a refuge that's more paces away than this.
 pub const sight: F32 = 58
@@ -22,6 +22,7 @@ pub type Sighting {
   pub readonly is_new: Bool = true,
   pub readonly watch: Watch,
   pub readonly center: Vec2,
+  pub readonly corners: List<Vec2>,
   pub readonly age: Size = 0,
 }
 
@@ -43,12 +44,12 @@ pub fn Memory.glance(edit self, from: Vec2, refuges: [Refuge]) {
 }
 
 fn sighting_of(refuge: Refuge, before: Sighting?) -> Sighting {
-  Refuge { id, center, area, outline } = refuge
-  earlier = before else return Sighting { id, area, center, watch: Watch(outline) }
+  Refuge { id, center, area, corners, outline } = refuge
+  earlier = before else return Sighting { id, area, center, corners, watch: Watch(outline) }
   var watch = earlier.watch
   watch.see(outline)
   drift = (center - earlier.center) / ticks.seconds(glance_ticks)
-  Sighting { id, area, drift, is_new: false, center, watch }
+  Sighting { id, area, drift, is_new: false, center, corners, watch }
 }
 
 pub fn Memory.step(edit self) {
@@ -94,12 +95,14 @@ pub fn Sighting.lasts(self) -> Ticks {
 // How far it is from the middle to the edge, in a direction whose length is 1.
 pub fn Sighting.reach(self, toward: Vec2) -> F32 {
   var nearest = sight
-  for k in 0..axis_count {
-    (axis, span) = (refuges.axis(k), @watch.latest[k])
-    slant = toward.dot(axis)
-    if slant.abs() < 0.01 { continue }
-    edge = F32(if slant > 0 { span.high } else { span.low }) / marks_per_pace
-    nearest = min(nearest, (edge - @center.dot(axis)) / slant)
+  for k, corner in @corners {
+    side = @corners[(k + 1) % @corners.size] - corner
+    slant = toward.cross(side)
+
+    // A side of almost no length has no direction to go by.
+    if slant > 0.001 {
+      nearest = min(nearest, (corner - @center).cross(side) / slant)
+    }
   }
 
   max(nearest, 0)
@@ -125,6 +128,7 @@ spec fn is_look_at(refuge: Refuge, seen: Sighting, before: Memory) -> Bool {
     and seen.age == 0
     and seen.watch.latest == refuge.outline
     and identical((seen.center, seen.area), (refuge.center, refuge.area))
+    and identical(seen.corners, refuge.corners)
 
   has_moved_as_seen = if seen.is_new {
     not before.sightings.any(known => known.id == refuge.id)

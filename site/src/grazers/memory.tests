@@ -2,7 +2,7 @@ import shading { vec2 }
 import ../land/shade { Shade }
 import ../land/sky { Sky, Sun, daylight_ticks }
 import ../land/towers { Plain }
-import ../rules/watch { Mark, Span }
+import ../rules/watch { Mark, Span, axis_count }
 
 // A round refuge.
 pub fn disc(id: Int, center: Vec2, radius: F32) -> Refuge {
@@ -12,7 +12,8 @@ pub fn disc(id: Int, center: Vec2, radius: F32) -> Refuge {
     outline[k] = Span { low: mark(middle - radius), high: mark(middle + radius) }
   }
 
-  Refuge { id: RefugeId { red: id, blue: id }, center, area: radius * radius * 3.14, outline }
+  (area, corners) = (radius * radius * 3.14, refuges.corners_within(outline))
+  Refuge { id: RefugeId { red: id, blue: id }, center, area, corners, outline }
 }
 
 fn mark(paces: F32) -> Mark { (paces * 100).round().to_int_clamped(-100_000, 100_000) }

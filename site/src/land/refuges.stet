@@ -15,7 +15,8 @@ const least_ledge: F32 = 1
 // patch that it has seen before.
 pub data RefugeId { red: Int, blue: Int }
 
-pub data Refuge { id: RefugeId, center: Vec2, area: F32, outline: Outline }
+// `corners` are its own, clockwise. `outline` only bounds it, and loosely if it's long and slants.
+pub data Refuge { id: RefugeId, center: Vec2, area: F32, corners: List<Vec2>, outline: Outline }
 
 // The directions in which an Outline is measured.
 pub fn axis(number: Int) -> Vec2 { direction(F32(number) * pi / axis_count) }
@@ -104,7 +105,7 @@ fn measure(id: RefugeId, corners: [Vec2]) -> Refuge? {
   if area < least_area { return none }
   var outline = [Span { low: 0, high: 0 }; axis_count]
   for k in 0..axis_count { outline[k] = span_of(corners, axis(k)) }
-  Refuge { id, center: moment / area, area, outline }
+  Refuge { id, center: moment / area, area, corners, outline }
 }
 
 fn span_of(corners: [Vec2], along: Vec2) -> Span {
