@@ -171,6 +171,15 @@ test "only a dash that ends cool and in a refuge makes a grazer leave later" {
   expect after_dash(still.center, cool, []).lead == 100
 }
 
+test "a dash that's called off before the grazer has left home teaches it nothing" {
+  var mind = Mind { lead: 100 }
+  for radius in [F32(3), F32(2.5)] { look_and_think(edit mind, [disc(1, me.at, radius), still]) }
+  expect mind.plan is :dashing(_, _)
+
+  look_and_think(edit mind, [disc(1, me.at, 2)])
+  expect mind.plan is :settled(_) and mind.lead == 100
+}
+
 test "a grazer that's jostled into the sun keeps its place until its patience runs out" {
   for (ticks_out, is_kept) in [(112, true), (113, false)] {
     var mind = Mind { lead: 100 }
