@@ -199,14 +199,15 @@ pub spec fn has_left_in_time(before: Mind, after: Mind, me: Thinker, shade: Shad
 }
 
 // It was caught out if it had settled, and now has no refuge. It arrived cool if a dash has ended
-// in one, with less than a quarter of the heat that it can bear. Nothing else moves its lead.
+// in the one that it ran for, with less than a quarter of the heat that it can bear. Nothing else
+// moves its lead.
 pub spec fn has_drawn_its_lesson(before: Mind, after: Mind, me: Thinker) -> Bool {
   aware = Mind { ..before, memory: after.memory }
-  has_refuge = aware.home(me) is not none
+  home = aware.home(me)
   has_ended_dash = before.plan is :dashing(_, _) and not aware.is_still_running(me.at)
-  if before.plan is :settled(_) and not has_refuge {
+  if before.plan is :settled(_) and home is none {
     after.lead == lead.learn(before.lead, :caught_out)
-  } else if has_ended_dash and has_refuge and 4 * me.body.heat < heat_limit {
+  } else if has_ended_dash and home?.id == before.refuge() and 4 * me.body.heat < heat_limit {
     after.lead == lead.learn(before.lead, :arrived_cool)
   } else {
     after.lead == before.lead
