@@ -64,9 +64,8 @@ that none of the viewer's inputs changes the hour or a grazer directly, and that
 holds more than 20 towers.
 
 **They learn.** It's proved that overheating, or finding by day that it has lost the refuge that it
-had settled in, makes a grazer leave earlier, up to six seconds. Ending a dash in a refuge, with less
-than a quarter of the heat that it can bear, makes it leave later, even if that isn't the refuge that
-it ran for. It learns from nothing else. That learning helps is only tested, in two ways:
+had settled in, makes a grazer leave earlier, up to six seconds. Ending a dash in the refuge that it
+ran for, with less than a quarter of the heat that it can bear, makes it leave later. It learns from nothing else. That learning helps is only tested, in two ways:
 - On each of nine steady courses, where one refuge after another closes in 8 to 16 seconds, a herd
   that learns bears at least a quarter less heat than one that doesn't. Where they close in two to
   four seconds, learning sometimes doesn't help.

@@ -85,7 +85,7 @@ pub fn Mind.think(edit self, me: Thinker, scene: Scene) {
 fn Mind.lesson(self, me: Thinker, home: Sighting?) -> Lesson? {
   match @plan {
     :settled(_) if home is none => :caught_out
-    :dashing(_, _) if home is not none and me.body.heat < heat_limit / 4 => :arrived_cool
+    :dashing(goal, _) if home?.id == goal and me.body.heat < heat_limit / 4 => :arrived_cool
     else => none
   }
 }
