@@ -97,6 +97,17 @@ test "with no towers every grazer burrows, stays put until night, and then comes
   expect world.herds.census() == herds.Census { above: 45, below: 0 }
 }
 
+test "a grazer whose burrow has had a tower raised on it comes up beside the stone" {
+  var world = World(false)
+  sink_all(edit world)
+  run_for(edit world, 20)
+  burrow = copy world.herds.grazers[0].gait.at
+  expect world.plain.raise(burrow, 16) is not none
+  run_until_night(edit world)
+  world.step()
+  expect (world.herds.grazers[0].gait.at - burrow).length() > world.plain.towers[0].radius()
+}
+
 test "at night each herd crops a rosette in a clearing of its own" {
   var world = World(false)
   world.sky = Sky(daylight_ticks)
