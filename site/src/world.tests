@@ -1,3 +1,4 @@
+import shading { vec2 }
 import ./grazers/herds { unlearn_all }
 import ./land/sky { Star, Sun, day_ticks, daylight_ticks }
 
@@ -106,6 +107,27 @@ test "a grazer whose burrow has had a tower raised on it comes up beside the sto
   run_until_night(edit world)
   world.step()
   expect (world.herds.grazers[0].gait.at - burrow).length() > world.plain.towers[0].radius()
+}
+
+test "wherever towers rise, on a burrow or under a grazer, none is ever above ground inside one" (
+  towers: [(u8, i8, i8); 4],
+  seconds_bare: u8,
+) {
+  var world = World(false)
+  world.sky = Sky(daylight_ticks - 12 * ticks.per_second)
+  sink_all(edit world)
+  run_for(edit world, 2 + seconds_bare % 8)
+  for (id, x, y) in towers {
+    near = world.herds.grazers[id % herds.population].gait.at + vec2(F32(x), F32(y)) / 32
+    _ = world.plain.raise(near, 16)
+  }
+
+  while world.sky.tick < daylight_ticks + 10 {
+    world.step()
+    for grazer in world.herds.neighbors(world.sky) {
+      expect world.plain.towers.all(tower => (tower.at - grazer.at).length() > tower.radius())
+    }
+  }
 }
 
 test "at night each herd crops a rosette in a clearing of its own" {
