@@ -96,6 +96,7 @@ test "with no towers every grazer burrows, stays put until night, and then comes
 
   world.step()
   expect world.herds.census() == herds.Census { above: 45, below: 0 }
+  expect world.herds.grazers.map(grazer => grazer.gait.at) == burrows
 }
 
 test "a grazer whose burrow has had a tower raised on it comes up beside the stone" {

@@ -2,7 +2,7 @@
 import shading { Vec2, saturate, vec2 }
 import ../land/shade { Shadow }
 import ../land/sky { Sun }
-import ../land/towers { Tower }
+import ../land/towers { Plain, Tower }
 import ../rules/ticks
 import ./scene { Scene }
 
@@ -33,10 +33,14 @@ pub fn Gait.step(edit self, id: Int, wanted: Vec2, scene: Scene) {
     }
   }
 
-  @at = scene.plain.clear_of_stone(@at + (@velocity + push) * tick_seconds, radius * 0.8)
+  @at += (@velocity + push) * tick_seconds
+  @keep_clear(scene.plain)
   @walked = (@walked + @velocity.length() * tick_seconds).floor_mod(1000)
   @facing = (@facing + @velocity * 0.04).normalize() else @facing
 }
+
+// Steps out of any stone that it's in, and back onto the plain.
+pub fn Gait.keep_clear(edit self, plain: Plain) { @at = plain.clear_of_stone(@at, radius * 0.8) }
 
 // Turns a velocity aside, if it leads into a tower that's close by.
 fn around(tower: Tower, at: Vec2, velocity: Vec2) -> Vec2 {

@@ -31,7 +31,8 @@ pub fn Grazer.step(edit self, scene: Scene) {
   claim has_watched(old self, self, scene.refuges)
   claim has_chosen(old self, self, scene.is_night, scene.shade)
   claim has_learned(old self, self, scene.is_night)
-  claim if old @body.is_burrowed { identical(@gait, old @gait) and identical(@mind, old @mind) }
+  claim if old @body.is_burrowed { identical(@mind, old @mind) }
+  claim if old @body.is_burrowed and @body.is_burrowed { identical(@gait, old @gait) }
 
   @age += 1
   @sunk = saturate(@sunk + (if @body.is_burrowed { 0.02 } else { -0.02 }))
@@ -51,6 +52,9 @@ pub fn Grazer.step(edit self, scene: Scene) {
     @mind.go_under()
     @gait.velocity = Vec2.zero()
   }
+
+  // A tower may have been raised on its burrow.
+  if was_burrowed and not @body.is_burrowed { @gait.keep_clear(scene.plain) }
 }
 
 // They don't all think in the same tick, so a herd pours out of a refuge one by one.
