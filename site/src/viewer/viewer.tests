@@ -44,6 +44,19 @@ test "a tap on a grazer follows it closely, until the viewer lets go" {
   expect viewer.followed() is none and viewer.lens.zoom < 1.01
 }
 
+test "a tap on a running grazer follows it, though it has run on before the finger lifts" {
+  var viewer = Viewer(1.6)
+  while viewer.world.herds.grazers.all(grazer => grazer.gait.velocity.length() < 12) {
+    viewer.step()
+  }
+
+  runner = copy viewer.world.herds.grazers.max_by(grazer => grazer.gait.velocity.length())
+    else panic("there are grazers")
+  press_for(edit viewer, runner.gait.at, tap_ticks - 1)
+  expect viewer.followed()?.id == runner.id
+  expect viewer.world.plain.towers.size == Viewer(1.6).world.plain.towers.size
+}
+
 test "following one grazer after another visits them all" {
   var viewer = Viewer(1.6), seen = Set<Int>()
   for _ in 0..population {
