@@ -57,6 +57,29 @@ test "a tap on a running grazer follows it, though it has run on before the fing
   expect viewer.world.plain.towers.size == Viewer(1.6).world.plain.towers.size
 }
 
+// Who's followed, and where towers are to stand, after a tap that lasts for this many ticks.
+fn after_tap(take viewer: Viewer, place: Vec2, held: Int, pace: Pace) -> (Int?, List<Vec2>) {
+  viewer.handle(:press(uv_of(viewer, place)))
+  for _ in 0..held { viewer.step(pace) }
+  viewer.handle(:release)
+  standing = viewer.world.plain.towers.filter(tower => tower.goal > 0)
+  (viewer.followed()?.id, standing.map(tower => tower.at))
+}
+
+test "a tap acts on what was there when it began, whatever has moved by the time that it ends" (
+  id: u8,
+  x: i8,
+  y: i8,
+  held: u8,
+  pace: Pace,
+) {
+  var viewer = Viewer(1.6)
+  viewer.handle(:nudge_sun(:red, F32(id) / 100, 0))
+  for _ in 0..ticks.per_second { viewer.step() }
+  place = viewer.world.herds.grazers[id % population].gait.at + vec2(F32(x), F32(y)) / 16
+  expect after_tap(viewer, place, held % tap_ticks, pace) == after_tap(viewer, place, 0, pace)
+}
+
 test "following one grazer after another visits them all" {
   var viewer = Viewer(1.6), seen = Set<Int>()
   for _ in 0..population {
