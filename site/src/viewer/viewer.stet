@@ -38,7 +38,9 @@ pub table Pace | ticks: Int {
   hurried      | 3
 }
 
-type Hand = open | pressing(at: Vec2, held: Int) | raising(tower: Int)
+// A press keeps what it landed on, since a grazer may have run on by the time that it ends.
+type Target = grazer(Int) | tower(Int) | ground
+type Hand = open | pressing(at: Vec2, target: Target, held: Int) | raising(tower: Int)
 
 // `refusal` is where a tower has just been refused, and for how many more ticks to show that. The
 // lens glides to `wanted_zoom` until the viewer moves it by hand.
@@ -68,9 +70,12 @@ pub fn Viewer.handle(edit self, input: Input) {
 
   match input {
     :hover(uv) => @pointer = uv
-    :press(uv) => @hand = :pressing(@lens.place_at(uv), 0)
+    :press(uv) => {
+      at = @lens.place_at(uv)
+      @hand = :pressing(at, @target_at(at), 0)
+    }
     :release => {
-      if replace(edit @hand, :open) is :pressing(at, _) { @tap(at) }
+      if replace(edit @hand, :open) is :pressing(at, target, _) { @tap(at, target) }
     }
     :cancel => @hand = :open
     :move(about, scale, slide) => {
@@ -103,10 +108,17 @@ pub fn Viewer.step(edit self, pace: Pace = :usual) {
   }
 }
 
-fn Viewer.tap(edit self, at: Vec2) {
-  if @grazer_at(at) is some(grazer) { return @follow(grazer.id) }
-  if @tower_at(at) is some(tower) { return @world.plain.sink(tower.id) }
-  _ = @raise(at, usual_height)
+fn Viewer.target_at(self, at: Vec2) -> Target {
+  if @grazer_at(at) is some(grazer) { return :grazer(grazer.id) }
+  if @tower_at(at) is some(tower) { :tower(tower.id) } else { :ground }
+}
+
+fn Viewer.tap(edit self, at: Vec2, target: Target) {
+  match target {
+    :grazer(id) => @follow(id)
+    :tower(id) => @world.plain.sink(id)
+    :ground => _ = @raise(at, usual_height)
+  }
 }
 
 fn Viewer.follow(edit self, id: Int) { (@following, @wanted_zoom) = (id, max(@lens.zoom, 2.2)) }
@@ -124,8 +136,8 @@ pub fn Viewer.grazer_at(self, at: Vec2) -> Grazer? {
 fn Viewer.hold(edit self) {
   match @hand {
     :open => {}
-    :pressing(at, held) if held < tap_ticks => @hand = :pressing(at, held + 1)
-    :pressing(at, _) => {
+    :pressing(at, target, held) if held < tap_ticks => @hand = :pressing(at, target, held + 1)
+    :pressing(at, _, _) => {
       tower = @tower_at(at)?.id else @raise(at, least_height)
       @hand = if tower is some(id) { :raising(id) } else { :open }
     }
