@@ -110,3 +110,20 @@ test "a drag, a second finger or an interruption raises no tower where a tap wou
   tab.finger_up()
   expect has_new_tower(tab)
 }
+
+// Whether, once the GPU is back, the red shadow at (100, 295) has no tower of any height on it.
+fn is_still_bare(tab: BrowserTab) -> Bool {
+  skip_time(tab, 5)
+  [280.0, 295.0].all(y => look_of(tab.color_at(canvas, 100.0, y)) == :red)
+}
+
+test "a click that ends while the GPU is away doesn't go on raising a tower" {
+  set_time_limit(4m)
+  tab = open_paused()
+  tab.point_at(canvas, 100.0, 295.0)
+  tab.pointer_down()
+  tab.lose_gpu(missing_for: 1s)
+  wait(50ms)
+  tab.pointer_up()
+  expect is_still_bare(tab)
+}
