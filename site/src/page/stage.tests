@@ -127,3 +127,27 @@ test "a click that ends while the GPU is away doesn't go on raising a tower" {
   tab.pointer_up()
   expect is_still_bare(tab)
 }
+
+test "a press that's interrupted by the loss of the GPU does nothing, however and whenever it ends" {
+  set_time_limit(4m)
+  tab = open_paused()
+  tab.set_frame_rate(4)
+  ends_after = each(250ms, 3s)
+
+  tab.point_at(canvas, 100.0, 295.0)
+  tab.pointer_down()
+  lose_gpu_until(tab, ends_after, () => tab.pointer_up())
+  tab.finger_down(canvas, 100.0, 295.0)
+  lose_gpu_until(tab, ends_after, () => tab.finger_up())
+  tab.finger_down(canvas, 100.0, 295.0)
+  lose_gpu_until(tab, ends_after, () => tab.cancel_touch())
+  expect is_still_bare(tab)
+}
+
+// The GPU is back after two seconds.
+fn lose_gpu_until(tab: BrowserTab, ends_after: Duration, end_press: fn()) {
+  tab.lose_gpu(missing_for: 1s)
+  wait(ends_after)
+  end_press()
+  wait(3s)
+}
