@@ -35,6 +35,9 @@ task find_gpu {
     @has_gpu = await gpu.start()
     if @has_gpu == true {
       await gpu.lost()
+
+      // Input is dropped until it's back, so the end of a press might never be heard.
+      send(:cancel)
       @has_gpu = none
     }
 
