@@ -21,6 +21,13 @@ pub fn open_world() -> BrowserTab {
   tab
 }
 
+pub fn open_paused() -> BrowserTab {
+  tab = open_world()
+  tab.click("Pause")
+  tab.set_gpu_drawing(false)
+  tab
+}
+
 // Lets time pass, and draws only the last frame.
 pub fn skip_time(tab: BrowserTab, seconds: Int) {
   tab.set_gpu_drawing(false)

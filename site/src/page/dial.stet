@@ -36,24 +36,32 @@ fn describe(sun: Sun) -> Text {
 }
 
 pub view Dial(report: Report) {
-  var held: Star? = none
+  // The sun that each pointer has hold of.
+  var held = Map<Int, Star>()
 
   fn drag(event: PointerEvent) {
-    if @held is some(star) { session.send(:place_sun(star, sun_at(place_under(event)))) }
+    if @held.get(event.id) is some(star) {
+      session.send(:place_sun(star, sun_at(place_under(event))))
+    }
   }
 
   fn grab(event: PointerEvent) {
-    @held = Star.all.min_by(star => (place_of(report.sun(star)) - place_under(event)).length())
+    nearest = Star.all.min_by(star => (place_of(report.sun(star)) - place_under(event)).length())
+      else panic("there are two suns")
+    if event.button != 0 or @held.any((id, star) => star == nearest and id != event.id) { return }
+    @held[event.id] = nearest
     drag(event)
   }
+
+  fn let_go(event: PointerEvent) { _ = @held.swap_remove(event.id) }
 
   <section class="panel dial" class.night={report.is_night} aria-label="The sky">
     <svg
       viewBox="-60 -60 120 120"
       on.pointerdown={grab(event)}
       on.pointermove={drag(event)}
-      on.pointerup={@held = none}
-      on.pointercancel={@held = none}
+      on.pointerup={let_go(event)}
+      on.pointercancel={let_go(event)}
     >
       <circle class="sky" r={horizon}/>
       <circle class="ring" r={horizon * 2 / 3}/>

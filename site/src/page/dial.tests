@@ -1,16 +1,9 @@
 import test_tabs { BrowserTab, css, wait }
-import ../helpers { open_world }
+import ../helpers { open_paused }
 
 with test_tabs
 
 const dial = css(".dial svg")
-
-fn open_paused() -> BrowserTab {
-  tab = open_world()
-  tab.click("Pause")
-  tab.set_gpu_drawing(false)
-  tab
-}
 
 fn told_of(tab: BrowserTab, star: Star) -> Text? {
   wait(50ms)

@@ -1,6 +1,6 @@
 // Looking around, by mouse and by finger. Each test works out where the plain should now be.
 import test_tabs { BrowserTab, css, wait }
-import ../helpers { Look, is_stone, look_due, look_of, open_world, pixel_of, skip_time }
+import ../helpers { Look, is_stone, look_due, look_of, open_paused, pixel_of, skip_time }
 import ../world { World }
 
 with test_tabs
@@ -13,13 +13,6 @@ data View { scale: F32, shift: Vec2 }
 fn View.pixel_of(self, place: Vec2) -> Vec2 {
   (x, y) = pixel_of(place)
   vec2(F32(x), F32(y)) * @scale + @shift
-}
-
-fn open_paused() -> BrowserTab {
-  tab = open_world()
-  tab.click("Pause")
-  tab.set_gpu_drawing(false)
-  tab
 }
 
 // The first and the last place of each look are at the edges of shadows, so a small slip shows.
