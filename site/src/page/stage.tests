@@ -1,6 +1,8 @@
 // Looking around, by mouse and by finger. Each test works out where the plain should now be.
 import test_tabs { BrowserTab, css, wait }
-import ../helpers { Look, is_stone, look_due, look_of, open_paused, pixel_of, skip_time }
+import ../helpers {
+  Look, is_stone, look_due, look_of, open_paused, open_world, pixel_of, skip_time,
+}
 import ../world { World }
 
 with test_tabs
@@ -143,4 +145,26 @@ fn lose_gpu_until(tab: BrowserTab, ends_after: Duration, end_press: fn()) {
   wait(ends_after)
   end_press()
   wait(3s)
+}
+
+fn press_times(tab: BrowserTab, key: Str, count: Int) {
+  for _ in 0..count { tab.press(key) }
+}
+
+// Tab leads to the plain first. Its ring starts in the middle, and goes to (100.8, 297).
+fn aim_by_keys() -> BrowserTab {
+  tab = open_world()
+  tab.set_gpu_drawing(false)
+  tab.press("p")
+  tab.press("tab")
+  press_times(tab, "left", 18)
+  press_times(tab, "down", 8)
+  tab
+}
+
+test "a tower can be raised with the keyboard alone" {
+  set_time_limit(4m)
+  tab = aim_by_keys()
+  tab.press("enter")
+  expect has_new_tower(tab)
 }
