@@ -168,3 +168,55 @@ test "a tower can be raised with the keyboard alone" {
   tab.press("enter")
   expect has_new_tower(tab)
 }
+
+test "Enter and Space each do what a finger does: heighten a tower, sink it and follow a grazer" {
+  set_time_limit(4m)
+  (tab, key) = (aim_by_keys(), each("enter", "space"))
+
+  // Only a tower that has been held for a while has its top this far up.
+  tab.key_down(key)
+  for _ in 0..3 {
+    wait(1s)
+    tab.key_repeat(key)
+  }
+
+  tab.key_up(key)
+  skip_time(tab, 2)
+  expect is_stone(tab.color_at(canvas, 100.0, 245.0))
+
+  tab.press(key)
+  expect is_still_bare(tab)
+
+  // Each press of an arrow is 2.88 paces across or 1.8 down.
+  tab.set_gpu_drawing(false)
+  grazer = World(false).herds.grazers[9].gait.at
+  press_times(tab, "right", 18 + (grazer.x / 2.88).round().to_int_clamped())
+  press_times(tab, "up", 8 - (grazer.y / 1.8).round().to_int_clamped())
+  tab.press(key)
+  wait(250ms)
+  expect tab.has_text(css(".card-panel h2"), "of the Mint herd")
+}
+
+test "the keys zoom about the ring, slide the plain when it meets the edge, and zoom back out" {
+  set_time_limit(4m)
+  tab = open_paused()
+  tab.focus(canvas)
+  press_times(tab, "left", 5)
+  tab.press("+")
+  expect_view(tab, View { scale: 2, shift: vec2(-288, -225) })
+
+  // The ring stops 23 presses from the middle, so the last five slide the plain by 72 pixels.
+  press_times(tab, "right", 33)
+  expect_view(tab, View { scale: 2, shift: vec2(-360, -225) })
+
+  tab.press("0")
+  expect_view(tab, View { scale: 1, shift: Vec2.zero() })
+}
+
+test "a key that's still down when the plain loses the focus raises nothing" {
+  set_time_limit(4m)
+  tab = aim_by_keys()
+  tab.key_down("enter")
+  tab.press("tab")
+  expect is_still_bare(tab)
+}
