@@ -19,6 +19,8 @@ two and a half minutes.
 - **Follow a grazer** with a tap, or with G. You see where it expects its refuge's edges to go, how
   long it gives each refuge that it knows of, and what it's thinking.
 - Scroll or pinch to zoom, and drag to look around. P pauses, and H hurries.
+- **With a keyboard,** Tab to the plain. The arrows move a ring, which slides the view at the
+  window's edges. Enter or Space taps or holds there, + and - zoom, and 0 shows the whole plain.
 
 ## The rules
 Each proof below holds for every grazer, in every step of the world. None says that the geometry is

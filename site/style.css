@@ -3,6 +3,7 @@
 
 html, body { margin: 0; height: 100%; overflow: hidden; background: #1c1238; }
 canvas { position: fixed; inset: 0; width: 100%; height: 100%; touch-action: none; cursor: crosshair; }
+canvas:focus-visible { outline: 3px solid #24164e; outline-offset: -3px; }
 
 /* The panels are the color of a refuge. */
 .panel {

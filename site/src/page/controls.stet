@@ -70,6 +70,10 @@ view Help() {
           "to go, and each ring shows how long it thinks a refuge has left."
         </li>
         <li>"Scroll or pinch to zoom, and drag to look around."</li>
+        <li>
+          "With a keyboard, Tab to the plain. The arrows move a ring, Enter or Space taps or holds "
+          "there, and + and - zoom."
+        </li>
       </ul>
       <shortcuts.Sheet commands={commands}/>
       <button class="primary" on.click={@shows_help = false}>"Back to the plain"</button>
