@@ -56,6 +56,8 @@ pub type Dash {
 }
   // A grazer never starts a dash that it expects to overheat on, unless staying looks worse.
   claim not @going.overheats(@heat) or @staying.endurance(@heat) < @going.endurance(@heat)
+  // Nor one that it expects to end with no shade, since it would overheat there instead.
+  claim @going.in_shade > 0 or @staying.endurance(@heat) < @going.endurance(@heat)
 
 pub fn Dash.is_desperate(self) -> Bool { @going.overheats(@heat) }
 
