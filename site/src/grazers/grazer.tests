@@ -111,6 +111,17 @@ test "where nothing moves, a grazer ends the dash that it chose, about as hot as
   expect grazer.mind.plan == :settled(wanted.id) and grazer.body.can_rest()
 }
 
+test "a grazer doesn't run for a refuge that it has judged to be out of reach" (
+  id: u8,
+  turn: u8,
+  distance: u8,
+) {
+  var grazer = standing_at(id, 0, 0)
+  far: List<Refuge> = [disc(0, shading.direction(F32(turn) / 40) * (28 + F32(distance) / 9), 3)]
+  for _ in 0..150 { step_among(edit grazer, far) }
+  expect grazer.body.is_burrowed and grazer.gait.at == Vec2.zero()
+}
+
 test "a grazer that overheats learns from it once, and forgets what it had seen" {
   var grazer = standing_at(0, 0, 0)
   out_of_reach: List<Refuge> = [disc(0, vec2(50, 0), 3)]
