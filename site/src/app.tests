@@ -4,7 +4,7 @@ import ./draw/creatures
 import ./helpers {
   Look, brightest, click_at, color_of, color_through, is_dusty, is_in_plain_view, is_in_the_clear,
   is_like, is_stone, look_due, look_of, lone_shadow, middle_of_longest, open_world, point_at,
-  sink_towers, skip, skip_time,
+  sink_towers, skip, skip_time, very_hot_in_view,
 }
 import ./land/refuges
 import ./land/sky { Star }
@@ -56,7 +56,11 @@ test "at night the ground is dark, and each herd's rosette glows in its color" {
   tab = open_world()
   skip(tab, edit world, 134)
   expect tab.has_text(css(".time"), "Night 1") and tab.count(css(".hint")) == 0
-  expect world.sky.is_night() and brightest(color_of(tab, vec2(-66, 38))) < 90
+  uncropped = List
+      .filled_by(30, k => vec2(-66, F32(38 - k)))
+      .first_where(place => world.lichen.bites.all(bite => (bite.to - place).length() > 3))
+    else panic("the herds can't crop it all in a day")
+  expect world.sky.is_night() and brightest(color_of(tab, uncropped)) < 90
 
   for herd, coat in creatures.coats {
     bite = world.lichen.bites.last_where(
@@ -138,7 +142,9 @@ test "sinking towers raise dust, and the herds then turn red and leave dark burr
   set_time_limit(4m)
   var world = World(false)
   tab = open_world()
-  for _ in 0..2 { world.step() }
+
+  // A huddle is chaotic, so the two worlds have to lose their towers in just the same tick.
+  for _ in 0..3 { world.step() }
   tab.click("Pause")
   in_a_wedge = List.filled_by(5, k => vec2(-50, -4) + direction(0.9 + F32(k) * 0.15) * 5.2)
   expect not in_a_wedge.any(place => is_dusty(color_of(tab, place)))
@@ -154,15 +160,17 @@ test "sinking towers raise dust, and the herds then turn red and leave dark burr
   expect look_of(color_of(tab, lone_shadow(world, :red))) == :blue
   expect look_of(color_of(tab, lone_shadow(world, :blue))) == :red
 
-  hottest = copy world.herds.grazers
-      .filter(one => is_in_plain_view(world, one))
-      .max_by(one => one.body.heat)
-    else panic("some are in view")
-  flushed = color_of(tab, hottest.gait.at - vec2(0, 1))
+  // Those that can be seen may have been sheltering behind the others.
+  while very_hot_in_view(world) is none and world.herds.census().above > 0 {
+    skip(tab, edit world, 1)
+  }
+
+  hot = very_hot_in_view(world) else panic("they don't all burrow unseen")
+  flushed = color_of(tab, hot.gait.at - vec2(0, 1))
   expect flushed.r > 230 and flushed.r > flushed.g + 40 and flushed.r > flushed.b + 40
 
   skip(tab, edit world, 10)
-  expect brightest(color_of(tab, world.herds.grazers[hottest.id].gait.at + vec2(0, 0.5))) < 90
+  expect brightest(color_of(tab, world.herds.grazers[hot.id].gait.at + vec2(0, 0.5))) < 90
 }
 
 test "time can be paused and hurried, by a button or by a key" {

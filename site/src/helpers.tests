@@ -4,6 +4,7 @@ import test_tabs { BrowserTab, TestColor, css, open_blank_tab, wait }
 import ./draw/stones
 import ./grazers/grazer { Grazer }
 import ./land/sky { Star }
+import ./rules/body { heat_limit }
 import ./viewer/viewer { Viewer, uv_of }
 import ./world { World, run_for }
 
@@ -85,6 +86,14 @@ pub fn is_in_plain_view(world: World, grazer: Grazer) -> Bool {
     and world.herds.grazers.all(other => {
       other.id == grazer.id or (other.gait.at - at - vec2(0, 1)).length() > 1.9
     })
+}
+
+pub fn very_hot_in_view(world: World) -> Grazer? {
+  world.herds.grazers.first_where(grazer => {
+    not grazer.body.is_burrowed
+      and grazer.body.heat >= heat_limit * 3 / 4
+      and is_in_plain_view(world, grazer)
+  })
 }
 
 pub fn is_like(color: TestColor, coat: Rgb) -> Bool {
