@@ -35,16 +35,19 @@ rest. The shape of a shadow, and the hours of the night, are only tested.
 **A neighbor's shade is brief.** It's proved to last for four seconds in all, which only the towers'
 full shade or the night gives back, and that no grazer shelters behind itself.
 
-**Grazers predict only from movement that they've seen.** It's proved that all that a grazer knows of
-a refuge comes from its own last two glances at that one, taken within sight and a quarter of a
-second apart, and that it forgets them when it burrows. The time that it gives a refuge is just what
-those glances at the edges imply, up to 30 seconds ahead, less the time since the last. Only a
-refuge that was seen to drift faster than a trot gets less. So one that's wide enough, and hasn't
-been seen to narrow or to outrun it, is expected to last. Finding the refuges, measuring their
-edges, remembering the nearest ones, and where a drift will take them are only tested.
+**Grazers predict only from movement that they've seen.** It's proved that all that a grazer
+remembers of a refuge comes from its own last two glances at that one, taken a quarter of a second
+apart with its middle in sight, and that it forgets them when it burrows. The time that it gives a
+refuge is just what those glances at the edges imply, up to 30 seconds ahead, less the time since
+the last. Only a refuge that was seen to drift faster than a trot gets less. So one that's wide
+enough, and hasn't been seen to narrow or to outrun it, is expected to last. Finding the refuges,
+measuring their edges, remembering the nearest ones, and where a drift will take them are only
+tested. The tests check, under any suns, that each refuge is real shade and that violet ground away
+from a tower's foot is in a refuge.
 
 **No grazer starts a dash that it expects to overheat on, unless staying looks worse.** "Worse" means
-that it expects to overheat sooner. It's proved of each new dash, and so is what goes into it:
+that it expects to overheat sooner. The same goes for a dash to a refuge that it expects to have
+closed when it gets there. It's proved of each new dash, and so is what goes into it:
 - The heat is the grazer's real heat.
 - Staying is judged by its forecast for the refuge that it's in. It has none if it's outside them
   all, or has been in the sun for too long, and then it counts the suns that it feels, but at least
@@ -56,28 +59,46 @@ that it expects to overheat sooner. It's proved of each new dash, and so is what
 It's also proved that by day a grazer above ground thinks four times a second. If it's then time to
 leave, it isn't already running, and it has had two looks at a refuge that it can safely reach and
 that outlasts staying, it takes a safe route. How far it thinks it is from a refuge, which safe one
-it prefers, the running itself and when a dash is over are only tested. Its estimates can be wrong,
-which is the usual way to end up in a burrow. Where nothing moves, they're tested to be close.
+it prefers, that it runs where and only when it has chosen to, and when a dash is over are only
+tested. Its estimates can be wrong, which is the usual way to end up in a burrow. Where nothing
+moves, they're tested to be close, and a lone grazer to stay in the shade.
 
 **Overheated animals burrow until night, and the total never changes.** It's proved that a grazer
 burrows exactly when its heat reaches the limit, that it stays in that spot until night, that night
 brings them all up, and that those above and below always add up to the same 45. It's also proved
 that none of the viewer's inputs changes the hour or a grazer directly, and that the plain never
-holds more than 20 towers.
+holds more than 20 towers. Where it comes up is only tested: on that spot, or beside a tower that
+has been raised there. A tower that rises in a pause only moves the grazers aside once time runs
+again.
 
 **They learn.** It's proved that overheating, or finding by day that it has lost the refuge that it
 had settled in, makes a grazer leave earlier, up to six seconds. Ending a dash in the refuge that it
-ran for, with less than a quarter of the heat that it can bear, makes it leave later. It learns from nothing else. That learning helps is only tested, in two ways:
+ran for, with less than a quarter of the heat that it can bear, makes it leave later. It learns from
+nothing else. That learning helps is only tested, in two ways:
 - On each of nine steady courses, where one refuge after another closes in 8 to 16 seconds, a herd
   that learns bears at least a quarter less heat than one that doesn't. Where they close in two to
-  four seconds, learning sometimes doesn't help.
+  four seconds, learning sometimes hurts.
 - Over eight days, on the wide and the tall plain together, herds that learn bear at least a tenth
-  less heat. The plain is chaotic, so a retuning could turn this one by bad luck.
+  less heat under the suns that the page starts with. The plain is chaotic, so under other suns they
+  may not, and a retuning could turn this test by bad luck.
 
 Nothing else is proved about the suns' paths, the towers, the motion, the picture or the page. The
 page's tests draw it on a software GPU, and look for the shadows, towers, grazers, burrows, lines,
-dust and forecasts where they should be, and for the plain after a pinch or a drag. It hasn't been
-run on a real GPU.
+dust and forecasts where they should be, and for the plain after a pinch, a drag or a key. It
+hasn't been run on a real GPU.
+
+## Questions for the owner
+The spec doesn't settle these.
+- **Should the towers and suns outlast a reload?** Nothing is saved, and a sunk tower has no undo.
+- **Should a grazer think again in the middle of a dash?** It only stops once it's inside, or expects
+  the refuge to be gone. So it can run on after it's too hot to get there, and a herd that's too big
+  for a refuge can jostle at the edge, still dashing, for twenty seconds.
+- **May the herds know that dawn is coming?** They leave the edges of the plain just before it, even
+  on the first night. That's instinct, and not something that they've seen. They also know which
+  refuge each of the others is making for, which only sways the refuge that they prefer.
+- **Should forecasts follow a slanting refuge more closely?** A grazer sees just where the edges are,
+  but watches them move along four axes. So a long, thin one can seem wide enough when it
+  isn't.
 
 ## The code
 It's all in site/src. world.stet steps the world, and session.stet runs it in the page. To read the

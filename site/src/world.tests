@@ -73,9 +73,9 @@ fn suffering(is_tall: Bool, can_learn: Bool) -> Int {
   total
 }
 
-// The plain is chaotic, so any retuning deals this test a new hand. Of 36 that were tried, the
-// ratio ran from 0.59 to 0.83. If it fails alone, see whether the steady courses in grazer.tests
-// agree.
+// The plain is chaotic, so any retuning deals this test a new hand. Under 24 skies the ratio ran
+// from 0.61 to 1.01, and this one's is 0.89. If it fails alone, see whether the steady courses in
+// grazer.tests agree.
 test "herds that learn when to leave stay cooler than herds that don't" {
   set_time_limit(5m)
   with_learning = suffering(false, true) + suffering(true, true)

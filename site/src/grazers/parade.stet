@@ -7,7 +7,7 @@ const widest: F32 = 14
 const patterns: [F32; _] = [-5, 5, -4, -3, 6, -6, 4]
 const lap_seconds: F32 = 21
 
-// This long after dusk, the sky begins to pale.
+// This long after dusk, dawn is near. The herds know that by instinct, and not from the sky.
 const last_seconds: F32 = 27.5
 
 // Each grazer walks this many seconds behind the one in front.
