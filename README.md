@@ -67,8 +67,8 @@ moves, they're tested to be close, and a lone grazer to stay in the shade.
 burrows exactly when its heat reaches the limit, that it stays in that spot until night, that night
 brings them all up, and that those above and below always add up to the same 45. It's also proved
 that none of the viewer's inputs changes the hour or a grazer directly, and that the plain never
-holds more than 20 towers. Where it comes up is only tested: on that spot, or beside a tower that
-has been raised there. A tower that rises in a pause only moves the grazers aside once time runs
+holds more than 20 towers. Where a grazer comes up is only tested: on its spot, or beside a tower
+that has been raised there. A tower that rises in a pause moves the grazers aside when time runs
 again.
 
 **They learn.** It's proved that overheating, or finding by day that it has lost the refuge that it
