@@ -87,18 +87,32 @@ page's tests draw it on a software GPU, and look for the shadows, towers, grazer
 dust and forecasts where they should be, and for the plain after a pinch, a drag or a key. It
 hasn't been run on a real GPU.
 
-## Questions for the owner
-The spec doesn't settle these.
-- **Should the towers and suns outlast a reload?** Nothing is saved, and a sunk tower has no undo.
-- **Should a grazer think again in the middle of a dash?** It only stops once it's inside, or expects
-  the refuge to be gone. So it can run on after it's too hot to get there, and a herd that's too big
-  for a refuge can jostle at the edge, still dashing, for twenty seconds.
-- **May the herds know that dawn is coming?** They leave the edges of the plain just before it, even
-  on the first night. That's instinct, and not something that they've seen. They also know which
-  refuge each of the others is making for, which only sways the refuge that they prefer.
-- **Should forecasts follow a slanting refuge more closely?** A grazer sees just where the edges are,
-  but watches them move along four axes. So a long, thin one can seem wide enough when it
-  isn't.
+## Food
+- **Lichen runs out.** A grazer that grazes by day eats what's under it, and bare ground grows back
+  evenly over three days. The night's rosettes feed nobody, and cost the ground nothing.
+- **A belly** starts at 60%, falls by day above ground, and holds still at night and in a burrow.
+  Under 40% a grazer is hungry. Under 10% it's weak: it looks thin, dashes at three quarters of its
+  speed, and allows for that. Nobody starves.
+- **Three blooms** open with the page and at each dawn, where the herds have grazed least, clear of
+  the towers and of each other. Each would fill a herd from empty. What's left withers at dusk, and
+  food under a tower is out of reach.
+- **A hungry grazer dashes** from a lasting refuge to one where it has seen more food, if it expects
+  to arrive without overheating and to find shade. Arriving teaches it nothing, and escaping a
+  closing refuge comes first.
+- **These always hold.** A belly gains exactly what the ground under it loses, and only by day while
+  the grazer can rest. Hunger never starts a dash that the grazer expects to overheat on. The rules
+  above hold for weak grazers too.
+
+## Limits
+- **Nothing is saved.** A reload starts afresh, and a sunk tower has no undo.
+- **A dash isn't rethought.** A grazer only stops once it's inside, or expects the refuge to be gone.
+  So it can run on after it's too hot to get there, and a herd that's too big for a refuge can jostle
+  at the edge, still dashing, for twenty seconds.
+- **The herds know by instinct that dawn is coming.** They leave the edges of the plain just before
+  it, even on the first night. They also know which refuge each of the others is making for, which
+  only sways the refuge that they prefer.
+- **Forecasts use four axes.** A grazer sees just where the edges are, but watches them move along
+  those four. So a long, thin refuge that slants can seem wide enough when it isn't.
 
 ## The code
 It's all in site/src. world.stet steps the world, and session.stet runs it in the page. To read the
