@@ -1,0 +1,87 @@
+// The food on the ground. It's kept in square plots, each about as wide as a grazer, and counted in
+// whole crumbs, so that none is ever lost or made by rounding.
+import shading { Vec2, vec2 }
+import ./sky { day_ticks }
+import ./towers { Tower }
+
+pub const plot_width: F32 = 2
+
+// A plot grows a crumb of lichen in each tick, so a bare one takes three days to fill.
+pub const full_lichen = 3 * day_ticks
+
+pub type LichenCrumbs = Int where 0 <= it <= full_lichen
+
+pub data Plot { lichen: LichenCrumbs = full_lichen }
+
+pub fn Plot.food(self) -> Int { @lichen }
+
+// How the plain is divided. Plots are numbered row by row, from its top left.
+pub data Layout { columns: Size, rows: Size }
+
+pub fn Layout.of(extent: Vec2) -> Layout {
+  count = extent * 2 / plot_width
+  Layout { columns: count.x.ceil().to_int_clamped(), rows: count.y.ceil().to_int_clamped() }
+}
+
+// Where a place is, in plots from the top left.
+pub fn Layout.in_plots(self, at: Vec2) -> Vec2 {
+  at / plot_width + vec2(F32(@columns), F32(@rows)) / 2
+}
+
+pub fn Layout.middle_of(self, plot: Int) -> Vec2 {
+  (vec2(F32(plot % @columns), F32(plot / @columns)) + 0.5 - @in_plots(Vec2.zero())) * plot_width
+}
+
+// It's none beyond the plain.
+pub fn Layout.plot_at(self, at: Vec2) -> Int? {
+  place = @in_plots(at)
+  (column, row) = (try place.x.floor().to_int(), try place.y.floor().to_int())
+  if 0 <= column < @columns and 0 <= row < @rows { row * @columns + column } else { none }
+}
+
+// A plot is out of reach while a tower stands on its middle.
+pub fn Layout.is_under_stone(self, plot: Int, towers: [Tower]) -> Bool {
+  middle = @middle_of(plot)
+  towers.any(tower => (tower.at - middle).length() < tower.radius())
+}
+
+pub type Pasture { pub readonly layout: Layout, pub readonly plots: List<Plot> }
+
+// `extent` is half of the plain's width and height.
+pub fn Pasture.new(extent: Vec2) -> Pasture {
+  layout = Layout.of(extent)
+  Pasture { layout, plots: List.filled(layout.columns * layout.rows, Plot {}) }
+}
+
+// Takes up to this many crumbs from the plot at a place, and returns how many it took.
+pub fn Pasture.give(edit self, at: Vec2, wanted: Size, towers: [Tower]) -> Size {
+  claim result <= wanted and @layout == old @layout and @plots.size == old @plots.size
+
+  // That plot loses just what it gives, and no other loses anything.
+  claim every k, before in old @plots {
+    before.food() - @plots[k].food() == (if @layout.plot_at(at) == k { result } else { 0 })
+  }
+
+  claim if @layout.plot_at(at) is some(k) and not @layout.is_under_stone(k, towers) {
+    0 <= k < @plots.size and result == min(wanted, (old @plots)[k].food())
+  } else {
+    result == 0
+  }
+
+  number = @layout.plot_at(at) else return 0
+  if @layout.is_under_stone(number, towers) { return 0 }
+  edit plot = @plots[number]
+  given = min(wanted, plot.food())
+  plot.lichen -= given
+  given
+}
+
+// Lets the lichen grow for one tick.
+pub fn Pasture.grow(edit self) {
+  claim @layout == old @layout and @plots.size == old @plots.size
+  claim every k, before in old @plots { @plots[k].lichen == min(before.lichen + 1, full_lichen) }
+
+  for edit plot in @plots {
+    if plot.lichen < full_lichen { plot.lichen += 1 }
+  }
+}

@@ -1,0 +1,38 @@
+import ./shade { tower_at }
+
+pub fn plot_under(pasture: Pasture, at: Vec2) -> Plot {
+  pasture.plots[pasture.layout.plot_at(at) else panic("it's on the plain")]
+}
+
+pub fn all_food(pasture: Pasture) -> Int { pasture.plots.sum(plot => plot.food()) }
+
+test "each place on the plain is in the plot around it, and no place beyond is in any" (
+  x: i16,
+  y: i16,
+) {
+  (layout, at) = (Layout.of(vec2(68, 42)), vec2(F32(x % 800), F32(y % 500)) / 10)
+  if layout.plot_at(at) is some(plot) {
+    expect 0 <= plot < 68 * 42 and (layout.middle_of(plot) - at).max_abs_component() <= 1
+  } else {
+    expect at.x.abs() >= 68 or at.y.abs() >= 42
+  }
+}
+
+test "bare ground has half of its lichen after 232.5 s, all after three days, and never more" {
+  var pasture = Pasture(vec2(4, 4))
+  spot = vec2(1, -3)
+  whole = pasture.give(spot, 1_000_000, [])
+  expect whole > 0 and plot_under(pasture, spot).food() == 0
+  for due in [whole / 2, whole, whole] {
+    for _ in 0..13_950 { pasture.grow() }
+    expect plot_under(pasture, spot).food() == due
+  }
+
+  expect pasture == Pasture(vec2(4, 4))
+}
+
+test "there's nothing to eat under a tower, or beyond the plain" {
+  var pasture = Pasture(vec2(10, 10))
+  towers = [tower_at(0, 0, 0)]
+  expect [vec2(3, 1), vec2(5, 1), vec2(11, 1)].map(at => pasture.give(at, 7, towers)) == [0, 7, 0]
+}
