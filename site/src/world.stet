@@ -1,10 +1,11 @@
 // The whole world, which moves on one tick at a time. It holds nothing of the GPU's, so it outlives
 // a GPU that's lost.
-import ./grazers/grazer { Grazer, has_chosen, has_learned, has_watched }
+import ./grazers/grazer { Grazer, belly_unfed, has_chosen, has_learned, has_watched }
 import ./grazers/herds { Herds }
 import ./grazers/parade { Parade }
 import ./grazers/scene { Scene }
 import ./land/lichen { Lichen }
+import ./land/pasture { Pasture }
 import ./land/refuges
 import ./land/shade { Shade, Shadow }
 import ./land/sky { Sky, Sun }
@@ -20,6 +21,7 @@ pub type World {
   pub sky: Sky,
   pub plain: Plain,
   pub readonly herds: Herds,
+  pub readonly pasture: Pasture,
   pub readonly lichen: Lichen = Lichen(),
   parade: Parade? = none,
 }
@@ -28,8 +30,15 @@ pub type World {
 pub fn World.new(is_tall: Bool) -> World {
   (sky, plain) = (Sky(first_tick), Plain.settled(is_tall))
   homes = refuges.survey(Shade.of(sky, plain.towers), plain).sorted_by(refuge => -refuge.area)
-  var world = World { sky, plain, herds: Herds.new(herd => homes[herd % homes.size].center) }
+  var world = World {
+    sky,
+    plain,
+    herds: Herds.new(herd => homes[herd % homes.size].center),
+    pasture: Pasture(plain.extent),
+  }
+
   for _ in 0..2 * ticks.per_second { world.step() }
+  world.herds.start_bellies()
   world
 }
 
@@ -100,8 +109,18 @@ pub fn World.step(edit self) {
     has_learned(before, @herds.grazers[k], old @sky.is_night())
   }
 
+  // A belly falls by day above ground. It gains only by day, while its grazer can rest.
+  claim every k, before in old @herds.grazers {
+    (after, unfed) = (@herds.grazers[k], belly_unfed(before, old @sky.is_night()))
+    after.belly == unfed
+      or after.belly > unfed and after.body.can_rest() and not old @sky.is_night()
+  }
+
   @lead_parade()
-  @herds.step(@scene())
+  scene = @scene()
+  @herds.step(scene)
+  @pasture.grow()
+  @herds.feed(edit @pasture, scene)
   @graze()
   @sky.step()
   @plain.step()

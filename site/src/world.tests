@@ -1,6 +1,8 @@
 import shading { vec2 }
-import ./grazers/herds { unlearn_all }
+import ./grazers/herds { put, unlearn_all }
+import ./land/pasture { all_food, full_lichen }
 import ./land/sky { Star, Sun, day_ticks, daylight_ticks }
+import ./rules/belly { one_percent }
 
 pub fn run_for(edit world: World, seconds: Int) {
   for _ in 0..seconds * ticks.per_second { world.step() }
@@ -178,4 +180,26 @@ test "moving a sun changes no forecast until the grazers have next glanced aroun
   moved.step()
   untouched.step()
   expect forecasts(moved) != forecasts(untouched)
+}
+
+test "each belly starts at 60%" (is_tall: Bool) {
+  expect World(is_tall).herds.grazers.all(grazer => grazer.belly == belly.full * 6 / 10)
+}
+
+test "a belly holds still in a burrow and all night, and the rosettes cost the ground nothing" {
+  var world = World(false)
+  world.sky = Sky(daylight_ticks - 30 * ticks.per_second)
+  sink_all(edit world)
+  while not world.herds.grazers[0].body.is_burrowed { world.step() }
+  burrowed = Grazer { ..world.herds.grazers[0], belly: 35 * one_percent }
+  put(edit world.herds, burrowed)
+  run_until_night(edit world)
+  world.step()
+  expect world.herds.census().below == 0 and world.herds.grazers[0].belly == 35 * one_percent
+
+  world.pasture = Pasture(world.plain.extent)
+  while world.sky.is_night() { world.step() }
+  expect world.lichen.bites.count(bite => bite.tick > daylight_ticks and bite.herd == 0) > 300
+  expect world.herds.grazers[0].belly == 35 * one_percent
+  expect world.pasture.plots.all(plot => plot.lichen == full_lichen)
 }

@@ -1,8 +1,10 @@
 // One grazer: a body that feels the suns, a mind that plans, and a gait that carries the plan out.
 import shading { Vec2, random, saturate }
+import ../land/pasture { Pasture }
 import ../land/refuges { Refuge }
 import ../land/shade { Shade, Shadow }
 import ../land/sky { Sky, Star }
+import ../rules/belly { Belly }
 import ../rules/body { Body, Cover, Overhead, heat_limit }
 import ../rules/lead
 import ../rules/watch { glance_ticks }
@@ -20,6 +22,7 @@ pub data Grazer {
   rank: Int = 0,
   gait: Gait,
   body: Body = Body(),
+  belly: Belly = belly.at_first,
   mind: Mind = Mind(),
   age: Size = 0,
   sunk: F32 = 0,
@@ -31,6 +34,7 @@ pub fn Grazer.step(edit self, scene: Scene) {
   claim has_watched(old self, self, scene.refuges)
   claim has_chosen(old self, self, scene.is_night, scene.shade)
   claim has_learned(old self, self, scene.is_night)
+  claim @belly == belly_unfed(old self, scene.is_night)
   claim if old @body.is_burrowed { identical(@mind, old @mind) }
   claim if old @body.is_burrowed and @body.is_burrowed { identical(@gait, old @gait) }
 
@@ -44,6 +48,7 @@ pub fn Grazer.step(edit self, scene: Scene) {
     }
 
     @gait.step(@id, @wanted_velocity(scene), scene)
+    if not scene.is_night { @belly = belly.digested(@belly) }
   }
 
   was_burrowed = @body.is_burrowed
@@ -55,6 +60,27 @@ pub fn Grazer.step(edit self, scene: Scene) {
 
   // A tower may have been raised on its burrow.
   if was_burrowed and not @body.is_burrowed { @gait.keep_clear(scene.plain) }
+}
+
+// Takes a mouthful of what's under it, if it's grazing by day.
+pub fn Grazer.eat(edit self, edit pasture: Pasture, scene: Scene) {
+  claim has_only_eaten(old self, self, scene.is_night)
+  claim pasture.layout == old pasture.layout and pasture.plots.size == old pasture.plots.size
+  claim every k, before in old pasture.plots {
+    before.food() - pasture.plots[k].food()
+      == (if pasture.layout.plot_at(@gait.at) == k { @belly - old @belly } else { 0 })
+  }
+
+  // A grazing one gets all that it has room for, up to a mouthful, and nothing from under a tower.
+  claim if @is_grazing() and not scene.is_night and pasture.layout.plot_at(@gait.at) is some(k) {
+    is_covered = pasture.layout.is_under_stone(k, scene.plain.towers)
+    offered = if is_covered { 0 } else { min((old pasture.plots)[k].food(), belly.mouthful) }
+    @belly == min(old @belly + offered, belly.full)
+  }
+
+  if @is_grazing() and not scene.is_night {
+    @belly += pasture.give(@gait.at, belly.appetite(@belly), scene.plain.towers)
+  }
 }
 
 // They don't all think in the same tick, so a herd pours out of a refuge one by one.
@@ -130,6 +156,18 @@ fn Grazer.circling(self, seen: Sighting) -> Vec2 {
   ring = min(seen.reach(outward) * (0.42 + random(@id) * 0.26), min(room_ahead, 6))
   pace: F32 = if @is_grazing() { min(ring, 2.6) } else { 0 }
   limited(seen.drift + outward * ((ring - offset.length()) * 2.2) + onward * pace, trot + 1)
+}
+
+// What a tick leaves in its belly if it eats nothing. That holds still at night and in a burrow.
+pub spec fn belly_unfed(before: Grazer, is_night: Bool) -> Int {
+  if is_night or before.body.is_burrowed { before.belly } else { max(before.belly - belly.burn, 0) }
+}
+
+// Eating changes nothing but its belly, and that only by day while it can rest.
+pub spec fn has_only_eaten(before: Grazer, after: Grazer, is_night: Bool) -> Bool {
+  identical(after, Grazer { ..before, belly: after.belly })
+    and (after.belly == before.belly
+      or after.belly > before.belly and before.body.can_rest() and not is_night)
 }
 
 // Its body lives through one tick of whatever is over the place where it ends up.

@@ -1,4 +1,5 @@
 import shading { vec2 }
+import ../land/pasture { all_food }
 import ../land/shade { Shade, crossed_suns, tower_at }
 import ../land/sky { Sun }
 import ../land/towers { Plain }
@@ -205,4 +206,27 @@ test "on each steady course, a herd that learns bears a quarter less heat than o
   (gap, closing_seconds) = (F32(each(12, 14, 16)), each(8, 12, 16))
   with_learning = heat_on_course(gap, closing_seconds, true)
   expect with_learning < heat_on_course(gap, closing_seconds, false) * 3 / 4
+}
+
+// A cool grazer that has settled in a refuge.
+pub fn grazing_at(id: Int, at: Vec2) -> Grazer {
+  var grazer = standing_at(id, at.x, at.y)
+  while not grazer.is_grazing() { step_among(edit grazer, [disc(0, at, 5)]) }
+  grazer
+}
+
+test "a grazer takes only what it has room for, and a full one still walks its loops" {
+  var grazer = Grazer { ..grazing_at(0, vec2(1, 1)), belly: belly.full - 7 }
+  var pasture = Pasture(vec2(60, 60))
+  before = all_food(pasture)
+  for _ in 0..2 { grazer.eat(edit pasture, scene_with(none)) }
+  expect grazer.belly == belly.full and all_food(pasture) == before - 7
+
+  for _ in 0..5 * ticks.per_second {
+    step_among(edit grazer, [disc(0, Vec2.zero(), 5)])
+    grazer.belly = belly.full
+    expect grazer.is_grazing()
+  }
+
+  expect grazer.gait.walked > 8
 }

@@ -1,8 +1,12 @@
 // All of the grazers. Other modules can't write the list, so these rules hold whatever they do.
 import shading { Vec2, direction }
+import ../land/pasture { Layout, Pasture }
 import ../land/sky { Sky }
+import ../rules/belly
 import ./gait { Gait }
-import ./grazer { Grazer, has_chosen, has_felt_its_place, has_learned, has_watched }
+import ./grazer {
+  Grazer, belly_unfed, has_chosen, has_felt_its_place, has_learned, has_only_eaten, has_watched,
+}
 import ./scene { Neighbor, Scene }
 
 pub const herd_count = 5
@@ -72,5 +76,30 @@ pub fn Herds.step(edit self, scene: Scene) {
     has_chosen(before, @grazers[k], scene.is_night, scene.shade)
   }
 
+  claim every k, before in old @grazers { @grazers[k].belly == belly_unfed(before, scene.is_night) }
+
   for edit grazer in @grazers { grazer.step(scene) }
+}
+
+// They eat one after another, so each finds only what the others have left.
+pub fn Herds.feed(edit self, edit pasture: Pasture, scene: Scene) {
+  claim every k, before in old @grazers { has_only_eaten(before, @grazers[k], scene.is_night) }
+  claim pasture.layout == old pasture.layout and pasture.plots.size == old pasture.plots.size
+
+  // Each plot loses just what the bellies on it gain, so no mouthful is eaten twice.
+  claim every plot, before in old pasture.plots {
+    before.food() - pasture.plots[plot].food()
+      == bellies_on(plot, pasture.layout, @grazers) - bellies_on(plot, pasture.layout, old @grazers)
+  }
+
+  for edit grazer in @grazers { grazer.eat(edit pasture, scene) }
+}
+
+spec fn bellies_on(plot: Int, layout: Layout, grazers: [Grazer]) -> Int {
+  grazers.sum(grazer => if layout.plot_at(grazer.gait.at) == plot { Int(grazer.belly) } else { 0 })
+}
+
+// Gives each the belly that the page opens with.
+pub fn Herds.start_bellies(edit self) {
+  for edit grazer in @grazers { grazer.belly = belly.at_first }
 }

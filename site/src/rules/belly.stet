@@ -1,0 +1,28 @@
+// A grazer's belly, which is counted in the same crumbs as the food on the ground.
+
+pub const full = 1_200_000
+pub type Belly = Int where 0 <= it <= full
+
+pub const one_percent = full / 100
+pub const at_first: Belly = 60 * one_percent
+
+// How many crumbs it uses up in a tick, and the most that it can eat in one.
+pub const burn = 80
+pub const mouthful = 1600
+
+pub fn is_hungry(belly: Belly) -> Bool { belly < 40 * one_percent }
+
+pub fn is_weak(belly: Belly) -> Bool { belly < 10 * one_percent }
+
+// What's left after a tick of daylight above ground. Nobody starves.
+pub fn digested(belly: Belly) -> Belly {
+  claim result < belly or result == 0
+
+  max(belly - burn, 0)
+}
+
+// How much it would eat in a tick, which is never more than it has room for.
+pub fn appetite(belly: Belly) -> Size { min(full - belly, mouthful) }
+
+expect is_hungry(full * 4 / 10 - 1) and not is_hungry(full * 4 / 10)
+expect is_weak(full / 10 - 1) and not is_weak(full / 10)
