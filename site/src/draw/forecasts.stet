@@ -23,7 +23,7 @@ pub fn marks_for(grazer: Grazer) -> List<Mark> {
   if grazer.mind.plan is :dashing(_, _) {
     marks.push(Mark {
       from: at,
-      to: mind.meeting_place(goal, at),
+      to: mind.meeting_place(goal, at, grazer.belly),
       width: 0.4,
       color: rgba(1, 1, 1, 0.9),
     })

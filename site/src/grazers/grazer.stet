@@ -44,7 +44,7 @@ pub fn Grazer.step(edit self, scene: Scene) {
     @mind.observe(@gait.at, scene)
 
     if @age % glance_ticks == @turn_to_think() {
-      @mind.think(Thinker { id: @id, herd: @herd, at: @gait.at, body: @body }, scene)
+      @mind.think(Thinker { id: @id, herd: @herd, at: @gait.at, body: @body, belly: @belly }, scene)
     }
 
     @gait.step(@id, @wanted_velocity(scene), scene)
@@ -117,14 +117,19 @@ pub fn Grazer.is_grazing(self) -> Bool {
   @body.can_rest()
     and @body.heat < heat_limit / 4
     and @mind.plan is :settled(_) | :roaming
-    and @gait.velocity.length() < sprint * 0.75
+    and @gait.velocity.length() < @top_speed() * 0.75
+}
+
+// A weak grazer is slower between refuges, but keeps its place in the night's file.
+fn Grazer.top_speed(self) -> F32 {
+  if @mind.plan is :roaming { sprint } else { sprint * belly.vigor(@belly) }
 }
 
 fn Grazer.wanted_velocity(self, scene: Scene) -> Vec2 {
   if scene.parade is some(parade) { return @parading(parade) }
   seen = @mind.goal() else return @huddling(scene) else Vec2.zero()
   if @mind.plan is :settled(_) { return @circling(seen) }
-  limited((mind.meeting_place(seen, @gait.at) - @gait.at) * 4 + seen.drift, sprint)
+  limited((mind.meeting_place(seen, @gait.at, @belly) - @gait.at) * 4 + seen.drift, @top_speed())
 }
 
 fn Grazer.parading(self, parade: Parade) -> Vec2 {
@@ -221,7 +226,13 @@ pub spec fn has_learned(before: Grazer, after: Grazer, is_night: Bool) -> Bool {
 }
 
 spec fn thinker_in(grazer: Grazer) -> Thinker {
-  Thinker { id: grazer.id, herd: grazer.herd, at: grazer.gait.at, body: grazer.body }
+  Thinker {
+    id: grazer.id,
+    herd: grazer.herd,
+    at: grazer.gait.at,
+    body: grazer.body,
+    belly: grazer.belly,
+  }
 }
 
 spec fn has_had_its_turn(before: Grazer, after: Grazer) -> Bool {

@@ -88,11 +88,13 @@ test "where nothing moves, a grazer ends the dash that it chose, about as hot as
   id: u8,
   turn: u8,
   distance: u8,
+  is_weak: Bool,
 ) {
   toward = shading.direction(F32(turn) / 40)
-  wanted = disc(1, toward * (6 + F32(distance) / 20), 3)
+  fed: Belly = if is_weak { 0 } else { belly.at_first }
+  wanted = disc(1, toward * (6 + F32(distance) / (if is_weak { 32 } else { 20 })), 3)
   discs: List<Refuge> = [disc(0, toward * -24, 3), wanted]
-  var grazer = standing_at(id, 0, 0)
+  var grazer = Grazer { ..standing_at(id, 0, 0), belly: fed }
   while grazer.mind.plan is :stranded and grazer.age < 2 * glance_ticks {
     step_among(edit grazer, discs)
   }
@@ -229,4 +231,20 @@ test "a grazer takes only what it has room for, and a full one still walks its l
   }
 
   expect grazer.gait.walked > 8
+}
+
+test "a weak grazer dashes at three quarters of its speed, and still doesn't eat at a gallop" {
+  for (percent, top) in [(50, F32(13)), (5, F32(9.75))] {
+    var grazer = Grazer { ..standing_at(each(0..15), 0, 0), belly: percent * belly.one_percent }
+    var fastest: F32 = 0
+    for _ in 0..3 * ticks.per_second {
+      // The whole way is shaded, so it arrives cool enough to eat.
+      shade = among([disc(0, Vec2.zero(), 50)], 0).shade
+      grazer.step(Scene { ..among([disc(0, vec2(20, 0), 8)], grazer.age), shade })
+      fastest = max(fastest, grazer.gait.velocity.length())
+      if grazer.is_grazing() { expect grazer.gait.velocity.length() < top * 0.75 }
+    }
+
+    expect fastest.is_near(top, 0.05) and grazer.is_grazing()
+  }
 }

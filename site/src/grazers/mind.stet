@@ -2,15 +2,13 @@
 import shading { Vec2 }
 import ../land/refuges { RefugeId }
 import ../land/shade { Shade }
+import ../rules/belly { Belly }
 import ../rules/body { Body, heat_limit, warming_per_sun }
 import ../rules/choice { Appeal, Dash, Prospect }
 import ../rules/lead { Lead, Lesson }
 import ../rules/ticks
 import ./memory { Memory, Sighting }
 import ./scene { Scene }
-
-// It counts on running at this many paces a second, which allows for getting up to speed.
-const expected_pace: F32 = 11
 
 // Each grazer wants this much ground to itself, in square paces.
 const elbow_room: F32 = 6
@@ -21,7 +19,7 @@ const fringe: F32 = 1.5
 pub type Plan = stranded | settled(RefugeId) | dashing(RefugeId, Dash) | roaming
 
 // The grazer that's doing the thinking.
-pub data Thinker { id: Int, herd: Int, at: Vec2, body: Body }
+pub data Thinker { id: Int, herd: Int, at: Vec2, body: Body, belly: Belly }
 
 pub type Mind {
   pub readonly memory: Memory = Memory(),
@@ -130,17 +128,20 @@ fn staying_in(home: Sighting?, me: Thinker, scene: Scene) -> Prospect {
   Prospect { in_shade: seen.lasts(), appeal: appeal_of(seen, me, scene) }
 }
 
+// It counts on running at this many paces a second, which allows for getting up to speed.
+fn expected_pace(fed: Belly) -> F32 { 11 * belly.vigor(fed) }
+
 // It aims for where it expects the refuge to be when it gets there.
-pub fn meeting_place(seen: Sighting, from: Vec2) -> Vec2 {
-  seen.center_in((seen.center_in(0) - from).length() / expected_pace)
+pub fn meeting_place(seen: Sighting, from: Vec2, fed: Belly) -> Vec2 {
+  seen.center_in((seen.center_in(0) - from).length() / expected_pace(fed))
 }
 
 // The way there is judged by the shadows that lie across it now.
 fn Mind.going_to(self, seen: Sighting, me: Thinker, scene: Scene) -> Prospect {
-  claim Prospect { ..result, appeal: 0 } == expected_run(seen, me.at, @lead, scene.shade)
+  claim Prospect { ..result, appeal: 0 } == expected_run(seen, me, @lead, scene.shade)
 
-  end = meeting_place(seen, me.at)
-  seconds = (end - me.at).length() / expected_pace
+  end = meeting_place(seen, me.at, me.belly)
+  seconds = (end - me.at).length() / expected_pace(me.belly)
   suns = List.filled_by(8, k => scene.shade.suns_on(me.at.mix(end, (F32(k) + 0.5) / 8)))
   sunlit = suns.count(count => count > 0)
   prove suns == suns_along(me.at, end, scene.shade)
@@ -177,7 +178,7 @@ pub spec fn has_dashed_fairly(before: Mind, after: Mind, me: Thinker, shade: Sha
     and any seen in after.memory.sightings {
       seen.id == goal
         and not seen.is_new
-        and Prospect { ..dash.going, appeal: 0 } == expected_run(seen, me.at, after.lead, shade)
+        and Prospect { ..dash.going, appeal: 0 } == expected_run(seen, me, after.lead, shade)
     }
 }
 
@@ -188,7 +189,7 @@ pub spec fn has_left_in_time(before: Mind, after: Mind, me: Thinker, shade: Shad
   staying = expected_stay(home, me.body)
   if aware.is_still_running(me.at) or staying.in_shade > after.lead { return true }
   every seen in after.memory.sightings {
-    going = expected_run(seen, me.at, after.lead, shade)
+    going = expected_run(seen, me, after.lead, shade)
     if not seen.is_new
         and seen.id != home?.id
         and not going.overheats(heat)
@@ -224,14 +225,14 @@ spec fn expected_stay(home: Sighting?, body: Body) -> Prospect {
   }
 }
 
-// It's in the sun for the sunlit share of the run, plus its allowance, and the refuge goes on
-// closing for the whole of it.
-spec fn expected_run(seen: Sighting, from: Vec2, learned: Lead, shade: Shade) -> Prospect {
+// It's in the sun for the sunlit share of the run at its own pace, plus its allowance, and the
+// refuge goes on closing for the whole of it.
+spec fn expected_run(seen: Sighting, me: Thinker, learned: Lead, shade: Shade) -> Prospect {
   claim result.warming >= warming_per_sun
 
-  end = meeting_place(seen, from)
-  seconds = (end - from).length() / expected_pace
-  suns = suns_along(from, end, shade)
+  end = meeting_place(seen, me.at, me.belly)
+  seconds = (end - me.at).length() / expected_pace(me.belly)
+  suns = suns_along(me.at, end, shade)
   (in_one, in_both) = (suns.count(count => count == 1), suns.count(count => count == 2))
   sunlit = in_one + in_both
   Prospect {

@@ -8,7 +8,7 @@ import ./scene { Neighbor }
 
 pub fn unlearn(edit mind: Mind) { mind.lead = lead.naive }
 
-const me = Thinker { id: 0, herd: 0, at: Vec2.zero(), body: Body() }
+const me = Thinker { id: 0, herd: 0, at: Vec2.zero(), body: Body(), belly: belly.at_first }
 
 pub fn scene_with(refuges: List<Refuge>?, shade: Shade = Shade {}) -> Scene {
   Scene { is_night: false, plain: Plain(vec2(60, 60)), shade, refuges, neighbors: [] }
@@ -188,4 +188,27 @@ test "a grazer that's jostled into the sun keeps its place until its patience ru
     look_and_think(edit mind, [disc(0, me.at, 5)], jostled)
     expect (mind.plan is :settled(_)) == is_kept and mind.lead == (if is_kept { 100 } else { 140 })
   }
+}
+
+fn with_belly(percent: Int) -> Thinker { Thinker { ..me, belly: percent * belly.one_percent } }
+
+fn after_two_looks(thinker: Thinker, refuges: List<Refuge>, shade: Shade = Shade {}) -> Mind {
+  var mind = Mind()
+  for _ in 0..2 { look_and_think(edit mind, refuges, thinker, shade) }
+  mind
+}
+
+test "a weak grazer expects a third longer in the sun" {
+  mind = after_two_looks(me, [disc(0, vec2(20, 0), 4)])
+  in_sun = [50, 10, 5].map(percent => {
+    Int(mind.going_to(mind.memory.sightings[0], with_belly(percent), scene_with(none)).in_sun)
+  })
+
+  // These are 110.5 and 147.3 ticks, rounded up.
+  expect in_sun == [111, 111, 148]
+}
+
+test "a weak grazer doesn't set out on a run that only a fed one could finish" {
+  expect after_two_looks(with_belly(50), [still]).plan is :dashing(_, _)
+  expect after_two_looks(with_belly(5), [still]).plan == :stranded
 }
