@@ -1,21 +1,26 @@
 // The whole world, which moves on one tick at a time. It holds nothing of the GPU's, so it outlives
 // a GPU that's lost.
 import ./grazers/grazer { Grazer, belly_unfed, has_chosen, has_learned, has_watched }
-import ./grazers/herds { Herds }
+import ./grazers/herds { Herds, herd_size }
 import ./grazers/parade { Parade }
 import ./grazers/scene { Scene }
+import ./land/blooms
 import ./land/lichen { Lichen }
 import ./land/pasture { Pasture }
 import ./land/refuges
 import ./land/shade { Shade, Shadow }
-import ./land/sky { Sky, Sun }
+import ./land/sky { Sky, Sun, daylight_ticks }
 import ./land/towers { Plain }
+import ./rules/belly
 import ./rules/body { Cover, Overhead }
 import ./rules/ticks
 import ./rules/watch { glance_ticks }
 
 // The viewer arrives once the suns are well up.
 const first_tick = 14 * ticks.per_second
+
+// A bloom would fill a herd from empty.
+const bloom_food = herd_size * belly.full
 
 pub type World {
   pub sky: Sky,
@@ -39,6 +44,7 @@ pub fn World.new(is_tall: Bool) -> World {
 
   for _ in 0..2 * ticks.per_second { world.step() }
   world.herds.start_bellies()
+  world.open_blooms()
   world
 }
 
@@ -124,6 +130,12 @@ pub fn World.step(edit self) {
   @graze()
   @sky.step()
   @plain.step()
+  if @sky.since_dawn() == 0 { @open_blooms() }
+  if @sky.since_dawn() == daylight_ticks { @pasture.wither() }
+}
+
+fn World.open_blooms(edit self) {
+  for site in blooms.sites(@pasture, @plain, @sky.day()) { @pasture.open_bloom(site, bloom_food) }
 }
 
 fn World.lead_parade(edit self) {

@@ -1,6 +1,7 @@
-import shading { vec2 }
+import shading { Vec2, vec2 }
+import ./grazers/grazer { grazing_at }
 import ./grazers/herds { put, unlearn_all }
-import ./land/pasture { all_food, full_lichen }
+import ./land/pasture { full_lichen }
 import ./land/sky { Star, Sun, day_ticks, daylight_ticks }
 import ./rules/belly { one_percent }
 
@@ -202,4 +203,73 @@ test "a belly holds still in a burrow and all night, and the rosettes cost the g
   expect world.lichen.bites.count(bite => bite.tick > daylight_ticks and bite.herd == 0) > 300
   expect world.herds.grazers[0].belly == 35 * one_percent
   expect world.pasture.plots.all(plot => plot.lichen == full_lichen)
+}
+
+test "the page opens with three blooms, each of which would fill nine bellies" (is_tall: Bool) {
+  pasture = World(is_tall).pasture
+  expect pasture.blooms.size == 3 and pasture.petals_left() == 27 * belly.full
+}
+
+// Sets a hungry grazer down on each plot of a bloom until it gets no more, and returns its gains.
+fn strip_bloom(edit world: World, bloom: Vec2) -> List<Int> {
+  scene = world.scene()
+  var gains = List<Int>()
+  for plot in world.pasture.layout.plots_within(bloom, blooms.radius) {
+    var grazer = Grazer { ..grazing_at(0, Vec2.zero()), belly: 0 }
+    grazer.gait.at = world.pasture.layout.middle_of(plot)
+    for _ in 0..belly.full / belly.mouthful { grazer.eat(edit world.pasture, scene) }
+    gains.push(grazer.belly)
+  }
+
+  gains
+}
+
+test "a tower on half of a bloom keeps that half until it sinks, and dusk and dawn renew them all" {
+  // With the herds underground, only the test eats.
+  var world = World(false)
+  sink_all(edit world)
+  run_for(edit world, 20)
+  world.pasture = Pasture(world.plain.extent)
+  (bloom, whole_plot) = (vec2(10, 10), 9 * belly.full / 32 + full_lichen)
+  for at in [bloom, vec2(-30, 0)] { world.pasture.open_bloom(at, bloom_food) }
+
+  tower = world.plain.raise(bloom + vec2(4, 0), 24) else panic("there's room")
+  run_for(edit world, 5)
+  in_the_open = strip_bloom(edit world, bloom)
+  expect in_the_open.count(gain => gain == whole_plot) == 16
+  expect in_the_open.count(gain => gain == 0) == 16
+
+  world.plain.sink(tower)
+  run_for(edit world, 5)
+  expect strip_bloom(edit world, bloom)
+    == in_the_open.map(gain => if gain == 0 { whole_plot } else { 5 * ticks.per_second })
+
+  while world.sky.tick < daylight_ticks - 1 { world.step() }
+  expect world.pasture.petals_left() == bloom_food
+  world.step()
+  while world.sky.is_night() {
+    expect world.pasture.blooms.is_empty() and world.pasture.petals_left() == 0
+    world.step()
+  }
+
+  expect world.pasture.blooms.size == 3 and world.pasture.petals_left() == 3 * bloom_food
+}
+
+test "in each tick of a day, each plot loses just what the bellies on it gain" {
+  set_time_limit(2m)
+  var world = World(false)
+  while world.sky.tick < daylight_ticks - 1 {
+    var due = world.pasture.plots.map(plot => min(plot.lichen + 1, full_lichen) + plot.petals)
+    before = copy world.herds.grazers
+    world.step()
+    for k, grazer in world.herds.grazers {
+      used = if before[k].body.is_burrowed { 0 } else { min(belly.burn, before[k].belly) }
+      (column, row) = ((grazer.gait.at.x / 2 + 34).floor(), (grazer.gait.at.y / 2 + 21).floor())
+      due[(row * 68 + column).to_int_clamped()] -= grazer.belly + used - before[k].belly
+    }
+
+    expect world.pasture.plots.map(plot => plot.lichen + plot.petals) == due
+  }
+
+  expect world.pasture.plots.count(plot => plot.lichen < full_lichen / 3) > 200
 }

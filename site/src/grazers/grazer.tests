@@ -248,3 +248,25 @@ test "a weak grazer dashes at three quarters of its speed, and still doesn't eat
     expect fastest.is_near(top, 0.05) and grazer.is_grazing()
   }
 }
+
+test "on a bloom, a grazer eats nothing in one shadow, and eats in two once it has cooled" {
+  var grazer = standing_at(0, 1, 1), pasture = Pasture(vec2(60, 60))
+  pasture.open_bloom(Vec2.zero(), 9 * belly.full)
+  untouched = copy pasture
+  for _ in 0..2 * ticks.per_second {
+    grazer.step(in_one_shadow([]))
+    grazer.eat(edit pasture, in_one_shadow([]))
+  }
+
+  expect pasture == untouched and grazer.belly == belly.at_first - 120 * belly.burn
+
+  while grazer.body.heat >= heat_limit / 4 {
+    expect pasture == untouched
+    scene = among([disc(0, Vec2.zero(), 5)], grazer.age)
+    grazer.step(scene)
+    grazer.eat(edit pasture, scene)
+  }
+
+  expect pasture.petals_left() == 9 * belly.full - belly.mouthful
+  expect grazer.belly == belly.at_first - grazer.age * belly.burn + belly.mouthful
+}

@@ -1,5 +1,5 @@
-// The lines that have been cropped into the lichen, and haven't yet grown over. They only show where
-// the herds have been, and the food is in pasture.stet.
+// The lines that have been cropped into the lichen, and haven't yet grown over. They only show
+// where the herds have been, and the food is in pasture.stet.
 import shading { Vec2 }
 import ./sky { day_ticks }
 

@@ -1,6 +1,7 @@
 // The food on the ground. It's kept in square plots, each about as wide as a grazer, and counted in
 // whole crumbs, so that none is ever lost or made by rounding.
 import shading { Vec2, vec2 }
+import ./blooms
 import ./sky { day_ticks }
 import ./towers { Tower }
 
@@ -11,9 +12,10 @@ pub const full_lichen = 3 * day_ticks
 
 pub type LichenCrumbs = Int where 0 <= it <= full_lichen
 
-pub data Plot { lichen: LichenCrumbs = full_lichen }
+// `petals` are its share of a bloom.
+pub data Plot { lichen: LichenCrumbs = full_lichen, petals: Size = 0 }
 
-pub fn Plot.food(self) -> Int { @lichen }
+pub fn Plot.food(self) -> Int { @lichen + @petals }
 
 // How the plain is divided. Plots are numbered row by row, from its top left.
 pub data Layout { columns: Size, rows: Size }
@@ -39,13 +41,32 @@ pub fn Layout.plot_at(self, at: Vec2) -> Int? {
   if 0 <= column < @columns and 0 <= row < @rows { row * @columns + column } else { none }
 }
 
+// The plots whose middles are within this many paces of a place.
+pub fn Layout.plots_within(self, at: Vec2, radius: F32) -> List<Int> {
+  (low, high) = (@in_plots(at - radius), @in_plots(at + radius) + 1)
+  var found = List<Int>()
+  for row in low.y.to_int_clamped(0, @rows)..high.y.to_int_clamped(0, @rows) {
+    for column in low.x.to_int_clamped(0, @columns)..high.x.to_int_clamped(0, @columns) {
+      plot = row * @columns + column
+      if (@middle_of(plot) - at).length() <= radius { found.push(plot) }
+    }
+  }
+
+  found
+}
+
 // A plot is out of reach while a tower stands on its middle.
 pub fn Layout.is_under_stone(self, plot: Int, towers: [Tower]) -> Bool {
   middle = @middle_of(plot)
   towers.any(tower => (tower.at - middle).length() < tower.radius())
 }
 
-pub type Pasture { pub readonly layout: Layout, pub readonly plots: List<Plot> }
+// `blooms` has the middle of each that has opened today.
+pub type Pasture {
+  pub readonly layout: Layout,
+  pub readonly plots: List<Plot>,
+  pub readonly blooms: List<Vec2> = [],
+}
 
 // `extent` is half of the plain's width and height.
 pub fn Pasture.new(extent: Vec2) -> Pasture {
@@ -53,7 +74,8 @@ pub fn Pasture.new(extent: Vec2) -> Pasture {
   Pasture { layout, plots: List.filled(layout.columns * layout.rows, Plot {}) }
 }
 
-// Takes up to this many crumbs from the plot at a place, and returns how many it took.
+// Takes up to this many crumbs from the plot at a place, petals first, and returns how many it
+// took.
 pub fn Pasture.give(edit self, at: Vec2, wanted: Size, towers: [Tower]) -> Size {
   claim result <= wanted and @layout == old @layout and @plots.size == old @plots.size
 
@@ -72,16 +94,35 @@ pub fn Pasture.give(edit self, at: Vec2, wanted: Size, towers: [Tower]) -> Size 
   if @layout.is_under_stone(number, towers) { return 0 }
   edit plot = @plots[number]
   given = min(wanted, plot.food())
-  plot.lichen -= given
+  petals = min(given, plot.petals)
+  plot.petals -= petals
+  plot.lichen -= given - petals
   given
 }
 
 // Lets the lichen grow for one tick.
 pub fn Pasture.grow(edit self) {
   claim @layout == old @layout and @plots.size == old @plots.size
-  claim every k, before in old @plots { @plots[k].lichen == min(before.lichen + 1, full_lichen) }
+  claim every k, before in old @plots {
+    @plots[k].lichen == min(before.lichen + 1, full_lichen) and @plots[k].petals == before.petals
+  }
 
   for edit plot in @plots {
     if plot.lichen < full_lichen { plot.lichen += 1 }
   }
+}
+
+// Opens a bloom that holds this much food.
+pub fn Pasture.open_bloom(edit self, at: Vec2, food: Size) {
+  @blooms.push(at)
+  for plot in @layout.plots_within(at, blooms.radius) {
+    @plots[plot].petals = food / blooms.plot_count
+  }
+}
+
+pub fn Pasture.petals_left(self) -> Int { @plots.sum(plot => Int(plot.petals)) }
+
+pub fn Pasture.wither(edit self) {
+  @blooms.clear()
+  for edit plot in @plots { plot.petals = 0 }
 }

@@ -1,0 +1,47 @@
+// Where the day's blooms open.
+import shading { Vec2, random }
+import ./pasture { Pasture, full_lichen, plot_width }
+import ./towers { Plain, radius_for }
+
+pub const most_blooms = 3
+pub const radius: F32 = 6
+
+// A bloom's middle is where four plots meet, and it covers this many.
+pub const plot_count = 32
+
+// The middles of as many blooms as there's room for, least grazed first. The seed picks among
+// places that are equally grazed.
+pub fn sites(pasture: Pasture, plain: Plain, seed: Int) -> List<Vec2> {
+  claim result.size <= most_blooms
+  claim every k, site in result { has_room(site, plain, result[..k]) }
+
+  corners = List.filled_by(pasture.plots.size, plot => {
+    at = pasture.layout.middle_of(plot) - plot_width / 2
+
+    // The panels are in the corners of the window, so those come last among equals.
+    cornered = (at.x / plain.extent.x * at.y / plain.extent.y).abs()
+    (at, (grazed_around(at, pasture), random(seed *% 10_000 +% plot) + cornered))
+  })
+
+  var chosen = List<Vec2>()
+  for (at, _) in corners.sorted_by(((_, rank)) => rank) {
+    if chosen.size < most_blooms and has_room(at, plain, chosen) { chosen.push(at) }
+  }
+
+  chosen
+}
+
+// How much of the lichen that a bloom would cover has been eaten, and hasn't grown back.
+fn grazed_around(at: Vec2, pasture: Pasture) -> Int {
+  pasture.layout.plots_within(at, radius).sum(plot => full_lichen - pasture.plots[plot].lichen)
+}
+
+// A tower that's still rising counts at the size that it will be.
+fn has_room(at: Vec2, plain: Plain, others: [Vec2]) -> Bool {
+  at.x.abs() + radius <= plain.extent.x
+    and at.y.abs() + radius <= plain.extent.y
+    and others.all(other => (other - at).length() >= 2 * radius)
+    and plain.towers.all(tower => {
+      (tower.at - at).length() >= radius + radius_for(max(tower.goal, tower.height))
+    })
+}

@@ -1,0 +1,37 @@
+import shading { vec2 }
+
+test "blooms open where the least has been grazed" (seed: u8) {
+  plain = Plain(vec2(40, 30))
+  spared = [vec2(-30, 20), vec2(34, -24), vec2(2, 4), vec2(-20, -10)]
+  var pasture = Pasture(plain.extent)
+  for plot in 0..pasture.plots.size {
+    at = pasture.layout.middle_of(plot)
+    _ = pasture.give(at, spared.find_where(place => (place - at).length() < 6) else 1000, [])
+  }
+
+  expect sites(pasture, plain, seed) == spared[..3]
+}
+
+test "blooms are on the plain, and clear of each other and of towers that are still rising" (
+  seed: u8,
+  places: [(i8, i8); 11],
+) {
+  var plain = Plain.settled(false)
+  for (x, y) in places { _ = plain.raise(vec2(F32(x) / 2, F32(y) / 3), 16) }
+  found = sites(Pasture(plain.extent), plain, seed)
+  for _ in 0..600 { plain.step() }
+  expect found.size == 3
+  for k, site in found {
+    expect site.x.abs() <= 62 and site.y.abs() <= 36
+    expect found[..k].all(other => (other - site).length() >= 12)
+    expect plain.towers.all(tower => (tower.at - site).length() >= tower.radius() + 6)
+  }
+}
+
+test "where there's no room, fewer open" {
+  var strip = Plain(vec2(20, 8)), yard = Plain(vec2(10, 10))
+  _ = strip.raise(Vec2.zero(), 16)
+  _ = yard.raise(Vec2.zero(), 16)
+  expect sites(Pasture(strip.extent), strip, 1).size == 2
+  expect sites(Pasture(yard.extent), yard, 1).is_empty()
+}
