@@ -81,7 +81,8 @@ pub fn World.step(edit self) {
   // They glance at the shadows as they lie now, and just as often as their forecasts suppose.
   claim every k, before in old @herds.grazers {
     if old @sky.tick % glance_ticks == 0 {
-      in_view = refuges.survey(Shade.of(old @sky, old @plain.towers), old @plain)
+      in_view =
+        refuges.survey_with_food(Shade.of(old @sky, old @plain.towers), old @plain, old @pasture)
       has_watched(before, @herds.grazers[k], in_view)
     } else {
       has_watched(before, @herds.grazers[k], none)
@@ -170,7 +171,11 @@ fn World.scene(self) -> Scene {
   Scene {
     is_night: @sky.is_night(),
     plain: @plain,
-    refuges: if @sky.tick % glance_ticks == 0 { refuges.survey(shade, @plain) } else { none },
+    refuges: if @sky.tick % glance_ticks == 0 {
+      refuges.survey_with_food(shade, @plain, @pasture)
+    } else {
+      none
+    },
     shade,
     neighbors: @herds.neighbors(@sky),
     parade: @parade,

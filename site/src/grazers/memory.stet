@@ -14,7 +14,7 @@ const most_sightings = 14
 pub const trot: F32 = 5.5
 
 // `drift` is how fast the center was seen to move, in paces a second, and `age` counts the ticks
-// since the last glance.
+// since the last glance. `food` is how many crumbs it could make out there then.
 pub type Sighting {
   pub readonly id: RefugeId,
   pub readonly area: F32,
@@ -23,6 +23,7 @@ pub type Sighting {
   pub readonly watch: Watch,
   pub readonly center: Vec2,
   pub readonly corners: List<Vec2>,
+  pub readonly food: Int,
   pub readonly age: Size = 0,
 }
 
@@ -40,16 +41,20 @@ pub fn Memory.glance(edit self, from: Vec2, refuges: [Refuge]) {
     .filter(refuge => (refuge.center - from).length() <= sight)
     .sorted_by(refuge => (refuge.center - from).length())
   nearest.truncate(most_sightings)
-  @sightings = nearest.map(refuge => sighting_of(refuge, @find(refuge.id)))
+  @sightings = nearest.map(refuge => sighting_of(refuge, from, @find(refuge.id)))
 }
 
-fn sighting_of(refuge: Refuge, before: Sighting?) -> Sighting {
-  Refuge { id, center, area, corners, outline } = refuge
-  earlier = before else return Sighting { id, area, center, corners, watch: Watch(outline) }
+fn sighting_of(refuge: Refuge, from: Vec2, before: Sighting?) -> Sighting {
+  Refuge { id, center, area, corners, outline, .. } = refuge
+
+  // The far end of a long refuge may be out of sight, though its middle isn't.
+  food =
+    refuge.food.sum(morsel => if (morsel.at - from).length() <= sight { morsel.crumbs } else { 0 })
+  earlier = before else return Sighting { id, area, center, corners, food, watch: Watch(outline) }
   var watch = earlier.watch
   watch.see(outline)
   drift = (center - earlier.center) / ticks.seconds(glance_ticks)
-  Sighting { id, area, drift, is_new: false, center, corners, watch }
+  Sighting { id, area, drift, is_new: false, center, corners, food, watch }
 }
 
 pub fn Memory.step(edit self) {
@@ -118,9 +123,15 @@ pub fn Sighting.distance_to(self, at: Vec2) -> F32 {
 pub spec fn is_glance(before: Memory, after: Memory, from: Vec2, refuges: [Refuge]) -> Bool {
   every seen in after.sightings {
     any refuge in refuges {
-      (refuge.center - from).length() <= sight and is_look_at(refuge, seen, before)
+      (refuge.center - from).length() <= sight
+        and is_look_at(refuge, seen, before)
+        and seen.food == food_in_sight(refuge, from)
     }
   }
+}
+
+spec fn food_in_sight(refuge: Refuge, from: Vec2) -> Int {
+  refuge.food.filter(morsel => (morsel.at - from).length() <= sight).sum(morsel => morsel.crumbs)
 }
 
 spec fn is_look_at(refuge: Refuge, seen: Sighting, before: Memory) -> Bool {

@@ -1,4 +1,5 @@
 import shading { vec2 }
+import ../land/refuges { Morsel }
 import ../land/shade { Shade }
 import ../land/sky { Sky, Sun, daylight_ticks }
 import ../land/towers { Plain }
@@ -84,4 +85,14 @@ test "under any suns, a place that a grazer takes to be in a refuge is hidden fr
       if seen.distance_to(place) < -0.01 { expect shade.suns_on(place) == 0 }
     }
   }
+}
+
+pub fn with_food(refuge: Refuge, at: Vec2, crumbs: Int) -> Refuge {
+  Refuge { ..refuge, food: refuge.food + [Morsel { at, crumbs }] }
+}
+
+test "a grazer knows only of the food that was in sight at its last glance" {
+  far = disc(0, vec2(55, 0), 8)
+  (before, after) = (with_food(far, vec2(50, 0), 900), with_food(far, vec2(58, 0), 30))
+  expect after_glances([before, with_food(after, vec2(59, 0), 500)]).food == 30
 }

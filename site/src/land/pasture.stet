@@ -41,18 +41,23 @@ pub fn Layout.plot_at(self, at: Vec2) -> Int? {
   if 0 <= column < @columns and 0 <= row < @rows { row * @columns + column } else { none }
 }
 
-// The plots whose middles are within this many paces of a place.
-pub fn Layout.plots_within(self, at: Vec2, radius: F32) -> List<Int> {
-  (low, high) = (@in_plots(at - radius), @in_plots(at + radius) + 1)
+// The plots that a rectangle touches.
+pub fn Layout.plots_between(self, top_left: Vec2, bottom_right: Vec2) -> List<Int> {
+  (low, high) = (@in_plots(top_left), @in_plots(bottom_right) + 1)
   var found = List<Int>()
   for row in low.y.to_int_clamped(0, @rows)..high.y.to_int_clamped(0, @rows) {
     for column in low.x.to_int_clamped(0, @columns)..high.x.to_int_clamped(0, @columns) {
-      plot = row * @columns + column
-      if (@middle_of(plot) - at).length() <= radius { found.push(plot) }
+      found.push(row * @columns + column)
     }
   }
 
   found
+}
+
+// The plots whose middles are within this many paces of a place.
+pub fn Layout.plots_within(self, at: Vec2, radius: F32) -> List<Int> {
+  @plots_between(at - radius, at + radius)
+    .filter(plot => (@middle_of(plot) - at).length() <= radius)
 }
 
 // A plot is out of reach while a tower stands on its middle.

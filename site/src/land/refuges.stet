@@ -3,6 +3,7 @@
 import math { pi }
 import shading { Vec2, direction, vec2 }
 import ../rules/watch { Mark, Outline, Span, axis_count, farthest, marks_per_pace }
+import ./pasture { Pasture }
 import ./shade { Shade, Shadow }
 import ./towers { Plain, Tower }
 
@@ -15,8 +16,18 @@ const least_ledge: F32 = 1
 // patch that it has seen before.
 pub data RefugeId { red: Int, blue: Int }
 
+// The food in one plot.
+pub data Morsel { at: Vec2, crumbs: Int }
+
 // `corners` are its own, clockwise. `outline` only bounds it, and loosely if it's long and slants.
-pub data Refuge { id: RefugeId, center: Vec2, area: F32, corners: List<Vec2>, outline: Outline }
+pub data Refuge {
+  id: RefugeId,
+  center: Vec2,
+  area: F32,
+  corners: List<Vec2>,
+  outline: Outline,
+  food: List<Morsel> = [],
+}
 
 // The directions in which an Outline is measured.
 pub fn axis(number: Int) -> Vec2 { direction(F32(number) * pi / axis_count) }
@@ -35,6 +46,33 @@ pub fn survey(shade: Shade, plain: Plain) -> List<Refuge> {
   }
 
   found
+}
+
+// The same refuges, each with the food that's in it and within reach.
+pub fn survey_with_food(shade: Shade, plain: Plain, pasture: Pasture) -> List<Refuge> {
+  survey(shade, plain)
+    .map(refuge => Refuge { ..refuge, food: food_in(refuge.corners, plain, pasture) })
+}
+
+fn food_in(corners: [Vec2], plain: Plain, pasture: Pasture) -> List<Morsel> {
+  var low = corners[0], high = corners[0]
+  for corner in corners { (low, high) = (low.min(corner), high.max(corner)) }
+  layout = pasture.layout
+  layout.plots_between(low, high)
+    .filter(
+      plot => encloses(corners, layout.middle_of(plot))
+        and not layout.is_under_stone(plot, plain.towers)
+    )
+    .map(plot => Morsel { at: layout.middle_of(plot), crumbs: pasture.plots[plot].food() })
+}
+
+// Cutting a shape can leave a side of almost no length, whose direction means nothing.
+fn encloses(corners: [Vec2], at: Vec2) -> Bool {
+  for k, corner in corners {
+    if (corners[(k + 1) % corners.size] - corner).cross(at - corner) < -0.01 { return false }
+  }
+
+  true
 }
 
 // Whether a tower stands on so much of a shape that it leaves no room for a grazer.

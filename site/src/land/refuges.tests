@@ -1,3 +1,4 @@
+import ./pasture { full_lichen }
 import ./shade { crossed_suns }
 import ./sky { Sky, Star, Sun, daylight_ticks }
 
@@ -120,5 +121,46 @@ test "whatever happens to the land, all open ground where two shadows cross is i
     blue = shade.blue.find_where(shadow => is_well_inside(shadow, place)) else continue
     id = RefugeId { red: plain.towers[red].id, blue: plain.towers[blue].id }
     expect found.any(refuge => refuge.id == id and is_between_edges(refuge.outline, place))
+  }
+}
+
+test "a refuge has the food of the plots in it, blooms included, but none from under a tower" {
+  var plain = plain_with([vec2(-15, 0), vec2(5, -20)]), pasture = Pasture(vec2(60, 60))
+  pasture.open_bloom(vec2(14, 0), 3200)
+  _ = pasture.give(vec2(5, 1), 7, [])
+
+  // It's five plots by four, and the bloom covers the column on the right.
+  expect crumbs_in_first(plain, pasture) == 20 * full_lichen + 4 * 100 - 7
+
+  _ = plain.raise(vec2(12, 0), 16)
+  for _ in 0..600 { plain.step() }
+  expect crumbs_in_first(plain, pasture) == 16 * full_lichen - 7
+}
+
+fn crumbs_in_first(plain: Plain, pasture: Pasture) -> Int {
+  found = survey_with_food(Shade.of(crossed_suns(), plain.towers), plain, pasture)
+  found[0].food.sum(morsel => morsel.crumbs)
+}
+
+test "whatever happens to the land, a refuge's food is in its shade, and none that's well in is missed" (
+  tick: u16,
+  changes: [Change; 6],
+) {
+  var plain = Plain.settled(false), sky = Sky(tick % daylight_ticks)
+  for change in changes { undergo(edit plain, edit sky, change) }
+  (shade, pasture) = (Shade.of(sky, plain.towers), Pasture(plain.extent))
+  places =
+    survey_with_food(shade, plain, pasture).flat_map(refuge => refuge.food.map(morsel => morsel.at))
+  for place in places {
+    expect [shade.red, shade.blue].all(cast => cast.any(shadow => shadow.depth(place) > -0.1))
+  }
+
+  for plot in 0..pasture.plots.size {
+    place = pasture.layout.middle_of(plot)
+    if plain.towers.any(tower => (tower.at - place).length() < tower.radius() + 1.2) { continue }
+    if shade.red.any(shadow => is_well_inside(shadow, place))
+        and shade.blue.any(shadow => is_well_inside(shadow, place)) {
+      expect places.has(place)
+    }
   }
 }
