@@ -111,6 +111,14 @@ pub fn World.step(edit self) {
     }
   }
 
+  // Hunger never starts such a run, however bad staying looks.
+  claim every k, before in old @herds.grazers {
+    plan = @herds.grazers[k].mind.plan
+    if plan is :dashing(_, dash) and plan != before.mind.plan and dash.is_for_food {
+      not dash.going.overheats(before.body.heat)
+    }
+  }
+
   // Each learns from what has just happened to it, and from nothing else.
   claim every k, before in old @herds.grazers {
     has_learned(before, @herds.grazers[k], old @sky.is_night())

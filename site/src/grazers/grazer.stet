@@ -10,7 +10,9 @@ import ../rules/lead
 import ../rules/watch { glance_ticks }
 import ./gait { Gait, limited, sprint }
 import ./memory { Sighting, is_a_tick_older, is_glance, trot }
-import ./mind { Mind, Thinker, has_dashed_fairly, has_drawn_its_lesson, has_left_in_time }
+import ./mind {
+  Mind, Thinker, has_dashed_fairly, has_drawn_its_lesson, has_heeded_hunger, has_left_in_time,
+}
 import ./parade { Parade }
 import ./scene { Neighbor, Scene }
 
@@ -211,6 +213,7 @@ pub spec fn has_chosen(before: Grazer, after: Grazer, is_night: Bool, shade: Sha
     and has_dashed_fairly(before.mind, after.mind, me, shade)
     and if has_had_its_turn(before, after) and not is_night {
       has_left_in_time(before.mind, after.mind, me, shade)
+        and has_heeded_hunger(before.mind, after.mind, me, shade)
     }
 }
 

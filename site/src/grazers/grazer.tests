@@ -4,8 +4,9 @@ import ../land/shade { Shade, crossed_suns, tower_at }
 import ../land/sky { Sun }
 import ../land/towers { Plain }
 import ../rules/ticks
+import ../viewer/portrait { Portrait }
 import ./memory { disc }
-import ./mind { scene_with, unlearn }
+import ./mind { bare_and_lush, scene_with, unlearn }
 
 fn standing_at(id: Int, x: F32, y: F32) -> Grazer {
   Grazer { id, herd: 0, gait: Gait { at: vec2(x, y) } }
@@ -269,4 +270,17 @@ test "on a bloom, a grazer eats nothing in one shadow, and eats in two once it h
 
   expect pasture.petals_left() == 9 * belly.full - belly.mouthful
   expect grazer.belly == belly.at_first - grazer.age * belly.burn + belly.mouthful
+}
+
+test "a hungry grazer dashes to food, its card says so, and arriving teaches it nothing" {
+  var grazer = Grazer { ..standing_at(0, 0, 0), belly: 30 * belly.one_percent }
+
+  // It has a lead to lose, and the run is short enough for it to arrive cool.
+  grazer.mind.go_under()
+  while grazer.mind.plan is not :dashing(_, _) { step_among(edit grazer, bare_and_lush(10)) }
+  expect Portrait.of(grazer).thought == "Dashing for food, in shade that should last a good while."
+
+  while grazer.mind.plan is :dashing(_, _) { step_among(edit grazer, bare_and_lush(10)) }
+  expect grazer.mind.refuge()?.red == 1 and grazer.body.heat < heat_limit / 4
+  expect grazer.mind.lead == 105
 }

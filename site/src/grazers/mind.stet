@@ -59,6 +59,7 @@ pub fn Mind.think(edit self, me: Thinker, scene: Scene) {
   claim identical(@memory, old @memory)
   claim has_dashed_fairly(old self, self, me, scene.shade)
   claim if not scene.is_night { has_left_in_time(old self, self, me, scene.shade) }
+  claim if not scene.is_night { has_heeded_hunger(old self, self, me, scene.shade) }
   claim if scene.is_night { @lead == old @lead } else { has_drawn_its_lesson(old self, self, me) }
 
   if scene.is_night {
@@ -74,7 +75,8 @@ pub fn Mind.think(edit self, me: Thinker, scene: Scene) {
   // It won't trust a refuge until it has had a second look at it.
   others = @memory.sightings.filter(seen => not seen.is_new and seen.id != home?.id)
   routes = others.map(seen => @going_to(seen, me, scene))
-  if choice.choose(me.body.heat, @lead, staying_in(home, me, scene), routes) is some(dash) {
+  staying = staying_in(home, me, scene)
+  if choice.choose(me.body.heat, @lead, staying, routes, belly.is_hungry(me.belly)) is some(dash) {
     @plan = :dashing(others[dash.route].id, dash)
   }
 }
@@ -83,6 +85,7 @@ pub fn Mind.think(edit self, me: Thinker, scene: Scene) {
 fn Mind.lesson(self, me: Thinker, home: Sighting?) -> Lesson? {
   match @plan {
     :settled(_) if home is none => :caught_out
+    :dashing(_, dash) if dash.is_for_food => none
     :dashing(goal, _) if home?.id == goal and me.body.heat < heat_limit / 4 => :arrived_cool
     else => none
   }
@@ -125,7 +128,7 @@ fn staying_in(home: Sighting?, me: Thinker, scene: Scene) -> Prospect {
   seen = home
     else return Prospect { in_sun: ticks.horizon, warming: max(me.body.suns, 1) * warming_per_sun }
 
-  Prospect { in_shade: seen.lasts(), appeal: appeal_of(seen, me, scene) }
+  Prospect { in_shade: seen.lasts(), appeal: appeal_of(seen, me, scene), food: seen.food }
 }
 
 // It counts on running at this many paces a second, which allows for getting up to speed.
@@ -153,6 +156,7 @@ fn Mind.going_to(self, seen: Sighting, me: Thinker, scene: Scene) -> Prospect {
     warming: max((suns.sum() * warming_per_sun).ceil_div(max(sunlit, 1)), warming_per_sun),
     in_shade: max(seen.lasts() - ticks.of(seconds), 0),
     appeal: appeal_of(seen, me, scene),
+    food: seen.food,
   }
 }
 
@@ -199,13 +203,34 @@ pub spec fn has_left_in_time(before: Mind, after: Mind, me: Thinker, shade: Shad
   }
 }
 
+// It goes for food just when it's hungry and cold in a refuge that will last, and has had two looks
+// at another with more food, which it expects to reach safely and find in shade.
+pub spec fn has_heeded_hunger(before: Mind, after: Mind, me: Thinker, shade: Shade) -> Bool {
+  aware = Mind { ..before, memory: after.memory }
+  if aware.is_still_running(me.at) { return true }
+  home = aware.home(me)
+  staying = expected_stay(home, me.body)
+  knows_of_more = any seen in after.memory.sightings {
+    going = expected_run(seen, me, after.lead, shade)
+    not seen.is_new
+      and seen.id != home?.id
+      and going.food > staying.food
+      and not going.overheats(me.body.heat)
+      and going.in_shade > 0
+  }
+
+  is_ready = belly.is_hungry(me.belly) and me.body.heat == 0 and staying.in_shade > after.lead
+  (after.plan is :dashing(_, dash) and dash.is_for_food) == (is_ready and knows_of_more)
+}
+
 // It was caught out if it had settled, and now has no refuge. It arrived cool if a dash has ended
-// in the one that it ran for, with less than a quarter of the heat that it can bear. Nothing else
-// moves its lead.
+// in the one that it ran for, with less than a quarter of the heat that it can bear, unless it
+// ran for food. Nothing else moves its lead.
 pub spec fn has_drawn_its_lesson(before: Mind, after: Mind, me: Thinker) -> Bool {
   aware = Mind { ..before, memory: after.memory }
   home = aware.home(me)
-  has_ended_dash = before.plan is :dashing(_, _) and not aware.is_still_running(me.at)
+  has_ended_dash =
+    before.plan is :dashing(_, dash) and not dash.is_for_food and not aware.is_still_running(me.at)
   if before.plan is :settled(_) and home is none {
     after.lead == lead.learn(before.lead, :caught_out)
   } else if has_ended_dash and home?.id == before.refuge() and 4 * me.body.heat < heat_limit {
@@ -219,7 +244,7 @@ pub spec fn has_drawn_its_lesson(before: Mind, after: Mind, me: Thinker) -> Bool
 // won't last, so it counts on at least one.
 spec fn expected_stay(home: Sighting?, body: Body) -> Prospect {
   match home {
-    some(seen) => Prospect { in_shade: seen.lasts() }
+    some(seen) => Prospect { in_shade: seen.lasts(), food: seen.food }
     none if body.suns == 2 => Prospect { in_sun: ticks.horizon, warming: 2 * warming_per_sun }
     none => Prospect { in_sun: ticks.horizon, warming: warming_per_sun }
   }
@@ -243,6 +268,7 @@ spec fn expected_run(seen: Sighting, me: Thinker, learned: Lead, shade: Shade) -
       ((in_one + 2 * in_both) * warming_per_sun).ceil_div(sunlit)
     },
     in_shade: max(seen.lasts() - ticks.of(seconds), 0),
+    food: seen.food,
   }
 }
 

@@ -3,7 +3,7 @@ import ../land/refuges { Refuge }
 import ../land/shade { stripe }
 import ../land/towers { Plain }
 import ../rules/body { warmed }
-import ./memory { disc }
+import ./memory { disc, with_food }
 import ./scene { Neighbor }
 
 pub fn unlearn(edit mind: Mind) { mind.lead = lead.naive }
@@ -211,4 +211,38 @@ test "a weak grazer expects a third longer in the sun" {
 test "a weak grazer doesn't set out on a run that only a fed one could finish" {
   expect after_two_looks(with_belly(50), [still]).plan is :dashing(_, _)
   expect after_two_looks(with_belly(5), [still]).plan == :stranded
+}
+
+// A bare refuge around the grazer, and one with plenty to eat that's this many paces away.
+pub fn bare_and_lush(distance: F32) -> List<Refuge> {
+  at = vec2(distance, 0)
+  [disc(0, Vec2.zero(), 4), with_food(disc(1, at, 4), at, belly.full)]
+}
+
+test "a grazer goes for food only once it's hungry, and has had a second look" {
+  expect after_two_looks(with_belly(40), bare_and_lush(15)).plan is :settled(_)
+
+  var mind = Mind()
+  look_and_think(edit mind, bare_and_lush(15), with_belly(39))
+  expect mind.plan is :settled(_)
+  look_and_think(edit mind, bare_and_lush(15), with_belly(39))
+  expect mind.plan is :dashing(_, dash) and dash.is_for_food
+}
+
+test "it stays in a bare refuge if it expects to overheat on the way to food, even when it's empty" {
+  expect after_two_looks(with_belly(each(30, 0)), bare_and_lush(30)).plan is :settled(_)
+}
+
+test "a weak grazer stays in its lasting refuge, where one that's only hungry would go" {
+  expect after_two_looks(with_belly(30), bare_and_lush(22)).plan is :dashing(_, _)
+  expect after_two_looks(with_belly(5), bare_and_lush(22)).plan is :settled(_)
+}
+
+test "food that's out of sight changes no choice, though the way to it is all shade" {
+  shade = Shade { red: [stripe(-4, 70)], blue: [stripe(-4, 70)] }
+  (home, far) = (disc(0, me.at, 4), disc(1, vec2(55, 0), 8))
+  without = after_two_looks(with_belly(30), [home, far], shade)
+  expect after_two_looks(with_belly(30), [home, with_food(far, vec2(59, 0), 999)], shade) == without
+  expect after_two_looks(with_belly(30), bare_and_lush(59), shade).plan == without.plan
+  expect after_two_looks(with_belly(30), bare_and_lush(57), shade).plan is :dashing(_, _)
 }

@@ -15,7 +15,9 @@ pub fn is_hungry(belly: Belly) -> Bool { belly < 40 * one_percent }
 pub fn is_weak(belly: Belly) -> Bool { belly < 10 * one_percent }
 
 // The share of its speed that it has in a dash.
-pub fn vigor(belly: Belly) -> F32 { if is_weak(belly) { 0.75 } else { 1 } }
+pub fn vigor(belly: Belly) -> F32 {
+  if is_weak(belly) { 0.75 } else { 1 }
+}
 
 // What's left after a tick of daylight above ground. Nobody starves.
 pub fn digested(belly: Belly) -> Belly {

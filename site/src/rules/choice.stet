@@ -10,16 +10,18 @@ const inertia = 5 * ticks.per_second
 
 pub type Warming = Int where 1 <= it <= full_sun
 
-// How much a grazer likes a patch for its food, its company and its room. It's counted in the ticks
-// of safety that the grazer would give up for those.
+// How much a grazer likes a patch for its drift, its company and its room. It's counted in the
+// ticks of safety that the grazer would give up for those.
 pub type Appeal = Int where -ticks.horizon <= it <= ticks.horizon
 
 // What a grazer expects of a plan: a time in the sun, then a time in the shade, and then both suns.
+// `food` is how many crumbs it has seen in that shade.
 pub data Prospect {
   in_sun: Ticks = 0,
   warming: Warming = full_sun,
   in_shade: Ticks = 0,
   appeal: Appeal = 0,
+  food: Int = 0,
 }
 
 // Whether a grazer that starts with this heat expects to overheat before it reaches the shade.
@@ -53,16 +55,27 @@ pub type Dash {
   pub readonly heat: Heat,
   pub readonly going: Prospect,
   pub readonly staying: Prospect,
+  pub readonly is_for_food: Bool,
 }
   // A grazer never starts a dash that it expects to overheat on, unless staying looks worse.
   claim not @going.overheats(@heat) or @staying.endurance(@heat) < @going.endurance(@heat)
   // Nor one that it expects to end with no shade, since it would overheat there instead.
   claim @going.in_shade > 0 or @staying.endurance(@heat) < @going.endurance(@heat)
+  // Hunger is never an excuse for either, and only leads to more food.
+  claim if @is_for_food {
+    not @going.overheats(@heat) and @going.in_shade > 0 and @going.food > @staying.food
+  }
 
 pub fn Dash.is_desperate(self) -> Bool { @going.overheats(@heat) }
 
 // `lead` is how long before the end of its shade this grazer has learned to leave.
-pub fn choose(heat: Heat, lead: Ticks, staying: Prospect, routes: [Prospect]) -> Dash? {
+pub fn choose(
+  heat: Heat,
+  lead: Ticks,
+  staying: Prospect,
+  routes: [Prospect],
+  is_hungry: Bool = false,
+) -> Dash? {
   claim if result is some(dash) {
     routes.get(dash.route) == dash.going and dash.heat == heat and dash.staying == staying
   }
@@ -83,14 +96,41 @@ pub fn choose(heat: Heat, lead: Ticks, staying: Prospect, routes: [Prospect]) ->
     }
   }
 
+  // It goes for food just when it's hungry, has cooled right down, has no closing refuge to escape,
+  // and can safely reach shade with more.
+  spec knows_of_more = any route in routes {
+    route.food > staying.food and not route.overheats(heat) and route.in_shade > 0
+  }
+
+  claim (result?.is_for_food == true)
+    == (is_hungry and heat == 0 and staying.in_shade > lead and knows_of_more)
+
+  seeks_food = is_hungry and staying.in_shade > lead
+
+  // It cools down first. Otherwise it would set out the moment that a run was just bearable, time
+  // after time, and arrive too hot to eat.
+  is_for_food =
+    seeks_food and heat == 0 and routes.any(going => is_better_pasture(heat, staying, going))
   var best: Dash? = none
   for route, going in routes {
-    if not is_worth_it(heat, lead, staying, going) { continue }
+    if is_for_food {
+      if not is_better_pasture(heat, staying, going) { continue }
+    } else {
+      if not is_worth_it(heat, lead, staying, going) { continue }
+
+      // If company could draw it away from its food, hunger would only send it straight back.
+      if seeks_food and going.food < staying.food { continue }
+    }
+
     if best is some(dash) and not going.is_better(dash.going, heat) { continue }
-    best = Dash { route, heat, going, staying }
+    best = Dash { route, heat, going, staying, is_for_food }
   }
 
   best
+}
+
+fn is_better_pasture(heat: Heat, staying: Prospect, going: Prospect) -> Bool {
+  going.food > staying.food and not going.overheats(heat) and going.in_shade > 0
 }
 
 fn is_worth_it(heat: Heat, lead: Ticks, staying: Prospect, going: Prospect) -> Bool {

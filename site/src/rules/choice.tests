@@ -39,3 +39,25 @@ test "with time in hand, it moves only for a much better patch" {
 }
 
 test "with nowhere to go, it stays" { expect choose(0, lead, ending_soon, []) is none }
+
+const sparse = Prospect { in_shade: 900, food: 10 }
+const lush = Prospect { ..near, food: 11 }
+
+test "a hungry grazer goes for more food once it has cooled, and a fed one doesn't" {
+  company = Prospect { ..near, appeal: 900, food: 10 }
+  expect route_of(choose(0, lead, sparse, [company, lush], is_hungry: true)) == 1
+  expect choose(1, lead, sparse, [lush], is_hungry: true) is none
+  expect choose(0, lead, sparse, [lush]) is none
+  expect choose(0, lead, sparse, [Prospect { ..lush, in_shade: 0 }], is_hungry: true) is none
+}
+
+test "company draws a fed grazer away from food, but not a hungry one" {
+  company = Prospect { ..near, appeal: 900, food: 9 }
+  expect route_of(choose(0, lead, sparse, [company])) == 0
+  expect choose(0, lead, sparse, [company], is_hungry: true) is none
+}
+
+test "hunger makes no difference to an escape" (heat: Heat, routes: List<Prospect>) {
+  expect choose(heat, lead, ending_soon, routes, is_hungry: true)
+    == choose(heat, lead, ending_soon, routes)
+}

@@ -29,6 +29,8 @@ fn thought_of(grazer: Grazer) -> Text {
     :stranded => "Caught in the sun, with no better place in reach."
     :dashing(_, dash) if dash.is_desperate() =>
       "Doesn't expect to make it, but staying looked worse."
+    :dashing(_, dash) if dash.is_for_food =>
+      "Dashing for food, in shade that should last {how_long(dash.going.in_shade)}."
     :dashing(_, dash) => "Dashing for shade that should last {how_long(dash.going.in_shade)}."
     :settled(_) =>
       "{pastime_of(grazer)}. This shade should last {how_long(grazer.mind.goal()?.lasts() else 0)}."
