@@ -1,5 +1,6 @@
 // The whole world, which moves on one tick at a time. It holds nothing of the GPU's, so it outlives
 // a GPU that's lost.
+import ./diary { Diary, Entry }
 import ./grazers/grazer { Grazer, belly_unfed, has_chosen, has_learned, has_watched }
 import ./grazers/herds { Herds, herd_size }
 import ./grazers/parade { Parade }
@@ -28,6 +29,7 @@ pub type World {
   pub readonly herds: Herds,
   pub readonly pasture: Pasture,
   pub readonly lichen: Lichen = Lichen(),
+  pub readonly diary: Diary = Diary(),
   parade: Parade? = none,
 }
 
@@ -140,7 +142,22 @@ pub fn World.step(edit self) {
   @sky.step()
   @plain.step()
   if @sky.since_dawn() == 0 { @open_blooms() }
-  if @sky.since_dawn() == daylight_ticks { @pasture.wither() }
+  if @sky.since_dawn() == daylight_ticks { @end_day() }
+}
+
+// The night's first tick is still to come, so all who burrowed today are still underground.
+fn World.end_day(edit self) {
+  opened = @pasture.blooms.size * bloom_food
+  eaten = opened - @pasture.petals_left()
+  @diary.add(Entry {
+    day: @sky.day(),
+    belly: @herds.mean_belly(),
+    eaten: if opened > 0 { (eaten * 100 + opened / 2) / opened } else { none },
+    burrowings: @herds.census().below,
+    lead: @herds.mean_lead(),
+  })
+
+  @pasture.wither()
 }
 
 fn World.open_blooms(edit self) {

@@ -252,6 +252,7 @@ test "a tower on half of a bloom keeps that half until it sinks, and dusk and da
     world.step()
   }
 
+  expect world.diary.entries.map(entry => entry.eaten) == [some(50)]
   expect world.pasture.blooms.size == 3 and world.pasture.petals_left() == 3 * bloom_food
 }
 

@@ -38,6 +38,15 @@ pub fn Herds.centers(self) -> List<Vec2> {
   centers
 }
 
+// In ticks.
+pub fn Herds.mean_lead(self) -> Int { @grazers.sum(grazer => Int(grazer.mind.lead)) / population }
+
+// The mean belly of one herd, or of them all, to the nearest percent.
+pub fn Herds.mean_belly(self, herd: Int? = none) -> Int {
+  bellies = @grazers.filter_map(grazer => if herd is none or grazer.herd == herd { Int(grazer.belly) } else { none })
+  (bellies.sum() / bellies.size + belly.one_percent / 2) / belly.one_percent
+}
+
 pub data Census { above: Int, below: Int }
 
 pub fn Herds.census(self) -> Census {

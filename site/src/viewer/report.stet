@@ -1,5 +1,5 @@
 // What the page says about the world, in words and figures.
-import ../grazers/herds { Census, population }
+import ../grazers/herds { Census }
 import ../land/sky { Sky, Star, Sun, daylight_ticks, day_ticks }
 import ../rules/ticks
 import ./portrait { Portrait }
@@ -18,7 +18,7 @@ pub fn Report.sun(self, star: Star) -> Sun { @suns[Int(star)] }
 
 pub fn Report.of(viewer: Viewer) -> Report {
   world = viewer.world
-  lead = world.herds.grazers.sum(grazer => Int(grazer.mind.lead)) / population
+  lead = world.herds.mean_lead()
   Report {
     census: world.herds.census(),
     time: time_of(world.sky),
