@@ -103,6 +103,13 @@ hasn't been run on a real GPU.
   the grazer can rest. Hunger never starts a dash that the grazer expects to overheat on. The rules
   above hold for weak grazers too.
 
+| Rate | |
+|-|-|
+| A belly falls | 0.13 points a second when it's nearly empty, rising evenly to 0.53 when it's full |
+| A grazer eats | up to 8 points a second, petals before lichen |
+| A plot, 2 paces square, holds | 0.66 points of lichen, which grow back in 465 seconds |
+| A bloom, 12 paces across, holds | 900 points, spread evenly over 32 plots |
+
 ## Limits
 - **Nothing is saved.** A reload starts afresh, and a sunk tower has no undo.
 - **A dash isn't rethought.** A grazer only stops once it's inside, or expects the refuge to be gone.

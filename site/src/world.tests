@@ -65,8 +65,15 @@ test "lichen is cropped only where both suns are hidden, and nobody walks throug
 
 // Adds up every grazer's heat at every tick of eight days. One unlucky burrowing can outweigh
 // a day's learning, so a shorter run says little.
-fn suffering(is_tall: Bool, can_learn: Bool) -> Int {
+fn suffering(is_tall: Bool, suns_turned: F32, can_learn: Bool) -> Int {
   var world = World(is_tall), total = 0
+  for star in Star.all {
+    Sun { bearing, height } = world.sky.sun(star)
+    if suns_turned > 0 {
+      world.sky.place(star, Sun { bearing: bearing + suns_turned, height })
+    }
+  }
+
   for _ in 0..8 * day_ticks {
     world.step()
     if not can_learn { unlearn_all(edit world.herds) }
@@ -76,14 +83,19 @@ fn suffering(is_tall: Bool, can_learn: Bool) -> Int {
   total
 }
 
-// The plain is chaotic, so any retuning deals this test a new hand. Under 24 skies the ratio ran
-// from 0.61 to 1.01, and this one's is 0.89. If it fails alone, see whether the steady courses in
+// Both plains, under the page's own suns and five more skies that are each turned a radian further.
+fn suffering_under_six_skies(can_learn: Bool) -> Int {
+  [F32(0), 1, 2, 3, 4, 5].sum(
+    turn => suffering(false, turn, can_learn) + suffering(true, turn, can_learn)
+  )
+}
+
+// Most of a hungry herd's heat comes from dashing for food, so under one sky its luck with the
+// blooms can outweigh what it has learned. If this fails alone, see whether the steady courses in
 // grazer.tests agree.
 test "herds that learn when to leave stay cooler than herds that don't" {
-  set_time_limit(5m)
-  with_learning = suffering(false, true) + suffering(true, true)
-  without = suffering(false, false) + suffering(true, false)
-  expect with_learning < without * 9 / 10
+  set_time_limit(20m)
+  expect suffering_under_six_skies(true) < suffering_under_six_skies(false) * 9 / 10
 }
 
 test "with no towers every grazer burrows, stays put until night, and then comes up" {
@@ -264,7 +276,12 @@ test "in each tick of a day, each plot loses just what the bellies on it gain" {
     before = copy world.herds.grazers
     world.step()
     for k, grazer in world.herds.grazers {
-      used = if before[k].body.is_burrowed { 0 } else { min(belly.burn, before[k].belly) }
+      used = if before[k].body.is_burrowed {
+        0
+      } else {
+        min(belly.burn(before[k].belly), before[k].belly)
+      }
+
       (column, row) = ((grazer.gait.at.x / 2 + 34).floor(), (grazer.gait.at.y / 2 + 21).floor())
       due[(row * 68 + column).to_int_clamped()] -= grazer.belly + used - before[k].belly
     }

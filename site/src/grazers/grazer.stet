@@ -167,7 +167,11 @@ fn Grazer.circling(self, seen: Sighting) -> Vec2 {
 
 // What a tick leaves in its belly if it eats nothing. That holds still at night and in a burrow.
 pub spec fn belly_unfed(before: Grazer, is_night: Bool) -> Int {
-  if is_night or before.body.is_burrowed { before.belly } else { max(before.belly - belly.burn, 0) }
+  if is_night or before.body.is_burrowed {
+    before.belly
+  } else {
+    max(before.belly - belly.burn(before.belly), 0)
+  }
 }
 
 // Eating changes nothing but its belly, and that only by day while it can rest.

@@ -259,17 +259,20 @@ test "on a bloom, a grazer eats nothing in one shadow, and eats in two once it h
     grazer.eat(edit pasture, in_one_shadow([]))
   }
 
-  expect pasture == untouched and grazer.belly == belly.at_first - 120 * belly.burn
+  // At 60%, a belly falls by about 0.37 points a second.
+  expect pasture == untouched and grazer.belly * 10 / belly.one_percent == 592
 
+  var unfed = 0
   while grazer.body.heat >= heat_limit / 4 {
     expect pasture == untouched
     scene = among([disc(0, Vec2.zero(), 5)], grazer.age)
     grazer.step(scene)
+    unfed = grazer.belly
     grazer.eat(edit pasture, scene)
   }
 
   expect pasture.petals_left() == 9 * belly.full - belly.mouthful
-  expect grazer.belly == belly.at_first - grazer.age * belly.burn + belly.mouthful
+  expect grazer.belly == unfed + belly.mouthful
 }
 
 test "a hungry grazer dashes to food, its card says so, and arriving teaches it nothing" {

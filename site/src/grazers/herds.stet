@@ -43,7 +43,12 @@ pub fn Herds.mean_lead(self) -> Int { @grazers.sum(grazer => Int(grazer.mind.lea
 
 // The mean belly of one herd, or of them all, to the nearest percent.
 pub fn Herds.mean_belly(self, herd: Int? = none) -> Int {
-  bellies = @grazers.filter_map(grazer => if herd is none or grazer.herd == herd { Int(grazer.belly) } else { none })
+  bellies = @grazers.filter_map(grazer => if herd is none or grazer.herd == herd {
+    Int(grazer.belly)
+  } else {
+    none
+  })
+
   (bellies.sum() / bellies.size + belly.one_percent / 2) / belly.one_percent
 }
 

@@ -46,15 +46,24 @@ pub fn Memory.glance(edit self, from: Vec2, refuges: [Refuge]) {
 
 fn sighting_of(refuge: Refuge, from: Vec2, before: Sighting?) -> Sighting {
   Refuge { id, center, area, corners, outline, .. } = refuge
-
-  // The far end of a long refuge may be out of sight, though its middle isn't.
-  food =
-    refuge.food.sum(morsel => if (morsel.at - from).length() <= sight { morsel.crumbs } else { 0 })
+  food = food_seen(refuge, from)
   earlier = before else return Sighting { id, area, center, corners, food, watch: Watch(outline) }
   var watch = earlier.watch
   watch.see(outline)
   drift = (center - earlier.center) / ticks.seconds(glance_ticks)
   Sighting { id, area, drift, is_new: false, center, corners, food, watch }
+}
+
+// The far end of a long refuge may be out of sight, though its middle isn't.
+fn food_seen(refuge: Refuge, from: Vec2) -> Int {
+  claim result == food_in_sight(refuge, from)
+
+  var crumbs = 0
+  for morsel in refuge.food {
+    if (morsel.at - from).length() <= sight { crumbs += morsel.crumbs }
+  }
+
+  crumbs
 }
 
 pub fn Memory.step(edit self) {

@@ -1,14 +1,17 @@
 // A grazer's belly, which is counted in the same crumbs as the food on the ground.
 
-pub const full = 1_200_000
+pub const full = 4_200_000
 pub type Belly = Int where 0 <= it <= full
 
 pub const one_percent = full / 100
 pub const at_first: Belly = 60 * one_percent
 
-// How many crumbs it uses up in a tick, and the most that it can eat in one.
-pub const burn = 80
-pub const mouthful = 1600
+// The most that it can eat in a tick.
+pub const mouthful = 5600
+
+// How many crumbs it uses up in a tick. A fuller belly falls faster, so a feast soon wears off and
+// a lean herd gets by on little.
+pub fn burn(belly: Belly) -> Int { 90 + belly / 15_000 }
 
 pub fn is_hungry(belly: Belly) -> Bool { belly < 40 * one_percent }
 
@@ -23,7 +26,7 @@ pub fn vigor(belly: Belly) -> F32 {
 pub fn digested(belly: Belly) -> Belly {
   claim result < belly or result == 0
 
-  max(belly - burn, 0)
+  max(belly - burn(belly), 0)
 }
 
 // How much it would eat in a tick, which is never more than it has room for.

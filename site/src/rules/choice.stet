@@ -111,8 +111,17 @@ pub fn choose(
   // after time, and arrive too hot to eat.
   is_for_food =
     seeks_food and heat == 0 and routes.any(going => is_better_pasture(heat, staying, going))
+
+  // The more it has been burned, the more it prefers the shadiest way to a meal.
+  wariness = if is_for_food { lead } else { 0 }
   var best: Dash? = none
   for route, going in routes {
+    invariant if is_for_food and best is none {
+      every earlier in routes[..route] { not is_better_pasture(heat, staying, earlier) }
+    }
+
+    invariant if best is some(dash) { dash.is_for_food == is_for_food }
+
     if is_for_food {
       if not is_better_pasture(heat, staying, going) { continue }
     } else {
@@ -122,7 +131,7 @@ pub fn choose(
       if seeks_food and going.food < staying.food { continue }
     }
 
-    if best is some(dash) and not going.is_better(dash.going, heat) { continue }
+    if best is some(dash) and not going.is_better(dash.going, heat, wariness) { continue }
     best = Dash { route, heat, going, staying, is_for_food }
   }
 
@@ -141,10 +150,12 @@ fn is_worth_it(heat: Heat, lead: Ticks, staying: Prospect, going: Prospect) -> B
 }
 
 // A safe route beats any that overheats, however appealing that one is.
-fn Prospect.is_better(self, other: Prospect, heat: Heat) -> Bool {
+fn Prospect.is_better(self, other: Prospect, heat: Heat, wariness: Ticks) -> Bool {
   if @overheats(heat) != other.overheats(heat) { return other.overheats(heat) }
-  @score(heat) > other.score(heat)
+  @score(heat, wariness) > other.score(heat, wariness)
 }
 
 // The distant future counts for little, and each tick in the sun counts against a plan.
-fn Prospect.score(self, heat: Heat) -> Int { @endurance(heat) / 2 + @appeal - 2 * @in_sun }
+fn Prospect.score(self, heat: Heat, wariness: Ticks) -> Int {
+  @endurance(heat) / 2 + @appeal - 2 * @in_sun - @in_sun * wariness / 8
+}

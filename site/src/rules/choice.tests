@@ -61,3 +61,9 @@ test "hunger makes no difference to an escape" (heat: Heat, routes: List<Prospec
   expect choose(heat, lead, ending_soon, routes, is_hungry: true)
     == choose(heat, lead, ending_soon, routes)
 }
+
+test "one that has been burned takes the shadier way to food, where a naive one follows its herd" {
+  routes = [lush, Prospect { ..lush, in_sun: 120, appeal: 400 }]
+  expect route_of(choose(0, 15, sparse, routes, is_hungry: true)) == 1
+  expect route_of(choose(0, 105, sparse, routes, is_hungry: true)) == 0
+}

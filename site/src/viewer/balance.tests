@@ -1,0 +1,73 @@
+// Six days on each plain, left alone and with a viewer who builds toward the blooms.
+import shading { Vec2, direction }
+import ../diary { Entry }
+import ../land/blooms
+import ../land/shade { Shadow }
+import ../land/sky { Star, Sun }
+import ../land/towers { Tower, radius_for }
+import ../rules/belly
+import ../rules/ticks
+import ./viewer { Viewer, usual_height, uv_of }
+
+fn tap(edit viewer: Viewer, place: Vec2) {
+  viewer.handle(:press(uv_of(viewer, place)))
+  viewer.handle(:release)
+}
+
+fn is_worth_shading(viewer: Viewer, bloom: Vec2) -> Bool {
+  pasture = viewer.world.pasture
+  plots = pasture.layout.plots_within(bloom, blooms.radius)
+  plots.sum(plot => Int(pasture.plots[plot].petals)) > belly.full
+}
+
+// Whether a tower, once it has risen, will hide a sun from about the middle of a bloom.
+fn is_shading(tower: Tower, sun: Sun, bloom: Vec2) -> Bool {
+  Shadow.cast(sun, tower.at, radius_for(tower.goal), tower.goal).depth(bloom) > -1
+}
+
+// Makes at most one tap. It sinks a tower of its own that no longer shades a bloom, or raises one
+// between a bloom and a sun. It leaves the first nine towers and the suns alone.
+fn tend(edit viewer: Viewer) {
+  wanted = viewer.world.pasture.blooms.filter(bloom => is_worth_shading(viewer, bloom))
+  needs = wanted.flat_map(bloom => Star.all.map(star => (viewer.world.sky.sun(star), bloom)))
+  standing = viewer.world.plain.towers.filter(tower => tower.goal > 0)
+  for tower in standing {
+    if tower.id >= 9 and not needs.any(((sun, bloom)) => is_shading(tower, sun, bloom)) {
+      return tap(edit viewer, tower.at)
+    }
+  }
+
+  for (sun, bloom) in needs {
+    if standing.any(tower => is_shading(tower, sun, bloom)) { continue }
+    for paces in [F32(12), 16, 20, 25, 30, 8] {
+      // It builds a little ahead of the sun, so that the shadow sweeps right across.
+      place = bloom + direction(sun.bearing + 3 / paces) * paces
+      var trial = copy viewer.world.plain
+      if viewer.grazer_at(place) is none and trial.raise(place, usual_height) is not none {
+        return tap(edit viewer, place)
+      }
+    }
+  }
+}
+
+// The diary's rows for the second to the sixth dusk. A builder taps at most once in two seconds.
+fn six_days(is_tall: Bool, builds: Bool) -> List<Entry> {
+  var viewer = Viewer(if is_tall { 0.5 } else { 1.6 })
+  while viewer.world.diary.entries.size < 6 {
+    if builds and viewer.world.sky.tick % (2 * ticks.per_second) == 0 { tend(edit viewer) }
+    viewer.step()
+    census = viewer.world.herds.census()
+    expect census.above + census.below == 45
+  }
+
+  viewer.world.diary.entries[1..]
+}
+
+test "herds left alone go hungry but seldom burrow, and building toward the blooms feeds them" {
+  set_time_limit(5m)
+  is_tall = each(false, true)
+  (alone, helped) = (six_days(is_tall, false), six_days(is_tall, true))
+  expect 5 * 20 <= alone.sum(row => row.belly) <= 5 * 50
+  expect helped.sum(row => row.belly) >= alone.sum(row => row.belly) + 5 * 15
+  for rows in [alone, helped] { expect rows.sum(row => row.burrowings) <= 5 * 5 }
+}
