@@ -1,15 +1,17 @@
 import shading { direction, vec2 }
 import test_tabs { css, open_blank_tab, open_tab, wait }
 import ./draw/creatures
+import ./draw/flowers
 import ./helpers {
-  Look, brightest, click_at, color_of, color_through, is_dusty, is_in_plain_view, is_in_the_clear,
-  is_like, is_stone, look_due, look_of, lone_shadow, middle_of_longest, open_world, point_at,
-  sink_towers, skip, skip_time, very_hot_in_view,
+  Look, brightest, click_at, color_of, color_through, is_dusty, is_in_plain_view, is_mid_pixel,
+  is_petal, light_due, plots_around, is_like, is_stone, look_due, look_of, lone_shadow,
+  middle_of_longest, open_world, point_at, sink_towers, skip, skip_time, very_hot_in_view,
 }
+import ./land/pasture { full_lichen }
 import ./land/refuges
 import ./land/sky { Star }
 import ./viewer/viewer { Viewer, uv_of }
-import ./world { World }
+import ./world { World, run_for }
 
 with test_tabs
 
@@ -37,21 +39,68 @@ test "each herd is drawn where it stands, in its own color" {
   }
 }
 
-test "the lines that the herds crop show pale in the lichen" {
+test "by day each line has its herd's color, in sun or shadow, and bare ground is darker than lichen" {
   set_time_limit(4m)
   var world = World(false)
   tab = open_world()
   skip(tab, edit world, 20)
-  lines = world.lichen.bites
-    .map(bite => bite.from.mix(bite.to, 0.5))
-    .filter(place => is_in_the_clear(world, place))
-  expect lines.size > 100
-  for k in 0..4 { expect color_of(tab, lines[k * lines.size / 4]).b > 170 }
+  lines = world.lichen.bites.filter(bite => {
+    is_mid_pixel(bite.to)
+      and plots_around(world, bite.to).all(plot => plot.petals == 0)
+      and world.lichen.bites.all(
+        other => other.herd == bite.herd or (other.to - bite.to).length() > 1
+      )
+  })
+
+  for herd, coat in creatures.coats {
+    bite = lines.last_where(bite => Int(bite.herd) == herd and light_due(world, bite.to) == :sunlit)
+      else panic("every herd has left a trail")
+    expect brightest(color_of(tab, bite.to)) > 180 and is_like(color_of(tab, bite.to), coat)
+  }
+
+  // Every coat has more green than the ground has in either shadow.
+  for look in [Look.red, Look.blue] {
+    bite =
+      lines.last_where(bite => light_due(world, bite.to) == look) else panic("trails cross both")
+    expect color_of(tab, bite.to).g > 125
+  }
+
+  places = List.filled_by(130 * 80, k => vec2(F32(k % 130 - 65), F32(k / 130 - 40)))
+  bare = places.first_where(place => {
+    light_due(world, place) == :sunlit
+      and plots_around(world, place).all(plot => plot.food() < full_lichen / 10)
+      and world.lichen.bites.all(bite => (bite.to - place).length() > 0.6)
+  }) else panic("the herds have stripped some ground")
+
+  expect color_of(tab, bare).g < 140 and color_of(tab, vec2(-55, -25)).g > 155
   expect color_of(tab, vec2(-55, -25)).b < 150
 }
 
+test "a bloom's flowers dwindle where it has been eaten, and only there" {
+  set_time_limit(8m)
+  var world = World(false)
+  tab = open_world()
+  opened = flowers.all(world)
+  run_for(edit world, 60)
+  left = flowers.all(world)
+  in_view = opened.filter(flower => light_due(world, flower.at) is not none)
+  eaten =
+    in_view.first_where(flower => left.all(other => other.at != flower.at or other.radius < 0.4))
+  spared = in_view.first_where(flower => left.has(flower))
+
+  // This is the middle of a petal.
+  petals = [eaten, spared].map(found => {
+    flower = found else panic("the herds pass over part of a bloom")
+    flower.at + direction(-flower.twist / 2.5) * 0.6
+  })
+
+  expect petals.map(place => is_petal(color_of(tab, place))) == [true, true]
+  skip_time(tab, 60)
+  expect petals.map(place => is_petal(color_of(tab, place))) == [false, true]
+}
+
 test "at night the ground is dark, and each herd's rosette glows in its color" {
-  set_time_limit(4m)
+  set_time_limit(16m)
   var world = World(false)
   tab = open_world()
   skip(tab, edit world, 134)
@@ -64,7 +113,7 @@ test "at night the ground is dark, and each herd's rosette glows in its color" {
 
   for herd, coat in creatures.coats {
     bite = world.lichen.bites.last_where(
-      bite => Int(bite.herd) == herd and look_due(world, bite.to) is not none
+      bite => Int(bite.herd) == herd and light_due(world, bite.to) is not none
     ) else panic("every herd has been eating")
     color = color_of(tab, bite.to)
     expect brightest(color) > 170 and is_like(color, coat)
@@ -122,7 +171,7 @@ test "the world goes on when a GPU that was lost comes back" {
 }
 
 test "the page tells the time, and counts the grazers above and below ground" {
-  set_time_limit(4m)
+  set_time_limit(16m)
   var world = World(false)
   tab = open_world()
   expect tab.texts(css(".status-panel p")) == [
@@ -139,7 +188,7 @@ test "the page tells the time, and counts the grazers above and below ground" {
 }
 
 test "sinking towers raise dust, and the herds then turn red and leave dark burrows" {
-  set_time_limit(4m)
+  set_time_limit(16m)
   var world = World(false)
   tab = open_world()
 

@@ -3,6 +3,7 @@ import shading { Rgb, Vec2, vec2 }
 import test_tabs { BrowserTab, TestColor, css, open_blank_tab, wait }
 import ./draw/stones
 import ./grazers/grazer { Grazer }
+import ./land/pasture { Plot }
 import ./land/sky { Star }
 import ./rules/body { heat_limit }
 import ./viewer/viewer { Viewer, uv_of }
@@ -65,8 +66,17 @@ pub fn look_of(color: TestColor) -> Look {
   :other
 }
 
-// The look that the rules call for, or none if the place is near an edge, a tower or a grazer.
+// The look that the rules call for, where nothing but whole lichen is drawn.
 pub fn look_due(world: World, place: Vec2) -> Look? {
+  if plots_around(world, place).all(plot => plot == Plot {}) { light_due(world, place) } else { none }
+}
+
+pub fn plots_around(world: World, place: Vec2) -> List<Plot> {
+  world.pasture.layout.plots_within(place, 2.5).map(plot => world.pasture.plots[plot])
+}
+
+// The light that the rules call for, or none if the place is near an edge, a tower or a grazer.
+pub fn light_due(world: World, place: Vec2) -> Look? {
   shade = world.shade()
   if (shade.red + shade.blue).any(shadow => shadow.depth(place).abs() < 1) { return none }
   if world.plain.towers.any(tower => (tower.at - vec2(0, 3) - place).length() < 10) { return none }
@@ -102,7 +112,12 @@ pub fn is_like(color: TestColor, coat: Rgb) -> Bool {
 
 pub fn brightest(color: TestColor) -> Int { max(color.r, max(color.g, color.b)) }
 
-pub fn is_in_the_clear(world: World, place: Vec2) -> Bool { look_due(world, place) == :sunlit }
+// Whether a place is so near to the middle of a pixel that a fine line or a dot there fills it.
+pub fn is_mid_pixel(place: Vec2) -> Bool {
+  ((place * pixels_per_pace).map(shading.fract) - 0.5).length() < 0.2
+}
+
+pub fn is_petal(color: TestColor) -> Bool { color.r > 200 and color.g < 160 and color.b < 70 }
 
 pub fn point_at(tab: BrowserTab, place: Vec2) {
   (x, y) = pixel_of(place)

@@ -21,7 +21,7 @@ import ./rules/watch { glance_ticks }
 const first_tick = 14 * ticks.per_second
 
 // A bloom would fill a herd from empty.
-const bloom_food = herd_size * belly.full
+pub const bloom_food = herd_size * belly.full
 
 pub type World {
   pub sky: Sky,

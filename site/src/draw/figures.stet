@@ -1,5 +1,5 @@
-// A map of the figures that are cropped into the lichen. Its alpha says how bare each place is, and
-// its color is that of the herds that have eaten there, which is how it glows at night.
+// A map of the figures that are cropped into the lichen. Its alpha says how much of a line is at
+// each place, and its color is that of the herds that have been there.
 import gpu
 import graphics { Frame, Sampler, Texture }
 import shading { Camera2d, Quad, Rgb, Rgba, Vec2, log2, saturate }
@@ -31,6 +31,12 @@ pub fn draw_map(edit frame: Frame, camera: Camera2d, world: World, light: Light)
   )
 }
 
+// By day a line is painted over the ground in its herd's color, which no shadow changes.
+pub fn paint(ground: Rgb, figure: Rgba, light: Light) -> Rgb {
+  hue = figure.rgb() / max(max(figure.r, figure.g), max(figure.b, 0.001))
+  ground.mix(hue * 0.8, figure.a * light.daylight)
+}
+
 // The light that the lines give off at night. The map's smaller copies are blurred, which makes a
 // halo.
 pub fn glow_at(map: Texture, uv: Vec2, light: Light) -> Rgb {
@@ -39,12 +45,14 @@ pub fn glow_at(map: Texture, uv: Vec2, light: Light) -> Rgb {
   (map.sample(uv) + halo).rgb() * light.night()
 }
 
-// As the lichen closes over a line, it gets both thinner and fainter.
+// As the lichen closes over a line, it gets both thinner and fainter. By day it's
+// finer and fades sooner, so that the ground shows through.
 fn mark(bite: Bite, at: Vec2, freshness: F32, light: Light) -> Rgba {
-  nibbles = (shading.noise(at * 3.5) - 0.5) * 0.13 * freshness
+  nibbles = (shading.noise(at * 3.5) - 0.5) * 0.13 * freshness * light.night()
   distance = distance_to_line(at, bite.from, bite.to) + nibbles
-  bareness =
-    light.coverage(widest * (0.2 + 0.8 * freshness.powi(2)) - distance) * saturate(freshness * 1.3)
+  width = widest * (0.2 + 0.8 * freshness.powi(2)) * (1 - light.daylight * 0.55)
+  strength = shading.mix(saturate(freshness * 1.3), saturate(freshness.powi(2) * 1.25), light.daylight)
+  bareness = light.coverage(width - distance) * strength
   coat = coats[bite.herd % herd_count]
   (coat * coat * (0.22 + freshness.powi(8) * 0.48)).opaque() * bareness
 }

@@ -1,28 +1,44 @@
-// The ground: mats of lichen on pale rock, under the shadows.
+// The ground: mats of lichen on pale rock, and dark soil where they've been eaten, under the
+// shadows.
+import graphics { Sampler, Texture }
 import shading { Rgb, Rgba, Vec2, exp, fract, noise, rgb, saturate, smoothstep, vec2 }
+import ../land/pasture { Pasture, full_lichen }
 import ./light { Light }
 import ./shadows
 
 const rock = rgb(0.66, 0.55, 0.46)
-const chalk = rgb(0.86, 0.84, 0.84)
+const soil = rgb(0.27, 0.205, 0.17)
 const gold_lichen = rgb(0.58, 0.42, 0.15)
 const sage_lichen = rgb(0.29, 0.42, 0.26)
 
-// `shadow` and `figure` are this place's pixels of those maps, and `extent` is half of the plain's
-// size.
-pub fn color_at(at: Vec2, shadow: Rgba, figure: Rgba, extent: Vec2, light: Light) -> Rgb {
+// A pixel for each plot, whose red is the share of its lichen that's left.
+pub fn lichen_map(pasture: Pasture) -> Texture {
+  graphics.create_texture(
+    pasture.plots.map(plot => u32(plot.lichen * 255 / full_lichen)),
+    pasture.layout.columns,
+    sampler: Sampler { repeats: false, srgb: false, mipmaps: false },
+  )
+}
+
+// `shadow` and `lichen` are what those maps have for this place, and `extent` is half of the
+// plain's size.
+pub fn color_at(at: Vec2, shadow: Rgba, lichen: F32, extent: Vec2, light: Light) -> Rgb {
   cushion = Cushion.near(at)
   depths = shadows.tower_depths(shadow) + (cushion.height - 0.5) * 0.12
   suns = shadows.suns_at(depths.max(shadows.grazer_depths(shadow)), 0.14 + light.pixel)
   cover = cover_at(at, cushion, extent)
-  surface = rock_at(at).mix(lichen_at(at, cushion), cover).mix(chalk, figure.a)
+
+  // Each cushion is eaten from its rim, and grows back from its middle.
+  left = smoothstep(0, 0.12, cushion.height + lichen * 1.15 - 1)
+  surface =
+    rock_at(at).mix((soil * (0.94 + cushion.tint * 0.12)).mix(lichen_at(at, cushion), left), cover)
 
   // Shade takes most of the ground's own color away, which keeps the shadows clear and not muddy.
   pale = shading.gray(surface.r * 0.45 + surface.g * 0.55)
   tinted = pale.mix(surface, 0.22 + 0.78 * suns.x * suns.y * light.daylight)
   tinted * light.color(suns) * haze(at, suns, light)
     + refuge_rim(depths) * light.daylight
-    + twinkle(cushion, light) * cover
+    + twinkle(cushion, light) * (cover * left)
 }
 
 // Lichen grows in round cushions. `height` falls from 1.0 in the middle of the nearest one, and
@@ -57,10 +73,10 @@ fn lichen_at(at: Vec2, cushion: Cushion) -> Rgb {
     * (0.76 + cushion.height * 0.18 + cushion.tint * 0.08 + frills * 0.16)
 }
 
-// The mats have a few bald patches, and break up into single cushions beyond the plain.
+// The mats cover the plain, all of which bears food, and break up into single cushions beyond it.
 fn cover_at(at: Vec2, cushion: Cushion, extent: Vec2) -> F32 {
-  outside = (at.abs() - extent + 12).max(Vec2.zero()).length() - 12
-  vigor = 0.8 + noise(at * 0.09) * 0.9 - smoothstep(-5, 9, outside) * 1.5
+  outside = (at.abs() - extent + 2).max(Vec2.zero()).length() - 2
+  vigor = 1.05 + noise(at * 0.09) * 0.6 - smoothstep(-2, 6, outside) * 1.5
   smoothstep(0.9, 1.05, vigor + cushion.height * 0.6 + cushion.tint * 0.15)
 }
 

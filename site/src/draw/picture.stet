@@ -2,11 +2,12 @@
 import browser
 import gpu
 import graphics { Frame, RenderPass, Texture }
-import shading { Vec2 }
+import shading
 import ../viewer/viewer { Viewer }
 import ../world { World }
 import ./creatures
 import ./figures
+import ./flowers
 import ./ground
 import ./light { Light }
 import ./marks
@@ -24,7 +25,8 @@ pub fn draw(viewer: Viewer, canvas: HTMLCanvasElement) {
 
   frame.render_to_screen(shading.black, (edit pass) => {
     pass.camera = camera
-    draw_ground(edit pass, world.plain.extent, shadow_map, figure_map, light)
+    draw_ground(edit pass, world, shadow_map, figure_map, light)
+    draw_flowers(edit pass, world, shadow_map, light)
     draw_puffs(edit pass, world, light)
     draw_towers(edit pass, world, light)
     draw_grazers(edit pass, world, shadow_map, light)
@@ -34,16 +36,32 @@ pub fn draw(viewer: Viewer, canvas: HTMLCanvasElement) {
 
 fn draw_ground(
   edit pass: RenderPass,
-  extent: Vec2,
+  world: World,
   shadow_map: Texture,
   figure_map: Texture,
   light: Light,
 ) {
+  (extent, lichen_map) = (world.plain.extent, ground.lichen_map(world.pasture))
   pass.fill(pixel => {
+    at = pixel.position_2d()
+    lichen = lichen_map.sample(at / extent / 2 + 0.5).r
     (shadow, figure) = (shadow_map.sample(pixel.uv), figure_map.sample(pixel.uv))
-    ground.color_at(pixel.position_2d(), shadow, figure, extent, light)
+    figures.paint(ground.color_at(at, shadow, lichen, extent, light), figure, light)
       + figures.glow_at(figure_map, pixel.uv, light)
   })
+}
+
+fn draw_flowers(edit pass: RenderPass, world: World, shadow_map: Texture, light: Light) {
+  camera = copy pass.camera
+  pass.draw_quads(
+    gpu.Buffer.of(flowers.all(world)),
+    :alpha,
+    flower => flower.quad(light),
+    (pixel, flower) => {
+      at = pixel.position_2d()
+      flower.color_at(at, shadow_map.sample((at - camera.top_left) / camera.size), light)
+    },
+  )
 }
 
 fn draw_marks(edit pass: RenderPass, viewer: Viewer, light: Light) {
