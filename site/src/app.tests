@@ -282,16 +282,45 @@ test "a grazer that's followed is pointed out, with its thoughts and its forecas
 
   grazer = viewer.followed() else panic("it was clicked")
   goal = grazer.mind.goal() else panic("it's in a refuge")
-  arrow = color_through(tab, viewer, grazer.gait.at - vec2(0, 2.5))
+  arrow = color_through(tab, viewer, grazer.gait.at - vec2(0, 3))
   timer = color_through(tab, viewer, goal.center_in(0) + vec2(1, 0))
   edge = color_through(tab, viewer, middle_of_longest(refuges.corners_within(goal.watch.latest)))
   expect min(arrow.r, min(arrow.g, arrow.b)) > 240
   expect timer.g > 240 and timer.r < 150
   expect edge.r > 220 and edge.g > 210
 
+  // It has a white halo, and the crowd around it is dimmed.
+  halo = color_through(tab, viewer, grazer.gait.at + vec2(1.3, -0.5))
+  expect min(halo.r, min(halo.g, halo.b)) > 200
+  expect color_through(tab, viewer, grazer.gait.at - vec2(0, 1.1)).g > 220
+  for other in viewer.world.herds.grazers {
+    if other.herd == grazer.herd
+        and other.id != grazer.id
+        and is_in_plain_view(viewer.world, other) {
+      expect color_through(tab, viewer, other.gait.at - vec2(0, 0.4)).g < 190
+    }
+  }
+
   tab.press("escape")
   wait(250ms)
   expect tab.count(css(".card-panel")) == 0
+}
+
+test "the pointer's ring passes behind the faces in a crowd" {
+  set_time_limit(4m)
+  (tab, grazers) = (open_world(), World(false).herds.grazers)
+  tab.click("Pause")
+  neighbor = grazers[10..].min_by(other => (other.gait.at - grazers[9].gait.at).length())
+    else panic("it has a herd")
+  toward_face = (neighbor.gait.at - vec2(0, 0.4) - grazers[9].gait.at).normalize_or_zero()
+  on_ring = List.filled_by(
+    5,
+    k => grazers[9].gait.at + toward_face.rotate(direction(F32(k - 2) * 0.1)) * 2.1,
+  )
+  before = on_ring.map(place => color_of(tab, place))
+  point_at(tab, grazers[9].gait.at)
+  wait(50ms)
+  expect on_ring.map(place => color_of(tab, place)) == before
 }
 
 test "a hint says what to try, until the viewer has tried something" {

@@ -4,6 +4,7 @@ import shading { Quad, Rgb, Rgba, Vec2, Vec3, exp, fract, noise, rgb, saturate, 
 import ../grazers/gait { radius, sprint }
 import ../grazers/grazer { Grazer }
 import ../grazers/herds { herd_count }
+import ../rules/belly
 import ../rules/body { heat_limit }
 import ../world { World }
 import ./light { Light }
@@ -23,7 +24,8 @@ const ink = rgb(0.02, 0.01, 0.05)
 const earth = rgb(0.34, 0.2, 0.15)
 
 // `stride` is an angle that turns as it walks. The fields after it run from 0.0 to 1.0, and
-// `hidden` says how far behind a tower it is.
+// `hidden` says how far behind a tower it is. `halo` marks the one that's being followed, and the
+// crowd around that one is `dimmed`.
 pub data Creature {
   at: Vec2,
   facing: Vec2,
@@ -35,17 +37,20 @@ pub data Creature {
   sunk: F32,
   dozing: F32,
   hidden: F32,
+  thin: F32,
+  halo: F32,
+  dimmed: F32,
 }
 
-// The burrows come first, and then the others from far to near.
-pub fn all(world: World) -> List<Creature> {
+// The burrows come first, and then the others from far to near, but the followed one is in front.
+pub fn all(world: World, followed: Grazer?) -> List<Creature> {
   world.herds.grazers
-    .map(grazer => Creature.of(grazer, world))
-    .sorted_by(creature => creature.at.y - creature.sunk * 1000)
+    .map(grazer => Creature.of(grazer, world, followed))
+    .sorted_by(creature => creature.at.y - creature.sunk * 1000 + creature.halo * 500)
 }
 
-fn Creature.of(grazer: Grazer, world: World) -> Creature {
-  at = grazer.gait.at
+fn Creature.of(grazer: Grazer, world: World, followed: Grazer?) -> Creature {
+  (at, is_followed) = (grazer.gait.at, followed?.id == grazer.id)
   depths = world.plain.towers.map(tower => stones.depth_in_picture(tower, at))
   Creature {
     at,
@@ -63,7 +68,14 @@ fn Creature.of(grazer: Grazer, world: World) -> Creature {
     } else {
       0
     },
-    hidden: smoothstep(-0.4, 0.5, depths.max() else -1),
+    hidden: if is_followed { 0 } else { smoothstep(-0.4, 0.5, depths.max() else -1) },
+    thin: if belly.is_weak(grazer.belly) { 1 } else { 0 },
+    halo: if is_followed { 1 } else { 0 },
+    dimmed: if followed is some(other) and not is_followed {
+      smoothstep(16, 10, (other.gait.at - grazer.gait.at).length())
+    } else {
+      0
+    },
   }
 }
 
@@ -106,22 +118,27 @@ fn Creature.animal(self, offset: Vec2, suns: Vec2, light: Light) -> Rgba {
   center = vec2(@facing.x * @hurry * 0.15, -0.38 - hop + @sunk * 0.5)
   place = (offset - center) * vec2(squash, 1 / squash) * (1 + @sunk * 0.35)
 
+  // A weak one is narrow, and most of all at the belly.
   tufts = noise(place.normalize_or_zero() * 5 + @seed * 70)
-  inside = 0.95 + tufts * 0.13 - place.length()
+  inside =
+    0.95 + tufts * 0.13 - (place * vec2(1 + @thin * (0.55 + saturate(place.y) * 0.5), 1)).length()
   fur = @fur(place, tufts, suns, light)
   ball = over(@face(place, light), fur.opaque()) * light.coverage(inside * radius)
   ears = fur.mix(rgb(0.9, 0.3, 0.45), smoothstep(0.08, 0.16, @in_ears(place, light)) * 0.55)
       .opaque()
     * light.coverage(@in_ears(place, light) * radius)
-  outline = light.coverage((max(inside, @in_ears(place, light)) + 0.09) * radius) * 0.6
+  in_figure = max(inside, @in_ears(place, light))
+  outline = light.coverage((in_figure + 0.09) * radius) * (0.6 + @halo * 0.4)
+  halo = ink.mix(shading.white, light.coverage((in_figure + 0.26) * radius)).opaque()
+    * (light.coverage((in_figure + 0.33) * radius) * @halo)
   feet = light.coverage(@in_feet(offset + vec2(0, hop * 0.85)) * radius) * (1 - @sunk)
-  over(over(ball, ears), ink.opaque() * max(outline, feet))
+  over(over(ball, ears), over(ink.opaque() * max(outline, feet), halo))
 }
 
 fn Creature.fur(self, place: Vec2, tufts: F32, suns: Vec2, light: Light) -> Rgb {
   normal = Vec3.of(place, saturate(1 - place.length_squared()).sqrt())
   flush = smoothstep(0.15, 1, @heat + place.y * 0.12) * (1 - @sunk * 0.75)
-  coat = @coat.mix(scorched, flush) * (0.93 + tufts * 0.1)
+  coat = @coat.mix(scorched, flush) * ((0.93 + tufts * 0.1) * (1 - @dimmed * 0.62))
 
   // Their fluff gathers the light of the sky, so they stand out even in the deepest shade.
   skylight = rgb(0.92, 0.9, 0.98) * (0.62 + normal.z * 0.3 - place.y * 0.28)
@@ -131,9 +148,9 @@ fn Creature.fur(self, place: Vec2, tufts: F32, suns: Vec2, light: Light) -> Rgb 
 // The face slides around the ball as it turns. Its eyes shut when it blinks or dozes.
 fn Creature.face(self, place: Vec2, light: Light) -> Rgba {
   turned = @facing.mix(vec2(0, 0.2), @sunk)
-  from_nose = place - vec2(turned.x * 0.48, turned.y * 0.36 - 0.04)
+  from_nose = place - vec2(turned.x * (0.48 - @thin * 0.28), turned.y * 0.36 - 0.04)
   is_shut = max(@dozing, shading.step(0.96, fract(light.time * 0.23 + @seed)))
-  eye = vec2(from_nose.x.abs() - 0.33 + turned.x.abs() * 0.08, from_nose.y)
+  eye = vec2(from_nose.x.abs() - 0.33 + @thin * 0.05 + turned.x.abs() * 0.08, from_nose.y)
   pupil = light.coverage((0.16 - (eye * vec2(1, 0.85 + is_shut * 2.6)).length()) * radius)
   glint = smoothstep(0.065, 0.03, (eye + vec2(0, 0.07)).length()) * (1 - is_shut)
   nose = smoothstep(0.1, 0.06, ((from_nose - vec2(0, 0.22)) * vec2(0.8, 1.3)).length())
@@ -145,7 +162,7 @@ fn Creature.in_ears(self, place: Vec2, light: Light) -> F32 {
   twitch = (light.time * 1.7 + @seed * 50).sin().powi(9) * 0.15
   along = shading.direction(-1.1 + @heat * 0.55 * (1 - @sunk) + twitch)
   trailing = place + vec2(@facing.x * (0.1 + @hurry * 0.3) * -place.y, 0)
-  offset = vec2(trailing.x.abs(), trailing.y) - along * 1.05
+  offset = vec2(trailing.x.abs() + @thin * 0.12, trailing.y) - along * 1.05
   0.25 - vec2(offset.dot(along) * 0.6, offset.cross(along)).length()
 }
 

@@ -13,7 +13,7 @@ const ahead_seconds = 4
 
 pub fn marks_for(grazer: Grazer) -> List<Mark> {
   at = grazer.gait.at
-  var marks = pointer_over(at)
+  var marks = List<Mark>()
   for seen in grazer.mind.memory.sightings {
     if seen.lasts() > 0 { marks += timer(seen) }
   }
@@ -33,8 +33,8 @@ pub fn marks_for(grazer: Grazer) -> List<Mark> {
 }
 
 // An arrowhead, with a dark edge so that it shows on any ground.
-fn pointer_over(at: Vec2) -> List<Mark> {
-  tip = at - vec2(0, 2.4)
+pub fn pointer_over(at: Vec2) -> List<Mark> {
+  tip = at - vec2(0, 2.9)
   var marks = List<Mark>()
   for (width, color) in [(F32(0.95), ink), (F32(0.55), rgba(1, 1, 1, 1))] {
     for arm in [vec2(-0.7, -0.8), vec2(0.7, -0.8)] {

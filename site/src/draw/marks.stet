@@ -1,4 +1,4 @@
-// Lines that are drawn over the world, for the viewer's sake.
+// Lines that are drawn over the ground and the towers, for the viewer's sake.
 import math { tau }
 import shading { Quad, Rgba, Vec2, direction, rgba, saturate }
 import ../grazers/gait
@@ -34,7 +34,7 @@ pub fn arc(center: Vec2, radius: F32, share: F32, width: F32, color: Rgba) -> Li
 
 pub fn all(viewer: Viewer) -> List<Mark> {
   var marks = pointer_marks(viewer) + refusal_marks(viewer)
-  if viewer.followed() is some(grazer) { marks += forecasts.marks_for(grazer) }
+  if viewer.followed() is some(grazer) { marks += forecasts.marks_for(grazer) + forecasts.pointer_over(grazer.gait.at) }
   for edit mark in marks { mark.width /= viewer.lens.zoom.sqrt() }
   marks
 }

@@ -29,8 +29,10 @@ pub fn draw(viewer: Viewer, canvas: HTMLCanvasElement) {
     draw_flowers(edit pass, world, shadow_map, light)
     draw_puffs(edit pass, world, light)
     draw_towers(edit pass, world, light)
-    draw_grazers(edit pass, world, shadow_map, light)
+
+    // Rings and lines go under the grazers, so that they cover no faces.
     draw_marks(edit pass, viewer, light)
+    draw_grazers(edit pass, viewer, shadow_map, light)
   })
 }
 
@@ -92,10 +94,10 @@ fn draw_towers(edit pass: RenderPass, world: World, light: Light) {
 }
 
 // A grazer that's behind a tower is drawn over it, faintly, so that the viewer never loses a herd.
-fn draw_grazers(edit pass: RenderPass, world: World, shadow_map: Texture, light: Light) {
+fn draw_grazers(edit pass: RenderPass, viewer: Viewer, shadow_map: Texture, light: Light) {
   camera = copy pass.camera
   pass.draw_quads(
-    gpu.Buffer.of(creatures.all(world)),
+    gpu.Buffer.of(creatures.all(viewer.world, viewer.followed())),
     :premultiplied,
     creature => creature.quad(),
     (pixel, creature) => {
