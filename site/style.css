@@ -2,7 +2,18 @@
 @palette { color: #8f6bff }
 
 html, body { margin: 0; height: 100%; overflow: hidden; background: #1c1238; }
-canvas { position: fixed; inset: 0; width: 100%; height: 100%; touch-action: none; cursor: crosshair; }
+
+/* The status has a strip of its own, along the top or the left, so it never hides a grazer. */
+:root { --strip-top: 3.5rem; --strip-left: 0rem; }
+canvas {
+  position: fixed;
+  top: var(--strip-top);
+  left: var(--strip-left);
+  width: calc(100% - var(--strip-left));
+  height: calc(100% - var(--strip-top));
+  touch-action: none;
+  cursor: crosshair;
+}
 canvas:focus-visible { outline: 3px solid #24164e; outline-offset: -3px; }
 
 /* The panels are the color of a refuge. */
@@ -25,12 +36,33 @@ dialog { color: #f6f0ff; background: #24164e; }
 
 .notice { top: 50%; left: 50%; translate: -50% -50%; font-size: 1rem; }
 
-.status-panel { top: 0.75rem; left: 0.75rem; pointer-events: none; }
+.status-panel {
+  inset: 0 0 auto;
+  height: var(--strip-top);
+  display: grid;
+  grid-template-columns: auto auto 1fr auto;
+  gap: 0 1.75rem;
+  align-content: center;
+  align-items: center;
+  padding-block: 0;
+  border-radius: 0;
+  white-space: nowrap;
+}
+.status-panel p { white-space: inherit; }
+.bellies { display: flex; gap: 0 0.6rem; font-variant-numeric: tabular-nums; }
+
+/* These are the herds' coats. */
+.herd-0 { color: #fff9ee; }
+.herd-1 { color: #7cffcd; }
+.herd-2 { color: #ffd655; }
+.herd-3 { color: #96d1ff; }
+.herd-4 { color: #eda6ff; }
+
 .tally { display: flex; gap: 1px; margin: 0.35rem 0 0.25rem; }
 .tally span { flex: 1; height: 6px; min-width: 3px; border-radius: 3px; background: #f6f0ff; transition: translate 0.5s, background 0.5s; }
 .tally .below { translate: 0 3px; background: #ff8a5c; }
 
-.controls { top: 0.75rem; right: 0.75rem; display: flex; gap: 2px; padding: 0.25rem; }
+.controls { display: flex; gap: 2px; }
 .controls [aria-pressed="true"] { background: #6f4fe0; }
 
 .dial { right: 0.75rem; bottom: 0.75rem; padding: 0.25rem 0.25rem 0.4rem; text-align: center; }
@@ -49,22 +81,61 @@ dialog { color: #f6f0ff; background: #24164e; }
 .dial .sun-blue { fill: #3d9bff; filter: drop-shadow(0 0 4px #3d9bff); }
 .dial.night .sun { opacity: 0.55; }
 
-.hint, .card-panel { left: 0.75rem; bottom: 0.75rem; max-width: calc(100vw - 11.5rem); }
+.hint, .card-panel { left: calc(var(--strip-left) + 0.75rem); bottom: 0.75rem; max-width: calc(100vw - var(--strip-left) - 11.5rem); }
 .hint { margin: 0; pointer-events: none; }
 .card-panel { width: 22rem; }
 .card-panel header { display: flex; justify-content: space-between; align-items: center; }
 .card-panel label { display: flex; align-items: center; gap: 0.5rem; margin: 0.25rem 0; font: inherit; }
 .card-panel progress { flex: 1; width: auto; min-width: 0; accent-color: #ff8a5c; --primary: #ff8a5c; }
 .card-panel progress, .card-panel progress::-webkit-progress-bar { background: #4a3890; }
+.belly progress::-webkit-progress-value { background: #9fdc6e; }
+.belly progress::-moz-progress-bar { background: #9fdc6e; }
+.gauges { display: flex; flex-wrap: wrap; gap: 0 0.75rem; }
+.gauges label { flex: 1 1 6rem; }
+.gauges .belly { flex-basis: 11rem; }
+.gauges progress { width: 0; }
+
+@media (max-width: 64rem) {
+  :root { --strip-top: 6.25rem; }
+  .status-panel { grid-template-columns: 1fr auto; gap: 0.125rem 0; }
+  .controls { grid-area: 1 / 2; gap: 0; }
+  .count, .herds { grid-column: 1 / -1; display: flex; justify-content: space-between; gap: 0 0.75rem; }
+  .bellies span { width: min-content; white-space: normal; line-height: 1.1; text-align: center; }
+  .controls button { width: 2.1rem; min-width: 0; }
+  .tally { flex: 1; }
+  .tally span { min-width: 0; }
+}
 
 @media (max-width: 640px) {
-  .controls { flex-direction: column; }
+  .status-panel { padding-inline: 0.5rem; }
+  .status-panel h1 { font-size: min(1.15rem, 4.6vw); }
+  .bellies { flex: 1; justify-content: space-between; gap: 0; }
   .dial svg { width: 6.5rem; }
-  .hint, .card-panel { max-width: calc(100vw - 9.25rem); }
+  .hint, .card-panel { max-width: calc(100vw - var(--strip-left) - 9.25rem); }
   .thought { min-height: 2.8em; }
   .lesson { display: none; }
 }
 
 @media (max-height: 520px) {
   .dial svg { width: 5.5rem; }
+}
+
+@media (max-height: 520px) and (orientation: landscape) {
+  :root { --strip-top: 0rem; --strip-left: 11.5rem; }
+  .status-panel {
+    width: var(--strip-left);
+    height: 100%;
+    display: flex;
+    flex-direction: column;
+    align-items: stretch;
+    gap: 0.4rem;
+    padding: 0.5rem;
+    overflow-y: auto;
+    white-space: normal;
+  }
+  .count, .herds { display: block; }
+  .tally span { min-width: 0; }
+  .bellies { display: grid; grid-template-columns: 1fr 1fr; gap: 0; margin-bottom: 0.4rem; }
+  .bellies span { width: auto; text-align: start; }
+  .controls { margin-top: auto; gap: 0; }
 }

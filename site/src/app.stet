@@ -1,4 +1,5 @@
-// The page: the world fills the window, and a few small panels float over it.
+// The page: the status runs along one edge, the world fills the rest, and a few small panels
+// float over it.
 import widgets/tooltips { Tooltips }
 import ./page/card { Card }
 import ./page/controls { Controls }
@@ -13,8 +14,8 @@ view Page() {
     if session.has_gpu == false {
       <p class="panel notice">"This page needs WebGPU."</p>
     } else if session.report is some(report) {
-      <Status report={report}/>
-      <Controls/>
+      <Status report={report}><Controls/></Status>
+      <controls.Dialogs/>
       <Card portrait={report.followed}/>
       <Dial report={report}/>
     }

@@ -1,15 +1,17 @@
 import shading { direction, vec2 }
-import test_tabs { css, open_blank_tab, open_tab, wait }
+import test_tabs { css, open_tab, wait }
 import ./draw/creatures
 import ./draw/flowers
 import ./helpers {
   Look, brightest, click_at, color_of, color_through, is_dusty, is_in_plain_view, is_mid_pixel,
   is_petal, light_due, plots_around, is_like, is_stone, look_due, look_of, lone_shadow,
-  middle_of_longest, open_world, point_at, sink_towers, skip, skip_time, very_hot_in_view,
+  middle_of_longest, open_phone, open_world, point_at, sink_towers, skip, skip_time,
+  very_hot_in_view,
 }
 import ./land/pasture { full_lichen }
 import ./land/refuges
 import ./land/sky { Star }
+import ./rules/belly
 import ./viewer/viewer { Viewer, uv_of }
 import ./world { World, run_for }
 
@@ -281,6 +283,7 @@ test "a grazer that's followed is pointed out, with its thoughts and its forecas
   ]
 
   grazer = viewer.followed() else panic("it was clicked")
+  expect tab.texts(css(".belly span")) == ["{grazer.belly * 100 / belly.full}%"]
   goal = grazer.mind.goal() else panic("it's in a refuge")
   arrow = color_through(tab, viewer, grazer.gait.at - vec2(0, 3))
   timer = color_through(tab, viewer, goal.center_in(0) + vec2(1, 0))
@@ -326,7 +329,7 @@ test "the pointer's ring passes behind the faces in a crowd" {
 test "a hint says what to try, until the viewer has tried something" {
   set_time_limit(4m)
   tab = open_world()
-  expect tab.has_text(css(".hint"), "Tap the ground")
+  expect tab.has_text(css(".hint"), "Tap the ground") and tab.has_text(css(".hint"), "blooms")
   click_at(tab, vec2(-52, 14))
   expect tab.count(css(".hint")) == 0
 }
@@ -336,6 +339,7 @@ test "the help opens and closes" {
   tab = open_world()
   tab.click("About")
   expect tab.has_text(css("dialog"), "Tap the ground to raise a tower")
+  expect tab.has_text(css("dialog"), "Each dawn three orange blooms open")
   tab.click("Back to the plain")
   expect tab.count(css("dialog")) == 0
 }
@@ -346,23 +350,18 @@ test "without WebGPU, the page says what it needs" {
 
 test "on a phone the panels fit without overlapping, and a finger raises a tower" {
   set_time_limit(4m)
-  tab = open_blank_tab()
-  tab.add_gpu()
-  tab.add_touch_screen()
-  tab.resize(360, 720)
-  tab.visit("/")
-  wait(50ms)
+  tab = open_phone()
   panels = tab.bounding_boxes(css(".panel"))
-  expect panels.size == 4
+  expect panels.size == 3
   for k, panel in panels {
     expect panel.x >= 0.0 and panel.x + panel.width <= 360.0
     expect not panels[..k].any(other => other.overlaps(panel))
   }
 
   // The plain is turned on its side, at four pixels to a pace.
-  expect not is_stone(tab.color_at(css("canvas"), 260.0, 140.0))
-  tab.finger_down(css("canvas"), 260.0, 160.0)
+  expect not is_stone(tab.color_at(css("canvas"), 260.0, 90.0))
+  tab.finger_down(css("canvas"), 260.0, 110.0)
   tab.finger_up()
   skip_time(tab, 3)
-  expect is_stone(tab.color_at(css("canvas"), 260.0, 140.0))
+  expect is_stone(tab.color_at(css("canvas"), 260.0, 90.0))
 }

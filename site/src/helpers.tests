@@ -9,15 +9,26 @@ import ./rules/body { heat_limit }
 import ./viewer/viewer { Viewer, uv_of }
 import ./world { World, run_for }
 
-// The window is small, since a test's GPU is slow.
-pub const window_width = 720
-pub const window_height = 450
+// The canvas is small, since a test's GPU is slow. The status is on its left.
+pub const canvas_width = 720
+pub const canvas_height = 450
+const status_width = 184
 pub const pixels_per_pace: F32 = 5
 
 pub fn open_world() -> BrowserTab {
   tab = open_blank_tab()
   tab.add_gpu()
-  tab.resize(window_width, window_height)
+  tab.resize(status_width + canvas_width, canvas_height)
+  tab.visit("/")
+  wait(50ms)
+  tab
+}
+
+pub fn open_phone() -> BrowserTab {
+  tab = open_blank_tab()
+  tab.add_gpu()
+  tab.add_touch_screen()
+  tab.resize(360, 720)
   tab.visit("/")
   wait(50ms)
   tab
@@ -46,7 +57,7 @@ pub fn skip(tab: BrowserTab, edit world: World, seconds: Int) {
 }
 
 pub fn pixel_of(place: Vec2) -> (F64, F64) {
-  pixel = place * pixels_per_pace + vec2(window_width, window_height) / 2
+  pixel = place * pixels_per_pace + vec2(canvas_width, canvas_height) / 2
   (F64(pixel.x), F64(pixel.y))
 }
 
@@ -68,7 +79,11 @@ pub fn look_of(color: TestColor) -> Look {
 
 // The look that the rules call for, where nothing but whole lichen is drawn.
 pub fn look_due(world: World, place: Vec2) -> Look? {
-  if plots_around(world, place).all(plot => plot == Plot {}) { light_due(world, place) } else { none }
+  if plots_around(world, place).all(plot => plot == Plot {}) {
+    light_due(world, place)
+  } else {
+    none
+  }
 }
 
 pub fn plots_around(world: World, place: Vec2) -> List<Plot> {
@@ -145,7 +160,7 @@ pub fn sink_towers(tab: BrowserTab, edit world: World) {
 pub fn is_dusty(color: TestColor) -> Bool { color.g > 130 and color.r > 150 }
 
 pub fn color_through(tab: BrowserTab, viewer: Viewer, place: Vec2) -> TestColor {
-  pixel = uv_of(viewer, place) * vec2(window_width, window_height)
+  pixel = uv_of(viewer, place) * vec2(canvas_width, canvas_height)
   tab.color_at(css("canvas"), F64(pixel.x), F64(pixel.y))
 }
 

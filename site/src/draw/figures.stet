@@ -51,7 +51,8 @@ fn mark(bite: Bite, at: Vec2, freshness: F32, light: Light) -> Rgba {
   nibbles = (shading.noise(at * 3.5) - 0.5) * 0.13 * freshness * light.night()
   distance = distance_to_line(at, bite.from, bite.to) + nibbles
   width = widest * (0.2 + 0.8 * freshness.powi(2)) * (1 - light.daylight * 0.55)
-  strength = shading.mix(saturate(freshness * 1.3), saturate(freshness.powi(2) * 1.25), light.daylight)
+  strength =
+    shading.mix(saturate(freshness * 1.3), saturate(freshness.powi(2) * 1.25), light.daylight)
   bareness = light.coverage(width - distance) * strength
   coat = coats[bite.herd % herd_count]
   (coat * coat * (0.22 + freshness.powi(8) * 0.48)).opaque() * bareness

@@ -34,7 +34,10 @@ pub fn arc(center: Vec2, radius: F32, share: F32, width: F32, color: Rgba) -> Li
 
 pub fn all(viewer: Viewer) -> List<Mark> {
   var marks = pointer_marks(viewer) + refusal_marks(viewer)
-  if viewer.followed() is some(grazer) { marks += forecasts.marks_for(grazer) + forecasts.pointer_over(grazer.gait.at) }
+  if viewer.followed() is some(grazer) {
+    marks += forecasts.marks_for(grazer) + forecasts.pointer_over(grazer.gait.at)
+  }
+
   for edit mark in marks { mark.width /= viewer.lens.zoom.sqrt() }
   marks
 }

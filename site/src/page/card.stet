@@ -17,12 +17,19 @@ pub view Card(portrait: Portrait?) {
         </button>
       </header>
       <p class="thought">{grazer.thought}</p>
-      <label>"Heat" <progress max="100" value={grazer.heat_percent}></progress></label>
+      <div class="gauges">
+        <label>"Heat" <progress max="100" value={grazer.heat_percent}></progress></label>
+        <label class="belly">
+          "Belly" <progress max="100" value={grazer.belly_percent}></progress>
+          <span>{grazer.hunger}</span>
+        </label>
+      </div>
       <p class="muted">{grazer.lesson}</p>
     </section>
   } else if session.shows_hint {
     <p class="panel hint">
-      "Tap the ground to raise a tower, or a grazer to see what it's thinking."
+      "Tap the ground to raise towers, and shade the orange blooms to feed the herds. "
+      "Tap a grazer to see what it's thinking."
     </p>
   }
 }

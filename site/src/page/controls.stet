@@ -32,7 +32,7 @@ fn run(wanted: Action) {
 }
 
 pub view Controls() {
-  <div class="panel controls">
+  <div class="controls">
     <Button label="Pause" aria-pressed={session.pace == :paused} on.click={run(:pause)}>
       <Icon name={icons.pause}/>
     </Button>
@@ -42,6 +42,9 @@ pub view Controls() {
     <Button label="Follow a grazer" on.click={run(:follow)}><Icon name={icons.eye}/></Button>
     <Button label="About" on.click={run(:help)}><Icon name={icons.info}/></Button>
   </div>
+}
+
+pub view Dialogs() {
   if @shows_help { <Help/> }
 }
 
@@ -57,6 +60,11 @@ view Help() {
         "Only the violet ground, where a red shadow crosses a blue one, is cool enough to rest on. "
         "The grazers watch its edges to guess how long it will last, and learn when to run. "
         "One that overheats burrows until night."
+      </p>
+      <p>
+        "Lichen runs out, and hungry grazers grow thin and slow. "
+        "Each dawn three orange blooms open, and each would fill a herd. "
+        "They can only be eaten in the shade and they wither at dusk, so build toward them."
       </p>
       <ul>
         <li>

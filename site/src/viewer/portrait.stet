@@ -1,25 +1,45 @@
 // What the page says about the grazer that the viewer is following.
 import ../grazers/grazer { Grazer }
+import ../rules/belly { Belly }
 import ../rules/body { heat_limit }
 import ../rules/ticks { Ticks }
 
 // Each herd has a family name, and each rank a given one.
-const families: [Str; _] = ["Cream", "Mint", "Honey", "Frost", "Lilac"]
+pub const families: [Str; _] = ["Cream", "Mint", "Honey", "Frost", "Lilac"]
 
 const given_names: [Str; _] = [
   "Bobbin", "Pell", "Oomi", "Tuft", "Nib", "Wumble", "Moss", "Dot", "Fenn",
 ]
 
-pub data Portrait { name: Text, thought: Text, heat_percent: Int, lesson: Text }
+pub data Portrait {
+  name: Text,
+  thought: Text,
+  heat_percent: Int,
+  belly_percent: Int,
+  hunger: Text,
+  lesson: Text,
+}
 
 pub fn Portrait.of(grazer: Grazer) -> Portrait {
   Portrait {
     name: "{given_names[grazer.rank]} of the {families[grazer.herd]} herd",
     thought: thought_of(grazer),
     heat_percent: grazer.body.heat * 100 / heat_limit,
+    belly_percent: grazer.belly / belly.one_percent,
+    hunger: hunger_of(grazer.belly),
     lesson: "Leaves a closing refuge {ticks.seconds(grazer.mind.lead).to_fixed(1)} s early.",
   }
 }
+
+fn hunger_of(fed: Belly) -> Text {
+  state = if belly.is_weak(fed) { ", weak" } else if belly.is_hungry(fed) { ", hungry" } else { "" }
+  "{fed / belly.one_percent}%{state}"
+}
+
+expect hunger_of(belly.full * 4 / 10) == "40%"
+  and hunger_of(belly.full * 4 / 10 - 1) == "39%, hungry"
+
+expect hunger_of(belly.full / 10 - 1) == "9%, weak"
 
 fn thought_of(grazer: Grazer) -> Text {
   if grazer.body.is_burrowed { return "Overheated, and waiting underground for the night." }

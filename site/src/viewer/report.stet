@@ -1,12 +1,14 @@
 // What the page says about the world, in words and figures.
-import ../grazers/herds { Census }
+import ../grazers/herds { Census, herd_count }
 import ../land/sky { Sky, Star, Sun, daylight_ticks, day_ticks }
 import ../rules/ticks
 import ./portrait { Portrait }
 import ./viewer { Viewer }
 
+// `bellies` has each herd's mean, in percent.
 pub data Report {
   census: Census,
+  bellies: List<Int>,
   time: Text,
   lesson: Text,
   is_night: Bool,
@@ -21,6 +23,7 @@ pub fn Report.of(viewer: Viewer) -> Report {
   lead = world.herds.mean_lead()
   Report {
     census: world.herds.census(),
+    bellies: List.filled_by(herd_count, herd => world.herds.mean_belly(herd: herd)),
     time: time_of(world.sky),
     lesson: "They leave a closing refuge about {ticks.seconds(lead).to_fixed(1)} s early.",
     is_night: world.sky.is_night(),

@@ -1,0 +1,45 @@
+import test_tabs { css, wait }
+import ../helpers { open_phone, open_world, skip }
+import ../rules/belly
+import ../world { World }
+
+with test_tabs
+
+test "the status gives each herd's mean belly" {
+  set_time_limit(8m)
+  var world = World(false)
+  tab = open_world()
+  expect tab.texts(css(".herd")) == ["Cream 60%", "Mint 60%", "Honey 60%", "Frost 60%", "Lilac 60%"]
+
+  // The page's world has had two ticks by now.
+  for _ in 0..2 { world.step() }
+  skip(tab, edit world, 30)
+  due = List.filled_by(5, herd => {
+    total = world.herds.grazers[herd * 9..herd * 9 + 9].sum(grazer => Int(grazer.belly))
+    "{families[herd]} {(F64(total * 100) / F64(9 * belly.full)).to_fixed(0)}%"
+  })
+
+  expect tab.texts(css(".herd")) == due
+}
+
+test "in a window of any shape, the status holds all of its words and covers none of the world" {
+  set_time_limit(8m)
+  tab = if each(false, true) { open_phone() } else { open_world() }
+  tab.set_gpu_drawing(false)
+  for (width, height) in [
+    (1280, 800), (1030, 700), (660, 900), (360, 720), (320, 568), (844, 390), (568, 320),
+  ] {
+    tab.resize(width, height)
+    wait(50ms)
+    (status, canvas) = (tab.bounding_box(css(".status-panel")), tab.bounding_box(css("canvas")))
+    expect not status.overlaps(canvas)
+    expect status.width * status.height + canvas.width * canvas.height == F64(width * height)
+
+    parts = tab.bounding_boxes(css("h1, .time, .census, .herd, .controls button"))
+    for k, part in parts {
+      expect part.width > 0.0 and not parts[..k].any(other => other.overlaps(part))
+      expect part.x >= 0.0 and part.x + part.width <= status.width
+      expect part.y >= 0.0 and part.y + part.height <= status.height
+    }
+  }
+}
