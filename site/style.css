@@ -33,6 +33,8 @@ canvas:focus-visible { outline: 3px solid #24164e; outline-offset: -3px; }
 .panel h1, .panel h2 { margin: 0; font: italic 600 1.15rem/1.3 Georgia, serif; }
 
 dialog { color: #f6f0ff; background: #24164e; }
+.diary :is(table, tr, th, td) { background: none; }
+.diary :is(th, td) { padding-inline: 0.3rem; white-space: normal; }
 
 .notice { top: 50%; left: 50%; translate: -50% -50%; font-size: 1rem; }
 

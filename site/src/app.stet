@@ -15,7 +15,7 @@ view Page() {
       <p class="panel notice">"This page needs WebGPU."</p>
     } else if session.report is some(report) {
       <Status report={report}><Controls/></Status>
-      <controls.Dialogs/>
+      <controls.Dialogs entries={report.diary}/>
       <Card portrait={report.followed}/>
       <Dial report={report}/>
     }

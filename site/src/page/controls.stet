@@ -1,21 +1,25 @@
-// The buttons, their keys, and the page of help.
+// The buttons, their keys, and the dialogs that they open.
 import icons { Icon }
 import widgets/dialog { Dialog }
 import widgets/shortcuts { Command, Listener }
+import ../diary { Entry }
 import ../session
+import ./diary_table { DiaryTable }
 
-type Action = pause | hurry | follow | let_go | help
+type Action = pause | hurry | follow | let_go | diary | help
 
 const commands: List<Command<Action>> = [
   Command { id: :pause, label: "Pause or play", keys: "p" },
   Command { id: :hurry, label: "Hurry time along", keys: "h" },
   Command { id: :follow, label: "Follow another grazer", keys: "g" },
   Command { id: :let_go, label: "Stop following", keys: "escape" },
+  Command { id: :diary, label: "Open the diary", keys: "d" },
   Command { id: :help, label: "About this world", keys: "?" },
 ]
 
 var listener = Listener()
 var shows_help = false
+var shows_diary = false
 
 pub fn press(event: KeyEvent) {
   if @listener.press(event, commands) is some(wanted) { run(wanted) }
@@ -27,6 +31,7 @@ fn run(wanted: Action) {
     :hurry => session.toggle(:hurried)
     :follow => session.send(:follow_next)
     :let_go => session.send(:let_go)
+    :diary => @shows_diary = true
     :help => @shows_help = true
   }
 }
@@ -40,11 +45,15 @@ pub view Controls() {
       <Icon name={icons.fast_forward}/>
     </Button>
     <Button label="Follow a grazer" on.click={run(:follow)}><Icon name={icons.eye}/></Button>
+    <Button label="Diary" on.click={run(:diary)}><Icon name={icons.book_open}/></Button>
     <Button label="About" on.click={run(:help)}><Icon name={icons.info}/></Button>
   </div>
 }
 
-pub view Dialogs() {
+pub view Dialogs(entries: List<Entry>) {
+  if @shows_diary {
+    <DiaryTable entries={entries} on.close={@shows_diary = false}/>
+  }
   if @shows_help { <Help/> }
 }
 

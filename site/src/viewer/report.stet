@@ -1,4 +1,5 @@
 // What the page says about the world, in words and figures.
+import ../diary { Entry }
 import ../grazers/herds { Census, herd_count }
 import ../land/sky { Sky, Star, Sun, daylight_ticks, day_ticks }
 import ../rules/ticks
@@ -14,6 +15,7 @@ pub data Report {
   is_night: Bool,
   suns: [Sun; 2],
   followed: Portrait?,
+  diary: List<Entry>,
 }
 
 pub fn Report.sun(self, star: Star) -> Sun { @suns[Int(star)] }
@@ -29,6 +31,7 @@ pub fn Report.of(viewer: Viewer) -> Report {
     is_night: world.sky.is_night(),
     suns: [world.sky.sun(:red), world.sky.sun(:blue)],
     followed: viewer.followed().map(grazer => Portrait.of(grazer)),
+    diary: world.diary.entries,
   }
 }
 

@@ -1,0 +1,39 @@
+import test_tabs { css }
+import ../helpers { open_phone, open_paused, skip }
+import ../world { World }
+
+test "a row gives each figure with its unit" {
+  entry = Entry { day: 8, belly: 31, eaten: 44, burrowings: 2, lead: 90 }
+  expect Row.of(entry)
+    == Row { day: "8", belly: "31%", eaten: "44%", burrowings: "2", lead: "1.5 s" }
+  expect Row.of(Entry { ..entry, eaten: none }).eaten == "none opened"
+}
+
+test "the diary opens by its button or by D, and at first says that no day has ended"
+    with test_tabs {
+  set_time_limit(4m)
+  tab = open_paused()
+  tab.click("Diary")
+  expect tab.is_visible("No day has ended yet.")
+  tab.click("Back to the plain")
+  expect tab.count(css("dialog")) == 0
+  tab.press("d")
+  expect tab.is_visible("No day has ended yet.")
+}
+
+test "at dusk the open diary gains the day's row, which fits on a phone" with test_tabs {
+  set_time_limit(16m)
+  var world = World(true)
+  tab = open_phone()
+  tab.press("d")
+  skip(tab, edit world, 110)
+  [Row { belly, eaten, burrowings, lead, .. }] =
+    world.diary.entries.map(entry => Row.of(entry)) else panic("one day has ended")
+  expect tab.texts(css(".diary th"))
+    == ["Day", "Mean belly", "Blooms eaten", "Burrowings", "Leave early by"]
+  expect tab.texts(css(".diary td")) == ["1", belly, eaten, burrowings, lead]
+  expect not tab.is_visible("No day has ended yet.")
+
+  (table, dialog) = (tab.bounding_box(css(".diary table")), tab.bounding_box(css(".diary")))
+  expect table.x + table.width <= dialog.x + dialog.width <= 360.0
+}
