@@ -12,6 +12,7 @@ import ./land/pasture { full_lichen }
 import ./land/refuges
 import ./land/sky { Star }
 import ./rules/belly
+import ./viewer/turn { unturned }
 import ./viewer/viewer { Viewer, uv_of }
 import ./world { World, run_for }
 
@@ -82,9 +83,9 @@ test "a bloom's flowers dwindle where it has been eaten, and only there" {
   set_time_limit(8m)
   var world = World(false)
   tab = open_world()
-  opened = flowers.all(world)
+  opened = flowers.all(world, unturned)
   run_for(edit world, 60)
-  left = flowers.all(world)
+  left = flowers.all(world, unturned)
   in_view = opened.filter(flower => light_due(world, flower.at) is not none)
   eaten =
     in_view.first_where(flower => left.all(other => other.at != flower.at or other.radius < 0.4))
@@ -364,4 +365,40 @@ test "on a phone the panels fit without overlapping, and a finger raises a tower
   tab.finger_up()
   skip_time(tab, 3)
   expect is_stone(tab.color_at(css("canvas"), 260.0, 90.0))
+}
+
+test "on a phone that's turned after loading, the plain fills the window and the dial turns with it" {
+  set_time_limit(8m)
+  (tab, world) = (open_phone(), World(true))
+  tab.click("Pause")
+  tab.resize(904, 450)
+  wait(50ms)
+
+  // The tall plain now lies on its side, at five pixels to a pace.
+  places = List.filled_by(80 * 130, k => vec2(F32(k % 80 - 40), F32(k / 80 - 65)))
+  for look in [Look.sunlit, Look.red, Look.blue, Look.violet] {
+    // A tower's picture now covers the ground to its left on the plain.
+    due = places.filter(place => {
+      look_due(world, place) == look
+        and world.plain.towers.all(tower => (tower.at - vec2(3, 0) - place).length() > 9)
+    })
+
+    for place in [due[0], due[due.size - 1]] {
+      expect look_of(color_of(tab, vec2(-place.y, place.x))) == look
+    }
+  }
+
+  // The tower at (22, 48) and the herds stand upright, and the blooms have turned too.
+  expect is_stone(color_of(tab, vec2(-48, 22 - 6.5)))
+  in_front = world.herds.grazers.max_by(one => one.gait.at.x) else panic("there are grazers")
+  (grazer, flower) = (in_front.gait.at, flowers.all(world, unturned)[0].at)
+  fur = color_of(tab, vec2(-grazer.y, grazer.x - 1.1))
+  expect brightest(fur) > 200 and is_like(fur, creatures.coats[in_front.herd])
+  expect is_petal(color_of(tab, vec2(0.6 - flower.y, flower.x)))
+
+  tab.finger_down(css(".dial svg"), 0.0, 32.0)
+  tab.finger_up()
+  wait(50ms)
+  expect tab.attribute("The blue sun", "aria-valuetext") == "bearing 180°, 30° high"
+  expect look_of(color_of(tab, vec2(50, -22))) == :red
 }

@@ -6,6 +6,7 @@ import ../grazers/grazer { Grazer }
 import ../grazers/herds { herd_count }
 import ../rules/belly
 import ../rules/body { heat_limit }
+import ../viewer/turn { Turn }
 import ../world { World }
 import ./light { Light }
 import ./shadows
@@ -43,18 +44,18 @@ pub data Creature {
 }
 
 // The burrows come first, and then the others from far to near, but the followed one is in front.
-pub fn all(world: World, followed: Grazer?) -> List<Creature> {
+pub fn all(world: World, turn: Turn, followed: Grazer?) -> List<Creature> {
   world.herds.grazers
-    .map(grazer => Creature.of(grazer, world, followed))
+    .map(grazer => Creature.of(grazer, world, turn, followed))
     .sorted_by(creature => creature.at.y - creature.sunk * 1000 + creature.halo * 500)
 }
 
-fn Creature.of(grazer: Grazer, world: World, followed: Grazer?) -> Creature {
-  (at, is_followed) = (grazer.gait.at, followed?.id == grazer.id)
-  depths = world.plain.towers.map(tower => stones.depth_in_picture(tower, at))
+fn Creature.of(grazer: Grazer, world: World, turn: Turn, followed: Grazer?) -> Creature {
+  (at, is_followed) = (turn.place(grazer.gait.at), followed?.id == grazer.id)
+  depths = world.plain.towers.map(tower => stones.depth_in_picture(turn.tower(tower), at))
   Creature {
     at,
-    facing: grazer.gait.facing,
+    facing: turn.place(grazer.gait.facing),
     coat: coats[grazer.herd],
     stride: grazer.gait.walked * 2.4,
     seed: shading.random(grazer.id),

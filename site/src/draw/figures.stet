@@ -5,6 +5,7 @@ import graphics { Frame, Sampler, Texture }
 import shading { Camera2d, Quad, Rgb, Rgba, Vec2, log2, saturate }
 import ../grazers/herds { herd_count }
 import ../land/lichen { Bite }
+import ../viewer/turn { Turn }
 import ../world { World }
 import ./creatures { coats }
 import ./light { Light }
@@ -12,7 +13,13 @@ import ./marks { distance_to_line }
 
 const widest: F32 = 0.21
 
-pub fn draw_map(edit frame: Frame, camera: Camera2d, world: World, light: Light) -> Texture {
+pub fn draw_map(
+  edit frame: Frame,
+  camera: Camera2d,
+  world: World,
+  turn: Turn,
+  light: Light,
+) -> Texture {
   now = u32.wrap(world.sky.tick)
   frame.render_to_texture(
     frame.width,
@@ -24,8 +31,13 @@ pub fn draw_map(edit frame: Frame, camera: Camera2d, world: World, light: Light)
       pass.draw_quads(
         gpu.Buffer.of(world.lichen.bites),
         :max,
-        bite => Quad.stroke(bite.from, bite.to, widest + 0.1 + light.pixel),
-        (pixel, bite) => mark(bite, pixel.position_2d(), bite.freshness(now), light),
+        bite => Quad.stroke(turn.place(bite.from), turn.place(bite.to), widest + 0.1 + light.pixel),
+        (pixel, bite) => mark(
+          bite,
+          turn.undone().place(pixel.position_2d()),
+          bite.freshness(now),
+          light,
+        ),
       )
     },
   )

@@ -1,6 +1,7 @@
 // The blooms, each of which is drawn as a bed of flowers that shrink as their plots are eaten.
 import shading { Quad, Rgba, Vec2, direction, rgb, saturate }
 import ../land/blooms
+import ../viewer/turn { Turn }
 import ../world { World, bloom_food }
 import ./light { Light }
 import ./shadows
@@ -15,7 +16,7 @@ const leaf = rgb(0.01, 0.09, 0.04)
 pub data Flower { at: Vec2, radius: F32, twist: F32 }
 
 // They unfold as the suns rise, and wither as they set.
-pub fn all(world: World) -> List<Flower> {
+pub fn all(world: World, turn: Turn) -> List<Flower> {
   (pasture, unfolded) = (world.pasture, saturate(world.sky.daylight() * 8))
   var flowers = List<Flower>()
   for bloom in pasture.blooms {
@@ -25,7 +26,11 @@ pub fn all(world: World) -> List<Flower> {
       plot = pasture.layout.plot_at(at) else panic("blooms open on the plain")
       left = F32(pasture.plots[plot].petals * blooms.plot_count) / bloom_food
       if left > 0 {
-        flowers.push(Flower { at, radius: widest * left.sqrt() * unfolded, twist: F32(k) })
+        flowers.push(Flower {
+          at: turn.place(at),
+          radius: widest * left.sqrt() * unfolded,
+          twist: F32(k),
+        })
       }
     }
   }

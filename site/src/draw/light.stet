@@ -2,6 +2,7 @@
 import shading { Rgb, Vec2, Vec3, rgb, saturate }
 import ../land/sky { Sky, Sun }
 import ../rules/ticks
+import ../viewer/turn { Turn }
 
 // These are chosen by eye, since light that's simply added makes a muddy red and a muddy blue.
 const both_suns = rgb(1.2, 1.04, 0.86)
@@ -17,14 +18,14 @@ pub const lean: F32 = 0.32
 // `pixel` is the width of a pixel in paces, and `to_red` and `to_blue` point at the suns.
 pub data Light { time: F32, daylight: F32, pixel: F32, to_red: Vec3, to_blue: Vec3 }
 
-pub fn Light.of(sky: Sky, pixel: F32) -> Light {
+pub fn Light.of(sky: Sky, pixel: F32, turn: Turn) -> Light {
   Light {
     // An F32 loses its fractions as it grows, so the time starts again every hour.
     time: ticks.seconds(sky.tick % (3600 * ticks.per_second)),
     daylight: sky.daylight(),
     pixel,
-    to_red: toward(sky.sun(:red)),
-    to_blue: toward(sky.sun(:blue)),
+    to_red: toward(turn.sun(sky.sun(:red))),
+    to_blue: toward(turn.sun(sky.sun(:blue))),
   }
 }
 

@@ -34,8 +34,15 @@ pub fn arc(center: Vec2, radius: F32, share: F32, width: F32, color: Rgba) -> Li
 
 pub fn all(viewer: Viewer) -> List<Mark> {
   var marks = pointer_marks(viewer) + refusal_marks(viewer)
+  if viewer.followed() is some(grazer) { marks += forecasts.marks_for(grazer) }
+  turn = viewer.lens.turn()
+  for edit mark in marks {
+    (mark.from, mark.to) = (turn.place(mark.from), turn.place(mark.to))
+  }
+
+  // The pointer stays upright, however the plain is turned.
   if viewer.followed() is some(grazer) {
-    marks += forecasts.marks_for(grazer) + forecasts.pointer_over(grazer.gait.at)
+    marks += forecasts.pointer_over(turn.place(grazer.gait.at))
   }
 
   for edit mark in marks { mark.width /= viewer.lens.zoom.sqrt() }

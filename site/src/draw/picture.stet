@@ -3,6 +3,7 @@ import browser
 import gpu
 import graphics { Frame, RenderPass, Texture }
 import shading
+import ../viewer/turn { Turn }
 import ../viewer/viewer { Viewer }
 import ../world { World }
 import ./creatures
@@ -18,17 +19,17 @@ import ./stones
 pub fn draw(viewer: Viewer, canvas: HTMLCanvasElement) {
   var frame = Frame.new(canvas)
   world = viewer.world
-  camera = viewer.lens.camera()
-  light = Light.of(world.sky, camera.size.y / F32(frame.height))
-  shadow_map = shadows.draw_map(edit frame, camera, world)
-  figure_map = figures.draw_map(edit frame, camera, world, light)
+  (camera, turn) = (viewer.lens.camera(), viewer.lens.turn())
+  light = Light.of(world.sky, camera.size.y / F32(frame.height), turn)
+  shadow_map = shadows.draw_map(edit frame, camera, world, turn)
+  figure_map = figures.draw_map(edit frame, camera, world, turn, light)
 
   frame.render_to_screen(shading.black, (edit pass) => {
     pass.camera = camera
-    draw_ground(edit pass, world, shadow_map, figure_map, light)
-    draw_flowers(edit pass, world, shadow_map, light)
-    draw_puffs(edit pass, world, light)
-    draw_towers(edit pass, world, light)
+    draw_ground(edit pass, world, turn, shadow_map, figure_map, light)
+    draw_flowers(edit pass, world, turn, shadow_map, light)
+    draw_puffs(edit pass, world, turn, light)
+    draw_towers(edit pass, world, turn, light)
 
     // Rings and lines go under the grazers, so that they cover no faces.
     draw_marks(edit pass, viewer, light)
@@ -39,13 +40,14 @@ pub fn draw(viewer: Viewer, canvas: HTMLCanvasElement) {
 fn draw_ground(
   edit pass: RenderPass,
   world: World,
+  turn: Turn,
   shadow_map: Texture,
   figure_map: Texture,
   light: Light,
 ) {
   (extent, lichen_map) = (world.plain.extent, ground.lichen_map(world.pasture))
   pass.fill(pixel => {
-    at = pixel.position_2d()
+    at = turn.undone().place(pixel.position_2d())
     lichen = lichen_map.sample(at / extent / 2 + 0.5).r
     (shadow, figure) = (shadow_map.sample(pixel.uv), figure_map.sample(pixel.uv))
     figures.paint(ground.color_at(at, shadow, lichen, extent, light), figure, light)
@@ -53,10 +55,16 @@ fn draw_ground(
   })
 }
 
-fn draw_flowers(edit pass: RenderPass, world: World, shadow_map: Texture, light: Light) {
+fn draw_flowers(
+  edit pass: RenderPass,
+  world: World,
+  turn: Turn,
+  shadow_map: Texture,
+  light: Light,
+) {
   camera = copy pass.camera
   pass.draw_quads(
-    gpu.Buffer.of(flowers.all(world)),
+    gpu.Buffer.of(flowers.all(world, turn)),
     :alpha,
     flower => flower.quad(light),
     (pixel, flower) => {
@@ -75,18 +83,18 @@ fn draw_marks(edit pass: RenderPass, viewer: Viewer, light: Light) {
   )
 }
 
-fn draw_puffs(edit pass: RenderPass, world: World, light: Light) {
+fn draw_puffs(edit pass: RenderPass, world: World, turn: Turn, light: Light) {
   pass.draw_quads(
-    gpu.Buffer.of(puffs.all(world, light)),
+    gpu.Buffer.of(puffs.all(world, turn, light)),
     :alpha,
     puff => puff.quad(),
     (pixel, puff) => puff.color_at(pixel.position_2d(), light),
   )
 }
 
-fn draw_towers(edit pass: RenderPass, world: World, light: Light) {
+fn draw_towers(edit pass: RenderPass, world: World, turn: Turn, light: Light) {
   pass.draw_quads(
-    gpu.Buffer.of(stones.slabs(world.plain.towers)),
+    gpu.Buffer.of(stones.slabs(world.plain.towers.map(tower => turn.tower(tower)))),
     :premultiplied,
     slab => slab.quad(),
     (pixel, slab) => slab.color_at(pixel.position_2d(), light),
@@ -97,7 +105,7 @@ fn draw_towers(edit pass: RenderPass, world: World, light: Light) {
 fn draw_grazers(edit pass: RenderPass, viewer: Viewer, shadow_map: Texture, light: Light) {
   camera = copy pass.camera
   pass.draw_quads(
-    gpu.Buffer.of(creatures.all(viewer.world, viewer.followed())),
+    gpu.Buffer.of(creatures.all(viewer.world, viewer.lens.turn(), viewer.followed())),
     :premultiplied,
     creature => creature.quad(),
     (pixel, creature) => {

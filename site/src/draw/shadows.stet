@@ -4,6 +4,7 @@ import gpu
 import graphics { Frame, Texture }
 import shading { Camera2d, Quad, Rgba, Vec2, rgba, saturate, smoothstep }
 import ../land/shade { Shadow }
+import ../viewer/turn { Turn }
 import ../world { World }
 
 // Depths are kept from this far outside a shadow.
@@ -25,12 +26,18 @@ fn stripes_of(world: World) -> List<Stripe> {
   stripes
 }
 
-pub fn draw_map(edit frame: Frame, camera: Camera2d, world: World) -> Texture {
+pub fn draw_map(edit frame: Frame, camera: Camera2d, world: World, turn: Turn) -> Texture {
+  var stripes = stripes_of(world)
+  for edit stripe in stripes {
+    stripe.shadow.from = turn.place(stripe.shadow.from)
+    stripe.shadow.along = turn.place(stripe.shadow.along)
+  }
+
   (width, height) = (frame.width.ceil_div(2), frame.height.ceil_div(2))
   frame.render_to_texture(width, height, shading.transparent, (edit pass) => {
     pass.camera = camera
     pass.draw_quads(
-      gpu.Buffer.of(stripes_of(world)),
+      gpu.Buffer.of(stripes),
       :max,
       stripe => Quad.stroke(stripe.shadow.from, stripe.shadow.tip(), stripe.shadow.radius + margin),
       (pixel, stripe) => stripe.channel * max(stripe.shadow.depth(pixel.position_2d()) + margin, 0),

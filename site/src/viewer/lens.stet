@@ -1,6 +1,7 @@
 // Which part of the plain the window shows. A place in the window is a `uv`, which runs from (0, 0)
 // at its top left to (1, 1).
 import shading { Camera2d, Vec2, vec2 }
+import ./turn { Turn, quarter, unturned }
 
 const closest: F32 = 5
 
@@ -17,12 +18,21 @@ pub type Lens {
 
 pub fn Lens.new(extent: Vec2) -> Lens { Lens { extent: extent + margin } }
 
-pub fn Lens.camera(self) -> Camera2d {
-  size = vec2(@aspect, 1) * (2 * max(@extent.y, @extent.x / @aspect) / @zoom)
-  Camera2d { top_left: @center - size / 2, size }
+// The plain's long side always lies along the window's, even after a phone has been turned.
+pub fn Lens.turn(self) -> Turn {
+  if (@aspect < 1) == (@extent.x < @extent.y) { unturned } else { quarter }
 }
 
-pub fn Lens.place_at(self, uv: Vec2) -> Vec2 { @camera().top_left + uv * @camera().size }
+// The camera looks at the plain as it's turned.
+pub fn Lens.camera(self) -> Camera2d {
+  extent = @turn().place(@extent).abs()
+  size = vec2(@aspect, 1) * (2 * max(extent.y, extent.x / @aspect) / @zoom)
+  Camera2d { top_left: @turn().place(@center) - size / 2, size }
+}
+
+pub fn Lens.place_at(self, uv: Vec2) -> Vec2 {
+  @turn().undone().place(@camera().top_left + uv * @camera().size)
+}
 
 // Zooms about a place in the window, and then slides the picture by a share of the window.
 pub fn Lens.move(edit self, about: Vec2, scale: F32, slide: Vec2) {
@@ -39,6 +49,6 @@ pub fn Lens.glide(edit self, toward: Vec2?, zoom: F32?) {
 
 // The view stays on the plain, and is centered on it whenever all of it fits.
 fn Lens.look_at(edit self, center: Vec2) {
-  slack = (@extent - @camera().size / 2).max(Vec2.zero())
+  slack = (@extent - @turn().undone().place(@camera().size).abs() / 2).max(Vec2.zero())
   @center = center.min(slack).max(slack * -1)
 }

@@ -22,6 +22,7 @@ pub fn Report.sun(self, star: Star) -> Sun { @suns[Int(star)] }
 
 pub fn Report.of(viewer: Viewer) -> Report {
   world = viewer.world
+  turn = viewer.lens.turn()
   lead = world.herds.mean_lead()
   Report {
     census: world.herds.census(),
@@ -29,7 +30,7 @@ pub fn Report.of(viewer: Viewer) -> Report {
     time: time_of(world.sky),
     lesson: "They leave a closing refuge about {ticks.seconds(lead).to_fixed(1)} s early.",
     is_night: world.sky.is_night(),
-    suns: [world.sky.sun(:red), world.sky.sun(:blue)],
+    suns: [turn.sun(world.sky.sun(:red)), turn.sun(world.sky.sun(:blue))],
     followed: viewer.followed().map(grazer => Portrait.of(grazer)),
     diary: world.diary.entries,
   }

@@ -18,8 +18,8 @@ const tap_ticks = ticks.per_second / 3
 // turn.
 const follow_stride = herd_size + 2
 
-// Each Vec2 is a uv, or a share of the window. A press ends in `release`, or in `cancel` if it has
-// turned into a drag or been interrupted.
+// Each Vec2 is a uv, or a share of the window, and a Sun is as the picture has it. A press ends in
+// `release`, or in `cancel` if it has turned into a drag or been interrupted.
 pub type Input =
   | hover(Vec2?)
   | press(Vec2)
@@ -84,7 +84,7 @@ pub fn Viewer.handle(edit self, input: Input) {
     }
     :follow_next => @follow((@following.map(id => id + follow_stride) else 0) % population)
     :let_go => if @following.take() is not none { @wanted_zoom = 1 }
-    :place_sun(star, sun) => @world.sky.place(star, sun)
+    :place_sun(star, sun) => @world.sky.place(star, @lens.turn().undone().sun(sun))
     :nudge_sun(star, turn, lift) => {
       Sun { bearing, height } = @world.sky.sun(star)
       @world.sky.place(star, Sun { bearing: bearing + turn, height: height + lift })
@@ -154,9 +154,12 @@ fn Viewer.raise(edit self, at: Vec2, height: F32) -> Int? {
 
 // The tower that's drawn at a place. Where two overlap, it's the one in front.
 pub fn Viewer.tower_at(self, at: Vec2) -> Tower? {
+  turn = @lens.turn()
   @world.plain.towers
-    .filter(tower => tower.goal > 0 and stones.depth_in_picture(tower, at) > -0.5)
-    .max_by(tower => tower.at.y)
+    .filter(
+      tower => tower.goal > 0 and stones.depth_in_picture(turn.tower(tower), turn.place(at)) > -0.5
+    )
+    .max_by(tower => turn.place(tower.at).y)
 }
 
 // The place that a mouse is resting on.

@@ -4,7 +4,7 @@ import ../land/sky { Sky, daylight_ticks }
 const bare_ground = vec2(-52, -26)
 
 pub fn uv_of(viewer: Viewer, place: Vec2) -> Vec2 {
-  (place - viewer.lens.camera().top_left) / viewer.lens.camera().size
+  (viewer.lens.turn().place(place) - viewer.lens.camera().top_left) / viewer.lens.camera().size
 }
 
 fn press_for(edit viewer: Viewer, place: Vec2, held: Int) {
@@ -139,4 +139,15 @@ test "whatever the viewer does, the grazers above ground stay on the plain and o
       expect plain.towers.all(tower => (tower.at - grazer.at).length() > tower.radius())
     }
   }
+}
+
+test "on a turned plain a tap raises a tower where it lands, and a tap on its top sinks it" {
+  var viewer = Viewer(1.6)
+  viewer.resize(0.6)
+  press_for(edit viewer, bare_ground, 5)
+  expect (viewer.world.plain.towers[9].at - bare_ground).length() < 0.01
+
+  // The top of the picture is now the plain's left.
+  press_for(edit viewer, bare_ground - vec2(7, 0), 5)
+  expect viewer.world.plain.towers.size == 9
 }
