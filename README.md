@@ -7,6 +7,9 @@ long its refuge will last, and learns from its mistakes when to dash for another
 day's loops glow, the burrowed come up, and each herd walks a rosette. A day and a night take about
 two and a half minutes.
 
+The lichen runs out, and herds that are left alone go hungry. Each dawn three orange blooms open,
+and it's up to you to bring shade to them.
+
     stet run      # serves it at http://127.0.0.1:8080, for a browser that has WebGPU
     stet prove    # proves the rules
     stet test     # runs the tests, some of them in Chromium
@@ -17,14 +20,18 @@ two and a half minutes.
 - **Move the suns** on the dial, by dragging or with the arrow keys. They carry on from there. You
   can't make one set early, or rise at night.
 - **Follow a grazer** with a tap, or with G. You see where it expects its refuge's edges to go, how
-  long it gives each refuge that it knows of, and what it's thinking.
+  long it gives each refuge that it knows of, its belly, and what it's thinking.
+- **Feed the herds** by raising towers whose shadows cross on a bloom. Brown ground has been eaten
+  bare, and each line has the color of the herd that cropped it.
+- **Read the diary** with its button, or with D. It has a row for each of the last seven dusks.
 - Scroll or pinch to zoom, and drag to look around. P pauses, and H hurries.
 - **With a keyboard,** Tab to the plain. The arrows move a ring, which slides the view at the
   window's edges. Enter or Space taps or holds there, + and - zoom, and 0 shows the whole plain.
 
 ## The rules
-Each proof below holds for every grazer, in every step of the world. None says that the geometry is
-right, since the claims use the program's own formulas for shapes and distances. Those are tested.
+Each proof below holds for every grazer, weak or not, in every step of the world. None says that the
+geometry is right, since the claims use the program's own formulas for shapes and distances. Those
+are tested.
 
 **Only ground that's hidden from both suns is cool.** It's proved that by day a grazer above ground
 cools, and can rest, only in a tick when it feels neither sun, and that otherwise it warms. It feels
@@ -73,35 +80,50 @@ again.
 
 **They learn.** It's proved that overheating, or finding by day that it has lost the refuge that it
 had settled in, makes a grazer leave earlier, up to six seconds. Ending a dash in the refuge that it
-ran for, with less than a quarter of the heat that it can bear, makes it leave later. It learns from
-nothing else. That learning helps is only tested, in two ways:
+ran for, with less than a quarter of the heat that it can bear, makes it leave later, unless it ran
+for food. It learns from nothing else. That learning helps is only tested, in two ways:
 - On each of nine steady courses, where one refuge after another closes in 8 to 16 seconds, a herd
   that learns bears at least a quarter less heat than one that doesn't. Where they close in two to
   four seconds, learning sometimes hurts.
-- Over eight days, on the wide and the tall plain together, herds that learn bear at least a tenth
-  less heat under the suns that the page starts with. The plain is chaotic, so under other suns they
-  may not, and a retuning could turn this test by bad luck.
+- Over eight days, on both plains and under six skies together, herds that learn bear at least a
+  tenth less heat. One sky is no longer enough to judge by, because most of a hungry herd's heat
+  comes from dashing for food, and its luck with the blooms can outweigh what it has learned. Those
+  six give 13% less, and six more gave 7%. Single skies ran from 22% less to no better, so a retuning
+  could still turn this test by bad luck.
 
-Nothing else is proved about the suns' paths, the towers, the motion, the picture or the page. The
-page's tests draw it on a software GPU, and look for the shadows, towers, grazers, burrows, lines,
-dust and forecasts where they should be, and for the plain after a pinch, a drag or a key. It
-hasn't been run on a real GPU.
+**A belly gains exactly what the ground under it loses.** The ground is kept in plots. It's proved
+that when the herds eat, each plot loses just what the bellies on it gain, so no mouthful is eaten
+twice. A grazing animal gets a mouthful, or less if that's all there is or all it has room for, and
+nothing from a plot whose middle is under a tower. It's proved that a belly gains only by day while
+its grazer can rest, that it otherwise falls by day above ground until it's empty, and that it holds
+still at night and in a burrow. So the night's rosettes feed nobody, and nobody starves. It's only
+tested that each starts at 60%, that bare ground grows back evenly over three days, and that nothing
+else takes food from the ground during a day.
 
-## Food
-- **Lichen runs out.** A grazer that grazes by day eats what's under it, and bare ground grows back
-  evenly over three days. The night's rosettes feed nobody, and cost the ground nothing.
-- **A belly** starts at 60%, falls by day above ground, and holds still at night and in a burrow.
-  Under 40% a grazer is hungry. Under 10% it's weak: it looks thin, dashes at three quarters of its
-  speed, and allows for that. Nobody starves.
-- **Three blooms** open with the page and at each dawn, where the herds have grazed least, clear of
-  the towers and of each other. Each would fill a herd from empty. What's left withers at dusk, and
-  food under a tower is out of reach.
-- **A hungry grazer dashes** from a lasting refuge to one where it has seen more food, if it expects
-  to arrive without overheating and to find shade. Arriving teaches it nothing, and escaping a
-  closing refuge comes first.
-- **These always hold.** A belly gains exactly what the ground under it loses, and only by day while
-  the grazer can rest. Hunger never starts a dash that the grazer expects to overheat on. The rules
-  above hold for weak grazers too.
+**Under 40% a grazer is hungry, and dashes for food.** It's proved that it does so just when it's
+hungry, has cooled right down, and isn't yet due to leave its refuge, and has had two looks at
+another with more food, which it expects to reach without overheating and to find in shade. So
+hunger never starts a dash that it expects to overheat on, and escaping comes first. It's proved to
+count only the food that was within its sight at its last glance. Which plots are in a refuge is
+only tested, and so are two preferences: the more it has been burned, the more it favors the
+shadiest way to a meal, and company won't draw a hungry one to less food.
+
+**Under 10% it's weak.** It looks thin, dashes at three quarters of its speed, and allows for that.
+It's proved to judge each dash by its own belly. The three quarters are only tested.
+
+**Three blooms open with the page and at each dawn.** It's proved that at most three places are
+chosen, on the plain and clear of the towers and of each other. It's only tested that they're the
+least grazed, that three open where there's room, that each would fill a herd from empty, and that
+they wither at dusk. "Least grazed" goes by the lichen that's missing, so ground that has grown
+back counts as untouched. Ties are drawn by lot, with the corners last.
+
+Nothing else is proved about the suns' paths, the towers, the motion, the diary, the picture or the
+page. The page's tests draw it on a software GPU, and look for the shadows, towers, grazers, burrows,
+lines, bare ground, blooms, dust and forecasts where they should be, and for the plain after a pinch,
+a drag, a key or a turn of the phone. It hasn't been run on a real GPU.
+
+## Balance
+A point is 1% of a belly.
 
 | Rate | |
 |-|-|
@@ -110,11 +132,24 @@ hasn't been run on a real GPU.
 | A plot, 2 paces square, holds | 0.66 points of lichen, which grow back in 465 seconds |
 | A bloom, 12 paces across, holds | 900 points, spread evenly over 32 plots |
 
+These figures are averaged over the second to the sixth dusk. The test's builder taps at most once
+in two seconds, to raise a tower between a bloom and a sun or to sink one that it raised.
+
+| Plain | Left alone: belly | Burrowings a day | With a builder: belly | Burrowings a day |
+|-|-|-|-|-|
+| Wide | 31% | 3.2 | 52% | 1.0 |
+| Tall | 30% | 2.4 | 50% | 0.2 |
+
+That's under the suns that the page starts with, and the plain is chaotic. In ten more runs with
+the suns turned, herds left alone had 22% to 36%, and the builder added 14 to 27 points. In one of
+those, 6.2 burrowed a day, and in the rest fewer than five. Herds that are left alone do well on the
+first day's untouched lichen, and are down to 20% or less by the sixth dusk.
+
 ## Limits
 - **Nothing is saved.** A reload starts afresh, and a sunk tower has no undo.
 - **A dash isn't rethought.** A grazer only stops once it's inside, or expects the refuge to be gone.
   So it can run on after it's too hot to get there, and a herd that's too big for a refuge can jostle
-  at the edge, still dashing, for twenty seconds.
+  at the edge, still dashing, for twenty seconds. One that turns weak on the way slows at once.
 - **The herds know by instinct that dawn is coming.** They leave the edges of the plain just before
   it, even on the first night. They also know which refuge each of the others is making for, which
   only sways the refuge that they prefer.
@@ -123,17 +158,17 @@ hasn't been run on a real GPU.
 
 ## The code
 It's all in site/src. world.stet steps the world, and session.stet runs it in the page. To read the
-claims, start at `World.step`. proofs/ keeps the proofs that took a long search.
+claims, start at `World.step` and `Herds.feed`. proofs/ keeps the proofs that took a long search.
 
 | Folder | What's in it |
 |-|-|
-| rules | Heat, forecasts, the choice to dash and learning, in whole numbers, with their claims |
-| land | The suns, the towers, their shadows, the refuges and the lichen |
+| rules | Heat, forecasts, bellies, the choice to dash and learning, in whole numbers, with their claims |
+| land | The suns, the towers, their shadows, the refuges, the lichen and the blooms |
 | grazers | Each grazer's memory, mind and gait, and the herds, with the claims that tie the rules to them |
 | viewer | What a person can do, and what the page tells them |
 | draw | The shaders. There are no images or meshes |
 | page | The canvas, the dial and the panels |
 
-The page uses Stet's look, icons, dialog, tooltips, shortcuts and extra/gestures. It leaves
-extra/zoomable, which zooms markup in a frame, because here the GPU's camera does the zooming and a
-press has to raise towers too.
+The page uses Stet's look, icons, dialog, tooltips, shortcuts, extra/data_table and extra/gestures. It
+leaves extra/zoomable, which zooms markup in a frame, because here the GPU's camera does the zooming
+and a press has to raise towers too.
