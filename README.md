@@ -150,6 +150,8 @@ first day's untouched lichen, and are down to 20% or less by the sixth dusk.
 - **A dash isn't rethought.** A grazer only stops once it's inside, or expects the refuge to be gone.
   So it can run on after it's too hot to get there, and a herd that's too big for a refuge can jostle
   at the edge, still dashing, for twenty seconds. One that turns weak on the way slows at once.
+- **Hungry herds mingle.** Each grazer goes for food on its own, so their lines are shorter and more
+  mixed than a fed herd's loops. They gather again at night.
 - **The herds know by instinct that dawn is coming.** They leave the edges of the plain just before
   it, even on the first night. They also know which refuge each of the others is making for, which
   only sways the refuge that they prefer.

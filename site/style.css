@@ -4,7 +4,7 @@
 html, body { margin: 0; height: 100%; overflow: hidden; background: #1c1238; }
 
 /* The status has a strip of its own, along the top or the left, so it never hides a grazer. */
-:root { --strip-top: 3.5rem; --strip-left: 0rem; }
+:root { --strip-top: 6.25rem; --strip-left: 0rem; }
 canvas {
   position: fixed;
   top: var(--strip-top);
@@ -42,16 +42,18 @@ dialog { color: #f6f0ff; background: #24164e; }
   inset: 0 0 auto;
   height: var(--strip-top);
   display: grid;
-  grid-template-columns: auto auto 1fr auto;
-  gap: 0 1.75rem;
+  grid-template-columns: 1fr auto;
+  gap: 0.125rem 0;
   align-content: center;
   align-items: center;
   padding-block: 0;
   border-radius: 0;
   white-space: nowrap;
 }
-.status-panel p { white-space: inherit; }
+.status-panel :is(h1, p) { white-space: inherit; }
+.count, .herds { grid-column: 1 / -1; display: flex; justify-content: space-between; gap: 0 0.75rem; }
 .bellies { display: flex; gap: 0 0.6rem; font-variant-numeric: tabular-nums; }
+.bellies span { width: min-content; white-space: normal; line-height: 1.1; text-align: center; }
 
 /* These are the herds' coats. */
 .herd-0 { color: #fff9ee; }
@@ -60,11 +62,12 @@ dialog { color: #f6f0ff; background: #24164e; }
 .herd-3 { color: #96d1ff; }
 .herd-4 { color: #eda6ff; }
 
-.tally { display: flex; gap: 1px; margin: 0.35rem 0 0.25rem; }
-.tally span { flex: 1; height: 6px; min-width: 3px; border-radius: 3px; background: #f6f0ff; transition: translate 0.5s, background 0.5s; }
+.tally { flex: 1; display: flex; gap: 1px; margin: 0.35rem 0 0.25rem; }
+.tally span { flex: 1; height: 6px; border-radius: 3px; background: #f6f0ff; transition: translate 0.5s, background 0.5s; }
 .tally .below { translate: 0 3px; background: #ff8a5c; }
 
-.controls { display: flex; gap: 2px; }
+.controls { grid-area: 1 / 2; display: flex; }
+.controls button { width: 2.1rem; min-width: 0; }
 .controls [aria-pressed="true"] { background: #6f4fe0; }
 
 .dial { right: 0.75rem; bottom: 0.75rem; padding: 0.25rem 0.25rem 0.4rem; text-align: center; }
@@ -97,17 +100,6 @@ dialog { color: #f6f0ff; background: #24164e; }
 .gauges .belly { flex-basis: 11rem; }
 .gauges progress { width: 0; }
 
-@media (max-width: 64rem) {
-  :root { --strip-top: 6.25rem; }
-  .status-panel { grid-template-columns: 1fr auto; gap: 0.125rem 0; }
-  .controls { grid-area: 1 / 2; gap: 0; }
-  .count, .herds { grid-column: 1 / -1; display: flex; justify-content: space-between; gap: 0 0.75rem; }
-  .bellies span { width: min-content; white-space: normal; line-height: 1.1; text-align: center; }
-  .controls button { width: 2.1rem; min-width: 0; }
-  .tally { flex: 1; }
-  .tally span { min-width: 0; }
-}
-
 @media (max-width: 640px) {
   .status-panel { padding-inline: 0.5rem; }
   .status-panel h1 { font-size: min(1.15rem, 4.6vw); }
@@ -122,7 +114,7 @@ dialog { color: #f6f0ff; background: #24164e; }
   .dial svg { width: 5.5rem; }
 }
 
-@media (max-height: 520px) and (orientation: landscape) {
+@media (orientation: landscape) {
   :root { --strip-top: 0rem; --strip-left: 11.5rem; }
   .status-panel {
     width: var(--strip-left);
@@ -136,8 +128,11 @@ dialog { color: #f6f0ff; background: #24164e; }
     white-space: normal;
   }
   .count, .herds { display: block; }
-  .tally span { min-width: 0; }
   .bellies { display: grid; grid-template-columns: 1fr 1fr; gap: 0; margin-bottom: 0.4rem; }
-  .bellies span { width: auto; text-align: start; }
-  .controls { margin-top: auto; gap: 0; }
+  .bellies span { width: auto; line-height: inherit; text-align: start; }
+}
+
+/* Blooms often open in the corners, so the dial joins the strip where there's room. */
+@media (orientation: landscape) and (min-height: 521px) {
+  .dial { right: auto; left: 1.25rem; background: none; box-shadow: none; }
 }

@@ -27,7 +27,7 @@ test "in a window of any shape, the status holds all of its words and covers non
   tab = if each(false, true) { open_phone() } else { open_world() }
   tab.set_gpu_drawing(false)
   for (width, height) in [
-    (1280, 800), (1030, 700), (660, 900), (360, 720), (320, 568), (844, 390), (568, 320),
+    (1280, 800), (1030, 530), (660, 900), (360, 720), (320, 568), (844, 390), (568, 320),
   ] {
     tab.resize(width, height)
     wait(50ms)
@@ -35,9 +35,12 @@ test "in a window of any shape, the status holds all of its words and covers non
     expect not status.overlaps(canvas)
     expect status.width * status.height + canvas.width * canvas.height == F64(width * height)
 
-    parts = tab.bounding_boxes(css("h1, .time, .census, .herd, .controls button"))
+    parts = tab.bounding_boxes(css("h1, .time, .census, .herd, .controls button, .dial"))
     for k, part in parts {
       expect part.width > 0.0 and not parts[..k].any(other => other.overlaps(part))
+    }
+
+    for part in tab.bounding_boxes(css(".status-panel :is(h1, .time, .census, .herd, button)")) {
       expect part.x >= 0.0 and part.x + part.width <= status.width
       expect part.y >= 0.0 and part.y + part.height <= status.height
     }
