@@ -27,7 +27,8 @@ test "in a window of any shape, the status holds all of its words and covers non
   tab = if each(false, true) { open_phone() } else { open_world() }
   tab.set_gpu_drawing(false)
   for (width, height) in [
-    (1280, 800), (1030, 530), (660, 900), (360, 720), (320, 568), (844, 390), (568, 320),
+    (1280, 800), (1030, 700), (1030, 530), (660, 900), (360, 720), (320, 568), (844, 390),
+    (568, 320),
   ] {
     tab.resize(width, height)
     wait(50ms)
