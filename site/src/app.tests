@@ -1,7 +1,9 @@
-import shading { direction, vec2 }
+import math { tau }
+import shading { Vec2, direction, vec2 }
 import test_tabs { css, open_tab, wait }
 import ./draw/creatures
 import ./draw/flowers
+import ./grazers/grazer { Grazer }
 import ./helpers {
   Look, brightest, click_at, color_of, color_through, is_dusty, is_in_plain_view, is_mid_pixel,
   is_petal, light_due, plots_around, is_like, is_stone, look_due, look_of, lone_shadow,
@@ -10,8 +12,9 @@ import ./helpers {
 }
 import ./land/pasture { full_lichen }
 import ./land/refuges
-import ./land/sky { Star }
+import ./land/sky { Star, day_ticks, daylight_ticks }
 import ./rules/belly
+import ./rules/ticks
 import ./viewer/turn { unturned }
 import ./viewer/viewer { Viewer, uv_of }
 import ./world { World, run_for }
@@ -120,6 +123,65 @@ test "at night the ground is dark, and each herd's rosette glows in its color" {
     ) else panic("every herd has been eating")
     color = color_of(tab, bite.to)
     expect brightest(color) > 170 and is_like(color, coat)
+  }
+}
+
+// Whether it has company within five paces, and all of that is from its own herd.
+fn is_among_its_own(world: World, grazer: Grazer) -> Bool {
+  company = world.herds.neighbors(world.sky)
+    .filter(other => other.id != grazer.id and (other.at - grazer.gait.at).length() < 5)
+  company.size >= 2 and company.all(other => other.herd == grazer.herd)
+}
+
+// Runs the world up to a tick, and returns how far round each grazer has turned since its line
+// was last broken.
+fn turns_until(edit world: World, tick: Int) -> List<F32> {
+  var turns = List.filled(world.herds.grazers.size, F32(0))
+  while world.sky.tick < tick {
+    facings = world.herds.grazers.map(grazer => grazer.gait.facing)
+    world.step()
+    for k, grazer in world.herds.grazers {
+      turns[k] = if grazer.is_grazing() {
+        turns[k] + facings[k].cross(grazer.gait.facing)
+      } else {
+        0
+      }
+    }
+  }
+
+  turns
+}
+
+// At 1280 by 800 the canvas is 1096 pixels wide, and shows 142 paces.
+fn pixel_in_window(place: Vec2) -> Vec2 { place * 1096 / 142 + vec2(1096, 800) / 2 }
+
+test "left alone until day 7, most grazers are in groups of one color, with their loops behind them" {
+  set_time_limit(30m)
+  var world = World(false)
+  turns = turns_until(edit world, 6 * day_ticks + daylight_ticks - 40 * ticks.per_second)
+  looping = world.herds.grazers.filter(grazer => {
+    is_among_its_own(world, grazer) and turns[grazer.id].abs() >= tau
+  })
+
+  expect looping.size > 45 / 2
+
+  tab = open_world()
+  tab.resize(1280, 800)
+  tab.click("Hurry")
+  skip_time(tab, 333)
+  expect tab.texts(css(".time")) == ["Day 7 · night in 0:40"]
+  for herd in Set.of(looping.map(grazer => grazer.herd)) {
+    // This is the newest piece of its line that fills a pixel and is clear of all else.
+    bite = world.lichen.bites.last_where(bite => {
+      Int(bite.herd) == herd
+        and (pixel_in_window(bite.to).map(shading.fract) - 0.5).length() < 0.2
+        and light_due(world, bite.to) is not none
+    }) else panic("it has been grazing")
+
+    expect world.sky.tick - Int(bite.tick) < 20 * ticks.per_second
+    pixel = pixel_in_window(bite.to)
+    color = tab.color_at(css("canvas"), F64(pixel.x), F64(pixel.y))
+    expect brightest(color) > 180 and is_like(color, creatures.coats[herd])
   }
 }
 

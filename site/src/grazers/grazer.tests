@@ -5,7 +5,7 @@ import ../land/sky { Sun }
 import ../land/towers { Plain }
 import ../rules/ticks
 import ../viewer/portrait { Portrait }
-import ./memory { disc }
+import ./memory { disc, with_food }
 import ./mind { bare_and_lush, scene_with, unlearn }
 
 fn standing_at(id: Int, x: F32, y: F32) -> Grazer {
@@ -286,4 +286,26 @@ test "a hungry grazer dashes to food, its card says so, and arriving teaches it 
   while grazer.mind.plan is :dashing(_, _) { step_among(edit grazer, bare_and_lush(10)) }
   expect grazer.mind.refuge()?.red == 1 and grazer.body.heat < heat_limit / 4
   expect grazer.mind.lead == 105
+}
+
+// A bare refuge around the grazer, and another just like it but for its food.
+fn bare_and(crumbs: Int, distance: F32) -> List<Refuge> {
+  at = vec2(distance, 0)
+  [disc(0, Vec2.zero(), 5), with_food(disc(1, at, 5), at, crumbs)]
+}
+
+fn with_belly(percent: Int) -> Grazer {
+  Grazer { ..standing_at(0, 1, 0), belly: percent * belly.one_percent }
+}
+
+test "a hungry grazer passes up half a point of food, and goes on drawing its loops" {
+  var grazer = with_belly(each(30, 5))
+  for tick in 0..20 * ticks.per_second {
+    step_among(edit grazer, bare_and(belly.one_percent / 2, 12))
+    if tick >= glance_ticks {
+      expect grazer.is_grazing() and grazer.mind.refuge()?.red == 0
+    }
+  }
+
+  expect grazer.gait.walked > 30
 }

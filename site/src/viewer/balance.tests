@@ -1,12 +1,15 @@
-// Six days on each plain, left alone and with a viewer who builds toward the blooms.
+// Many days on each plain, left alone and with a viewer who builds toward the blooms.
 import shading { Vec2, direction }
 import ../diary { Entry }
+import ../grazers/grazer { Grazer }
+import ../grazers/herds { population }
 import ../land/blooms
 import ../land/shade { Shadow }
 import ../land/sky { Star, Sun }
 import ../land/towers { Tower, radius_for }
 import ../rules/belly
 import ../rules/ticks
+import ../world { World }
 import ./viewer { Viewer, usual_height, uv_of }
 
 fn tap(edit viewer: Viewer, place: Vec2) {
@@ -70,4 +73,59 @@ test "herds left alone go hungry but seldom burrow, and building toward the bloo
   expect 5 * 20 <= alone.sum(row => row.belly) <= 5 * 50
   expect helped.sum(row => row.belly) >= alone.sum(row => row.belly) + 5 * 15
   for rows in [alone, helped] { expect rows.sum(row => row.burrowings) <= 5 * 5 }
+}
+
+const long_spell = 10 * ticks.per_second
+
+// How the grazers spent some days. `above` counts each one's ticks of daylight above ground, and
+// the next three count some of those: grazing in a long spell, dashing, and nearest to one of its
+// herd.
+data Habits {
+  above: Int = 0,
+  looping: Int = 0,
+  dashing: Int = 0,
+  with_kin: Int = 0,
+  burrowings: Int = 0,
+}
+
+fn nearest_other(world: World, grazer: Grazer) -> Grazer? {
+  world.herds.grazers.min_by(other => {
+    (other.id == grazer.id or other.body.is_burrowed, (other.gait.at - grazer.gait.at).length())
+  })
+}
+
+// Leaves the world alone until this day's dusk.
+fn habits_until(edit world: World, last_day: Int) -> Habits {
+  var habits = Habits {}, spells = List.filled(population, 0)
+  while world.diary.entries.last()?.day != last_day {
+    is_night = world.sky.is_night()
+    world.step()
+    if world.sky.is_night() and not is_night { habits.burrowings += world.herds.census().below }
+    for k, grazer in world.herds.grazers {
+      spells[k] = if grazer.is_grazing() and not is_night { spells[k] + 1 } else { 0 }
+      if is_night or grazer.body.is_burrowed { continue }
+      habits.above += 1
+
+      // A spell counts from its start, once it has turned out to be long.
+      if spells[k] == long_spell { habits.looping += long_spell }
+      if spells[k] > long_spell { habits.looping += 1 }
+      if grazer.mind.plan is :dashing(_, _) { habits.dashing += 1 }
+      if nearest_other(world, grazer)?.herd == grazer.herd { habits.with_kin += 1 }
+    }
+  }
+
+  habits
+}
+
+test "left alone for twelve days, the herds keep together, crop loops and seldom burrow" {
+  set_time_limit(10m)
+  var world = World(each(false, true))
+  _ = habits_until(edit world, 1)
+  for (days, last_day) in [(5, 6), (6, 12)] {
+    habits = habits_until(edit world, last_day)
+    expect habits.looping * 100 >= habits.above * 50
+    expect habits.dashing * 100 <= habits.above * 20
+    expect habits.with_kin * 100 >= habits.above * 65
+    expect habits.burrowings <= days * 5
+  }
 }
