@@ -63,17 +63,23 @@ test "lichen is cropped only where both suns are hidden, and nobody walks throug
   expect world.lichen.bites.size > 5000
 }
 
-// Adds up every grazer's heat at every tick of eight days. One unlucky burrowing can outweigh
-// a day's learning, so a shorter run says little.
-fn suffering(is_tall: Bool, suns_turned: F32, can_learn: Bool) -> Int {
-  var world = World(is_tall), total = 0
+// A new world, with both suns this many radians further round than the page has them.
+pub fn with_suns_turned(is_tall: Bool, turn: F32) -> World {
+  var world = World(is_tall)
   for star in Star.all {
     Sun { bearing, height } = world.sky.sun(star)
-    if suns_turned > 0 {
-      world.sky.place(star, Sun { bearing: bearing + suns_turned, height })
+    if turn > 0 {
+      world.sky.place(star, Sun { bearing: bearing + turn, height })
     }
   }
 
+  world
+}
+
+// Adds up every grazer's heat at every tick of eight days. One unlucky burrowing can outweigh
+// a day's learning, so a shorter run says little.
+fn suffering(is_tall: Bool, suns_turned: F32, can_learn: Bool) -> Int {
+  var world = with_suns_turned(is_tall, suns_turned), total = 0
   for _ in 0..8 * day_ticks {
     world.step()
     if not can_learn { unlearn_all(edit world.herds) }

@@ -1,5 +1,6 @@
 // Whether to stay or to dash, and where to. Only `choose` can make a Dash, so no grazer can start
 // one that breaks the rule on that type.
+import ./belly
 import ./body { Heat, cooling, heat_limit, warming_per_sun }
 import ./ticks { Ticks }
 
@@ -94,6 +95,13 @@ pub fn choose(
         result is some(dash) and not dash.is_desperate()
       }
     }
+  }
+
+  // It never gives up lasting shade for scraps. It goes to a patch that it likes better, or to more
+  // extra food than any belly uses up in all the time that a grazer can look ahead.
+  claim if staying.in_shade > lead and result is some(dash) {
+    dash.going.appeal > staying.appeal
+      or dash.going.food - staying.food > ticks.horizon * belly.burn(belly.full)
   }
 
   // It goes for food just when it's hungry, has cooled right down, has no closing refuge to escape,

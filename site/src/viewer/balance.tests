@@ -9,7 +9,7 @@ import ../land/sky { Star, Sun }
 import ../land/towers { Tower, radius_for }
 import ../rules/belly
 import ../rules/ticks
-import ../world { World }
+import ../world { World, with_suns_turned }
 import ./viewer { Viewer, usual_height, uv_of }
 
 fn tap(edit viewer: Viewer, place: Vec2) {
@@ -117,9 +117,11 @@ fn habits_until(edit world: World, last_day: Int) -> Habits {
   habits
 }
 
+// The first sky is the page's own. The others take the herds over other ground, and to other
+// blooms.
 test "left alone for twelve days, the herds keep together, crop loops and seldom burrow" {
-  set_time_limit(10m)
-  var world = World(each(false, true))
+  set_time_limit(20m)
+  var world = with_suns_turned(each(false, true), F32(each(0..6)))
   _ = habits_until(edit world, 1)
   for (days, last_day) in [(5, 6), (6, 12)] {
     habits = habits_until(edit world, last_day)
