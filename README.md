@@ -86,10 +86,8 @@ for food. It learns from nothing else. That learning helps is only tested, in tw
   that learns bears at least a quarter less heat than one that doesn't. Where they close in two to
   four seconds, learning sometimes hurts.
 - Over eight days, on both plains and under six skies together, herds that learn bear at least a
-  tenth less heat. One sky is no longer enough to judge by, because most of a hungry herd's heat
-  comes from dashing for food, and its luck with the blooms can outweigh what it has learned. Those
-  six give 13% less, and six more gave 7%. Single skies ran from 22% less to no better, so a retuning
-  could still turn this test by bad luck.
+  tenth less heat. One sky isn't enough to judge by, because a herd's luck with the blooms can
+  outweigh what it has learned. Those six give 14% less, and six more gave 21%.
 
 **A belly gains exactly what the ground under it loses.** The ground is kept in plots. It's proved
 that when the herds eat, each plot loses just what the bellies on it gain, so no mouthful is eaten
@@ -100,13 +98,20 @@ still at night and in a burrow. So the night's rosettes feed nobody, and nobody 
 tested that each starts at 60%, that bare ground grows back evenly over three days, and that nothing
 else takes food from the ground during a day.
 
-**Under 40% a grazer is hungry, and dashes for food.** It's proved that it does so just when it's
-hungry, has cooled right down, and isn't yet due to leave its refuge, and has had two looks at
-another with more food, which it expects to reach without overheating and to find in shade. So
-hunger never starts a dash that it expects to overheat on, and escaping comes first. It's proved to
-count only the food that was within its sight at its last glance. Which plots are in a refuge is
-only tested, and so are two preferences: the more it has been burned, the more it favors the
-shadiest way to a meal, and company won't draw a hungry one to less food.
+**Under 40% a grazer is hungry, and dashes for food that's worth the run.** That means a refuge with
+at least a fifth of a belly more food than its own. One untouched plot of a bloom has that much, and
+a refuge's lichen seldom does. It's proved that it goes for food just when it's hungry, has cooled
+right down, and isn't yet due to leave its refuge, and has had two looks at another with that much
+more, which it expects to reach without overheating and to find in shade. So hunger never starts a
+dash that it expects to overheat on, and escaping comes first. It's proved to count only the food
+that was within its sight at its last glance. Which plots are in a refuge is only tested, and so are
+two preferences: the more it has been burned, the more it favors the shadiest way to a meal, and
+company won't draw a hungry one to less food.
+
+**Hungry or fed, the herds keep together and crop loops.** It's proved that no grazer chooses to
+leave a refuge early for scraps: it goes to one that it likes better for its drift, company and
+room, or to more extra food than any belly uses in 30 seconds. That the herds then do keep together
+is only tested, by the figures under Balance.
 
 **Under 10% it's weak.** It looks thin, dashes at three quarters of its speed, and allows for that.
 It's proved to judge each dash by its own belly. The three quarters are only tested.
@@ -137,21 +142,33 @@ in two seconds, to raise a tower between a bloom and a sun or to sink one that i
 
 | Plain | Left alone: belly | Burrowings a day | With a builder: belly | Burrowings a day |
 |-|-|-|-|-|
-| Wide | 31% | 3.2 | 52% | 1.0 |
-| Tall | 30% | 2.4 | 50% | 0.2 |
+| Wide | 27% | 2.0 | 44% | 0.6 |
+| Tall | 34% | 0.6 | 51% | 0.8 |
 
-That's under the suns that the page starts with, and the plain is chaotic. In ten more runs with
-the suns turned, herds left alone had 22% to 36%, and the builder added 14 to 27 points. In one of
-those, 6.2 burrowed a day, and in the rest fewer than five. Herds that are left alone do well on the
-first day's untouched lichen, and are down to 20% or less by the sixth dusk.
+These are shares of the grazers' daylight above ground, when they're left alone. A grazer on bare
+ground counts as grazing if it's drawing its line.
+
+| | Tested to be | Wide, days 2 to 6 | 7 to 12 | Tall, days 2 to 6 | 7 to 12 |
+|-|-|-|-|-|-|
+| Grazing, in unbroken spells of ten seconds or more | at least 50% | 72% | 70% | 69% | 66% |
+| Dashing | at most 20% | 9% | 10% | 9% | 11% |
+| With one of its own herd as its nearest neighbor | at least 65% | 79% | 78% | 84% | 77% |
+| Burrowings a day | at most 5 | 2.0 | 3.0 | 0.6 | 0.5 |
+
+Both tables are for the suns that the page starts with, and the plain is chaotic. The second one's
+bounds are also tested with the suns turned five other ways. The builder's lift depends more on the
+sky, and is tested only under the page's own. In 24 runs under twelve skies, herds left alone had 24%
+to 40%, and the builder added 16 points on average, but from 4 to 26, and under 15 in eight runs.
+Herds that are left alone do well on the first day's untouched lichen, are down to 21% or less by the
+sixth dusk, and stay lean.
 
 ## Limits
 - **Nothing is saved.** A reload starts afresh, and a sunk tower has no undo.
 - **A dash isn't rethought.** A grazer only stops once it's inside, or expects the refuge to be gone.
   So it can run on after it's too hot to get there, and a herd that's too big for a refuge can jostle
   at the edge, still dashing, for twenty seconds. One that turns weak on the way slows at once.
-- **Hungry herds mingle.** Each grazer goes for food on its own, so their lines are shorter and more
-  mixed than a fed herd's loops. They gather again at night.
+- **Herds can still mix.** Several may share a bloom or a refuge, and a hungry straggler won't rejoin
+  its herd where there's less food. They gather again at night.
 - **The herds know by instinct that dawn is coming.** They leave the edges of the plain just before
   it, even on the first night. They also know which refuge each of the others is making for, which
   only sways the refuge that they prefer.

@@ -1,10 +1,12 @@
 import shading { vec2 }
+import ../land/blooms
 import ../land/pasture { all_food }
 import ../land/shade { Shade, crossed_suns, tower_at }
 import ../land/sky { Sun }
 import ../land/towers { Plain }
 import ../rules/ticks
 import ../viewer/portrait { Portrait }
+import ../world { bloom_food }
 import ./memory { disc, with_food }
 import ./mind { bare_and_lush, scene_with, unlearn }
 
@@ -308,4 +310,39 @@ test "a hungry grazer passes up half a point of food, and goes on drawing its lo
   }
 
   expect grazer.gait.walked > 30
+}
+
+// What a grazer is thinking once it has had two looks and a turn.
+fn thought_among(take grazer: Grazer, discs: List<Refuge>) -> Text {
+  for _ in 0..2 * glance_ticks { step_among(edit grazer, discs) }
+  Portrait.of(grazer).thought
+}
+
+const going_for_food = "Dashing for food, in shade that should last a good while."
+
+test "half of a bloom draws a hungry grazer, and a weak one if the run is safe at its pace" {
+  // The far run is 128 ticks in both suns, or 171 for a weak grazer, and 150 would overheat it.
+  (near, far) = (bare_and(bloom_food / 2, 12), bare_and(bloom_food / 2, 32))
+  expect thought_among(with_belly(30), near) == going_for_food
+  expect thought_among(with_belly(5), near) == going_for_food
+  expect thought_among(with_belly(30), far) == going_for_food
+  expect thought_among(with_belly(5), far) == "Grazing. This shade should last a good while."
+}
+
+test "one untouched plot of a bloom is enough to draw a hungry grazer from bare ground" {
+  expect thought_among(with_belly(30), bare_and(bloom_food / blooms.plot_count, 12))
+    == going_for_food
+}
+
+test "a weak grazer escapes from a closing refuge to a bare one, whatever food it leaves behind" {
+  (left_behind, bare) = (each(0, bloom_food), disc(1, vec2(12, 0), 5))
+  var grazer = with_belly(5)
+  for tick in 0..5 * ticks.per_second {
+    closing = with_food(disc(0, Vec2.zero(), 5 - ticks.seconds(tick)), Vec2.zero(), left_behind)
+    if grazer.mind.plan is not :dashing(_, _) { step_among(edit grazer, [closing, bare]) }
+  }
+
+  expect Portrait.of(grazer).thought == "Dashing for shade that should last a good while."
+  for _ in 0..3 * ticks.per_second { step_among(edit grazer, [bare]) }
+  expect grazer.mind.plan == :settled(bare.id) and grazer.body.can_rest()
 }

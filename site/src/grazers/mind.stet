@@ -204,7 +204,7 @@ pub spec fn has_left_in_time(before: Mind, after: Mind, me: Thinker, shade: Shad
 }
 
 // It goes for food just when it's hungry and cold in a refuge that will last, and has had two looks
-// at another with more food, which it expects to reach safely and find in shade.
+// at another with a fifth of a belly more, which it expects to reach safely and find in shade.
 pub spec fn has_heeded_hunger(before: Mind, after: Mind, me: Thinker, shade: Shade) -> Bool {
   aware = Mind { ..before, memory: after.memory }
   if aware.is_still_running(me.at) { return true }
@@ -214,7 +214,7 @@ pub spec fn has_heeded_hunger(before: Mind, after: Mind, me: Thinker, shade: Sha
     going = expected_run(seen, me, after.lead, shade)
     not seen.is_new
       and seen.id != home?.id
-      and going.food > staying.food
+      and 5 * (going.food - staying.food) >= belly.full
       and not going.overheats(me.body.heat)
       and going.in_shade > 0
   }

@@ -242,7 +242,8 @@ test "food that's out of sight changes no choice, though the way to it is all sh
   shade = Shade { red: [stripe(-4, 70)], blue: [stripe(-4, 70)] }
   (home, far) = (disc(0, me.at, 4), disc(1, vec2(55, 0), 8))
   without = after_two_looks(with_belly(30), [home, far], shade)
-  expect after_two_looks(with_belly(30), [home, with_food(far, vec2(59, 0), 999)], shade) == without
+  expect after_two_looks(with_belly(30), [home, with_food(far, vec2(59, 0), belly.full)], shade)
+    == without
   expect after_two_looks(with_belly(30), bare_and_lush(59), shade).plan == without.plan
   expect after_two_looks(with_belly(30), bare_and_lush(57), shade).plan is :dashing(_, _)
 }

@@ -9,6 +9,10 @@ const full_sun = 2 * warming_per_sun
 // A grazer that isn't in a hurry only moves for a patch that's this much more appealing.
 const inertia = 5 * ticks.per_second
 
+// A hungry grazer passes up a patch that hasn't this much more food than its own. One plot of a
+// bloom has, but a refuge's lichen seldom does, so a herd isn't scattered by its own grazing.
+const meal = 20 * belly.one_percent
+
 pub type Warming = Int where 1 <= it <= full_sun
 
 // How much a grazer likes a patch for its drift, its company and its room. It's counted in the
@@ -62,9 +66,9 @@ pub type Dash {
   claim not @going.overheats(@heat) or @staying.endurance(@heat) < @going.endurance(@heat)
   // Nor one that it expects to end with no shade, since it would overheat there instead.
   claim @going.in_shade > 0 or @staying.endurance(@heat) < @going.endurance(@heat)
-  // Hunger is never an excuse for either, and only leads to more food.
+  // Hunger is never an excuse for either, and only leads to a meal.
   claim if @is_for_food {
-    not @going.overheats(@heat) and @going.in_shade > 0 and @going.food > @staying.food
+    not @going.overheats(@heat) and @going.in_shade > 0 and @going.food - @staying.food >= meal
   }
 
 pub fn Dash.is_desperate(self) -> Bool { @going.overheats(@heat) }
@@ -105,9 +109,11 @@ pub fn choose(
   }
 
   // It goes for food just when it's hungry, has cooled right down, has no closing refuge to escape,
-  // and can safely reach shade with more.
+  // and can safely reach shade with a fifth of a belly more.
   spec knows_of_more = any route in routes {
-    route.food > staying.food and not route.overheats(heat) and route.in_shade > 0
+    5 * (route.food - staying.food) >= belly.full
+      and not route.overheats(heat)
+      and route.in_shade > 0
   }
 
   claim (result?.is_for_food == true)
@@ -135,7 +141,7 @@ pub fn choose(
     } else {
       if not is_worth_it(heat, lead, staying, going) { continue }
 
-      // If company could draw it away from its food, hunger would only send it straight back.
+      // If company could draw it away from its food, hunger might only send it straight back.
       if seeks_food and going.food < staying.food { continue }
     }
 
@@ -147,7 +153,7 @@ pub fn choose(
 }
 
 fn is_better_pasture(heat: Heat, staying: Prospect, going: Prospect) -> Bool {
-  going.food > staying.food and not going.overheats(heat) and going.in_shade > 0
+  going.food - staying.food >= meal and not going.overheats(heat) and going.in_shade > 0
 }
 
 fn is_worth_it(heat: Heat, lead: Ticks, staying: Prospect, going: Prospect) -> Bool {

@@ -41,7 +41,7 @@ test "with time in hand, it moves only for a much better patch" {
 test "with nowhere to go, it stays" { expect choose(0, lead, ending_soon, []) is none }
 
 const sparse = Prospect { in_shade: 900, food: 10 }
-const lush = Prospect { ..near, food: 11 }
+const lush = Prospect { ..near, food: 10 + belly.full / 5 }
 
 test "a hungry grazer goes for more food once it has cooled, and a fed one doesn't" {
   company = Prospect { ..near, appeal: 900, food: 10 }
@@ -49,6 +49,14 @@ test "a hungry grazer goes for more food once it has cooled, and a fed one doesn
   expect choose(1, lead, sparse, [lush], is_hungry: true) is none
   expect choose(0, lead, sparse, [lush]) is none
   expect choose(0, lead, sparse, [Prospect { ..lush, in_shade: 0 }], is_hungry: true) is none
+}
+
+test "a hungry grazer passes up a crumb less than a fifth of a belly more, however much it has" {
+  here = Prospect { ..sparse, food: each(0, belly.full) }
+  for (extra, goes) in [(belly.full / 5 - 1, false), (belly.full / 5, true)] {
+    there = Prospect { ..near, food: here.food + extra }
+    expect (choose(0, lead, here, [there], is_hungry: true) is not none) == goes
+  }
 }
 
 test "company draws a fed grazer away from food, but not a hungry one" {
