@@ -24,11 +24,11 @@ pub fn open_world() -> BrowserTab {
   tab
 }
 
-pub fn open_phone() -> BrowserTab {
+pub fn open_phone(width: Int = 360, height: Int = 720) -> BrowserTab {
   tab = open_blank_tab()
   tab.add_gpu()
   tab.add_touch_screen()
-  tab.resize(360, 720)
+  tab.resize(width, height)
   tab.visit("/")
   wait(50ms)
   tab

@@ -1,5 +1,6 @@
-import test_tabs { BrowserTab, css, wait }
-import ../helpers { open_paused }
+import shading { vec2 }
+import test_tabs { BoundingBox, BrowserTab, css, wait }
+import ../helpers { is_stone, open_paused, open_phone, skip_time }
 
 with test_tabs
 
@@ -48,6 +49,43 @@ test "each finger moves the sun that it took and no other, whichever lands or li
   }
 
   tab.finger_move(dial, -20.0, 20.0, finger: 3)
+  expect told_of(tab, :red) == "bearing 180°, 30° high"
+  expect told_of(tab, :blue) == "bearing 90°, 30° high"
+}
+
+test "on a phone or a tablet the dial hides no corner, and a finger can build there and drag the suns" {
+  set_time_limit(8m)
+  (width, height) = each((390, 800), (800, 390), (800, 1280))
+  tab = open_phone(width, height)
+  tab.click("Pause")
+
+  // The plain is in the middle of the canvas, which just fits it and three paces of rock all round.
+  (canvas, box) = (tab.bounding_box(css("canvas")), tab.bounding_box(css(".dial")))
+  size = vec2(F32(canvas.width), F32(canvas.height))
+  extent = if width < height { vec2(42, 68) } else { vec2(68, 42) }
+  pixels_per_pace = min(size.x / (extent.x + 3), size.y / (extent.y + 3)) / 2
+  (low, high) = (size / 2 - extent * pixels_per_pace, size / 2 + extent * pixels_per_pace)
+  expect not box.overlaps(BoundingBox {
+    x: canvas.x + F64(low.x),
+    y: canvas.y + F64(low.y),
+    width: F64(high.x - low.x),
+    height: F64(high.y - low.y),
+  })
+
+  (foot, top) = (high - 8 * pixels_per_pace, high - vec2(8, 14.5) * pixels_per_pace)
+  expect not is_stone(tab.color_at(css("canvas"), F64(top.x), F64(top.y)))
+  tab.finger_down(css("canvas"), F64(foot.x), F64(foot.y))
+  tab.finger_up()
+  skip_time(tab, 3)
+  expect is_stone(tab.color_at(css("canvas"), F64(top.x), F64(top.y)))
+
+  tab.set_gpu_drawing(false)
+  for (from, to) in [((-35.0, -15.0), (0.0, 32.0)), ((10.0, -35.0), (32.0, 0.0))] {
+    tab.finger_down(dial, from.0, from.1)
+    tab.finger_move(dial, to.0, to.1)
+    tab.finger_up()
+  }
+
   expect told_of(tab, :red) == "bearing 180°, 30° high"
   expect told_of(tab, :blue) == "bearing 90°, 30° high"
 }
