@@ -89,3 +89,24 @@ test "on a phone or a tablet the dial hides no corner, and a finger can build th
   expect told_of(tab, :red) == "bearing 180°, 30° high"
   expect told_of(tab, :blue) == "bearing 90°, 30° high"
 }
+
+test "in a window of any shape, all of the dial is in view, finger-sized and clear of the world" {
+  set_time_limit(8m)
+  tab = open_paused()
+  for short in [260, 319, 320, 360, 384, 385, 430, 520, 568, 640, 641, 800] {
+    for long in [568, 641, 800, 932, 1280, 2000] {
+      for (width, height) in [(long, short), (max(short, 320), long)] {
+        tab.resize(width, height)
+        wait(20ms)
+        (box, canvas) = (tab.bounding_box(css(".dial")), tab.bounding_box(css("canvas")))
+        expect not box.overlaps(canvas)
+        expect box.x >= 0.0 and box.x + box.width <= F64(width)
+        expect box.y >= 0.0 and box.y + box.height <= F64(height)
+        expect tab.bounding_box(dial).width >= 88.0
+        for part in tab.bounding_boxes(css("h1, .time, .census, .herd, .controls button, .hint")) {
+          expect not box.overlaps(part)
+        }
+      }
+    }
+  }
+}
