@@ -18,7 +18,7 @@ and it's up to you to bring shade to them.
 - **Raise a tower** with a tap on the ground, or hold to make it taller. Tap a tower to sink it.
   The plain holds 20.
 - **Move the suns** on the dial, by dragging or with the arrow keys. They carry on from there. You
-  can't make one set early, or rise at night.
+  can't make one set early, or rise at night. The dial is in the status's strip, clear of the plain.
 - **Follow a grazer** with a tap, or with G. You see where it expects its refuge's edges to go, how
   long it gives each refuge that it knows of, its belly, and what it's thinking.
 - **Feed the herds** by raising towers whose shadows cross on a bloom. Brown ground has been eaten
@@ -125,7 +125,8 @@ back counts as untouched. Ties are drawn by lot, with the corners last.
 Nothing else is proved about the suns' paths, the towers, the motion, the diary, the picture or the
 page. The page's tests draw it on a software GPU, and look for the shadows, towers, grazers, burrows,
 lines, bare ground, blooms, dust and forecasts where they should be, and for the plain after a pinch,
-a drag, a key or a turn of the phone. It hasn't been run on a real GPU.
+a drag, a key or a turn of the phone. They check that the dial is in view and off the plain in 144
+windows, from 568 by 260 up. It hasn't been run on a real GPU.
 
 ## Balance
 A point is 1% of a belly.
@@ -172,6 +173,8 @@ sixth dusk, and stay lean.
 - **The herds know by instinct that dawn is coming.** They leave the edges of the plain just before
   it, even on the first night. They also know which refuge each of the others is making for, which
   only sways the refuge that they prefer.
+- **The hint and a grazer's card lie over the plain,** at its lower left. Taps pass through the hint,
+  which goes at the first one.
 - **Forecasts use four axes.** A grazer sees just where the edges are, but watches them move along
   those four. So a long, thin refuge that slants can seem wide enough when it isn't.
 

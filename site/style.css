@@ -3,8 +3,8 @@
 
 html, body { margin: 0; height: 100%; overflow: hidden; background: #1c1238; }
 
-/* The status has a strip of its own, along the top or the left, so it never hides a grazer. */
-:root { --strip-top: 6.25rem; --strip-left: 0rem; }
+/* The status and the dial have a strip along the top or the left, so they never hide the plain. */
+:root { --strip-top: 10rem; --strip-left: 0rem; }
 canvas {
   position: fixed;
   top: var(--strip-top);
@@ -42,8 +42,8 @@ dialog { color: #f6f0ff; background: #24164e; }
   inset: 0 0 auto;
   height: var(--strip-top);
   display: grid;
-  grid-template-columns: 1fr auto;
-  gap: 0.125rem 0;
+  grid-template: "title controls dial" "count count dial" "herds herds dial" / 1fr auto auto;
+  gap: 0 0.75rem;
   align-content: center;
   align-items: center;
   padding-block: 0;
@@ -51,7 +51,9 @@ dialog { color: #f6f0ff; background: #24164e; }
   white-space: nowrap;
 }
 .status-panel :is(h1, p) { white-space: inherit; }
-.count, .herds { grid-column: 1 / -1; display: flex; justify-content: space-between; gap: 0 0.75rem; }
+.count, .herds { display: flex; justify-content: space-between; gap: 0 0.75rem; }
+.count { grid-area: count; }
+.herds { grid-area: herds; flex-wrap: wrap; }
 .bellies { display: flex; gap: 0 0.6rem; font-variant-numeric: tabular-nums; }
 .bellies span { width: min-content; white-space: normal; line-height: 1.1; text-align: center; }
 
@@ -66,12 +68,12 @@ dialog { color: #f6f0ff; background: #24164e; }
 .tally span { flex: 1; height: 6px; border-radius: 3px; background: #f6f0ff; transition: translate 0.5s, background 0.5s; }
 .tally .below { translate: 0 3px; background: #ff8a5c; }
 
-.controls { grid-area: 1 / 2; display: flex; }
+.controls { grid-area: controls; display: flex; }
 .controls button { width: 2.1rem; min-width: 0; }
 .controls [aria-pressed="true"] { background: #6f4fe0; }
 
-.dial { right: 0.75rem; bottom: 0.75rem; padding: 0.25rem 0.25rem 0.4rem; text-align: center; }
-.dial svg { display: block; width: 8.5rem; touch-action: none; cursor: grab; overflow: visible; }
+.dial { grid-area: dial; text-align: center; }
+.dial svg { display: block; width: 8.5rem; margin-inline: auto; touch-action: none; cursor: grab; overflow: visible; }
 .dial .sky { fill: #e9d3a0; transition: fill 3s; }
 .dial.night .sky { fill: #151a3c; }
 .dial .ring { fill: none; stroke: rgb(120 90 140 / 0.35); stroke-width: 0.7; stroke-dasharray: 1.5 2.5; }
@@ -86,6 +88,7 @@ dialog { color: #f6f0ff; background: #24164e; }
 .dial .sun-blue { fill: #3d9bff; filter: drop-shadow(0 0 4px #3d9bff); }
 .dial.night .sun { opacity: 0.55; }
 
+/* These stop short of the lower right corner. */
 .hint, .card-panel { left: calc(var(--strip-left) + 0.75rem); bottom: 0.75rem; max-width: calc(100vw - var(--strip-left) - 11.5rem); }
 .hint { margin: 0; pointer-events: none; }
 .card-panel { width: 22rem; }
@@ -101,17 +104,17 @@ dialog { color: #f6f0ff; background: #24164e; }
 .gauges progress { width: 0; }
 
 @media (max-width: 640px) {
-  .status-panel { padding-inline: 0.5rem; }
-  .status-panel h1 { font-size: min(1.15rem, 4.6vw); }
+  .status-panel {
+    grid-template: "title dial" "controls dial" "count dial" "herds herds" / 1fr auto;
+    gap: 0.125rem 0.5rem;
+    padding-inline: 0.5rem;
+  }
+  .count { display: block; }
   .bellies { flex: 1; justify-content: space-between; gap: 0; }
   .dial svg { width: 6.5rem; }
   .hint, .card-panel { max-width: calc(100vw - var(--strip-left) - 9.25rem); }
   .thought { min-height: 2.8em; }
   .lesson { display: none; }
-}
-
-@media (max-height: 520px) {
-  .dial svg { width: 5.5rem; }
 }
 
 @media (orientation: landscape) {
@@ -130,9 +133,22 @@ dialog { color: #f6f0ff; background: #24164e; }
   .count, .herds { display: block; }
   .bellies { display: grid; grid-template-columns: 1fr 1fr; gap: 0; margin-bottom: 0.4rem; }
   .bellies span { width: auto; line-height: inherit; text-align: start; }
+  .dial { margin-top: auto; }
+
+  /* It takes the height that the words leave. */
+  .dial svg { width: clamp(5.5rem, 100dvh - 18.5rem, 8.5rem); }
 }
 
-/* Blooms often open in the corners, so the dial joins the strip where there's room. */
-@media (orientation: landscape) and (min-height: 521px) {
-  .dial { right: auto; left: 1.25rem; background: none; box-shadow: none; }
+@media (orientation: landscape) and (max-height: 384px) {
+  .status-panel { gap: 0.125rem; padding-block: 0.25rem; }
+  .bellies { margin-bottom: 0; }
+  .lesson { display: none; }
+}
+
+/* There's no room left under the words, so the dial goes beside them. */
+@media (min-width: 560px) and (max-height: 319px) {
+  :root { --strip-left: 17.5rem; }
+  .status-panel { padding-right: 6.5rem; }
+  .dial { position: absolute; right: 0.5rem; bottom: 0.5rem; }
+  .hint, .card-panel { min-width: 15rem; }
 }

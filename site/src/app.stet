@@ -1,5 +1,5 @@
-// The page: the status runs along one edge, the world fills the rest, and a few small panels
-// float over it.
+// The page: the status and the dial run along one edge, the world fills the rest, and a hint or
+// a grazer's card floats over it.
 import widgets/tooltips { Tooltips }
 import ./page/card { Card }
 import ./page/controls { Controls }
@@ -14,10 +14,9 @@ view Page() {
     if session.has_gpu == false {
       <p class="panel notice">"This page needs WebGPU."</p>
     } else if session.report is some(report) {
-      <Status report={report}><Controls/></Status>
+      <Status report={report}><Controls/><Dial report={report}/></Status>
       <controls.Dialogs entries={report.diary}/>
       <Card portrait={report.followed}/>
-      <Dial report={report}/>
     }
     <Tooltips/>
   </main>

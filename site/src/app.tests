@@ -415,18 +415,18 @@ test "on a phone the panels fit without overlapping, and a finger raises a tower
   set_time_limit(4m)
   tab = open_phone()
   panels = tab.bounding_boxes(css(".panel"))
-  expect panels.size == 3
+  expect panels.size == 2
   for k, panel in panels {
     expect panel.x >= 0.0 and panel.x + panel.width <= 360.0
     expect not panels[..k].any(other => other.overlaps(panel))
   }
 
-  // The plain is turned on its side, at four pixels to a pace.
-  expect not is_stone(tab.color_at(css("canvas"), 260.0, 90.0))
-  tab.finger_down(css("canvas"), 260.0, 110.0)
+  // The plain is turned on its side, at about four pixels to a pace.
+  expect not is_stone(tab.color_at(css("canvas"), 260.0, 63.0))
+  tab.finger_down(css("canvas"), 260.0, 83.0)
   tab.finger_up()
   skip_time(tab, 3)
-  expect is_stone(tab.color_at(css("canvas"), 260.0, 90.0))
+  expect is_stone(tab.color_at(css("canvas"), 260.0, 63.0))
 }
 
 test "on a phone that's turned after loading, the plain fills the window and the dial turns with it" {

@@ -55,7 +55,7 @@ pub view Dial(report: Report) {
 
   fn let_go(event: PointerEvent) { _ = @held.swap_remove(event.id) }
 
-  <section class="panel dial" class.night={report.is_night} aria-label="The sky">
+  <section class="dial" class.night={report.is_night} aria-label="The sky">
     <svg
       viewBox="-60 -60 120 120"
       on.pointerdown={grab(event)}
