@@ -110,8 +110,8 @@ company won't draw a hungry one to less food.
 
 **Hungry or fed, the herds keep together and crop loops.** It's proved that no grazer chooses to
 leave a refuge early for scraps: it goes to one that it likes better for its drift, company and
-room, or to more extra food than any belly uses in 30 seconds. That the herds then do keep together
-is only tested, by the figures under Balance.
+room, or to more extra food than any belly uses in 30 seconds. How much it likes a refuge is only
+tested, and so is that the herds then do keep together, by the figures under Balance.
 
 **Under 10% it's weak.** It looks thin, dashes at three quarters of its speed, and allows for that.
 It's proved to judge each dash by its own belly. The three quarters are only tested.

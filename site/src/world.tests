@@ -96,9 +96,8 @@ fn suffering_under_six_skies(can_learn: Bool) -> Int {
   )
 }
 
-// Most of a hungry herd's heat comes from dashing for food, so under one sky its luck with the
-// blooms can outweigh what it has learned. If this fails alone, see whether the steady courses in
-// grazer.tests agree.
+// Under one sky, a herd's luck with the blooms can outweigh what it has learned. If this fails
+// alone, see whether the steady courses in grazer.tests agree.
 test "herds that learn when to leave stay cooler than herds that don't" {
   set_time_limit(20m)
   expect suffering_under_six_skies(true) < suffering_under_six_skies(false) * 9 / 10
