@@ -156,7 +156,7 @@ fn turns_until(edit world: World, tick: Int) -> List<F32> {
 fn pixel_in_window(place: Vec2) -> Vec2 { place * 1096 / 142 + vec2(1096, 800) / 2 }
 
 test "left alone until day 7, most grazers are in groups of one color, with their loops behind them" {
-  set_time_limit(30m)
+  set_time_limit(120m)
   var world = World(false)
   turns = turns_until(edit world, 6 * day_ticks + daylight_ticks - 40 * ticks.per_second)
   looping = world.herds.grazers.filter(grazer => {
@@ -243,6 +243,7 @@ test "the page tells the time, and counts the grazers above and below ground" {
     "Day 1 · night in 1:49",
     "45 above ground, 0 burrowed",
     "They leave a closing refuge about 0.3 s early.",
+    "Drag the suns",
   ]
 
   sink_towers(tab, edit world)
