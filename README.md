@@ -8,7 +8,7 @@ day's loops glow, the burrowed come up, and each herd walks a rosette. A day and
 two and a half minutes.
 
 The lichen runs out, and herds that are left alone go hungry. Each dawn three orange blooms open,
-and it's up to you to bring shade to them.
+and it's up to you to bring shade to them, or to carry one to the herds.
 
     stet run      # serves it at http://127.0.0.1:8080, for a browser that has WebGPU
     stet prove    # proves the rules
@@ -23,6 +23,8 @@ and it's up to you to bring shade to them.
   long it gives each refuge that it knows of, its belly, and what it's thinking.
 - **Feed the herds** by raising towers whose shadows cross on a bloom. Brown ground has been eaten
   bare, and each line has the color of the herd that cropped it.
+- **Move a bloom,** once a day, with the flower button or M. Tap a bloom, and then its new place.
+  A line over the title says which tap is wanted. Escape, M or the button calls it off.
 - **Read the diary** with its button, or with D. It has a row for each of the last seven dusks.
 - Scroll or pinch to zoom, and drag to look around. P pauses, and H hurries.
 - **With a keyboard,** Tab to the plain. The arrows move a ring, which slides the view at the
@@ -121,6 +123,19 @@ chosen, on the plain and clear of the towers and of each other. It's only tested
 least grazed, that three open where there's room, that each would fill a herd from empty, and that
 they wither at dusk. "Least grazed" goes by the lichen that's missing, so ground that has grown
 back counts as untouched. Ties are drawn by lot, with the corners last.
+
+**The viewer can move one bloom a day,** by daylight, paused or not. Each dawn renews the move, and
+unused ones don't add up.
+- The bloom lands on the nearest place within two paces of the tap that has the room it would need at
+  dawn. That may overlap its old place, and even putting it back just there uses the move.
+- It takes along just the petals that it has left, plot for plot, including any under a tower. The
+  lichen stays as it is, and the bloom withers at dusk like any other.
+- One that has been eaten to the last petal can't be picked, but others still keep clear of its place.
+- A tap that misses every bloom, or finds no room, is crossed out, and the viewer can tap again.
+- Meanwhile no tap or hold raises, sinks or follows anything, and a hold counts as a tap. A press
+  that's still down when the move begins or is called off does nothing more.
+- Calling it off doesn't use it up, and dusk calls it off too. An Escape that calls it off doesn't
+  also let go of a grazer that's being followed.
 
 Nothing else is proved about the suns' paths, the towers, the motion, the diary, the picture or the
 page. The page's tests draw it on a software GPU, and look for the shadows, towers, grazers, burrows,
