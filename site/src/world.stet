@@ -1,5 +1,6 @@
 // The whole world, which moves on one tick at a time. It holds nothing of the GPU's, so it outlives
 // a GPU that's lost.
+import shading { Vec2 }
 import ./diary { Diary, Entry }
 import ./grazers/grazer { Grazer, belly_unfed, has_chosen, has_learned, has_watched }
 import ./grazers/herds { Herds, herd_size }
@@ -31,6 +32,7 @@ pub type World {
   pub readonly lichen: Lichen = Lichen(),
   pub readonly diary: Diary = Diary(),
   parade: Parade? = none,
+  day_of_last_move: Int? = none,
 }
 
 // The herds start in the largest refuges, and have had a moment to spread out and look around.
@@ -162,6 +164,21 @@ fn World.end_day(edit self) {
 
 fn World.open_blooms(edit self) {
   for site in blooms.sites(@pasture, @plain, @sky.day()) { @pasture.open_bloom(site, bloom_food) }
+}
+
+pub fn World.can_move_bloom(self) -> Bool {
+  not @sky.is_night() and @day_of_last_move != @sky.day()
+}
+
+// Moves one of the pasture's blooms to about this place. Returns false if there's no room there, or
+// no move to be had.
+pub fn World.move_bloom(edit self, bloom: Int, wanted: Vec2) -> Bool {
+  if not @can_move_bloom() { return false }
+  site =
+    blooms.site_near(wanted, @pasture.layout, @plain, @pasture.blooms_but(bloom)) else return false
+  @pasture.move_bloom(bloom, site)
+  @day_of_last_move = @sky.day()
+  true
 }
 
 fn World.lead_parade(edit self) {

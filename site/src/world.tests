@@ -1,9 +1,11 @@
 import shading { Vec2, vec2 }
+import ./grazers/gait { Gait }
 import ./grazers/grazer { grazing_at }
 import ./grazers/herds { put, unlearn_all }
-import ./land/pasture { full_lichen }
+import ./land/pasture { full_lichen, plot_under }
 import ./land/sky { Star, Sun, day_ticks, daylight_ticks }
 import ./rules/belly { one_percent }
+import ./viewer/portrait { Portrait }
 
 pub fn run_for(edit world: World, seconds: Int) {
   for _ in 0..seconds * ticks.per_second { world.step() }
@@ -295,4 +297,80 @@ test "in each tick of a day, each plot loses just what the bellies on it gain" {
   }
 
   expect world.pasture.plots.count(plot => plot.lichen < full_lichen / 3) > 200
+}
+
+pub fn run_until_dawn(edit world: World) {
+  run_until_night(edit world)
+  while world.sky.is_night() { world.step() }
+}
+
+test "there's one move a day, by daylight, and neither a refusal nor an unused day changes that" {
+  set_time_limit(2m)
+  var world = World(false)
+  run_until_night(edit world)
+  expect not world.can_move_bloom() and not world.move_bloom(0, vec2(-10, -14))
+
+  for _ in 0..2 {
+    run_until_dawn(edit world)
+    at_dawn = copy world
+    expect not world.move_bloom(0, vec2(22, 4)) and world == at_dawn
+    expect world.move_bloom(0, vec2(-10, -14))
+
+    // There's room just where it has come from.
+    while not world.sky.is_night() {
+      expect not world.move_bloom(2, at_dawn.pasture.blooms[0])
+      world.step()
+    }
+
+    expect world.pasture.blooms.is_empty() and world.pasture.petals_left() == 0
+  }
+}
+
+test "moving a bloom that has been grazed doesn't refill it, or change what the diary says was eaten" {
+  var world = World(false)
+  while world.sky.tick < daylight_ticks - 1 { world.step() }
+  grazed = world.pasture.blooms.find_where(bloom => plot_under(world.pasture, bloom).petals == 0)
+    else panic("the herds pass over a bloom")
+  var moved = copy world
+  expect moved.move_bloom(grazed, vec2(-60, -34))
+  expect moved.pasture.petals_left() == world.pasture.petals_left()
+
+  world.step()
+  moved.step()
+  expect moved.diary == world.diary
+}
+
+// One grazer lives on the world's plain for a while, under suns that have stopped.
+fn live_alone(edit grazer: Grazer, edit world: World, duration: Int) {
+  for _ in 0..duration {
+    scene = Scene { ..world.scene(), neighbors: [] }
+    grazer.step(
+      if grazer.age % glance_ticks == 0 { scene } else { Scene { ..scene, refuges: none } }
+    )
+    grazer.eat(edit world.pasture, scene)
+  }
+}
+
+test "a hungry grazer dashes to a bloom that's moved into a bare refuge nearby, and its belly rises" {
+  var world = World(false)
+  for plot in 0..world.pasture.plots.size {
+    _ = world.pasture.give(world.pasture.layout.middle_of(plot), belly.full, [])
+  }
+
+  world.pasture.wither()
+  world.pasture.open_bloom(vec2(50, 0), bloom_food)
+
+  // The nearest refuge to its own is 14 paces away.
+  (home, nearby) = (vec2(38, -1), vec2(34, 12))
+  var grazer = Grazer { id: 0, herd: 0, gait: Gait { at: home }, belly: 30 * one_percent }
+  live_alone(edit grazer, edit world, 2 * ticks.per_second)
+  expect Portrait.of(grazer).thought == "Grazing. This shade should last a good while."
+  expect grazer.mind.goal()?.food == 0 and (grazer.gait.at - home).length() < 5
+
+  expect world.move_bloom(0, nearby)
+  live_alone(edit grazer, edit world, 2 * glance_ticks)
+  expect Portrait.of(grazer).thought == "Dashing for food, in shade that should last a good while."
+
+  live_alone(edit grazer, edit world, 8 * ticks.per_second)
+  expect (grazer.gait.at - nearby).length() < 6 and grazer.belly > 50 * one_percent
 }

@@ -1,6 +1,6 @@
-// Where the day's blooms open.
+// Where the day's blooms open, and where one can be moved to.
 import shading { Vec2, random }
-import ./pasture { Pasture, full_lichen, plot_width }
+import ./pasture { Layout, Pasture, full_lichen }
 import ./towers { Plain, radius_for }
 
 pub const most_blooms = 3
@@ -9,6 +9,9 @@ pub const radius: F32 = 6
 // A bloom's middle is where four plots meet, and it covers this many.
 pub const plot_count = 32
 
+// A bloom that's moved lands within this many paces of the place that was asked for.
+const leeway: F32 = 2
+
 // The middles of as many blooms as there's room for, least grazed first. The seed picks among
 // places that are equally grazed.
 pub fn sites(pasture: Pasture, plain: Plain, seed: Int) -> List<Vec2> {
@@ -16,7 +19,7 @@ pub fn sites(pasture: Pasture, plain: Plain, seed: Int) -> List<Vec2> {
   claim every k, site in result { has_room(site, plain, result[..k]) }
 
   corners = List.filled_by(pasture.plots.size, plot => {
-    at = pasture.layout.middle_of(plot) - plot_width / 2
+    at = pasture.layout.corner_of(plot)
 
     // The panels are in the corners of the window, so those come last among equals.
     cornered = (at.x / plain.extent.x * at.y / plain.extent.y).abs()
@@ -29,6 +32,14 @@ pub fn sites(pasture: Pasture, plain: Plain, seed: Int) -> List<Vec2> {
   }
 
   chosen
+}
+
+// The nearest middle to a place that has room for one more bloom, if any is within the leeway.
+pub fn site_near(wanted: Vec2, layout: Layout, plain: Plain, others: [Vec2]) -> Vec2? {
+  layout.plots_between(wanted - leeway, wanted + leeway)
+    .map(plot => layout.corner_of(plot))
+    .filter(at => (at - wanted).length() <= leeway and has_room(at, plain, others))
+    .min_by(at => (at - wanted).length())
 }
 
 // How much of the lichen that a bloom would cover has been eaten, and hasn't grown back.

@@ -35,3 +35,36 @@ test "where there's no room, fewer open" {
   expect sites(Pasture(strip.extent), strip, 1).size == 2
   expect sites(Pasture(yard.extent), yard, 1).is_empty()
 }
+
+test "a moved bloom lands on the nearest corner within two paces that has room, if there is one" (
+  x: i16,
+  y: i16,
+) {
+  (plain, other) = (Plain.settled(false), vec2(8, 2))
+  wanted = vec2(F32(x % 720), F32(y % 460)) / 10
+  roomy = List
+    .filled_by(63 * 37, k => vec2(F32(k % 63 * 2 - 62), F32(k / 63 * 2 - 36)))
+    .filter(at => {
+      (at - wanted).length() <= 2
+        and (at - other).length() >= 12
+        and plain.towers.all(tower => (tower.at - at).length() >= tower.radius() + 6)
+    })
+
+  if site_near(wanted, Layout.of(plain.extent), plain, [other]) is some(site) {
+    expect roomy.has(site) and roomy.all(at => (at - wanted).length() >= (site - wanted).length())
+  } else {
+    expect roomy.is_empty()
+  }
+}
+
+// The plain is 80 paces by 60, and has another bloom in its middle.
+fn site_beside_one(x: F32, y: F32) -> Vec2? {
+  site_near(vec2(x, y), Layout.of(vec2(40, 30)), Plain(vec2(40, 30)), [Vec2.zero()])
+}
+
+test "a moved bloom may touch the plain's edge or another bloom, and gives way by two paces at most" {
+  expect site_beside_one(34, -24) == vec2(34, -24) and site_beside_one(0, -26) == vec2(0, -24)
+  expect site_beside_one(36, 0) == vec2(34, 0) and site_beside_one(36.1, 0) is none
+  expect site_beside_one(10.5, 0) == vec2(12, 0) and site_beside_one(9.9, 0) is none
+  expect site_beside_one(500, -500) is none
+}

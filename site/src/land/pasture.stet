@@ -34,6 +34,9 @@ pub fn Layout.middle_of(self, plot: Int) -> Vec2 {
   (vec2(F32(plot % @columns), F32(plot / @columns)) + 0.5 - @in_plots(Vec2.zero())) * plot_width
 }
 
+// Its top left corner.
+pub fn Layout.corner_of(self, plot: Int) -> Vec2 { @middle_of(plot) - plot_width / 2 }
+
 // It's none beyond the plain.
 pub fn Layout.plot_at(self, at: Vec2) -> Int? {
   place = @in_plots(at)
@@ -123,6 +126,23 @@ pub fn Pasture.open_bloom(edit self, at: Vec2, food: Size) {
   for plot in @layout.plots_within(at, blooms.radius) {
     @plots[plot].petals = food / blooms.plot_count
   }
+}
+
+pub fn Pasture.blooms_but(self, bloom: Int) -> List<Vec2> {
+  @blooms[..bloom] + @blooms[bloom + 1..]
+}
+
+// Carries what's left of a bloom to a new middle, plot for plot, and puts it last in the list.
+pub fn Pasture.move_bloom(edit self, bloom: Int, to: Vec2) {
+  // All of it is lifted before any is put down, since the two places may overlap.
+  var lifted = List<Size>()
+  for plot in @layout.plots_within(@blooms[bloom], blooms.radius) {
+    lifted.push(replace(edit @plots[plot].petals, 0))
+  }
+
+  new_plots = @layout.plots_within(to, blooms.radius)
+  for k, petals in lifted { @plots[new_plots[k]].petals += petals }
+  @blooms = @blooms_but(bloom) + [to]
 }
 
 pub fn Pasture.petals_left(self) -> Int { @plots.sum(plot => Int(plot.petals)) }

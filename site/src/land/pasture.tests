@@ -36,3 +36,33 @@ test "there's nothing to eat under a tower, or beyond the plain" {
   towers = [tower_at(0, 0, 0)]
   expect [vec2(3, 1), vec2(5, 1), vec2(11, 1)].map(at => pasture.give(at, 7, towers)) == [0, 7, 0]
 }
+
+test "a half-eaten bloom moves plot for plot, even onto its old place, and leaves all the lichen" (
+  bites: List<(u8, u16)>,
+  across: u8,
+  down: u8,
+) {
+  (from, neighbor) = (vec2(2, 0), vec2(-22, 0))
+  shift = vec2(F32(across % 13) - 6, F32(down % 13) - 6) * 2
+  var pasture = Pasture(vec2(30, 18))
+  for at in [from, neighbor] { pasture.open_bloom(at, 32 * 30_000) }
+  for (place, crumbs) in bites {
+    _ = pasture.give(from + vec2(F32(place % 16), F32(place / 16)) - 8, crumbs, [])
+  }
+
+  before = copy pasture
+  pasture.move_bloom(0, from + shift)
+  expect pasture.blooms == [neighbor, from + shift]
+  for k, plot in pasture.plots {
+    at = pasture.layout.middle_of(k)
+    due = if (at - from - shift).length() < 6 {
+      plot_under(before, at - shift).petals
+    } else if (at - neighbor).length() < 6 {
+      30_000
+    } else {
+      0
+    }
+
+    expect plot == Plot { lichen: before.plots[k].lichen, petals: due }
+  }
+}
