@@ -299,7 +299,7 @@ test "in each tick of a day, each plot loses just what the bellies on it gain" {
   expect world.pasture.plots.count(plot => plot.lichen < full_lichen / 3) > 200
 }
 
-pub fn run_until_dawn(edit world: World) {
+fn run_until_dawn(edit world: World) {
   run_until_night(edit world)
   while world.sky.is_night() { world.step() }
 }
@@ -340,6 +340,13 @@ test "moving a bloom that has been grazed doesn't refill it, or change what the 
   expect moved.diary == world.diary
 }
 
+// Takes all the food within this many paces of a place.
+pub fn strip_bare(edit world: World, at: Vec2, radius: F32) {
+  for plot in world.pasture.layout.plots_within(at, radius) {
+    _ = world.pasture.give(world.pasture.layout.middle_of(plot), belly.full, [])
+  }
+}
+
 // One grazer lives on the world's plain for a while, under suns that have stopped.
 fn live_alone(edit grazer: Grazer, edit world: World, duration: Int) {
   for _ in 0..duration {
@@ -353,10 +360,7 @@ fn live_alone(edit grazer: Grazer, edit world: World, duration: Int) {
 
 test "a hungry grazer dashes to a bloom that's moved into a bare refuge nearby, and its belly rises" {
   var world = World(false)
-  for plot in 0..world.pasture.plots.size {
-    _ = world.pasture.give(world.pasture.layout.middle_of(plot), belly.full, [])
-  }
-
+  strip_bare(edit world, Vec2.zero(), 100)
   world.pasture.wither()
   world.pasture.open_bloom(vec2(50, 0), bloom_food)
 

@@ -145,6 +145,11 @@ pub fn Pasture.move_bloom(edit self, bloom: Int, to: Vec2) {
   @blooms = @blooms_but(bloom) + [to]
 }
 
+// Whether any is left of the bloom with this middle.
+pub fn Pasture.has_petals(self, bloom: Vec2) -> Bool {
+  @layout.plots_within(bloom, blooms.radius).any(plot => @plots[plot].petals > 0)
+}
+
 pub fn Pasture.petals_left(self) -> Int { @plots.sum(plot => Int(plot.petals)) }
 
 pub fn Pasture.wither(edit self) {

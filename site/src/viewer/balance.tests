@@ -10,12 +10,7 @@ import ../land/towers { Tower, radius_for }
 import ../rules/belly
 import ../rules/ticks
 import ../world { World, with_suns_turned }
-import ./viewer { Viewer, usual_height, uv_of }
-
-fn tap(edit viewer: Viewer, place: Vec2) {
-  viewer.handle(:press(uv_of(viewer, place)))
-  viewer.handle(:release)
-}
+import ./viewer { Viewer, tap_at, usual_height }
 
 fn is_worth_shading(viewer: Viewer, bloom: Vec2) -> Bool {
   pasture = viewer.world.pasture
@@ -36,7 +31,7 @@ fn tend(edit viewer: Viewer) {
   standing = viewer.world.plain.towers.filter(tower => tower.goal > 0)
   for tower in standing {
     if tower.id >= 9 and not needs.any(((sun, bloom)) => is_shading(tower, sun, bloom)) {
-      return tap(edit viewer, tower.at)
+      return tap_at(edit viewer, tower.at)
     }
   }
 
@@ -47,7 +42,7 @@ fn tend(edit viewer: Viewer) {
       place = bloom + direction(sun.bearing + 3 / paces) * paces
       var trial = copy viewer.world.plain
       if viewer.grazer_at(place) is none and trial.raise(place, usual_height) is not none {
-        return tap(edit viewer, place)
+        return tap_at(edit viewer, place)
       }
     }
   }

@@ -3,6 +3,7 @@ import shading { Vec2 }
 import ../draw/stones
 import ../grazers/grazer { Grazer }
 import ../grazers/herds { herd_size, population }
+import ../land/blooms
 import ../land/sky { Star, Sun }
 import ../land/towers { Tower, least_height }
 import ../rules/ticks
@@ -19,7 +20,8 @@ const tap_ticks = ticks.per_second / 3
 const follow_stride = herd_size + 2
 
 // Each Vec2 is a uv, or a share of the window, and a Sun is as the picture has it. A press ends in
-// `release`, or in `cancel` if it has turned into a drag or been interrupted.
+// `release`, or in `cancel` if it has turned into a drag or been interrupted. `back_out` calls off
+// a bloom's move, or else lets go.
 pub type Input =
   | hover(Vec2?)
   | press(Vec2)
@@ -30,6 +32,8 @@ pub type Input =
   | nudge_sun(Star, turn: F32, lift: F32)
   | follow_next
   | let_go
+  | toggle_carry
+  | back_out
 
 // `ticks` is how many of the world's pass in each of the viewer's.
 pub table Pace | ticks: Int {
@@ -38,16 +42,26 @@ pub table Pace | ticks: Int {
   hurried      | 3
 }
 
-// A press keeps what it landed on, since a grazer may have run on by the time that it ends.
-type Target = grazer(Int) | tower(Int) | ground
-type Hand = open | pressing(at: Vec2, target: Target, held: Int) | raising(tower: Int)
+// How far the viewer has got with moving a bloom. It stays where it is until it has been placed.
+pub type Carry = off | choosing | placing(bloom: Int)
 
-// `refusal` is where a tower has just been refused, and for how many more ticks to show that. The
+// A press keeps what it landed on, since a grazer may have run on by the time that it ends. While a
+// bloom is being moved, a press only points, however long it lasts.
+type Target = grazer(Int) | tower(Int) | ground
+
+type Hand =
+  | open
+  | pressing(at: Vec2, target: Target, held: Int)
+  | raising(tower: Int)
+  | pointing(at: Vec2)
+
+// `refusal` is where a tap has just been refused, and for how many more ticks to show that. The
 // lens glides to `wanted_zoom` until the viewer moves it by hand.
 pub type Viewer {
   pub readonly world: World,
   pub readonly lens: Lens,
   pub readonly refusal: (Vec2, Int)? = none,
+  pub readonly carry: Carry = :off,
   hand: Hand = :open,
   pointer: Vec2? = none,
   following: Int? = none,
@@ -72,10 +86,12 @@ pub fn Viewer.handle(edit self, input: Input) {
     :hover(uv) => @pointer = uv
     :press(uv) => {
       at = @lens.place_at(uv)
-      @hand = :pressing(at, @target_at(at), 0)
+      @hand = if @carry is :off { :pressing(at, @target_at(at), 0) } else { :pointing(at) }
     }
-    :release => {
-      if replace(edit @hand, :open) is :pressing(at, target, _) { @tap(at, target) }
+    :release => match replace(edit @hand, :open) {
+      :pressing(at, target, _) => @tap(at, target)
+      :pointing(at) => @point(at)
+      :open | :raising(_) => {}
     }
     :cancel => @hand = :open
     :move(about, scale, slide) => {
@@ -83,7 +99,11 @@ pub fn Viewer.handle(edit self, input: Input) {
       @wanted_zoom = none
     }
     :follow_next => @follow((@following.map(id => id + follow_stride) else 0) % population)
-    :let_go => if @following.take() is not none { @wanted_zoom = 1 }
+    :let_go => @let_go()
+    :toggle_carry => if @world.can_move_bloom() {
+      @set_carry(if @carry is :off { :choosing } else { :off })
+    }
+    :back_out => if @carry is :off { @let_go() } else { @set_carry(:off) }
     :place_sun(star, sun) => @world.sky.place(star, @lens.turn().undone().sun(sun))
     :nudge_sun(star, turn, lift) => {
       Sun { bearing, height } = @world.sky.sun(star)
@@ -99,6 +119,7 @@ pub fn Viewer.step(edit self, pace: Pace = :usual) {
 
   @hold()
   for _ in 0..pace.ticks { @world.step() }
+  if @carry is not :off and @world.sky.is_night() { @set_carry(:off) }
 
   // Towers still rise and sink in a pause, so that the viewer can arrange them.
   if pace == :paused { @world.plain.step() }
@@ -123,6 +144,10 @@ fn Viewer.tap(edit self, at: Vec2, target: Target) {
 
 fn Viewer.follow(edit self, id: Int) { (@following, @wanted_zoom) = (id, max(@lens.zoom, 2.2)) }
 
+fn Viewer.let_go(edit self) {
+  if @following.take() is not none { @wanted_zoom = 1 }
+}
+
 pub fn Viewer.followed(self) -> read Grazer? { @world.herds.grazers.get(try @following) }
 
 // The grazer that's drawn at a place, or close to it. One that's behind a tower doesn't count.
@@ -135,7 +160,7 @@ pub fn Viewer.grazer_at(self, at: Vec2) -> Grazer? {
 // A tower goes on growing for as long as it's held.
 fn Viewer.hold(edit self) {
   match @hand {
-    :open => {}
+    :open | :pointing(_) => {}
     :pressing(at, target, held) if held < tap_ticks => @hand = :pressing(at, target, held + 1)
     :pressing(at, _, _) => {
       tower = @tower_at(at)?.id else @raise(at, least_height)
@@ -148,8 +173,31 @@ fn Viewer.hold(edit self) {
 // Where a tower of this height won't fit, the smallest kind may.
 fn Viewer.raise(edit self, at: Vec2, height: F32) -> Int? {
   id = @world.plain.raise(at, height) else @world.plain.raise(at, least_height)
-  if id is none { @refusal = (at, ticks.per_second) }
+  if id is none { @refuse(at) }
   id
+}
+
+fn Viewer.refuse(edit self, at: Vec2) { @refusal = (at, ticks.per_second) }
+
+// A press that's still down was meant for something else, so it's dropped.
+fn Viewer.set_carry(edit self, carry: Carry) { (@carry, @hand) = (carry, :open) }
+
+fn Viewer.point(edit self, at: Vec2) {
+  if @carry is :placing(bloom) {
+    if @world.move_bloom(bloom, at) { @set_carry(:off) } else { @refuse(at) }
+  } else if @bloom_at(at) is some(bloom) {
+    @set_carry(:placing(bloom))
+  } else {
+    @refuse(at)
+  }
+}
+
+// The bloom that's drawn at a place. Nothing is drawn of one that has been eaten up.
+pub fn Viewer.bloom_at(self, at: Vec2) -> Int? {
+  pasture = @world.pasture
+  pasture.blooms.find_where(
+    bloom => (bloom - at).length() <= blooms.radius and pasture.has_petals(bloom)
+  )
 }
 
 // The tower that's drawn at a place. Where two overlap, it's the one in front.
