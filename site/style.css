@@ -51,6 +51,9 @@ dialog { color: #f6f0ff; background: #24164e; }
   white-space: nowrap;
 }
 .status-panel :is(h1, p) { white-space: inherit; }
+.title { position: relative; }
+.prompt { position: absolute; inset: 0 0 auto; border-radius: 0.4rem; line-height: 1.5rem; text-align: center; white-space: nowrap; }
+.prompt.asking { color: #24164e; background: #ffb35c; font-weight: 600; }
 .count, .herds { display: flex; justify-content: space-between; gap: 0 0.75rem; }
 .count { grid-area: count; }
 .herds { grid-area: herds; flex-wrap: wrap; }
@@ -68,8 +71,9 @@ dialog { color: #f6f0ff; background: #24164e; }
 .tally span { flex: 1; height: 6px; border-radius: 3px; background: #f6f0ff; transition: translate 0.5s, background 0.5s; }
 .tally .below { translate: 0 3px; background: #ff8a5c; }
 
-.controls { grid-area: controls; display: flex; }
-.controls button { width: 2.1rem; min-width: 0; }
+/* In a narrow strip the buttons share what room there is. */
+.controls { grid-area: controls; display: flex; min-width: 0; }
+.controls button { flex: 0 1 auto; width: 2.1rem; min-width: 0; }
 .controls [aria-pressed="true"] { background: #6f4fe0; }
 
 .dial { grid-area: dial; text-align: center; }

@@ -14,7 +14,7 @@ view Page() {
     if session.has_gpu == false {
       <p class="panel notice">"This page needs WebGPU."</p>
     } else if session.report is some(report) {
-      <Status report={report}><Controls/><Dial report={report}/></Status>
+      <Status report={report}><Controls report={report}/><Dial report={report}/></Status>
       <controls.Dialogs entries={report.diary}/>
       <Card portrait={report.followed}/>
     }

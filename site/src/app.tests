@@ -404,6 +404,7 @@ test "the help opens and closes" {
   tab.click("About")
   expect tab.has_text(css("dialog"), "Tap the ground to raise a tower")
   expect tab.has_text(css("dialog"), "Each dawn three orange blooms open")
+  expect tab.has_text(css("dialog"), "Once a day, by daylight, you can move a bloom")
   tab.click("Back to the plain")
   expect tab.count(css("dialog")) == 0
 }

@@ -145,6 +145,10 @@ pub fn click_at(tab: BrowserTab, place: Vec2) {
   tab.pointer_up()
 }
 
+pub fn press_times(tab: BrowserTab, key: Str, count: Int) {
+  for _ in 0..count { tab.press(key) }
+}
+
 pub fn is_stone(color: TestColor) -> Bool {
   color.r > 150 and color.b > color.r - 30 and color.g > color.r - 30
 }

@@ -313,6 +313,7 @@ test "there's one move a day, by daylight, and neither a refusal nor an unused d
   for _ in 0..2 {
     run_until_dawn(edit world)
     at_dawn = copy world
+    expect world.pasture.blooms.size == 3 and world.pasture.petals_left() == 3 * bloom_food
     expect not world.move_bloom(0, vec2(22, 4)) and world == at_dawn
     expect world.move_bloom(0, vec2(-10, -14))
 

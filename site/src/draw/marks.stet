@@ -2,6 +2,7 @@
 import math { tau }
 import shading { Quad, Rgba, Vec2, direction, rgba, saturate }
 import ../grazers/gait
+import ../land/blooms
 import ../land/towers
 import ../rules/ticks
 import ../viewer/viewer { Viewer, usual_height }
@@ -33,7 +34,7 @@ pub fn arc(center: Vec2, radius: F32, share: F32, width: F32, color: Rgba) -> Li
 }
 
 pub fn all(viewer: Viewer) -> List<Mark> {
-  var marks = pointer_marks(viewer) + refusal_marks(viewer)
+  var marks = bloom_marks(viewer) + pointer_marks(viewer) + refusal_marks(viewer)
   if viewer.followed() is some(grazer) { marks += forecasts.marks_for(grazer) }
   turn = viewer.lens.turn()
   for edit mark in marks {
@@ -49,12 +50,25 @@ pub fn all(viewer: Viewer) -> List<Mark> {
   marks
 }
 
-// A dashed ring shows the ground that a tower would take, or what a tap would pick.
+// The bloom that's being moved has a white ring, with dark edges that set it off from sunlit
+// ground.
+fn bloom_marks(viewer: Viewer) -> List<Mark> {
+  :placing(bloom) = viewer.carry else return []
+  (center, radius) = (viewer.world.pasture.blooms[bloom], blooms.radius + 1)
+  arc(center, radius, 1, 1.2, rgba(0.02, 0.01, 0.08, 1))
+    + arc(center, radius, 1, 0.7, rgba(1, 1, 1, 1))
+}
+
+// A dashed ring shows the ground that a tower or a bloom would take, or what a tap would pick.
 fn pointer_marks(viewer: Viewer) -> List<Mark> {
   at = viewer.hovered() else return []
-  (center, radius) = match (viewer.grazer_at(at), viewer.tower_at(at)) {
-    (some(grazer), _) => (grazer.gait.at, gait.radius + 1)
-    (_, some(tower)) => (tower.at, tower.radius() + 1)
+  (center, radius) = match (viewer.carry, viewer.grazer_at(at), viewer.tower_at(at)) {
+    (:choosing, _, _) if viewer.bloom_at(at) is some(bloom) =>
+      (viewer.world.pasture.blooms[bloom], blooms.radius + 1)
+    (:choosing, _, _) => (at, blooms.radius / 3)
+    (:placing(_), _, _) => (at, blooms.radius)
+    (:off, some(grazer), _) => (grazer.gait.at, gait.radius + 1)
+    (:off, _, some(tower)) => (tower.at, tower.radius() + 1)
     else => (at, towers.radius_for(usual_height))
   }
 

@@ -4,15 +4,17 @@ import widgets/dialog { Dialog }
 import widgets/shortcuts { Command, Listener }
 import ../diary { Entry }
 import ../session
+import ../viewer/report { Report }
 import ./diary_table { DiaryTable }
 
-type Action = pause | hurry | follow | let_go | diary | help
+type Action = pause | hurry | follow | move_bloom | back_out | diary | help
 
 const commands: List<Command<Action>> = [
   Command { id: :pause, label: "Pause or play", keys: "p" },
   Command { id: :hurry, label: "Hurry time along", keys: "h" },
   Command { id: :follow, label: "Follow another grazer", keys: "g" },
-  Command { id: :let_go, label: "Stop following", keys: "escape" },
+  Command { id: :move_bloom, label: "Move a bloom", keys: "m" },
+  Command { id: :back_out, label: "Call off a move, or stop following", keys: "escape" },
   Command { id: :diary, label: "Open the diary", keys: "d" },
   Command { id: :help, label: "About this world", keys: "?" },
 ]
@@ -30,13 +32,21 @@ fn run(wanted: Action) {
     :pause => session.toggle(:paused)
     :hurry => session.toggle(:hurried)
     :follow => session.send(:follow_next)
-    :let_go => session.send(:let_go)
+    :move_bloom => toggle_carry()
+    :back_out => session.send(:back_out)
     :diary => @shows_diary = true
     :help => @shows_help = true
   }
 }
 
-pub view Controls() {
+// Both taps are on the plain, so it takes the focus, and the keyboard's ring works at once.
+fn toggle_carry() {
+  report = session.report else return
+  if report.can_move_bloom and report.carry is :off { Window.focus("plain") }
+  session.send(:toggle_carry)
+}
+
+pub view Controls(report: Report) {
   <div class="controls">
     <Button label="Pause" aria-pressed={session.pace == :paused} on.click={run(:pause)}>
       <Icon name={icons.pause}/>
@@ -45,6 +55,14 @@ pub view Controls() {
       <Icon name={icons.fast_forward}/>
     </Button>
     <Button label="Follow a grazer" on.click={run(:follow)}><Icon name={icons.eye}/></Button>
+    <Button
+      label="Move a bloom"
+      aria-pressed={report.carry is not :off}
+      disabled={not report.can_move_bloom}
+      on.click={run(:move_bloom)}
+    >
+      <Icon name={icons.flower}/>
+    </Button>
     <Button label="Diary" on.click={run(:diary)}><Icon name={icons.book_open}/></Button>
     <Button label="About" on.click={run(:help)}><Icon name={icons.info}/></Button>
   </div>
@@ -85,6 +103,11 @@ view Help() {
         <li>
           "Tap a grazer to follow it. The outlines show where it expects the edges of its refuge "
           "to go, and each ring shows how long it thinks a refuge has left."
+        </li>
+        <li>
+          "Once a day, by daylight, you can move a bloom. Press the flower button or M, tap the bloom, "
+          "and tap a clear place for it. It takes along the petals that it has left. "
+          "Escape, M or the button calls it off."
         </li>
         <li>"Scroll or pinch to zoom, and drag to look around."</li>
         <li>

@@ -72,6 +72,7 @@ pub view Stage() {
   }
 
   <canvas
+    id="plain"
     role="application"
     tabindex="0"
     aria-label="Herds of round grazers, which keep to where the red and blue shadows of stone towers cross."

@@ -1,7 +1,7 @@
 // Looking around, by mouse and by finger. Each test works out where the plain should now be.
 import test_tabs { BrowserTab, css, wait }
 import ../helpers {
-  Look, is_stone, look_due, look_of, open_paused, open_world, pixel_of, skip_time,
+  Look, is_stone, look_due, look_of, open_paused, open_world, pixel_of, press_times, skip_time,
 }
 import ../world { World }
 
@@ -145,10 +145,6 @@ fn lose_gpu_until(tab: BrowserTab, ends_after: Duration, end_press: fn()) {
   wait(ends_after)
   end_press()
   wait(3s)
-}
-
-fn press_times(tab: BrowserTab, key: Str, count: Int) {
-  for _ in 0..count { tab.press(key) }
 }
 
 // Tab leads to the plain first. Its ring starts in the middle, and goes to (100.8, 297).

@@ -1,12 +1,23 @@
-// The title, the time of day, the census and the herds' bellies.
+// The title, the time of day, the census and the herds' bellies. While a bloom is being moved, a
+// line over the title says which tap is wanted, so that it hides none of the plain.
 import ../grazers/herds { population }
 import ../viewer/portrait { families }
 import ../viewer/report { Report }
+import ../viewer/viewer { Carry }
+
+table prompt_for(carry: Carry) -> Str {
+  :off        => ""
+  :choosing   => "Tap a bloom to move it."
+  :placing(_) => "Now tap its new place."
+}
 
 pub view Status(report: Report, children: view()) {
   <header class="panel status-panel">
-    <div>
+    <div class="title">
       <h1>"Between Two Suns"</h1>
+      <div class="prompt" class.asking={report.carry is not :off} role="status">
+        {prompt_for(report.carry)}
+      </div>
       <p class="time">{report.time}</p>
     </div>
     <div class="count">

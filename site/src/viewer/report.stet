@@ -4,7 +4,7 @@ import ../grazers/herds { Census, herd_count }
 import ../land/sky { Sky, Star, Sun, daylight_ticks, day_ticks }
 import ../rules/ticks
 import ./portrait { Portrait }
-import ./viewer { Viewer }
+import ./viewer { Carry, Viewer }
 
 // `bellies` has each herd's mean, in percent.
 pub data Report {
@@ -15,6 +15,8 @@ pub data Report {
   is_night: Bool,
   suns: [Sun; 2],
   followed: Portrait?,
+  can_move_bloom: Bool,
+  carry: Carry,
   diary: List<Entry>,
 }
 
@@ -32,6 +34,8 @@ pub fn Report.of(viewer: Viewer) -> Report {
     is_night: world.sky.is_night(),
     suns: [turn.sun(world.sky.sun(:red)), turn.sun(world.sky.sun(:blue))],
     followed: viewer.followed().map(grazer => Portrait.of(grazer)),
+    can_move_bloom: world.can_move_bloom(),
+    carry: viewer.carry,
     diary: world.diary.entries,
   }
 }

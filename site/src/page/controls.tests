@@ -1,0 +1,199 @@
+// Moving a bloom on the page, by mouse, key and finger.
+import shading { Vec2, direction, vec2 }
+import test_tabs { BrowserTab, css, wait }
+import ../helpers {
+  click_at, color_of, is_petal, is_stone, look_of, open_paused, press_times, skip_time,
+}
+import ../land/sky { day_ticks }
+import ../viewer/viewer { building_plot, clearing, far_bloom, other_blooms }
+import ../world { World }
+
+with test_tabs
+
+const button = "Move a bloom"
+const first_prompt = "Tap a bloom to move it."
+const second_prompt = "Now tap its new place."
+
+// Lets the page hear the input, and draws just one frame of it.
+fn draw_once(tab: BrowserTab) {
+  tab.set_frame_rate(4)
+  wait(250ms)
+  tab.set_gpu_drawing(true)
+  wait(250ms)
+  tab.set_gpu_drawing(false)
+}
+
+fn prompt(tab: BrowserTab) -> Text {
+  wait(250ms)
+  tab.texts(css(".prompt")).join("")
+}
+
+// These are the middles of a petal on each of three flowers, measured from their bloom's middle.
+fn petal_offsets() -> List<Vec2> {
+  [F32(0), 9, 20].map(
+    k => direction(k * 2.4) * (((k + 0.5) / 34).sqrt() * 5.4) + direction(-k / 2.5) * 0.55
+  )
+}
+
+fn shows_bloom(tab: BrowserTab, at: Vec2) -> Bool {
+  petal_offsets().any(offset => is_petal(color_of(tab, at + offset)))
+}
+
+fn is_marked(tab: BrowserTab, bloom: Vec2) -> Bool {
+  [vec2(7, 0), vec2(0, 7)].all(offset => {
+    color = color_of(tab, bloom + offset)
+    min(color.r, min(color.g, color.b)) > 240
+  })
+}
+
+// The stroke across a refusal is darker than a red shadow.
+fn is_crossed_out(tab: BrowserTab, at: Vec2) -> Bool {
+  color = color_of(tab, at)
+  color.r > 150 and color.g < 20
+}
+
+fn has_built(tab: BrowserTab) -> Bool {
+  skip_time(tab, 2)
+  tab.set_gpu_drawing(false)
+  is_stone(color_of(tab, building_plot - vec2(0, 6.5)))
+}
+
+fn expect_moved(tab: BrowserTab) {
+  draw_once(tab)
+  for bloom in other_blooms + [clearing] { expect shows_bloom(tab, bloom) }
+  expect not shows_bloom(tab, far_bloom) and not is_marked(tab, far_bloom)
+  expect tab.is_disabled(button) and prompt(tab) == ""
+}
+
+test "M and two taps move a bloom, and then the button is disabled and a tap raises a tower" {
+  set_time_limit(8m)
+  tab = open_paused()
+  draw_once(tab)
+  expect shows_bloom(tab, far_bloom) and not shows_bloom(tab, clearing)
+
+  tab.press("m")
+  expect prompt(tab) == first_prompt and tab.count(css(".hint")) == 0
+  expect tab.attribute(button, "aria-pressed") == "true"
+  click_at(tab, far_bloom)
+  expect prompt(tab) == second_prompt
+  click_at(tab, clearing)
+  expect_moved(tab)
+  expect look_of(color_of(tab, far_bloom + vec2(2, -3))) == :sunlit
+
+  tab.press("m")
+  expect prompt(tab) == ""
+  click_at(tab, building_plot)
+  expect has_built(tab)
+}
+
+test "a tap that misses or finds no room is crossed out, and the bloom stays marked" {
+  set_time_limit(8m)
+  tab = open_paused()
+  tab.click(button)
+  click_at(tab, building_plot)
+  draw_once(tab)
+  expect is_crossed_out(tab, building_plot) and prompt(tab) == first_prompt
+  expect not has_built(tab) and not is_crossed_out(tab, building_plot)
+
+  tower_top = color_of(tab, vec2(22, -2))
+  click_at(tab, far_bloom)
+  for place in [vec2(22, 4), vec2(8, 8), vec2(-66, 20)] {
+    click_at(tab, place)
+    draw_once(tab)
+    expect is_crossed_out(tab, place) and is_marked(tab, far_bloom) and shows_bloom(tab, far_bloom)
+  }
+
+  click_at(tab, clearing)
+  expect_moved(tab)
+  expect color_of(tab, vec2(22, -2)) == tower_top
+}
+
+test "Escape, M or the button calls a move off, and leaves the bloom unmarked where it was" {
+  set_time_limit(8m)
+  tab = open_paused()
+  for way in ["escape", "m", button] {
+    tab.press("m")
+    click_at(tab, far_bloom)
+    expect prompt(tab) == second_prompt
+    if way == button { tab.click(button) } else { tab.press(way) }
+    draw_once(tab)
+    expect shows_bloom(tab, far_bloom) and not is_marked(tab, far_bloom)
+    expect prompt(tab) == "" and not tab.is_disabled(button)
+    expect tab.attribute(button, "aria-pressed") == "false"
+  }
+}
+
+test "dusk calls a move off and disables the button, and dawn brings one more move" {
+  set_time_limit(16m)
+  tab = open_paused()
+  tab.press("m")
+  click_at(tab, far_bloom)
+  tab.press("h")
+  skip_time(tab, 37)
+  tab.set_gpu_drawing(false)
+  tab.press("p")
+  tab.press("m")
+  expect tab.has_text(css(".time"), "Night 1") and prompt(tab) == "" and tab.is_disabled(button)
+
+  click_at(tab, building_plot)
+  tab.press("h")
+  skip_time(tab, 13)
+  tab.press("p")
+  expect is_stone(color_of(tab, building_plot - vec2(0, 6.5)))
+
+  // Nothing is eaten at night, so it doesn't matter just when the tower rose.
+  var world = World(false)
+  while world.sky.tick < day_ticks - 1 { world.step() }
+  _ = world.plain.raise(building_plot, 16)
+  world.step()
+  opened = world.pasture.blooms
+  expect tab.has_text(css(".time"), "Day 2") and not tab.is_disabled(button)
+  expect opened.size == 3 and opened.all(bloom => shows_bloom(tab, bloom))
+
+  tab.set_gpu_drawing(false)
+  for (from, to) in [(opened[0], clearing), (opened[1], opened[0])] {
+    tab.press("m")
+    for place in [from, to] { click_at(tab, place) }
+    draw_once(tab)
+    expect tab.is_disabled(button)
+      and shows_bloom(tab, clearing)
+      and not shows_bloom(tab, opened[0])
+  }
+}
+
+test "a moved bloom withers at dusk, and at dawn the button is enabled again" {
+  set_time_limit(16m)
+  tab = open_paused()
+  tab.press("m")
+  for place in [far_bloom, clearing] { click_at(tab, place) }
+  expect_moved(tab)
+
+  tab.press("h")
+  skip_time(tab, 37)
+  expect tab.has_text(css(".time"), "Night 1") and tab.is_disabled(button)
+  for bloom in other_blooms + [clearing, far_bloom] {
+    // However dim it is, nothing but a petal has this hue.
+    expect not petal_offsets().any(offset => {
+      color = color_of(tab, bloom + offset)
+      3 * color.g < 2 * color.r and 3 * color.b < color.r
+    })
+  }
+
+  skip_time(tab, 10)
+  expect tab.has_text(css(".time"), "Day 2") and not tab.is_disabled(button)
+}
+
+test "a bloom can be moved with the keyboard alone, from the key or from the button" {
+  set_time_limit(8m)
+  tab = open_paused()
+  if each(false, true) { tab.press("m") } else { tab.press_in(button, "enter") }
+
+  // The ring starts in the middle, and each press of an arrow is 2.88 paces across or 1.8 down.
+  press_times(tab, "right", 17)
+  tab.press("enter")
+  expect prompt(tab) == second_prompt
+  press_times(tab, "left", 20)
+  press_times(tab, "up", 8)
+  tab.press("space")
+  expect_moved(tab)
+}
