@@ -1,8 +1,8 @@
 // Moving a bloom on the page, by mouse, key and finger.
 import shading { Vec2, direction, vec2 }
-import test_tabs { BrowserTab, css, wait }
+import test_tabs { BoundingBox, BrowserTab, css, wait }
 import ../helpers {
-  click_at, color_of, is_petal, is_stone, look_of, open_paused, press_times, skip_time,
+  click_at, color_of, is_petal, is_stone, look_of, open_paused, open_phone, press_times, skip_time,
 }
 import ../land/sky { day_ticks }
 import ../viewer/viewer { building_plot, clearing, far_bloom, other_blooms }
@@ -196,4 +196,74 @@ test "a bloom can be moved with the keyboard alone, from the key or from the but
   press_times(tab, "up", 8)
   tab.press("space")
   expect_moved(tab)
+}
+
+fn is_inside(part: BoundingBox, whole: BoundingBox) -> Bool {
+  whole.x <= part.x <= whole.x + whole.width - part.width
+    and whole.y <= part.y <= whole.y + whole.height - part.height
+}
+
+test "on a phone the six buttons and the line are in view, and clear of the dial and the plain" {
+  set_time_limit(8m)
+  tab = open_phone()
+  tab.set_gpu_drawing(false)
+  tab.tap(button)
+  for (width, height) in [(320, 568), (390, 800), (800, 390), (568, 320), (568, 260)] {
+    tab.resize(width, height)
+    expect prompt(tab) == first_prompt and not tab.overflows_horizontally(css(".prompt"))
+    buttons = tab.bounding_boxes(css(".controls button"))
+    expect buttons.size == 6
+    for part in buttons + [tab.bounding_box(css(".prompt"))] {
+      expect is_inside(part, BoundingBox { x: 0.0, y: 0.0, width: F64(width), height: F64(height) })
+      expect part.width >= 24.0 and part.height >= 24.0
+      expect not tab.bounding_boxes(css(".dial, canvas")).any(other => other.overlaps(part))
+    }
+  }
+}
+
+// The plain is in the middle of the canvas, which just fits it and three paces of rock all round.
+// `place` is in paces, as the picture has it.
+fn pixel_on_phone(tab: BrowserTab, place: Vec2) -> (F64, F64) {
+  canvas = tab.bounding_box(css("canvas"))
+  size = vec2(F32(canvas.width), F32(canvas.height))
+  pixel = size / 2 + place * min(max(size.x, size.y) / 142, min(size.x, size.y) / 90)
+  (F64(pixel.x), F64(pixel.y))
+}
+
+// A petal is only a pixel or two wide here, so this looks all round the middle.
+fn phone_shows_bloom(tab: BrowserTab, at: Vec2) -> Bool {
+  List.filled_by(8, k => at + direction(F32(k)) * 1.5).any(place => {
+    (x, y) = pixel_on_phone(tab, place)
+    is_petal(tab.color_at(css("canvas"), x, y))
+  })
+}
+
+test "a finger moves a bloom to just where it taps, even if the phone was turned after loading" {
+  set_time_limit(16m)
+  ((width, height), is_turned) = (each((320, 568), (390, 800), (800, 390)), each(false, true))
+  tab = if is_turned { open_phone(width: height, height: width) } else { open_phone(width, height) }
+  tab.set_gpu_drawing(false)
+  tab.tap("Pause")
+  tab.resize(width, height)
+
+  // Both plains have room in this corner, and turning one takes its right side to the bottom.
+  is_tall = (width < height) != is_turned
+  on_plain = [
+    World(is_tall).pasture.blooms[0],
+    if is_tall { vec2(-32, -56) } else { vec2(-56, -32) },
+  ]
+  [from, to] =
+    on_plain.map(at => if is_turned { vec2(-at.y, at.x) } else { at }) else panic("there are two")
+  draw_once(tab)
+  expect phone_shows_bloom(tab, from) and not phone_shows_bloom(tab, to)
+
+  tab.tap(button)
+  for place in [from, to] {
+    (x, y) = pixel_on_phone(tab, place)
+    tab.finger_down(css("canvas"), x, y)
+    tab.finger_up()
+  }
+
+  draw_once(tab)
+  expect phone_shows_bloom(tab, to) and not phone_shows_bloom(tab, from) and tab.is_disabled(button)
 }
