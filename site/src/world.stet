@@ -8,7 +8,7 @@ import ./grazers/parade { Parade }
 import ./grazers/scene { Scene }
 import ./land/blooms
 import ./land/lichen { Lichen }
-import ./land/pasture { Pasture }
+import ./land/pasture { Pasture, petals_in }
 import ./land/refuges
 import ./land/shade { Shade, Shadow }
 import ./land/sky { Sky, Sun, daylight_ticks }
@@ -135,6 +135,12 @@ pub fn World.step(edit self) {
       or after.belly > unfed and after.body.can_rest() and not old @sky.is_night()
   }
 
+  // Only dawn renews the viewer's move, and between dawn and dusk no bloom stirs by itself.
+  claim if @can_move_bloom() and not old @can_move_bloom() { @sky.since_dawn() == 0 }
+  claim if @sky.since_dawn() != 0 and @sky.since_dawn() != daylight_ticks {
+    identical(@pasture.blooms, old @pasture.blooms)
+  }
+
   @lead_parade()
   scene = @scene()
   @herds.step(scene)
@@ -173,6 +179,32 @@ pub fn World.can_move_bloom(self) -> Bool {
 // Moves one of the pasture's blooms to about this place. Returns false if there's no room there, or
 // no move to be had.
 pub fn World.move_bloom(edit self, bloom: Int, wanted: Vec2) -> Bool {
+  claim if result {
+    old @can_move_bloom() and not @can_move_bloom()
+  } else {
+    identical(self, old self)
+  }
+
+  claim identical(self, World {
+    ..old self,
+    pasture: @pasture,
+    day_of_last_move: @day_of_last_move,
+  })
+
+  // That bloom alone moves, to a place that's near the one wanted and has the room that dawn asks
+  // for.
+  claim if result {
+    others = (old @pasture).blooms_but(bloom)
+    @pasture.blooms.last() is some(site)
+      and identical(@pasture.blooms, others + [site])
+      and (site - wanted).length() <= 2
+      and blooms.has_room(site, @plain, others)
+  }
+
+  claim if old @has_tidy_blooms() { @has_tidy_blooms() }
+  claim petals_in(@pasture.plots) == petals_in(old @pasture.plots)
+  claim every k, before in old @pasture.plots { @pasture.plots[k].lichen == before.lichen }
+
   if not @can_move_bloom() { return false }
   site =
     blooms.site_near(wanted, @pasture.layout, @plain, @pasture.blooms_but(bloom)) else return false
@@ -222,6 +254,10 @@ fn World.scene(self) -> Scene {
     neighbors: @herds.neighbors(@sky),
     parade: @parade,
   }
+}
+
+pub spec fn World.has_tidy_blooms(self) -> Bool {
+  blooms.are_well_placed(@pasture.blooms, @plain.extent)
 }
 
 // What's over a grazer, worked out from the sky, the towers and the herds, without any Scene.

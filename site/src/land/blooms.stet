@@ -17,6 +17,7 @@ const leeway: F32 = 2
 pub fn sites(pasture: Pasture, plain: Plain, seed: Int) -> List<Vec2> {
   claim result.size <= most_blooms
   claim every k, site in result { has_room(site, plain, result[..k]) }
+  claim are_well_placed(result, plain.extent)
 
   corners = List.filled_by(pasture.plots.size, plot => {
     at = pasture.layout.corner_of(plot)
@@ -36,6 +37,10 @@ pub fn sites(pasture: Pasture, plain: Plain, seed: Int) -> List<Vec2> {
 
 // The nearest middle to a place that has room for one more bloom, if any is within the leeway.
 pub fn site_near(wanted: Vec2, layout: Layout, plain: Plain, others: [Vec2]) -> Vec2? {
+  claim if result is some(site) {
+    (site - wanted).length() <= 2 and has_room(site, plain, others)
+  }
+
   layout.plots_between(wanted - leeway, wanted + leeway)
     .map(plot => layout.corner_of(plot))
     .filter(at => (at - wanted).length() <= leeway and has_room(at, plain, others))
@@ -48,11 +53,20 @@ fn grazed_around(at: Vec2, pasture: Pasture) -> Int {
 }
 
 // A tower that's still rising counts at the size that it will be.
-fn has_room(at: Vec2, plain: Plain, others: [Vec2]) -> Bool {
+pub fn has_room(at: Vec2, plain: Plain, others: [Vec2]) -> Bool {
   at.x.abs() + radius <= plain.extent.x
     and at.y.abs() + radius <= plain.extent.y
     and others.all(other => (other - at).length() >= 2 * radius)
     and plain.towers.all(tower => {
       (tower.at - at).length() >= radius + radius_for(max(tower.goal, tower.height))
     })
+}
+
+// Each is wholly on the plain, and no two overlap.
+pub spec fn are_well_placed(middles: [Vec2], extent: Vec2) -> Bool {
+  every k, at in middles {
+    at.x.abs() + radius <= extent.x
+      and at.y.abs() + radius <= extent.y
+      and every other in middles[..k] { (other - at).length() >= 2 * radius }
+  }
 }

@@ -134,14 +134,28 @@ pub fn Pasture.blooms_but(self, bloom: Int) -> List<Vec2> {
 
 // Carries what's left of a bloom to a new middle, plot for plot, and puts it last in the list.
 pub fn Pasture.move_bloom(edit self, bloom: Int, to: Vec2) {
+  claim @layout == old @layout and @plots.size == old @plots.size
+  claim identical(@blooms, (old self).blooms_but(bloom) + [to])
+
+  // No food is made or lost on the way.
+  claim petals_in(@plots) == petals_in(old @plots)
+  claim every k, before in old @plots { @plots[k].lichen == before.lichen }
+
   // All of it is lifted before any is put down, since the two places may overlap.
   var lifted = List<Size>()
   for plot in @layout.plots_within(@blooms[bloom], blooms.radius) {
+    invariant petals_in(@plots) + lifted.sum() == petals_in(old @plots)
+
     lifted.push(replace(edit @plots[plot].petals, 0))
   }
 
   new_plots = @layout.plots_within(to, blooms.radius)
-  for k, petals in lifted { @plots[new_plots[k]].petals += petals }
+  for k, petals in lifted {
+    invariant petals_in(@plots) + lifted.sum() == petals_in(old @plots) + lifted[..k].sum()
+
+    @plots[new_plots[k]].petals += petals
+  }
+
   @blooms = @blooms_but(bloom) + [to]
 }
 
@@ -156,3 +170,5 @@ pub fn Pasture.wither(edit self) {
   @blooms.clear()
   for edit plot in @plots { plot.petals = 0 }
 }
+
+pub spec fn petals_in(plots: [Plot]) -> Int { plots.sum(plot => Int(plot.petals)) }

@@ -67,6 +67,12 @@ pub type Viewer {
   following: Int? = none,
   wanted_zoom: F32? = none,
 }
+  // A move is only ever under way while there's one to be had, and then no press builds or follows.
+  claim if @carry is :off {
+    @hand is not :pointing(_)
+  } else {
+    @world.can_move_bloom() and @hand is :open | :pointing(_)
+  }
 
 pub fn Viewer.new(aspect: F32) -> Viewer {
   world = World(aspect < 1)
@@ -81,6 +87,21 @@ pub fn Viewer.handle(edit self, input: Input) {
   // Nothing that the viewer does brings night sooner or ends it, or reaches into a grazer.
   claim @world.sky.tick == old @world.sky.tick
   claim identical(@world.herds, old @world.herds)
+
+  // Nothing but the day's one move changes the ground, and no input gives that move back.
+  claim identical(@world.pasture, old @world.pasture)
+    or old @world.can_move_bloom() and not @world.can_move_bloom()
+  claim if @world.can_move_bloom() { old @world.can_move_bloom() }
+  claim if old @world.has_tidy_blooms() { @world.has_tidy_blooms() }
+
+  // Beginning a move or calling it off leaves the world alone, and so does a tap that moves
+  // nothing.
+  claim if input is :toggle_carry | :back_out { identical(@world, old @world) }
+  claim if old @carry is not :off and input is :press(_) | :release {
+    identical(@world.plain, old @world.plain)
+      and @following == old @following
+      and (identical(@world, old @world) or @carry is :off)
+  }
 
   match input {
     :hover(uv) => @pointer = uv
@@ -119,7 +140,9 @@ pub fn Viewer.step(edit self, pace: Pace = :usual) {
 
   @hold()
   for _ in 0..pace.ticks { @world.step() }
-  if @carry is not :off and @world.sky.is_night() { @set_carry(:off) }
+
+  // Dusk calls a move off.
+  if @carry is not :off and not @world.can_move_bloom() { (@carry, @hand) = (:off, :open) }
 
   // Towers still rise and sink in a pause, so that the viewer can arrange them.
   if pace == :paused { @world.plain.step() }
@@ -180,11 +203,17 @@ fn Viewer.raise(edit self, at: Vec2, height: F32) -> Int? {
 fn Viewer.refuse(edit self, at: Vec2) { @refusal = (at, ticks.per_second) }
 
 // A press that's still down was meant for something else, so it's dropped.
-fn Viewer.set_carry(edit self, carry: Carry) { (@carry, @hand) = (carry, :open) }
+fn Viewer.set_carry(edit self, carry: Carry) {
+  proved require carry is :off or @world.can_move_bloom()
+
+  (@carry, @hand) = (carry, :open)
+}
 
 fn Viewer.point(edit self, at: Vec2) {
+  proved require @carry is not :off and @hand is :open
+
   if @carry is :placing(bloom) {
-    if @world.move_bloom(bloom, at) { @set_carry(:off) } else { @refuse(at) }
+    if @world.move_bloom(bloom, at) { @carry = :off } else { @refuse(at) }
   } else if @bloom_at(at) is some(bloom) {
     @set_carry(:placing(bloom))
   } else {
