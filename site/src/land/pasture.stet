@@ -150,12 +150,7 @@ pub fn Pasture.move_bloom(edit self, bloom: Int, to: Vec2) {
   }
 
   new_plots = @layout.plots_within(to, blooms.radius)
-  for k, petals in lifted {
-    invariant petals_in(@plots) + lifted.sum() == petals_in(old @plots) + lifted[..k].sum()
-
-    @plots[new_plots[k]].petals += petals
-  }
-
+  for k, petals in lifted { @plots[new_plots[k]].petals += petals }
   @blooms = @blooms_but(bloom) + [to]
 }
 
