@@ -33,6 +33,7 @@ canvas:focus-visible { outline: 3px solid #24164e; outline-offset: -3px; }
 .panel h1, .panel h2 { margin: 0; font: italic 600 1.15rem/1.3 Georgia, serif; }
 
 dialog { color: #f6f0ff; background: #24164e; }
+dialog h2:focus { outline: none; }
 .diary :is(table, tr, th, td) { background: none; }
 .diary :is(th, td) { padding-inline: 0.3rem; white-space: normal; }
 

@@ -405,6 +405,7 @@ test "the help opens and closes" {
   expect tab.has_text(css("dialog"), "Tap the ground to raise a tower")
   expect tab.has_text(css("dialog"), "Each dawn three orange blooms open")
   expect tab.has_text(css("dialog"), "Once a day, by daylight, you can move a bloom")
+  expect tab.bounding_box(css("dialog h2")).y > 0.0
   tab.click("Back to the plain")
   expect tab.count(css("dialog")) == 0
 }

@@ -82,7 +82,8 @@ view Button(label: Str, children: view(), ...button) {
 view Help() {
   <Dialog aria-label="About this world" on.close={@shows_help = false}>
     <div class="stack">
-      <h2>"Between Two Suns"</h2>
+      // It would otherwise open scrolled down to its button.
+      <h2 tabindex="-1" autofocus>"Between Two Suns"</h2>
       <p>
         "Only the violet ground, where a red shadow crosses a blue one, is cool enough to rest on. "
         "The grazers watch its edges to guess how long it will last, and learn when to run. "
