@@ -29,6 +29,7 @@ and it's up to you to bring shade to them, or to carry one to the herds.
 - Scroll or pinch to zoom, and drag to look around. P pauses, and H hurries.
 - **With a keyboard,** Tab to the plain. The arrows move a ring, which slides the view at the
   window's edges. Enter or Space taps or holds there, + and - zoom, and 0 shows the whole plain.
+  Beginning a bloom's move takes you to the plain, with no need to Tab.
 
 ## The rules
 Each proof below holds for every grazer, weak or not, in every step of the world. None says that the
@@ -124,24 +125,32 @@ least grazed, that three open where there's room, that each would fill a herd fr
 they wither at dusk. "Least grazed" goes by the lichen that's missing, so ground that has grown
 back counts as untouched. Ties are drawn by lot, with the corners last.
 
-**The viewer can move one bloom a day,** by daylight, paused or not. Each dawn renews the move, and
-unused ones don't add up.
-- The bloom lands on the nearest place within two paces of the tap that has the room it would need at
-  dawn. That may overlap its old place, and even putting it back just there uses the move.
-- It takes along just the petals that it has left, plot for plot, including any under a tower. The
-  lichen stays as it is, and the bloom withers at dusk like any other.
-- One that has been eaten to the last petal can't be picked, but others still keep clear of its place.
-- A tap that misses every bloom, or finds no room, is crossed out, and the viewer can tap again.
-- Meanwhile no tap or hold raises, sinks or follows anything, and a hold counts as a tap. A press
-  that's still down when the move begins or is called off does nothing more.
-- Calling it off doesn't use it up, and dusk calls it off too. An Escape that calls it off doesn't
-  also let go of a grazer that's being followed.
+**At most one bloom moves between one dawn and the next,** by daylight, paused or not. It's proved
+that no input changes the blooms or the food without using up the day's move, that only dawn renews
+it, that no move is under way at night, and that no bloom stirs by itself between dawn and dusk. It's
+also proved that:
+- A move shifts one bloom, to within two paces of the place that was asked for, where it has the room
+  that it would need at dawn. So no move takes a bloom off the plain or onto another.
+- It makes and loses no petals, so a grazed bloom isn't refilled. No plot's lichen changes.
+- Beginning a move, calling it off, and a tap that doesn't finish it leave the world just as it was.
+- While one is under way, no tap raises, sinks or follows anything.
+
+These are only tested:
+- Each dawn does bring a move, and a tap with room does move the chosen bloom to where it points.
+- It lands on the nearest corner of a plot that has room. That may overlap its old place, and even
+  putting it back just there uses the move.
+- Its petals keep their pattern, and wither at dusk.
+- A tap that misses every bloom, or finds no room, is crossed out, and the viewer can tap again. A
+  bloom that has been eaten to the last petal can't be picked, but others still keep clear of it.
+- During a move a hold counts as a tap. A press that's still down when a move begins or is called
+  off does nothing more.
+- An Escape that calls off a move doesn't also let go of a grazer that's being followed.
 
 Nothing else is proved about the suns' paths, the towers, the motion, the diary, the picture or the
 page. The page's tests draw it on a software GPU, and look for the shadows, towers, grazers, burrows,
 lines, bare ground, blooms, dust and forecasts where they should be, and for the plain after a pinch,
-a drag, a key or a turn of the phone. They check that the dial is in view and off the plain in 144
-windows, from 568 by 260 up. It hasn't been run on a real GPU.
+a drag, a key or a turn of the phone. They move a bloom by mouse, key and finger, and check that the
+dial is in view and off the plain in 144 windows, from 568 by 260 up. It hasn't been run on a real GPU.
 
 ## Balance
 A point is 1% of a belly.
@@ -154,7 +163,8 @@ A point is 1% of a belly.
 | A bloom, 12 paces across, holds | 900 points, spread evenly over 32 plots |
 
 These figures are averaged over the second to the sixth dusk. The test's builder taps at most once
-in two seconds, to raise a tower between a bloom and a sun or to sink one that it raised.
+in two seconds, to raise a tower between a bloom and a sun or to sink one that it raised. It moves no
+bloom.
 
 | Plain | Left alone: belly | Burrowings a day | With a builder: belly | Burrowings a day |
 |-|-|-|-|-|
@@ -179,7 +189,7 @@ Herds that are left alone do well on the first day's untouched lichen, are down 
 sixth dusk, and stay lean.
 
 ## Limits
-- **Nothing is saved.** A reload starts afresh, and a sunk tower has no undo.
+- **Nothing is saved.** A reload starts afresh, and a sunk tower or a moved bloom has no undo.
 - **A dash isn't rethought.** A grazer only stops once it's inside, or expects the refuge to be gone.
   So it can run on after it's too hot to get there, and a herd that's too big for a refuge can jostle
   at the edge, still dashing, for twenty seconds. One that turns weak on the way slows at once.
@@ -189,13 +199,14 @@ sixth dusk, and stay lean.
   it, even on the first night. They also know which refuge each of the others is making for, which
   only sways the refuge that they prefer.
 - **The hint and a grazer's card lie over the plain,** at its lower left. Taps pass through the hint,
-  which goes at the first one.
+  which goes at the first one, or when a bloom's move begins.
 - **Forecasts use four axes.** A grazer sees just where the edges are, but watches them move along
   those four. So a long, thin refuge that slants can seem wide enough when it isn't.
 
 ## The code
 It's all in site/src. world.stet steps the world, and session.stet runs it in the page. To read the
-claims, start at `World.step` and `Herds.feed`. proofs/ keeps the proofs that took a long search.
+claims, start at `World.step`, `Herds.feed` and `Viewer.handle`. proofs/ keeps the proofs that took a
+long search.
 
 | Folder | What's in it |
 |-|-|

@@ -208,10 +208,11 @@ test "a tap that misses every bloom or finds no room is refused, and the viewer 
   expect viewer.world.pasture.blooms == other_blooms + [clearing]
 }
 
-test "a bloom can be moved onto part of its own old place" {
+test "a bloom can be moved onto part or all of its own old place, and that uses the move" {
   var viewer = with_far_bloom_chosen()
-  tap_at(edit viewer, vec2(52, 2))
-  expect viewer.world.pasture.blooms == other_blooms + [vec2(52, 2)]
+  place = each(vec2(52, 2), far_bloom)
+  tap_at(edit viewer, place)
+  expect viewer.world.pasture.blooms == other_blooms + [place] and not viewer.world.can_move_bloom()
   expect viewer.world.pasture.petals_left() == World(false).pasture.petals_left()
 }
 
