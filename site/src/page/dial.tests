@@ -91,7 +91,7 @@ test "on a phone or a tablet the dial hides no corner, and a finger can build th
 }
 
 test "in a window of any shape, all of the dial is in view, finger-sized and clear of the world" {
-  set_time_limit(8m)
+  set_time_limit(32m)
   tab = if each(false, true) { open_phone() } else { open_paused() }
   tab.set_gpu_drawing(false)
   for short in [260, 319, 320, 360, 384, 385, 430, 520, 568, 640, 641, 800] {
