@@ -32,9 +32,11 @@ and it's up to you to bring shade to them, or to carry one to the herds.
   Beginning a bloom's move takes you to the plain, with no need to Tab.
 
 ## The rules
-Each proof below holds for every grazer, weak or not, in every step of the world. None says that the
-geometry is right, since the claims use the program's own formulas for shapes and distances. Those
-are tested.
+The proofs below hold for every grazer, weak or not. They share two gaps, which only tests cover:
+- They use the program's own formulas for shapes and distances, and its own limits for "hungry" and
+  "weak". None says that those are right.
+- They're about a step of the world, an input, a meal or a choice. None says that the page puts those
+  together properly, or draws what has happened.
 
 **Only ground that's hidden from both suns is cool.** It's proved that by day a grazer above ground
 cools, and can rest, only in a tick when it feels neither sun, and that otherwise it warms. It feels
@@ -66,12 +68,14 @@ closed when it gets there. It's proved of each new dash, and so is what goes int
   that it has learned, and how long that refuge will have left after the run.
 - So it only takes a hopeless run from both suns, or from a refuge that it expects to close first.
 
-It's also proved that by day a grazer above ground thinks four times a second. If it's then time to
-leave, it isn't already running, and it has had two looks at a refuge that it can safely reach and
-that outlasts staying, it takes a safe route. How far it thinks it is from a refuge, which safe one
-it prefers, that it runs where and only when it has chosen to, and when a dash is over are only
-tested. Its estimates can be wrong, which is the usual way to end up in a burrow. Where nothing
-moves, they're tested to be close, and a lone grazer to stay in the shade.
+It's also proved that a grazer leaves when it should. By day, above ground, it thinks four times a
+second. If it's due to leave and isn't already running, it takes a safe route whenever it has had two
+looks at a refuge that it can safely reach and that outlasts staying.
+
+These are only tested: how far it thinks it is from a refuge, which safe one it prefers, that it runs
+just where and when it has chosen to, and when a dash is over. Its estimates can be wrong, which is
+the usual way to end up in a burrow. Where nothing moves, tests check that they're close, and that a
+lone grazer stays in the shade.
 
 **Overheated animals burrow until night, and the total never changes.** It's proved that a grazer
 burrows exactly when its heat reaches the limit, that it stays in that spot until night, that night
@@ -94,22 +98,27 @@ for food. It learns from nothing else. That learning helps is only tested, in tw
 
 **A belly gains exactly what the ground under it loses.** The ground is kept in plots. It's proved
 that when the herds eat, each plot loses just what the bellies on it gain, so no mouthful is eaten
-twice. A grazing animal gets a mouthful, or less if that's all there is or all it has room for, and
-nothing from a plot whose middle is under a tower. It's proved that a belly gains only by day while
-its grazer can rest, that it otherwise falls by day above ground until it's empty, and that it holds
-still at night and in a burrow. So the night's rosettes feed nobody, and nobody starves. It's only
-tested that each starts at 60%, that bare ground grows back evenly over three days, and that nothing
-else takes food from the ground during a day.
+twice. When its turn comes, a grazing animal gets a mouthful, or less if that's all there is or all it
+has room for, and nothing from a plot whose middle is under a tower. It's proved that a belly gains
+only by day while its grazer can rest, that it otherwise falls by day above ground until it's empty,
+and that it holds still at night and in a burrow. So the night's rosettes feed nobody, and nobody
+starves.
+
+It's only tested that every grazing animal gets its turn, and that during a day nothing but eating
+fills a belly or takes food from the ground. It's also only tested that each belly starts at 60%, and
+that bare ground grows back evenly over three days.
 
 **Under 40% a grazer is hungry, and dashes for food that's worth the run.** That means a refuge with
 at least a fifth of a belly more food than its own. One untouched plot of a bloom has that much, and
-a refuge's lichen seldom does. It's proved that it goes for food just when it's hungry, has cooled
-right down, and isn't yet due to leave its refuge, and has had two looks at another with that much
-more, which it expects to reach without overheating and to find in shade. So hunger never starts a
-dash that it expects to overheat on, and escaping comes first. It's proved to count only the food
-that was within its sight at its last glance. Which plots are in a refuge is only tested, and so are
-two preferences: the more it has been burned, the more it favors the shadiest way to a meal, and
-company won't draw a hungry one to less food.
+a refuge's lichen seldom does. It's proved that a grazer sets out for food just when all of these hold:
+- It's hungry, has cooled right down, and isn't already running.
+- It isn't yet due to leave its refuge, so escaping comes first.
+- It has had two looks at another refuge with that much more food, counting only what was within its
+  sight at its last glance.
+- It expects to get there without overheating, and to find shade.
+
+Which plots are in a refuge is only tested, and so are two preferences: the more it has been burned,
+the more it favors the shadiest way to a meal, and company won't draw a hungry one to less food.
 
 **Hungry or fed, the herds keep together and crop loops.** It's proved that no grazer chooses to
 leave a refuge early for scraps: it goes to one that it likes better for its drift, company and
@@ -120,26 +129,28 @@ tested, and so is that the herds then do keep together, by the figures under Bal
 It's proved to judge each dash by its own belly. The three quarters are only tested.
 
 **Three blooms open with the page and at each dawn.** It's proved that at most three places are
-chosen, on the plain and clear of the towers and of each other. It's only tested that they're the
-least grazed, that three open where there's room, that each would fill a herd from empty, and that
-they wither at dusk. "Least grazed" goes by the lichen that's missing, so ground that has grown
-back counts as untouched. Ties are drawn by lot, with the corners last.
+chosen, on the plain and clear of the towers and of each other. It's only tested that the blooms then
+open at those places, that they're the least grazed, that three open where there's room, that each
+would fill a herd from empty, and that they wither at dusk. "Least grazed" goes by the lichen that's
+missing, so ground that has grown back counts as untouched. Ties are drawn by lot, with the corners
+last.
 
 **At most one bloom moves between one dawn and the next,** by daylight, paused or not. It's proved
 that no input changes the blooms or the food without using up the day's move, that only dawn renews
 it, that no move is under way at night, and that no bloom stirs by itself between dawn and dusk. It's
 also proved that:
-- A move shifts one bloom, to within two paces of the place that was asked for, where it has the room
-  that it would need at dawn. So no move takes a bloom off the plain or onto another.
-- It makes and loses no petals, so a grazed bloom isn't refilled. No plot's lichen changes.
+- A move shifts one bloom's middle to within two paces of the place that was asked for, where it has
+  the room that it would need at dawn. So it's wholly on the plain, and clear of the other blooms.
+- The plain has as many petals after a move as before, and no plot's lichen changes.
 - Beginning a move, calling it off, and a tap that doesn't finish it leave the world just as it was.
 - While one is under way, no tap raises, sinks or follows anything.
 
 These are only tested:
-- Each dawn does bring a move, and a tap with room does move the chosen bloom to where it points.
-- It lands on the nearest corner of a plot that has room. That may overlap its old place, and even
-  putting it back just there uses the move.
-- Its petals keep their pattern, and wither at dusk.
+- Each dawn does bring a move, and two taps do move the chosen bloom to where the second one points.
+- It lands on the nearest corner of a plot that has room, if there's one within two paces. That may
+  overlap its old place, and even putting it back just there uses the move.
+- Its own petals go with it, and no others, so a grazed bloom isn't refilled. They keep their pattern,
+  and wither at dusk.
 - A tap that misses every bloom, or finds no room, is crossed out, and the viewer can tap again. A
   bloom that has been eaten to the last petal can't be picked, but others still keep clear of it.
 - During a move a hold counts as a tap. A press that's still down when a move begins or is called
