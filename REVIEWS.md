@@ -2,7 +2,8 @@
 
 ## 2027-01-09, at b0dfaf3
 Places are in paces from the middle of the wide plain, rightward and then downward. Unless it says
-otherwise, each case was seen in Chromium at 904 by 450, paused before the page's first frame.
+otherwise, each case was seen in Chromium at 904 by 450, paused as the page opens. The plain is
+chaotic, so in the cases that let time run, pause before the first frame.
 
 ### What I tried
 - **On the page:** Escape, M and the button with dialogs, tooltips and a held key; a double click; a
