@@ -54,3 +54,60 @@ chaotic, so in the cases that let time run, pause before the first frame.
 - **On a small phone the card can cover the grazer that it describes.** At 568 by 320 it lies over the
   middle of the view, where the followed grazer is kept. The ticket lets the card stay over the plain.
 - **Holding M down turns the move on and off** with each repeat of the key.
+
+## 2027-01-09, a second look, at 6763b7c
+The code is as it was for the review above, so its two bugs are still open. Places and the window
+are as they are there.
+
+### What I tried
+- **The proved rules, on the page:** two hurried runs of eight days, one with the red sun raised so
+  that most burrowed. The grazers always added up to 45, none came up by day, and all did at night.
+  The followed one burrowed just at full heat and learned from it, and its belly held still in its
+  burrow and at night. Left alone, the diary matched that of the world run without the page.
+- **Input and layout:** the dial at dawn and dusk, a dialog opened in the middle of a drag, a pinch
+  with both fingers on one spot, huge turns of the wheel, Caps Lock, larger text, and small windows
+  down to 320 by 256.
+- **Long runs:** sixty days on each plain without the page, and six on the page with as many towers as
+  it would take. Nothing panicked, and the page's memory and the time for a step stayed level.
+- **The grazers on a crowded plain,** without the page: 9 or 20 towers under five skies. None stuck
+  in the sun on a dash for more than two seconds, or stood stranded in deep shade for a second.
+- I had no real GPU or phone, and no browser but Chromium.
+
+### Bugs
+**1. In a small window that's wider than it's tall, a grazer's card is squeezed to a sliver, and a
+finger can't properly close it.**
+- Input: open the page at 360 by 340 with a touch screen, which is about half of a phone's split
+  screen. Tap "Follow a grazer".
+- Right answer: the card fits in the window, with the grazer's heat, belly and thoughts, and with
+  "Stop following", which is a finger's only way to let go.
+- What it did: the card was 28 pixels wide and 440 tall, with a word on each line, spilling over the
+  plain. Both gauges had vanished. The name and "Stop following" were wholly above the top of the
+  window. The view then stays tied to a grazer until the window is enlarged or the page is reloaded.
+- The button is also wholly out of the window at 427 by 240, which is 1280 by 720 zoomed to 300%. At
+  390 by 370 its cross is out of sight, a swipe doesn't scroll to it, and the opening hint is cut off
+  in the same way. At 480 by 270 the card fits.
+
+### For the owner to decide
+- **A click on a sun near dusk or dawn can send nearly every grazer underground.** Pause at "night in
+  0:01" on day 1, and click the red sun's own disc, 5 pixels from its middle toward the dial's. It
+  goes from 5° to 14°, which looks harmless. But at "night in 1:00" on day 2 it's 52° high, not 20°,
+  and 42 burrow that day, not 2. The same click at "night in 2:04" on day 2 gives 33, and at "night
+  in 1:00" on day 1 it gives 4. README.md says only that the suns "carry on from there". Should the
+  dial show how high a sun will climb, or a click without a drag leave it alone?
+- **A tap on a grazer that shows through a tower sinks the tower.** Pause at "night in 0:17" on day 1,
+  and tap (21, -3), where the Lilac herd is drawn faintly over the stone. No grazer is followed, and
+  the tower that shelters them sinks, with no undo. Just then that goes for some 29 of the 45, and
+  over the first three days for 6% of their daylight. The code means it, but README.md and About say
+  "tap a grazer" with no exception.
+- **The more towers there are, the less far a grazer notices a shaded bloom.** It remembers only the
+  nearest 14 refuges, which reach about 46 paces with the first nine towers, and about 20 with twenty.
+  Without the page, I ran six random plains of twenty towers for six days, and counted the seconds in
+  which a bloom had over 200 points in full shade, with five or more cool, hungry grazers within 35
+  paces. In 43% of them none of those knew of it, once for 21 seconds on end. With nine towers that
+  never happened. README.md tells the viewer to build, and its Limits don't mention this.
+- **About half of the dashes for food bring next to nothing.** On the wide plain, left alone for eight
+  days without the page, 53 of 113 left the belly less than a point fuller 15 seconds later. With the
+  blue sun put on the red one it was 321 of 424. A grazer counts all the food in a refuge, but circles
+  its middle wherever the petals lie. Should it walk over to them?
+- **While a grazer is followed, a drag doesn't let the viewer look around.** Press G, and drag the
+  plain 300 pixels. It slides back within two seconds, even in a pause with the button still down.
