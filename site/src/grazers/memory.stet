@@ -129,12 +129,19 @@ pub fn Sighting.distance_to(self, at: Vec2) -> F32 {
 }
 
 // All that it knows after a glance comes from a refuge in sight, and from what it knew of that one.
+// However many there are, it overlooks none that has petals.
 pub spec fn is_glance(before: Memory, after: Memory, from: Vec2, refuges: [Refuge]) -> Bool {
-  every seen in after.sightings {
+  is_all_seen = every seen in after.sightings {
     any refuge in refuges {
       (refuge.center - from).length() <= sight
         and is_look_at(refuge, seen, before)
         and seen.food == food_in_sight(refuge, from)
+    }
+  }
+
+  is_all_seen and every refuge in refuges {
+    if (refuge.center - from).length() <= sight and refuge.food.any(morsel => morsel.has_petals) {
+      any seen in after.sightings { seen.id == refuge.id }
     }
   }
 }
