@@ -57,6 +57,12 @@ measuring their edges, remembering the nearest ones, and where a drift will take
 tested. The tests check, under any suns, that each refuge is real shade and that violet ground away
 from a tower's foot is in a refuge.
 
+**No grazer overlooks a shaded bloom.** However many towers stand, it's proved that a glance takes in
+every refuge with petals whose middle is within its 58 paces of sight. Finding the petals in a refuge
+is only tested, over six days among twenty towers. So is what else it keeps track of: the nearest 14,
+the one that it's in or running for, and any that runs on out of its sight, where it can't tell what
+grows.
+
 **No grazer starts a dash that it expects to overheat on, unless staying looks worse.** "Worse" means
 that it expects to overheat sooner. The same goes for a dash to a refuge that it expects to have
 closed when it gets there. It's proved of each new dash, and so is what goes into it:
@@ -94,7 +100,7 @@ for food. It learns from nothing else. That learning helps is only tested, in tw
   four seconds, learning sometimes hurts.
 - Over eight days, on both plains and under six skies together, herds that learn bear at least a
   tenth less heat. One sky isn't enough to judge by, because a herd's luck with the blooms can
-  outweigh what it has learned. Those six give 14% less, and six more gave 21%.
+  outweigh what it has learned. Those six give 14% less, and six more gave 20%.
 
 **A belly gains exactly what the ground under it loses.** The ground is kept in plots. It's proved
 that when the herds eat, each plot loses just what the bellies on it gain, so no mouthful is eaten
@@ -179,25 +185,25 @@ bloom.
 
 | Plain | Left alone: belly | Burrowings a day | With a builder: belly | Burrowings a day |
 |-|-|-|-|-|
-| Wide | 27% | 2.0 | 44% | 0.6 |
-| Tall | 34% | 0.6 | 51% | 0.8 |
+| Wide | 34% | 1.2 | 57% | 1.6 |
+| Tall | 34% | 0.8 | 46% | 2.6 |
 
 These are shares of the grazers' daylight above ground, when they're left alone. A grazer on bare
 ground counts as grazing if it's drawing its line.
 
 | | Tested to be | Wide, days 2 to 6 | 7 to 12 | Tall, days 2 to 6 | 7 to 12 |
 |-|-|-|-|-|-|
-| Grazing, in unbroken spells of ten seconds or more | at least 50% | 72% | 70% | 69% | 66% |
-| Dashing | at most 20% | 9% | 10% | 9% | 11% |
-| With one of its own herd as its nearest neighbor | at least 65% | 79% | 78% | 84% | 77% |
-| Burrowings a day | at most 5 | 2.0 | 3.0 | 0.6 | 0.5 |
+| Grazing, in unbroken spells of ten seconds or more | at least 50% | 71% | 69% | 68% | 66% |
+| Dashing | at most 20% | 9% | 11% | 10% | 12% |
+| With one of its own herd as its nearest neighbor | at least 65% | 82% | 78% | 81% | 78% |
+| Burrowings a day | at most 5 | 1.2 | 1.5 | 0.8 | 2.0 |
 
 Both tables are for the suns that the page starts with, and the plain is chaotic. The second one's
 bounds are also tested with the suns turned five other ways. The builder's lift depends more on the
-sky, and is tested only under the page's own. In 24 runs under twelve skies, herds left alone had 24%
-to 40%, and the builder added 16 points on average, but from 4 to 26, and under 15 in eight runs.
-Herds that are left alone do well on the first day's untouched lichen, are down to 21% or less by the
-sixth dusk, and stay lean.
+sky, so on each plain it's tested to average at least 15 points over four skies. In 24 runs under
+twelve skies, herds left alone had 23% to 44%, and the builder added 21 points on average, but from 4
+to 31, and under 15 in four runs. Under the page's own suns, herds that are left alone do well on the
+first day's untouched lichen, are down to 22% by the sixth dusk, and stay lean.
 
 ## Limits
 - **Nothing is saved.** A reload starts afresh, and a sunk tower or a moved bloom has no undo.

@@ -7,8 +7,8 @@ import ../rules/watch { Watch, glance_ticks }
 // It can't make out a refuge that's more paces away than this.
 pub const sight: F32 = 58
 
-// It keeps track of only the nearest few.
-const most_sightings = 14
+// It keeps track of this many of the nearest, and of any others in sight that matter to it.
+const nearest_few = 14
 
 // It can keep up with a refuge that drifts at this many paces a second.
 pub const trot: F32 = 5.5
@@ -31,17 +31,52 @@ pub type Memory { pub readonly sightings: List<Sighting> = [] }
 
 pub fn Memory.new() -> Memory { Memory {} }
 
-// Looks around from this place, and forgets whatever has gone or is out of sight.
-pub fn Memory.glance(edit self, from: Vec2, refuges: [Refuge]) {
+// Looks around from this place, and forgets whatever has gone or is out of sight. `goal` is the
+// refuge that it's in, or is running for.
+pub fn Memory.glance(edit self, from: Vec2, refuges: [Refuge], goal: RefugeId? = none) {
   claim is_glance(old self, self, from, refuges)
-  claim @sightings.size
-    == min(refuges.count(refuge => (refuge.center - from).length() <= sight), most_sightings)
+  spec visible = refuges.filter(refuge => (refuge.center - from).length() <= sight)
+  claim min(visible.size, nearest_few)
+    <= @sightings.size
+    <= min(visible.size, nearest_few + visible.count(refuge => matters(refuge, from, goal)))
 
-  var nearest = refuges
+  in_sight = refuges
     .filter(refuge => (refuge.center - from).length() <= sight)
     .sorted_by(refuge => (refuge.center - from).length())
-  nearest.truncate(most_sightings)
-  @sightings = nearest.map(refuge => sighting_of(refuge, from, @find(refuge.id)))
+  few = min(in_sight.size, nearest_few)
+  kept = in_sight[..few] + in_sight[few..].filter(refuge => matters(refuge, from, goal))
+  prove every refuge in kept {
+    any other in in_sight { identical(other, refuge) }
+  }
+
+  prove every refuge in kept {
+    (refuge.center - from).length() <= sight and any other in refuges { identical(other, refuge) }
+  }
+
+  prove every refuge in refuges {
+    if (refuge.center - from).length() <= sight {
+      any other in in_sight { identical(other, refuge) }
+    }
+  }
+
+  prove every refuge in in_sight {
+    if refuge.food.any(morsel => morsel.has_petals) {
+      any other in kept { other.id == refuge.id }
+    }
+  }
+
+  @sightings = kept.map(refuge => sighting_of(refuge, from, @find(refuge.id)))
+  prove every k, refuge in kept {
+    is_look_at(refuge, @sightings[k], old self)
+      and @sightings[k].food == food_in_sight(refuge, from)
+  }
+}
+
+// Whether a refuge is worth watching, however many are nearer. A grazer can't tell what grows out
+// of its sight, so one that runs on that far counts whether or not there are petals there.
+fn matters(refuge: Refuge, from: Vec2, goal: RefugeId?) -> Bool {
+  refuge.id == goal
+    or refuge.food.any(morsel => (morsel.at - from).length() > sight or morsel.has_petals)
 }
 
 fn sighting_of(refuge: Refuge, from: Vec2, before: Sighting?) -> Sighting {

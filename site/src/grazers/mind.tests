@@ -259,3 +259,12 @@ test "a hungry grazer dashes to a bloom that's farther off than twenty bare refu
     and dash.is_for_food
   expect after_two_looks(with_belly(60), refuges, shade).plan == :settled(refuges[0].id)
 }
+
+test "a grazer doesn't forget the refuge that it's running for, however many come to be nearer" {
+  var mind = after_two_looks(me, [still])
+  look_and_think(
+    edit mind,
+    List.filled_by(20, k => disc(1 + k, vec2(-10, F32(k) / 2), 2)) + [still],
+  )
+  expect mind.plan is :dashing(goal, _) and goal == still.id
+}

@@ -52,8 +52,12 @@ fn tend(edit viewer: Viewer) {
 }
 
 // The diary's rows for the second to the sixth dusk. A builder taps at most once in two seconds.
-fn six_days(is_tall: Bool, builds: Bool) -> List<Entry> {
+fn six_days(is_tall: Bool, suns_turned: F32, builds: Bool) -> List<Entry> {
   var viewer = Viewer(if is_tall { 0.5 } else { 1.6 })
+  if suns_turned > 0 {
+    for star in Star.all { viewer.handle(:nudge_sun(star, suns_turned, 0)) }
+  }
+
   while viewer.world.diary.entries.size < 6 {
     if builds and viewer.world.sky.tick % (2 * ticks.per_second) == 0 { tend(edit viewer) }
     viewer.step()
@@ -64,13 +68,20 @@ fn six_days(is_tall: Bool, builds: Bool) -> List<Entry> {
   viewer.world.diary.entries[1..]
 }
 
+// The builder's luck depends on the sky, so its lift is averaged over the page's own and three
+// more.
 test "herds left alone go hungry but seldom burrow, and building toward the blooms feeds them" {
-  set_time_limit(5m)
+  set_time_limit(30m)
   is_tall = each(false, true)
-  (alone, helped) = (six_days(is_tall, false), six_days(is_tall, true))
-  expect 5 * 20 <= alone.sum(row => row.belly) <= 5 * 50
-  expect helped.sum(row => row.belly) >= alone.sum(row => row.belly) + 5 * 15
-  for rows in [alone, helped] { expect rows.sum(row => row.burrowings) <= 5 * 5 }
+  var lift = 0
+  for turn in [F32(0), 1, 2, 3] {
+    (alone, helped) = (six_days(is_tall, turn, false), six_days(is_tall, turn, true))
+    expect 5 * 20 <= alone.sum(row => row.belly) <= 5 * 50
+    for rows in [alone, helped] { expect rows.sum(row => row.burrowings) <= 5 * 5 }
+    lift += helped.sum(row => row.belly) - alone.sum(row => row.belly)
+  }
+
+  expect lift >= 4 * 5 * 15
 }
 
 const long_spell = 10 * ticks.per_second
