@@ -1,8 +1,9 @@
 // Looking around, by mouse and by finger. Each test works out where the plain should now be.
 import test_tabs { BrowserTab, css, wait }
 import ../helpers {
-  Look, is_stone, look_due, look_of, open_paused, open_world, pixel_of, press_times, skip_time,
+  Look, click_at, color_of, is_stone, look_due, look_of, open_paused, open_world, pixel_of, press_times, skip, skip_time,
 }
+import ../viewer/portrait { Portrait }
 import ../world { World }
 
 with test_tabs
@@ -191,6 +192,36 @@ test "Enter and Space each do what a finger does: heighten a tower, sink it and 
   tab.press(key)
   wait(250ms)
   expect tab.has_text(css(".card-panel h2"), "of the Mint herd")
+}
+
+test "a click or Enter follows a grazer that shows through a tower, and on bare stone sinks it" {
+  set_time_limit(16m)
+  var world = World(false)
+  (tab, by_keys) = (open_world(), each(false, true))
+  skip(tab, edit world, 92)
+  tab.press("p")
+  tab.set_gpu_drawing(false)
+  expect tab.is_visible("Day 1 · night in 0:17")
+
+  // The ring can reach both of these places on the tower at (-15, 2).
+  (fur, stone) = (vec2(-14.4, -3.6), vec2(-14.4, 0))
+  faint = world.herds.grazers.first_where(one => (one.gait.at - vec2(0, 0.4) - fur).length() < 1)
+    else panic("a herd shelters behind it at this hour")
+  tab.focus(canvas)
+  press_times(tab, "left", 5)
+  press_times(tab, "up", 2)
+  if by_keys { tab.press("enter") } else { click_at(tab, fur) }
+  wait(250ms)
+  expect tab.texts(css(".card-panel h2")) == [Portrait.of(faint).name]
+
+  tab.click("Stop following")
+  skip_time(tab, 4)
+  standing = color_of(tab, stone)
+  tab.focus(canvas)
+  press_times(tab, "down", 2)
+  if by_keys { tab.press("enter") } else { click_at(tab, stone) }
+  skip_time(tab, 4)
+  expect is_stone(standing) and not is_stone(color_of(tab, stone))
 }
 
 test "the keys zoom about the ring, slide the plain when it meets the edge, and zoom back out" {

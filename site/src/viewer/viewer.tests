@@ -81,6 +81,23 @@ test "a tap acts on what was there when it began, whatever has moved by the time
   expect after_tap(viewer, place, held % tap_ticks, pace) == after_tap(viewer, place, 0, pace)
 }
 
+test "over a tower, a tap on a grazer follows it, one on bare stone sinks it, and a hold heightens it" {
+  set_time_limit(2m)
+  var viewer = Viewer(1.6)
+  run_until(edit viewer, daylight_ticks - 17 * ticks.per_second)
+  faint = copy viewer.world.herds.grazers.first_where(
+    one => viewer.tower_at(one.gait.at) is not none
+  ) else panic("the herds shelter behind the towers at this hour")
+  tower = copy viewer.tower_at(faint.gait.at) else panic("it's over one")
+  standing = viewer.world.plain.towers.map(one => one.at)
+  expect after_tap(viewer, faint.gait.at, 0, :paused) == (some(faint.id), standing)
+  expect after_tap(viewer, tower.at, 0, :paused) == (none, standing.filter(at => at != tower.at))
+
+  press_for(edit viewer, faint.gait.at, tap_ticks + 11)
+  expect viewer.tower_at(tower.at)?.goal.is_near(tower.goal + 1.4, 0.01) == true
+  expect viewer.followed() is none
+}
+
 test "following one grazer after another visits them all" {
   var viewer = Viewer(1.6), seen = Set<Int>()
   for _ in 0..population {
