@@ -11,6 +11,8 @@ pub fn run_for(edit world: World, seconds: Int) {
   for _ in 0..seconds * ticks.per_second { world.step() }
 }
 
+pub fn put_grazer(edit world: World, grazer: Grazer) { put(edit world.herds, grazer) }
+
 fn run_until_night(edit world: World) {
   while not world.sky.is_night() { world.step() }
 }

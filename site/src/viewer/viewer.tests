@@ -1,6 +1,8 @@
 import shading { vec2 }
+import ../draw/creatures
+import ../draw/light { Light }
 import ../land/sky { Sky, day_ticks, daylight_ticks, night_ticks }
-import ../world { strip_bare }
+import ../world { put_grazer, strip_bare }
 
 const bare_ground = vec2(-52, -26)
 
@@ -96,6 +98,55 @@ test "over a tower, a tap on a grazer follows it, one on bare stone sinks it, an
   press_for(edit viewer, faint.gait.at, tap_ticks + 11)
   expect viewer.tower_at(tower.at)?.goal.is_near(tower.goal + 1.4, 0.01) == true
   expect viewer.followed() is none
+}
+
+// A grazer within eight paces of a tower's foot, at any point in its stride.
+data Pose { x: i8, y: i8, speed: i8, walked: u8, is_burrowed: Bool }
+
+fn strike(edit viewer: Viewer, id: Int, pose: Pose, foot: Vec2) {
+  var grazer = copy viewer.world.herds.grazers[id]
+  grazer.gait.at = foot + vec2(F32(pose.x), F32(pose.y)) / 16
+  (grazer.gait.velocity, grazer.gait.walked) = (vec2(F32(pose.speed) / 10, 0), F32(pose.walked))
+  grazer.sunk = if pose.is_burrowed { 1 } else { 0 }
+  put_grazer(edit viewer.world, grazer)
+}
+
+// Whether the shader paints any of a grazer within this many tenths of a pace of a place.
+fn is_painted(viewer: Viewer, id: Int, place: Vec2, tenths: Int) -> Bool {
+  turn = viewer.lens.turn()
+  (at, light) =
+    (turn.place(viewer.world.herds.grazers[id].gait.at), Light.of(viewer.world.sky, 0.01, turn))
+  across = List.filled_by(2 * tenths + 1, k => F32(k - tenths) / 10)
+  creatures.all(viewer.world, turn, viewer.followed()).any(creature => {
+    creature.at == at and across.any(x => across.any(y => {
+      creature.color_at(turn.place(place) + vec2(x, y), shading.transparent, light).a > 0
+    }))
+  })
+}
+
+test "wherever the picture has a grazer a tap follows one that's there, and only bare stone sinks" (
+  poses: [Pose; 3],
+  taps: [(i8, i8); 12],
+  is_turned: Bool,
+) {
+  set_time_limit(4m)
+  var viewer = Viewer(1.6)
+  if is_turned { viewer.resize(0.6) }
+  standing = viewer.world.plain.towers.map(tower => tower.at)
+  for id, pose in poses { strike(edit viewer, id, pose, standing[0]) }
+
+  for k, (x, y) in taps {
+    place = viewer.world.herds.grazers[k % 3].gait.at + vec2(F32(x), F32(y)) / 40
+    (followed, left) = after_tap(viewer, place, 0, :paused)
+    if [0, 1, 2].any(id => is_painted(viewer, id, place, 0)) {
+      expect followed is some(id) and is_painted(viewer, id, place, 5) and left == standing
+    } else if viewer.tower_at(place) is some(tower) {
+      expect match followed {
+        some(id) => is_painted(viewer, id, place, 5) and left == standing
+        none => left == standing.filter(at => at != tower.at)
+      }
+    }
+  }
 }
 
 test "following one grazer after another visits them all" {
