@@ -15,12 +15,13 @@ and it's up to you to bring shade to them, or to carry one to the herds.
     stet test     # runs the tests, some of them in Chromium
 
 ## What you can do
-- **Raise a tower** with a tap on the ground, or hold to make it taller. Tap a tower to sink it.
-  The plain holds 20.
+- **Raise a tower** with a tap on the ground, or hold to make it taller. Tap a tower's bare stone to
+  sink it. The plain holds 20.
 - **Move the suns** on the dial, by dragging or with the arrow keys. They carry on from there. You
   can't make one set early, or rise at night. The dial is in the status's strip, clear of the plain.
-- **Follow a grazer** with a tap, or with G. You see where it expects its refuge's edges to go, how
-  long it gives each refuge that it knows of, its belly, and what it's thinking.
+- **Follow a grazer** with a tap, even where it shows through a tower, or with G. You see where it
+  expects its refuge's edges to go, how long it gives each refuge that it knows of, its belly, and
+  what it's thinking.
 - **Feed the herds** by raising towers whose shadows cross on a bloom. Brown ground has been eaten
   bare, and each line has the color of the herd that cropped it.
 - **Move a bloom,** once a day, with the flower button or M. Tap a bloom, and then its new place.

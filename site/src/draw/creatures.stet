@@ -24,6 +24,9 @@ const scorched = rgb(1.15, 0.2, 0.04)
 const ink = rgb(0.02, 0.01, 0.05)
 const earth = rgb(0.34, 0.2, 0.15)
 
+// An outline is blurred over a pixel, which on a phone is about this many paces.
+const soft_edge: F32 = 0.3
+
 // `stride` is an angle that turns as it walks. The fields after it run from 0.0 to 1.0, and
 // `hidden` says how far behind a tower it is. `halo` marks the one that's being followed, and the
 // crowd around that one is `dimmed`.
@@ -43,11 +46,29 @@ pub data Creature {
   dimmed: F32,
 }
 
-// The burrows come first, and then the others from far to near, but the followed one is in front.
+// In the order to draw them.
 pub fn all(world: World, turn: Turn, followed: Grazer?) -> List<Creature> {
   world.herds.grazers
     .map(grazer => Creature.of(grazer, world, turn, followed))
-    .sorted_by(creature => creature.at.y - creature.sunk * 1000 + creature.halo * 500)
+    .sorted_by(creature => creature.layer())
+}
+
+// The burrows come first, and then the others from far to near, but the followed one is in front.
+fn Creature.layer(self) -> F32 { @at.y - @sunk * 1000 + @halo * 500 }
+
+// The grazer that's drawn at a place on the plain. Where they overlap, it's the one that gives that
+// place the most of its color.
+pub fn drawn_at(world: World, turn: Turn, followed: Grazer?, at: Vec2) -> Grazer? {
+  light = Light.of(world.sky, soft_edge, turn)
+  drawn = world.herds.grazers.map(grazer => (grazer.id, Creature.of(grazer, world, turn, followed)))
+  var plainest: Int? = none, share: F32 = 0
+  for (id, creature) in drawn.sorted_by(((_, creature)) => creature.layer()) {
+    cover = creature.color_at(turn.place(at), shading.transparent, light).a
+    share *= 1 - cover
+    if cover > share { (plainest, share) = (id, cover) }
+  }
+
+  world.herds.grazers[try plainest]
 }
 
 fn Creature.of(grazer: Grazer, world: World, turn: Turn, followed: Grazer?) -> Creature {

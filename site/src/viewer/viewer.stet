@@ -1,5 +1,6 @@
 // The world, and all that the person who's watching it can do to it.
 import shading { Vec2 }
+import ../draw/creatures
 import ../draw/stones
 import ../grazers/grazer { Grazer }
 import ../grazers/herds { herd_size, population }
@@ -173,8 +174,9 @@ fn Viewer.let_go(edit self) {
 
 pub fn Viewer.followed(self) -> read Grazer? { @world.herds.grazers.get(try @following) }
 
-// The grazer that's drawn at a place, or close to it. One that's behind a tower doesn't count.
+// The grazer that's drawn at a place, over stone too. Away from the stone, close by will do.
 pub fn Viewer.grazer_at(self, at: Vec2) -> Grazer? {
+  if creatures.drawn_at(@world, @lens.turn(), @followed(), at) is some(grazer) { return grazer }
   if @tower_at(at) is not none { return none }
   nearest = try @world.herds.grazers.min_by(grazer => (grazer.gait.at - at).length())
   if (nearest.gait.at - at).length() < 2.4 { nearest } else { none }
