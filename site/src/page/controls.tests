@@ -1,6 +1,6 @@
 // Moving a bloom on the page, by mouse, key and finger.
 import shading { Vec2, direction, vec2 }
-import test_tabs { BoundingBox, BrowserTab, css, wait }
+import test_tabs { BoundingBox, BrowserTab, css, role, wait }
 import ../helpers {
   click_at, color_of, is_petal, is_stone, look_of, open_paused, open_phone, press_times, skip_time,
 }
@@ -121,6 +121,39 @@ test "Escape, M or the button calls a move off, and leaves the bloom unmarked wh
     expect prompt(tab) == "" and not tab.is_disabled(button)
     expect tab.attribute(button, "aria-pressed") == "false"
   }
+}
+
+fn rest_on(tab: BrowserTab, label: Str) {
+  tab.hover(label)
+  wait(1s)
+  expect tab.texts(role(:tooltip)) == [label]
+}
+
+fn is_following(tab: BrowserTab) -> Bool {
+  wait(250ms)
+  tab.count(css(".card-panel")) == 1
+}
+
+test "while a tooltip shows, one Escape calls a move off, or lets go of a grazer" {
+  set_time_limit(8m)
+  tab = open_paused()
+  tab.press("m")
+  click_at(tab, far_bloom)
+  rest_on(tab, "Hurry")
+  tab.press("escape")
+  draw_once(tab)
+  expect prompt(tab) == "" and not is_marked(tab, far_bloom) and not tab.is_disabled(button)
+
+  click_at(tab, vec2(-14, -30))
+  skip_time(tab, 2)
+  expect is_stone(color_of(tab, vec2(-14, -36.5))) and shows_bloom(tab, far_bloom)
+
+  tab.set_gpu_drawing(false)
+  tab.press("g")
+  rest_on(tab, "Hurry")
+  expect is_following(tab)
+  tab.press("escape")
+  expect not is_following(tab)
 }
 
 test "dusk calls a move off and disables the button, and dawn brings one more move" {
