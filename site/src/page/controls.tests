@@ -156,6 +156,65 @@ test "while a tooltip shows, one Escape calls a move off, or lets go of a grazer
   expect not is_following(tab)
 }
 
+// What's under way: a dialog, a bloom's move and following a grazer.
+fn under_way(tab: BrowserTab) -> [Bool; 3] {
+  [tab.count(css("dialog")) == 1, prompt(tab) != "", is_following(tab)]
+}
+
+test "each Escape ends just one thing, in order, wherever the mouse and the focus have been resting" {
+  set_time_limit(16m)
+  tab = open_paused()
+  tab.set_frame_rate(4)
+  labels = ["Pause", "Hurry", "Follow a grazer", button, "Diary", "About"]
+  for k, label in labels {
+    for by_mouse in [true, false] {
+      for key in ["g", "m"] { tab.press(key) }
+      click_at(tab, other_blooms[0])
+      tab.click(if k % 2 == 0 { "Diary" } else { "About" })
+      wait(1s)
+      expect under_way(tab) == [true, true, true]
+
+      for left in [[false, true, true], [false, false, true], [false, false, false]] {
+        tab.press("escape")
+        expect under_way(tab) == left
+
+        // A tooltip only comes back once the mouse or the focus has been elsewhere.
+        if by_mouse { tab.hover(css(".census")) } else { tab.focus(css("canvas")) }
+        if by_mouse { tab.hover(label) } else { tab.focus(label) }
+        wait(1s)
+        expect tab.texts(role(:tooltip)) == [label]
+      }
+
+      // The view has to glide back out before the bloom is where it was.
+      wait(3s)
+    }
+  }
+}
+
+test "a dialog takes the first Escape and only closes, and the next two go on from there" {
+  set_time_limit(8m)
+  (tab, (label, key)) = (open_paused(), each(("Diary", "d"), ("About", "?")))
+  tab.set_frame_rate(4)
+  for by_mouse in [true, false] {
+    for first in ["g", "m"] { tab.press(first) }
+    click_at(tab, other_blooms[0])
+
+    // A key can open it just before the tooltip is due.
+    tab.hover(label)
+    if by_mouse { tab.click(label) } else { tab.press(key) }
+    wait(1s)
+    tab.press("escape")
+    expect under_way(tab) == [false, true, true] and prompt(tab) == second_prompt
+    for left in [[false, false, true], [false, false, false]] {
+      wait(1s)
+      tab.press("escape")
+      expect under_way(tab) == left
+    }
+
+    wait(3s)
+  }
+}
+
 test "dusk calls a move off and disables the button, and dawn brings one more move" {
   set_time_limit(16m)
   tab = open_paused()
