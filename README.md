@@ -162,7 +162,8 @@ These are only tested:
   bloom that has been eaten to the last petal can't be picked, but others still keep clear of it.
 - During a move a hold counts as a tap. A press that's still down when a move begins or is called
   off does nothing more.
-- An Escape that calls off a move doesn't also let go of a grazer that's being followed.
+- One Escape closes a dialog, or else calls off a move, or else lets go of a grazer, and does only
+  one of those, whatever tooltip shows.
 
 Nothing else is proved about the suns' paths, the towers, the motion, the diary, the picture or the
 page. The page's tests draw it on a software GPU, and look for the shadows, towers, grazers, burrows,

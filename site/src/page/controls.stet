@@ -27,12 +27,21 @@ pub fn press(event: KeyEvent) {
   if @listener.press(event, commands) is some(wanted) { run(wanted) }
 }
 
+// A tooltip keeps Escape from every key handler, so this listens for it at the window.
+task hear_escape {
+  loop {
+    await Window.wait_for_key("Escape")
+    run(:back_out)
+  }
+}
+
 fn run(wanted: Action) {
   match wanted {
     :pause => session.toggle(:paused)
     :hurry => session.toggle(:hurried)
     :follow => session.send(:follow_next)
     :move_bloom => toggle_carry()
+    :back_out if @shows_diary or @shows_help => (@shows_diary, @shows_help) = (false, false)
     :back_out => session.send(:back_out)
     :diary => @shows_diary = true
     :help => @shows_help = true

@@ -170,7 +170,7 @@ test "each Escape ends just one thing, in order, wherever the mouse and the focu
     for by_mouse in [true, false] {
       for key in ["g", "m"] { tab.press(key) }
       click_at(tab, other_blooms[0])
-      tab.click(if k % 2 == 0 { "Diary" } else { "About" })
+      tab.click(role(:button, if k % 2 == 0 { "Diary" } else { "About" }))
       wait(1s)
       expect under_way(tab) == [true, true, true]
 
@@ -178,9 +178,12 @@ test "each Escape ends just one thing, in order, wherever the mouse and the focu
         tab.press("escape")
         expect under_way(tab) == left
 
+        // It still hides the tooltip, though closing a dialog may bring one up.
+        expect left[1] or not tab.is_visible(role(:tooltip))
+
         // A tooltip only comes back once the mouse or the focus has been elsewhere.
         if by_mouse { tab.hover(css(".census")) } else { tab.focus(css("canvas")) }
-        if by_mouse { tab.hover(label) } else { tab.focus(label) }
+        if by_mouse { tab.hover(role(:button, label)) } else { tab.focus(role(:button, label)) }
         wait(1s)
         expect tab.texts(role(:tooltip)) == [label]
       }

@@ -1,7 +1,8 @@
 // Looking around, by mouse and by finger. Each test works out where the plain should now be.
 import test_tabs { BrowserTab, css, wait }
 import ../helpers {
-  Look, click_at, color_of, is_stone, look_due, look_of, open_paused, open_world, pixel_of, press_times, skip, skip_time,
+  Look, click_at, color_of, is_stone, look_due, look_of, open_paused, open_world, pixel_of,
+  press_times, skip, skip_time,
 }
 import ../viewer/portrait { Portrait }
 import ../world { World }
