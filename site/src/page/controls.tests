@@ -1,10 +1,14 @@
 // Moving a bloom on the page, by mouse, key and finger.
+import math { pi }
 import shading { Vec2, direction, vec2 }
 import test_tabs { BoundingBox, BrowserTab, css, role, wait }
+import ../draw/flowers
 import ../helpers {
-  click_at, color_of, is_petal, is_stone, look_of, open_paused, open_phone, press_times, skip_time,
+  click_at, color_of, is_petal, is_stone, look_of, open_paused, open_phone, press_times, skip,
+  skip_time,
 }
 import ../land/sky { day_ticks }
+import ../viewer/turn { unturned }
 import ../viewer/viewer { building_plot, clearing, far_bloom, other_blooms }
 import ../world { World }
 
@@ -276,6 +280,40 @@ test "a moved bloom withers at dusk, and at dawn the button is enabled again" {
 
   skip_time(tab, 10)
   expect tab.has_text(css(".time"), "Day 2") and not tab.is_disabled(button)
+}
+
+// Whether the page has the color of a petal on one of the flowers that a world has there.
+fn shows_flower(tab: BrowserTab, world: World, bloom: Vec2) -> Bool {
+  flowers.all(world, unturned).any(flower => {
+    (flower.at - bloom).length() < 6
+      and List
+        .filled_by(5, k => flower.at + direction((F32(k) * pi - flower.twist) / 2.5) * 0.45)
+        .any(place => is_petal(color_of(tab, place)))
+  })
+}
+
+test "a bloom that's nearly eaten, or left only under a tower, shows before and after it's moved" {
+  set_time_limit(16m)
+  (foot, seconds) = each((vec2(-10, -22), 80), (vec2(-32, -2), 70))
+  (tab, from, to) = (open_paused(), vec2(-34, -2), vec2(-56, 30))
+
+  // The page's world has had three ticks by now.
+  var world = World(false)
+  for _ in 0..3 { world.step() }
+  click_at(tab, foot)
+  _ = world.plain.raise(foot, 16)
+  skip_time(tab, 15)
+  for _ in 0..900 { world.plain.step() }
+  tab.press("p")
+  skip(tab, edit world, seconds)
+  tab.press("p")
+  expect world.pasture.has_petals(from) and shows_flower(tab, world, from)
+
+  tab.set_gpu_drawing(false)
+  tab.press("m")
+  for place in [from, to] { click_at(tab, place) }
+  draw_once(tab)
+  expect world.move_bloom(2, to) and tab.is_disabled(button) and shows_flower(tab, world, to)
 }
 
 test "a bloom can be moved with the keyboard alone, from the key or from the button" {
