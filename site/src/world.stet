@@ -201,6 +201,9 @@ pub fn World.move_bloom(edit self, bloom: Int, wanted: Vec2) -> Bool {
       and blooms.has_room(site, @plain, others)
   }
 
+  // The move is never spent on a bloom that has been eaten up.
+  claim if result { (old @pasture).has_petals((old @pasture).blooms[bloom]) }
+
   claim if old @has_tidy_blooms() { @has_tidy_blooms() }
   claim petals_in(@pasture.plots) == petals_in(old @pasture.plots)
   claim every k, before in old @pasture.plots { @pasture.plots[k].lichen == before.lichen }

@@ -350,6 +350,14 @@ pub fn strip_bare(edit world: World, at: Vec2, radius: F32) {
   }
 }
 
+// Eats a bloom's petals, until each of its plots has no more than `crumbs` gives for its number.
+pub fn eat_down_to(edit world: World, bloom: Vec2, crumbs: fn(Int) -> Int) {
+  for k, plot in world.pasture.layout.plots_within(bloom, blooms.radius) {
+    surplus = max(world.pasture.plots[plot].petals - crumbs(k), 0)
+    _ = world.pasture.give(world.pasture.layout.middle_of(plot), surplus, [])
+  }
+}
+
 // One grazer lives on the world's plain for a while, under suns that have stopped.
 fn live_alone(edit grazer: Grazer, edit world: World, duration: Int) {
   for _ in 0..duration {

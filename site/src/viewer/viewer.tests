@@ -6,6 +6,8 @@ import ../world { put_grazer, strip_bare }
 
 const bare_ground = vec2(-52, -26)
 
+pub fn viewer_of(world: World) -> Viewer { Viewer { world, lens: Lens(world.plain.extent) } }
+
 pub fn uv_of(viewer: Viewer, place: Vec2) -> Vec2 {
   (viewer.lens.turn().place(place) - viewer.lens.camera().top_left) / viewer.lens.camera().size
 }
@@ -294,6 +296,19 @@ test "a bloom can be chosen until it has been eaten up, and others keep clear of
   expect is_refused(edit viewer, far_bloom)
   tap_at(edit viewer, other_blooms[0])
   expect viewer.carry == :placing(1) and is_refused(edit viewer, far_bloom + vec2(2, 0))
+}
+
+test "a bloom that's eaten up between the two taps doesn't use the move, and another can be chosen" {
+  var viewer = with_far_bloom_chosen()
+  viewer.handle(:press(uv_of(viewer, clearing)))
+  strip_bare(edit viewer.world, far_bloom, 6)
+  viewer.step()
+  viewer.handle(:release)
+  expect viewer.carry == :choosing and viewer.world.can_move_bloom()
+  expect is_refused(edit viewer, clearing)
+
+  for place in [other_blooms[0], clearing] { tap_at(edit viewer, place) }
+  expect viewer.world.pasture.blooms == [far_bloom, other_blooms[1], clearing]
 }
 
 test "a move that's called off isn't used up, and the day goes as if nothing had been pressed" {

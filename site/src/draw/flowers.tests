@@ -1,0 +1,91 @@
+// A bloom shows just when it has petals, which is just when it can be picked and moved.
+import shading { transparent, vec2 }
+import ../land/sky { Sky, daylight_ticks }
+import ../rules/belly { one_percent }
+import ../viewer/viewer { Viewer, clearing, far_bloom, tap_at, viewer_of }
+import ../world { eat_down_to, put_grazer }
+import ./creatures
+import ./stones
+
+// The middles of a bloom's flowers that are large enough to see with the whole plain in view, and
+// have no stone or grazer painted over them.
+fn plain_to_see(viewer: Viewer, bloom: Vec2) -> List<Vec2> {
+  (world, turn) = (viewer.world, viewer.lens.turn())
+  light = Light.of(world.sky, 0.2, turn)
+  slabs = stones.slabs(world.plain.towers.map(tower => turn.tower(tower)))
+  crowd = creatures.all(world, turn, none)
+  all(world, turn)
+    .filter(flower => {
+      is_bare = slabs.all(slab => slab.color_at(flower.at, light).a < 0.5)
+        and crowd.all(creature => creature.color_at(flower.at, transparent, light).a < 0.5)
+      flower.radius >= 0.7 and is_bare
+    })
+    .map(flower => turn.undone().place(flower.at))
+    .filter(at => (at - bloom).length() < 6)
+}
+
+fn has_no_flower(viewer: Viewer, bloom: Vec2) -> Bool {
+  turn = viewer.lens.turn()
+  all(viewer.world, turn).all(flower => (flower.at - turn.place(bloom)).length() > 6)
+}
+
+test "one point of petals in any plot shows there, and can be picked and moved until it's eaten" {
+  var world = World(false)
+  world.sky = Sky(daylight_ticks / 2)
+  (layout, last) = (copy world.pasture.layout, each(0..32))
+  eat_down_to(edit world, far_bloom, k => if k == last { one_percent } else { 0 })
+  var viewer = viewer_of(world)
+  [flower] = plain_to_see(viewer, far_bloom) else panic("one plot has one flower to see")
+  expect layout.plot_at(flower) == layout.plots_within(far_bloom, 6)[last]
+
+  viewer.handle(:toggle_carry)
+  for place in [flower, clearing] { tap_at(edit viewer, place) }
+  expect plain_to_see(viewer, clearing).size == 1 and has_no_flower(viewer, far_bloom)
+
+  eat_down_to(edit world, far_bloom, _ => 0)
+  viewer = viewer_of(world)
+  viewer.handle(:toggle_carry)
+  tap_at(edit viewer, flower)
+  expect has_no_flower(viewer, far_bloom) and viewer.refusal is not none
+  expect viewer.carry == :choosing and viewer.world.can_move_bloom()
+}
+
+type Hour = dawn | midday | last_light
+
+// Each plot in `left` keeps some crumbs, and may have a grazer or a burrow on it.
+test "whatever is left of a bloom, and whatever stands on it, it shows just when it can be moved" (
+  left: [(u8, u16, Bool?); 3],
+  tower: (i8, i8, u8)?,
+  hour: Hour,
+  is_turned: Bool,
+) {
+  var world = World(false)
+  world.sky = Sky([0, daylight_ticks / 2, daylight_ticks - 1][Int(hour)])
+  plots = world.pasture.layout.plots_within(far_bloom, 6)
+  eat_down_to(edit world, far_bloom, k => {
+    left.sum(((plot, crumbs, _)) => if plot % 32 == k { Int(crumbs) * 16 } else { 0 })
+  })
+
+  for id, (plot, _, is_burrowed) in left {
+    var grazer = copy world.herds.grazers[id]
+    grazer.sunk = if (is_burrowed else continue) { 1 } else { 0 }
+    grazer.gait.at = world.pasture.layout.middle_of(plots[plot % 32])
+    put_grazer(edit world, grazer)
+  }
+
+  if tower is some((x, y, height)) {
+    _ = world.plain.raise(far_bloom + vec2(F32(x), F32(y)) / 16, 11 + F32(height) / 15)
+    for _ in 0..300 { world.plain.step() }
+  }
+
+  var viewer = viewer_of(world)
+  if is_turned { viewer.resize(0.6) }
+  has_petals = left.any(((_, crumbs, _)) => crumbs > 0)
+  expect plain_to_see(viewer, far_bloom).is_empty() == not has_petals
+  expect has_no_flower(viewer, far_bloom) == not has_petals
+
+  viewer.handle(:toggle_carry)
+  for place in [far_bloom, clearing] { tap_at(edit viewer, place) }
+  expect viewer.world.can_move_bloom() == not has_petals
+  expect plain_to_see(viewer, clearing).is_empty() == not has_petals
+}
