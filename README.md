@@ -149,6 +149,7 @@ also proved that:
 - A move shifts one bloom's middle to within two paces of the place that was asked for, where it has
   the room that it would need at dawn. So it's wholly on the plain, and clear of the other blooms.
 - The plain has as many petals after a move as before, and no plot's lichen changes.
+- The move is never spent on a bloom that has no petals left.
 - Beginning a move, calling it off, and a tap that doesn't finish it leave the world just as it was.
 - While one is under way, no tap raises, sinks or follows anything.
 
@@ -159,7 +160,10 @@ These are only tested:
 - Its own petals go with it, and no others, so a grazed bloom isn't refilled. They keep their pattern,
   and wither at dusk.
 - A tap that misses every bloom, or finds no room, is crossed out, and the viewer can tap again. A
-  bloom that has been eaten to the last petal can't be picked, but others still keep clear of it.
+  bloom that has been eaten to the last petal shows nothing and can't be picked, but others still
+  keep clear of it. If the chosen one is eaten up before it's placed, the viewer is asked for another.
+- A bloom with any petals shows a flower, from dawn to dusk. If all of its flowers are small, or
+  covered by towers or grazers, the largest is drawn at about full size, and in front of them.
 - During a move a hold counts as a tap. A press that's still down when a move begins or is called
   off does nothing more.
 - One Escape closes a dialog, or else calls off a move, or else lets go of a grazer, and does only

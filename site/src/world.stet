@@ -176,8 +176,8 @@ pub fn World.can_move_bloom(self) -> Bool {
   not @sky.is_night() and @day_of_last_move != @sky.day()
 }
 
-// Moves one of the pasture's blooms to about this place. Returns false if there's no room there, or
-// no move to be had.
+// Moves one of the pasture's blooms to about this place. Returns false if there's no room there,
+// nothing left of the bloom, or no move to be had.
 pub fn World.move_bloom(edit self, bloom: Int, wanted: Vec2) -> Bool {
   claim if result {
     old @can_move_bloom() and not @can_move_bloom()
@@ -208,7 +208,7 @@ pub fn World.move_bloom(edit self, bloom: Int, wanted: Vec2) -> Bool {
   claim petals_in(@pasture.plots) == petals_in(old @pasture.plots)
   claim every k, before in old @pasture.plots { @pasture.plots[k].lichen == before.lichen }
 
-  if not @can_move_bloom() { return false }
+  if not @can_move_bloom() or not @pasture.has_petals(@pasture.blooms[bloom]) { return false }
   site =
     blooms.site_near(wanted, @pasture.layout, @plain, @pasture.blooms_but(bloom)) else return false
   @pasture.move_bloom(bloom, site)

@@ -18,7 +18,7 @@ fn plain_to_see(viewer: Viewer, bloom: Vec2) -> List<Vec2> {
     .filter(flower => {
       is_bare = slabs.all(slab => slab.color_at(flower.at, light).a < 0.5)
         and crowd.all(creature => creature.color_at(flower.at, transparent, light).a < 0.5)
-      flower.radius >= 0.7 and is_bare
+      flower.radius >= 0.7 and (is_bare or flower.is_in_front)
     })
     .map(flower => turn.undone().place(flower.at))
     .filter(at => (at - bloom).length() < 6)

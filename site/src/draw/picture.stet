@@ -8,7 +8,7 @@ import ../viewer/viewer { Viewer }
 import ../world { World }
 import ./creatures
 import ./figures
-import ./flowers
+import ./flowers { Flower }
 import ./ground
 import ./light { Light }
 import ./marks
@@ -23,17 +23,19 @@ pub fn draw(viewer: Viewer, canvas: HTMLCanvasElement) {
   light = Light.of(world.sky, camera.size.y / F32(frame.height), turn)
   shadow_map = shadows.draw_map(edit frame, camera, world, turn)
   figure_map = figures.draw_map(edit frame, camera, world, turn, light)
+  in_bloom = flowers.all(world, turn, pixel: light.pixel)
 
   frame.render_to_screen(shading.black, (edit pass) => {
     pass.camera = camera
     draw_ground(edit pass, world, turn, shadow_map, figure_map, light)
-    draw_flowers(edit pass, world, turn, shadow_map, light)
+    draw_flowers(edit pass, in_bloom.filter(flower => not flower.is_in_front), shadow_map, light)
     draw_puffs(edit pass, world, turn, light)
     draw_towers(edit pass, world, turn, light)
 
     // Rings and lines go under the grazers, so that they cover no faces.
     draw_marks(edit pass, viewer, light)
     draw_grazers(edit pass, viewer, shadow_map, light)
+    draw_flowers(edit pass, in_bloom.filter(flower => flower.is_in_front), shadow_map, light)
   })
 }
 
@@ -55,16 +57,10 @@ fn draw_ground(
   })
 }
 
-fn draw_flowers(
-  edit pass: RenderPass,
-  world: World,
-  turn: Turn,
-  shadow_map: Texture,
-  light: Light,
-) {
+fn draw_flowers(edit pass: RenderPass, shown: [Flower], shadow_map: Texture, light: Light) {
   camera = copy pass.camera
   pass.draw_quads(
-    gpu.Buffer.of(flowers.all(world, turn)),
+    gpu.Buffer.of(shown),
     :alpha,
     flower => flower.quad(light),
     (pixel, flower) => {

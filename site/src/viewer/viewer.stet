@@ -145,6 +145,11 @@ pub fn Viewer.step(edit self, pace: Pace = :usual) {
   // Dusk calls a move off.
   if @carry is not :off and not @world.can_move_bloom() { (@carry, @hand) = (:off, :open) }
 
+  // If the chosen bloom has been eaten up, the viewer can choose another.
+  if @carry is :placing(bloom) and not @world.pasture.has_petals(@world.pasture.blooms[bloom]) {
+    @set_carry(:choosing)
+  }
+
   // Towers still rise and sink in a pause, so that the viewer can arrange them.
   if pace == :paused { @world.plain.step() }
   @lens.glide(@followed()?.gait.at, @wanted_zoom)
