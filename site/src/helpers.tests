@@ -1,6 +1,6 @@
 // For the page's tests: opening it, acting on it, and telling what a pixel shows.
 import shading { Rgb, Vec2, vec2 }
-import test_tabs { BrowserTab, TestColor, css, open_blank_tab, wait }
+import test_tabs { BoundingBox, BrowserTab, TestColor, css, open_blank_tab, wait }
 import ./draw/stones
 import ./grazers/grazer { Grazer }
 import ./land/pasture { Plot }
@@ -185,4 +185,9 @@ pub fn lone_shadow(world: World, star: Star) -> Vec2 {
   })
 
   place else panic("some grazer is at the edge of its herd")
+}
+
+pub fn is_inside(part: BoundingBox, whole: BoundingBox) -> Bool {
+  whole.x <= part.x <= whole.x + whole.width - part.width
+    and whole.y <= part.y <= whole.y + whole.height - part.height
 }

@@ -4,8 +4,8 @@ import shading { Vec2, direction, vec2 }
 import test_tabs { BoundingBox, BrowserTab, css, role, wait }
 import ../draw/flowers
 import ../helpers {
-  click_at, color_of, is_petal, is_stone, look_of, open_paused, open_phone, press_times, skip,
-  skip_time,
+  click_at, color_of, is_inside, is_petal, is_stone, look_of, open_paused, open_phone, press_times,
+  skip, skip_time,
 }
 import ../land/sky { day_ticks }
 import ../viewer/turn { unturned }
@@ -329,11 +329,6 @@ test "a bloom can be moved with the keyboard alone, from the key or from the but
   press_times(tab, "up", 8)
   tab.press("space")
   expect_moved(tab)
-}
-
-fn is_inside(part: BoundingBox, whole: BoundingBox) -> Bool {
-  whole.x <= part.x <= whole.x + whole.width - part.width
-    and whole.y <= part.y <= whole.y + whole.height - part.height
 }
 
 test "on a phone the six buttons and the line are in view, and clear of the dial and the plain" {
