@@ -1,6 +1,6 @@
 // The hint and the card, in windows of every size.
-import test_tabs { BoundingBox, BrowserTab, css, wait }
-import ../helpers { is_inside, open_phone }
+import test_tabs { BoundingBox, BrowserTab, becomes_true, css, wait }
+import ../helpers { is_inside, open_phone, open_world, press_times }
 
 with test_tabs
 
@@ -36,4 +36,40 @@ test "in a small window the hint and the card fit, and a finger can stop followi
   tab.tap("Stop following")
   wait(50ms)
   expect tab.count(card) == 0
+}
+
+// These lie on both sides of each size at which the layout changes.
+fn windows() -> List<(Int, Int)> {
+  [320, 321, 360, 400, 480, 559, 560, 640, 641, 1280].flat_map(
+    width => [240, 319, 320, 360, 384, 385, 480, 481, 800].map(height => (width, height))
+  )
+}
+
+// A word for each line is no way to read, and the strip has the buttons and the dial.
+fn expect_readable(tab: BrowserTab, panel: Str) {
+  box = tab.bounding_box(panel)
+  expect box.width >= 120.0 and is_inside(box, tab.bounding_box(css("canvas")))
+}
+
+test "in every window from 320 by 240 up, the hint and the wordiest card fit over the plain" {
+  set_time_limit(32m)
+  tab = if each(false, true) { open_phone() } else { open_world() }
+  tab.set_gpu_drawing(false)
+  for (width, height) in windows() {
+    tab.resize(width, height)
+    expect_in_window(tab, css(".hint"), width, height)
+    expect_readable(tab, css(".hint"))
+  }
+
+  press_times(tab, "g", 44)
+  tab.press("h")
+  tab.set_frame_rate(4)
+  expect becomes_true(5m, () => tab.has_text(css(".belly span"), "hungry"))
+  tab.press("p")
+  expect tab.texts(css(".card-panel h2")) == ["Wumble of the Honey herd"]
+  for (width, height) in windows() {
+    tab.resize(width, height)
+    expect_card_fits(tab, width, height)
+    expect_readable(tab, card)
+  }
 }
