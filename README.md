@@ -173,7 +173,9 @@ Nothing else is proved about the suns' paths, the towers, the motion, the diary,
 page. The page's tests draw it on a software GPU, and look for the shadows, towers, grazers, burrows,
 lines, bare ground, blooms, dust and forecasts where they should be, and for the plain after a pinch,
 a drag, a key or a turn of the phone. They move a bloom by mouse, key and finger, and check that the
-dial is in view and off the plain in 144 windows, from 568 by 260 up. It hasn't been run on a real GPU.
+dial is in view and off the plain in 144 windows, from 568 by 260 up, and that the hint and the card
+fit in 90, from 320 by 240 up. Other tests check that a tap follows a grazer wherever one is painted.
+It hasn't been run on a real GPU.
 
 ## Balance
 A point is 1% of a belly.
@@ -222,7 +224,8 @@ first day's untouched lichen, are down to 22% by the sixth dusk, and stay lean.
   it, even on the first night. They also know which refuge each of the others is making for, which
   only sways the refuge that they prefer.
 - **The hint and a grazer's card lie over the plain,** at its lower left. Taps pass through the hint,
-  which goes at the first one, or when a bloom's move begins.
+  which goes at the first one, or when a bloom's move begins. In the smallest windows the card covers
+  nearly all of the plain. Its name, gauges and button stay in view, and the rest scrolls.
 - **Forecasts use four axes.** A grazer sees just where the edges are, but watches them move along
   those four. So a long, thin refuge that slants can seem wide enough when it isn't.
 

@@ -96,16 +96,20 @@ dialog h2:focus { outline: none; }
 /* These stop short of the lower right corner. */
 .hint, .card-panel { left: calc(var(--strip-left) + 0.75rem); bottom: 0.75rem; max-width: calc(100vw - var(--strip-left) - 11.5rem); }
 .hint { margin: 0; pointer-events: none; }
-.card-panel { width: 22rem; }
+
+/* Where the card has too little room, only its words give way, and they scroll. */
+.card-panel { width: 22rem; max-height: calc(100dvh - var(--strip-top) - 1rem); display: flex; flex-direction: column; overflow-y: auto; }
+.card-panel .words { overflow-y: auto; }
 .card-panel header { display: flex; justify-content: space-between; align-items: center; }
+.card-panel button { flex: none; }
 .card-panel label { display: flex; align-items: center; gap: 0.5rem; margin: 0.25rem 0; font: inherit; }
-.card-panel progress { flex: 1; width: auto; min-width: 0; accent-color: #ff8a5c; --primary: #ff8a5c; }
+.card-panel progress { flex: 1; width: auto; min-width: 3rem; accent-color: #ff8a5c; --primary: #ff8a5c; }
 .card-panel progress, .card-panel progress::-webkit-progress-bar { background: #4a3890; }
 .belly progress::-webkit-progress-value { background: #9fdc6e; }
 .belly progress::-moz-progress-bar { background: #9fdc6e; }
 .gauges { display: flex; flex-wrap: wrap; gap: 0 0.75rem; }
 .gauges label { flex: 1 1 6rem; }
-.gauges .belly { flex-basis: 11rem; }
+.gauges .belly { flex-basis: 11rem; flex-wrap: wrap; row-gap: 0; }
 .gauges progress { width: 0; }
 
 @media (max-width: 640px) {
@@ -156,4 +160,16 @@ dialog h2:focus { outline: none; }
   .status-panel { padding-right: 6.5rem; }
   .dial { position: absolute; right: 0.5rem; bottom: 0.5rem; }
   .hint, .card-panel { min-width: 15rem; }
+}
+
+/* In a small window these take the plain's whole width. Enlarged text may push them over the strip. */
+@media (max-width: 559px) and (max-height: 559px) {
+  .hint, .card-panel {
+    --left: min(var(--strip-left), 100vw - 8.5rem);
+    left: calc(var(--left) + 0.25rem);
+    bottom: 0.25rem;
+    max-width: calc(100vw - var(--left) - 0.5rem);
+    padding: 0.35rem 0.5rem;
+  }
+  .card-panel h2 { font-size: 0.875rem; line-height: 1.15; }
 }

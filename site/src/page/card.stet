@@ -16,7 +16,10 @@ pub view Card(portrait: Portrait?) {
           <Icon name={icons.x}/>
         </button>
       </header>
-      <p class="thought">{grazer.thought}</p>
+      <div class="words">
+        <p class="thought">{grazer.thought}</p>
+        <p class="muted">{grazer.lesson}</p>
+      </div>
       <div class="gauges">
         <label>"Heat" <progress max="100" value={grazer.heat_percent}></progress></label>
         <label class="belly">
@@ -24,7 +27,6 @@ pub view Card(portrait: Portrait?) {
           <span>{grazer.hunger}</span>
         </label>
       </div>
-      <p class="muted">{grazer.lesson}</p>
     </section>
   } else if session.shows_hint {
     <p class="panel hint">

@@ -64,8 +64,9 @@ test "in every window from 320 by 240 up, the hint and the wordiest card fit ove
   press_times(tab, "g", 44)
   tab.press("h")
   tab.set_frame_rate(4)
-  expect becomes_true(5m, () => tab.has_text(css(".belly span"), "hungry"))
+  expect becomes_true(5m, () => tab.has_text(css(".thought"), "Dashing for food"))
   tab.press("p")
+  expect tab.has_text(css(".belly span"), "hungry")
   expect tab.texts(css(".card-panel h2")) == ["Wumble of the Honey herd"]
   for (width, height) in windows() {
     tab.resize(width, height)
