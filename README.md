@@ -149,7 +149,7 @@ also proved that:
 - A move shifts one bloom's middle to within two paces of the place that was asked for, where it has
   the room that it would need at dawn. So it's wholly on the plain, and clear of the other blooms.
 - The plain has as many petals after a move as before, and no plot's lichen changes.
-- The move is never spent on a bloom that has no petals left.
+- The move is never spent on a bloom that has no petals left, though finding them is only tested.
 - Beginning a move, calling it off, and a tap that doesn't finish it leave the world just as it was.
 - While one is under way, no tap raises, sinks or follows anything.
 

@@ -1,5 +1,8 @@
 # Reviews
 
+Nothing below is still open. The three bugs have been fixed, and so have the tap that sank a tower
+and the blooms that were overlooked. The owner has decided that the rest stays as it is.
+
 ## 2027-01-09, at b0dfaf3
 Places are in paces from the middle of the wide plain, rightward and then downward. Unless it says
 otherwise, each case was seen in Chromium at 904 by 450, paused as the page opens. The plain is

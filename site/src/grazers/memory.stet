@@ -45,6 +45,8 @@ pub fn Memory.glance(edit self, from: Vec2, refuges: [Refuge], goal: RefugeId? =
     .sorted_by(refuge => (refuge.center - from).length())
   few = min(in_sight.size, nearest_few)
   kept = in_sight[..few] + in_sight[few..].filter(refuge => matters(refuge, from, goal))
+
+  // Sorting and picking neither make up a refuge nor lose one that has petals.
   prove every refuge in kept {
     any other in in_sight { identical(other, refuge) }
   }
