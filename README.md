@@ -54,15 +54,12 @@ apart with its middle in sight, and that it forgets them when it burrows. The ti
 refuge is just what those glances at the edges imply, up to 30 seconds ahead, less the time since
 the last. Only a refuge that was seen to drift faster than a trot gets less. So one that's wide
 enough, and hasn't been seen to narrow or to outrun it, is expected to last. Finding the refuges,
-measuring their edges, remembering the nearest ones, and where a drift will take them are only
-tested. The tests check, under any suns, that each refuge is real shade and that violet ground away
-from a tower's foot is in a refuge.
+measuring their edges, and where a drift will take them are only tested. The tests check, under any
+suns, that each refuge is real shade and that violet ground away from a tower's foot is in a refuge.
 
 **No grazer overlooks a shaded bloom.** However many towers stand, it's proved that a glance takes in
-every refuge with petals whose middle is within its 58 paces of sight. Finding the petals in a refuge
-is only tested, over six days among twenty towers. So is what else it keeps track of: the nearest 14,
-the one that it's in or running for, and any that runs on out of its sight, where it can't tell what
-grows.
+every refuge whose middle is within its 58 paces of sight. Finding the refuges and their petals is
+only tested, as over six days among twenty towers.
 
 **No grazer starts a dash that it expects to overheat on, unless staying looks worse.** "Worse" means
 that it expects to overheat sooner. The same goes for a dash to a refuge that it expects to have
@@ -101,7 +98,7 @@ for food. It learns from nothing else. That learning helps is only tested, in tw
   four seconds, learning sometimes hurts.
 - Over eight days, on both plains and under six skies together, herds that learn bear at least a
   tenth less heat. One sky isn't enough to judge by, because a herd's luck with the blooms can
-  outweigh what it has learned. Those six give 14% less, and six more gave 20%.
+  outweigh what it has learned. Those six give 13% less, and six more gave 21%.
 
 **A belly gains exactly what the ground under it loses.** The ground is kept in plots. It's proved
 that when the herds eat, each plot loses just what the bellies on it gain, so no mouthful is eaten
@@ -193,25 +190,25 @@ bloom.
 
 | Plain | Left alone: belly | Burrowings a day | With a builder: belly | Burrowings a day |
 |-|-|-|-|-|
-| Wide | 34% | 1.2 | 57% | 1.6 |
-| Tall | 34% | 0.8 | 46% | 2.6 |
+| Wide | 32% | 1.2 | 57% | 2.0 |
+| Tall | 35% | 0.6 | 47% | 2.2 |
 
 These are shares of the grazers' daylight above ground, when they're left alone. A grazer on bare
 ground counts as grazing if it's drawing its line.
 
 | | Tested to be | Wide, days 2 to 6 | 7 to 12 | Tall, days 2 to 6 | 7 to 12 |
 |-|-|-|-|-|-|
-| Grazing, in unbroken spells of ten seconds or more | at least 50% | 71% | 69% | 68% | 66% |
-| Dashing | at most 20% | 9% | 11% | 10% | 12% |
-| With one of its own herd as its nearest neighbor | at least 65% | 82% | 78% | 81% | 78% |
-| Burrowings a day | at most 5 | 1.2 | 1.5 | 0.8 | 2.0 |
+| Grazing, in unbroken spells of ten seconds or more | at least 50% | 70% | 70% | 64% | 60% |
+| Dashing | at most 20% | 10% | 11% | 12% | 14% |
+| With one of its own herd as its nearest neighbor | at least 65% | 85% | 80% | 80% | 75% |
+| Burrowings a day | at most 5 | 1.2 | 1.5 | 0.6 | 2.8 |
 
 Both tables are for the suns that the page starts with, and the plain is chaotic. The second one's
 bounds are also tested with the suns turned five other ways. The builder's lift depends more on the
 sky, so on each plain it's tested to average at least 15 points over four skies. In 24 runs under
-twelve skies, herds left alone had 23% to 44%, and the builder added 21 points on average, but from 4
-to 31, and under 15 in four runs. Under the page's own suns, herds that are left alone do well on the
-first day's untouched lichen, are down to 22% by the sixth dusk, and stay lean.
+twelve skies, herds left alone had 23% to 42%, and the builder added 21 points on average, but from 10
+to 31, and under 15 in five runs. Under the page's own suns, herds that are left alone do well on the
+first day's untouched lichen, are down to 29% or less by the sixth dusk, and stay lean.
 
 ## Limits
 - **Nothing is saved.** A reload starts afresh, and a sunk tower or a moved bloom has no undo.
@@ -226,6 +223,8 @@ first day's untouched lichen, are down to 22% by the sixth dusk, and stay lean.
 - **The hint and a grazer's card lie over the plain,** at its lower left. Taps pass through the hint,
   which goes at the first one, or when a bloom's move begins. In the smallest windows the card covers
   nearly all of the plain. Its name, gauges and button stay in view, and the rest scrolls.
+- **A crowded plain is more work.** Among twenty towers a grazer weighs some 66 refuges, and not 14,
+  so a tick takes about 2 ms in Chromium. A followed one has a ring on each.
 - **Forecasts use four axes.** A grazer sees just where the edges are, but watches them move along
   those four. So a long, thin refuge that slants can seem wide enough when it isn't.
 

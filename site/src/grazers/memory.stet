@@ -7,9 +7,6 @@ import ../rules/watch { Watch, glance_ticks }
 // It can't make out a refuge that's more paces away than this.
 pub const sight: F32 = 58
 
-// It keeps track of this many of the nearest, and of any others in sight that matter to it.
-const nearest_few = 14
-
 // It can keep up with a refuge that drifts at this many paces a second.
 pub const trot: F32 = 5.5
 
@@ -31,27 +28,17 @@ pub type Memory { pub readonly sightings: List<Sighting> = [] }
 
 pub fn Memory.new() -> Memory { Memory {} }
 
-// Looks around from this place, and forgets whatever has gone or is out of sight. `goal` is the
-// refuge that it's in, or is running for.
-pub fn Memory.glance(edit self, from: Vec2, refuges: [Refuge], goal: RefugeId? = none) {
+// Looks around from this place, and forgets whatever has gone or is out of sight.
+pub fn Memory.glance(edit self, from: Vec2, refuges: [Refuge]) {
   claim is_glance(old self, self, from, refuges)
-  spec visible = refuges.filter(refuge => (refuge.center - from).length() <= sight)
-  claim min(visible.size, nearest_few)
-    <= @sightings.size
-    <= min(visible.size, nearest_few + visible.count(refuge => matters(refuge, from, goal)))
+  claim @sightings.size == refuges.count(refuge => (refuge.center - from).length() <= sight)
 
   in_sight = refuges
     .filter(refuge => (refuge.center - from).length() <= sight)
     .sorted_by(refuge => (refuge.center - from).length())
-  few = min(in_sight.size, nearest_few)
-  kept = in_sight[..few] + in_sight[few..].filter(refuge => matters(refuge, from, goal))
 
-  // Sorting and picking neither make up a refuge nor lose one that has petals.
-  prove every refuge in kept {
-    any other in in_sight { identical(other, refuge) }
-  }
-
-  prove every refuge in kept {
+  // Sorting neither makes up a refuge nor loses one.
+  prove every refuge in in_sight {
     (refuge.center - from).length() <= sight and any other in refuges { identical(other, refuge) }
   }
 
@@ -61,24 +48,11 @@ pub fn Memory.glance(edit self, from: Vec2, refuges: [Refuge], goal: RefugeId? =
     }
   }
 
-  prove every refuge in in_sight {
-    if refuge.food.any(morsel => morsel.has_petals) {
-      any other in kept { other.id == refuge.id }
-    }
-  }
-
-  @sightings = kept.map(refuge => sighting_of(refuge, from, @find(refuge.id)))
-  prove every k, refuge in kept {
+  @sightings = in_sight.map(refuge => sighting_of(refuge, from, @find(refuge.id)))
+  prove every k, refuge in in_sight {
     is_look_at(refuge, @sightings[k], old self)
       and @sightings[k].food == food_in_sight(refuge, from)
   }
-}
-
-// Whether a refuge is worth watching, however many are nearer. A grazer can't tell what grows out
-// of its sight, so one that runs on that far counts whether or not there are petals there.
-fn matters(refuge: Refuge, from: Vec2, goal: RefugeId?) -> Bool {
-  refuge.id == goal
-    or refuge.food.any(morsel => (morsel.at - from).length() > sight or morsel.has_petals)
 }
 
 fn sighting_of(refuge: Refuge, from: Vec2, before: Sighting?) -> Sighting {
@@ -166,7 +140,7 @@ pub fn Sighting.distance_to(self, at: Vec2) -> F32 {
 }
 
 // All that it knows after a glance comes from a refuge in sight, and from what it knew of that one.
-// However many there are, it overlooks none that has petals.
+// However many are in sight, it overlooks none.
 pub spec fn is_glance(before: Memory, after: Memory, from: Vec2, refuges: [Refuge]) -> Bool {
   is_all_seen = every seen in after.sightings {
     any refuge in refuges {
@@ -177,7 +151,7 @@ pub spec fn is_glance(before: Memory, after: Memory, from: Vec2, refuges: [Refug
   }
 
   is_all_seen and every refuge in refuges {
-    if (refuge.center - from).length() <= sight and refuge.food.any(morsel => morsel.has_petals) {
+    if (refuge.center - from).length() <= sight {
       any seen in after.sightings { seen.id == refuge.id }
     }
   }

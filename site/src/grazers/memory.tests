@@ -58,10 +58,10 @@ test "what happened out of sight tells a grazer nothing" {
   expect seen.is_new and seen.drift == Vec2.zero() and seen.lasts() == ticks.horizon
 }
 
-test "among many refuges, a grazer keeps track of the nearest" {
+test "among many refuges, a grazer keeps track of all that are in sight, nearest first" {
   var memory = Memory()
-  memory.glance(Vec2.zero(), List.filled_by(30, k => disc(k, vec2(F32(30 - k), 0), 4)))
-  expect memory.sightings.map(seen => seen.id.red) == List.filled_by(14, k => 29 - k)
+  memory.glance(Vec2.zero(), List.filled_by(140, k => disc(k, vec2(F32(140 - k) / 2, 0), 4)))
+  expect memory.sightings.map(seen => seen.id.red) == List.filled_by(116, k => 139 - k)
 }
 
 test "one refuge's movement isn't taken for another's" {
@@ -95,46 +95,4 @@ test "a grazer knows only of the food that was in sight at its last glance" {
   far = disc(0, vec2(55, 0), 8)
   (before, after) = (with_food(far, vec2(50, 0), 900), with_food(far, vec2(58, 0), 30))
   expect after_glances([before, with_food(after, vec2(59, 0), 500)]).food == 30
-}
-
-pub fn with_petals(refuge: Refuge, at: Vec2, crumbs: Int) -> Refuge {
-  Refuge { ..refuge, food: refuge.food + [Morsel { at, crumbs, has_petals: true }] }
-}
-
-// Each refuge has one plot of food, this many paces to the right of its middle.
-data Patch { x: i8, y: i8, to_food: i8, has_petals: Bool }
-
-fn Patch.center(self) -> Vec2 { vec2(F32(@x), F32(@y)) / 2 }
-
-fn Patch.food_at(self) -> Vec2 { @center() + vec2(F32(@to_food) / 8, 0) }
-
-// Twenty bare refuges are nearer than most of these. Its crumbs are the same, petals or not.
-fn glance_over(patches: [Patch]) -> Memory {
-  var refuges = List.filled_by(20, k => disc(-1 - k, vec2(F32(k), 0), 4)), memory = Memory()
-  for id, patch in patches {
-    food = [Morsel { at: patch.food_at(), crumbs: 100, has_petals: patch.has_petals }]
-    refuges.push(Refuge { ..disc(id, patch.center(), 16), food })
-  }
-
-  memory.glance(Vec2.zero(), refuges)
-  memory
-}
-
-test "among any refuges it knows of each with petals in sight, and petals out of sight change nothing" (
-  patches: [Patch; 30],
-) {
-  memory = glance_over(patches)
-  for id, patch in patches {
-    if patch.has_petals {
-      expect memory.sightings.any(seen => seen.id.red == id) == (patch.center().length() <= 58)
-    }
-  }
-
-  expect memory == glance_over(patches.map(patch => {
-    if patch.food_at().length() > 58 {
-      Patch { ..patch, has_petals: not patch.has_petals }
-    } else {
-      patch
-    }
-  }))
 }

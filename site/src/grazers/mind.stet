@@ -41,7 +41,7 @@ pub fn Mind.goal(self) -> Sighting? { @memory.find(try @refuge()) }
 
 pub fn Mind.observe(edit self, at: Vec2, scene: Scene) {
   @memory.step()
-  if scene.refuges is some(refuges) { @memory.glance(at, refuges, goal: @refuge()) }
+  if scene.refuges is some(refuges) { @memory.glance(at, refuges) }
 }
 
 // It sees nothing from under the ground.

@@ -17,7 +17,7 @@ const least_ledge: F32 = 1
 pub data RefugeId { red: Int, blue: Int }
 
 // The food in one plot.
-pub data Morsel { at: Vec2, crumbs: Int, has_petals: Bool = false }
+pub data Morsel { at: Vec2, crumbs: Int }
 
 // `corners` are its own, clockwise. `outline` only bounds it, and loosely if it's long and slants.
 pub data Refuge {
@@ -63,11 +63,7 @@ fn food_in(corners: [Vec2], plain: Plain, pasture: Pasture) -> List<Morsel> {
       plot => encloses(corners, layout.middle_of(plot))
         and not layout.is_under_stone(plot, plain.towers)
     )
-    .map(plot => Morsel {
-      at: layout.middle_of(plot),
-      crumbs: pasture.plots[plot].food(),
-      has_petals: pasture.plots[plot].petals > 0,
-    })
+    .map(plot => Morsel { at: layout.middle_of(plot), crumbs: pasture.plots[plot].food() })
 }
 
 // Cutting a shape can leave a side of almost no length, whose direction means nothing.

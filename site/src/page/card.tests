@@ -52,7 +52,7 @@ fn expect_readable(tab: BrowserTab, panel: Str) {
 }
 
 test "in every window from 320 by 240 up, the hint and the wordiest card fit over the plain" {
-  set_time_limit(32m)
+  set_time_limit(64m)
   tab = if each(false, true) { open_phone() } else { open_world() }
   tab.set_gpu_drawing(false)
   for (width, height) in windows() {

@@ -294,7 +294,7 @@ fn shows_flower(tab: BrowserTab, world: World, bloom: Vec2) -> Bool {
 
 test "a bloom that's nearly eaten, or left only under a tower, shows before and after it's moved" {
   set_time_limit(16m)
-  (foot, seconds) = each((vec2(-10, -22), 80), (vec2(-32, -2), 70))
+  (foot, seconds) = each((vec2(-10, -22), 80), (vec2(-32, 2), 80))
   (tab, from, to) = (open_paused(), vec2(-34, -2), vec2(-56, 30))
 
   // The page's world has had three ticks by now.
