@@ -223,8 +223,8 @@ first day's untouched lichen, are down to 29% or less by the sixth dusk, and sta
 - **The hint and a grazer's card lie over the plain,** at its lower left. Taps pass through the hint,
   which goes at the first one, or when a bloom's move begins. In the smallest windows the card covers
   nearly all of the plain. Its name, gauges and button stay in view, and the rest scrolls.
-- **A crowded plain is more work.** Among twenty towers a grazer weighs some 66 refuges, and not 14,
-  so a tick takes about 2 ms in Chromium. A followed one has a ring on each.
+- **A crowded plain is more work.** Among twenty towers a grazer weighs some 66 refuges, against 14
+  among the first nine, so a tick takes about 2 ms in Chromium. A followed one has a ring on each.
 - **Forecasts use four axes.** A grazer sees just where the edges are, but watches them move along
   those four. So a long, thin refuge that slants can seem wide enough when it isn't.
 
