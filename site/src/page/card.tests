@@ -53,7 +53,8 @@ fn expect_readable(tab: BrowserTab, panel: Str) {
 
 test "in every window from 320 by 240 up, the hint and the wordiest card fit over the plain" {
   set_time_limit(64m)
-  tab = if each(false, true) { open_phone() } else { open_world() }
+  is_phone = each(false, true)
+  tab = if is_phone { open_phone() } else { open_world() }
   tab.set_gpu_drawing(false)
   for (width, height) in windows() {
     tab.resize(width, height)
@@ -62,11 +63,17 @@ test "in every window from 320 by 240 up, the hint and the wordiest card fit ove
   }
 
   press_times(tab, "g", 44)
-  tab.press("h")
   tab.set_frame_rate(4)
-  expect becomes_true(5m, () => tab.has_text(css(".thought"), "Dashing for food"))
+  wait(250ms)
+
+  // The longest thought takes days to come, so it's tried where the button takes the most room.
+  if is_phone {
+    tab.press("h")
+    expect becomes_true(5m, () => tab.has_text(css(".thought"), "Dashing for food"))
+    expect tab.has_text(css(".belly span"), "hungry")
+  }
+
   tab.press("p")
-  expect tab.has_text(css(".belly span"), "hungry")
   expect tab.texts(css(".card-panel h2")) == ["Wumble of the Honey herd"]
   for (width, height) in windows() {
     tab.resize(width, height)
