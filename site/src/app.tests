@@ -5,19 +5,20 @@ import ./draw/creatures
 import ./draw/flowers
 import ./grazers/grazer { Grazer }
 import ./helpers {
-  Look, brightest, click_at, color_of, color_through, is_dusty, is_in_plain_view, is_mid_pixel,
-  is_petal, light_due, plots_around, is_like, is_stone, look_due, look_of, lone_shadow,
-  middle_of_longest, open_phone, open_world, point_at, sink_towers, skip, skip_time,
-  very_hot_in_view,
+  Look, brightest, click_at, color_of, color_through, is_dusty, is_in_plain_view, is_like,
+  is_mid_pixel, is_petal, is_stone, light_due, lone_shadow, look_due, look_of, middle_of_longest,
+  open_phone, open_world, plots_around, point_at, sink_towers, skip, skip_time, very_hot_in_view,
 }
+import ./helpers/time { dusk, run_for, watch_for }
 import ./land/pasture { full_lichen }
 import ./land/refuges
-import ./land/sky { Star, day_ticks, daylight_ticks }
+import ./land/sky { Star }
+import ./land/towers { settle }
 import ./rules/belly
 import ./rules/ticks
 import ./viewer/turn { unturned }
 import ./viewer/viewer { Viewer, uv_of }
-import ./world { World, run_for }
+import ./world { World }
 
 with test_tabs
 
@@ -158,7 +159,7 @@ fn pixel_in_window(place: Vec2) -> Vec2 { place * 1096 / 142 + vec2(1096, 800) /
 test "left alone until day 7, most grazers are in groups of one color, with their loops behind them" {
   set_time_limit(120m)
   var world = World(false)
-  turns = turns_until(edit world, 6 * day_ticks + daylight_ticks - 40 * ticks.per_second)
+  turns = turns_until(edit world, dusk(7) - 40 * ticks.per_second)
   looping = world.herds.grazers.filter(grazer => {
     is_among_its_own(world, grazer) and turns[grazer.id].abs() >= tau
   })
@@ -269,7 +270,7 @@ test "sinking towers raise dust, and the herds then turn red and leave dark burr
 
   // The towers finish sinking in the pause, so every grazer starts to warm at once.
   skip_time(tab, 4)
-  for _ in 0..240 { world.plain.step() }
+  settle(edit world.plain, seconds: 4)
   tab.click("Pause")
   skip(tab, edit world, 2)
   expect look_of(color_of(tab, lone_shadow(world, :red))) == :blue
@@ -339,7 +340,7 @@ test "a grazer that's followed is pointed out, with its thoughts and its forecas
   viewer.handle(:press(uv_of(viewer, viewer.world.herds.grazers[9].gait.at)))
   viewer.handle(:release)
   skip_time(tab, 3)
-  for _ in 0..180 { viewer.step(:paused) }
+  watch_for(edit viewer, 3, pace: :paused)
   expect tab.texts(css(".card-panel h2, .card-panel p")) == [
     "Bobbin of the Mint herd",
     "Grazing. This shade should last a good while.",

@@ -1,4 +1,4 @@
-import ./land/sky { day_ticks, daylight_ticks }
+import ./helpers/time { dawn, dusk, run_until }
 import ./rules/belly
 import ./viewer/viewer { Pace, Viewer }
 import ./world { World }
@@ -7,7 +7,7 @@ test "the diary gains a row at each dusk, as things stood just before, and keeps
   set_time_limit(3m)
   var world = World(false)
   for day in 1..=8 {
-    while world.sky.since_dawn() != daylight_ticks - 1 { world.step() }
+    run_until(edit world, dusk(day) - 1)
     expect world.diary.entries.size == day - 1
     eaten = 100 - F32(world.pasture.petals_left()) / (27 * belly.one_percent)
 
@@ -28,7 +28,7 @@ test "the diary gains a row at each dusk, as things stood just before, and keeps
 // The diary after two days, with the paces taking turns.
 fn kept_at(paces: [Pace]) -> Diary {
   var viewer = Viewer(1.6)
-  while viewer.world.sky.tick < 2 * day_ticks {
+  while viewer.world.sky.tick < dawn(3) {
     for pace in paces { viewer.step(pace) }
   }
 

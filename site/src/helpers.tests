@@ -3,11 +3,12 @@ import shading { Rgb, Vec2, vec2 }
 import test_tabs { BoundingBox, BrowserTab, TestColor, css, open_blank_tab, wait }
 import ./draw/stones
 import ./grazers/grazer { Grazer }
+import ./helpers/time { run_for }
 import ./land/pasture { Plot }
 import ./land/sky { Star }
 import ./rules/body { heat_limit }
 import ./viewer/viewer { Viewer, uv_of }
-import ./world { World, run_for }
+import ./world { World }
 
 // The canvas is small, since a test's GPU is slow. The status is on its left.
 pub const canvas_width = 720

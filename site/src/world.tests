@@ -2,20 +2,13 @@ import shading { Vec2, vec2 }
 import ./grazers/gait { Gait }
 import ./grazers/grazer { grazing_at }
 import ./grazers/herds { put, unlearn_all }
+import ./helpers/time { dawn, dusk, run_for, run_until }
 import ./land/pasture { full_lichen, plot_under }
 import ./land/sky { Star, Sun, day_ticks, daylight_ticks }
 import ./rules/belly { one_percent }
 import ./viewer/portrait { Portrait }
 
-pub fn run_for(edit world: World, seconds: Int) {
-  for _ in 0..seconds * ticks.per_second { world.step() }
-}
-
 pub fn put_grazer(edit world: World, grazer: Grazer) { put(edit world.herds, grazer) }
-
-fn run_until_night(edit world: World) {
-  while not world.sky.is_night() { world.step() }
-}
 
 fn sink_all(edit world: World) {
   for id in world.plain.towers.map(tower => tower.id) { world.plain.sink(id) }
@@ -114,7 +107,7 @@ test "with no towers every grazer burrows, stays put until night, and then comes
   expect world.herds.census() == herds.Census { above: 0, below: 45 }
 
   burrows = world.herds.grazers.map(grazer => grazer.gait.at)
-  run_until_night(edit world)
+  run_until(edit world, dusk(1))
   expect world.herds.census().above == 0
   expect world.herds.grazers.map(grazer => grazer.gait.at) == burrows
 
@@ -129,7 +122,7 @@ test "a grazer whose burrow has had a tower raised on it comes up beside the sto
   run_for(edit world, 20)
   burrow = copy world.herds.grazers[0].gait.at
   expect world.plain.raise(burrow, 16) is not none
-  run_until_night(edit world)
+  run_until(edit world, dusk(1))
   world.step()
   expect (world.herds.grazers[0].gait.at - burrow).length() > world.plain.towers[0].radius()
 }
@@ -215,12 +208,12 @@ test "a belly holds still in a burrow and all night, and the rosettes cost the g
   while not world.herds.grazers[0].body.is_burrowed { world.step() }
   burrowed = Grazer { ..world.herds.grazers[0], belly: 35 * one_percent }
   put(edit world.herds, burrowed)
-  run_until_night(edit world)
+  run_until(edit world, dusk(1))
   world.step()
   expect world.herds.census().below == 0 and world.herds.grazers[0].belly == 35 * one_percent
 
   world.pasture = Pasture(world.plain.extent)
-  while world.sky.is_night() { world.step() }
+  run_until(edit world, dawn(2))
   expect world.lichen.bites.count(bite => bite.tick > daylight_ticks and bite.herd == 0) > 300
   expect world.herds.grazers[0].belly == 35 * one_percent
   expect world.pasture.plots.all(plot => plot.lichen == full_lichen)
@@ -265,7 +258,7 @@ test "a tower on half of a bloom keeps that half until it sinks, and dusk and da
   expect strip_bloom(edit world, bloom)
     == in_the_open.map(gain => if gain == 0 { whole_plot } else { 5 * ticks.per_second })
 
-  while world.sky.tick < daylight_ticks - 1 { world.step() }
+  run_until(edit world, dusk(1) - 1)
   expect world.pasture.petals_left() == bloom_food
   world.step()
   while world.sky.is_night() {
@@ -301,19 +294,14 @@ test "in each tick of a day, each plot loses just what the bellies on it gain" {
   expect world.pasture.plots.count(plot => plot.lichen < full_lichen / 3) > 200
 }
 
-fn run_until_dawn(edit world: World) {
-  run_until_night(edit world)
-  while world.sky.is_night() { world.step() }
-}
-
 test "there's one move a day, by daylight, and neither a refusal nor an unused day changes that" {
   set_time_limit(2m)
   var world = World(false)
-  run_until_night(edit world)
+  run_until(edit world, dusk(1))
   expect not world.can_move_bloom() and not world.move_bloom(0, vec2(-10, -14))
 
-  for _ in 0..2 {
-    run_until_dawn(edit world)
+  for day in [2, 3] {
+    run_until(edit world, dawn(day))
     at_dawn = copy world
     expect world.pasture.blooms.size == 3 and world.pasture.petals_left() == 3 * bloom_food
     expect not world.move_bloom(0, vec2(22, 4)) and world == at_dawn
@@ -331,7 +319,7 @@ test "there's one move a day, by daylight, and neither a refusal nor an unused d
 
 test "moving a bloom that has been grazed doesn't refill it, or change what the diary says was eaten" {
   var world = World(false)
-  while world.sky.tick < daylight_ticks - 1 { world.step() }
+  run_until(edit world, dusk(1) - 1)
   grazed = world.pasture.blooms.find_where(bloom => plot_under(world.pasture, bloom).petals == 0)
     else panic("the herds pass over a bloom")
   var moved = copy world

@@ -1,6 +1,7 @@
 // A bloom shows just when it has petals, which is just when it can be picked and moved.
 import shading { transparent, vec2 }
 import ../land/sky { Sky, daylight_ticks }
+import ../land/towers { settle }
 import ../rules/belly { one_percent }
 import ../viewer/viewer { Viewer, clearing, far_bloom, tap_at, viewer_of }
 import ../world { eat_down_to, put_grazer }
@@ -75,7 +76,7 @@ test "whatever is left of a bloom, and whatever stands on it, it shows just when
 
   if tower is some((x, y, height)) {
     _ = world.plain.raise(far_bloom + vec2(F32(x), F32(y)) / 16, 11 + F32(height) / 15)
-    for _ in 0..300 { world.plain.step() }
+    settle(edit world.plain, seconds: 5)
   }
 
   var viewer = viewer_of(world)

@@ -3,7 +3,7 @@ import ../land/blooms
 import ../land/pasture { all_food }
 import ../land/shade { Shade, crossed_suns, tower_at }
 import ../land/sky { Sun }
-import ../land/towers { Plain }
+import ../land/towers { Plain, settle }
 import ../rules/ticks
 import ../viewer/portrait { Portrait }
 import ../world { bloom_food }
@@ -147,7 +147,7 @@ fn under_still_suns(bearing: F32, apart: F32, height: F32) -> Scene {
   sky.place(:red, Sun { bearing, height: 0.3 })
   sky.place(:blue, Sun { bearing: bearing + apart, height: 0.3 })
   _ = plain.raise(Vec2.zero(), height)
-  for _ in 0..600 { plain.step() }
+  settle(edit plain)
   shade = Shade.of(sky, plain.towers)
   Scene { is_night: false, plain, shade, refuges: refuges.survey(shade, plain), neighbors: [] }
 }
@@ -282,18 +282,12 @@ test "a hungry grazer dashes to food, its card says so, and arriving teaches it 
 
   // It has a lead to lose, and the run is short enough for it to arrive cool.
   grazer.mind.go_under()
-  while grazer.mind.plan is not :dashing(_, _) { step_among(edit grazer, bare_and_lush(10)) }
+  while grazer.mind.plan is not :dashing(_, _) { step_among(edit grazer, bare_and_lush(12)) }
   expect Portrait.of(grazer).thought == "Dashing for food, in shade that should last a good while."
 
-  while grazer.mind.plan is :dashing(_, _) { step_among(edit grazer, bare_and_lush(10)) }
+  while grazer.mind.plan is :dashing(_, _) { step_among(edit grazer, bare_and_lush(12)) }
   expect grazer.mind.refuge()?.red == 1 and grazer.body.heat < heat_limit / 4
   expect grazer.mind.lead == 105
-}
-
-// A bare refuge around the grazer, and another just like it but for its food.
-fn bare_and(crumbs: Int, distance: F32) -> List<Refuge> {
-  at = vec2(distance, 0)
-  [disc(0, Vec2.zero(), 5), with_food(disc(1, at, 5), at, crumbs)]
 }
 
 fn with_belly(percent: Int) -> Grazer {
@@ -303,7 +297,7 @@ fn with_belly(percent: Int) -> Grazer {
 test "a hungry grazer passes up half a point of food, and goes on drawing its loops" {
   var grazer = with_belly(each(30, 5))
   for tick in 0..20 * ticks.per_second {
-    step_among(edit grazer, bare_and(belly.one_percent / 2, 12))
+    step_among(edit grazer, bare_and_lush(12, crumbs: belly.one_percent / 2))
     if tick >= glance_ticks {
       expect grazer.is_grazing() and grazer.mind.refuge()?.red == 0
     }
@@ -322,7 +316,8 @@ const going_for_food = "Dashing for food, in shade that should last a good while
 
 test "half of a bloom draws a hungry grazer, and a weak one if the run is safe at its pace" {
   // The far run is 128 ticks in both suns, or 171 for a weak grazer, and 150 would overheat it.
-  (near, far) = (bare_and(bloom_food / 2, 12), bare_and(bloom_food / 2, 32))
+  (near, far) =
+    (bare_and_lush(12, crumbs: bloom_food / 2), bare_and_lush(32, crumbs: bloom_food / 2))
   expect thought_among(with_belly(30), near) == going_for_food
   expect thought_among(with_belly(5), near) == going_for_food
   expect thought_among(with_belly(30), far) == going_for_food
@@ -330,7 +325,7 @@ test "half of a bloom draws a hungry grazer, and a weak one if the run is safe a
 }
 
 test "one untouched plot of a bloom is enough to draw a hungry grazer from bare ground" {
-  expect thought_among(with_belly(30), bare_and(bloom_food / blooms.plot_count, 12))
+  expect thought_among(with_belly(30), bare_and_lush(12, crumbs: bloom_food / blooms.plot_count))
     == going_for_food
 }
 

@@ -214,10 +214,11 @@ test "a weak grazer doesn't set out on a run that only a fed one could finish" {
   expect after_two_looks(with_belly(5), [still]).plan == :stranded
 }
 
-// A bare refuge around the grazer, and one with plenty to eat that's this many paces away.
-pub fn bare_and_lush(distance: F32) -> List<Refuge> {
+// A bare refuge around the grazer, and one this many paces away that's just like it but for its
+// food.
+pub fn bare_and_lush(distance: F32, crumbs: Int = belly.full) -> List<Refuge> {
   at = vec2(distance, 0)
-  [disc(0, Vec2.zero(), 4), with_food(disc(1, at, 4), at, belly.full)]
+  [disc(0, Vec2.zero(), 5), with_food(disc(1, at, 5), at, crumbs)]
 }
 
 test "a grazer goes for food only once it's hungry, and has had a second look" {

@@ -1,4 +1,5 @@
 import shading { vec2 }
+import ./towers { settle }
 
 test "blooms open where the least has been grazed" (seed: u8) {
   plain = Plain(vec2(40, 30))
@@ -19,7 +20,7 @@ test "blooms are on the plain, and clear of each other and of towers that are st
   var plain = Plain.settled(false)
   for (x, y) in places { _ = plain.raise(vec2(F32(x) / 2, F32(y) / 3), 16) }
   found = sites(Pasture(plain.extent), plain, seed)
-  for _ in 0..600 { plain.step() }
+  settle(edit plain)
   expect found.size == 3
   for k, site in found {
     expect site.x.abs() <= 62 and site.y.abs() <= 36

@@ -1,11 +1,12 @@
 import ./pasture { full_lichen }
 import ./shade { crossed_suns }
 import ./sky { Sky, Star, Sun, daylight_ticks }
+import ./towers { settle }
 
 fn plain_with(places: [Vec2]) -> Plain {
   var plain = Plain(vec2(60, 60))
   for place in places { _ = plain.raise(place, 16) }
-  for _ in 0..600 { plain.step() }
+  settle(edit plain)
   plain
 }
 
@@ -23,7 +24,7 @@ test "a refuge is still the same one after an older tower has sunk" {
   var plain = plain_with([vec2(40, 40), vec2(-15, 0), vec2(5, -20)])
   before = survey(Shade.of(crossed_suns(), plain.towers), plain)
   plain.sink(0)
-  for _ in 0..600 { plain.step() }
+  settle(edit plain)
   expect plain.towers.size == 2 and before.size == 1
   expect survey(Shade.of(crossed_suns(), plain.towers), plain) == before
 }
@@ -62,7 +63,7 @@ test "a refuge doesn't vanish when a tower stands in the middle of it" {
 test "a tower that stands on all of a refuge leaves none" {
   var plain = plain_with([vec2(-15, 0), vec2(5, -20)])
   _ = plain.raise(vec2(5, 0), 28)
-  for _ in 0..600 { plain.step() }
+  settle(edit plain)
   expect survey(Shade.of(crossed_suns(), plain.towers), plain).is_empty()
 }
 
@@ -133,7 +134,7 @@ test "a refuge has the food of the plots in it, blooms included, but none from u
   expect crumbs_in_first(plain, pasture) == 20 * full_lichen + 4 * 100 - 7
 
   _ = plain.raise(vec2(12, 0), 16)
-  for _ in 0..600 { plain.step() }
+  settle(edit plain)
   expect crumbs_in_first(plain, pasture) == 16 * full_lichen - 7
 }
 

@@ -1,5 +1,8 @@
-fn settle(edit plain: Plain) {
-  for _ in 0..600 { plain.step() }
+import ../rules/ticks
+
+// Lets the towers rise and sink, as they do in a pause. In ten seconds they've all finished.
+pub fn settle(edit plain: Plain, seconds: Int = 10) {
+  for _ in 0..seconds * ticks.per_second { plain.step() }
 }
 
 test "all of the first towers fit, whichever way the plain is turned" (is_tall: Bool) {

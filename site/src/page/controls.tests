@@ -7,7 +7,8 @@ import ../helpers {
   click_at, color_of, is_inside, is_petal, is_stone, look_of, open_paused, open_phone, press_times,
   skip, skip_time,
 }
-import ../land/sky { day_ticks }
+import ../helpers/time { dawn, run_until }
+import ../land/towers { settle }
 import ../viewer/turn { unturned }
 import ../viewer/viewer { building_plot, clearing, far_bloom, other_blooms }
 import ../world { World }
@@ -242,7 +243,7 @@ test "dusk calls a move off and disables the button, and dawn brings one more mo
 
   // Nothing is eaten at night, so it doesn't matter just when the tower rose.
   var world = World(false)
-  while world.sky.tick < day_ticks - 1 { world.step() }
+  run_until(edit world, dawn(2) - 1)
   _ = world.plain.raise(building_plot, 16)
   world.step()
   opened = world.pasture.blooms
@@ -303,7 +304,7 @@ test "a bloom that's nearly eaten, or left only under a tower, shows before and 
   click_at(tab, foot)
   _ = world.plain.raise(foot, 16)
   skip_time(tab, 15)
-  for _ in 0..900 { world.plain.step() }
+  settle(edit world.plain, seconds: 15)
   tab.press("p")
   skip(tab, edit world, seconds)
   tab.press("p")

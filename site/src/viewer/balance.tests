@@ -3,6 +3,7 @@ import shading { Vec2, direction, vec2 }
 import ../diary { Entry }
 import ../grazers/grazer { Grazer }
 import ../grazers/herds { population }
+import ../helpers/time { watch_for }
 import ../land/blooms
 import ../land/pasture { plot_under }
 import ../land/refuges
@@ -169,7 +170,7 @@ test "among twenty towers, each grazer knows of every refuge with petals that's 
   set_time_limit(20m)
   var viewer = Viewer(1.6)
   for (x, y) in eleven_more_towers { tap_at(edit viewer, vec2(x, y)) }
-  for _ in 0..15 * ticks.per_second { viewer.step(:paused) }
+  watch_for(edit viewer, 15, pace: :paused)
   var world = copy viewer.world
   expect world.plain.towers.size == 20
 

@@ -1,6 +1,7 @@
 import shading { vec2 }
 import ../draw/creatures
 import ../draw/light { Light }
+import ../helpers/time { dawn, dusk, watch_for, watch_until }
 import ../land/sky { Sky, day_ticks, daylight_ticks, night_ticks }
 import ../world { put_grazer, strip_bare }
 
@@ -16,7 +17,7 @@ fn press_for(edit viewer: Viewer, place: Vec2, held: Int) {
   viewer.handle(:press(uv_of(viewer, place)))
   for _ in 0..held { viewer.step() }
   viewer.handle(:release)
-  for _ in 0..3 * ticks.per_second { viewer.step() }
+  watch_for(edit viewer, 3)
 }
 
 test "a tap raises a tower, and a tap on its top sinks it" {
@@ -45,7 +46,7 @@ test "a tap on a grazer follows it closely, until the viewer lets go" {
   expect (uv_of(viewer, grazer.gait.at) - 0.5).max_abs_component() < 0.4
 
   viewer.handle(:let_go)
-  for _ in 0..3 * ticks.per_second { viewer.step() }
+  watch_for(edit viewer, 3)
   expect viewer.followed() is none and viewer.lens.zoom < 1.01
 }
 
@@ -80,7 +81,7 @@ test "a tap acts on what was there when it began, whatever has moved by the time
 ) {
   var viewer = Viewer(1.6)
   viewer.handle(:nudge_sun(:red, F32(id) / 100, 0))
-  for _ in 0..ticks.per_second { viewer.step() }
+  watch_for(edit viewer, 1)
   place = viewer.world.herds.grazers[id % population].gait.at + vec2(F32(x), F32(y)) / 16
   expect after_tap(viewer, place, held % tap_ticks, pace) == after_tap(viewer, place, 0, pace)
 }
@@ -88,7 +89,7 @@ test "a tap acts on what was there when it began, whatever has moved by the time
 test "over a tower, a tap on a grazer follows it, one on bare stone sinks it, and a hold heightens it" {
   set_time_limit(2m)
   var viewer = Viewer(1.6)
-  run_until(edit viewer, daylight_ticks - 17 * ticks.per_second)
+  watch_until(edit viewer, dusk(1) - 17 * ticks.per_second)
   faint = copy viewer.world.herds.grazers.first_where(
     one => viewer.tower_at(one.gait.at) is not none
   ) else panic("the herds shelter behind the towers at this hour")
@@ -165,7 +166,7 @@ test "a press that turns into a drag raises nothing" {
   var viewer = Viewer(1.6)
   viewer.handle(:press(uv_of(viewer, bare_ground)))
   viewer.handle(:cancel)
-  for _ in 0..60 { viewer.step() }
+  watch_for(edit viewer, 1)
   viewer.handle(:release)
   expect viewer.world.plain.towers.size == Viewer(1.6).world.plain.towers.size
 }
@@ -250,10 +251,6 @@ fn is_refused(edit viewer: Viewer, place: Vec2) -> Bool {
     and (viewer.world, viewer.carry) == (before.world, before.carry)
 }
 
-fn run_until(edit viewer: Viewer, tick: Int) {
-  while viewer.world.sky.tick < tick { viewer.step() }
-}
-
 test "two taps move a bloom, and then taps raise towers again, even after asking for another move" {
   var viewer = with_far_bloom_chosen()
   tap_at(edit viewer, clearing + each(vec2(0, 0), vec2(0.9, -0.9)))
@@ -317,15 +314,15 @@ test "a move that's called off isn't used up, and the day goes as if nothing had
   viewer.handle(each(Input.back_out, Input.toggle_carry))
   expect viewer.carry == :off and viewer.world.can_move_bloom()
 
-  run_until(edit viewer, daylight_ticks)
-  run_until(edit untouched, daylight_ticks)
+  watch_until(edit viewer, dusk(1))
+  watch_until(edit untouched, dusk(1))
   expect viewer.world.diary.entries.size == 1 and viewer.world == untouched.world
 }
 
 test "dusk calls a move off, and the next dawn brings one move and no more" {
   set_time_limit(2m)
   var viewer = with_far_bloom_chosen()
-  run_until(edit viewer, daylight_ticks - 1)
+  watch_until(edit viewer, dusk(1) - 1)
   expect viewer.carry == :placing(0)
   viewer.step(each(Pace.usual, Pace.hurried))
   expect viewer.carry == :off
@@ -334,7 +331,7 @@ test "dusk calls a move off, and the next dawn brings one move and no more" {
   tap_at(edit viewer, building_plot)
   expect viewer.carry == :off and viewer.world.plain.towers.size == 10
 
-  run_until(edit viewer, day_ticks)
+  watch_until(edit viewer, dawn(2))
   opened = copy viewer.world.pasture.blooms
   for (from, to) in [(opened[0], clearing), (opened[1], opened[0])] {
     viewer.handle(:toggle_carry)
