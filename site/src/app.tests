@@ -5,9 +5,13 @@ import ./draw/creatures
 import ./draw/flowers
 import ./grazers/grazer { Grazer }
 import ./helpers {
-  Look, brightest, click_at, color_of, color_through, is_dusty, is_in_plain_view, is_like,
-  is_mid_pixel, is_petal, is_stone, light_due, lone_shadow, look_due, look_of, middle_of_longest,
-  open_phone, open_world, plots_around, point_at, sink_towers, skip, skip_time, very_hot_in_view,
+  click_at, is_dusty, lone_shadow, middle_of_longest, open_phone, open_world, point_at, sink_towers,
+  skip, skip_time, very_hot_in_view,
+}
+import ./helpers/pixels {
+  Framing, Look, all_over_the_plain, along_petal, brightest, canvas, color_of, dimmest, fitted_to,
+  is_in_plain_view, is_like, is_mid_pixel, is_petal, is_stone, light_due, look_due, look_of,
+  plots_around, usual_canvas,
 }
 import ./helpers/time { dusk, run_for, watch_for }
 import ./land/pasture { full_lichen }
@@ -25,7 +29,7 @@ with test_tabs
 test "the ground is sunlit, red, blue or violet just where the rules put the shadows" {
   set_time_limit(4m)
   (tab, world) = (open_world(), World(false))
-  places = List.filled_by(130 * 80, k => vec2(F32(k % 130 - 65), F32(k / 130 - 40)))
+  places = all_over_the_plain()
   for look in [Look.sunlit, Look.red, Look.blue, Look.violet] {
     due = places.filter(place => look_due(world, place) == look)
     expect due.size >= 3
@@ -72,7 +76,7 @@ test "by day each line has its herd's color, in sun or shadow, and bare ground i
     expect color_of(tab, bite.to).g > 125
   }
 
-  places = List.filled_by(130 * 80, k => vec2(F32(k % 130 - 65), F32(k / 130 - 40)))
+  places = all_over_the_plain()
   bare = places.first_where(place => {
     light_due(world, place) == :sunlit
       and plots_around(world, place).all(plot => plot.food() < full_lichen / 10)
@@ -95,10 +99,9 @@ test "a bloom's flowers dwindle where it has been eaten, and only there" {
     in_view.first_where(flower => left.all(other => other.at != flower.at or other.radius < 0.4))
   spared = in_view.first_where(flower => left.has(flower))
 
-  // This is the middle of a petal.
   petals = [eaten, spared].map(found => {
     flower = found else panic("the herds pass over part of a bloom")
-    flower.at + direction(-flower.twist / 2.5) * 0.6
+    along_petal(flower, 0, 0.6)
   })
 
   expect petals.map(place => is_petal(color_of(tab, place))) == [true, true]
@@ -153,9 +156,6 @@ fn turns_until(edit world: World, tick: Int) -> List<F32> {
   turns
 }
 
-// At 1280 by 800 the canvas is 1096 pixels wide, and shows 142 paces.
-fn pixel_in_window(place: Vec2) -> Vec2 { place * 1096 / 142 + vec2(1096, 800) / 2 }
-
 test "left alone until day 7, most grazers are in groups of one color, with their loops behind them" {
   set_time_limit(120m)
   var world = World(false)
@@ -166,7 +166,7 @@ test "left alone until day 7, most grazers are in groups of one color, with thei
 
   expect looping.size > 45 / 2
 
-  tab = open_world()
+  (tab, framing) = (open_world(), fitted_to(vec2(1096, 800)))
   tab.resize(1280, 800)
   tab.click("Hurry")
   skip_time(tab, 333)
@@ -175,13 +175,12 @@ test "left alone until day 7, most grazers are in groups of one color, with thei
     // This is the newest piece of its line that fills a pixel and is clear of all else.
     bite = world.lichen.bites.last_where(bite => {
       Int(bite.herd) == herd
-        and (pixel_in_window(bite.to).map(shading.fract) - 0.5).length() < 0.2
+        and is_mid_pixel(bite.to, framing)
         and light_due(world, bite.to) is not none
     }) else panic("it has been grazing")
 
     expect world.sky.tick - Int(bite.tick) < 20 * ticks.per_second
-    pixel = pixel_in_window(bite.to)
-    color = tab.color_at(css("canvas"), F64(pixel.x), F64(pixel.y))
+    color = color_of(tab, bite.to, framing)
     expect brightest(color) > 180 and is_like(color, creatures.coats[herd])
   }
 }
@@ -220,7 +219,7 @@ test "the wheel zooms in" {
   expect not is_stone(color_of(tab, vec2(-69, -14)))
 
   // Five times closer, that pixel shows the top of the tower that's left of the middle.
-  for _ in 0..6 { tab.scroll_by(css("canvas"), 0.0, -300.0) }
+  for _ in 0..6 { tab.scroll_by(canvas, 0.0, -300.0) }
   wait(50ms)
   expect is_stone(color_of(tab, vec2(-69, -14)))
 }
@@ -328,6 +327,14 @@ test "dragging a sun across the dial swings its shadows, and the arrow keys nudg
   expect tab.attribute("The red sun", "aria-valuetext") == "bearing 185°, 35° high"
 }
 
+// The view glides after a followed grazer, so here the test goes by its own viewer's lens.
+fn framing_through(viewer: Viewer) -> Framing {
+  Framing {
+    middle: uv_of(viewer, Vec2.zero()) * usual_canvas,
+    pixels_per_pace: usual_canvas.y / viewer.lens.camera().size.y,
+  }
+}
+
 test "a grazer that's followed is pointed out, with its thoughts and its forecast" {
   set_time_limit(4m)
   var viewer = Viewer(1.6)
@@ -350,22 +357,23 @@ test "a grazer that's followed is pointed out, with its thoughts and its forecas
   grazer = viewer.followed() else panic("it was clicked")
   expect tab.texts(css(".belly span")) == ["{grazer.belly * 100 / belly.full}%"]
   goal = grazer.mind.goal() else panic("it's in a refuge")
-  arrow = color_through(tab, viewer, grazer.gait.at - vec2(0, 3))
-  timer = color_through(tab, viewer, goal.center_in(0) + vec2(1, 0))
-  edge = color_through(tab, viewer, middle_of_longest(refuges.corners_within(goal.watch.latest)))
-  expect min(arrow.r, min(arrow.g, arrow.b)) > 240
+  framing = framing_through(viewer)
+  arrow = color_of(tab, grazer.gait.at - vec2(0, 3), framing)
+  timer = color_of(tab, goal.center_in(0) + vec2(1, 0), framing)
+  edge = color_of(tab, middle_of_longest(refuges.corners_within(goal.watch.latest)), framing)
+  expect dimmest(arrow) > 240
   expect timer.g > 240 and timer.r < 150
   expect edge.r > 220 and edge.g > 210
 
   // It has a white halo, and the crowd around it is dimmed.
-  halo = color_through(tab, viewer, grazer.gait.at + vec2(1.3, -0.5))
-  expect min(halo.r, min(halo.g, halo.b)) > 200
-  expect color_through(tab, viewer, grazer.gait.at - vec2(0, 1.1)).g > 220
+  halo = color_of(tab, grazer.gait.at + vec2(1.3, -0.5), framing)
+  expect dimmest(halo) > 200
+  expect color_of(tab, grazer.gait.at - vec2(0, 1.1), framing).g > 220
   for other in viewer.world.herds.grazers {
     if other.herd == grazer.herd
         and other.id != grazer.id
         and is_in_plain_view(viewer.world, other) {
-      expect color_through(tab, viewer, other.gait.at - vec2(0, 0.4)).g < 190
+      expect color_of(tab, other.gait.at - vec2(0, 0.4), framing).g < 190
     }
   }
 
@@ -426,11 +434,11 @@ test "on a phone the panels fit without overlapping, and a finger raises a tower
   }
 
   // The plain is turned on its side, at about four pixels to a pace.
-  expect not is_stone(tab.color_at(css("canvas"), 260.0, 63.0))
-  tab.finger_down(css("canvas"), 260.0, 83.0)
+  expect not is_stone(tab.color_at(canvas, 260.0, 63.0))
+  tab.finger_down(canvas, 260.0, 83.0)
   tab.finger_up()
   skip_time(tab, 3)
-  expect is_stone(tab.color_at(css("canvas"), 260.0, 63.0))
+  expect is_stone(tab.color_at(canvas, 260.0, 63.0))
 }
 
 test "on a phone that's turned after loading, the plain fills the window and the dial turns with it" {

@@ -1,11 +1,13 @@
 // Moving a bloom on the page, by mouse, key and finger.
-import math { pi }
 import shading { Vec2, direction, vec2 }
 import test_tabs { BoundingBox, BrowserTab, css, role, wait }
-import ../draw/flowers
+import ../draw/flowers { Flower }
 import ../helpers {
-  click_at, color_of, is_inside, is_petal, is_stone, look_of, open_paused, open_phone, press_times,
-  skip, skip_time,
+  click_at, finger_tap_at, has_built, is_inside, open_paused, open_phone, press_times, skip,
+  skip_time,
+}
+import ../helpers/pixels {
+  along_petal, canvas, color_of, dimmest, framing_of, is_stone, look_of, shows_petal,
 }
 import ../helpers/time { dawn, run_until }
 import ../land/towers { settle }
@@ -33,34 +35,24 @@ fn prompt(tab: BrowserTab) -> Text {
   tab.texts(css(".prompt")).join("")
 }
 
-// These are the middles of a petal on each of three flowers, measured from their bloom's middle.
-fn petal_offsets() -> List<Vec2> {
-  [F32(0), 9, 20].map(
-    k => direction(k * 2.4) * (((k + 0.5) / 34).sqrt() * 5.4) + direction(-k / 2.5) * 0.55
-  )
+// A petal on each of three flowers of a whole bloom, worked out without flowers.stet.
+fn petals_of(bloom: Vec2) -> List<Vec2> {
+  [F32(0), 9, 20].map(k => {
+    at = bloom + direction(k * 2.4) * (((k + 0.5) / 34).sqrt() * 5.4)
+    along_petal(Flower { at, radius: 0.95, twist: k }, 0, 0.55)
+  })
 }
 
-fn shows_bloom(tab: BrowserTab, at: Vec2) -> Bool {
-  petal_offsets().any(offset => is_petal(color_of(tab, at + offset)))
-}
+fn shows_bloom(tab: BrowserTab, bloom: Vec2) -> Bool { shows_petal(tab, petals_of(bloom)) }
 
 fn is_marked(tab: BrowserTab, bloom: Vec2) -> Bool {
-  [vec2(7, 0), vec2(0, 7)].all(offset => {
-    color = color_of(tab, bloom + offset)
-    min(color.r, min(color.g, color.b)) > 240
-  })
+  [vec2(7, 0), vec2(0, 7)].all(offset => dimmest(color_of(tab, bloom + offset)) > 240)
 }
 
 // The stroke across a refusal is darker than a red shadow.
 fn is_crossed_out(tab: BrowserTab, at: Vec2) -> Bool {
   color = color_of(tab, at)
   color.r > 150 and color.g < 20
-}
-
-fn has_built(tab: BrowserTab) -> Bool {
-  skip_time(tab, 2)
-  tab.set_gpu_drawing(false)
-  is_stone(color_of(tab, building_plot - vec2(0, 6.5)))
 }
 
 fn expect_moved(tab: BrowserTab) {
@@ -88,7 +80,7 @@ test "M and two taps move a bloom, and then the button is disabled and a tap rai
   tab.press("m")
   expect prompt(tab) == ""
   click_at(tab, building_plot)
-  expect has_built(tab)
+  expect has_built(tab, building_plot)
 }
 
 test "a tap that misses or finds no room is crossed out, and the bloom stays marked" {
@@ -98,7 +90,7 @@ test "a tap that misses or finds no room is crossed out, and the bloom stays mar
   click_at(tab, building_plot)
   draw_once(tab)
   expect is_crossed_out(tab, building_plot) and prompt(tab) == first_prompt
-  expect not has_built(tab) and not is_crossed_out(tab, building_plot)
+  expect not has_built(tab, building_plot) and not is_crossed_out(tab, building_plot)
 
   tower_top = color_of(tab, vec2(22, -2))
   click_at(tab, far_bloom)
@@ -150,10 +142,8 @@ test "while a tooltip shows, one Escape calls a move off, or lets go of a grazer
   expect prompt(tab) == "" and not is_marked(tab, far_bloom) and not tab.is_disabled(button)
 
   click_at(tab, vec2(-14, -30))
-  skip_time(tab, 2)
-  expect is_stone(color_of(tab, vec2(-14, -36.5))) and shows_bloom(tab, far_bloom)
+  expect has_built(tab, vec2(-14, -30)) and shows_bloom(tab, far_bloom)
 
-  tab.set_gpu_drawing(false)
   tab.press("g")
   rest_on(tab, "Hurry")
   expect is_following(tab)
@@ -187,7 +177,7 @@ test "each Escape ends just one thing, in order, wherever the mouse and the focu
         expect left[1] or not tab.is_visible(role(:tooltip))
 
         // A tooltip only comes back once the mouse or the focus has been elsewhere.
-        if by_mouse { tab.hover(css(".census")) } else { tab.focus(css("canvas")) }
+        if by_mouse { tab.hover(css(".census")) } else { tab.focus(canvas) }
         if by_mouse { tab.hover(role(:button, label)) } else { tab.focus(role(:button, label)) }
         wait(1s)
         expect tab.texts(role(:tooltip)) == [label]
@@ -273,8 +263,8 @@ test "a moved bloom withers at dusk, and at dawn the button is enabled again" {
   expect tab.has_text(css(".time"), "Night 1") and tab.is_disabled(button)
   for bloom in other_blooms + [clearing, far_bloom] {
     // However dim it is, nothing but a petal has this hue.
-    expect not petal_offsets().any(offset => {
-      color = color_of(tab, bloom + offset)
+    expect not petals_of(bloom).any(place => {
+      color = color_of(tab, place)
       3 * color.g < 2 * color.r and 3 * color.b < color.r
     })
   }
@@ -283,14 +273,11 @@ test "a moved bloom withers at dusk, and at dawn the button is enabled again" {
   expect tab.has_text(css(".time"), "Day 2") and not tab.is_disabled(button)
 }
 
-// Whether the page has the color of a petal on one of the flowers that a world has there.
-fn shows_flower(tab: BrowserTab, world: World, bloom: Vec2) -> Bool {
-  flowers.all(world, unturned).any(flower => {
-    (flower.at - bloom).length() < 6
-      and List
-        .filled_by(5, k => flower.at + direction((F32(k) * pi - flower.twist) / 2.5) * 0.45)
-        .any(place => is_petal(color_of(tab, place)))
-  })
+// Each petal of the flowers that a world has left in a bloom.
+fn petals_drawn(world: World, bloom: Vec2) -> List<Vec2> {
+  flowers.all(world, unturned)
+    .filter(flower => (flower.at - bloom).length() < 6)
+    .flat_map(flower => List.filled_by(5, petal => along_petal(flower, petal, 0.45)))
 }
 
 test "a bloom that's nearly eaten, or left only under a tower, shows before and after it's moved" {
@@ -308,13 +295,15 @@ test "a bloom that's nearly eaten, or left only under a tower, shows before and 
   tab.press("p")
   skip(tab, edit world, seconds)
   tab.press("p")
-  expect world.pasture.has_petals(from) and shows_flower(tab, world, from)
+  expect world.pasture.has_petals(from) and shows_petal(tab, petals_drawn(world, from))
 
   tab.set_gpu_drawing(false)
   tab.press("m")
   for place in [from, to] { click_at(tab, place) }
   draw_once(tab)
-  expect world.move_bloom(2, to) and tab.is_disabled(button) and shows_flower(tab, world, to)
+  expect world.move_bloom(2, to)
+    and tab.is_disabled(button)
+    and shows_petal(tab, petals_drawn(world, to))
 }
 
 test "a bloom can be moved with the keyboard alone, from the key or from the button" {
@@ -350,21 +339,9 @@ test "on a phone the six buttons and the line are in view, and clear of the dial
   }
 }
 
-// The plain is in the middle of the canvas, which just fits it and three paces of rock all round.
-// `place` is in paces, as the picture has it.
-fn pixel_on_phone(tab: BrowserTab, place: Vec2) -> (F64, F64) {
-  canvas = tab.bounding_box(css("canvas"))
-  size = vec2(F32(canvas.width), F32(canvas.height))
-  pixel = size / 2 + place * min(max(size.x, size.y) / 142, min(size.x, size.y) / 90)
-  (F64(pixel.x), F64(pixel.y))
-}
-
-// A petal is only a pixel or two wide here, so this looks all round the middle.
-fn phone_shows_bloom(tab: BrowserTab, at: Vec2) -> Bool {
-  List.filled_by(8, k => at + direction(F32(k)) * 1.5).any(place => {
-    (x, y) = pixel_on_phone(tab, place)
-    is_petal(tab.color_at(css("canvas"), x, y))
-  })
+// On a phone a petal is only a pixel or two wide, so a test looks all round a bloom's middle.
+fn all_round(middle: Vec2) -> List<Vec2> {
+  List.filled_by(8, k => middle + direction(F32(k)) * 1.5)
 }
 
 test "a finger moves a bloom to just where it taps, even if the phone was turned after loading" {
@@ -384,15 +361,12 @@ test "a finger moves a bloom to just where it taps, even if the phone was turned
   [from, to] =
     on_plain.map(at => if is_turned { vec2(-at.y, at.x) } else { at }) else panic("there are two")
   draw_once(tab)
-  expect phone_shows_bloom(tab, from) and not phone_shows_bloom(tab, to)
+  framing = framing_of(tab)
+  expect shows_petal(tab, all_round(from), framing) and not shows_petal(tab, all_round(to), framing)
 
   tab.tap(button)
-  for place in [from, to] {
-    (x, y) = pixel_on_phone(tab, place)
-    tab.finger_down(css("canvas"), x, y)
-    tab.finger_up()
-  }
-
+  for place in [from, to] { finger_tap_at(tab, place, framing) }
   draw_once(tab)
-  expect phone_shows_bloom(tab, to) and not phone_shows_bloom(tab, from) and tab.is_disabled(button)
+  expect shows_petal(tab, all_round(to), framing) and not shows_petal(tab, all_round(from), framing)
+  expect tab.is_disabled(button)
 }

@@ -1,6 +1,7 @@
 import shading { vec2 }
 import test_tabs { BoundingBox, BrowserTab, css, wait }
-import ../helpers { is_stone, open_paused, open_phone, skip_time }
+import ../helpers { finger_tap_at, open_paused, open_phone, skip_time }
+import ../helpers/pixels { canvas, color_of, framing_of, is_stone, pixel_of }
 
 with test_tabs
 
@@ -59,25 +60,23 @@ test "on a phone or a tablet the dial hides no corner, and a finger can build th
   tab = open_phone(width, height)
   tab.click("Pause")
 
-  // The plain is in the middle of the canvas, which just fits it and three paces of rock all round.
-  (canvas, box) = (tab.bounding_box(css("canvas")), tab.bounding_box(css(".dial")))
-  size = vec2(F32(canvas.width), F32(canvas.height))
-  extent = if width < height { vec2(42, 68) } else { vec2(68, 42) }
-  pixels_per_pace = min(size.x / (extent.x + 3), size.y / (extent.y + 3)) / 2
-  (low, high) = (size / 2 - extent * pixels_per_pace, size / 2 + extent * pixels_per_pace)
-  expect not box.overlaps(BoundingBox {
-    x: canvas.x + F64(low.x),
-    y: canvas.y + F64(low.y),
-    width: F64(high.x - low.x),
-    height: F64(high.y - low.y),
-  })
+  (framing, origin) = (framing_of(tab), tab.bounding_box(canvas))
+  corner = if width < height { vec2(42, 68) } else { vec2(68, 42) }
+  ((left, top), (right, bottom)) = (pixel_of(corner * -1, framing), pixel_of(corner, framing))
+  plain = BoundingBox {
+    x: origin.x + left,
+    y: origin.y + top,
+    width: right - left,
+    height: bottom - top,
+  }
 
-  (foot, top) = (high - 8 * pixels_per_pace, high - vec2(8, 14.5) * pixels_per_pace)
-  expect not is_stone(tab.color_at(css("canvas"), F64(top.x), F64(top.y)))
-  tab.finger_down(css("canvas"), F64(foot.x), F64(foot.y))
-  tab.finger_up()
+  expect not tab.bounding_box(css(".dial")).overlaps(plain)
+
+  (foot, summit) = (corner - 8, corner - vec2(8, 14.5))
+  expect not is_stone(color_of(tab, summit, framing))
+  finger_tap_at(tab, foot, framing)
   skip_time(tab, 3)
-  expect is_stone(tab.color_at(css("canvas"), F64(top.x), F64(top.y)))
+  expect is_stone(color_of(tab, summit, framing))
 
   tab.set_gpu_drawing(false)
   for (from, to) in [((-35.0, -15.0), (0.0, 32.0)), ((10.0, -35.0), (32.0, 0.0))] {
@@ -99,8 +98,8 @@ test "in a window of any shape, all of the dial is in view, finger-sized and cle
       for (width, height) in [(long, short), (max(short, 320), long)] {
         tab.resize(width, height)
         wait(20ms)
-        (box, canvas) = (tab.bounding_box(css(".dial")), tab.bounding_box(css("canvas")))
-        expect not box.overlaps(canvas)
+        box = tab.bounding_box(css(".dial"))
+        expect not box.overlaps(tab.bounding_box(canvas))
         expect box.x >= 0.0 and box.x + box.width <= F64(width)
         expect box.y >= 0.0 and box.y + box.height <= F64(height)
         expect tab.bounding_box(dial).width >= 88.0

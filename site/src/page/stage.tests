@@ -1,36 +1,36 @@
 // Looking around, by mouse and by finger. Each test works out where the plain should now be.
 import test_tabs { BrowserTab, css, wait }
 import ../helpers {
-  Look, click_at, color_of, is_stone, look_due, look_of, open_paused, open_world, pixel_of,
+  click_at, finger_down_at, finger_tap_at, has_built, open_paused, open_world, point_at,
   press_times, skip, skip_time,
+}
+import ../helpers/pixels {
+  Framing, Look, all_over_the_plain, canvas, color_of, is_stone, look_due, look_of, pixel_of, usual,
 }
 import ../viewer/portrait { Portrait }
 import ../world { World }
 
 with test_tabs
 
-const canvas = css("canvas")
-
-// What was at a pixel of the first screen is now at `pixel * scale + shift`.
-data View { scale: F32, shift: Vec2 }
-
-fn View.pixel_of(self, place: Vec2) -> Vec2 {
-  (x, y) = pixel_of(place)
-  vec2(F32(x), F32(y)) * @scale + @shift
-}
-
-// The first and the last place of each look are at the edges of shadows, so a small slip shows.
-fn expect_view(tab: BrowserTab, view: View) {
+// What was at a pixel of the first screen should now be at `pixel * scale + shift`. The first and
+// the last place of each look are at the edges of shadows, so a small slip shows.
+fn expect_view(tab: BrowserTab, scale: F32, shift: Vec2) {
   skip_time(tab, 1)
   world = World(false)
-  in_window = List
-    .filled_by(130 * 80, k => vec2(F32(k % 130 - 65), F32(k / 130 - 40)))
-    .filter(place => 10 < view.pixel_of(place).x < 710 and 10 < view.pixel_of(place).y < 440)
+  framing = Framing {
+    middle: usual.middle * scale + shift,
+    pixels_per_pace: usual.pixels_per_pace * scale,
+  }
+
+  in_window = all_over_the_plain().filter(place => {
+    (x, y) = pixel_of(place, framing)
+    10.0 < x < 710.0 and 10.0 < y < 440.0
+  })
+
   for look in [Look.sunlit, Look.red, Look.blue] {
     due = in_window.filter(place => look_due(world, place) == look)
     for place in [due[0], due[due.size / 2], due[due.size - 1]] {
-      pixel = view.pixel_of(place)
-      expect look_of(tab.color_at(canvas, F64(pixel.x), F64(pixel.y))) == look
+      expect look_of(color_of(tab, place, framing)) == look
     }
   }
 
@@ -51,15 +51,15 @@ test "a pinch zooms about the fingers, one finger then drags the plain, and a pi
   set_time_limit(4m)
   tab = open_paused()
   pinch(tab, 40.0, 80.0)
-  expect_view(tab, View { scale: 2, shift: vec2(-300, -180) })
+  expect_view(tab, 2, vec2(-300, -180))
 
   tab.finger_down(canvas, 400.0, 200.0)
   tab.finger_move(canvas, 250.0, 260.0)
   tab.finger_up()
-  expect_view(tab, View { scale: 2, shift: vec2(-450, -120) })
+  expect_view(tab, 2, vec2(-450, -120))
 
   pinch(tab, 80.0, 30.0)
-  expect_view(tab, View { scale: 1, shift: Vec2.zero() })
+  expect_view(tab, 1, Vec2.zero())
 }
 
 test "the mouse drags the plain while its button is down, and only then" {
@@ -71,53 +71,47 @@ test "the mouse drags the plain while its button is down, and only then" {
   tab.point_at(canvas, 420.0, 170.0)
   tab.pointer_up()
   tab.point_at(canvas, 715.0, 225.0)
-  expect_view(tab, View { scale: 2, shift: vec2(-180, -260) })
+  expect_view(tab, 2, vec2(-180, -260))
 }
 
-// There's room for a tower at (100, 295), and its top would be drawn at (100, 275).
-fn has_new_tower(tab: BrowserTab) -> Bool {
-  skip_time(tab, 2)
-  is_there = is_stone(tab.color_at(canvas, 100.0, 275.0))
-  tab.set_gpu_drawing(false)
-  is_there
-}
+// There's room for a tower here, in a red shadow.
+const spot = vec2(-52, 14)
 
 test "a drag, a second finger or an interruption raises no tower where a tap would" {
   set_time_limit(4m)
   tab = open_paused()
 
   // The whole plain is in view, so a drag leaves it where it is.
-  tab.point_at(canvas, 100.0, 295.0)
+  point_at(tab, spot)
   tab.pointer_down()
   tab.point_at(canvas, 200.0, 200.0)
   tab.pointer_up()
-  expect not has_new_tower(tab)
+  expect not has_built(tab, spot)
 
-  tab.finger_down(canvas, 100.0, 295.0)
-  tab.finger_down(canvas, 102.0, 295.0, finger: 2)
-  expect not has_new_tower(tab)
+  finger_down_at(tab, spot)
+  finger_down_at(tab, spot + vec2(0.4, 0), finger: 2)
+  expect not has_built(tab, spot)
   tab.finger_up()
   tab.finger_up(finger: 2)
 
-  tab.finger_down(canvas, 100.0, 295.0)
+  finger_down_at(tab, spot)
   tab.cancel_touch()
-  expect not has_new_tower(tab)
+  expect not has_built(tab, spot)
 
-  tab.finger_down(canvas, 100.0, 295.0)
-  tab.finger_up()
-  expect has_new_tower(tab)
+  finger_tap_at(tab, spot)
+  expect has_built(tab, spot)
 }
 
-// Whether, once the GPU is back, the red shadow at (100, 295) has no tower of any height on it.
+// Whether, once the GPU is back, the spot has no tower of any height on it.
 fn is_still_bare(tab: BrowserTab) -> Bool {
   skip_time(tab, 5)
-  [280.0, 295.0].all(y => look_of(tab.color_at(canvas, 100.0, y)) == :red)
+  [spot - vec2(0, 3), spot].all(place => look_of(color_of(tab, place)) == :red)
 }
 
 test "a click that ends while the GPU is away doesn't go on raising a tower" {
   set_time_limit(4m)
   tab = open_paused()
-  tab.point_at(canvas, 100.0, 295.0)
+  point_at(tab, spot)
   tab.pointer_down()
   tab.lose_gpu(missing_for: 1s)
   wait(50ms)
@@ -131,12 +125,12 @@ test "a press that's interrupted by the loss of the GPU does nothing, however an
   tab.set_frame_rate(4)
   ends_after = each(250ms, 3s)
 
-  tab.point_at(canvas, 100.0, 295.0)
+  point_at(tab, spot)
   tab.pointer_down()
   lose_gpu_until(tab, ends_after, () => tab.pointer_up())
-  tab.finger_down(canvas, 100.0, 295.0)
+  finger_down_at(tab, spot)
   lose_gpu_until(tab, ends_after, () => tab.finger_up())
-  tab.finger_down(canvas, 100.0, 295.0)
+  finger_down_at(tab, spot)
   lose_gpu_until(tab, ends_after, () => tab.cancel_touch())
   expect is_still_bare(tab)
 }
@@ -149,7 +143,8 @@ fn lose_gpu_until(tab: BrowserTab, ends_after: Duration, end_press: fn()) {
   wait(3s)
 }
 
-// Tab leads to the plain first. Its ring starts in the middle, and goes to (100.8, 297).
+// Tab leads to the plain first. Its ring starts in the middle, and goes to within a pace of the
+// spot.
 fn aim_by_keys() -> BrowserTab {
   tab = open_world()
   tab.set_gpu_drawing(false)
@@ -164,7 +159,7 @@ test "a tower can be raised with the keyboard alone" {
   set_time_limit(4m)
   tab = aim_by_keys()
   tab.press("enter")
-  expect has_new_tower(tab)
+  expect has_built(tab, spot)
 }
 
 test "Enter and Space each do what a finger does: heighten a tower, sink it and follow a grazer" {
@@ -180,7 +175,7 @@ test "Enter and Space each do what a finger does: heighten a tower, sink it and 
 
   tab.key_up(key)
   skip_time(tab, 2)
-  expect is_stone(tab.color_at(canvas, 100.0, 245.0))
+  expect is_stone(color_of(tab, spot - vec2(0, 10)))
 
   tab.press(key)
   expect is_still_bare(tab)
@@ -231,14 +226,14 @@ test "the keys zoom about the ring, slide the plain when it meets the edge, and 
   tab.focus(canvas)
   press_times(tab, "left", 5)
   tab.press("+")
-  expect_view(tab, View { scale: 2, shift: vec2(-288, -225) })
+  expect_view(tab, 2, vec2(-288, -225))
 
   // The ring stops 23 presses from the middle, so the last five slide the plain by 72 pixels.
   press_times(tab, "right", 33)
-  expect_view(tab, View { scale: 2, shift: vec2(-360, -225) })
+  expect_view(tab, 2, vec2(-360, -225))
 
   tab.press("0")
-  expect_view(tab, View { scale: 1, shift: Vec2.zero() })
+  expect_view(tab, 1, Vec2.zero())
 }
 
 test "a key that's still down when the plain loses the focus raises nothing" {
