@@ -1,17 +1,16 @@
 import math { tau }
 import shading { Vec2, direction, vec2 }
-import test_tabs { css, open_tab, wait }
+import test_tabs { TestColor, css, open_tab, wait }
 import ./draw/creatures
 import ./draw/flowers
 import ./grazers/grazer { Grazer }
-import ./helpers {
-  click_at, is_dusty, lone_shadow, middle_of_longest, open_phone, open_world, point_at, sink_towers,
-  skip, skip_time, very_hot_in_view,
-}
 import ./helpers/pixels {
   Framing, Look, all_over_the_plain, along_petal, brightest, canvas, color_of, dimmest, fitted_to,
   is_in_plain_view, is_like, is_mid_pixel, is_petal, is_stone, light_due, look_due, look_of,
   plots_around, usual_canvas,
+}
+import ./helpers/tabs {
+  click_at, open_phone, open_world, point_at, sink_towers, skip, skip_time, world_on_page,
 }
 import ./helpers/time { dusk, run_for, watch_for }
 import ./land/pasture { full_lichen }
@@ -19,16 +18,17 @@ import ./land/refuges
 import ./land/sky { Star }
 import ./land/towers { settle }
 import ./rules/belly
+import ./rules/body { heat_limit }
 import ./rules/ticks
 import ./viewer/turn { unturned }
-import ./viewer/viewer { Viewer, uv_of }
+import ./viewer/viewer { Viewer, uv_of, viewer_of }
 import ./world { World }
 
 with test_tabs
 
 test "the ground is sunlit, red, blue or violet just where the rules put the shadows" {
   set_time_limit(4m)
-  (tab, world) = (open_world(), World(false))
+  (tab, world) = (open_world(), world_on_page())
   places = all_over_the_plain()
   for look in [Look.sunlit, Look.red, Look.blue, Look.violet] {
     due = places.filter(place => look_due(world, place) == look)
@@ -39,7 +39,7 @@ test "the ground is sunlit, red, blue or violet just where the rules put the sha
 
 test "each herd is drawn where it stands, in its own color" {
   set_time_limit(4m)
-  (tab, world) = (open_world(), World(false))
+  (tab, world) = (open_world(), world_on_page())
   for herd, coat in creatures.coats {
     grazer = world.herds.grazers.first_where(
       one => one.herd == herd and is_in_plain_view(world, one)
@@ -52,7 +52,7 @@ test "each herd is drawn where it stands, in its own color" {
 
 test "by day each line has its herd's color, in sun or shadow, and bare ground is darker than lichen" {
   set_time_limit(4m)
-  var world = World(false)
+  var world = world_on_page()
   tab = open_world()
   skip(tab, edit world, 20)
   lines = world.lichen.bites.filter(bite => {
@@ -89,7 +89,7 @@ test "by day each line has its herd's color, in sun or shadow, and bare ground i
 
 test "a bloom's flowers dwindle where it has been eaten, and only there" {
   set_time_limit(8m)
-  var world = World(false)
+  var world = world_on_page()
   tab = open_world()
   opened = flowers.all(world, unturned)
   run_for(edit world, 60)
@@ -111,7 +111,7 @@ test "a bloom's flowers dwindle where it has been eaten, and only there" {
 
 test "at night the ground is dark, and each herd's rosette glows in its color" {
   set_time_limit(16m)
-  var world = World(false)
+  var world = world_on_page()
   tab = open_world()
   skip(tab, edit world, 134)
   expect tab.has_text(css(".time"), "Night 1") and tab.count(css(".hint")) == 0
@@ -158,7 +158,7 @@ fn turns_until(edit world: World, tick: Int) -> List<F32> {
 
 test "left alone until day 7, most grazers are in groups of one color, with their loops behind them" {
   set_time_limit(120m)
-  var world = World(false)
+  var world = world_on_page()
   turns = turns_until(edit world, dusk(7) - 40 * ticks.per_second)
   looping = world.herds.grazers.filter(grazer => {
     is_among_its_own(world, grazer) and turns[grazer.id].abs() >= tau
@@ -187,7 +187,7 @@ test "left alone until day 7, most grazers are in groups of one color, with thei
 
 test "a click raises a tower that casts both shadows, and another sinks it" {
   set_time_limit(4m)
-  var world = World(false)
+  var world = world_on_page()
   tab = open_world()
   (foot, top) = (vec2(-52, 14), vec2(-52, 7.5))
   expect not is_stone(color_of(tab, top))
@@ -226,7 +226,7 @@ test "the wheel zooms in" {
 
 test "the world goes on when a GPU that was lost comes back" {
   set_time_limit(4m)
-  var world = World(false)
+  var world = world_on_page()
   tab = open_world()
   click_at(tab, vec2(-52, 14))
   skip(tab, edit world, 2)
@@ -237,7 +237,7 @@ test "the world goes on when a GPU that was lost comes back" {
 
 test "the page tells the time, and counts the grazers above and below ground" {
   set_time_limit(16m)
-  var world = World(false)
+  var world = world_on_page()
   tab = open_world()
   expect tab.texts(css(".status-panel p")) == [
     "Day 1 · night in 1:49",
@@ -253,13 +253,33 @@ test "the page tells the time, and counts the grazers above and below ground" {
   expect tab.count(css(".tally .below")) == 45
 }
 
+fn is_dusty(color: TestColor) -> Bool { color.g > 130 and color.r > 150 }
+
+// A place in some grazer's shadow from one sun, which the other sun reaches and no grazer covers.
+fn lone_shadow(world: World, star: Star) -> Vec2 {
+  grazers = world.herds.neighbors(world.sky)
+  other: Star = if star == :red { :blue } else { :red }
+  place = grazers.map(grazer => grazer.shadow(star).tip()).first_where(tip => {
+    grazers.all(grazer => {
+      grazer.shadow(other).depth(tip) < -1 and (grazer.at - vec2(0, 1) - tip).length() > 2.5
+    })
+  })
+
+  place else panic("some grazer is at the edge of its herd")
+}
+
+fn very_hot_in_view(world: World) -> Grazer? {
+  world.herds.grazers.first_where(grazer => {
+    not grazer.body.is_burrowed
+      and grazer.body.heat >= heat_limit * 3 / 4
+      and is_in_plain_view(world, grazer)
+  })
+}
+
 test "sinking towers raise dust, and the herds then turn red and leave dark burrows" {
   set_time_limit(16m)
-  var world = World(false)
+  var world = world_on_page()
   tab = open_world()
-
-  // A huddle is chaotic, so the two worlds have to lose their towers in just the same tick.
-  for _ in 0..3 { world.step() }
   tab.click("Pause")
   in_a_wedge = List.filled_by(5, k => vec2(-50, -4) + direction(0.9 + F32(k) * 0.15) * 5.2)
   expect not in_a_wedge.any(place => is_dusty(color_of(tab, place)))
@@ -335,14 +355,17 @@ fn framing_through(viewer: Viewer) -> Framing {
   }
 }
 
+fn middle_of_longest(corners: [Vec2]) -> Vec2 {
+  sides = List.filled_by(corners.size - 1, k => (corners[k], corners[k + 1]))
+  (from, to) = sides.max_by(((from, to)) => (to - from).length()) else panic("it has sides")
+  from.mix(to, 0.5)
+}
+
 test "a grazer that's followed is pointed out, with its thoughts and its forecast" {
   set_time_limit(4m)
-  var viewer = Viewer(1.6)
+  var viewer = viewer_of(world_on_page())
   tab = open_world()
   tab.click("Pause")
-
-  // The page's world has had two ticks by now, and a glance in the first of them.
-  for _ in 0..2 { viewer.step() }
   click_at(tab, viewer.world.herds.grazers[9].gait.at)
   viewer.handle(:press(uv_of(viewer, viewer.world.herds.grazers[9].gait.at)))
   viewer.handle(:release)
@@ -384,7 +407,7 @@ test "a grazer that's followed is pointed out, with its thoughts and its forecas
 
 test "the pointer's ring passes behind the faces in a crowd" {
   set_time_limit(4m)
-  (tab, grazers) = (open_world(), World(false).herds.grazers)
+  (tab, grazers) = (open_world(), world_on_page().herds.grazers)
   tab.click("Pause")
   neighbor = grazers[10..].min_by(other => (other.gait.at - grazers[9].gait.at).length())
     else panic("it has a herd")
@@ -443,7 +466,7 @@ test "on a phone the panels fit without overlapping, and a finger raises a tower
 
 test "on a phone that's turned after loading, the plain fills the window and the dial turns with it" {
   set_time_limit(8m)
-  (tab, world) = (open_phone(), World(true))
+  (tab, world) = (open_phone(), world_on_page(is_tall: true))
   tab.click("Pause")
   tab.resize(904, 450)
   wait(50ms)

@@ -1,14 +1,14 @@
 // The hint and the card, in windows of every size.
-import test_tabs { BoundingBox, BrowserTab, becomes_true, css, wait }
-import ../helpers { is_inside, open_phone, open_world, press_times }
+import test_tabs { BrowserTab, becomes_true, css, wait }
+import ../helpers/tabs { is_in_window, is_inside, open_phone, open_world, press_times }
 
 with test_tabs
 
 const card = css(".card-panel")
 
 fn expect_in_window(tab: BrowserTab, panel: Str, width: Int, height: Int) {
-  window = BoundingBox { x: 0.0, y: 0.0, width: F64(width), height: F64(height) }
-  expect is_inside(tab.bounding_box(panel), window) and not tab.overflows_horizontally(panel)
+  expect is_in_window(tab.bounding_box(panel), width, height)
+  expect not tab.overflows_horizontally(panel)
 }
 
 fn expect_card_fits(tab: BrowserTab, width: Int, height: Int) {

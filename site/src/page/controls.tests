@@ -1,13 +1,13 @@
 // Moving a bloom on the page, by mouse, key and finger.
 import shading { Vec2, direction, vec2 }
-import test_tabs { BoundingBox, BrowserTab, css, role, wait }
+import test_tabs { BrowserTab, css, role, wait }
 import ../draw/flowers { Flower }
-import ../helpers {
-  click_at, finger_tap_at, has_built, is_inside, open_paused, open_phone, press_times, skip,
-  skip_time,
-}
 import ../helpers/pixels {
   along_petal, canvas, color_of, dimmest, framing_of, is_stone, look_of, shows_petal,
+}
+import ../helpers/tabs {
+  click_at, draw_once, finger_tap_at, has_built, is_in_window, open_paused, open_phone, press_times,
+  skip, skip_time, world_on_page,
 }
 import ../helpers/time { dawn, run_until }
 import ../land/towers { settle }
@@ -20,15 +20,6 @@ with test_tabs
 const button = "Move a bloom"
 const first_prompt = "Tap a bloom to move it."
 const second_prompt = "Now tap its new place."
-
-// Lets the page hear the input, and draws just one frame of it.
-fn draw_once(tab: BrowserTab) {
-  tab.set_frame_rate(4)
-  wait(250ms)
-  tab.set_gpu_drawing(true)
-  wait(250ms)
-  tab.set_gpu_drawing(false)
-}
 
 fn prompt(tab: BrowserTab) -> Text {
   wait(250ms)
@@ -232,7 +223,7 @@ test "dusk calls a move off and disables the button, and dawn brings one more mo
   expect is_stone(color_of(tab, building_plot - vec2(0, 6.5)))
 
   // Nothing is eaten at night, so it doesn't matter just when the tower rose.
-  var world = World(false)
+  var world = world_on_page()
   run_until(edit world, dawn(2) - 1)
   _ = world.plain.raise(building_plot, 16)
   world.step()
@@ -284,10 +275,7 @@ test "a bloom that's nearly eaten, or left only under a tower, shows before and 
   set_time_limit(16m)
   (foot, seconds) = each((vec2(-10, -22), 80), (vec2(-32, 2), 80))
   (tab, from, to) = (open_paused(), vec2(-34, -2), vec2(-56, 30))
-
-  // The page's world has had three ticks by now.
-  var world = World(false)
-  for _ in 0..3 { world.step() }
+  var world = world_on_page()
   click_at(tab, foot)
   _ = world.plain.raise(foot, 16)
   skip_time(tab, 15)
@@ -332,7 +320,7 @@ test "on a phone the six buttons and the line are in view, and clear of the dial
     buttons = tab.bounding_boxes(css(".controls button"))
     expect buttons.size == 6
     for part in buttons + [tab.bounding_box(css(".prompt"))] {
-      expect is_inside(part, BoundingBox { x: 0.0, y: 0.0, width: F64(width), height: F64(height) })
+      expect is_in_window(part, width, height)
       expect part.width >= 24.0 and part.height >= 24.0
       expect not tab.bounding_boxes(css(".dial, canvas")).any(other => other.overlaps(part))
     }

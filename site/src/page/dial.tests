@@ -1,7 +1,7 @@
 import shading { vec2 }
 import test_tabs { BoundingBox, BrowserTab, css, wait }
-import ../helpers { finger_tap_at, open_paused, open_phone, skip_time }
 import ../helpers/pixels { canvas, color_of, framing_of, is_stone, pixel_of }
+import ../helpers/tabs { finger_tap_at, is_in_window, open_paused, open_phone, skip_time }
 
 with test_tabs
 
@@ -100,8 +100,7 @@ test "in a window of any shape, all of the dial is in view, finger-sized and cle
         wait(20ms)
         box = tab.bounding_box(css(".dial"))
         expect not box.overlaps(tab.bounding_box(canvas))
-        expect box.x >= 0.0 and box.x + box.width <= F64(width)
-        expect box.y >= 0.0 and box.y + box.height <= F64(height)
+        expect is_in_window(box, width, height)
         expect tab.bounding_box(dial).width >= 88.0
         for part in tab.bounding_boxes(css("h1, .time, .census, .herd, .controls button, .hint")) {
           expect not box.overlaps(part)

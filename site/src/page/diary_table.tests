@@ -1,6 +1,5 @@
 import test_tabs { css }
-import ../helpers { open_phone, open_paused, skip }
-import ../world { World }
+import ../helpers/tabs { open_paused, open_phone, skip, world_on_page }
 
 test "a row gives each figure with its unit" {
   entry = Entry { day: 8, belly: 31, eaten: 44, burrowings: 2, lead: 90 }
@@ -23,7 +22,7 @@ test "the diary opens by its button or by D, and at first says that no day has e
 
 test "at dusk the open diary gains the day's row, which fits on a phone" with test_tabs {
   set_time_limit(16m)
-  var world = World(true)
+  var world = world_on_page(is_tall: true)
   tab = open_phone()
   tab.press("d")
   skip(tab, edit world, 110)

@@ -1,14 +1,13 @@
 // Looking around, by mouse and by finger. Each test works out where the plain should now be.
 import test_tabs { BrowserTab, css, wait }
-import ../helpers {
-  click_at, finger_down_at, finger_tap_at, has_built, open_paused, open_world, point_at,
-  press_times, skip, skip_time,
-}
 import ../helpers/pixels {
   Framing, Look, all_over_the_plain, canvas, color_of, is_stone, look_due, look_of, pixel_of, usual,
 }
+import ../helpers/tabs {
+  click_at, finger_down_at, finger_tap_at, has_built, open_paused, open_world, point_at,
+  press_times, skip, skip_time, world_on_page,
+}
 import ../viewer/portrait { Portrait }
-import ../world { World }
 
 with test_tabs
 
@@ -16,7 +15,7 @@ with test_tabs
 // the last place of each look are at the edges of shadows, so a small slip shows.
 fn expect_view(tab: BrowserTab, scale: F32, shift: Vec2) {
   skip_time(tab, 1)
-  world = World(false)
+  world = world_on_page()
   framing = Framing {
     middle: usual.middle * scale + shift,
     pixels_per_pace: usual.pixels_per_pace * scale,
@@ -182,7 +181,7 @@ test "Enter and Space each do what a finger does: heighten a tower, sink it and 
 
   // Each press of an arrow is 2.88 paces across or 1.8 down.
   tab.set_gpu_drawing(false)
-  grazer = World(false).herds.grazers[9].gait.at
+  grazer = world_on_page().herds.grazers[9].gait.at
   press_times(tab, "right", 18 + (grazer.x / 2.88).round().to_int_clamped())
   press_times(tab, "up", 8 - (grazer.y / 1.8).round().to_int_clamped())
   tab.press(key)
@@ -192,7 +191,7 @@ test "Enter and Space each do what a finger does: heighten a tower, sink it and 
 
 test "a click or Enter follows a grazer that shows through a tower, and on bare stone sinks it" {
   set_time_limit(16m)
-  var world = World(false)
+  var world = world_on_page()
   (tab, by_keys) = (open_world(), each(false, true))
   skip(tab, edit world, 92)
   tab.press("p")

@@ -1,18 +1,15 @@
 import test_tabs { css, wait }
-import ../helpers { open_phone, open_world, skip }
+import ../helpers/tabs { open_phone, open_world, skip, world_on_page }
 import ../rules/belly
-import ../world { World }
 
 with test_tabs
 
 test "the status gives each herd's mean belly" {
   set_time_limit(8m)
-  var world = World(false)
+  var world = world_on_page()
   tab = open_world()
   expect tab.texts(css(".herd")) == ["Cream 60%", "Mint 60%", "Honey 60%", "Frost 60%", "Lilac 60%"]
 
-  // The page's world has had two ticks by now.
-  for _ in 0..2 { world.step() }
   skip(tab, edit world, 30)
   due = List.filled_by(5, herd => {
     total = world.herds.grazers[herd * 9..herd * 9 + 9].sum(grazer => Int(grazer.belly))

@@ -1,31 +1,36 @@
-// For the page's tests: opening it, acting on it, and telling what a pixel shows.
+// For the page's tests: opening it, letting its time pass, and acting on it.
 import shading { Vec2, vec2 }
-import test_tabs { BoundingBox, BrowserTab, TestColor, open_blank_tab, wait }
-import ./grazers/grazer { Grazer }
-import ./helpers/pixels { Framing, canvas, color_of, is_in_plain_view, is_stone, pixel_of, usual }
-import ./helpers/time { run_for }
-import ./land/sky { Star }
-import ./rules/body { heat_limit }
-import ./world { World }
+import test_tabs { BoundingBox, BrowserTab, open_blank_tab, wait }
+import ../world { World }
+import ./pixels { Framing, canvas, color_of, is_stone, pixel_of, usual }
+import ./time { run_for, run_until }
 
-// This window has the usual canvas, with the status on its left.
-pub fn open_world() -> BrowserTab {
+fn open_page(width: Int, height: Int, has_touch_screen: Bool) -> BrowserTab {
   tab = open_blank_tab()
   tab.add_gpu()
-  tab.resize(904, 450)
+  if has_touch_screen { tab.add_touch_screen() }
+  tab.resize(width, height)
   tab.visit("/")
   wait(50ms)
   tab
 }
 
+// The wait in `open_page` is this many ticks long.
+const ticks_while_opening = 3
+
+// Just the world that a page has once it has been opened, for a test to look into and run beside
+// it. The plain is chaotic, so what's done to one has to be done to the other in the same tick.
+pub fn world_on_page(is_tall: Bool = false) -> World {
+  var world = World(is_tall)
+  run_until(edit world, world.sky.tick + ticks_while_opening)
+  world
+}
+
+// This window has the usual canvas, with the status on its left.
+pub fn open_world() -> BrowserTab { open_page(904, 450, false) }
+
 pub fn open_phone(width: Int = 360, height: Int = 720) -> BrowserTab {
-  tab = open_blank_tab()
-  tab.add_gpu()
-  tab.add_touch_screen()
-  tab.resize(width, height)
-  tab.visit("/")
-  wait(50ms)
-  tab
+  open_page(width, height, true)
 }
 
 pub fn open_paused() -> BrowserTab {
@@ -44,18 +49,19 @@ pub fn skip_time(tab: BrowserTab, seconds: Int) {
   wait(250ms)
 }
 
+// Lets the page hear the input, and draws just one frame of it.
+pub fn draw_once(tab: BrowserTab) {
+  tab.set_frame_rate(4)
+  wait(250ms)
+  tab.set_gpu_drawing(true)
+  wait(250ms)
+  tab.set_gpu_drawing(false)
+}
+
 // Lets time pass both on the page and in a world that the test can look into.
 pub fn skip(tab: BrowserTab, edit world: World, seconds: Int) {
   skip_time(tab, seconds)
   run_for(edit world, seconds)
-}
-
-pub fn very_hot_in_view(world: World) -> Grazer? {
-  world.herds.grazers.first_where(grazer => {
-    not grazer.body.is_burrowed
-      and grazer.body.heat >= heat_limit * 3 / 4
-      and is_in_plain_view(world, grazer)
-  })
 }
 
 pub fn point_at(tab: BrowserTab, place: Vec2) {
@@ -101,28 +107,11 @@ pub fn sink_towers(tab: BrowserTab, edit world: World) {
   }
 }
 
-pub fn is_dusty(color: TestColor) -> Bool { color.g > 130 and color.r > 150 }
-
-pub fn middle_of_longest(corners: [Vec2]) -> Vec2 {
-  sides = List.filled_by(corners.size - 1, k => (corners[k], corners[k + 1]))
-  (from, to) = sides.max_by(((from, to)) => (to - from).length()) else panic("it has sides")
-  from.mix(to, 0.5)
-}
-
-// A place in some grazer's shadow from one sun, which the other sun reaches and no grazer covers.
-pub fn lone_shadow(world: World, star: Star) -> Vec2 {
-  grazers = world.herds.neighbors(world.sky)
-  other: Star = if star == :red { :blue } else { :red }
-  place = grazers.map(grazer => grazer.shadow(star).tip()).first_where(tip => {
-    grazers.all(grazer => {
-      grazer.shadow(other).depth(tip) < -1 and (grazer.at - vec2(0, 1) - tip).length() > 2.5
-    })
-  })
-
-  place else panic("some grazer is at the edge of its herd")
-}
-
 pub fn is_inside(part: BoundingBox, whole: BoundingBox) -> Bool {
   whole.x <= part.x <= whole.x + whole.width - part.width
     and whole.y <= part.y <= whole.y + whole.height - part.height
+}
+
+pub fn is_in_window(part: BoundingBox, width: Int, height: Int) -> Bool {
+  is_inside(part, BoundingBox { x: 0.0, y: 0.0, width: F64(width), height: F64(height) })
 }
