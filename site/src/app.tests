@@ -12,7 +12,8 @@ import ./helpers/pixels {
 import ./helpers/tabs {
   click_at, open_phone, open_world, point_at, sink_towers, skip, skip_time, world_on_page,
 }
-import ./helpers/time { dusk, run_for, watch_for }
+import ./helpers/taps { tap_at, uv_of }
+import ./helpers/time { dawn, dusk, run_for, watch_for }
 import ./land/pasture { full_lichen }
 import ./land/refuges
 import ./land/sky { Star }
@@ -21,7 +22,7 @@ import ./rules/belly
 import ./rules/body { heat_limit }
 import ./rules/ticks
 import ./viewer/turn { unturned }
-import ./viewer/viewer { Viewer, uv_of, viewer_of }
+import ./viewer/viewer { Viewer, viewer_of }
 import ./world { World }
 
 with test_tabs
@@ -367,8 +368,7 @@ test "a grazer that's followed is pointed out, with its thoughts and its forecas
   tab = open_world()
   tab.click("Pause")
   click_at(tab, viewer.world.herds.grazers[9].gait.at)
-  viewer.handle(:press(uv_of(viewer, viewer.world.herds.grazers[9].gait.at)))
-  viewer.handle(:release)
+  tap_at(edit viewer, copy viewer.world.herds.grazers[9].gait.at)
   skip_time(tab, 3)
   watch_for(edit viewer, 3, pace: :paused)
   expect tab.texts(css(".card-panel h2, .card-panel p")) == [

@@ -10,6 +10,34 @@ import ./viewer/portrait { Portrait }
 
 pub fn put_grazer(edit world: World, grazer: Grazer) { put(edit world.herds, grazer) }
 
+// Takes all the food within this many paces of a place.
+pub fn strip_bare(edit world: World, at: Vec2, radius: F32) {
+  for plot in world.pasture.layout.plots_within(at, radius) {
+    _ = world.pasture.give(world.pasture.layout.middle_of(plot), belly.full, [])
+  }
+}
+
+// Eats a bloom's petals, until each of its plots has no more than `crumbs` gives for its number.
+pub fn eat_down_to(edit world: World, bloom: Vec2, crumbs: fn(Int) -> Int) {
+  for k, plot in world.pasture.layout.plots_within(bloom, blooms.radius) {
+    surplus = max(world.pasture.plots[plot].petals - crumbs(k), 0)
+    _ = world.pasture.give(world.pasture.layout.middle_of(plot), surplus, [])
+  }
+}
+
+// A new world, with both suns this many radians further round than the page has them.
+pub fn with_suns_turned(is_tall: Bool, turn: F32) -> World {
+  var world = World(is_tall)
+  for star in Star.all {
+    Sun { bearing, height } = world.sky.sun(star)
+    if turn > 0 {
+      world.sky.place(star, Sun { bearing: bearing + turn, height })
+    }
+  }
+
+  world
+}
+
 fn sink_all(edit world: World) {
   for id in world.plain.towers.map(tower => tower.id) { world.plain.sink(id) }
 }
@@ -58,19 +86,6 @@ test "lichen is cropped only where both suns are hidden, and nobody walks throug
   }
 
   expect world.lichen.bites.size > 5000
-}
-
-// A new world, with both suns this many radians further round than the page has them.
-pub fn with_suns_turned(is_tall: Bool, turn: F32) -> World {
-  var world = World(is_tall)
-  for star in Star.all {
-    Sun { bearing, height } = world.sky.sun(star)
-    if turn > 0 {
-      world.sky.place(star, Sun { bearing: bearing + turn, height })
-    }
-  }
-
-  world
 }
 
 // Adds up every grazer's heat at every tick of eight days. One unlucky burrowing can outweigh
@@ -329,21 +344,6 @@ test "moving a bloom that has been grazed doesn't refill it, or change what the 
   world.step()
   moved.step()
   expect moved.diary == world.diary
-}
-
-// Takes all the food within this many paces of a place.
-pub fn strip_bare(edit world: World, at: Vec2, radius: F32) {
-  for plot in world.pasture.layout.plots_within(at, radius) {
-    _ = world.pasture.give(world.pasture.layout.middle_of(plot), belly.full, [])
-  }
-}
-
-// Eats a bloom's petals, until each of its plots has no more than `crumbs` gives for its number.
-pub fn eat_down_to(edit world: World, bloom: Vec2, crumbs: fn(Int) -> Int) {
-  for k, plot in world.pasture.layout.plots_within(bloom, blooms.radius) {
-    surplus = max(world.pasture.plots[plot].petals - crumbs(k), 0)
-    _ = world.pasture.give(world.pasture.layout.middle_of(plot), surplus, [])
-  }
 }
 
 // One grazer lives on the world's plain for a while, under suns that have stopped.

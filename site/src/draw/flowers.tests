@@ -1,9 +1,11 @@
 // A bloom shows just when it has petals, which is just when it can be picked and moved.
 import shading { transparent, vec2 }
+import ../helpers/places { clearing, far_bloom }
+import ../helpers/taps { tap_at }
 import ../land/sky { Sky, daylight_ticks }
 import ../land/towers { settle }
 import ../rules/belly { one_percent }
-import ../viewer/viewer { Viewer, clearing, far_bloom, tap_at, viewer_of }
+import ../viewer/viewer { Viewer, viewer_of }
 import ../world { eat_down_to, put_grazer }
 import ./creatures
 import ./stones

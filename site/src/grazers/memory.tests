@@ -1,9 +1,15 @@
 import shading { vec2 }
+import ../helpers/places { eleven_more_towers }
+import ../helpers/taps { tap_at }
+import ../helpers/time { watch_for }
+import ../land/pasture { plot_under }
 import ../land/refuges { Morsel }
 import ../land/shade { Shade }
 import ../land/sky { Sky, Sun, daylight_ticks }
 import ../land/towers { Plain }
 import ../rules/watch { Mark, Span, axis_count }
+import ../viewer/viewer { Viewer }
+import ../world { World }
 
 // A round refuge.
 pub fn disc(id: Int, center: Vec2, radius: F32) -> Refuge {
@@ -95,4 +101,40 @@ test "a grazer knows only of the food that was in sight at its last glance" {
   far = disc(0, vec2(55, 0), 8)
   (before, after) = (with_food(far, vec2(50, 0), 900), with_food(far, vec2(58, 0), 30))
   expect after_glances([before, with_food(after, vec2(59, 0), 500)]).food == 30
+}
+
+// Takes a step in which the grazers glance around, and checks what each then knows.
+fn expect_full_glance(edit world: World) {
+  before = copy world.herds.grazers
+  found = refuges.survey_with_food(world.shade(), world.plain, world.pasture)
+  blooming = found.filter(
+    refuge => refuge.food.any(morsel => plot_under(world.pasture, morsel.at).petals > 0)
+  )
+
+  world.step()
+  for k, grazer in world.herds.grazers {
+    if grazer.body.is_burrowed { continue }
+    (from, memory) = (before[k].gait.at, grazer.mind.memory)
+    expect memory.sightings.all(seen => (seen.center - from).length() <= 58)
+    for refuge in blooming {
+      expect (memory.find(refuge.id) is not none) == ((refuge.center - from).length() <= 58)
+    }
+  }
+}
+
+test "among twenty towers, each grazer knows of every refuge with petals that's in its sight" {
+  set_time_limit(20m)
+  var viewer = Viewer(1.6)
+  for (x, y) in eleven_more_towers { tap_at(edit viewer, vec2(x, y)) }
+  watch_for(edit viewer, 15, pace: :paused)
+  var world = copy viewer.world
+  expect world.plain.towers.size == 20
+
+  while world.diary.entries.size < 6 {
+    if world.sky.is_night() or world.sky.tick % glance_ticks != 0 {
+      world.step()
+    } else {
+      expect_full_glance(edit world)
+    }
+  }
 }

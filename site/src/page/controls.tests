@@ -5,6 +5,7 @@ import ../draw/flowers { Flower }
 import ../helpers/pixels {
   along_petal, canvas, color_of, dimmest, framing_of, is_stone, look_of, shows_petal,
 }
+import ../helpers/places { building_plot, clearing, far_bloom, other_blooms }
 import ../helpers/tabs {
   click_at, draw_once, finger_tap_at, has_built, is_in_window, open_paused, open_phone, press_times,
   skip, skip_time, world_on_page,
@@ -12,7 +13,6 @@ import ../helpers/tabs {
 import ../helpers/time { dawn, run_until }
 import ../land/towers { settle }
 import ../viewer/turn { unturned }
-import ../viewer/viewer { building_plot, clearing, far_bloom, other_blooms }
 import ../world { World }
 
 with test_tabs

@@ -1,20 +1,18 @@
 // Many days on each plain, left alone and with a viewer who builds toward the blooms.
-import shading { Vec2, direction, vec2 }
+import shading { Vec2, direction }
 import ../diary { Entry }
 import ../grazers/grazer { Grazer }
 import ../grazers/herds { population }
-import ../helpers/time { watch_for }
+import ../helpers/taps { tap_at }
 import ../land/blooms
-import ../land/pasture { plot_under }
-import ../land/refuges
+import ../land/pasture
 import ../land/shade { Shadow }
 import ../land/sky { Star, Sun }
 import ../land/towers { Tower, radius_for }
 import ../rules/belly
 import ../rules/ticks
-import ../rules/watch { glance_ticks }
 import ../world { World, with_suns_turned }
-import ./viewer { Viewer, tap_at, usual_height }
+import ./viewer { Viewer, usual_height }
 
 fn is_worth_shading(viewer: Viewer, bloom: Vec2) -> Bool {
   pasture = viewer.world.pasture
@@ -139,46 +137,5 @@ test "left alone for twelve days, the herds keep together, crop loops and seldom
     expect habits.dashing * 100 <= habits.above * 20
     expect habits.with_kin * 100 >= habits.above * 65
     expect habits.burrowings <= days * 5
-  }
-}
-
-const eleven_more_towers: [(F32, F32); _] = [
-  (-54, -26), (-54, 20), (-14, -30), (-14, 26), (-28, 12), (24, -26), (26, 26), (-36, -10),
-  (58, -10), (4, 14), (-20, -14),
-]
-
-// Takes a step in which the grazers glance around, and checks what each then knows.
-fn expect_full_glance(edit world: World) {
-  before = copy world.herds.grazers
-  found = refuges.survey_with_food(world.shade(), world.plain, world.pasture)
-  blooming = found.filter(
-    refuge => refuge.food.any(morsel => plot_under(world.pasture, morsel.at).petals > 0)
-  )
-
-  world.step()
-  for k, grazer in world.herds.grazers {
-    if grazer.body.is_burrowed { continue }
-    (from, memory) = (before[k].gait.at, grazer.mind.memory)
-    expect memory.sightings.all(seen => (seen.center - from).length() <= 58)
-    for refuge in blooming {
-      expect (memory.find(refuge.id) is not none) == ((refuge.center - from).length() <= 58)
-    }
-  }
-}
-
-test "among twenty towers, each grazer knows of every refuge with petals that's in its sight" {
-  set_time_limit(20m)
-  var viewer = Viewer(1.6)
-  for (x, y) in eleven_more_towers { tap_at(edit viewer, vec2(x, y)) }
-  watch_for(edit viewer, 15, pace: :paused)
-  var world = copy viewer.world
-  expect world.plain.towers.size == 20
-
-  while world.diary.entries.size < 6 {
-    if world.sky.is_night() or world.sky.tick % glance_ticks != 0 {
-      world.step()
-    } else {
-      expect_full_glance(edit world)
-    }
   }
 }

@@ -14,7 +14,7 @@ import ./lens { Lens }
 pub const usual_height: F32 = 16
 
 // A press that lasts for longer than this isn't a tap.
-const tap_ticks = ticks.per_second / 3
+pub const tap_ticks = ticks.per_second / 3
 
 // Stepping through the ids by this much leads to another herd each time, and to every grazer in
 // turn.
