@@ -1,14 +1,18 @@
 // A bloom shows just when it has petals, which is just when it can be picked and moved.
 import shading { transparent, vec2 }
+import test_tabs
+import ../helpers/pixels { along_petal, color_of, is_petal, light_due }
 import ../helpers/places { clearing, far_bloom }
+import ../helpers/tabs { open_world, skip_time, world_on_page }
 import ../helpers/taps { tap_at }
+import ../helpers/time { run_for }
 import ../land/sky { Sky, daylight_ticks }
 import ../land/towers { settle }
 import ../rules/belly { one_percent }
+import ../viewer/turn { unturned }
 import ../viewer/viewer { Viewer, viewer_of }
 import ../world { eat_down_to, put_grazer }
 import ./creatures
-import ./stones
 
 // The middles of a bloom's flowers that are large enough to see with the whole plain in view, and
 // have no stone or grazer painted over them.
@@ -91,4 +95,26 @@ test "whatever is left of a bloom, and whatever stands on it, it shows just when
   for place in [far_bloom, clearing] { tap_at(edit viewer, place) }
   expect viewer.world.can_move_bloom() == not has_petals
   expect plain_to_see(viewer, clearing).is_empty() == not has_petals
+}
+
+test "a bloom's flowers dwindle where it has been eaten, and only there" with test_tabs {
+  set_time_limit(8m)
+  var world = world_on_page()
+  tab = open_world()
+  opened = all(world, unturned)
+  run_for(edit world, 60)
+  left = all(world, unturned)
+  in_view = opened.filter(flower => light_due(world, flower.at) is not none)
+  eaten =
+    in_view.first_where(flower => left.all(other => other.at != flower.at or other.radius < 0.4))
+  spared = in_view.first_where(flower => left.has(flower))
+
+  petals = [eaten, spared].map(found => {
+    flower = found else panic("the herds pass over part of a bloom")
+    along_petal(flower, 0, 0.6)
+  })
+
+  expect petals.map(place => is_petal(color_of(tab, place))) == [true, true]
+  skip_time(tab, 60)
+  expect petals.map(place => is_petal(color_of(tab, place))) == [false, true]
 }

@@ -1,10 +1,40 @@
-// The hint and the card, in windows of every size.
+// What the hint and the card say, and how they fit in windows of every size.
+import shading { vec2 }
 import test_tabs { BrowserTab, becomes_true, css, wait }
-import ../helpers/tabs { is_in_window, is_inside, open_phone, open_world, press_times }
+import ../helpers/tabs {
+  click_at, is_in_window, is_inside, open_paused, open_phone, open_world, press_times,
+  world_on_page,
+}
+import ../rules/belly
 
 with test_tabs
 
 const card = css(".card-panel")
+
+test "a hint says what to try, until the viewer has tried something" {
+  set_time_limit(4m)
+  tab = open_world()
+  expect tab.has_text(css(".hint"), "Tap the ground") and tab.has_text(css(".hint"), "blooms")
+  click_at(tab, vec2(-52, 14))
+  expect tab.count(css(".hint")) == 0
+}
+
+test "a grazer that's followed has a card with its thoughts and its belly, until Escape" {
+  set_time_limit(4m)
+  (tab, grazer) = (open_paused(), world_on_page().herds.grazers[9])
+  click_at(tab, grazer.gait.at)
+  wait(250ms)
+  expect tab.texts(css(".card-panel h2, .card-panel p")) == [
+    "Bobbin of the Mint herd",
+    "Grazing. This shade should last a good while.",
+    "Leaves a closing refuge 0.3 s early.",
+  ]
+
+  expect tab.texts(css(".belly span")) == ["{grazer.belly * 100 / belly.full}%"]
+  tab.press("escape")
+  wait(250ms)
+  expect tab.count(card) == 0
+}
 
 fn expect_in_window(tab: BrowserTab, panel: Str, width: Int, height: Int) {
   expect is_in_window(tab.bounding_box(panel), width, height)

@@ -7,8 +7,8 @@ import ../helpers/pixels {
 }
 import ../helpers/places { building_plot, clearing, far_bloom, other_blooms }
 import ../helpers/tabs {
-  click_at, draw_once, finger_tap_at, has_built, is_in_window, open_paused, open_phone, press_times,
-  skip, skip_time, world_on_page,
+  click_at, draw_once, finger_tap_at, has_built, is_in_window, open_paused, open_phone, open_world,
+  press_times, skip, skip_time, world_on_page,
 }
 import ../helpers/time { dawn, run_until }
 import ../land/towers { settle }
@@ -16,6 +16,35 @@ import ../viewer/turn { unturned }
 import ../world { World }
 
 with test_tabs
+
+test "time can be paused and hurried, by a button or by a key" {
+  set_time_limit(4m)
+  tab = open_world()
+  tab.set_gpu_drawing(false)
+  tab.click("Pause")
+  wait(2s)
+  expect tab.is_visible("Day 1 · night in 1:49")
+
+  tab.press("h")
+  wait(2s)
+  expect tab.is_visible("Day 1 · night in 1:43")
+
+  tab.click("Hurry")
+  wait(2s)
+  expect tab.is_visible("Day 1 · night in 1:41")
+}
+
+test "the help opens and closes" {
+  set_time_limit(4m)
+  tab = open_world()
+  tab.click("About")
+  expect tab.has_text(css("dialog"), "Tap the ground to raise a tower")
+  expect tab.has_text(css("dialog"), "Each dawn three orange blooms open")
+  expect tab.has_text(css("dialog"), "Once a day, by daylight, you can move a bloom")
+  expect tab.bounding_box(css("dialog h2")).y > 0.0
+  tab.click("Back to the plain")
+  expect tab.count(css("dialog")) == 0
+}
 
 const button = "Move a bloom"
 const first_prompt = "Tap a bloom to move it."

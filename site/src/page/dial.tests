@@ -1,7 +1,8 @@
-import shading { vec2 }
 import test_tabs { BoundingBox, BrowserTab, css, wait }
-import ../helpers/pixels { canvas, color_of, framing_of, is_stone, pixel_of }
-import ../helpers/tabs { finger_tap_at, is_in_window, open_paused, open_phone, skip_time }
+import ../helpers/pixels { canvas, color_of, framing_of, is_stone, look_of, pixel_of }
+import ../helpers/tabs {
+  finger_tap_at, is_in_window, open_paused, open_phone, open_world, skip_time,
+}
 
 with test_tabs
 
@@ -10,6 +11,26 @@ const dial = css(".dial svg")
 fn told_of(tab: BrowserTab, star: Star) -> Text? {
   wait(50ms)
   tab.attribute("The {star.name} sun", "aria-valuetext")
+}
+
+test "dragging a sun across the dial swings its shadows, and the arrow keys nudge it" {
+  set_time_limit(4m)
+  tab = open_world()
+  tab.click("Pause")
+  above_a_tower = vec2(-50, -22)
+  expect look_of(color_of(tab, above_a_tower)) == :sunlit
+
+  // The red sun goes from the west to the south, at 30 degrees up.
+  tab.point_at(dial, -35.0, -15.0)
+  tab.pointer_down()
+  tab.point_at(dial, 0.0, 32.0)
+  tab.pointer_up()
+  expect told_of(tab, :red) == "bearing 180°, 30° high"
+  expect look_of(color_of(tab, above_a_tower)) == :blue
+
+  tab.press_in("The red sun", "right")
+  tab.press_in("The red sun", "up")
+  expect told_of(tab, :red) == "bearing 185°, 35° high"
 }
 
 test "a right click on the dial moves no sun" {

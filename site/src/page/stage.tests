@@ -1,4 +1,4 @@
-// Looking around, by mouse and by finger. Each test works out where the plain should now be.
+// Building and looking around on the plain, by mouse, finger and key.
 import test_tabs { BrowserTab, css, wait }
 import ../helpers/pixels {
   Framing, Look, all_over_the_plain, canvas, color_of, is_stone, look_due, look_of, pixel_of, usual,
@@ -7,9 +7,38 @@ import ../helpers/tabs {
   click_at, finger_down_at, finger_tap_at, has_built, open_paused, open_world, point_at,
   press_times, skip, skip_time, world_on_page,
 }
+import ../land/sky { Star }
 import ../viewer/portrait { Portrait }
 
 with test_tabs
+
+test "a click raises a tower that casts both shadows, and another sinks it" {
+  set_time_limit(4m)
+  var world = world_on_page()
+  tab = open_world()
+  (foot, top) = (vec2(-52, 14), vec2(-52, 7.5))
+  expect not is_stone(color_of(tab, top))
+
+  click_at(tab, foot)
+  _ = world.plain.raise(foot, 16)
+  skip(tab, edit world, 3)
+  expect is_stone(color_of(tab, top))
+  for (star, look) in [(Star.red, Look.blue), (Star.blue, Look.red)] {
+    expect look_of(color_of(tab, foot + world.sky.sun(star).away() * 11)) == look
+  }
+
+  click_at(tab, top)
+  skip(tab, edit world, 3)
+  expect not is_stone(color_of(tab, top))
+}
+
+test "a tower that won't fit is crossed out" {
+  set_time_limit(4m)
+  tab = open_world()
+  click_at(tab, vec2(66, 0))
+  wait(50ms)
+  expect look_of(color_of(tab, vec2(66, 0))) == :red
+}
 
 // What was at a pixel of the first screen should now be at `pixel * scale + shift`. The first and
 // the last place of each look are at the edges of shadows, so a small slip shows.
@@ -44,6 +73,17 @@ fn pinch(tab: BrowserTab, from: F64, to: F64) {
   tab.finger_move(canvas, 300.0 + to, 180.0, finger: 2)
   tab.finger_up()
   tab.finger_up(finger: 2)
+}
+
+test "the wheel zooms in" {
+  set_time_limit(4m)
+  tab = open_world()
+  expect not is_stone(color_of(tab, vec2(-69, -14)))
+
+  // Five times closer, that pixel shows the top of the tower that's left of the middle.
+  for _ in 0..6 { tab.scroll_by(canvas, 0.0, -300.0) }
+  wait(50ms)
+  expect is_stone(color_of(tab, vec2(-69, -14)))
 }
 
 test "a pinch zooms about the fingers, one finger then drags the plain, and a pinch zooms out" {

@@ -1,8 +1,26 @@
 import test_tabs { css, wait }
-import ../helpers/tabs { open_phone, open_world, skip, world_on_page }
+import ../helpers/tabs { open_phone, open_world, sink_towers, skip, world_on_page }
 import ../rules/belly
 
 with test_tabs
+
+test "the page tells the time, and counts the grazers above and below ground" {
+  set_time_limit(16m)
+  var world = world_on_page()
+  tab = open_world()
+  expect tab.texts(css(".status-panel p")) == [
+    "Day 1 · night in 1:49",
+    "45 above ground, 0 burrowed",
+    "They leave a closing refuge about 0.3 s early.",
+    "Drag the suns",
+  ]
+
+  sink_towers(tab, edit world)
+  skip(tab, edit world, 15)
+  expect tab.texts(css(".time, .census"))
+    == ["Day 1 · night in 1:34", "0 above ground, 45 burrowed"]
+  expect tab.count(css(".tally .below")) == 45
+}
 
 test "the status gives each herd's mean belly" {
   set_time_limit(8m)
