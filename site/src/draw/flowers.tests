@@ -1,9 +1,11 @@
 // A bloom shows just when it has petals, which is just when it can be picked and moved.
 import shading { transparent, vec2 }
 import test_tabs
-import ../helpers/pixels { along_petal, color_of, is_petal, light_due }
+import ../helpers/pixels { along_petal, color_of, is_petal, light_due, shows_petal }
 import ../helpers/places { clearing, far_bloom }
-import ../helpers/tabs { open_world, skip_time, world_on_page }
+import ../helpers/tabs {
+  click_at, draw_once, open_paused, open_world, skip, skip_time, world_on_page,
+}
 import ../helpers/taps { tap_at }
 import ../helpers/time { run_for }
 import ../land/sky { Sky, daylight_ticks }
@@ -117,4 +119,35 @@ test "a bloom's flowers dwindle where it has been eaten, and only there" with te
   expect petals.map(place => is_petal(color_of(tab, place))) == [true, true]
   skip_time(tab, 60)
   expect petals.map(place => is_petal(color_of(tab, place))) == [false, true]
+}
+
+// Each petal of the flowers that a world has left in a bloom.
+fn petals_drawn(world: World, bloom: Vec2) -> List<Vec2> {
+  all(world, unturned)
+    .filter(flower => (flower.at - bloom).length() < 6)
+    .flat_map(flower => List.filled_by(5, petal => along_petal(flower, petal, 0.45)))
+}
+
+test "a bloom that's nearly eaten, or left only under a tower, shows before and after it's moved"
+    with test_tabs {
+  set_time_limit(16m)
+  (foot, seconds) = each((vec2(-10, -22), 80), (vec2(-32, 2), 80))
+  (tab, from, to) = (open_paused(), vec2(-34, -2), vec2(-56, 30))
+  var world = world_on_page()
+  click_at(tab, foot)
+  _ = world.plain.raise(foot, 16)
+  skip_time(tab, 15)
+  settle(edit world.plain, seconds: 15)
+  tab.press("p")
+  skip(tab, edit world, seconds)
+  tab.press("p")
+  expect world.pasture.has_petals(from) and shows_petal(tab, petals_drawn(world, from))
+
+  tab.set_gpu_drawing(false)
+  tab.press("m")
+  for place in [from, to] { click_at(tab, place) }
+  draw_once(tab)
+  expect world.move_bloom(2, to)
+    and tab.is_disabled("Move a bloom")
+    and shows_petal(tab, petals_drawn(world, to))
 }

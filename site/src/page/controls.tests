@@ -1,19 +1,12 @@
-// Moving a bloom on the page, by mouse, key and finger.
-import shading { Vec2, direction, vec2 }
+// The buttons, their keys, the help, and what Escape does.
+import shading { vec2 }
 import test_tabs { BrowserTab, css, role, wait }
-import ../draw/flowers { Flower }
-import ../helpers/pixels {
-  along_petal, canvas, color_of, dimmest, framing_of, is_stone, look_of, shows_petal,
-}
-import ../helpers/places { building_plot, clearing, far_bloom, other_blooms }
+import ../helpers/pixels { canvas }
+import ../helpers/places { far_bloom, other_blooms }
 import ../helpers/tabs {
-  click_at, draw_once, finger_tap_at, has_built, is_in_window, open_paused, open_phone, open_world,
-  press_times, skip, skip_time, world_on_page,
+  click_at, draw_once, has_built, is_in_window, open_paused, open_phone, open_world,
 }
-import ../helpers/time { dawn, run_until }
-import ../land/towers { settle }
-import ../viewer/turn { unturned }
-import ../world { World }
+import ./bloom_move { first_prompt, is_marked, move_button, prompt, second_prompt, shows_bloom }
 
 with test_tabs
 
@@ -46,97 +39,21 @@ test "the help opens and closes" {
   expect tab.count(css("dialog")) == 0
 }
 
-const button = "Move a bloom"
-const first_prompt = "Tap a bloom to move it."
-const second_prompt = "Now tap its new place."
-
-fn prompt(tab: BrowserTab) -> Text {
-  wait(250ms)
-  tab.texts(css(".prompt")).join("")
-}
-
-// A petal on each of three flowers of a whole bloom, worked out without flowers.stet.
-fn petals_of(bloom: Vec2) -> List<Vec2> {
-  [F32(0), 9, 20].map(k => {
-    at = bloom + direction(k * 2.4) * (((k + 0.5) / 34).sqrt() * 5.4)
-    along_petal(Flower { at, radius: 0.95, twist: k }, 0, 0.55)
-  })
-}
-
-fn shows_bloom(tab: BrowserTab, bloom: Vec2) -> Bool { shows_petal(tab, petals_of(bloom)) }
-
-fn is_marked(tab: BrowserTab, bloom: Vec2) -> Bool {
-  [vec2(7, 0), vec2(0, 7)].all(offset => dimmest(color_of(tab, bloom + offset)) > 240)
-}
-
-// The stroke across a refusal is darker than a red shadow.
-fn is_crossed_out(tab: BrowserTab, at: Vec2) -> Bool {
-  color = color_of(tab, at)
-  color.r > 150 and color.g < 20
-}
-
-fn expect_moved(tab: BrowserTab) {
-  draw_once(tab)
-  for bloom in other_blooms + [clearing] { expect shows_bloom(tab, bloom) }
-  expect not shows_bloom(tab, far_bloom) and not is_marked(tab, far_bloom)
-  expect tab.is_disabled(button) and prompt(tab) == ""
-}
-
-test "M and two taps move a bloom, and then the button is disabled and a tap raises a tower" {
+test "on a phone the six buttons and the line are in view, and clear of the dial and the plain" {
   set_time_limit(8m)
-  tab = open_paused()
-  draw_once(tab)
-  expect shows_bloom(tab, far_bloom) and not shows_bloom(tab, clearing)
-
-  tab.press("m")
-  expect prompt(tab) == first_prompt and tab.count(css(".hint")) == 0
-  expect tab.attribute(button, "aria-pressed") == "true"
-  click_at(tab, far_bloom)
-  expect prompt(tab) == second_prompt
-  click_at(tab, clearing)
-  expect_moved(tab)
-  expect look_of(color_of(tab, far_bloom + vec2(2, -3))) == :sunlit
-
-  tab.press("m")
-  expect prompt(tab) == ""
-  click_at(tab, building_plot)
-  expect has_built(tab, building_plot)
-}
-
-test "a tap that misses or finds no room is crossed out, and the bloom stays marked" {
-  set_time_limit(8m)
-  tab = open_paused()
-  tab.click(button)
-  click_at(tab, building_plot)
-  draw_once(tab)
-  expect is_crossed_out(tab, building_plot) and prompt(tab) == first_prompt
-  expect not has_built(tab, building_plot) and not is_crossed_out(tab, building_plot)
-
-  tower_top = color_of(tab, vec2(22, -2))
-  click_at(tab, far_bloom)
-  for place in [vec2(22, 4), vec2(8, 8), vec2(-66, 20)] {
-    click_at(tab, place)
-    draw_once(tab)
-    expect is_crossed_out(tab, place) and is_marked(tab, far_bloom) and shows_bloom(tab, far_bloom)
-  }
-
-  click_at(tab, clearing)
-  expect_moved(tab)
-  expect color_of(tab, vec2(22, -2)) == tower_top
-}
-
-test "Escape, M or the button calls a move off, and leaves the bloom unmarked where it was" {
-  set_time_limit(8m)
-  tab = open_paused()
-  for way in ["escape", "m", button] {
-    tab.press("m")
-    click_at(tab, far_bloom)
-    expect prompt(tab) == second_prompt
-    if way == button { tab.click(button) } else { tab.press(way) }
-    draw_once(tab)
-    expect shows_bloom(tab, far_bloom) and not is_marked(tab, far_bloom)
-    expect prompt(tab) == "" and not tab.is_disabled(button)
-    expect tab.attribute(button, "aria-pressed") == "false"
+  tab = open_phone()
+  tab.set_gpu_drawing(false)
+  tab.tap(move_button)
+  for (width, height) in [(320, 568), (390, 800), (800, 390), (568, 320), (568, 260)] {
+    tab.resize(width, height)
+    expect prompt(tab) == first_prompt and not tab.overflows_horizontally(css(".prompt"))
+    buttons = tab.bounding_boxes(css(".controls button"))
+    expect buttons.size == 6
+    for part in buttons + [tab.bounding_box(css(".prompt"))] {
+      expect is_in_window(part, width, height)
+      expect part.width >= 24.0 and part.height >= 24.0
+      expect not tab.bounding_boxes(css(".dial, canvas")).any(other => other.overlaps(part))
+    }
   }
 }
 
@@ -159,7 +76,7 @@ test "while a tooltip shows, one Escape calls a move off, or lets go of a grazer
   rest_on(tab, "Hurry")
   tab.press("escape")
   draw_once(tab)
-  expect prompt(tab) == "" and not is_marked(tab, far_bloom) and not tab.is_disabled(button)
+  expect prompt(tab) == "" and not is_marked(tab, far_bloom) and not tab.is_disabled(move_button)
 
   click_at(tab, vec2(-14, -30))
   expect has_built(tab, vec2(-14, -30)) and shows_bloom(tab, far_bloom)
@@ -180,7 +97,7 @@ test "each Escape ends just one thing, in order, wherever the mouse and the focu
   set_time_limit(16m)
   tab = open_paused()
   tab.set_frame_rate(4)
-  labels = ["Pause", "Hurry", "Follow a grazer", button, "Diary", "About"]
+  labels = ["Pause", "Hurry", "Follow a grazer", move_button, "Diary", "About"]
   for k, label in labels {
     for by_mouse in [true, false] {
       for key in ["g", "m"] { tab.press(key) }
@@ -231,159 +148,4 @@ test "a dialog takes the first Escape and only closes, and the next two go on fr
 
     wait(3s)
   }
-}
-
-test "dusk calls a move off and disables the button, and dawn brings one more move" {
-  set_time_limit(16m)
-  tab = open_paused()
-  tab.press("m")
-  click_at(tab, far_bloom)
-  tab.press("h")
-  skip_time(tab, 37)
-  tab.set_gpu_drawing(false)
-  tab.press("p")
-  tab.press("m")
-  expect tab.has_text(css(".time"), "Night 1") and prompt(tab) == "" and tab.is_disabled(button)
-
-  click_at(tab, building_plot)
-  tab.press("h")
-  skip_time(tab, 13)
-  tab.press("p")
-  expect is_stone(color_of(tab, building_plot - vec2(0, 6.5)))
-
-  // Nothing is eaten at night, so it doesn't matter just when the tower rose.
-  var world = world_on_page()
-  run_until(edit world, dawn(2) - 1)
-  _ = world.plain.raise(building_plot, 16)
-  world.step()
-  opened = world.pasture.blooms
-  expect tab.has_text(css(".time"), "Day 2") and not tab.is_disabled(button)
-  expect opened.size == 3 and opened.all(bloom => shows_bloom(tab, bloom))
-
-  tab.set_gpu_drawing(false)
-  for (from, to) in [(opened[0], clearing), (opened[1], opened[0])] {
-    tab.press("m")
-    for place in [from, to] { click_at(tab, place) }
-    draw_once(tab)
-    expect tab.is_disabled(button)
-      and shows_bloom(tab, clearing)
-      and not shows_bloom(tab, opened[0])
-  }
-}
-
-test "a moved bloom withers at dusk, and at dawn the button is enabled again" {
-  set_time_limit(16m)
-  tab = open_paused()
-  tab.press("m")
-  for place in [far_bloom, clearing] { click_at(tab, place) }
-  expect_moved(tab)
-
-  tab.press("h")
-  skip_time(tab, 37)
-  expect tab.has_text(css(".time"), "Night 1") and tab.is_disabled(button)
-  for bloom in other_blooms + [clearing, far_bloom] {
-    // However dim it is, nothing but a petal has this hue.
-    expect not petals_of(bloom).any(place => {
-      color = color_of(tab, place)
-      3 * color.g < 2 * color.r and 3 * color.b < color.r
-    })
-  }
-
-  skip_time(tab, 10)
-  expect tab.has_text(css(".time"), "Day 2") and not tab.is_disabled(button)
-}
-
-// Each petal of the flowers that a world has left in a bloom.
-fn petals_drawn(world: World, bloom: Vec2) -> List<Vec2> {
-  flowers.all(world, unturned)
-    .filter(flower => (flower.at - bloom).length() < 6)
-    .flat_map(flower => List.filled_by(5, petal => along_petal(flower, petal, 0.45)))
-}
-
-test "a bloom that's nearly eaten, or left only under a tower, shows before and after it's moved" {
-  set_time_limit(16m)
-  (foot, seconds) = each((vec2(-10, -22), 80), (vec2(-32, 2), 80))
-  (tab, from, to) = (open_paused(), vec2(-34, -2), vec2(-56, 30))
-  var world = world_on_page()
-  click_at(tab, foot)
-  _ = world.plain.raise(foot, 16)
-  skip_time(tab, 15)
-  settle(edit world.plain, seconds: 15)
-  tab.press("p")
-  skip(tab, edit world, seconds)
-  tab.press("p")
-  expect world.pasture.has_petals(from) and shows_petal(tab, petals_drawn(world, from))
-
-  tab.set_gpu_drawing(false)
-  tab.press("m")
-  for place in [from, to] { click_at(tab, place) }
-  draw_once(tab)
-  expect world.move_bloom(2, to)
-    and tab.is_disabled(button)
-    and shows_petal(tab, petals_drawn(world, to))
-}
-
-test "a bloom can be moved with the keyboard alone, from the key or from the button" {
-  set_time_limit(8m)
-  tab = open_paused()
-  if each(false, true) { tab.press("m") } else { tab.press_in(button, "enter") }
-
-  // The ring starts in the middle, and each press of an arrow is 2.88 paces across or 1.8 down.
-  press_times(tab, "right", 17)
-  tab.press("enter")
-  expect prompt(tab) == second_prompt
-  press_times(tab, "left", 20)
-  press_times(tab, "up", 8)
-  tab.press("space")
-  expect_moved(tab)
-}
-
-test "on a phone the six buttons and the line are in view, and clear of the dial and the plain" {
-  set_time_limit(8m)
-  tab = open_phone()
-  tab.set_gpu_drawing(false)
-  tab.tap(button)
-  for (width, height) in [(320, 568), (390, 800), (800, 390), (568, 320), (568, 260)] {
-    tab.resize(width, height)
-    expect prompt(tab) == first_prompt and not tab.overflows_horizontally(css(".prompt"))
-    buttons = tab.bounding_boxes(css(".controls button"))
-    expect buttons.size == 6
-    for part in buttons + [tab.bounding_box(css(".prompt"))] {
-      expect is_in_window(part, width, height)
-      expect part.width >= 24.0 and part.height >= 24.0
-      expect not tab.bounding_boxes(css(".dial, canvas")).any(other => other.overlaps(part))
-    }
-  }
-}
-
-// On a phone a petal is only a pixel or two wide, so a test looks all round a bloom's middle.
-fn all_round(middle: Vec2) -> List<Vec2> {
-  List.filled_by(8, k => middle + direction(F32(k)) * 1.5)
-}
-
-test "a finger moves a bloom to just where it taps, even if the phone was turned after loading" {
-  set_time_limit(16m)
-  ((width, height), is_turned) = (each((320, 568), (390, 800), (800, 390)), each(false, true))
-  tab = if is_turned { open_phone(width: height, height: width) } else { open_phone(width, height) }
-  tab.set_gpu_drawing(false)
-  tab.tap("Pause")
-  tab.resize(width, height)
-
-  // Both plains have room in this corner, and turning one takes its right side to the bottom.
-  is_tall = (width < height) != is_turned
-  on_plain = [
-    World(is_tall).pasture.blooms[0],
-    if is_tall { vec2(-32, -56) } else { vec2(-56, -32) },
-  ]
-  [from, to] =
-    on_plain.map(at => if is_turned { vec2(-at.y, at.x) } else { at }) else panic("there are two")
-  draw_once(tab)
-  framing = framing_of(tab)
-  expect shows_petal(tab, all_round(from), framing) and not shows_petal(tab, all_round(to), framing)
-
-  tab.tap(button)
-  for place in [from, to] { finger_tap_at(tab, place, framing) }
-  draw_once(tab)
-  expect shows_petal(tab, all_round(to), framing) and not shows_petal(tab, all_round(from), framing)
-  expect tab.is_disabled(button)
 }
