@@ -15,12 +15,16 @@ pub fn tap_at(edit viewer: Viewer, place: Vec2) {
   viewer.handle(:release)
 }
 
+pub fn is_crossed_out(viewer: Viewer, place: Vec2) -> Bool {
+  viewer.refusal is some((at, _)) and (at - place).length() < 0.01
+}
+
 // Holds for this many ticks, and then gives a tower the time to rise or sink.
-pub fn press_for(edit viewer: Viewer, place: Vec2, held: Int) {
+pub fn press_for(edit viewer: Viewer, place: Vec2, held: Int, pace: Pace = :usual) {
   viewer.handle(:press(uv_of(viewer, place)))
-  for _ in 0..held { viewer.step() }
+  for _ in 0..held { viewer.step(pace) }
   viewer.handle(:release)
-  watch_for(edit viewer, 3)
+  watch_for(edit viewer, 3, pace: pace)
 }
 
 // Who's followed, and where towers are to stand, after a tap that lasts for this many ticks.

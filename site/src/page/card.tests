@@ -53,6 +53,23 @@ fn expect_card_fits(tab: BrowserTab, width: Int, height: Int) {
   expect not tab.overflows_horizontally(css(".card-panel :is(h2, p, div, label)"))
 }
 
+test "the card is as wide as each window allows, and gives the hint back if nothing was tapped" {
+  set_time_limit(4m)
+  tab = open_paused()
+  tab.press("g")
+  wait(50ms)
+  for (width, height, card_width) in [
+    (1280, 800, 352), (390, 800, 242), (568, 260, 240), (568, 320, 236), (360, 340, 168),
+  ] {
+    tab.resize(width, height)
+    expect tab.bounding_box(card).width == F64(card_width)
+  }
+
+  tab.press("escape")
+  wait(50ms)
+  expect tab.count(card) == 0 and tab.has_text(css(".hint"), "Tap the ground")
+}
+
 test "in a small window the hint and the card fit, and a finger can stop following" {
   set_time_limit(8m)
   (width, height) = each((360, 340), (390, 370), (427, 240), (320, 240))

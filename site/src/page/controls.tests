@@ -27,6 +27,25 @@ test "time can be paused and hurried, by a button or by a key" {
   expect tab.is_visible("Day 1 · night in 1:41")
 }
 
+// Whether Pause and Hurry are pressed.
+fn pace_buttons(tab: BrowserTab) -> [Bool; 2] {
+  [
+    tab.attribute("Pause", "aria-pressed") == "true",
+    tab.attribute("Hurry", "aria-pressed") == "true",
+  ]
+}
+
+test "a pause takes the place of hurrying, and time goes on at its usual pace afterward" {
+  set_time_limit(4m)
+  tab = open_paused()
+  for key in ["h", "p"] { tab.press(key) }
+  expect pace_buttons(tab) == [true, false] and tab.is_visible("Day 1 · night in 1:49")
+
+  tab.press("p")
+  wait(4s)
+  expect pace_buttons(tab) == [false, false] and tab.is_visible("Day 1 · night in 1:45")
+}
+
 test "the help opens and closes" {
   set_time_limit(4m)
   tab = open_world()

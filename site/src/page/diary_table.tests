@@ -1,11 +1,26 @@
 import test_tabs { css }
 import ../helpers/tabs { open_paused, open_phone, skip, world_on_page }
+import ../helpers/time { dusk, run_until }
+import ../world { World }
 
 test "a row gives each figure with its unit" {
   entry = Entry { day: 8, belly: 31, eaten: 44, burrowings: 2, lead: 90 }
   expect Row.of(entry)
     == Row { day: "8", belly: "31%", eaten: "44%", burrowings: "2", lead: "1.5 s" }
   expect Row.of(Entry { ..entry, eaten: none }).eaten == "none opened"
+}
+
+// The first of these is README.md's example.
+test "left alone, the first day ends with these figures on each plain" {
+  set_time_limit(2m)
+  (is_tall, due) = each(
+    (false, Row { day: "1", belly: "61%", eaten: "36%", burrowings: "1", lead: "0.9 s" }),
+    (true, Row { day: "1", belly: "69%", eaten: "55%", burrowings: "0", lead: "0.9 s" }),
+  )
+
+  var world = World(is_tall)
+  run_until(edit world, dusk(1))
+  expect world.diary.entries.map(entry => Row.of(entry)) == [due]
 }
 
 test "the diary opens by its button or by D, and at first says that no day has ended"

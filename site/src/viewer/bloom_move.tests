@@ -1,7 +1,7 @@
 // Moving a bloom, from the viewer's side. page/bloom_move.tests does it on the page.
 import shading { Vec2, vec2 }
 import ../helpers/places { building_plot, clearing, far_bloom, other_blooms }
-import ../helpers/taps { press_for, share, tap_at, uv_of }
+import ../helpers/taps { is_crossed_out, press_for, share, tap_at, uv_of }
 import ../helpers/time { dawn, dusk, watch_until }
 import ../land/sky { Sun }
 import ../world { World, strip_bare }
@@ -17,9 +17,7 @@ fn with_far_bloom_chosen() -> Viewer {
 fn is_refused(edit viewer: Viewer, place: Vec2) -> Bool {
   before = copy viewer
   tap_at(edit viewer, place)
-  viewer.refusal is some((at, _))
-    and (at - place).length() < 0.01
-    and (viewer.world, viewer.carry) == (before.world, before.carry)
+  is_crossed_out(viewer, place) and (viewer.world, viewer.carry) == (before.world, before.carry)
 }
 
 test "two taps move a bloom, and then taps raise towers again, even after asking for another move" {

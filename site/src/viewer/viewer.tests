@@ -1,5 +1,6 @@
 import shading { vec2 }
-import ../helpers/taps { press_for, share, uv_of }
+import ../helpers/places { eleven_more_towers }
+import ../helpers/taps { is_crossed_out, press_for, share, tap_at, uv_of }
 import ../helpers/time { dusk, watch_for }
 import ../land/sky { Sky }
 
@@ -28,6 +29,46 @@ test "holding makes a tower taller, and letting go leaves it standing" {
 
   press_for(edit viewer, bare_ground, tap_ticks + 51)
   expect viewer.tower_at(bare_ground)?.goal.is_near(25, 0.01) == true
+}
+
+// The height of the tower that a press of this many ticks adds to a new plain, in a pause.
+fn height_raised(place: Vec2, held: Int) -> F32? {
+  var viewer = Viewer(1.6)
+  press_for(edit viewer, place, held, pace: :paused)
+  viewer.world.plain.towers.get(9)?.goal
+}
+
+test "a hold starts from the smallest kind of tower, and stops at the tallest" {
+  place = vec2(-14, -30)
+  expect height_raised(place, 0) == 16
+  expect height_raised(place, ticks.per_second / 2) is some(height) and 12 < height < 13
+  expect height_raised(place, each(3, 5) * ticks.per_second) == 28
+}
+
+test "where the usual tower won't fit a tap raises the smallest kind, and then none" {
+  expect height_raised(vec2(61, 34), 0) == 16 and height_raised(vec2(61.5, 34), 0) == 11
+
+  var viewer = Viewer(1.6)
+  tap_at(edit viewer, vec2(62.5, 34))
+  expect is_crossed_out(viewer, vec2(62.5, 34)) and viewer.world.plain.towers.size == 9
+}
+
+test "a plain with twenty towers takes no more until one has finished sinking" {
+  var viewer = Viewer(1.6)
+  for (x, y) in eleven_more_towers { tap_at(edit viewer, vec2(x, y)) }
+  watch_for(edit viewer, 5, pace: :paused)
+  one_more = vec2(58, 8)
+  tap_at(edit viewer, one_more)
+  expect is_crossed_out(viewer, one_more)
+
+  watch_for(edit viewer, 2, pace: :paused)
+  for place in [vec2(-54, -26), one_more] { tap_at(edit viewer, place) }
+  expect is_crossed_out(viewer, one_more)
+
+  watch_for(edit viewer, 5, pace: :paused)
+  tap_at(edit viewer, one_more)
+  expect viewer.refusal is none and viewer.world.plain.towers.size == 20
+  expect (viewer.world.plain.towers[19].at - one_more).length() < 0.01
 }
 
 test "a tap on a grazer follows it closely, until the viewer lets go" {
