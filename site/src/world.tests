@@ -101,18 +101,28 @@ fn suffering(is_tall: Bool, suns_turned: F32, can_learn: Bool) -> Int {
   total
 }
 
-// Both plains, under the page's own suns and five more skies that are each turned a radian further.
-fn suffering_under_six_skies(can_learn: Bool) -> Int {
+// Both plains, under six skies that are each turned a radian further. With no nudge, the first is
+// the page's own.
+fn suffering_under_six_skies(nudge: F32, can_learn: Bool) -> Int {
   [F32(0), 1, 2, 3, 4, 5].sum(
-    turn => suffering(false, turn, can_learn) + suffering(true, turn, can_learn)
+    turn => suffering(false, turn + nudge, can_learn) + suffering(true, turn + nudge, can_learn)
   )
 }
 
-// Under one sky, a herd's luck with the blooms can outweigh what it has learned. If this fails
-// alone, see whether the steady courses in grazer.tests agree.
+// This passes partly by luck, since a herd's fortune with the blooms can outweigh what it has
+// learned, and any change to the grazers or the land draws that luck afresh. Learning saves 13% of
+// the heat here, but from 8% to 22% with nudges of up to 0.007, and one of those eight fails.
+//
+// If it fails, first run the steady courses in grazers/grazer.tests. Luck has little part in those,
+// so a failure there is a bug. Then try nudges of 0.001 to 0.007, at two minutes each:
+//
+//     stet test --optimized site/src/world.tests --only "herds that learn"
+//
+// If most of them pass, it was bad luck. If half or more fail, learning has got worse.
 test "herds that learn when to leave stay cooler than herds that don't" {
   set_time_limit(20m)
-  expect suffering_under_six_skies(true) < suffering_under_six_skies(false) * 9 / 10
+  nudge: F32 = 0
+  expect suffering_under_six_skies(nudge, true) < suffering_under_six_skies(nudge, false) * 9 / 10
 }
 
 test "with no towers every grazer burrows, stays put until night, and then comes up" {

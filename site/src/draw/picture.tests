@@ -14,6 +14,7 @@ import ../land/sky { Star }
 import ../land/towers { settle }
 import ../rules/body { heat_limit }
 import ../rules/ticks
+import ../world { with_suns_turned }
 
 with test_tabs
 
@@ -197,14 +198,35 @@ fn turns_until(edit world: World, tick: Int) -> List<F32> {
   turns
 }
 
+// Runs the world until 40 seconds before the seventh dusk, and returns the grazers that are then
+// among their own herd, with a whole loop behind them.
+fn looping_on_day_7(edit world: World) -> List<Grazer> {
+  turns = turns_until(edit world, dusk(7) - 40 * ticks.per_second)
+  world.herds.grazers.filter(
+    grazer => is_among_its_own(world, grazer) and turns[grazer.id].abs() >= tau
+  )
+}
+
+// How many of those there are, if the suns start this many thousandths of a radian further round.
+fn looping_if_nudged(thousandths: Int) -> Int {
+  var world = with_suns_turned(false, F32(thousandths) / 1000)
+  looping_on_day_7(edit world).size
+}
+
+// This passes partly by luck, since it looks at one instant of a chaotic week, and any change to
+// the grazers or the land draws that luck afresh. If the count of looping grazers falls short, try
+// sixteen skies that are nearly the same:
+//
+//     stet eval site/src/draw/picture.stet --for 9m 'looping_if_nudged(each(0..16))'
+//
+// Those give from 9 to 37, and 13 of them have the 23 that are needed. If about as many still do,
+// and the twelve-day test in viewer/balance.tests passes, it was bad luck. If half or more fall
+// short, the herds really do scatter. A wrong time on the page is always a bug, and so is a wrong
+// color, unless a screenshot shows another herd's line across that very pixel.
 test "left alone until day 7, most grazers are in groups of one color, with their loops behind them" {
   set_time_limit(120m)
   var world = world_on_page()
-  turns = turns_until(edit world, dusk(7) - 40 * ticks.per_second)
-  looping = world.herds.grazers.filter(grazer => {
-    is_among_its_own(world, grazer) and turns[grazer.id].abs() >= tau
-  })
-
+  looping = looping_on_day_7(edit world)
   expect looping.size > 45 / 2
 
   (tab, framing) = (open_world(), fitted_to(vec2(1096, 800)))
