@@ -3,7 +3,7 @@
 import shading { Vec2 }
 import ./diary { Diary, Entry }
 import ./grazers/grazer { Grazer, belly_unfed, has_chosen, has_learned, has_watched }
-import ./grazers/herds { Herds, herd_size }
+import ./grazers/herds { Herds }
 import ./grazers/parade { Parade }
 import ./grazers/scene { Scene }
 import ./land/blooms
@@ -11,18 +11,16 @@ import ./land/lichen { Lichen }
 import ./land/pasture { Pasture, petals_in }
 import ./land/refuges
 import ./land/shade { Shade, Shadow }
+import ./land/sites
 import ./land/sky { Sky, Sun, daylight_ticks }
 import ./land/towers { Plain }
-import ./rules/belly
 import ./rules/body { Cover, Overhead }
+import ./rules/headcount
 import ./rules/ticks
 import ./rules/watch { glance_ticks }
 
 // The viewer arrives once the suns are well up.
 const first_tick = 14 * ticks.per_second
-
-// A bloom would fill a herd from empty.
-pub const bloom_food = herd_size * belly.full
 
 pub type World {
   pub sky: Sky,
@@ -155,7 +153,7 @@ pub fn World.step(edit self) {
 
 // The night's first tick is still to come, so all who burrowed today are still underground.
 fn World.end_day(edit self) {
-  opened = @pasture.blooms.size * bloom_food
+  opened = @pasture.blooms.size * blooms.food
   eaten = opened - @pasture.petals_left()
   @diary.add(Entry {
     day: @sky.day(),
@@ -169,7 +167,7 @@ fn World.end_day(edit self) {
 }
 
 fn World.open_blooms(edit self) {
-  for site in blooms.sites(@pasture, @plain, @sky.day()) { @pasture.open_bloom(site, bloom_food) }
+  for site in sites.at_dawn(@pasture, @plain, @sky.day()) { @pasture.open_bloom(site, blooms.food) }
 }
 
 pub fn World.can_move_bloom(self) -> Bool {
@@ -198,7 +196,7 @@ pub fn World.move_bloom(edit self, bloom: Int, wanted: Vec2) -> Bool {
     @pasture.blooms.last() is some(site)
       and identical(@pasture.blooms, others + [site])
       and (site - wanted).length() <= 2
-      and blooms.has_room(site, @plain, others)
+      and sites.has_room(site, @plain, others)
   }
 
   // The move is never spent on a bloom that has been eaten up.
@@ -209,8 +207,7 @@ pub fn World.move_bloom(edit self, bloom: Int, wanted: Vec2) -> Bool {
   claim every k, before in old @pasture.plots { @pasture.plots[k].lichen == before.lichen }
 
   if not @can_move_bloom() or not @pasture.has_petals(@pasture.blooms[bloom]) { return false }
-  site =
-    blooms.site_near(wanted, @pasture.layout, @plain, @pasture.blooms_but(bloom)) else return false
+  site = sites.near(wanted, @pasture.layout, @plain, @pasture.blooms_but(bloom)) else return false
   @pasture.move_bloom(bloom, site)
   @day_of_last_move = @sky.day()
   true
@@ -260,7 +257,7 @@ fn World.scene(self) -> Scene {
 }
 
 pub spec fn World.has_tidy_blooms(self) -> Bool {
-  blooms.are_well_placed(@pasture.blooms, @plain.extent)
+  sites.are_well_placed(@pasture.blooms, @plain.extent)
 }
 
 // What's over a grazer, worked out from the sky, the towers and the herds, without any Scene.

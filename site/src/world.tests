@@ -6,6 +6,7 @@ import ./helpers/time { dawn, dusk, run_for, run_until }
 import ./land/pasture { full_lichen, plot_under }
 import ./land/sky { Star, Sun, day_ticks, daylight_ticks }
 import ./rules/belly { one_percent }
+import ./rules/headcount { population }
 import ./viewer/portrait { Portrait }
 
 pub fn put_grazer(edit world: World, grazer: Grazer) { put(edit world.herds, grazer) }
@@ -59,8 +60,8 @@ test "the herds get through a day by dashing between refuges" (is_tall: Bool) {
     }
   }
 
-  expect dashes > 3 * herds.population
-  expect world.herds.census().above > herds.population / 2
+  expect dashes > 3 * population
+  expect world.herds.census().above > population / 2
 }
 
 test "lichen is cropped only where both suns are hidden, and nobody walks through stone" {
@@ -161,7 +162,7 @@ test "wherever towers rise, on a burrow or under a grazer, none is ever above gr
   sink_all(edit world)
   run_for(edit world, 2 + seconds_bare % 8)
   for (id, x, y) in towers {
-    near = world.herds.grazers[id % herds.population].gait.at + vec2(F32(x), F32(y)) / 32
+    near = world.herds.grazers[id % population].gait.at + vec2(F32(x), F32(y)) / 32
     _ = world.plain.raise(near, 16)
   }
 
@@ -270,7 +271,7 @@ test "a tower on half of a bloom keeps that half until it sinks, and dusk and da
   run_for(edit world, 20)
   world.pasture = Pasture(world.plain.extent)
   (bloom, whole_plot) = (vec2(10, 10), 9 * belly.full / 32 + full_lichen)
-  for at in [bloom, vec2(-30, 0)] { world.pasture.open_bloom(at, bloom_food) }
+  for at in [bloom, vec2(-30, 0)] { world.pasture.open_bloom(at, blooms.food) }
 
   tower = world.plain.raise(bloom + vec2(4, 0), 24) else panic("there's room")
   run_for(edit world, 5)
@@ -284,7 +285,7 @@ test "a tower on half of a bloom keeps that half until it sinks, and dusk and da
     == in_the_open.map(gain => if gain == 0 { whole_plot } else { 5 * ticks.per_second })
 
   run_until(edit world, dusk(1) - 1)
-  expect world.pasture.petals_left() == bloom_food
+  expect world.pasture.petals_left() == blooms.food
   world.step()
   while world.sky.is_night() {
     expect world.pasture.blooms.is_empty() and world.pasture.petals_left() == 0
@@ -292,7 +293,7 @@ test "a tower on half of a bloom keeps that half until it sinks, and dusk and da
   }
 
   expect world.diary.entries.map(entry => entry.eaten) == [some(50)]
-  expect world.pasture.blooms.size == 3 and world.pasture.petals_left() == 3 * bloom_food
+  expect world.pasture.blooms.size == 3 and world.pasture.petals_left() == 3 * blooms.food
 }
 
 test "in each tick of a day, each plot loses just what the bellies on it gain" {
@@ -328,7 +329,7 @@ test "there's one move a day, by daylight, and neither a refusal nor an unused d
   for day in [2, 3] {
     run_until(edit world, dawn(day))
     at_dawn = copy world
-    expect world.pasture.blooms.size == 3 and world.pasture.petals_left() == 3 * bloom_food
+    expect world.pasture.blooms.size == 3 and world.pasture.petals_left() == 3 * blooms.food
     expect not world.move_bloom(0, vec2(22, 4)) and world == at_dawn
     expect world.move_bloom(0, vec2(-10, -14))
 
@@ -371,7 +372,7 @@ test "a hungry grazer dashes to a bloom that's moved into a bare refuge nearby, 
   var world = World(false)
   strip_bare(edit world, Vec2.zero(), 100)
   world.pasture.wither()
-  world.pasture.open_bloom(vec2(50, 0), bloom_food)
+  world.pasture.open_bloom(vec2(50, 0), blooms.food)
 
   // The nearest refuge to its own is 14 paces away.
   (home, nearby) = (vec2(38, -1), vec2(34, 12))

@@ -3,9 +3,9 @@
 import shading { Quad, Rgb, Rgba, Vec2, Vec3, exp, fract, noise, rgb, saturate, smoothstep, vec2 }
 import ../grazers/gait { radius, sprint }
 import ../grazers/grazer { Grazer }
-import ../grazers/herds { herd_count }
 import ../rules/belly
 import ../rules/body { heat_limit }
+import ../rules/headcount { herd_count }
 import ../viewer/turn { Turn }
 import ../world { World }
 import ./light { Light }

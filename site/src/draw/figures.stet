@@ -3,8 +3,8 @@
 import gpu
 import graphics { Frame, Sampler, Texture }
 import shading { Camera2d, Quad, Rgb, Rgba, Vec2, log2, saturate }
-import ../grazers/herds { herd_count }
 import ../land/lichen { Bite }
+import ../rules/headcount { herd_count }
 import ../viewer/turn { Turn }
 import ../world { World }
 import ./creatures { coats }

@@ -1,9 +1,9 @@
 // The blooms, each of which is drawn as a bed of flowers that shrink as their plots are eaten.
 import shading { Quad, Rgba, Vec2, direction, rgb, saturate }
 import ../land/blooms
-import ../land/pasture { Layout }
+import ../land/layout { Layout }
 import ../viewer/turn { Turn }
-import ../world { World, bloom_food }
+import ../world { World }
 import ./light { Light }
 import ./shadows
 import ./stones
@@ -44,7 +44,7 @@ fn bed_of(bloom: Vec2, world: World, turn: Turn) -> List<Flower> {
   var flowers = List<Flower>()
   for k, at in places_in(bloom, pasture.layout) {
     plot = pasture.layout.plot_at(at) else panic("blooms open on the plain")
-    left = F32(pasture.plots[plot].petals * blooms.plot_count) / bloom_food
+    left = F32(pasture.plots[plot].petals * blooms.plot_count) / blooms.food
     if left > 0 {
       flowers.push(Flower {
         at: turn.place(at),
@@ -65,7 +65,7 @@ fn places_in(bloom: Vec2, layout: Layout) -> List<Vec2> {
   })
 
   reached = spiral.filter_map(at => layout.plot_at(at))
-  missed = layout.plots_within(bloom, blooms.radius).filter(plot => not reached.has(plot))
+  missed = blooms.plots_of(bloom, layout).filter(plot => not reached.has(plot))
   spiral + missed.map(plot => bloom.mix(layout.middle_of(plot), 0.9))
 }
 

@@ -6,7 +6,6 @@ import ../land/sky { Sun }
 import ../land/towers { Plain, settle }
 import ../rules/ticks
 import ../viewer/portrait { Portrait }
-import ../world { bloom_food }
 import ./memory { disc, with_food }
 import ./mind { bare_and_lush, scene_with, unlearn }
 
@@ -317,7 +316,7 @@ const going_for_food = "Dashing for food, in shade that should last a good while
 test "half of a bloom draws a hungry grazer, and a weak one if the run is safe at its pace" {
   // The far run is 128 ticks in both suns, or 171 for a weak grazer, and 150 would overheat it.
   (near, far) =
-    (bare_and_lush(12, crumbs: bloom_food / 2), bare_and_lush(32, crumbs: bloom_food / 2))
+    (bare_and_lush(12, crumbs: blooms.food / 2), bare_and_lush(32, crumbs: blooms.food / 2))
   expect thought_among(with_belly(30), near) == going_for_food
   expect thought_among(with_belly(5), near) == going_for_food
   expect thought_among(with_belly(30), far) == going_for_food
@@ -325,12 +324,12 @@ test "half of a bloom draws a hungry grazer, and a weak one if the run is safe a
 }
 
 test "one untouched plot of a bloom is enough to draw a hungry grazer from bare ground" {
-  expect thought_among(with_belly(30), bare_and_lush(12, crumbs: bloom_food / blooms.plot_count))
+  expect thought_among(with_belly(30), bare_and_lush(12, crumbs: blooms.food / blooms.plot_count))
     == going_for_food
 }
 
 test "a weak grazer escapes from a closing refuge to a bare one, whatever food it leaves behind" {
-  (left_behind, bare) = (each(0, bloom_food), disc(1, vec2(12, 0), 5))
+  (left_behind, bare) = (each(0, blooms.food), disc(1, vec2(12, 0), 5))
   var grazer = with_belly(5)
   for tick in 0..5 * ticks.per_second {
     closing = with_food(disc(0, Vec2.zero(), 5 - ticks.seconds(tick)), Vec2.zero(), left_behind)

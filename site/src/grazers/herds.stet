@@ -1,17 +1,15 @@
 // All of the grazers. Other modules can't write the list, so these rules hold whatever they do.
 import shading { Vec2, direction }
-import ../land/pasture { Layout, Pasture }
+import ../land/layout { Layout }
+import ../land/pasture { Pasture }
 import ../land/sky { Sky }
 import ../rules/belly
+import ../rules/headcount { herd_count, herd_size, population }
 import ./gait { Gait }
 import ./grazer {
   Grazer, belly_unfed, has_chosen, has_felt_its_place, has_learned, has_only_eaten, has_watched,
 }
 import ./scene { Neighbor, Scene }
-
-pub const herd_count = 5
-pub const herd_size = 9
-pub const population = herd_count * herd_size
 
 pub type Herds { pub readonly grazers: List<Grazer> }
   claim @grazers.size == population

@@ -1,9 +1,9 @@
 import shading { vec2 }
+import ../land/blooms
 import ../land/refuges { Refuge }
 import ../land/shade { stripe }
 import ../land/towers { Plain }
 import ../rules/body { warmed }
-import ../world { bloom_food }
 import ./memory { disc, with_food }
 import ./scene { Neighbor }
 
@@ -253,7 +253,7 @@ test "food that's out of sight changes no choice, though the way to it is all sh
 test "a hungry grazer dashes to a bloom that's farther off than twenty bare refuges" {
   shade = Shade { red: [stripe(-4, 34)], blue: [stripe(-4, 34)] }
   bare = List.filled_by(20, k => disc(2 + k, shading.direction(F32(k)) * (6 + F32(k)), 2))
-  blooming = with_food(disc(1, vec2(30, 0), 6), vec2(30, 0), bloom_food)
+  blooming = with_food(disc(1, vec2(30, 0), 6), vec2(30, 0), blooms.food)
   refuges = [disc(0, me.at, 4), blooming] + bare
   expect after_two_looks(with_belly(30), refuges, shade).plan is :dashing(goal, dash)
     and goal == blooming.id

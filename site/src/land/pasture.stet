@@ -1,11 +1,10 @@
-// The food on the ground. It's kept in square plots, each about as wide as a grazer, and counted in
-// whole crumbs, so that none is ever lost or made by rounding.
-import shading { Vec2, vec2 }
+// The food on the ground. It's kept plot by plot, and counted in whole crumbs, so that none is ever
+// lost or made by rounding.
+import shading { Vec2 }
 import ./blooms
+import ./layout { Layout }
 import ./sky { day_ticks }
 import ./towers { Tower }
-
-pub const plot_width: F32 = 2
 
 // A plot grows a crumb of lichen in each tick, so a bare one takes three days to fill.
 pub const full_lichen = 3 * day_ticks
@@ -16,58 +15,6 @@ pub type LichenCrumbs = Int where 0 <= it <= full_lichen
 pub data Plot { lichen: LichenCrumbs = full_lichen, petals: Size = 0 }
 
 pub fn Plot.food(self) -> Int { @lichen + @petals }
-
-// How the plain is divided. Plots are numbered row by row, from its top left.
-pub data Layout { columns: Size, rows: Size }
-
-pub fn Layout.of(extent: Vec2) -> Layout {
-  count = extent * 2 / plot_width
-  Layout { columns: count.x.ceil().to_int_clamped(), rows: count.y.ceil().to_int_clamped() }
-}
-
-// Where a place is, in plots from the top left.
-pub fn Layout.in_plots(self, at: Vec2) -> Vec2 {
-  at / plot_width + vec2(F32(@columns), F32(@rows)) / 2
-}
-
-pub fn Layout.middle_of(self, plot: Int) -> Vec2 {
-  (vec2(F32(plot % @columns), F32(plot / @columns)) + 0.5 - @in_plots(Vec2.zero())) * plot_width
-}
-
-// Its top left corner.
-pub fn Layout.corner_of(self, plot: Int) -> Vec2 { @middle_of(plot) - plot_width / 2 }
-
-// It's none beyond the plain.
-pub fn Layout.plot_at(self, at: Vec2) -> Int? {
-  place = @in_plots(at)
-  (column, row) = (try place.x.floor().to_int(), try place.y.floor().to_int())
-  if 0 <= column < @columns and 0 <= row < @rows { row * @columns + column } else { none }
-}
-
-// The plots that a rectangle touches.
-pub fn Layout.plots_between(self, top_left: Vec2, bottom_right: Vec2) -> List<Int> {
-  (low, high) = (@in_plots(top_left), @in_plots(bottom_right) + 1)
-  var found = List<Int>()
-  for row in low.y.to_int_clamped(0, @rows)..high.y.to_int_clamped(0, @rows) {
-    for column in low.x.to_int_clamped(0, @columns)..high.x.to_int_clamped(0, @columns) {
-      found.push(row * @columns + column)
-    }
-  }
-
-  found
-}
-
-// The plots whose middles are within this many paces of a place.
-pub fn Layout.plots_within(self, at: Vec2, radius: F32) -> List<Int> {
-  @plots_between(at - radius, at + radius)
-    .filter(plot => (@middle_of(plot) - at).length() <= radius)
-}
-
-// A plot is out of reach while a tower stands on its middle.
-pub fn Layout.is_under_stone(self, plot: Int, towers: [Tower]) -> Bool {
-  middle = @middle_of(plot)
-  towers.any(tower => (tower.at - middle).length() < tower.radius())
-}
 
 // `blooms` has the middle of each that has opened today.
 pub type Pasture {
@@ -123,9 +70,7 @@ pub fn Pasture.grow(edit self) {
 // Opens a bloom that holds this much food.
 pub fn Pasture.open_bloom(edit self, at: Vec2, food: Size) {
   @blooms.push(at)
-  for plot in @layout.plots_within(at, blooms.radius) {
-    @plots[plot].petals = food / blooms.plot_count
-  }
+  for plot in blooms.plots_of(at, @layout) { @plots[plot].petals = food / blooms.plot_count }
 }
 
 pub fn Pasture.blooms_but(self, bloom: Int) -> List<Vec2> {
@@ -143,20 +88,20 @@ pub fn Pasture.move_bloom(edit self, bloom: Int, to: Vec2) {
 
   // All of it is lifted before any is put down, since the two places may overlap.
   var lifted = List<Size>()
-  for plot in @layout.plots_within(@blooms[bloom], blooms.radius) {
+  for plot in blooms.plots_of(@blooms[bloom], @layout) {
     invariant petals_in(@plots) + lifted.sum() == petals_in(old @plots)
 
     lifted.push(replace(edit @plots[plot].petals, 0))
   }
 
-  new_plots = @layout.plots_within(to, blooms.radius)
+  new_plots = blooms.plots_of(to, @layout)
   for k, petals in lifted { @plots[new_plots[k]].petals += petals }
   @blooms = @blooms_but(bloom) + [to]
 }
 
 // Whether any is left of the bloom with this middle.
 pub fn Pasture.has_petals(self, bloom: Vec2) -> Bool {
-  @layout.plots_within(bloom, blooms.radius).any(plot => @plots[plot].petals > 0)
+  blooms.plots_of(bloom, @layout).any(plot => @plots[plot].petals > 0)
 }
 
 pub fn Pasture.petals_left(self) -> Int { @plots.sum(plot => Int(plot.petals)) }

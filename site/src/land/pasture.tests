@@ -1,3 +1,4 @@
+import shading { vec2 }
 import ./shade { tower_at }
 
 pub fn plot_under(pasture: Pasture, at: Vec2) -> Plot {
@@ -5,18 +6,6 @@ pub fn plot_under(pasture: Pasture, at: Vec2) -> Plot {
 }
 
 pub fn all_food(pasture: Pasture) -> Int { pasture.plots.sum(plot => plot.food()) }
-
-test "each place on the plain is in the plot around it, and no place beyond is in any" (
-  x: i16,
-  y: i16,
-) {
-  (layout, at) = (Layout.of(vec2(68, 42)), vec2(F32(x % 800), F32(y % 500)) / 10)
-  if layout.plot_at(at) is some(plot) {
-    expect 0 <= plot < 68 * 42 and (layout.middle_of(plot) - at).max_abs_component() <= 1
-  } else {
-    expect at.x.abs() >= 68 or at.y.abs() >= 42
-  }
-}
 
 test "bare ground has half of its lichen after 232.5 s, all after three days, and never more" {
   var pasture = Pasture(vec2(4, 4))

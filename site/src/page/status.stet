@@ -1,6 +1,6 @@
 // The title, the time of day, the census and the herds' bellies. While a bloom is being moved, a
 // line over the title says which tap is wanted, so that it hides none of the plain.
-import ../grazers/herds { population }
+import ../rules/headcount { population }
 import ../viewer/portrait { families }
 import ../viewer/report { Report }
 import ../viewer/viewer { Carry }

@@ -2,14 +2,13 @@
 import shading { Vec2, direction }
 import ../diary { Entry }
 import ../grazers/grazer { Grazer }
-import ../grazers/herds { population }
 import ../helpers/taps { tap_at }
 import ../land/blooms
-import ../land/pasture
 import ../land/shade { Shadow }
 import ../land/sky { Star, Sun }
 import ../land/towers { Tower, radius_for }
 import ../rules/belly
+import ../rules/headcount { population }
 import ../rules/ticks
 import ../world { World, with_suns_turned }
 import ./viewer { Viewer, usual_height }

@@ -1,7 +1,8 @@
 // What the page says about the world, in words and figures.
 import ../diary { Entry }
-import ../grazers/herds { Census, herd_count }
+import ../grazers/herds { Census }
 import ../land/sky { Sky, Star, Sun, daylight_ticks, day_ticks }
+import ../rules/headcount { herd_count }
 import ../rules/ticks
 import ./portrait { Portrait }
 import ./viewer { Carry, Viewer }

@@ -2,9 +2,9 @@
 import shading { Vec2, vec2 }
 import ../draw/creatures
 import ../draw/light { Light }
-import ../grazers/herds { population }
 import ../helpers/taps { after_tap, press_for }
 import ../helpers/time { dusk, watch_for, watch_until }
+import ../rules/headcount { population }
 import ../rules/ticks
 import ../world { put_grazer }
 import ./viewer { Pace, Viewer, tamper, tap_ticks }

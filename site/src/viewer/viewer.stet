@@ -3,10 +3,10 @@ import shading { Vec2 }
 import ../draw/creatures
 import ../draw/stones
 import ../grazers/grazer { Grazer }
-import ../grazers/herds { herd_size, population }
 import ../land/blooms
 import ../land/sky { Star, Sun }
 import ../land/towers { Tower, least_height }
+import ../rules/headcount { herd_size, population }
 import ../rules/ticks
 import ../world { World }
 import ./lens { Lens }

@@ -1,4 +1,5 @@
 import shading { vec2 }
+import ./layout { Layout }
 import ./towers { settle }
 
 test "blooms open where the least has been grazed" (seed: u8) {
@@ -10,7 +11,7 @@ test "blooms open where the least has been grazed" (seed: u8) {
     _ = pasture.give(at, spared.find_where(place => (place - at).length() < 6) else 1000, [])
   }
 
-  expect sites(pasture, plain, seed) == spared[..3]
+  expect at_dawn(pasture, plain, seed) == spared[..3]
 }
 
 test "blooms are on the plain, and clear of each other and of towers that are still rising" (
@@ -19,7 +20,7 @@ test "blooms are on the plain, and clear of each other and of towers that are st
 ) {
   var plain = Plain.settled(false)
   for (x, y) in places { _ = plain.raise(vec2(F32(x) / 2, F32(y) / 3), 16) }
-  found = sites(Pasture(plain.extent), plain, seed)
+  found = at_dawn(Pasture(plain.extent), plain, seed)
   settle(edit plain)
   expect found.size == 3
   for k, site in found {
@@ -33,8 +34,8 @@ test "where there's no room, fewer open" {
   var strip = Plain(vec2(20, 8)), yard = Plain(vec2(10, 10))
   _ = strip.raise(Vec2.zero(), 16)
   _ = yard.raise(Vec2.zero(), 16)
-  expect sites(Pasture(strip.extent), strip, 1).size == 2
-  expect sites(Pasture(yard.extent), yard, 1).is_empty()
+  expect at_dawn(Pasture(strip.extent), strip, 1).size == 2
+  expect at_dawn(Pasture(yard.extent), yard, 1).is_empty()
 }
 
 test "a moved bloom lands on the nearest corner within two paces that has room, if there is one" (
@@ -51,7 +52,7 @@ test "a moved bloom lands on the nearest corner within two paces that has room, 
         and plain.towers.all(tower => (tower.at - at).length() >= tower.radius() + 6)
     })
 
-  if site_near(wanted, Layout.of(plain.extent), plain, [other]) is some(site) {
+  if near(wanted, Layout.of(plain.extent), plain, [other]) is some(site) {
     expect roomy.has(site) and roomy.all(at => (at - wanted).length() >= (site - wanted).length())
   } else {
     expect roomy.is_empty()
@@ -60,7 +61,7 @@ test "a moved bloom lands on the nearest corner within two paces that has room, 
 
 // The plain is 80 paces by 60, and has another bloom in its middle.
 fn site_beside_one(x: F32, y: F32) -> Vec2? {
-  site_near(vec2(x, y), Layout.of(vec2(40, 30)), Plain(vec2(40, 30)), [Vec2.zero()])
+  near(vec2(x, y), Layout.of(vec2(40, 30)), Plain(vec2(40, 30)), [Vec2.zero()])
 }
 
 test "a moved bloom may touch the plain's edge or another bloom, and gives way by two paces at most" {
