@@ -6,7 +6,7 @@ import ./grazers/grazer { Grazer, belly_unfed, has_chosen, has_learned, has_watc
 import ./grazers/herds { Herds }
 import ./grazers/parade { Parade }
 import ./grazers/scene { Scene }
-import ./land/blooms
+import ./land/blooms { Bloom }
 import ./land/lichen { Lichen }
 import ./land/pasture { Pasture, petals_in }
 import ./land/refuges
@@ -176,7 +176,7 @@ pub fn World.can_move_bloom(self) -> Bool {
 
 // Moves one of the pasture's blooms to about this place. Returns false if there's no room there,
 // nothing left of the bloom, or no move to be had.
-pub fn World.move_bloom(edit self, bloom: Int, wanted: Vec2) -> Bool {
+pub fn World.move_bloom(edit self, bloom: Bloom, wanted: Vec2) -> Bool {
   claim if result {
     old @can_move_bloom() and not @can_move_bloom()
   } else {
@@ -200,13 +200,13 @@ pub fn World.move_bloom(edit self, bloom: Int, wanted: Vec2) -> Bool {
   }
 
   // The move is never spent on a bloom that has been eaten up.
-  claim if result { (old @pasture).has_petals((old @pasture).blooms[bloom]) }
+  claim if result { (old @pasture).has_petals(bloom) }
 
   claim if old @has_tidy_blooms() { @has_tidy_blooms() }
   claim petals_in(@pasture.plots) == petals_in(old @pasture.plots)
   claim every k, before in old @pasture.plots { @pasture.plots[k].lichen == before.lichen }
 
-  if not @can_move_bloom() or not @pasture.has_petals(@pasture.blooms[bloom]) { return false }
+  if not @can_move_bloom() or not @pasture.has_petals(bloom) { return false }
   site = sites.near(wanted, @pasture.layout, @plain, @pasture.blooms_but(bloom)) else return false
   @pasture.move_bloom(bloom, site)
   @day_of_last_move = @sky.day()

@@ -2,6 +2,7 @@ import shading { Vec2, vec2 }
 import ./grazers/gait { Gait }
 import ./grazers/grazer { grazing_at }
 import ./grazers/herds { put, unlearn_all }
+import ./helpers/places { clearing, far_bloom }
 import ./helpers/time { dawn, dusk, run_for, run_until }
 import ./land/pasture { full_lichen, plot_under }
 import ./land/sky { Star, Sun, day_ticks, daylight_ticks }
@@ -324,18 +325,20 @@ test "there's one move a day, by daylight, and neither a refusal nor an unused d
   set_time_limit(2m)
   var world = World(false)
   run_until(edit world, dusk(1))
-  expect not world.can_move_bloom() and not world.move_bloom(0, vec2(-10, -14))
+  expect not world.can_move_bloom() and not world.move_bloom(far_bloom, clearing)
 
   for day in [2, 3] {
     run_until(edit world, dawn(day))
     at_dawn = copy world
     expect world.pasture.blooms.size == 3 and world.pasture.petals_left() == 3 * blooms.food
-    expect not world.move_bloom(0, vec2(22, 4)) and world == at_dawn
-    expect world.move_bloom(0, vec2(-10, -14))
+    first = at_dawn.pasture.blooms[0]
+    expect not world.move_bloom(first, vec2(22, 4)) and world == at_dawn
+    expect world.move_bloom(first, clearing)
 
     // There's room just where it has come from.
+    moved = copy world.pasture.blooms[2]
     while not world.sky.is_night() {
-      expect not world.move_bloom(2, at_dawn.pasture.blooms[0])
+      expect not world.move_bloom(moved, first)
       world.step()
     }
 
@@ -346,8 +349,9 @@ test "there's one move a day, by daylight, and neither a refusal nor an unused d
 test "moving a bloom that has been grazed doesn't refill it, or change what the diary says was eaten" {
   var world = World(false)
   run_until(edit world, dusk(1) - 1)
-  grazed = world.pasture.blooms.find_where(bloom => plot_under(world.pasture, bloom).petals == 0)
-    else panic("the herds pass over a bloom")
+  grazed = copy world.pasture.blooms.first_where(
+    bloom => plot_under(world.pasture, bloom).petals == 0
+  ) else panic("the herds pass over a bloom")
   var moved = copy world
   expect moved.move_bloom(grazed, vec2(-60, -34))
   expect moved.pasture.petals_left() == world.pasture.petals_left()
@@ -372,7 +376,7 @@ test "a hungry grazer dashes to a bloom that's moved into a bare refuge nearby, 
   var world = World(false)
   strip_bare(edit world, Vec2.zero(), 100)
   world.pasture.wither()
-  world.pasture.open_bloom(vec2(50, 0), blooms.food)
+  world.pasture.open_bloom(far_bloom, blooms.food)
 
   // The nearest refuge to its own is 14 paces away.
   (home, nearby) = (vec2(38, -1), vec2(34, 12))
@@ -381,7 +385,7 @@ test "a hungry grazer dashes to a bloom that's moved into a bare refuge nearby, 
   expect Portrait.of(grazer).thought == "Grazing. This shade should last a good while."
   expect grazer.mind.goal()?.food == 0 and (grazer.gait.at - home).length() < 5
 
-  expect world.move_bloom(0, nearby)
+  expect world.move_bloom(far_bloom, nearby)
   live_alone(edit grazer, edit world, 2 * glance_ticks)
   expect Portrait.of(grazer).thought == "Dashing for food, in shade that should last a good while."
 

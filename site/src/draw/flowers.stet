@@ -1,6 +1,6 @@
 // The blooms, each of which is drawn as a bed of flowers that shrink as their plots are eaten.
 import shading { Quad, Rgba, Vec2, direction, rgb, saturate }
-import ../land/blooms
+import ../land/blooms { Bloom }
 import ../land/layout { Layout }
 import ../viewer/turn { Turn }
 import ../world { World }
@@ -39,7 +39,7 @@ pub fn all(world: World, turn: Turn, pixel: F32 = 0) -> List<Flower> {
 }
 
 // They unfold as the suns rise, and wither as they set.
-fn bed_of(bloom: Vec2, world: World, turn: Turn) -> List<Flower> {
+fn bed_of(bloom: Bloom, world: World, turn: Turn) -> List<Flower> {
   (pasture, unfolded) = (world.pasture, saturate(world.sky.daylight() * 8))
   var flowers = List<Flower>()
   for k, at in places_in(bloom, pasture.layout) {
@@ -58,7 +58,7 @@ fn bed_of(bloom: Vec2, world: World, turn: Turn) -> List<Flower> {
 }
 
 // They grow in a spiral, and each plot that it misses has one of its own.
-fn places_in(bloom: Vec2, layout: Layout) -> List<Vec2> {
+fn places_in(bloom: Bloom, layout: Layout) -> List<Vec2> {
   spiral = List.filled_by(flowers_in_a_spiral, k => {
     from_middle = ((F32(k) + 0.5) / flowers_in_a_spiral).sqrt() * (blooms.radius - 0.6)
     bloom + direction(F32(k) * 2.4) * from_middle

@@ -147,7 +147,7 @@ test "a bloom that's nearly eaten, or left only under a tower, shows before and 
   tab.press("m")
   for place in [from, to] { click_at(tab, place) }
   draw_once(tab)
-  expect world.move_bloom(2, to)
+  expect world.move_bloom(from, to)
     and tab.is_disabled("Move a bloom")
     and shows_petal(tab, petals_drawn(world, to))
 }

@@ -54,17 +54,16 @@ pub fn all(viewer: Viewer) -> List<Mark> {
 // ground.
 fn bloom_marks(viewer: Viewer) -> List<Mark> {
   :placing(bloom) = viewer.carry else return []
-  (center, radius) = (viewer.world.pasture.blooms[bloom], blooms.radius + 1)
-  arc(center, radius, 1, 1.2, rgba(0.02, 0.01, 0.08, 1))
-    + arc(center, radius, 1, 0.7, rgba(1, 1, 1, 1))
+  radius = blooms.radius + 1
+  arc(bloom, radius, 1, 1.2, rgba(0.02, 0.01, 0.08, 1))
+    + arc(bloom, radius, 1, 0.7, rgba(1, 1, 1, 1))
 }
 
 // A dashed ring shows the ground that a tower or a bloom would take, or what a tap would pick.
 fn pointer_marks(viewer: Viewer) -> List<Mark> {
   at = viewer.hovered() else return []
   (center, radius) = match (viewer.carry, viewer.grazer_at(at), viewer.tower_at(at)) {
-    (:choosing, _, _) if viewer.bloom_at(at) is some(bloom) =>
-      (viewer.world.pasture.blooms[bloom], blooms.radius + 1)
+    (:choosing, _, _) if viewer.bloom_at(at) is some(bloom) => (bloom, blooms.radius + 1)
     (:choosing, _, _) => (at, blooms.radius / 3)
     (:placing(_), _, _) => (at, blooms.radius)
     (:off, some(grazer), _) => (grazer.gait.at, gait.radius + 1)

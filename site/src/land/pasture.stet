@@ -1,7 +1,7 @@
 // The food on the ground. It's kept plot by plot, and counted in whole crumbs, so that none is ever
 // lost or made by rounding.
 import shading { Vec2 }
-import ./blooms
+import ./blooms { Bloom }
 import ./layout { Layout }
 import ./sky { day_ticks }
 import ./towers { Tower }
@@ -16,11 +16,11 @@ pub data Plot { lichen: LichenCrumbs = full_lichen, petals: Size = 0 }
 
 pub fn Plot.food(self) -> Int { @lichen + @petals }
 
-// `blooms` has the middle of each that has opened today.
+// `blooms` has those that have opened today, even if they've since been eaten up.
 pub type Pasture {
   pub readonly layout: Layout,
   pub readonly plots: List<Plot>,
-  pub readonly blooms: List<Vec2> = [],
+  pub readonly blooms: List<Bloom> = [],
 }
 
 // `extent` is half of the plain's width and height.
@@ -68,17 +68,18 @@ pub fn Pasture.grow(edit self) {
 }
 
 // Opens a bloom that holds this much food.
-pub fn Pasture.open_bloom(edit self, at: Vec2, food: Size) {
-  @blooms.push(at)
-  for plot in blooms.plots_of(at, @layout) { @plots[plot].petals = food / blooms.plot_count }
+pub fn Pasture.open_bloom(edit self, bloom: Bloom, food: Size) {
+  @blooms.push(bloom)
+  for plot in blooms.plots_of(bloom, @layout) { @plots[plot].petals = food / blooms.plot_count }
 }
 
-pub fn Pasture.blooms_but(self, bloom: Int) -> List<Vec2> {
-  @blooms[..bloom] + @blooms[bloom + 1..]
+pub fn Pasture.blooms_but(self, bloom: Bloom) -> List<Bloom> {
+  k = @blooms.find(bloom) else panic("it's one of today's blooms")
+  @blooms[..k] + @blooms[k + 1..]
 }
 
-// Carries what's left of a bloom to a new middle, plot for plot, and puts it last in the list.
-pub fn Pasture.move_bloom(edit self, bloom: Int, to: Vec2) {
+// Moves what's left of a bloom to a new middle, plot for plot, and puts it last in the list.
+pub fn Pasture.move_bloom(edit self, bloom: Bloom, to: Vec2) {
   claim @layout == old @layout and @plots.size == old @plots.size
   claim identical(@blooms, (old self).blooms_but(bloom) + [to])
 
@@ -88,7 +89,7 @@ pub fn Pasture.move_bloom(edit self, bloom: Int, to: Vec2) {
 
   // All of it is lifted before any is put down, since the two places may overlap.
   var lifted = List<Size>()
-  for plot in blooms.plots_of(@blooms[bloom], @layout) {
+  for plot in blooms.plots_of(bloom, @layout) {
     invariant petals_in(@plots) + lifted.sum() == petals_in(old @plots)
 
     lifted.push(replace(edit @plots[plot].petals, 0))
@@ -99,8 +100,7 @@ pub fn Pasture.move_bloom(edit self, bloom: Int, to: Vec2) {
   @blooms = @blooms_but(bloom) + [to]
 }
 
-// Whether any is left of the bloom with this middle.
-pub fn Pasture.has_petals(self, bloom: Vec2) -> Bool {
+pub fn Pasture.has_petals(self, bloom: Bloom) -> Bool {
   blooms.plots_of(bloom, @layout).any(plot => @plots[plot].petals > 0)
 }
 

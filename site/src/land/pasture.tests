@@ -40,7 +40,7 @@ test "a half-eaten bloom moves plot for plot, even onto its old place, and leave
   }
 
   before = copy pasture
-  pasture.move_bloom(0, from + shift)
+  pasture.move_bloom(from, from + shift)
   expect pasture.blooms == [neighbor, from + shift]
   for k, plot in pasture.plots {
     at = pasture.layout.middle_of(k)

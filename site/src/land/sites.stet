@@ -1,6 +1,6 @@
 // Where the day's blooms open, and where one can be moved to.
 import shading { Vec2, random }
-import ./blooms { radius }
+import ./blooms { Bloom, radius }
 import ./layout { Layout }
 import ./pasture { Pasture, full_lichen }
 import ./towers { Plain, radius_for }
@@ -10,9 +10,9 @@ pub const most_blooms = 3
 // A bloom that's moved lands within this many paces of the place that was asked for.
 const leeway: F32 = 2
 
-// The middles of as many blooms as there's room for, least grazed first. The seed picks among
+// As many blooms as there's room for, least grazed first. The seed picks among
 // places that are equally grazed.
-pub fn at_dawn(pasture: Pasture, plain: Plain, seed: Int) -> List<Vec2> {
+pub fn at_dawn(pasture: Pasture, plain: Plain, seed: Int) -> List<Bloom> {
   claim result.size <= most_blooms
   claim every k, site in result { has_room(site, plain, result[..k]) }
   claim are_well_placed(result, plain.extent)
@@ -25,7 +25,7 @@ pub fn at_dawn(pasture: Pasture, plain: Plain, seed: Int) -> List<Vec2> {
     (at, (grazed_around(at, pasture), random(seed *% 10_000 +% plot) + cornered))
   })
 
-  var chosen = List<Vec2>()
+  var chosen = List<Bloom>()
   for (at, _) in corners.sorted_by(((_, rank)) => rank) {
     if chosen.size < most_blooms and has_room(at, plain, chosen) { chosen.push(at) }
   }
@@ -34,7 +34,7 @@ pub fn at_dawn(pasture: Pasture, plain: Plain, seed: Int) -> List<Vec2> {
 }
 
 // The nearest middle to a place that has room for one more bloom, if any is within the leeway.
-pub fn near(wanted: Vec2, layout: Layout, plain: Plain, others: [Vec2]) -> Vec2? {
+pub fn near(wanted: Vec2, layout: Layout, plain: Plain, others: [Bloom]) -> Bloom? {
   claim if result is some(site) {
     (site - wanted).length() <= 2 and has_room(site, plain, others)
   }
@@ -51,7 +51,7 @@ fn grazed_around(at: Vec2, pasture: Pasture) -> Int {
 }
 
 // A tower that's still rising counts at the size that it will be.
-pub fn has_room(at: Vec2, plain: Plain, others: [Vec2]) -> Bool {
+pub fn has_room(at: Vec2, plain: Plain, others: [Bloom]) -> Bool {
   at.x.abs() + radius <= plain.extent.x
     and at.y.abs() + radius <= plain.extent.y
     and others.all(other => (other - at).length() >= 2 * radius)
@@ -61,7 +61,7 @@ pub fn has_room(at: Vec2, plain: Plain, others: [Vec2]) -> Bool {
 }
 
 // Each is wholly on the plain, and no two overlap.
-pub spec fn are_well_placed(middles: [Vec2], extent: Vec2) -> Bool {
+pub spec fn are_well_placed(middles: [Bloom], extent: Vec2) -> Bool {
   every k, at in middles {
     at.x.abs() + radius <= extent.x
       and at.y.abs() + radius <= extent.y

@@ -38,7 +38,7 @@ test "a tap that misses every bloom or finds no room is refused, and the viewer 
 
   tap_at(edit viewer, far_bloom + vec2(5.5, 0))
   for place in [vec2(22, 4), vec2(8, 8), vec2(-66, 20)] { expect is_refused(edit viewer, place) }
-  expect viewer.carry == :placing(0) and viewer.world == World(false)
+  expect viewer.carry == :placing(far_bloom) and viewer.world == World(false)
 
   tap_at(edit viewer, clearing)
   expect viewer.world.pasture.blooms == other_blooms + [clearing]
@@ -56,12 +56,13 @@ test "a bloom can be chosen until it has been eaten up, and others keep clear of
   var viewer = Viewer(1.6)
   viewer.handle(:toggle_carry)
   tamper(edit viewer, (edit world) => strip_bare(edit world, far_bloom, 5.5))
-  expect viewer.bloom_at(far_bloom) == 0
+  expect viewer.bloom_at(far_bloom) == far_bloom
 
   tamper(edit viewer, (edit world) => strip_bare(edit world, far_bloom, 6))
   expect is_refused(edit viewer, far_bloom)
   tap_at(edit viewer, other_blooms[0])
-  expect viewer.carry == :placing(1) and is_refused(edit viewer, far_bloom + vec2(2, 0))
+  expect viewer.carry == :placing(other_blooms[0])
+    and is_refused(edit viewer, far_bloom + vec2(2, 0))
 }
 
 test "a bloom that's eaten up between the two taps doesn't use the move, and another can be chosen" {
@@ -92,7 +93,7 @@ test "dusk calls a move off, and the next dawn brings one move and no more" {
   set_time_limit(2m)
   var viewer = with_far_bloom_chosen()
   watch_until(edit viewer, dusk(1) - 1)
-  expect viewer.carry == :placing(0)
+  expect viewer.carry == :placing(far_bloom)
   viewer.step(each(Pace.usual, Pace.hurried))
   expect viewer.carry == :off
 
@@ -133,7 +134,7 @@ test "a slow tap moves a bloom as a quick one does, and a drag moves only the vi
 
   viewer.handle(:place_sun(:red, Sun { bearing: 1, height: 0.5 }))
   expect viewer.lens.zoom == 2 and viewer.world.sky.sun(:red).bearing.is_near(1, 0.001)
-  expect viewer.carry == :placing(0)
+  expect viewer.carry == :placing(far_bloom)
 
   press_for(edit viewer, clearing, 3 * tap_ticks)
   expect viewer.world.pasture.blooms == other_blooms + [clearing]
@@ -160,7 +161,7 @@ test "a press that's down when a move begins or is called off does nothing, howe
 test "backing out calls off a move before it lets go of a grazer, and letting go leaves the move" {
   var viewer = with_far_bloom_chosen()
   for input in [Input.follow_next, :let_go, :follow_next] { viewer.handle(input) }
-  expect viewer.carry == :placing(0)
+  expect viewer.carry == :placing(far_bloom)
   viewer.handle(:back_out)
   expect viewer.carry == :off and viewer.followed() is not none
   viewer.handle(:back_out)

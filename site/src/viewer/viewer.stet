@@ -3,7 +3,7 @@ import shading { Vec2 }
 import ../draw/creatures
 import ../draw/stones
 import ../grazers/grazer { Grazer }
-import ../land/blooms
+import ../land/blooms { Bloom }
 import ../land/sky { Star, Sun }
 import ../land/towers { Tower, least_height }
 import ../rules/headcount { herd_size, population }
@@ -44,7 +44,7 @@ pub table Pace | ticks: Int {
 }
 
 // How far the viewer has got with moving a bloom. It stays where it is until it has been placed.
-pub type Carry = off | choosing | placing(bloom: Int)
+pub type Carry = off | choosing | placing(Bloom)
 
 // A press keeps what it landed on, since a grazer may have run on by the time that it ends. While a
 // bloom is being moved, a press only points, however long it lasts.
@@ -146,9 +146,7 @@ pub fn Viewer.step(edit self, pace: Pace = :usual) {
   if @carry is not :off and not @world.can_move_bloom() { (@carry, @hand) = (:off, :open) }
 
   // If the chosen bloom has been eaten up, the viewer can choose another.
-  if @carry is :placing(bloom) and not @world.pasture.has_petals(@world.pasture.blooms[bloom]) {
-    @set_carry(:choosing)
-  }
+  if @carry is :placing(bloom) and not @world.pasture.has_petals(bloom) { @set_carry(:choosing) }
 
   // Towers still rise and sink in a pause, so that the viewer can arrange them.
   if pace == :paused { @world.plain.step() }
@@ -229,9 +227,9 @@ fn Viewer.point(edit self, at: Vec2) {
 }
 
 // The bloom that's drawn at a place. Nothing is drawn of one that has been eaten up.
-pub fn Viewer.bloom_at(self, at: Vec2) -> Int? {
+pub fn Viewer.bloom_at(self, at: Vec2) -> Bloom? {
   pasture = @world.pasture
-  pasture.blooms.find_where(
+  pasture.blooms.first_where(
     bloom => (bloom - at).length() <= blooms.radius and pasture.has_petals(bloom)
   )
 }
