@@ -21,7 +21,7 @@ var inputs: List<Input> = []
 pub fn show_on(canvas: HTMLCanvasElement) { @screen = canvas }
 
 pub fn send(input: Input) {
-  if input is :press(_) | :toggle_carry { @shows_hint = false }
+  if input is :press(_) | :toggle_bloom_move { @shows_hint = false }
   if @has_gpu == true { @inputs.push(input) }
 }
 

@@ -47,16 +47,16 @@ test "one point of petals in any plot shows there, and can be picked and moved u
   [flower] = plain_to_see(viewer, far_bloom) else panic("one plot has one flower to see")
   expect layout.plot_at(flower) == layout.plots_within(far_bloom, 6)[last]
 
-  viewer.handle(:toggle_carry)
+  viewer.handle(:toggle_bloom_move)
   for place in [flower, clearing] { tap_at(edit viewer, place) }
   expect plain_to_see(viewer, clearing).size == 1 and has_no_flower(viewer, far_bloom)
 
   eat_down_to(edit world, far_bloom, _ => 0)
   viewer = viewer_of(world)
-  viewer.handle(:toggle_carry)
+  viewer.handle(:toggle_bloom_move)
   tap_at(edit viewer, flower)
   expect has_no_flower(viewer, far_bloom) and viewer.refusal is not none
-  expect viewer.carry == :choosing and viewer.world.can_move_bloom()
+  expect viewer.bloom_move == :choosing and viewer.world.can_move_bloom()
 }
 
 type Hour = dawn | midday | last_light
@@ -93,7 +93,7 @@ test "whatever is left of a bloom, and whatever stands on it, it shows just when
   expect plain_to_see(viewer, far_bloom).is_empty() == not has_petals
   expect has_no_flower(viewer, far_bloom) == not has_petals
 
-  viewer.handle(:toggle_carry)
+  viewer.handle(:toggle_bloom_move)
   for place in [far_bloom, clearing] { tap_at(edit viewer, place) }
   expect viewer.world.can_move_bloom() == not has_petals
   expect plain_to_see(viewer, clearing).is_empty() == not has_petals

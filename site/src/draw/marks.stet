@@ -53,7 +53,7 @@ pub fn all(viewer: Viewer) -> List<Mark> {
 // The bloom that's being moved has a white ring, with dark edges that set it off from sunlit
 // ground.
 fn bloom_marks(viewer: Viewer) -> List<Mark> {
-  :placing(bloom) = viewer.carry else return []
+  :placing(bloom) = viewer.bloom_move else return []
   radius = blooms.radius + 1
   arc(bloom, radius, 1, 1.2, rgba(0.02, 0.01, 0.08, 1))
     + arc(bloom, radius, 1, 0.7, rgba(1, 1, 1, 1))
@@ -62,7 +62,7 @@ fn bloom_marks(viewer: Viewer) -> List<Mark> {
 // A dashed ring shows the ground that a tower or a bloom would take, or what a tap would pick.
 fn pointer_marks(viewer: Viewer) -> List<Mark> {
   at = viewer.hovered() else return []
-  (center, radius) = match (viewer.carry, viewer.grazer_at(at), viewer.tower_at(at)) {
+  (center, radius) = match (viewer.bloom_move, viewer.grazer_at(at), viewer.tower_at(at)) {
     (:choosing, _, _) if viewer.bloom_at(at) is some(bloom) => (bloom, blooms.radius + 1)
     (:choosing, _, _) => (at, blooms.radius / 3)
     (:placing(_), _, _) => (at, blooms.radius)

@@ -18,7 +18,7 @@ test "the dashed ring shows what a tap would pick, or the ground that it would t
   expect_ring(edit viewer, on_stone, vec2(22, 4), 5.18)
   expect_ring(edit viewer, grazer - vec2(0, 0.3), grazer, 2.1)
 
-  viewer.handle(:toggle_carry)
+  viewer.handle(:toggle_bloom_move)
   expect_ring(edit viewer, on_stone, on_stone, 2)
   expect_ring(edit viewer, vec2(52, 2), far_bloom, 7)
 

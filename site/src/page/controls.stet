@@ -40,7 +40,7 @@ fn run(wanted: Action) {
     :pause => session.toggle(:paused)
     :hurry => session.toggle(:hurried)
     :follow => session.send(:follow_next)
-    :move_bloom => toggle_carry()
+    :move_bloom => toggle_bloom_move()
     :back_out if @shows_diary or @shows_help => (@shows_diary, @shows_help) = (false, false)
     :back_out => session.send(:back_out)
     :diary => @shows_diary = true
@@ -49,10 +49,10 @@ fn run(wanted: Action) {
 }
 
 // Both taps are on the plain, so it takes the focus, and the keyboard's ring works at once.
-fn toggle_carry() {
+fn toggle_bloom_move() {
   report = session.report else return
-  if report.can_move_bloom and report.carry is :off { Window.focus("plain") }
-  session.send(:toggle_carry)
+  if report.can_move_bloom and report.bloom_move is :off { Window.focus("plain") }
+  session.send(:toggle_bloom_move)
 }
 
 pub view Controls(report: Report) {
@@ -66,7 +66,7 @@ pub view Controls(report: Report) {
     <Button label="Follow a grazer" on.click={run(:follow)}><Icon name={icons.eye}/></Button>
     <Button
       label="Move a bloom"
-      aria-pressed={report.carry is not :off}
+      aria-pressed={report.bloom_move is not :off}
       disabled={not report.can_move_bloom}
       on.click={run(:move_bloom)}
     >

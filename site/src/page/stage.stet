@@ -14,10 +14,10 @@ fn share_of(event: PointerEvent, x: F64, y: F64) -> Vec2 {
   vec2(F32(x / max(event.width, 1.0)), F32(y / max(event.height, 1.0)))
 }
 
-fn move(event: PointerEvent, motion: Motion) {
+fn move_view(event: PointerEvent, motion: Motion) {
   (about, slide) = (share_of(event, motion.x, motion.y), share_of(event, motion.dx, motion.dy))
   session.send(:cancel)
-  session.send(:move(about, F32(motion.scale), slide))
+  session.send(:move_view(about, F32(motion.scale), slide))
 }
 
 pub view Stage() {
@@ -43,7 +43,7 @@ pub view Stage() {
 
   fn follow(event: PointerEvent) {
     if not event.touch { aim(share_of(event, event.x, event.y)) }
-    if @pointers.move(event) is some(motion) { move(event, motion) }
+    if @pointers.move(event) is some(motion) { move_view(event, motion) }
   }
 
   fn press_key(event: KeyEvent) {
@@ -63,7 +63,7 @@ pub view Stage() {
     wanted = @ring - vec2(F32(motion.dx), F32(motion.dy)) * (10 * ring_step)
     aim(wanted.map(share => share.clamp(ring_margin, 1 - ring_margin)))
     session.send(:cancel)
-    session.send(:move(@ring, F32(motion.scale), @ring - wanted))
+    session.send(:move_view(@ring, F32(motion.scale), @ring - wanted))
   }
 
   fn lift_key(event: KeyEvent) {
@@ -96,7 +96,7 @@ pub view Stage() {
     }
     on.wheel={
       event.prevent_default()
-      move(event, gestures.wheel(event, always_zooms: true))
+      move_view(event, gestures.wheel(event, always_zooms: true))
     }
   ></canvas>
 }

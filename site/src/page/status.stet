@@ -3,9 +3,9 @@
 import ../rules/headcount { population }
 import ../viewer/portrait { families }
 import ../viewer/report { Report }
-import ../viewer/viewer { Carry }
+import ../viewer/viewer { BloomMove }
 
-table prompt_for(carry: Carry) -> Str {
+table prompt_for(bloom_move: BloomMove) -> Str {
   :off        => ""
   :choosing   => "Tap a bloom to move it."
   :placing(_) => "Now tap its new place."
@@ -15,8 +15,8 @@ pub view Status(report: Report, children: view()) {
   <header class="panel status-panel">
     <div class="title">
       <h1>"Between Two Suns"</h1>
-      <div class="prompt" class.asking={report.carry is not :off} role="status">
-        {prompt_for(report.carry)}
+      <div class="prompt" class.asking={report.bloom_move is not :off} role="status">
+        {prompt_for(report.bloom_move)}
       </div>
       <p class="time">{report.time}</p>
     </div>

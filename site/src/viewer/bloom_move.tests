@@ -9,7 +9,7 @@ import ./viewer { Input, Pace, Viewer, set_clock, tamper, tap_ticks }
 
 fn with_far_bloom_chosen() -> Viewer {
   var viewer = Viewer(1.6)
-  viewer.handle(:toggle_carry)
+  viewer.handle(:toggle_bloom_move)
   tap_at(edit viewer, far_bloom)
   viewer
 }
@@ -17,7 +17,8 @@ fn with_far_bloom_chosen() -> Viewer {
 fn is_refused(edit viewer: Viewer, place: Vec2) -> Bool {
   before = copy viewer
   tap_at(edit viewer, place)
-  is_crossed_out(viewer, place) and (viewer.world, viewer.carry) == (before.world, before.carry)
+  is_crossed_out(viewer, place)
+    and (viewer.world, viewer.bloom_move) == (before.world, before.bloom_move)
 }
 
 test "two taps move a bloom, and then taps raise towers again, even after asking for another move" {
@@ -26,19 +27,19 @@ test "two taps move a bloom, and then taps raise towers again, even after asking
   expect viewer.world.pasture.blooms == other_blooms + [clearing]
   expect viewer.world.plain == World(false).plain and not viewer.world.can_move_bloom()
 
-  viewer.handle(:toggle_carry)
+  viewer.handle(:toggle_bloom_move)
   tap_at(edit viewer, building_plot)
-  expect viewer.carry == :off and viewer.world.plain.towers.size == 10
+  expect viewer.bloom_move == :off and viewer.world.plain.towers.size == 10
 }
 
 test "a tap that misses every bloom or finds no room is refused, and the viewer can tap again" {
   var viewer = Viewer(1.6)
-  viewer.handle(:toggle_carry)
+  viewer.handle(:toggle_bloom_move)
   for place in [building_plot, far_bloom + vec2(6.5, 0)] { expect is_refused(edit viewer, place) }
 
   tap_at(edit viewer, far_bloom + vec2(5.5, 0))
   for place in [vec2(22, 4), vec2(8, 8), vec2(-66, 20)] { expect is_refused(edit viewer, place) }
-  expect viewer.carry == :placing(far_bloom) and viewer.world == World(false)
+  expect viewer.bloom_move == :placing(far_bloom) and viewer.world == World(false)
 
   tap_at(edit viewer, clearing)
   expect viewer.world.pasture.blooms == other_blooms + [clearing]
@@ -54,14 +55,14 @@ test "a bloom can be moved onto part or all of its own old place, and that uses 
 
 test "a bloom can be chosen until it has been eaten up, and others keep clear of it even then" {
   var viewer = Viewer(1.6)
-  viewer.handle(:toggle_carry)
+  viewer.handle(:toggle_bloom_move)
   tamper(edit viewer, (edit world) => strip_bare(edit world, far_bloom, 5.5))
   expect viewer.bloom_at(far_bloom) == far_bloom
 
   tamper(edit viewer, (edit world) => strip_bare(edit world, far_bloom, 6))
   expect is_refused(edit viewer, far_bloom)
   tap_at(edit viewer, other_blooms[0])
-  expect viewer.carry == :placing(other_blooms[0])
+  expect viewer.bloom_move == :placing(other_blooms[0])
     and is_refused(edit viewer, far_bloom + vec2(2, 0))
 }
 
@@ -71,7 +72,7 @@ test "a bloom that's eaten up between the two taps doesn't use the move, and ano
   tamper(edit viewer, (edit world) => strip_bare(edit world, far_bloom, 6))
   viewer.step()
   viewer.handle(:release)
-  expect viewer.carry == :choosing and viewer.world.can_move_bloom()
+  expect viewer.bloom_move == :choosing and viewer.world.can_move_bloom()
   expect is_refused(edit viewer, clearing)
 
   for place in [other_blooms[0], clearing] { tap_at(edit viewer, place) }
@@ -81,8 +82,8 @@ test "a bloom that's eaten up between the two taps doesn't use the move, and ano
 test "a move that's called off isn't used up, and the day goes as if nothing had been pressed" {
   set_time_limit(2m)
   var viewer = with_far_bloom_chosen(), untouched = Viewer(1.6)
-  viewer.handle(each(Input.back_out, Input.toggle_carry))
-  expect viewer.carry == :off and viewer.world.can_move_bloom()
+  viewer.handle(each(Input.back_out, Input.toggle_bloom_move))
+  expect viewer.bloom_move == :off and viewer.world.can_move_bloom()
 
   watch_until(edit viewer, dusk(1))
   watch_until(edit untouched, dusk(1))
@@ -93,18 +94,18 @@ test "dusk calls a move off, and the next dawn brings one move and no more" {
   set_time_limit(2m)
   var viewer = with_far_bloom_chosen()
   watch_until(edit viewer, dusk(1) - 1)
-  expect viewer.carry == :placing(far_bloom)
+  expect viewer.bloom_move == :placing(far_bloom)
   viewer.step(each(Pace.usual, Pace.hurried))
-  expect viewer.carry == :off
+  expect viewer.bloom_move == :off
 
-  viewer.handle(:toggle_carry)
+  viewer.handle(:toggle_bloom_move)
   tap_at(edit viewer, building_plot)
-  expect viewer.carry == :off and viewer.world.plain.towers.size == 10
+  expect viewer.bloom_move == :off and viewer.world.plain.towers.size == 10
 
   watch_until(edit viewer, dawn(2))
   opened = copy viewer.world.pasture.blooms
   for (from, to) in [(opened[0], clearing), (opened[1], opened[0])] {
-    viewer.handle(:toggle_carry)
+    viewer.handle(:toggle_bloom_move)
     tap_at(edit viewer, from)
     tap_at(edit viewer, to)
     expect viewer.world.pasture.blooms == [opened[1], opened[2], clearing]
@@ -113,7 +114,7 @@ test "dusk calls a move off, and the next dawn brings one move and no more" {
 
 test "while a bloom is being moved, no tap or hold raises, sinks or follows anything" {
   var viewer = Viewer(1.6)
-  viewer.handle(:toggle_carry)
+  viewer.handle(:toggle_bloom_move)
   if each(false, true) { tap_at(edit viewer, far_bloom) }
 
   on_grazer = copy viewer.world.herds.grazers[0].gait.at
@@ -124,17 +125,20 @@ test "while a bloom is being moved, no tap or hold raises, sinks or follows anyt
 
 test "a slow tap moves a bloom as a quick one does, and a drag moves only the view" {
   var viewer = Viewer(1.6)
-  viewer.handle(:toggle_carry)
+  viewer.handle(:toggle_bloom_move)
   press_for(edit viewer, far_bloom, 3 * tap_ticks)
   for input in [
-    Input.press(vec2(0.4, 0.3)), :cancel, :move(vec2(0.4, 0.3), 2, vec2(0.1, 0)), :release,
+    Input.press(vec2(0.4, 0.3)),
+    :cancel,
+    :move_view(vec2(0.4, 0.3), 2, vec2(0.1, 0)),
+    :release,
   ] {
     viewer.handle(input)
   }
 
   viewer.handle(:place_sun(:red, Sun { bearing: 1, height: 0.5 }))
   expect viewer.lens.zoom == 2 and viewer.world.sky.sun(:red).bearing.is_near(1, 0.001)
-  expect viewer.carry == :placing(far_bloom)
+  expect viewer.bloom_move == :placing(far_bloom)
 
   press_for(edit viewer, clearing, 3 * tap_ticks)
   expect viewer.world.pasture.blooms == other_blooms + [clearing]
@@ -147,7 +151,7 @@ test "a press that's down when a move begins or is called off does nothing, howe
   var viewer = if interruption == :begun { Viewer(1.6) } else { with_far_bloom_chosen() }
   viewer.handle(:press(uv_of(viewer, building_plot)))
   match interruption {
-    :begun => viewer.handle(:toggle_carry)
+    :begun => viewer.handle(:toggle_bloom_move)
     :called_off => viewer.handle(:back_out)
     :dusk => set_clock(edit viewer, dusk(1) - 1)
   }
@@ -161,9 +165,9 @@ test "a press that's down when a move begins or is called off does nothing, howe
 test "backing out calls off a move before it lets go of a grazer, and letting go leaves the move" {
   var viewer = with_far_bloom_chosen()
   for input in [Input.follow_next, :let_go, :follow_next] { viewer.handle(input) }
-  expect viewer.carry == :placing(far_bloom)
+  expect viewer.bloom_move == :placing(far_bloom)
   viewer.handle(:back_out)
-  expect viewer.carry == :off and viewer.followed() is not none
+  expect viewer.bloom_move == :off and viewer.followed() is not none
   viewer.handle(:back_out)
   expect viewer.followed() is none
 }
@@ -173,7 +177,7 @@ type Gesture = toggle | back_out | bloom(u8) | tap(u8, u8) | turn_phone | late
 
 fn make(edit viewer: Viewer, gesture: Gesture) {
   match gesture {
-    :toggle => viewer.handle(:toggle_carry)
+    :toggle => viewer.handle(:toggle_bloom_move)
     :back_out => viewer.handle(:back_out)
     :bloom(k) => if copy viewer.world.pasture.blooms.get(k % 3) is some(at) {
       tap_at(edit viewer, at)

@@ -5,7 +5,7 @@ import ../land/sky { Sky, Star, Sun, daylight_ticks, day_ticks }
 import ../rules/headcount { herd_count }
 import ../rules/ticks
 import ./portrait { Portrait }
-import ./viewer { Carry, Viewer }
+import ./viewer { BloomMove, Viewer }
 
 // `bellies` has each herd's mean, in percent.
 pub data Report {
@@ -17,7 +17,7 @@ pub data Report {
   suns: [Sun; 2],
   followed: Portrait?,
   can_move_bloom: Bool,
-  carry: Carry,
+  bloom_move: BloomMove,
   diary: List<Entry>,
 }
 
@@ -36,7 +36,7 @@ pub fn Report.of(viewer: Viewer) -> Report {
     suns: [turn.sun(world.sky.sun(:red)), turn.sun(world.sky.sun(:blue))],
     followed: viewer.followed().map(grazer => Portrait.of(grazer)),
     can_move_bloom: world.can_move_bloom(),
-    carry: viewer.carry,
+    bloom_move: viewer.bloom_move,
     diary: world.diary.entries,
   }
 }

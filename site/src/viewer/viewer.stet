@@ -28,12 +28,12 @@ pub type Input =
   | press(Vec2)
   | release
   | cancel
-  | move(about: Vec2, scale: F32, slide: Vec2)
+  | move_view(about: Vec2, scale: F32, slide: Vec2)
   | place_sun(Star, Sun)
   | nudge_sun(Star, turn: F32, lift: F32)
   | follow_next
   | let_go
-  | toggle_carry
+  | toggle_bloom_move
   | back_out
 
 // `ticks` is how many of the world's pass in each of the viewer's.
@@ -44,7 +44,7 @@ pub table Pace | ticks: Int {
 }
 
 // How far the viewer has got with moving a bloom. It stays where it is until it has been placed.
-pub type Carry = off | choosing | placing(Bloom)
+pub type BloomMove = off | choosing | placing(Bloom)
 
 // A press keeps what it landed on, since a grazer may have run on by the time that it ends. While a
 // bloom is being moved, a press only points, however long it lasts.
@@ -62,14 +62,14 @@ pub type Viewer {
   pub readonly world: World,
   pub readonly lens: Lens,
   pub readonly refusal: (Vec2, Int)? = none,
-  pub readonly carry: Carry = :off,
+  pub readonly bloom_move: BloomMove = :off,
   hand: Hand = :open,
   pointer: Vec2? = none,
   following: Int? = none,
   wanted_zoom: F32? = none,
 }
   // A move is only ever under way while there's one to be had, and then no press builds or follows.
-  claim if @carry is :off {
+  claim if @bloom_move is :off {
     @hand is not :pointing(_)
   } else {
     @world.can_move_bloom() and @hand is :open | :pointing(_)
@@ -97,18 +97,18 @@ pub fn Viewer.handle(edit self, input: Input) {
 
   // Beginning a move or calling it off leaves the world alone, and so does a tap that moves
   // nothing.
-  claim if input is :toggle_carry | :back_out { identical(@world, old @world) }
-  claim if old @carry is not :off and input is :press(_) | :release {
+  claim if input is :toggle_bloom_move | :back_out { identical(@world, old @world) }
+  claim if old @bloom_move is not :off and input is :press(_) | :release {
     identical(@world.plain, old @world.plain)
       and @following == old @following
-      and (identical(@world, old @world) or @carry is :off)
+      and (identical(@world, old @world) or @bloom_move is :off)
   }
 
   match input {
     :hover(uv) => @pointer = uv
     :press(uv) => {
       at = @lens.place_at(uv)
-      @hand = if @carry is :off { :pressing(at, @target_at(at), 0) } else { :pointing(at) }
+      @hand = if @bloom_move is :off { :pressing(at, @target_at(at), 0) } else { :pointing(at) }
     }
     :release => match replace(edit @hand, :open) {
       :pressing(at, target, _) => @tap(at, target)
@@ -116,16 +116,16 @@ pub fn Viewer.handle(edit self, input: Input) {
       :open | :raising(_) => {}
     }
     :cancel => @hand = :open
-    :move(about, scale, slide) => {
+    :move_view(about, scale, slide) => {
       @lens.move(about, scale, slide)
       @wanted_zoom = none
     }
     :follow_next => @follow((@following.map(id => id + follow_stride) else 0) % population)
     :let_go => @let_go()
-    :toggle_carry => if @world.can_move_bloom() {
-      @set_carry(if @carry is :off { :choosing } else { :off })
+    :toggle_bloom_move => if @world.can_move_bloom() {
+      @set_bloom_move(if @bloom_move is :off { :choosing } else { :off })
     }
-    :back_out => if @carry is :off { @let_go() } else { @set_carry(:off) }
+    :back_out => if @bloom_move is :off { @let_go() } else { @set_bloom_move(:off) }
     :place_sun(star, sun) => @world.sky.place(star, @lens.turn().undone().sun(sun))
     :nudge_sun(star, turn, lift) => {
       Sun { bearing, height } = @world.sky.sun(star)
@@ -143,10 +143,14 @@ pub fn Viewer.step(edit self, pace: Pace = :usual) {
   for _ in 0..pace.ticks { @world.step() }
 
   // Dusk calls a move off.
-  if @carry is not :off and not @world.can_move_bloom() { (@carry, @hand) = (:off, :open) }
+  if @bloom_move is not :off and not @world.can_move_bloom() {
+    (@bloom_move, @hand) = (:off, :open)
+  }
 
   // If the chosen bloom has been eaten up, the viewer can choose another.
-  if @carry is :placing(bloom) and not @world.pasture.has_petals(bloom) { @set_carry(:choosing) }
+  if @bloom_move is :placing(bloom) and not @world.pasture.has_petals(bloom) {
+    @set_bloom_move(:choosing)
+  }
 
   // Towers still rise and sink in a pause, so that the viewer can arrange them.
   if pace == :paused { @world.plain.step() }
@@ -208,19 +212,19 @@ fn Viewer.raise(edit self, at: Vec2, height: F32) -> Int? {
 fn Viewer.refuse(edit self, at: Vec2) { @refusal = (at, ticks.per_second) }
 
 // A press that's still down was meant for something else, so it's dropped.
-fn Viewer.set_carry(edit self, carry: Carry) {
-  proved require carry is :off or @world.can_move_bloom()
+fn Viewer.set_bloom_move(edit self, bloom_move: BloomMove) {
+  proved require bloom_move is :off or @world.can_move_bloom()
 
-  (@carry, @hand) = (carry, :open)
+  (@bloom_move, @hand) = (bloom_move, :open)
 }
 
 fn Viewer.point(edit self, at: Vec2) {
-  proved require @carry is not :off and @hand is :open
+  proved require @bloom_move is not :off and @hand is :open
 
-  if @carry is :placing(bloom) {
-    if @world.move_bloom(bloom, at) { @carry = :off } else { @refuse(at) }
+  if @bloom_move is :placing(bloom) {
+    if @world.move_bloom(bloom, at) { @bloom_move = :off } else { @refuse(at) }
   } else if @bloom_at(at) is some(bloom) {
-    @set_carry(:placing(bloom))
+    @set_bloom_move(:placing(bloom))
   } else {
     @refuse(at)
   }

@@ -120,7 +120,7 @@ fn meddle(edit viewer: Viewer, meddling: Meddling) {
     :hold(x, y) => press_for(edit viewer, viewer.lens.place_at(share(x, y)), 150)
     :sun(star, turn, lift) =>
       viewer.handle(:place_sun(star, Sun { bearing: F32(turn) / 40, height: F32(lift) / 100 - 1 }))
-    :zoom(x, y, scale) => viewer.handle(:move(share(x, y), F32(scale) / 64, share(y, x)))
+    :zoom(x, y, scale) => viewer.handle(:move_view(share(x, y), F32(scale) / 64, share(y, x)))
     :follow => viewer.handle(:follow_next)
     :dusk => set_clock(edit viewer, dusk(1) - 30)
   }
