@@ -7,7 +7,7 @@ import ./grazers/herds { Herds }
 import ./grazers/parade { Parade }
 import ./grazers/scene { Scene }
 import ./land/blooms { Bloom }
-import ./land/lichen { Lichen }
+import ./land/figures { Figures }
 import ./land/pasture { Pasture, petals_in }
 import ./land/refuges
 import ./land/shade { Shade, Shadow }
@@ -27,7 +27,7 @@ pub type World {
   pub plain: Plain,
   pub readonly herds: Herds,
   pub readonly pasture: Pasture,
-  pub readonly lichen: Lichen = Lichen(),
+  pub readonly figures: Figures = Figures(),
   pub readonly diary: Diary = Diary(),
   parade: Parade? = none,
   day_of_last_move: Int? = none,
@@ -144,7 +144,7 @@ pub fn World.step(edit self) {
   @herds.step(scene)
   @pasture.grow()
   @herds.feed(edit @pasture, scene)
-  @graze()
+  @crop_figures()
   @sky.step()
   @plain.step()
   if @sky.since_dawn() == 0 { @open_blooms() }
@@ -223,21 +223,21 @@ fn World.lead_parade(edit self) {
   }
 }
 
-fn World.graze(edit self) {
-  // Lichen is only cropped under a grazer that can rest.
-  claim before Lichen.crop(_, _, _, at, _) {
+fn World.crop_figures(edit self) {
+  // A line is only cropped under a grazer that can rest.
+  claim before Figures.crop(_, _, _, at, _) {
     any grazer in old @herds.grazers { identical(grazer.gait.at, at) and grazer.body.can_rest() }
   }
 
   for grazer in @herds.grazers {
     if grazer.is_grazing() and @parade?.is_breaking_up() != true {
-      @lichen.crop(grazer.id, grazer.herd, grazer.gait.at, @sky.tick)
+      @figures.crop(grazer.id, grazer.herd, grazer.gait.at, @sky.tick)
     } else {
-      @lichen.lift(grazer.id)
+      @figures.lift(grazer.id)
     }
   }
 
-  if @sky.tick % ticks.per_second == 0 { @lichen.regrow(@sky.tick) }
+  if @sky.tick % ticks.per_second == 0 { @figures.drop_faded(@sky.tick) }
 }
 
 fn World.scene(self) -> Scene {

@@ -65,19 +65,20 @@ test "the herds get through a day by dashing between refuges" (is_tall: Bool) {
   expect world.herds.census().above > population / 2
 }
 
-test "lichen is cropped only where both suns are hidden, and nobody walks through stone" {
+test "lines are cropped only where both suns are hidden, and nobody walks through stone" {
   set_time_limit(2m)
   var world = World(false)
   while not world.sky.is_night() {
     (shade, tick) = (world.shade(), u32(world.sky.tick))
     neighbors = world.herds.neighbors(world.sky)
     world.step()
-    for bite in reverse world.lichen.bites {
-      if bite.tick != tick { break }
+    for stroke in reverse world.figures.strokes {
+      if stroke.tick != tick { break }
       for star in Star.all {
-        expect shade.hides(star, bite.to)
+        expect shade.hides(star, stroke.to)
           or neighbors.any(
-            other => other.shadow(star).depth(bite.to) >= 0 and other.is_sunward_of(bite.to, star)
+            other => other.shadow(star).depth(stroke.to) >= 0
+              and other.is_sunward_of(stroke.to, star)
           )
       }
     }
@@ -87,7 +88,7 @@ test "lichen is cropped only where both suns are hidden, and nobody walks throug
     }
   }
 
-  expect world.lichen.bites.size > 5000
+  expect world.figures.strokes.size > 5000
 }
 
 // Adds up every grazer's heat at every tick of eight days. One unlucky burrowing can outweigh
@@ -184,9 +185,10 @@ test "at night each herd crops a rosette in a clearing of its own" {
 
   rosettes = world.parade?.rosettes else panic("it's night")
   for herd, rosette in rosettes {
-    bites = world.lichen.bites.filter(bite => bite.tick >= since and Int(bite.herd) == herd)
-    expect bites.size > 300
-    expect bites.all(bite => (bite.to - rosette.center).length() < rosette.radius + 1.5)
+    strokes =
+      world.figures.strokes.filter(stroke => stroke.tick >= since and Int(stroke.herd) == herd)
+    expect strokes.size > 300
+    expect strokes.all(stroke => (stroke.to - rosette.center).length() < rosette.radius + 1.5)
     for other in rosettes[..herd] {
       expect (other.center - rosette.center).length() > other.radius + rosette.radius
     }
@@ -241,7 +243,8 @@ test "a belly holds still in a burrow and all night, and the rosettes cost the g
 
   world.pasture = Pasture(world.plain.extent)
   run_until(edit world, dawn(2))
-  expect world.lichen.bites.count(bite => bite.tick > daylight_ticks and bite.herd == 0) > 300
+  expect world.figures.strokes.count(stroke => stroke.tick > daylight_ticks and stroke.herd == 0)
+    > 300
   expect world.herds.grazers[0].belly == 35 * one_percent
   expect world.pasture.plots.all(plot => plot.lichen == full_lichen)
 }

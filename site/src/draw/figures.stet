@@ -3,7 +3,7 @@
 import gpu
 import graphics { Frame, Sampler, Texture }
 import shading { Camera2d, Quad, Rgb, Rgba, Vec2, log2, saturate }
-import ../land/lichen { Bite }
+import ../land/figures { Stroke }
 import ../rules/headcount { herd_count }
 import ../viewer/turn { Turn }
 import ../world { World }
@@ -29,13 +29,17 @@ pub fn draw_map(
     (edit pass) => {
       pass.camera = camera
       pass.draw_quads(
-        gpu.Buffer.of(world.lichen.bites),
+        gpu.Buffer.of(world.figures.strokes),
         :max,
-        bite => Quad.stroke(turn.place(bite.from), turn.place(bite.to), widest + 0.1 + light.pixel),
-        (pixel, bite) => mark(
-          bite,
+        stroke => Quad.stroke(
+          turn.place(stroke.from),
+          turn.place(stroke.to),
+          widest + 0.1 + light.pixel,
+        ),
+        (pixel, stroke) => mark(
+          stroke,
           turn.undone().place(pixel.position_2d()),
-          bite.freshness(now),
+          stroke.freshness(now),
           light,
         ),
       )
@@ -57,15 +61,15 @@ pub fn glow_at(map: Texture, uv: Vec2, light: Light) -> Rgb {
   (map.sample(uv) + halo).rgb() * light.night()
 }
 
-// As the lichen closes over a line, it gets both thinner and fainter. By day it's
-// finer and fades sooner, so that the ground shows through.
-fn mark(bite: Bite, at: Vec2, freshness: F32, light: Light) -> Rgba {
+// As a line ages, it gets both thinner and fainter. By day it's finer and fades sooner, so that the
+// ground shows through.
+fn mark(stroke: Stroke, at: Vec2, freshness: F32, light: Light) -> Rgba {
   nibbles = (shading.noise(at * 3.5) - 0.5) * 0.13 * freshness * light.night()
-  distance = distance_to_line(at, bite.from, bite.to) + nibbles
+  distance = distance_to_line(at, stroke.from, stroke.to) + nibbles
   width = widest * (0.2 + 0.8 * freshness.powi(2)) * (1 - light.daylight * 0.55)
   strength =
     shading.mix(saturate(freshness * 1.3), saturate(freshness.powi(2) * 1.25), light.daylight)
   bareness = light.coverage(width - distance) * strength
-  coat = coats[bite.herd % herd_count]
+  coat = coats[stroke.herd % herd_count]
   (coat * coat * (0.22 + freshness.powi(8) * 0.48)).opaque() * bareness
 }

@@ -47,32 +47,33 @@ test "by day each line has its herd's color, in sun or shadow, and bare ground i
   var world = world_on_page()
   tab = open_world()
   skip(tab, edit world, 20)
-  lines = world.lichen.bites.filter(bite => {
-    is_mid_pixel(bite.to)
-      and plots_around(world, bite.to).all(plot => plot.petals == 0)
-      and world.lichen.bites.all(
-        other => other.herd == bite.herd or (other.to - bite.to).length() > 1
+  lines = world.figures.strokes.filter(stroke => {
+    is_mid_pixel(stroke.to)
+      and plots_around(world, stroke.to).all(plot => plot.petals == 0)
+      and world.figures.strokes.all(
+        other => other.herd == stroke.herd or (other.to - stroke.to).length() > 1
       )
   })
 
   for herd, coat in creatures.coats {
-    bite = lines.last_where(bite => Int(bite.herd) == herd and light_due(world, bite.to) == :sunlit)
-      else panic("every herd has left a trail")
-    expect brightest(color_of(tab, bite.to)) > 180 and is_like(color_of(tab, bite.to), coat)
+    stroke = lines.last_where(
+      stroke => Int(stroke.herd) == herd and light_due(world, stroke.to) == :sunlit
+    ) else panic("every herd has left a trail")
+    expect brightest(color_of(tab, stroke.to)) > 180 and is_like(color_of(tab, stroke.to), coat)
   }
 
   // Every coat has more green than the ground has in either shadow.
   for look in [Look.red, Look.blue] {
-    bite =
-      lines.last_where(bite => light_due(world, bite.to) == look) else panic("trails cross both")
-    expect color_of(tab, bite.to).g > 125
+    stroke = lines.last_where(stroke => light_due(world, stroke.to) == look)
+      else panic("trails cross both")
+    expect color_of(tab, stroke.to).g > 125
   }
 
   places = all_over_the_plain()
   bare = places.first_where(place => {
     light_due(world, place) == :sunlit
       and plots_around(world, place).all(plot => plot.food() < full_lichen / 10)
-      and world.lichen.bites.all(bite => (bite.to - place).length() > 0.6)
+      and world.figures.strokes.all(stroke => (stroke.to - place).length() > 0.6)
   }) else panic("the herds have stripped some ground")
 
   expect color_of(tab, bare).g < 140 and color_of(tab, vec2(-55, -25)).g > 155
@@ -87,15 +88,15 @@ test "at night the ground is dark, and each herd's rosette glows in its color" {
   expect tab.has_text(css(".time"), "Night 1") and tab.count(css(".hint")) == 0
   uncropped = List
       .filled_by(30, k => vec2(-66, F32(38 - k)))
-      .first_where(place => world.lichen.bites.all(bite => (bite.to - place).length() > 3))
+      .first_where(place => world.figures.strokes.all(stroke => (stroke.to - place).length() > 3))
     else panic("the herds can't crop it all in a day")
   expect world.sky.is_night() and brightest(color_of(tab, uncropped)) < 90
 
   for herd, coat in creatures.coats {
-    bite = world.lichen.bites.last_where(
-      bite => Int(bite.herd) == herd and light_due(world, bite.to) is not none
-    ) else panic("every herd has been eating")
-    color = color_of(tab, bite.to)
+    stroke = world.figures.strokes.last_where(
+      stroke => Int(stroke.herd) == herd and light_due(world, stroke.to) is not none
+    ) else panic("every herd has been cropping its rosette")
+    color = color_of(tab, stroke.to)
     expect brightest(color) > 170 and is_like(color, coat)
   }
 }
@@ -236,14 +237,14 @@ test "left alone until day 7, most grazers are in groups of one color, with thei
   expect tab.texts(css(".time")) == ["Day 7 · night in 0:40"]
   for herd in Set.of(looping.map(grazer => grazer.herd)) {
     // This is the newest piece of its line that fills a pixel and is clear of all else.
-    bite = world.lichen.bites.last_where(bite => {
-      Int(bite.herd) == herd
-        and is_mid_pixel(bite.to, framing)
-        and light_due(world, bite.to) is not none
+    stroke = world.figures.strokes.last_where(stroke => {
+      Int(stroke.herd) == herd
+        and is_mid_pixel(stroke.to, framing)
+        and light_due(world, stroke.to) is not none
     }) else panic("it has been grazing")
 
-    expect world.sky.tick - Int(bite.tick) < 20 * ticks.per_second
-    color = color_of(tab, bite.to, framing)
+    expect world.sky.tick - Int(stroke.tick) < 20 * ticks.per_second
+    color = color_of(tab, stroke.to, framing)
     expect brightest(color) > 180 and is_like(color, creatures.coats[herd])
   }
 }

@@ -33,6 +33,8 @@ pub fn Memory.glance(edit self, from: Vec2, refuges: [Refuge]) {
   claim is_glance(old self, self, from, refuges)
   claim @sightings.size == refuges.count(refuge => (refuge.center - from).length() <= sight)
 
+  // The nearest come first, and that settles ties. Of two refuges that seem equally good, `choose`
+  // and `Mind.home` both take the earlier one. The picture draws their rings in this order too.
   in_sight = refuges
     .filter(refuge => (refuge.center - from).length() <= sight)
     .sorted_by(refuge => (refuge.center - from).length())

@@ -161,13 +161,13 @@ fn Mind.going_to(self, seen: Sighting, me: Thinker, scene: Scene) -> Prospect {
 }
 
 // It likes to be with its own herd, and dislikes a crush. It also likes a refuge that drifts, since
-// that keeps bringing fresh lichen.
+// that keeps bringing fresh lichen. The food that it has seen there is weighed apart, by `choose`.
 fn appeal_of(seen: Sighting, me: Thinker, scene: Scene) -> Appeal {
   company = scene.neighbors.filter(other => other.refuge == seen.id and other.id != me.id)
   friends = company.count(other => other.herd == me.herd)
   crush = max(F32(company.size + 1) - seen.area / elbow_room, 0)
-  food = min(seen.drift.length(), 1) * 9
-  seconds = food + F32(friends) * 1.6 - F32(company.size - friends) * 0.5 - crush * 1.6
+  for_drift = min(seen.drift.length(), 1) * 9
+  seconds = for_drift + F32(friends) * 1.6 - F32(company.size - friends) * 0.5 - crush * 1.6
   (seconds * ticks.per_second).to_int_clamped(-ticks.horizon, ticks.horizon)
 }
 

@@ -20,7 +20,7 @@ pub fn at_dawn(pasture: Pasture, plain: Plain, seed: Int) -> List<Bloom> {
   corners = List.filled_by(pasture.plots.size, plot => {
     at = pasture.layout.corner_of(plot)
 
-    // The panels are in the corners of the window, so those come last among equals.
+    // Equals are drawn by lot, with the odds against those toward the corners of the plain.
     cornered = (at.x / plain.extent.x * at.y / plain.extent.y).abs()
     (at, (grazed_around(at, pasture), random(seed *% 10_000 +% plot) + cornered))
   })
