@@ -62,13 +62,13 @@ fn bloom_marks(viewer: Viewer) -> List<Mark> {
 // A dashed ring shows the ground that a tower or a bloom would take, or what a tap would pick.
 fn pointer_marks(viewer: Viewer) -> List<Mark> {
   at = viewer.hovered() else return []
-  (center, radius) = match (viewer.bloom_move, viewer.grazer_at(at), viewer.tower_at(at)) {
-    (:choosing, _, _) if viewer.bloom_at(at) is some(bloom) => (bloom, blooms.radius + 1)
-    (:choosing, _, _) => (at, blooms.radius / 3)
-    (:placing(_), _, _) => (at, blooms.radius)
-    (:off, some(grazer), _) => (grazer.gait.at, gait.radius + 1)
-    (:off, _, some(tower)) => (tower.at, tower.radius() + 1)
-    else => (at, towers.radius_for(usual_height))
+  (center, radius) = match viewer.target_at(at) {
+    :grazer(_, middle) => (middle, gait.radius + 1)
+    :tower(tower) => (tower.at, tower.radius() + 1)
+    :ground => (at, towers.radius_for(usual_height))
+    :bloom(bloom) => (bloom, blooms.radius + 1)
+    :no_bloom => (at, blooms.radius / 3)
+    :new_place_for(_) => (at, blooms.radius)
   }
 
   ring = arc(center, radius, 1, 0.22, rgba(1, 1, 1, 0.8))

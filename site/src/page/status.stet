@@ -1,9 +1,9 @@
 // The title, the time of day, the census and the herds' bellies. While a bloom is being moved, a
 // line over the title says which tap is wanted, so that it hides none of the plain.
 import ../rules/headcount { population }
+import ../viewer/bloom_move { BloomMove }
 import ../viewer/portrait { families }
 import ../viewer/report { Report }
-import ../viewer/viewer { BloomMove }
 
 table prompt_for(bloom_move: BloomMove) -> Str {
   :off        => ""

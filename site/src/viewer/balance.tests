@@ -42,7 +42,8 @@ fn tend(edit viewer: Viewer) {
       // It builds a little ahead of the sun, so that the shadow sweeps right across.
       place = bloom + direction(sun.bearing + 3 / paces) * paces
       var trial = copy viewer.world.plain
-      if viewer.grazer_at(place) is none and trial.raise(place, usual_height) is not none {
+      if viewer.target_at(place) is not :grazer(_, _)
+          and trial.raise(place, usual_height) is not none {
         return tap_at(edit viewer, place)
       }
     }

@@ -57,7 +57,7 @@ test "a bloom can be chosen until it has been eaten up, and others keep clear of
   var viewer = Viewer(1.6)
   viewer.handle(:toggle_bloom_move)
   tamper(edit viewer, (edit world) => strip_bare(edit world, far_bloom, 5.5))
-  expect viewer.bloom_at(far_bloom) == far_bloom
+  expect viewer.target_at(far_bloom) == :bloom(far_bloom)
 
   tamper(edit viewer, (edit world) => strip_bare(edit world, far_bloom, 6))
   expect is_refused(edit viewer, far_bloom)

@@ -4,8 +4,9 @@ import ../grazers/herds { Census }
 import ../land/sky { Sky, Star, Sun, daylight_ticks, day_ticks }
 import ../rules/headcount { herd_count }
 import ../rules/ticks
+import ./bloom_move { BloomMove }
 import ./portrait { Portrait }
-import ./viewer { BloomMove, Viewer }
+import ./viewer { Viewer }
 
 // `bellies` has each herd's mean, in percent.
 pub data Report {

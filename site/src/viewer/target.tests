@@ -1,6 +1,5 @@
 // What a tap picks, where grazers and towers are drawn over each other or move under a finger.
 import shading { Vec2, vec2 }
-import ../draw/creatures
 import ../draw/light { Light }
 import ../helpers/taps { after_tap, press_for }
 import ../helpers/time { dusk, watch_for, watch_until }

@@ -1,15 +1,14 @@
 // The world, and all that the person who's watching it can do to it.
 import shading { Vec2 }
-import ../draw/creatures
-import ../draw/stones
 import ../grazers/grazer { Grazer }
-import ../land/blooms { Bloom }
 import ../land/sky { Star, Sun }
 import ../land/towers { Tower, least_height }
 import ../rules/headcount { herd_size, population }
 import ../rules/ticks
 import ../world { World }
+import ./bloom_move { BloomMove }
 import ./lens { Lens }
+import ./target { Target }
 
 pub const usual_height: F32 = 16
 
@@ -43,13 +42,8 @@ pub table Pace | ticks: Int {
   hurried      | 3
 }
 
-// How far the viewer has got with moving a bloom. It stays where it is until it has been placed.
-pub type BloomMove = off | choosing | placing(Bloom)
-
 // A press keeps what it landed on, since a grazer may have run on by the time that it ends. While a
 // bloom is being moved, a press only points, however long it lasts.
-type Target = grazer(Int) | tower(Int) | ground
-
 type Hand =
   | open
   | pressing(at: Vec2, target: Target, held: Int)
@@ -74,6 +68,8 @@ pub type Viewer {
   } else {
     @world.can_move_bloom() and @hand is :open | :pointing(_)
   }
+  // Nor does any other press pick a bloom or its new place.
+  claim if @hand is :pressing(_, picked, _) { picked is :grazer(_, _) | :tower(_) | :ground }
 
 pub fn Viewer.new(aspect: F32) -> Viewer {
   world = World(aspect < 1)
@@ -111,8 +107,8 @@ pub fn Viewer.handle(edit self, input: Input) {
       @hand = if @bloom_move is :off { :pressing(at, @target_at(at), 0) } else { :pointing(at) }
     }
     :release => match replace(edit @hand, :open) {
-      :pressing(at, target, _) => @tap(at, target)
-      :pointing(at) => @point(at)
+      :pressing(at, picked, _) => @tap(at, picked)
+      :pointing(at) => @tap(at, @target_at(at))
       :open | :raising(_) => {}
     }
     :cancel => @hand = :open
@@ -160,16 +156,29 @@ pub fn Viewer.step(edit self, pace: Pace = :usual) {
   }
 }
 
-fn Viewer.target_at(self, at: Vec2) -> Target {
-  if @grazer_at(at) is some(grazer) { return :grazer(grazer.id) }
-  if @tower_at(at) is some(tower) { :tower(tower.id) } else { :ground }
+pub fn Viewer.target_at(self, at: Vec2) -> Target {
+  Target.at(at, @world, @lens.turn(), @followed(), @bloom_move)
 }
 
-fn Viewer.tap(edit self, at: Vec2, target: Target) {
-  match target {
-    :grazer(id) => @follow(id)
-    :tower(id) => @world.plain.sink(id)
+pub fn Viewer.tower_at(self, at: Vec2) -> Tower? {
+  target.tower_at(at, @world.plain.towers, @lens.turn())
+}
+
+fn Viewer.tap(edit self, at: Vec2, picked: Target) {
+  proved require @hand is :open
+  proved require if picked is :bloom(_) { @world.can_move_bloom() }
+
+  match picked {
+    :grazer(id, _) => @follow(id)
+    :tower(tower) => @world.plain.sink(tower.id)
     :ground => _ = @raise(at, usual_height)
+    :bloom(bloom) => @set_bloom_move(:placing(bloom))
+    :no_bloom => @refuse(at)
+    :new_place_for(bloom) => if @world.move_bloom(bloom, at) {
+      @bloom_move = :off
+    } else {
+      @refuse(at)
+    }
   }
 }
 
@@ -181,19 +190,11 @@ fn Viewer.let_go(edit self) {
 
 pub fn Viewer.followed(self) -> read Grazer? { @world.herds.grazers.get(try @following) }
 
-// The grazer that's drawn at a place, over stone too. Away from the stone, close by will do.
-pub fn Viewer.grazer_at(self, at: Vec2) -> Grazer? {
-  if creatures.drawn_at(@world, @lens.turn(), @followed(), at) is some(grazer) { return grazer }
-  if @tower_at(at) is not none { return none }
-  nearest = try @world.herds.grazers.min_by(grazer => (grazer.gait.at - at).length())
-  if (nearest.gait.at - at).length() < 2.4 { nearest } else { none }
-}
-
 // A tower goes on growing for as long as it's held.
 fn Viewer.hold(edit self) {
   match @hand {
     :open | :pointing(_) => {}
-    :pressing(at, target, held) if held < tap_ticks => @hand = :pressing(at, target, held + 1)
+    :pressing(at, picked, held) if held < tap_ticks => @hand = :pressing(at, picked, held + 1)
     :pressing(at, _, _) => {
       tower = @tower_at(at)?.id else @raise(at, least_height)
       @hand = if tower is some(id) { :raising(id) } else { :open }
@@ -216,36 +217,6 @@ fn Viewer.set_bloom_move(edit self, bloom_move: BloomMove) {
   proved require bloom_move is :off or @world.can_move_bloom()
 
   (@bloom_move, @hand) = (bloom_move, :open)
-}
-
-fn Viewer.point(edit self, at: Vec2) {
-  proved require @bloom_move is not :off and @hand is :open
-
-  if @bloom_move is :placing(bloom) {
-    if @world.move_bloom(bloom, at) { @bloom_move = :off } else { @refuse(at) }
-  } else if @bloom_at(at) is some(bloom) {
-    @set_bloom_move(:placing(bloom))
-  } else {
-    @refuse(at)
-  }
-}
-
-// The bloom that's drawn at a place. Nothing is drawn of one that has been eaten up.
-pub fn Viewer.bloom_at(self, at: Vec2) -> Bloom? {
-  pasture = @world.pasture
-  pasture.blooms.first_where(
-    bloom => (bloom - at).length() <= blooms.radius and pasture.has_petals(bloom)
-  )
-}
-
-// The tower that's drawn at a place. Where two overlap, it's the one in front.
-pub fn Viewer.tower_at(self, at: Vec2) -> Tower? {
-  turn = @lens.turn()
-  @world.plain.towers
-    .filter(
-      tower => tower.goal > 0 and stones.depth_in_picture(turn.tower(tower), turn.place(at)) > -0.5
-    )
-    .max_by(tower => turn.place(tower.at).y)
 }
 
 // The place that a mouse is resting on.
