@@ -56,7 +56,7 @@ test "one point of petals in any plot shows there, and can be picked and moved u
   viewer.handle(:toggle_bloom_move)
   tap_at(edit viewer, flower)
   expect has_no_flower(viewer, far_bloom) and viewer.refusal is not none
-  expect viewer.bloom_move == :choosing and viewer.world.can_move_bloom()
+  expect viewer.bloom_move() == :choosing and viewer.world.can_move_bloom()
 }
 
 type Hour = dawn | midday | last_light

@@ -53,7 +53,7 @@ pub fn all(viewer: Viewer) -> List<Mark> {
 // The bloom that's being moved has a white ring, with dark edges that set it off from sunlit
 // ground.
 fn bloom_marks(viewer: Viewer) -> List<Mark> {
-  :placing(bloom) = viewer.bloom_move else return []
+  :placing(bloom) = viewer.bloom_move() else return []
   radius = blooms.radius + 1
   arc(bloom, radius, 1, 1.2, rgba(0.02, 0.01, 0.08, 1))
     + arc(bloom, radius, 1, 0.7, rgba(1, 1, 1, 1))

@@ -9,6 +9,7 @@ import ./diary_table { DiaryTable }
 
 type Action = pause | hurry | follow | move_bloom | back_out | diary | help
 
+// The help lists these too. Escape is here only for that, since `hear_escape` takes the key first.
 const commands: List<Command<Action>> = [
   Command { id: :pause, label: "Pause or play", keys: "p" },
   Command { id: :hurry, label: "Hurry time along", keys: "h" },
@@ -27,7 +28,9 @@ pub fn press(event: KeyEvent) {
   if @listener.press(event, commands) is some(wanted) { run(wanted) }
 }
 
-// A tooltip keeps Escape from every key handler, so this listens for it at the window.
+// A tooltip keeps Escape from every key handler, so this listens for it at the window. Waiting
+// for a key there keeps it from the rest of the page, so `press` never hears it and it acts only
+// once. A dialog doesn't hear it either, which is why `run` closes them.
 task hear_escape {
   loop {
     await Window.wait_for_key("Escape")

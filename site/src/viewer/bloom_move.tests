@@ -18,7 +18,7 @@ fn is_refused(edit viewer: Viewer, place: Vec2) -> Bool {
   before = copy viewer
   tap_at(edit viewer, place)
   is_crossed_out(viewer, place)
-    and (viewer.world, viewer.bloom_move) == (before.world, before.bloom_move)
+    and (viewer.world, viewer.bloom_move()) == (before.world, before.bloom_move())
 }
 
 test "two taps move a bloom, and then taps raise towers again, even after asking for another move" {
@@ -29,7 +29,7 @@ test "two taps move a bloom, and then taps raise towers again, even after asking
 
   viewer.handle(:toggle_bloom_move)
   tap_at(edit viewer, building_plot)
-  expect viewer.bloom_move == :off and viewer.world.plain.towers.size == 10
+  expect viewer.bloom_move() == :off and viewer.world.plain.towers.size == 10
 }
 
 test "a tap that misses every bloom or finds no room is refused, and the viewer can tap again" {
@@ -39,7 +39,7 @@ test "a tap that misses every bloom or finds no room is refused, and the viewer 
 
   tap_at(edit viewer, far_bloom + vec2(5.5, 0))
   for place in [vec2(22, 4), vec2(8, 8), vec2(-66, 20)] { expect is_refused(edit viewer, place) }
-  expect viewer.bloom_move == :placing(far_bloom) and viewer.world == World(false)
+  expect viewer.bloom_move() == :placing(far_bloom) and viewer.world == World(false)
 
   tap_at(edit viewer, clearing)
   expect viewer.world.pasture.blooms == other_blooms + [clearing]
@@ -62,7 +62,7 @@ test "a bloom can be chosen until it has been eaten up, and others keep clear of
   tamper(edit viewer, (edit world) => strip_bare(edit world, far_bloom, 6))
   expect is_refused(edit viewer, far_bloom)
   tap_at(edit viewer, other_blooms[0])
-  expect viewer.bloom_move == :placing(other_blooms[0])
+  expect viewer.bloom_move() == :placing(other_blooms[0])
     and is_refused(edit viewer, far_bloom + vec2(2, 0))
 }
 
@@ -72,7 +72,7 @@ test "a bloom that's eaten up between the two taps doesn't use the move, and ano
   tamper(edit viewer, (edit world) => strip_bare(edit world, far_bloom, 6))
   viewer.step()
   viewer.handle(:release)
-  expect viewer.bloom_move == :choosing and viewer.world.can_move_bloom()
+  expect viewer.bloom_move() == :choosing and viewer.world.can_move_bloom()
   expect is_refused(edit viewer, clearing)
 
   for place in [other_blooms[0], clearing] { tap_at(edit viewer, place) }
@@ -83,7 +83,7 @@ test "a move that's called off isn't used up, and the day goes as if nothing had
   set_time_limit(2m)
   var viewer = with_far_bloom_chosen(), untouched = Viewer(1.6)
   viewer.handle(each(Input.back_out, Input.toggle_bloom_move))
-  expect viewer.bloom_move == :off and viewer.world.can_move_bloom()
+  expect viewer.bloom_move() == :off and viewer.world.can_move_bloom()
 
   watch_until(edit viewer, dusk(1))
   watch_until(edit untouched, dusk(1))
@@ -94,13 +94,13 @@ test "dusk calls a move off, and the next dawn brings one move and no more" {
   set_time_limit(2m)
   var viewer = with_far_bloom_chosen()
   watch_until(edit viewer, dusk(1) - 1)
-  expect viewer.bloom_move == :placing(far_bloom)
+  expect viewer.bloom_move() == :placing(far_bloom)
   viewer.step(each(Pace.usual, Pace.hurried))
-  expect viewer.bloom_move == :off
+  expect viewer.bloom_move() == :off
 
   viewer.handle(:toggle_bloom_move)
   tap_at(edit viewer, building_plot)
-  expect viewer.bloom_move == :off and viewer.world.plain.towers.size == 10
+  expect viewer.bloom_move() == :off and viewer.world.plain.towers.size == 10
 
   watch_until(edit viewer, dawn(2))
   opened = copy viewer.world.pasture.blooms
@@ -138,7 +138,7 @@ test "a slow tap moves a bloom as a quick one does, and a drag moves only the vi
 
   viewer.handle(:place_sun(:red, Sun { bearing: 1, height: 0.5 }))
   expect viewer.lens.zoom == 2 and viewer.world.sky.sun(:red).bearing.is_near(1, 0.001)
-  expect viewer.bloom_move == :placing(far_bloom)
+  expect viewer.bloom_move() == :placing(far_bloom)
 
   press_for(edit viewer, clearing, 3 * tap_ticks)
   expect viewer.world.pasture.blooms == other_blooms + [clearing]
@@ -165,9 +165,9 @@ test "a press that's down when a move begins or is called off does nothing, howe
 test "backing out calls off a move before it lets go of a grazer, and letting go leaves the move" {
   var viewer = with_far_bloom_chosen()
   for input in [Input.follow_next, :let_go, :follow_next] { viewer.handle(input) }
-  expect viewer.bloom_move == :placing(far_bloom)
+  expect viewer.bloom_move() == :placing(far_bloom)
   viewer.handle(:back_out)
-  expect viewer.bloom_move == :off and viewer.followed() is not none
+  expect viewer.bloom_move() == :off and viewer.followed() is not none
   viewer.handle(:back_out)
   expect viewer.followed() is none
 }

@@ -37,7 +37,7 @@ pub fn Report.of(viewer: Viewer) -> Report {
     suns: [turn.sun(world.sky.sun(:red)), turn.sun(world.sky.sun(:blue))],
     followed: viewer.followed().map(grazer => Portrait.of(grazer)),
     can_move_bloom: world.can_move_bloom(),
-    bloom_move: viewer.bloom_move,
+    bloom_move: viewer.bloom_move(),
     diary: world.diary.entries,
   }
 }

@@ -44,11 +44,19 @@ pub table Pace | ticks: Int {
 
 // A press keeps what it landed on, since a grazer may have run on by the time that it ends. While a
 // bloom is being moved, a press only points, however long it lasts.
-type Hand =
-  | open
-  | pressing(at: Vec2, target: Target, held: Int)
+type Press =
+  | up
+  | down(at: Vec2, target: Target, held: Int)
   | raising(tower: Int)
   | pointing(at: Vec2)
+
+// What the viewer is in the middle of.
+data Hand { press: Press = :up, bloom_move: BloomMove = :off }
+
+// If the move changes, a press that's still down was meant for something else, so it's dropped.
+fn Hand.set_bloom_move(edit self, bloom_move: BloomMove) {
+  if bloom_move != @bloom_move { self = Hand { bloom_move } }
+}
 
 // `refusal` is where a tap has just been refused, and for how many more ticks to show that. The
 // lens glides to `wanted_zoom` until the viewer moves it by hand.
@@ -56,20 +64,19 @@ pub type Viewer {
   pub readonly world: World,
   pub readonly lens: Lens,
   pub readonly refusal: (Vec2, Int)? = none,
-  pub readonly bloom_move: BloomMove = :off,
-  hand: Hand = :open,
+  hand: Hand = Hand {},
   pointer: Vec2? = none,
   following: Int? = none,
   wanted_zoom: F32? = none,
 }
   // A move is only ever under way while there's one to be had, and then no press builds or follows.
-  claim if @bloom_move is :off {
-    @hand is not :pointing(_)
+  claim if @hand.bloom_move is :off {
+    @hand.press is not :pointing(_)
   } else {
-    @world.can_move_bloom() and @hand is :open | :pointing(_)
+    @world.can_move_bloom() and @hand.press is :up | :pointing(_)
   }
-  // Nor does any other press pick a bloom or its new place.
-  claim if @hand is :pressing(_, picked, _) { picked is :grazer(_, _) | :tower(_) | :ground }
+  // Outside a move, no press picks a bloom or its new place.
+  claim if @hand.press is :down(_, picked, _) { picked is :grazer(_, _) | :tower(_) | :ground }
 
 pub fn Viewer.new(aspect: F32) -> Viewer {
   world = World(aspect < 1)
@@ -94,34 +101,36 @@ pub fn Viewer.handle(edit self, input: Input) {
   // Beginning a move or calling it off leaves the world alone, and so does a tap that moves
   // nothing.
   claim if input is :toggle_bloom_move | :back_out { identical(@world, old @world) }
-  claim if old @bloom_move is not :off and input is :press(_) | :release {
+  claim if old @hand.bloom_move is not :off and input is :press(_) | :release {
     identical(@world.plain, old @world.plain)
       and @following == old @following
-      and (identical(@world, old @world) or @bloom_move is :off)
+      and (identical(@world, old @world) or @hand.bloom_move is :off)
   }
 
   match input {
     :hover(uv) => @pointer = uv
     :press(uv) => {
       at = @lens.place_at(uv)
-      @hand = if @bloom_move is :off { :pressing(at, @target_at(at), 0) } else { :pointing(at) }
+      @hand.press = if @hand.bloom_move is :off {
+        :down(at, @target_at(at), 0)
+      } else {
+        :pointing(at)
+      }
     }
-    :release => match replace(edit @hand, :open) {
-      :pressing(at, picked, _) => @tap(at, picked)
+    :release => match replace(edit @hand.press, :up) {
+      :down(at, picked, _) => @tap(at, picked)
       :pointing(at) => @tap(at, @target_at(at))
-      :open | :raising(_) => {}
+      :up | :raising(_) => {}
     }
-    :cancel => @hand = :open
+    :cancel => @hand.press = :up
     :move_view(about, scale, slide) => {
       @lens.move(about, scale, slide)
       @wanted_zoom = none
     }
     :follow_next => @follow((@following.map(id => id + follow_stride) else 0) % population)
     :let_go => @let_go()
-    :toggle_bloom_move => if @world.can_move_bloom() {
-      @set_bloom_move(if @bloom_move is :off { :choosing } else { :off })
-    }
-    :back_out => if @bloom_move is :off { @let_go() } else { @set_bloom_move(:off) }
+    :toggle_bloom_move => @hand.set_bloom_move(@hand.bloom_move.toggled(@world))
+    :back_out => if @hand.bloom_move is :off { @let_go() } else { @hand.set_bloom_move(:off) }
     :place_sun(star, sun) => @world.sky.place(star, @lens.turn().undone().sun(sun))
     :nudge_sun(star, turn, lift) => {
       Sun { bearing, height } = @world.sky.sun(star)
@@ -137,16 +146,7 @@ pub fn Viewer.step(edit self, pace: Pace = :usual) {
 
   @hold()
   for _ in 0..pace.ticks { @world.step() }
-
-  // Dusk calls a move off.
-  if @bloom_move is not :off and not @world.can_move_bloom() {
-    (@bloom_move, @hand) = (:off, :open)
-  }
-
-  // If the chosen bloom has been eaten up, the viewer can choose another.
-  if @bloom_move is :placing(bloom) and not @world.pasture.has_petals(bloom) {
-    @set_bloom_move(:choosing)
-  }
+  @hand.set_bloom_move(@hand.bloom_move.left_in(@world))
 
   // Towers still rise and sink in a pause, so that the viewer can arrange them.
   if pace == :paused { @world.plain.step() }
@@ -157,7 +157,7 @@ pub fn Viewer.step(edit self, pace: Pace = :usual) {
 }
 
 pub fn Viewer.target_at(self, at: Vec2) -> Target {
-  Target.at(at, @world, @lens.turn(), @followed(), @bloom_move)
+  Target.at(at, @world, @lens.turn(), @followed(), @hand.bloom_move)
 }
 
 pub fn Viewer.tower_at(self, at: Vec2) -> Tower? {
@@ -165,17 +165,16 @@ pub fn Viewer.tower_at(self, at: Vec2) -> Tower? {
 }
 
 fn Viewer.tap(edit self, at: Vec2, picked: Target) {
-  proved require @hand is :open
   proved require if picked is :bloom(_) { @world.can_move_bloom() }
 
   match picked {
     :grazer(id, _) => @follow(id)
     :tower(tower) => @world.plain.sink(tower.id)
     :ground => _ = @raise(at, usual_height)
-    :bloom(bloom) => @set_bloom_move(:placing(bloom))
+    :bloom(bloom) => @hand.set_bloom_move(:placing(bloom))
     :no_bloom => @refuse(at)
     :new_place_for(bloom) => if @world.move_bloom(bloom, at) {
-      @bloom_move = :off
+      @hand.set_bloom_move(:off)
     } else {
       @refuse(at)
     }
@@ -188,16 +187,18 @@ fn Viewer.let_go(edit self) {
   if @following.take() is not none { @wanted_zoom = 1 }
 }
 
+pub fn Viewer.bloom_move(self) -> BloomMove { @hand.bloom_move }
+
 pub fn Viewer.followed(self) -> read Grazer? { @world.herds.grazers.get(try @following) }
 
 // A tower goes on growing for as long as it's held.
 fn Viewer.hold(edit self) {
-  match @hand {
-    :open | :pointing(_) => {}
-    :pressing(at, picked, held) if held < tap_ticks => @hand = :pressing(at, picked, held + 1)
-    :pressing(at, _, _) => {
+  match @hand.press {
+    :up | :pointing(_) => {}
+    :down(at, picked, held) if held < tap_ticks => @hand.press = :down(at, picked, held + 1)
+    :down(at, _, _) => {
       tower = @tower_at(at)?.id else @raise(at, least_height)
-      @hand = if tower is some(id) { :raising(id) } else { :open }
+      @hand.press = if tower is some(id) { :raising(id) } else { :up }
     }
     :raising(id) => @world.plain.heighten(id, 0.14)
   }
@@ -212,15 +213,8 @@ fn Viewer.raise(edit self, at: Vec2, height: F32) -> Int? {
 
 fn Viewer.refuse(edit self, at: Vec2) { @refusal = (at, ticks.per_second) }
 
-// A press that's still down was meant for something else, so it's dropped.
-fn Viewer.set_bloom_move(edit self, bloom_move: BloomMove) {
-  proved require bloom_move is :off or @world.can_move_bloom()
-
-  (@bloom_move, @hand) = (bloom_move, :open)
-}
-
 // The place that a mouse is resting on.
 pub fn Viewer.hovered(self) -> Vec2? {
-  if @hand is :raising(_) { return none }
+  if @hand.press is :raising(_) { return none }
   @lens.place_at(try @pointer)
 }
