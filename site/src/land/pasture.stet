@@ -74,7 +74,9 @@ pub fn Pasture.open_bloom(edit self, bloom: Bloom, food: Size) {
 }
 
 pub fn Pasture.blooms_but(self, bloom: Bloom) -> List<Bloom> {
-  k = @blooms.find(bloom) else panic("it's one of today's blooms")
+  require @blooms.has(bloom)
+
+  k = @blooms.find(bloom) else panic("it's required to be there")
   @blooms[..k] + @blooms[k + 1..]
 }
 
