@@ -93,25 +93,6 @@ dialog h2:focus { outline: none; }
 .dial .sun-blue { fill: #3d9bff; filter: drop-shadow(0 0 4px #3d9bff); }
 .dial.night .sun { opacity: 0.55; }
 
-/* These stop short of the lower right corner. */
-.hint, .card-panel { left: calc(var(--strip-left) + 0.75rem); bottom: 0.75rem; max-width: calc(100vw - var(--strip-left) - 11.5rem); }
-.hint { margin: 0; pointer-events: none; }
-
-/* Where the card has too little room, only its words give way, and they scroll. */
-.card-panel { width: 22rem; max-height: calc(100dvh - var(--strip-top) - 1rem); display: flex; flex-direction: column; overflow-y: auto; }
-.card-panel .words { overflow-y: auto; }
-.card-panel header { display: flex; justify-content: space-between; align-items: center; }
-.card-panel button { flex: none; }
-.card-panel label { display: flex; align-items: center; gap: 0.5rem; margin: 0.25rem 0; font: inherit; }
-.card-panel progress { flex: 1; width: auto; min-width: 3rem; accent-color: #ff8a5c; --primary: #ff8a5c; }
-.card-panel progress, .card-panel progress::-webkit-progress-bar { background: #4a3890; }
-.belly progress::-webkit-progress-value { background: #9fdc6e; }
-.belly progress::-moz-progress-bar { background: #9fdc6e; }
-.gauges { display: flex; flex-wrap: wrap; gap: 0 0.75rem; }
-.gauges label { flex: 1 1 6rem; }
-.gauges .belly { flex-basis: 11rem; flex-wrap: wrap; row-gap: 0; }
-.gauges progress { width: 0; }
-
 @media (max-width: 640px) {
   .status-panel {
     grid-template: "title dial" "controls dial" "count dial" "herds herds" / 1fr auto;
@@ -121,8 +102,6 @@ dialog h2:focus { outline: none; }
   .count { display: block; }
   .bellies { flex: 1; justify-content: space-between; gap: 0; }
   .dial svg { width: 6.5rem; }
-  .hint, .card-panel { max-width: calc(100vw - var(--strip-left) - 9.25rem); }
-  .thought { min-height: 2.8em; }
   .lesson { display: none; }
 }
 
@@ -159,17 +138,58 @@ dialog h2:focus { outline: none; }
   :root { --strip-left: 17.5rem; }
   .status-panel { padding-right: 6.5rem; }
   .dial { position: absolute; right: 0.5rem; bottom: 0.5rem; }
+}
+
+/*
+ * The hint and the card lie over the plain, --inset from its lower left corner. They always leave
+ * --uncovered of its width showing on their right, so that there's some plain to watch and to tap.
+ * The three queries that follow adjust that for smaller windows.
+ */
+.hint, .card-panel {
+  --edge: var(--strip-left);
+  --inset: 0.75rem;
+  --uncovered: 10.75rem;
+  left: calc(var(--edge) + var(--inset));
+  bottom: var(--inset);
+  max-width: calc(100vw - var(--edge) - var(--inset) - var(--uncovered));
+}
+
+/* A narrow plain can spare less. A thought keeps two lines, so the card doesn't jump as it wraps. */
+@media (max-width: 640px) {
+  .hint, .card-panel { --uncovered: 8.5rem; }
+  .thought { min-height: 2.8em; }
+}
+
+/* Beside the wider strip of a low window, that could leave too little to read. */
+@media (min-width: 560px) and (max-height: 319px) {
   .hint, .card-panel { min-width: 15rem; }
 }
 
-/* In a small window these take the plain's whole width. Enlarged text may push them over the strip. */
+/* In a small window they take the plain's whole width. Enlarged text may push them over the strip. */
 @media (max-width: 559px) and (max-height: 559px) {
   .hint, .card-panel {
-    --left: min(var(--strip-left), 100vw - 8.5rem);
-    left: calc(var(--left) + 0.25rem);
-    bottom: 0.25rem;
-    max-width: calc(100vw - var(--left) - 0.5rem);
+    --edge: min(var(--strip-left), 100vw - 8.5rem);
+    --inset: 0.25rem;
+    --uncovered: var(--inset);
     padding: 0.35rem 0.5rem;
   }
   .card-panel h2 { font-size: 0.875rem; line-height: 1.15; }
 }
+
+.hint { margin: 0; pointer-events: none; }
+
+/* Where the card has too little room, only its words give way, and they scroll. */
+.card-panel { width: 22rem; max-height: calc(100dvh - var(--strip-top) - 1rem); display: flex; flex-direction: column; overflow-y: auto; }
+.card-panel .words { overflow-y: auto; }
+.card-panel header { display: flex; justify-content: space-between; align-items: center; }
+.card-panel button { flex: none; }
+
+.gauges { display: flex; flex-wrap: wrap; gap: 0 0.75rem; }
+.gauges label { flex: 1 1 6rem; display: flex; align-items: center; gap: 0.5rem; margin: 0.25rem 0; font: inherit; }
+.gauges .belly { flex-basis: 11rem; flex-wrap: wrap; row-gap: 0; }
+
+/* A bar asks for no width of its own, and takes what its label leaves. */
+.gauges progress { flex: 1; width: 0; min-width: 3rem; accent-color: #ff8a5c; --primary: #ff8a5c; }
+.gauges progress, .gauges progress::-webkit-progress-bar { background: #4a3890; }
+.belly progress::-webkit-progress-value { background: #9fdc6e; }
+.belly progress::-moz-progress-bar { background: #9fdc6e; }
