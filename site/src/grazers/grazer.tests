@@ -13,6 +13,13 @@ fn standing_at(id: Int, x: F32, y: F32) -> Grazer {
   Grazer { id, herd: 0, gait: Gait { at: vec2(x, y) } }
 }
 
+// A cool grazer that has settled in a refuge.
+pub fn grazing_at(id: Int, at: Vec2) -> Grazer {
+  var grazer = standing_at(id, at.x, at.y)
+  while not grazer.is_grazing() { step_among(edit grazer, [disc(0, at, 5)]) }
+  grazer
+}
+
 // A tower hides the blue sun all down the middle of this scene, the red one shines from the left,
 // and there's no refuge to run to.
 fn in_one_shadow(grazers: [Grazer]) -> Scene {
@@ -210,13 +217,6 @@ test "on each steady course, a herd that learns bears a quarter less heat than o
   (gap, closing_seconds) = (F32(each(12, 14, 16)), each(8, 12, 16))
   with_learning = heat_on_course(gap, closing_seconds, true)
   expect with_learning < heat_on_course(gap, closing_seconds, false) * 3 / 4
-}
-
-// A cool grazer that has settled in a refuge.
-pub fn grazing_at(id: Int, at: Vec2) -> Grazer {
-  var grazer = standing_at(id, at.x, at.y)
-  while not grazer.is_grazing() { step_among(edit grazer, [disc(0, at, 5)]) }
-  grazer
 }
 
 test "a grazer takes only what it has room for, and a full one still walks its loops" {

@@ -23,6 +23,10 @@ pub fn disc(id: Int, center: Vec2, radius: F32) -> Refuge {
   Refuge { id: RefugeId { red: id, blue: id }, center, area, corners, outline }
 }
 
+pub fn with_food(refuge: Refuge, at: Vec2, crumbs: Int) -> Refuge {
+  Refuge { ..refuge, food: refuge.food + [Morsel { at, crumbs }] }
+}
+
 fn mark(paces: F32) -> Mark { (paces * 100).round().to_int_clamped(-100_000, 100_000) }
 
 fn after_glances(seen: [Refuge]) -> Sighting {
@@ -91,10 +95,6 @@ test "under any suns, a place that a grazer takes to be in a refuge is hidden fr
       if seen.distance_to(place) < -0.01 { expect shade.suns_on(place) == 0 }
     }
   }
-}
-
-pub fn with_food(refuge: Refuge, at: Vec2, crumbs: Int) -> Refuge {
-  Refuge { ..refuge, food: refuge.food + [Morsel { at, crumbs }] }
 }
 
 test "a grazer knows only of the food that was in sight at its last glance" {

@@ -15,6 +15,13 @@ pub fn scene_with(refuges: List<Refuge>?, shade: Shade = Shade {}) -> Scene {
   Scene { is_night: false, plain: Plain(vec2(60, 60)), shade, refuges, neighbors: [] }
 }
 
+// A bare refuge around the grazer, and one this many paces away that's just like it but for its
+// food.
+pub fn bare_and_lush(distance: F32, crumbs: Int = belly.full) -> List<Refuge> {
+  at = vec2(distance, 0)
+  [disc(0, Vec2.zero(), 5), with_food(disc(1, at, 5), at, crumbs)]
+}
+
 fn look_and_think(
   edit mind: Mind,
   refuges: List<Refuge>,
@@ -212,13 +219,6 @@ test "a weak grazer expects a third longer in the sun" {
 test "a weak grazer doesn't set out on a run that only a fed one could finish" {
   expect after_two_looks(with_belly(50), [still]).plan is :dashing(_, _)
   expect after_two_looks(with_belly(5), [still]).plan == :stranded
-}
-
-// A bare refuge around the grazer, and one this many paces away that's just like it but for its
-// food.
-pub fn bare_and_lush(distance: F32, crumbs: Int = belly.full) -> List<Refuge> {
-  at = vec2(distance, 0)
-  [disc(0, Vec2.zero(), 5), with_food(disc(1, at, 5), at, crumbs)]
 }
 
 test "a grazer goes for food only once it's hungry, and has had a second look" {

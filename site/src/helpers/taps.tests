@@ -26,12 +26,3 @@ pub fn press_for(edit viewer: Viewer, place: Vec2, held: Int, pace: Pace = :usua
   viewer.handle(:release)
   watch_for(edit viewer, 3, pace: pace)
 }
-
-// Who's followed, and where towers are to stand, after a tap that lasts for this many ticks.
-pub fn after_tap(take viewer: Viewer, place: Vec2, held: Int, pace: Pace) -> (Int?, List<Vec2>) {
-  viewer.handle(:press(uv_of(viewer, place)))
-  for _ in 0..held { viewer.step(pace) }
-  viewer.handle(:release)
-  standing = viewer.world.plain.towers.filter(tower => tower.goal > 0)
-  (viewer.followed()?.id, standing.map(tower => tower.at))
-}

@@ -14,6 +14,11 @@ pub fn tower_at(id: Int, x: F32, y: F32) -> Tower {
   Tower { id, at: vec2(x, y), height: 16, goal: 16 }
 }
 
+// A shadow that runs to the right along the middle of the plain, and covers it between two places.
+pub fn stripe(left: F32, right: F32) -> Shadow {
+  Shadow { from: vec2(left + 2, 0), along: vec2(1, 0), length: right - left - 4, radius: 2 }
+}
+
 test "a shadow points away from its sun, and is as wide as its tower" {
   shade = Shade.of(crossed_suns(), [tower_at(0, 0, 0)])
   expect shade.hides(:red, vec2(20, 4.2)) and not shade.hides(:red, vec2(20, 4.4))
@@ -49,9 +54,4 @@ test "a tower hides a sun from just the places whose rays to that sun it stops" 
     miss = ray_misses_by(place, noon.sun(star), tower)
     if miss.abs() > 0.01 { expect shade.hides(star, place) == (miss < 0) }
   }
-}
-
-// A shadow that runs to the right along the middle of the plain, and covers it between two places.
-pub fn stripe(left: F32, right: F32) -> Shadow {
-  Shadow { from: vec2(left + 2, 0), along: vec2(1, 0), length: right - left - 4, radius: 2 }
 }

@@ -1,6 +1,7 @@
 // What the hint and the card say, and how they fit in windows of every size.
 import shading { vec2 }
 import test_tabs { BrowserTab, becomes_true, css, wait }
+import ../helpers/pixels { canvas }
 import ../helpers/tabs {
   click_at, is_in_window, is_inside, open_paused, open_phone, open_world, press_times,
   world_on_page,
@@ -95,7 +96,7 @@ fn windows() -> List<(Int, Int)> {
 // A word for each line is no way to read, and the strip has the buttons and the dial.
 fn expect_readable(tab: BrowserTab, panel: Str) {
   box = tab.bounding_box(panel)
-  expect box.width >= 120.0 and is_inside(box, tab.bounding_box(css("canvas")))
+  expect box.width >= 120.0 and is_inside(box, tab.bounding_box(canvas))
 }
 
 test "in every window from 320 by 240 up, the hint and the wordiest card fit over the plain" {

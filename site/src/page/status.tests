@@ -1,4 +1,5 @@
 import test_tabs { css, wait }
+import ../helpers/pixels { canvas }
 import ../helpers/tabs { open_phone, open_world, sink_towers, skip, world_on_page }
 import ../rules/belly
 
@@ -47,9 +48,9 @@ test "in a window of any shape, the status holds all of its words and covers non
   ] {
     tab.resize(width, height)
     wait(50ms)
-    (status, canvas) = (tab.bounding_box(css(".status-panel")), tab.bounding_box(css("canvas")))
-    expect not status.overlaps(canvas)
-    expect status.width * status.height + canvas.width * canvas.height == F64(width * height)
+    (status, plain) = (tab.bounding_box(css(".status-panel")), tab.bounding_box(canvas))
+    expect not status.overlaps(plain)
+    expect status.width * status.height + plain.width * plain.height == F64(width * height)
 
     parts = tab.bounding_boxes(css("h1, .time, .census, .herd, .controls button, .dial"))
     for k, part in parts {

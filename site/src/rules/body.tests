@@ -1,3 +1,10 @@
+// A body that was cold, and has had this over it for so many ticks.
+pub fn warmed(overhead: Overhead, for_ticks: Int) -> Body {
+  var body = Body()
+  for _ in 0..for_ticks { body.endure(overhead) }
+  body
+}
+
 // Counts the ticks until a cold body burrows, and gives up after a minute.
 fn ticks_to_burrow(overhead: Overhead) -> Int? {
   var body = Body()
@@ -30,11 +37,4 @@ test "a burrowed grazer waits for night, even when shade passes over it" {
 
   body.endure(:night)
   expect body.can_rest()
-}
-
-// A body that was cold, and has had this over it for so many ticks.
-pub fn warmed(overhead: Overhead, for_ticks: Int) -> Body {
-  var body = Body()
-  for _ in 0..for_ticks { body.endure(overhead) }
-  body
 }

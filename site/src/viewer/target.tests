@@ -1,7 +1,7 @@
 // What a tap picks, where grazers and towers are drawn over each other or move under a finger.
 import shading { Vec2, vec2 }
 import ../draw/light { Light }
-import ../helpers/taps { after_tap, press_for }
+import ../helpers/taps { press_for, uv_of }
 import ../helpers/time { dusk, watch_for, watch_until }
 import ../rules/headcount { population }
 import ../rules/ticks
@@ -19,6 +19,15 @@ test "a tap on a running grazer follows it, though it has run on before the fing
   press_for(edit viewer, runner.gait.at, tap_ticks - 1)
   expect viewer.followed()?.id == runner.id
   expect viewer.world.plain.towers.size == Viewer(1.6).world.plain.towers.size
+}
+
+// Who's followed, and where towers are to stand, after a tap that lasts for this many ticks.
+fn after_tap(take viewer: Viewer, place: Vec2, held: Int, pace: Pace) -> (Int?, List<Vec2>) {
+  viewer.handle(:press(uv_of(viewer, place)))
+  for _ in 0..held { viewer.step(pace) }
+  viewer.handle(:release)
+  standing = viewer.world.plain.towers.filter(tower => tower.goal > 0)
+  (viewer.followed()?.id, standing.map(tower => tower.at))
 }
 
 test "a tap acts on what was there when it began, whatever has moved by the time that it ends" (
