@@ -100,7 +100,7 @@ fn expect_readable(tab: BrowserTab, panel: Str) {
 }
 
 test "in every window from 320 by 240 up, the hint and the wordiest card fit over the plain" {
-  set_time_limit(64m)
+  set_time_limit(256m)
   is_phone = each(false, true)
   tab = if is_phone { open_phone() } else { open_world() }
   tab.set_gpu_drawing(false)

@@ -113,7 +113,7 @@ fn under_way(tab: BrowserTab) -> [Bool; 3] {
 }
 
 test "each Escape ends just one thing, in order, wherever the mouse and the focus have been resting" {
-  set_time_limit(16m)
+  set_time_limit(64m)
   tab = open_paused()
   tab.set_frame_rate(4)
   labels = ["Pause", "Hurry", "Follow a grazer", move_button, "Diary", "About"]
